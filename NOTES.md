@@ -1,0 +1,30 @@
+# Notes
+
+## Open questions
+The brief is silent on these. Each has the answer that the app gives today.
+
+- **Does a later "no" take back an earlier "yes"?** It does. Read literally, the brief would let a family that agreed at the start, and then refused a second consent question, be asked sensitive questions anyway. Here the latest answer to a consent question has to be a yes. The cost is that a narrow consent, such as for a photo, has to come after the other sensitive questions.
+- **Who says that a question asks for consent?** Its author marks it, and the officer has to approve it. Otherwise any yes-or-no question could be made to count.
+- **Is moving a question an edit?** No, so its approval stays. The routes are checked again at release.
+- **Should an unreachable question, or an interview that runs over its target, stop a release?** Neither does. The coordinator is warned, and decides.
+- **What happens to the questions of someone who has left?** Once their account is disabled, a coordinator can hand each one to someone else. Otherwise one of them could hold up a form for good.
+
+## Rules that always hold
+### Who may see and do what
+- Only people whom a coordinator has invited can sign in. A visitor sees nothing.
+- Everyone who is signed in sees every form, and can add questions to a draft.
+- Only a coordinator sees email addresses, invites people, gives roles and disables accounts.
+- Only its author can edit or remove a question. That goes for coordinators and officers too.
+- Nobody can put a question in someone else's name.
+- Only a data protection officer approves a question or sends it back, and never their own.
+- Only a coordinator starts, renames, discards or releases a form, or moves someone else's question.
+
+### Forms
+- A form can't be released unless every route to a sensitive question passes through a yes to consent, with no refusal after it.
+- A form can't be released until every sensitive question and every consent question is approved.
+- A form can't be released with no questions, or with a skip that leads nowhere.
+- An edit cancels that question's approval.
+- A question that has needed approval always needs it, so taking off its mark doesn't get it past the officer.
+- A released form never changes.
+- Nobody approves or releases something that has changed since they saw it.
+- No answer is kept from any household. The app holds only the questions.
