@@ -1,0 +1,70 @@
+// The first screen, which lists every form.
+import editing { Draft }
+import icons { Icon }
+import widgets/dialog
+import ../../share/form_details { Details }
+import ../../src/account
+import ../../src/forms
+import ./layout { Field, Shell }
+
+view FormsScreen() at "/" in Shell {
+  live me = await Server.account.me()
+  live summaries = await Server.forms.list()
+  var is_starting = false
+
+  <title>"Forms"</title>
+  <main class="flow">
+    <header>
+      <hgroup>
+        <h1>"Household forms"</h1>
+        <p>"Every team's questions, checked for consent before they reach a family."</p>
+      </hgroup>
+      if @me.role is :coordinator {
+        <button class="primary" on.click={@is_starting = true}>
+          <Icon name={icons.plus}/>"New form"
+        </button>
+      }
+    </header>
+    if @summaries.is_empty() {
+      <p class="empty">
+        "There are no forms yet. A coordinator starts one, and the teams add their questions."
+      </p>
+    }
+    <ul class="form-cards">
+      for summary in @summaries { <li class="card"><h2>{summary.details.title}</h2></li> }
+    </ul>
+  </main>
+  if @is_starting { <NewFormDialog on.close={@is_starting = false}/> }
+}
+
+view NewFormDialog(on.close) {
+  var draft = Draft<Details>.blank()
+
+  <dialog.Dialog aria-label="New form" on.close={on.close()}>
+    <h2>"New form"</h2>
+    <form
+      edits={edit @draft}
+      key="new"
+      on.submit={
+        _ = await Server.forms.create(form)
+        on.close()
+      }
+    >
+      <DetailsFields details={edit @draft}/>
+      <footer>
+        <button type="button" on.click={on.close()}>"Cancel"</button>
+        <button class="primary">"Start form"</button>
+      </footer>
+    </form>
+  </dialog.Dialog>
+}
+
+pub view DetailsFields(edit details: Draft<Details>) {
+  <Field label="Title" value={edit @details.title} required autofocus/>
+  <Field
+    label="Longest that an interview should take, in minutes"
+    inputmode="numeric"
+    value={edit @details.target_minutes}
+    required
+  />
+}

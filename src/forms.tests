@@ -1,0 +1,32 @@
+import test_tabs { css }
+import server/scenarios { anonymous }
+import ./account { signed_in }
+import ./main { play }
+import ./people { invited }
+
+with scenarios
+
+test "a coordinator starts forms, which everyone sees with the newest first" with test_tabs {
+  play(() => {
+    (tab, theirs) = (signed_in("admin").open_tab("/"), invited("ann").0.open_tab("/"))
+    expect tab.has_text(css("main"), "There are no forms yet.")
+    for title in ["Flood survey", "Winter survey"] {
+      tab.click("New form")
+      tab.type("Title", title)
+      tab.click("Start form")
+    }
+
+    theirs.reload()
+    expect theirs.texts(css(".form-cards h2")) == ["Winter survey", "Flood survey"]
+    expect not theirs.is_visible("New form")
+  })
+}
+
+test "nobody else can start a form, and a visitor sees none" {
+  play(() => {
+    (other, _) = invited("ann", each(:author, :officer))
+    expect other.send(Server.forms.create(Details { title: "Mine" })) fails e
+      and e.message == "Only a coordinator can start a form."
+    expect anonymous().send(Server.forms.list()) fails e and e.kind is :signed_out
+  })
+}
