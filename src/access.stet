@@ -1,9 +1,41 @@
 // Who may do what. Queries and mutations get their rows from these functions, and don't test the
-// user themselves.
+// user themselves. The page is sent the same answers, so it offers only what would be allowed.
 import calls
 import server/backend { User }
-import ../share/roles
+import ../share/question { position_of, Question }
+import ../share/roles { Role }
 import ./state { Form, State }
+
+pub type FormAction = add_question | rename
+pub type QuestionAction = update | remove
+
+// These return why an action is refused, or none if it's allowed. The first row that matches wins.
+table form_refusal(action: FormAction, role: Role) -> Str? {
+  :add_question | _            => none
+  _             | :coordinator => none
+  :rename       | _            => "Only a coordinator can change a form's details."
+}
+
+table question_refusal(action: QuestionAction, is_author: Bool) -> Str? {
+  :update or :remove | true  => none
+  :update or :remove | false => "Only its author can change a question."
+}
+
+fn refusal_on_form(user: User, _saved: Form, action: FormAction) -> Str? {
+  form_refusal(action, roles.with_rank(user.role))
+}
+
+fn refusal_on_question(user: User, _saved: Form, asked: Question, action: QuestionAction) -> Str? {
+  question_refusal(action, is_author: asked.author_id == user.id)
+}
+
+pub fn form_actions(user: User, saved: Form) -> List<FormAction> {
+  FormAction.all.filter(action => refusal_on_form(user, saved, action) is none)
+}
+
+pub fn question_actions(user: User, saved: Form, asked: Question) -> List<QuestionAction> {
+  QuestionAction.all.filter(action => refusal_on_question(user, saved, asked, action) is none)
+}
 
 pub fn check_may_start_forms(user: User) {
   if roles.with_rank(user.role) is not :coordinator {
@@ -14,4 +46,24 @@ pub fn check_may_start_forms(user: User) {
 // Everyone who is signed in may read every form. The newest is first.
 pub fn all_forms(db: State, _user: User) -> List<(Text, Form)> {
   db.forms.all().reversed().map(row => (row.key(), row.value()))
+}
+
+pub fn form(db: State, _user: User, id: Str) -> Form {
+  db.forms.get(id) else fail calls.not_found("There's no such form. It may have been discarded.")
+}
+
+pub fn form_to_change(db: State, user: User, id: Str, action: FormAction) -> Form {
+  saved = form(db, user, id)
+  if refusal_on_form(user, saved, action) is some(reason) { fail calls.forbidden(reason) }
+  saved
+}
+
+// Returns the question's position in the form, if `user` may do `action` to it.
+pub fn question_at(user: User, saved: Form, id: Str, action: QuestionAction) -> Size {
+  at = position_of(saved.questions, id) else fail calls.not_found("That question has been removed.")
+  if refusal_on_question(user, saved, saved.questions[at], action) is some(reason) {
+    fail calls.forbidden(reason)
+  }
+
+  at
 }

@@ -30,7 +30,7 @@ test "only a coordinator can tell what someone's email address is" with scenario
 // What a role may use comes after `except`, so that a route that's added later is refused too.
 const not_for_authors = """
   /_calls/* except /_calls/account/* /_calls/reset/* /_calls/session /_calls/sign_out
-  /_calls/forms/list
+  /_calls/forms/list /_calls/forms/get /_calls/questions/*
   """
 
 fn set_up_users(name: Str) -> Customer {
@@ -45,7 +45,7 @@ fn set_up_users(name: Str) -> Customer {
     refused: [
       (author, not_for_authors),
       (officer, not_for_authors),
-      (leaver, "/_calls/forms/* /_calls/people/*"),
+      (leaver, "/_calls/forms/* /_calls/people/* /_calls/questions/*"),
     ],
   }
 }

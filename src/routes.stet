@@ -5,12 +5,13 @@ import ./account
 import ./account_mail
 import ./forms
 import ./people
+import ./questions
 import ./reset
 import ./state { database }
 
 pub fn config() -> http.Config {
   http.Config {
-    logged_params: ["id"],  // The log shows each mutation's id, so it mustn't be a secret.
+    logged_params: ["form_id", "id"],  // The log shows these, so they mustn't be secrets.
   }
 }
 
@@ -19,6 +20,7 @@ pub fn add(edit router: backend.Router) {
   account.add_routes(edit router)
   forms.add_routes(edit router)
   people.add_routes(edit router)
+  questions.add_routes(edit router)
   reset.add_routes(edit router)
   backend.add_sign_out(edit router, database)
   router.background(() => account_mail.send_links(database))

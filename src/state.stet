@@ -3,12 +3,19 @@ import server/members
 import server/saved_state
 import server/store
 import ../share/form_details { Details }
+import ../share/question { Question }
 import ../share/roles { Role }
+import ./form_rules { Actor, questions_in }
 
 pub type UserName = Text
   where not it.is_blank() and it.char_count() <= 100, "Enter a name of up to 100 characters."
 
-pub data Form { details: Details }
+// Each change saves and checks a whole form, so there's a limit, far above what a family could sit
+// through.
+pub const max_questions = 500
+
+// The questions are in the order that they're asked.
+pub data Form { details: Details, questions: List<Question> = [] }
 
 // Everyone who is signed in may see all of these rows. Email addresses are kept with the accounts.
 pub type State {
@@ -38,7 +45,8 @@ pub State is saved_state.Stored {
   // saved.
   fn rules(before: State, after: State, edit tx: saved_state.Tx) {
     State { names, forms } = after
-    is_coordinator = roles.with_rank(tx.role) is :coordinator
+    actor = Actor { id: tx.user_id, role: roles.with_rank(tx.role) }
+    is_coordinator = actor.role is :coordinator
 
     only_own_name = names.all_changes(before.names, (member_id, _, _) => member_id == tx.user_id)
     tx.guard_rule("only a coordinator sets someone else's name", only_own_name or is_coordinator)
@@ -48,5 +56,21 @@ pub State is saved_state.Stored {
       "only a coordinator starts, renames or discards a form",
       same_forms or is_coordinator,
     )
+
+    only_own = forms.all_changes(before.forms, (_, was, now) => {
+      form_rules.leaves_others_alone(actor, questions_in(was), questions_in(now))
+    })
+
+    kept_only_own = tx.keeps_rule("authors change only their own questions", only_own)
+    proved require kept_only_own
+  }
+
+  // These hold for every form that's stored, and a new build tests them as it starts.
+  fn invariants(before: State, after: State, edit checks: saved_state.Checks) {
+    are_distinct = after.forms.all_changes(before.forms, (_, _, now) => {
+      form_rules.has_distinct_ids(questions_in(now))
+    })
+
+    checks.guard_rule("no two questions in a form share an id", are_distinct)
   }
 }

@@ -1,7 +1,14 @@
 // These tests break each rule on purpose. The mutations never do, so nothing else would notice if a
 // rule were weakened or removed.
+import ./helpers { yes_or_no }
 
-fn draft() -> Form { Form { details: Details { title: "Flood survey" } } }
+fn draft(questions: List<Question> = []) -> Form {
+  Form { details: Details { title: "Flood survey" }, questions }
+}
+
+fn water(author_id: Str = "ann") -> Question {
+  Question { id: "water", author_id, content: yes_or_no("Water?") }
+}
 
 // Returns the rule that stops this person from turning one form into the other, if any does.
 fn broken_rule(user_id: Str, role: Role, was: Form?, now: Form?) -> Text? {
@@ -31,4 +38,26 @@ test "only a coordinator starts, renames or discards a form" {
   expect broken_rule("cora", :coordinator, was, now) is none
   expect broken_rule("ann", each(:author, :officer), was, now)
     == "only a coordinator starts, renames or discards a form"
+}
+
+test "authors change only their own questions" {
+  edited = Question { ..water(), content: yes_or_no("Clean water?") }
+  (was, now) = each(
+    (draft(), draft([water()])),
+    (draft([water()]), draft([edited])),
+    (draft([water()]), draft()),
+  )
+  expect broken_rule("ann", :author, was, now) is none
+  expect broken_rule("bo", each(:author, :officer, :coordinator), was, now)
+    == "authors change only their own questions"
+}
+
+test "nobody takes a question, or gives theirs away" {
+  expect broken_rule(each("ann", "bo"), :author, draft([water()]), draft([water("bo")]))
+    == "authors change only their own questions"
+}
+
+test "no two questions in a form share an id" {
+  expect broken_rule("bo", :author, draft([water()]), draft([water("bo"), water()]))
+    == "no two questions in a form share an id"
 }

@@ -1,0 +1,66 @@
+// A multiple-choice question. A field shows the message that follows its `where`.
+import unicode
+
+pub const max_answers = 30
+
+pub type Wording = Text
+  where not it.is_blank() and it.char_count() <= 1_000,
+    "Enter a question of up to 1,000 characters."
+
+pub type Label = Text
+  where not it.is_blank() and it.char_count() <= 120, "Enter an answer of up to 120 characters."
+
+pub type Team = Text
+  where not it.is_blank() and it.char_count() <= 40, "Enter a team's name, of up to 40 characters."
+
+pub type Seconds = Int where 1 <= it <= 900, "Enter a number of seconds from 1 to 900."
+
+pub table Kind | title: Str {
+  ordinary     | "Ordinary"
+  sensitive    | "Sensitive"
+  consent      | "Consent"
+}
+
+// Where the interview goes after an answer. `to` has the id of a later question.
+pub type Skip = next | to(Text) | end
+
+// `gives_consent` only counts in a consent question, where every other answer is a refusal.
+pub data Answer { key id: Int, label: Label, gives_consent: Bool = false, skip: Skip = :next }
+
+pub type Answers = List<Answer> where 2 <= it.size <= max_answers, "Give from 2 to 30 answers."
+
+// All that an author writes. `seconds` is their estimate of the time to ask it and get an answer.
+pub data Content {
+  wording: Wording,
+  team: Team,
+  kind: Kind = :ordinary,
+  seconds: Seconds = 20,
+  answers: Answers,
+}
+
+pub data Question { key id: Text, author_id: Text, content: Content }
+
+// Returns what's wrong with the answers as a whole, in words for their author.
+pub fn Content.problem(self) -> Str? {
+  labels = Set.of(@answers.map(answer => unicode.lower(unicode.trim(answer.label))))
+  ids = Set.of(@answers.map(answer => answer.id))
+  if min(labels.size, ids.size) < @answers.size { return "Two of the answers are the same." }
+
+  yes_count = @answers.count(answer => answer.gives_consent)
+  if @kind is :consent and not (0 < yes_count < @answers.size) {
+    return "A consent question needs an answer that gives consent, and one that doesn't."
+  }
+
+  none
+}
+
+pub fn position_of(questions: [Question], id: Str) -> Size? {
+  questions.find_where(question => question.id == id)
+}
+
+// Whether a skip from the question at `from` can be followed. It can't if the question that it
+// names has been removed, or doesn't come later.
+pub fn can_follow(questions: [Question], from: Size, skip: Skip) -> Bool {
+  :to(id) = skip else return true
+  position_of(questions, id) is some(target) and target > from
+}

@@ -1,0 +1,27 @@
+// What one change may do to one form. `State.rules` applies these to every form that's saved. They
+// share no code with access.stet, so that one slip can't open both.
+import ../share/question { Question }
+import ../share/roles { Role }
+import ./state { Form }
+
+// Whoever is making the change.
+pub data Actor { id: Text, role: Role }
+
+pub fn questions_in(form: Form?) -> List<Question> {
+  if form is some(saved) { copy saved.questions } else { [] }
+}
+
+// Everyone else's questions are still there, unchanged, and there are no new ones in their names.
+pub fn leaves_others_alone(actor: Actor, was: [Question], now: [Question]) -> Bool {
+  was.all(one => one.author_id == actor.id or now.any(other => is_kept(one, other)))
+    and now.all(one => one.author_id == actor.id or was.any(other => is_kept(other, one)))
+}
+
+fn is_kept(was: Question, now: Question) -> Bool {
+  was.id == now.id and was.content == now.content and was.author_id == now.author_id
+}
+
+// The other rules tell questions apart by their ids.
+pub fn has_distinct_ids(questions: [Question]) -> Bool {
+  Set.of(questions.map(one => copy one.id)).size == questions.size
+}

@@ -1,0 +1,65 @@
+// What the scenes share: a small team, and short ways to write and find questions.
+import calls { Edit }
+import server/scenarios { TestClient }
+import ../share/form_details { Details }
+import ../share/question {
+  Answer, Answers, Content, Kind, Label, Question, Seconds, Skip, Team, Wording,
+}
+import ./account { signed_in }
+import ./forms
+import ./people { invited }
+import ./questions
+
+// Cora coordinates, Omar is the officer, and Ann and Bo are authors. They have one empty form.
+pub data Office {
+  cora: TestClient,
+  omar: TestClient,
+  ann: TestClient,
+  bo: TestClient,
+  form_id: Text,
+}
+
+pub fn new_office() -> Office {
+  cora = signed_in("admin")
+  form_id = cora.send(Server.forms.create(Details { title: "Flood survey", target_minutes: 2 }))
+  Office {
+    cora,
+    omar: invited("omar", :officer).0,
+    ann: invited("ann").0,
+    bo: invited("bo").0,
+    form_id,
+  }
+}
+
+pub fn yes_or_no(
+  wording: Wording,
+  kind: Kind = :ordinary,
+  yes: Skip = :next,
+  no: Skip = :next,
+  seconds: Seconds = 20,
+  team: Team = "Health",
+) -> Content {
+  answers: Answers = [
+    Answer { id: 1, label: "Yes", gives_consent: kind is :consent, skip: yes },
+    Answer { id: 2, label: "No", skip: no },
+  ]
+  Content { wording, team, kind, seconds, answers }
+}
+
+pub fn Office.add(self, author: TestClient, content: Content, before: Text? = none) -> Text {
+  author.send(Server.questions.add(@form_id, before, content))
+}
+
+pub fn Office.rewrite(self, author: TestClient, id: Str, content: Content) {
+  _ = author.send(Server.questions.update(@form_id, id, Edit.of(@question(id).content, content)))
+}
+
+pub fn Office.questions(self) -> List<Question> {
+  @cora.send(Server.forms.get(@form_id)).items.map(item => copy item.question)
+}
+
+pub fn Office.wordings(self) -> List<Text> { @questions().map(one => Text(one.content.wording)) }
+
+pub fn Office.question(self, id: Str) -> Question {
+  copy (@questions().first_where(one => one.id == id) else panic("it isn't in the form"))
+}

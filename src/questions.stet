@@ -1,0 +1,70 @@
+// What authors do to their questions.
+import calls { Edit, Seen }
+import server/backend { Tx, User }
+import ../share/question { can_follow, Content, position_of, Question }
+import ./access
+import ./state { max_questions, State }
+
+// Adds a question just before the one with the id `before`, or else at the end. Returns its id.
+export mutation add(
+  user: User,
+  edit db: State,
+  edit tx: Tx,
+  form_id: Text,
+  before: Text?,
+  content: Content,
+) -> Text {
+  var form = access.form_to_change(db, user, form_id, :add_question)
+  if form.questions.size >= max_questions {
+    fail calls.invalid("A form can't have more than {max_questions} questions.")
+  }
+
+  (id, at) = (tx.new_id(), place_before(form.questions, before))
+  form.questions.insert(at, Question { id, author_id: user.id, content })
+  check_content(form.questions, at, content)
+  db.forms.put(form_id, form)
+  id
+}
+
+export mutation update(
+  user: User,
+  edit db: State,
+  form_id: Text,
+  id: Text,
+  change: Edit<Content>,
+) -> Content {
+  var form = access.form(db, user, form_id)
+  at = access.question_at(user, form, id, :update)
+  content = change.over(form.questions[at].content)
+  if content == form.questions[at].content { return content }
+
+  check_content(form.questions, at, content)
+  form.questions[at].content = content
+  db.forms.put(form_id, form)
+  content
+}
+
+// Other people's skips to this question are left as they are, for their authors to mend.
+export mutation remove(user: User, edit db: State, form_id: Text, seen: Seen<Question>) {
+  var form = access.form(db, user, form_id)
+  at = access.question_at(user, form, seen.value.id, :remove)
+  seen.check_unchanged(form.questions[at])
+  _ = form.questions.remove(at)
+  db.forms.put(form_id, form)
+}
+
+fn place_before(questions: [Question], before: Text?) -> Size {
+  id = before else return questions.size
+  position_of(questions, id) else fail calls.invalid(
+    "The question that this was to go before has been removed. Choose another place."
+  )
+}
+
+fn check_content(questions: [Question], at: Size, content: Content) {
+  if content.problem() is some(problem) { fail calls.invalid(problem) }
+  for answer in content.answers {
+    if not can_follow(questions, at, answer.skip) {
+      fail calls.invalid("“{answer.label}” has to skip to a question that comes later in the form.")
+    }
+  }
+}

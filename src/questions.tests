@@ -1,0 +1,105 @@
+import tasks
+import server/scenarios { kill, start }
+import ./helpers { new_office, yes_or_no }
+import ./main { play }
+import ./account
+
+with scenarios
+
+test "authors add questions where they choose, and edit and remove their own" {
+  play(() => {
+    office = new_office()
+    water = office.add(office.ann, yes_or_no("Water?"))
+    roof = office.add(office.bo, yes_or_no("Roof?"))
+    _ = office.add(office.bo, yes_or_no("Food?"), before: roof)
+    office.rewrite(office.ann, water, yes_or_no("Clean water?"))
+    expect office.wordings() == ["Clean water?", "Food?", "Roof?"]
+    office.bo.send(Server.questions.remove(office.form_id, Seen.of(office.question(roof))))
+    expect office.wordings() == ["Clean water?", "Food?"]
+  })
+}
+
+test "nobody edits or removes someone else's question, whatever their role" {
+  play(() => {
+    office = new_office()
+    water = office.question(office.add(office.ann, yes_or_no("Water?")))
+    for other in [copy office.bo, copy office.omar, copy office.cora] {
+      expect office.rewrite(other, water.id, yes_or_no("Mine?")) fails e
+        and e.message == "Only its author can change a question."
+      forged = Question { ..water, author_id: other.send(Server.account.me()).id }
+      expect other.send(Server.questions.remove(office.form_id, Seen.of(forged))) fails e
+        and e.kind is :forbidden
+    }
+
+    expect office.questions() == [water]
+  })
+}
+
+test "a skip has to go to a later question" {
+  play(() => {
+    office = new_office()
+    first = office.add(office.ann, yes_or_no("First?"))
+    second = office.add(office.ann, yes_or_no("Second?"))
+    refusal = "“No” has to skip to a question that comes later in the form."
+    for target in [copy first, copy second, "unknown"] {
+      expect office.rewrite(office.ann, second, yes_or_no("Second?", no: :to(target))) fails e
+        and e.message == refusal
+    }
+
+    skipping = yes_or_no("New?", no: :to(second))
+    expect office.add(office.bo, skipping) fails e and e.message == refusal
+    _ = office.add(office.bo, skipping, before: second)
+  })
+}
+
+test "answers have to differ, and consent has to be possible to give and to refuse" {
+  play(() => {
+    office = new_office()
+    var repeated = yes_or_no("Water?")
+    repeated.answers[1].label = " yes"
+    expect office.add(office.ann, repeated) fails e and e.message.contains("are the same")
+    for gives_consent in [true, false] {
+      var consent = yes_or_no("May we?", :consent)
+      for edit answer in consent.answers { answer.gives_consent = gives_consent }
+      expect office.add(office.ann, consent) fails e and e.message.contains("one that doesn't")
+    }
+  })
+}
+
+test "a screen that's out of date can't overwrite or remove a newer edit" {
+  play(() => {
+    office = new_office()
+    seen = office.question(office.add(office.ann, yes_or_no("Water?")))
+    office.rewrite(office.ann, seen.id, yes_or_no("Clean water?"))
+    late_edit = Edit.of(seen.content, yes_or_no("Any water?"))
+    expect office.ann.send(Server.questions.update(office.form_id, seen.id, late_edit)) fails e
+      and e.code == "changed_elsewhere"
+    expect office.ann.send(Server.questions.remove(office.form_id, Seen.of(seen))) fails e
+      and e.code == "changed_elsewhere"
+    expect office.add(office.bo, yes_or_no("Food?"), before: "gone") fails e
+      and e.message.contains("Choose another place.")
+  })
+}
+
+test "four people add questions at once, and none is lost" {
+  play(() => {
+    office = new_office()
+    people = [copy office.ann, copy office.bo, copy office.omar, copy office.cora]
+    simulate(only: [], () => {
+      ids = tasks.map_index(people.size, i => office.add(people[i], yes_or_no("Mine?")))
+      expect office.questions().map(one => copy one.id).sorted() == ids.sorted()
+    })
+  })
+}
+
+test "a question is added once, even if it's sent again after the server is killed" {
+  play(() => {
+    office = new_office()
+    same_call = office.ann.with_header("idempotency-key", "k1")
+    id = office.add(same_call, yes_or_no("Water?"))
+    kill()
+    start([])
+    expect office.add(same_call, yes_or_no("Water?")) == id
+    expect office.wordings() == ["Water?"]
+  })
+}
