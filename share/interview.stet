@@ -48,5 +48,9 @@ pub spec fn leads_to(questions: [Question], route: [Step], to: Int) -> Bool {
 
 // How long it takes to ask a route's questions, in seconds.
 pub spec fn duration(questions: [Question], route: [Step]) -> Int {
-  route.sum(step => if step.at < questions.size { Int(questions[step.at].content.seconds) } else { 0 })
+  route.sum(step => if step.at < questions.size {
+    Int(questions[step.at].content.seconds)
+  } else {
+    0
+  })
 }

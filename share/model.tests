@@ -15,7 +15,15 @@ pub fn form_of(sketches: [Sketch]) -> List<Question> {
       (jump, gives_consent) = sketch.exits[id]
       Answer { id, label: "An answer", gives_consent, skip: skip_of(jump) }
     })) else panic("three answers are allowed")
-    content = Content { wording: "A question?", team: "Health", kind: sketch.kind, seconds: sketch.seconds, answers }
+
+    content = Content {
+      wording: "A question?",
+      team: "Health",
+      kind: sketch.kind,
+      seconds: sketch.seconds,
+      answers,
+    }
+
     Question { id: "{at}", author_id: "ann", content }
   })
 }

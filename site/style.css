@@ -25,3 +25,33 @@
 .sign-in-again[open] { display: grid; gap: 1rem }
 .sign-in-again > .row { order: -1 }
 .sign-in-again::backdrop { background: var(--background) }
+
+/* What makes a question sensitive has one color, on every screen. */
+:root { --sensitive: light-dark(#7434b3, #cba6f7); --sensitive-soft: light-dark(#f4ecfd, #33234a) }
+.badge.sensitive { color: var(--sensitive); background: var(--sensitive-soft) }
+.kind-ordinary { --kind: var(--muted-foreground); --kind-soft: var(--secondary) }
+.kind-sensitive { --kind: var(--sensitive); --kind-soft: var(--sensitive-soft) }
+.kind-consent { --kind: var(--primary-text); --kind-soft: var(--selected) }
+
+/* Questions */
+.filter { margin-bottom: .75rem }
+.question-list { display: grid; grid-template-columns: minmax(0, 1fr); gap: .6rem; padding: 0; margin: 0; list-style: none }
+.question-list > li { margin: 0; border: 1px solid var(--border); border-radius: var(--radius); background: var(--card) }
+.question { display: flex; flex: 1; gap: .9rem; align-items: start; min-width: 0; padding: .9rem 1rem }
+.question-number { flex: none; min-width: 2.4rem; padding: .15rem .3rem; border-radius: .4rem; color: var(--kind); background: var(--kind-soft); font-size: .8rem; font-weight: 650; text-align: center }
+.question-body { display: grid; flex: 1; gap: .45rem; min-width: 0; overflow-wrap: anywhere }
+.question h3 { margin: 0; font-size: 1rem; font-weight: 550; line-height: 1.4 }
+.question-facts { display: flex; flex-wrap: wrap; gap: .3rem .5rem; align-items: center; margin: 0; color: var(--muted-foreground); font-size: .82rem }
+.question-buttons { display: flex; gap: .25rem; align-items: center }
+.answers { display: flex; flex-wrap: wrap; gap: .35rem; padding: 0; margin: 0; list-style: none }
+.answers li { margin: 0; padding: .15rem .6rem; border: 1px solid var(--border); border-radius: .8rem; font-size: .85rem }
+.answers b { color: var(--primary-text); font-weight: 550 }
+.answers .yes { color: var(--success) }
+.answers .broken { border-color: var(--destructive); background: var(--destructive-soft) }
+.answers .broken b { color: var(--destructive) }
+
+@media (max-width: 40rem) {
+  .question { flex-wrap: wrap; gap: .5rem; padding: .75rem }
+  .question-body { flex-basis: 100%; order: 1 }
+  .question-buttons { margin-inline-start: auto }
+}

@@ -10,7 +10,7 @@ import ./state { Form, State }
 pub data FormSummary { key id: Text, details: Details }
 
 // A question, with its author's name and what this user may do to it.
-pub data Item { question: Question, author: Text, actions: List<QuestionAction> }
+pub data Item { question: Question, author: Text, is_mine: Bool, actions: List<QuestionAction> }
 
 pub data ShownForm { id: Text, details: Details, items: List<Item>, actions: List<FormAction> }
 
@@ -23,6 +23,7 @@ export query get(user: User, db: State, id: Text) -> ShownForm {
   items = form.questions.map(one => Item {
     question: one,
     author: account.name_of(db, one.author_id),
+    is_mine: one.author_id == user.id,
     actions: access.question_actions(user, form, one),
   })
 

@@ -1,6 +1,7 @@
 import test_tabs { css }
 import server/scenarios { anonymous }
 import ./account { signed_in }
+import ./helpers { new_office }
 import ./main { play }
 import ./people { invited }
 
@@ -14,6 +15,8 @@ test "a coordinator starts forms, which everyone sees with the newest first" wit
       tab.click("New form")
       tab.type("Title", title)
       tab.click("Start form")
+      expect tab.texts(css("h1")) == [title] and tab.has_text(css("main"), "no questions yet")
+      tab.click("Forms")
     }
 
     theirs.reload()
@@ -28,5 +31,23 @@ test "nobody else can start a form, and a visitor sees none" {
     expect other.send(Server.forms.create(Details { title: "Mine" })) fails e
       and e.message == "Only a coordinator can start a form."
     expect anonymous().send(Server.forms.list()) fails e and e.kind is :signed_out
+  })
+}
+
+test "a coordinator renames a form, and nobody else can" with test_tabs {
+  play(() => {
+    office = new_office()
+    tab = office.open(office.cora, "questions")
+    tab.click("More for this form")
+    tab.click("Change title or target")
+    tab.type("Title", "Storm survey")
+    tab.click("Save")
+    expect tab.texts(css("h1")) == ["Storm survey"]
+
+    expect not office.open(office.ann, "questions").is_visible("More for this form")
+    saved = office.ann.send(Server.forms.get(office.form_id)).details
+    change = Edit.of(saved, Details { ..saved, target_minutes: 90 })
+    expect office.ann.send(Server.forms.set_details(office.form_id, change)) fails e
+      and e.kind is :forbidden
   })
 }

@@ -1,5 +1,6 @@
 // What the scenes share: a small team, and short ways to write and find questions.
 import calls { Edit }
+import test_tabs { BrowserTab }
 import server/scenarios { TestClient }
 import ../share/form_details { Details }
 import ../share/question {
@@ -44,6 +45,10 @@ pub fn yes_or_no(
     Answer { id: 2, label: "No", skip: no },
   ]
   Content { wording, team, kind, seconds, answers }
+}
+
+pub fn Office.open(self, person: TestClient, screen: Str) -> BrowserTab {
+  person.open_tab("/forms/{@form_id}/{screen}")
 }
 
 pub fn Office.add(self, author: TestClient, content: Content, before: Text? = none) -> Text {

@@ -1,4 +1,5 @@
 import tasks
+import test_tabs { becomes_true, css }
 import server/scenarios { kill, start }
 import ./helpers { new_office, yes_or_no }
 import ./main { play }
@@ -101,5 +102,41 @@ test "a question is added once, even if it's sent again after the server is kill
     start([])
     expect office.add(same_call, yes_or_no("Water?")) == id
     expect office.wordings() == ["Water?"]
+  })
+}
+
+// ## Through the page
+
+test "the list shows each question with its skips, and offers changes only to its author"
+    with test_tabs {
+  play(() => {
+    office = new_office()
+    roof = office.add(office.bo, yes_or_no("Roof?", seconds: 75, team: "Shelter"))
+    _ = office.add(office.ann, yes_or_no("May we?", :consent, no: :end), before: roof)
+    _ = office.add(office.ann, yes_or_no("Ill?", :sensitive, yes: :to(roof)), before: roof)
+    tab = office.open(office.bo, "questions")
+    expect tab.texts(css(".question h3")) == ["May we?", "Ill?", "Roof?"]
+    expect tab.texts(css(".answers li"))
+      == ["Yes ✓ Gives consent", "No → End the interview", "Yes → Go to Q3", "No", "Yes", "No"]
+    expect tab.is_visible("Shelter · bo · 1 min 15 s") and tab.count(css(".badge.sensitive")) == 1
+    expect tab.is_visible("Edit Q3") and not tab.is_visible("Edit Q1")
+
+    tab.click("Only mine (1)")
+    expect tab.texts(css(".question-number")) == ["Q3"]
+  })
+}
+
+test "an author is warned of skips to a question that they remove, and others see them break"
+    with test_tabs {
+  play(() => {
+    office = new_office()
+    roof = office.add(office.bo, yes_or_no("Roof?"))
+    _ = office.add(office.ann, yes_or_no("Water?", yes: :to(roof)), before: roof)
+    (anns, bos) = (office.open(office.ann, "questions"), office.open(office.bo, "questions"))
+    bos.click("More for Q2")
+    bos.click("Remove")
+    expect bos.has_text(css("dialog"), "There are skips to it from Q1,")
+    bos.click("Remove question")
+    expect becomes_true(15s, () => anns.is_visible("Yes → Skips to a removed question"))
   })
 }

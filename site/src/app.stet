@@ -5,6 +5,7 @@ import ./layout { Layout }
 import ./account_screen
 import ./forms_screen
 import ./people_screen
+import ./questions_screen
 import ./reset_screens
 import ./sign_in { Welcome }
 

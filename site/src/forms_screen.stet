@@ -1,6 +1,7 @@
 // The first screen, which lists every form.
 import editing { Draft }
 import icons { Icon }
+import router
 import widgets/dialog
 import ../../share/form_details { Details }
 import ../../src/account
@@ -31,7 +32,11 @@ view FormsScreen() at "/" in Shell {
       </p>
     }
     <ul class="form-cards">
-      for summary in @summaries { <li class="card"><h2>{summary.details.title}</h2></li> }
+      for summary in @summaries {
+        <li class="card">
+          <h2><a href="/forms/{summary.id}/questions">{summary.details.title}</a></h2>
+        </li>
+      }
     </ul>
   </main>
   if @is_starting { <NewFormDialog on.close={@is_starting = false}/> }
@@ -46,8 +51,8 @@ view NewFormDialog(on.close) {
       edits={edit @draft}
       key="new"
       on.submit={
-        _ = await Server.forms.create(form)
-        on.close()
+        id = await Server.forms.create(form)
+        router.push("/forms/{id}/questions")
       }
     >
       <DetailsFields details={edit @draft}/>

@@ -1,0 +1,83 @@
+// The heading and the tabs that go around one form's screens.
+import editing { Draft }
+import icons { Icon }
+import router
+import widgets/dialog
+import widgets/menus
+import widgets/tabs
+import ../../share/question { Question }
+import ../../src/forms { ShownForm }
+import ./forms_screen { DetailsFields }
+import ./layout { Shell }
+
+table Tab   | title: Str {
+  questions | "Questions"
+}
+
+pub fn questions_of(shown: ShownForm) -> List<Question> {
+  shown.items.map(item => copy item.question)
+}
+
+pub view FormLayout(form_id: Text, children: view()) at "/forms/{form_id}" in Shell {
+  live shown = await Server.forms.get(form_id)
+  live tab = Tab.from_name(router.segments().get(2) else "") else :questions
+
+  <title>{@shown.details.title}</title>
+  <main class="flow">
+    <header class="form-heading">
+      <hgroup>
+        <h1>{@shown.details.title}</h1>
+      </hgroup>
+      if @shown.actions.has(:add_question) {
+        <a class="button primary" href="/forms/{form_id}/new">
+          <Icon name={icons.plus}/>"Add a question"
+        </a>
+      }
+      if @shown.actions.has(:rename) { <FormMenu shown={@shown}/> }
+    </header>
+    <tabs.Tabs
+      id="form-tabs"
+      aria-label="Parts of this form"
+      items={Tab.all}
+      selected={@tab}
+      on.select={router.push("/forms/{form_id}/{value.name}")}
+    >
+      view label(item) { {item.title} }
+    </tabs.Tabs>
+    <tabs.Panel id="form-tabs">children()</tabs.Panel>
+  </main>
+}
+
+view FormMenu(shown: ShownForm) {
+  var is_editing = false
+
+  <menus.Menu class="icon" aria-label="More for this form">
+    view label() { <Icon name={icons.ellipsis}/> }
+    <menus.MenuItem on.click={@is_editing = true}>"Change title or target"</menus.MenuItem>
+  </menus.Menu>
+  if @is_editing {
+    <DetailsDialog shown={shown} on.close={@is_editing = false}/>
+  }
+}
+
+view DetailsDialog(shown: ShownForm, on.close) {
+  var draft = Draft.of(shown.details)
+
+  <dialog.Dialog aria-label="Title and target" on.close={on.close()}>
+    <h2>"Title and target"</h2>
+    <form
+      edits={edit @draft}
+      key={shown.id}
+      on.submit={
+        await Server.forms.set_details(shown.id, form)
+        on.close()
+      }
+    >
+      <DetailsFields details={edit @draft}/>
+      <footer>
+        <button type="button" on.click={on.close()}>"Cancel"</button>
+        <button class="primary">"Save"</button>
+      </footer>
+    </form>
+  </dialog.Dialog>
+}

@@ -1,0 +1,28 @@
+// How the screens write numbers, times and skips.
+import ../../share/interview { destination }
+import ../../share/question { can_follow, Question, Skip }
+
+// A question goes by its place in the form, so its number changes as others are added.
+pub fn number(at: Size) -> Text { "Q{at + 1}" }
+
+pub fn numbers(positions: [Size]) -> Text { positions.map(number).join(", ") }
+
+pub fn time_text(seconds: Int) -> Text {
+  match (seconds / 60, seconds % 60) {
+    (0, rest) => "{rest} s"
+    (minutes, 0) => "{minutes} min"
+    (minutes, rest) => "{minutes} min {rest} s"
+  }
+}
+
+// Returns none for an answer that just goes on to the next question.
+pub fn skip_text(questions: [Question], from: Size, skip: Skip) -> Text? {
+  if not can_follow(questions, from, skip) { return "Skips to a removed question" }
+  match skip {
+    :next => none
+    :end => "End the interview"
+    :to(_) => "Go to {number(destination(questions, from, skip))}"
+  }
+}
+
+expect time_text(0) == "0 s" and time_text(120) == "2 min" and time_text(3_605) == "60 min 5 s"
