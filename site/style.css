@@ -55,3 +55,16 @@
   .question-body { flex-basis: 100%; order: 1 }
   .question-buttons { margin-inline-start: auto }
 }
+
+/* Writing a question */
+.titled { --gap: .35rem }
+.back { display: flex; gap: .35rem; align-items: center; width: fit-content; text-decoration: none }
+.kinds { display: grid; grid-template-columns: repeat(auto-fit, minmax(11rem, 1fr)); gap: .5rem }
+.kinds label { display: flex; gap: .55rem; align-items: start; padding: .65rem .75rem; border: 1px solid var(--border); border-radius: var(--radius); cursor: pointer }
+.kinds label:has(:checked) { border-color: var(--kind); background: var(--kind-soft) }
+.kinds small { display: block; color: var(--muted-foreground); font-weight: 400 }
+.answer-fields { display: grid; grid-template-columns: minmax(0, 1fr); gap: .5rem }
+.answer-fields > button { justify-self: start }
+.answer-row { display: flex; flex-wrap: wrap; gap: .5rem; align-items: center }
+.answer-row > div, .answer-row > select { flex: 1 1 9rem; width: 0 }
+.answer-row > div > input { width: 100% }

@@ -30,7 +30,9 @@ view QuestionsScreen(
   }
   <ul class="question-list">
     for at, item in @shown.items if item.is_mine or not @mine key item.question.id {
-      <li tabindex="-1"><QuestionRow form_id={form_id} all={@all} at={at} item={item}/></li>
+      <li id="q-{item.question.id}" tabindex="-1">
+        <QuestionRow form_id={form_id} all={@all} at={at} item={item}/>
+      </li>
     }
   </ul>
 }

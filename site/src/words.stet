@@ -7,6 +7,11 @@ pub fn number(at: Size) -> Text { "Q{at + 1}" }
 
 pub fn numbers(positions: [Size]) -> Text { positions.map(number).join(", ") }
 
+// Keeps a question short enough for a line in a list of choices.
+pub fn shortened(wording: Str) -> Text {
+  if wording.size <= 70 { wording } else { "{wording.first_bytes(66).trim()}…" }
+}
+
 pub fn time_text(seconds: Int) -> Text {
   match (seconds / 60, seconds % 60) {
     (0, rest) => "{rest} s"

@@ -1,0 +1,143 @@
+// The screens that add a question and edit one.
+import drafts
+import editing { Draft }
+import icons { Icon }
+import router
+import ../../share/question { Content, position_of, Question }
+import ../../src/forms { ShownForm }
+import ../../src/questions
+import ./form_layout { questions_of }
+import ./layout { Shell }
+import ./question_fields { fill_in_answers, QuestionFields }
+import ./words { number, shortened }
+
+view NewQuestionScreen(form_id: Text) at "/forms/{form_id}/new" in Shell {
+  live shown = await Server.forms.get(form_id)
+
+  <EditorFrame shown={@shown} title="Add a question">
+    <NewQuestionForm shown={@shown}/>
+  </EditorFrame>
+}
+
+view NewQuestionForm(shown: ShownForm) {
+  live all = questions_of(shown)
+  live last_team =
+    shown.items.last_where(item => item.is_mine).map(item => copy item.question.content.team)
+  var before: Text? = none
+  live at = position_of(@all, @before else "") else @all.size
+  var draft = Draft<Content>.blank().preset((edit new) => {
+    fill_in_answers(edit new)
+    if @last_team is some(team) { new.team.set(team) }
+  })
+
+  <div class="with-aside">
+    <form
+      class="card"
+      edits={edit @draft}
+      key={shown.id}
+      on.submit={
+        id = await Server.questions.add(shown.id, @before, form)
+        form.reset()
+        router.push("/forms/{shown.id}/questions#q-{id}")
+      }
+    >
+      <PlaceSelect all={@all} before={edit @before}/>
+      <QuestionFields content={edit @draft} all={@all} first_later={@at}/>
+      <drafts.Autosave name="new question"/>
+      <footer>
+        <button
+          type="button"
+          on.click={
+            form.reset()
+            router.push("/forms/{shown.id}/questions")
+          }
+        >
+          "Cancel"
+        </button>
+        <button class="primary">"Add question"</button>
+      </footer>
+    </form>
+  </div>
+}
+
+pub view PlaceSelect(all: [Question], edit before: Text?) {
+  <label>
+    "Place in the form"
+    <select value={@before else ""} on.change={@before = if value == "" { none } else { value }}>
+      <option value="">"At the end"</option>
+      for at, other in all {
+        <option value={other.id}>"Before {number(at)}: {shortened(other.content.wording)}"</option>
+      }
+      if @before is some(id) and position_of(all, id) is none {
+        <option value={id}>"Choose again: that question has been removed"</option>
+      }
+    </select>
+  </label>
+}
+
+view EditQuestionScreen(form_id: Text, id: Text) at "/forms/{form_id}/questions/{id}" in Shell {
+  live shown = await Server.forms.get(form_id)
+  live all = questions_of(@shown)
+
+  if position_of(@all, id) is some(at) {
+    <EditorFrame shown={@shown} title="Edit {number(at)}">
+      if @shown.items[at].actions.has(:update) {
+        <EditQuestionForm shown={@shown} saved={@all[at]} at={at}/>
+      } else {
+        <p class="alert">"Only its author can change a question."</p>
+      }
+    </EditorFrame>
+  } else {
+    <EditorFrame shown={@shown} title="Edit a question">
+      <p class="alert">"That question has been removed."</p>
+    </EditorFrame>
+  }
+}
+
+view EditQuestionForm(shown: ShownForm, saved: Question, at: Size) {
+  live all = questions_of(shown)
+  var draft = Draft.of(saved.content)
+
+  fn close() { router.push("/forms/{shown.id}/questions#q-{saved.id}") }
+
+  <div class="with-aside">
+    <form
+      class="card"
+      edits={edit @draft}
+      key={saved.id}
+      on.submit={
+        await Server.questions.update(shown.id, saved.id, form)
+        close()
+      }
+    >
+      <QuestionFields content={edit @draft} all={@all} first_later={at + 1}/>
+      <drafts.Autosave name="question"/>
+      <footer>
+        <button
+          type="button"
+          on.click={
+            form.reset()
+            close()
+          }
+        >
+          "Cancel"
+        </button>
+        <button class="primary">"Save"</button>
+      </footer>
+    </form>
+  </div>
+}
+
+view EditorFrame(shown: ShownForm, title: Str, children: view()) {
+  <title>{title}</title>
+  <main class="flow">
+    <div class="stack titled">
+      <a class="back" href="/forms/{shown.id}/questions">
+        <Icon name={icons.arrow_left}/>{shown.details.title}
+      </a>
+      <h1>{title}</h1>
+    </div>
+    children()
+    <drafts.UnsavedDrafts/>
+  </main>
+}

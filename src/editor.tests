@@ -1,0 +1,97 @@
+// Writing questions through the page.
+import calls { Seen }
+import test_tabs { css, wait }
+import server/scenarios
+import ./helpers { new_office, yes_or_no }
+import ./main { play }
+import ./questions
+
+with scenarios, test_tabs
+
+test "an author writes a consent question, with skips, ahead of the others" {
+  play(() => {
+    office = new_office()
+    _ = office.add(office.bo, yes_or_no("Ill?", :sensitive))
+    roof = office.add(office.bo, yes_or_no("Roof?"))
+    tab = office.open(office.ann, "questions")
+    tab.click("Add a question")
+    tab.type("Place in the form", "Before Q1: Ill?")
+    tab.type("Question, as it's read aloud", "May we ask about health?")
+    tab.click("Consent")
+    tab.type("Team that's asking", "Protection")
+    tab.type("Seconds to ask and answer", "45")
+    tab.type("After answer 2", "Go to Q2: Roof?")
+    tab.click("Add an answer")
+    tab.type("Answer 3", "Stop now")
+    tab.type("After answer 3", "End the interview")
+    tab.click("Add question")
+
+    expect tab.texts(css(".question h3")) == ["May we ask about health?", "Ill?", "Roof?"]
+    saved = copy office.questions()[0].content
+    expect (saved.kind, saved.team, saved.seconds) == (:consent, "Protection", 45)
+    expect saved.answers.map(answer => (Text(answer.label), answer.gives_consent, copy answer.skip))
+      == [("Yes", true, :next), ("No", false, :to(roof)), ("Stop now", false, :end)]
+  })
+}
+
+test "a mistake is explained, and what was typed stays, even through a reload" {
+  play(() => {
+    office = new_office()
+    tab = office.open(office.ann, "new")
+    tab.type("Question, as it's read aloud", "Water?")
+    tab.type("Seconds to ask and answer", "0")
+    tab.click("Add question")
+    expect tab.has_text(css("form"), "Enter a number of seconds from 1 to 900.")
+    expect tab.has_text(css("form"), "Enter a team's name")
+
+    tab.type("Seconds to ask and answer", "10")
+    tab.type("Team that's asking", "Water")
+    tab.type("Answer 2", "yes")
+    tab.click("Add question")
+    expect tab.is_visible("Two of the answers are the same.")
+    wait(5s)
+    tab.reload()
+    expect tab.value("Question, as it's read aloud") == "Water?" and tab.value("Answer 2") == "yes"
+  })
+}
+
+test "a question is added once, whatever the network does" {
+  play(() => {
+    office = new_office()
+    _ = office.add(office.ann, yes_or_no("Water?"))
+    tab = office.open(office.ann, "new")
+    expect tab.value("Team that's asking") == "Health"
+    tab.type("Question, as it's read aloud", "Soap?")
+    tab.set_network(each(:lost_request(1), :lost_reply(1), :repeat(5s)))
+    tab.click("Add question")
+    wait(45s)
+    expect office.wordings() == ["Water?", "Soap?"]
+  })
+}
+
+test "an author has to mend a broken skip when they edit, and is offered only later questions" {
+  play(() => {
+    office = new_office()
+    _ = office.add(office.bo, yes_or_no("First?"))
+    gone = office.add(office.bo, yes_or_no("Gone?"))
+    _ = office.add(office.bo, yes_or_no("Last?"))
+    water = office.add(office.ann, yes_or_no("Water?", no: :to(gone)), before: gone)
+    office.bo.send(Server.questions.remove(office.form_id, Seen.of(office.question(gone))))
+
+    tab = office.open(office.ann, "questions")
+    tab.click("Edit Q2")
+    tab.click("Save")
+    expect office.question(water).content.answers[1].skip == :to(gone)
+    tab.click("Edit Q2")
+    expect tab.count(css("option", text: "Go to Q1: First?")) == 0
+    tab.type("Question, as it's read aloud", "Clean water?")
+    tab.click("Save")
+    expect tab.is_visible("“No” has to skip to a question that comes later in the form.")
+    tab.type("After answer 2", "Go to Q3: Last?")
+    tab.click("Save")
+    expect tab.is_visible("No → Go to Q3") and tab.is_visible("Clean water?")
+
+    expect office.open(office.bo, "questions/{water}")
+      .is_visible("Only its author can change a question.")
+  })
+}
