@@ -24,7 +24,7 @@ pub fn form_of(sketches: [Sketch]) -> List<Question> {
       answers,
     }
 
-    Question { id: "{at}", author_id: "ann", content }
+    Question("{at}", "ann", content)
   })
 }
 

@@ -38,7 +38,39 @@ pub data Content {
   answers: Answers,
 }
 
-pub data Question { key id: Text, author_id: Text, content: Content }
+pub type Note = Text
+  where not it.is_blank() and it.char_count() <= 1_000,
+    "Say what has to change, in up to 1,000 characters."
+
+// An officer's decision. It has a note if the question was sent back.
+pub data Verdict { officer_id: Text, at: Moment, note: Text = "" }
+
+pub type Review = not_needed | waiting | approved(Verdict) | sent_back(Verdict)
+
+pub data Question { key id: Text, author_id: Text, content: Content, review: Review }
+  where content.kind is :ordinary or review is not :not_needed
+
+pub fn Question.new(id: Str, author_id: Str, content: Content) -> Question {
+  Question {
+    id,
+    author_id,
+    content,
+    review: if content.kind is :ordinary { :not_needed } else { :waiting },
+  }
+}
+
+// Cancels any approval. A question that has needed one still does, even if it's no longer marked.
+pub fn Question.edited(self, content: Content) -> Question {
+  if @review is :not_needed { return Question(@id, @author_id, content) }
+  Question { ..self, content, review: :waiting }
+}
+
+pub fn Review.verdict(self) -> Verdict? {
+  match self {
+    :approved(verdict) | :sent_back(verdict) => verdict
+    :not_needed | :waiting => none
+  }
+}
 
 // Returns what's wrong with the answers as a whole, in words for their author.
 pub fn Content.problem(self) -> Str? {

@@ -2,12 +2,12 @@
 // user themselves. The page is sent the same answers, so it offers only what would be allowed.
 import calls
 import server/backend { User }
-import ../share/question { position_of, Question }
+import ../share/question { position_of, Question, Review }
 import ../share/roles { Role }
 import ./state { Form, State }
 
 pub type FormAction = add_question | rename
-pub type QuestionAction = update | remove
+pub type QuestionAction = update | remove | approve | send_back
 
 // These return why an action is refused, or none if it's allowed. The first row that matches wins.
 table form_refusal(action: FormAction, role: Role) -> Str? {
@@ -16,9 +16,19 @@ table form_refusal(action: FormAction, role: Role) -> Str? {
   :rename       | _            => "Only a coordinator can change a form's details."
 }
 
-table question_refusal(action: QuestionAction, is_author: Bool) -> Str? {
-  :update or :remove | true  => none
-  :update or :remove | false => "Only its author can change a question."
+table question_refusal(action: QuestionAction, role: Role, is_author: Bool) -> Str? {
+  :update or :remove     | _        | true  => none
+  :update or :remove     | _        | false => "Only its author can change a question."
+  :approve or :send_back | :officer | false => none
+  :approve or :send_back | :officer | true  => "Another officer has to review your own question."
+  :approve or :send_back | _        | _     => "Only a data protection officer can approve a question or send it back."
+}
+
+table review_refusal(action: QuestionAction, review: Review) -> Str? {
+  :approve   | :not_needed   => "That question doesn't need approval."
+  :approve   | :approved(_)  => "That question has already been approved."
+  :send_back | :sent_back(_) => "That question has already been sent back."
+  _          | _             => none
 }
 
 fn refusal_on_form(user: User, _saved: Form, action: FormAction) -> Str? {
@@ -26,7 +36,8 @@ fn refusal_on_form(user: User, _saved: Form, action: FormAction) -> Str? {
 }
 
 fn refusal_on_question(user: User, _saved: Form, asked: Question, action: QuestionAction) -> Str? {
-  question_refusal(action, is_author: asked.author_id == user.id)
+  question_refusal(action, roles.with_rank(user.role), is_author: asked.author_id == user.id)
+    else review_refusal(action, asked.review)
 }
 
 pub fn form_actions(user: User, saved: Form) -> List<FormAction> {

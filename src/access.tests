@@ -1,9 +1,12 @@
 import server/access_test { Customer }
 import server/scenarios { anonymous }
 import server/two_worlds
+import ../share/form_details { Details }
 import ./account { signed_in }
+import ./helpers { Office, yes_or_no }
 import ./main { play }
 import ./people { invited }
+import ./forms
 
 // Everyone works on the same forms, so this tests only that a role can't use another's exports, and
 // that a visitor or someone who has left can't use any. It finds each export by itself.
@@ -33,19 +36,34 @@ const not_for_authors = """
   /_calls/forms/list /_calls/forms/get /_calls/questions/*
   """
 
+const not_for_officers = "{not_for_authors} /_calls/reviews/*"
+
 fn set_up_users(name: Str) -> Customer {
   coordinator = signed_in("admin")
   ((author, _), (officer, _)) = (invited(name), invited("officer-{name}", :officer))
   (leaver, leaver_id) = invited("left-{name}", :coordinator)
   coordinator.send(Server.people.set_disabled(leaver_id, true))
+
+  // The test copies these calls, which it couldn't make up.
+  form_id = coordinator.send(Server.forms.create(Details { title: "Survey for {name}" }))
+  office = Office { cora: coordinator, omar: officer, ann: author, bo: author, form_id }
+  last = office.add(author, yes_or_no("Ill, {name}?", :sensitive))
+  _ = office.add(
+    author,
+    yes_or_no("May we, {name}?", :consent, no: :end, seconds: 30),
+    before: last,
+  )
+  office.approve(last)
+  office.send_back(last, "Why, {name}?")
   Customer {
     people: [copy author, copy officer],
-    staff: [coordinator],
+    staff: [copy coordinator],
     staff_only: ["/_calls/people/*"],
     refused: [
       (author, not_for_authors),
-      (officer, not_for_authors),
-      (leaver, "/_calls/forms/* /_calls/people/* /_calls/questions/*"),
+      (officer, not_for_officers),
+      (coordinator, "/_calls/reviews/*"),
+      (leaver, "/_calls/forms/* /_calls/people/* /_calls/questions/* /_calls/reviews/*"),
     ],
   }
 }

@@ -21,6 +21,28 @@ fn is_kept(was: Question, now: Question) -> Bool {
   was.id == now.id and was.content == now.content and was.author_id == now.author_id
 }
 
+// A question that's approved says just what it said before this change.
+pub fn approves_no_edit(was: [Question], now: [Question]) -> Bool {
+  now.all(
+    one => one.review is not :approved(_)
+      or was.any(other => other.id == one.id and other.content == one.content)
+  )
+}
+
+// Each verdict was already on that question, or is this officer's on someone else's.
+pub fn has_only_officers_verdicts(actor: Actor, was: [Question], now: [Question]) -> Bool {
+  now.all(one => {
+    verdict = one.review.verdict() else return true
+    was.any(other => other.id == one.id and other.review == one.review)
+      or (actor.role is :officer and verdict.officer_id == actor.id and one.author_id != actor.id)
+  })
+}
+
+pub fn still_needs_approval(was: [Question], now: [Question]) -> Bool {
+  reviewed = Set.of(was.filter(one => one.review is not :not_needed).map(one => copy one.id))
+  now.all(one => one.review is not :not_needed or not reviewed.has(one.id))
+}
+
 // The other rules tell questions apart by their ids.
 pub fn has_distinct_ids(questions: [Question]) -> Bool {
   Set.of(questions.map(one => copy one.id)).size == questions.size

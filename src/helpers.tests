@@ -1,15 +1,16 @@
 // What the scenes share: a small team, and short ways to write and find questions.
-import calls { Edit }
+import calls { Edit, Seen }
 import test_tabs { BrowserTab }
 import server/scenarios { TestClient }
 import ../share/form_details { Details }
 import ../share/question {
-  Answer, Answers, Content, Kind, Label, Question, Seconds, Skip, Team, Wording,
+  Answer, Answers, Content, Kind, Label, Note, Question, Seconds, Skip, Team, Wording,
 }
 import ./account { signed_in }
 import ./forms
 import ./people { invited }
 import ./questions
+import ./reviews
 
 // Cora coordinates, Omar is the officer, and Ann and Bo are authors. They have one empty form.
 pub data Office {
@@ -57,6 +58,14 @@ pub fn Office.add(self, author: TestClient, content: Content, before: Text? = no
 
 pub fn Office.rewrite(self, author: TestClient, id: Str, content: Content) {
   _ = author.send(Server.questions.update(@form_id, id, Edit.of(@question(id).content, content)))
+}
+
+pub fn Office.approve(self, id: Str) {
+  @omar.send(Server.reviews.approve(@form_id, Seen.of(@question(id))))
+}
+
+pub fn Office.send_back(self, id: Str, note: Note) {
+  @omar.send(Server.reviews.send_back(@form_id, Seen.of(@question(id)), note))
 }
 
 pub fn Office.questions(self) -> List<Question> {

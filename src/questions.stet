@@ -20,7 +20,7 @@ export mutation add(
   }
 
   (id, at) = (tx.new_id(), place_before(form.questions, before))
-  form.questions.insert(at, Question { id, author_id: user.id, content })
+  form.questions.insert(at, Question(id, user.id, content))
   check_content(form.questions, at, content)
   db.forms.put(form_id, form)
   id
@@ -39,7 +39,7 @@ export mutation update(
   if content == form.questions[at].content { return content }
 
   check_content(form.questions, at, content)
-  form.questions[at].content = content
+  form.questions[at] = form.questions[at].edited(content)
   db.forms.put(form_id, form)
   content
 }

@@ -7,6 +7,7 @@ import ./forms
 import ./people
 import ./questions
 import ./reset
+import ./reviews
 import ./state { database }
 
 pub fn config() -> http.Config {
@@ -22,6 +23,7 @@ pub fn add(edit router: backend.Router) {
   people.add_routes(edit router)
   questions.add_routes(edit router)
   reset.add_routes(edit router)
+  reviews.add_routes(edit router)
   backend.add_sign_out(edit router, database)
   router.background(() => account_mail.send_links(database))
 }

@@ -57,12 +57,23 @@ pub State is saved_state.Stored {
       same_forms or is_coordinator,
     )
 
-    only_own = forms.all_changes(before.forms, (_, was, now) => {
-      form_rules.leaves_others_alone(actor, questions_in(was), questions_in(now))
-    })
-
+    only_own =
+      each_form(before, after, (was, now) => form_rules.leaves_others_alone(actor, was, now))
     kept_only_own = tx.keeps_rule("authors change only their own questions", only_own)
     proved require kept_only_own
+
+    is_cancelled = each_form(before, after, form_rules.approves_no_edit)
+    kept_is_cancelled = tx.keeps_rule("an edit cancels a question's approval", is_cancelled)
+    proved require kept_is_cancelled
+
+    by_officer =
+      each_form(before, after, (was, now) => form_rules.has_only_officers_verdicts(actor, was, now))
+    kept_by_officer =
+      tx.keeps_rule("only an officer reviews, and never their own question", by_officer)
+    proved require kept_by_officer
+
+    still_needed = each_form(before, after, form_rules.still_needs_approval)
+    tx.guard_rule("a question that has needed approval always needs it", still_needed)
   }
 
   // These hold for every form that's stored, and a new build tests them as it starts.
@@ -73,4 +84,12 @@ pub State is saved_state.Stored {
 
     checks.guard_rule("no two questions in a form share an id", are_distinct)
   }
+}
+
+// Tests the questions of each form that has changed, as they were and as they are now.
+fn each_form(before: State, after: State, holds: fn([Question], [Question]) -> Bool) -> Bool {
+  after.forms.all_changes(
+    before.forms,
+    (_, was, now) => holds(questions_in(was), questions_in(now)),
+  )
 }

@@ -1,14 +1,19 @@
 // These tests break each rule on purpose. The mutations never do, so nothing else would notice if a
 // rule were weakened or removed.
+import ../share/question { Review, Verdict }
 import ./helpers { yes_or_no }
 
 fn draft(questions: List<Question> = []) -> Form {
   Form { details: Details { title: "Flood survey" }, questions }
 }
 
-fn water(author_id: Str = "ann") -> Question {
-  Question { id: "water", author_id, content: yes_or_no("Water?") }
+fn water(author_id: Str = "ann") -> Question { Question("water", author_id, yes_or_no("Water?")) }
+
+fn illness(review: Review = :waiting) -> Question {
+  Question { id: "illness", author_id: "ann", content: yes_or_no("Ill?", :sensitive), review }
 }
+
+fn by(officer_id: Str) -> Verdict { Verdict { officer_id, at: Moment.epoch() } }
 
 // Returns the rule that stops this person from turning one form into the other, if any does.
 fn broken_rule(user_id: Str, role: Role, was: Form?, now: Form?) -> Text? {
@@ -60,4 +65,33 @@ test "nobody takes a question, or gives theirs away" {
 test "no two questions in a form share an id" {
   expect broken_rule("bo", :author, draft([water()]), draft([water("bo"), water()]))
     == "no two questions in a form share an id"
+}
+
+test "an edit cancels a question's approval" {
+  approved = illness(:approved(by("omar")))
+  reworded = Question { ..approved, content: yes_or_no("HIV?", :sensitive) }
+  expect broken_rule("ann", :author, draft([approved]), draft([reworded]))
+    == "an edit cancels a question's approval"
+  cancelled = Question { ..reworded, review: :waiting }
+  expect broken_rule("ann", :author, draft([approved]), draft([cancelled])) is none
+}
+
+test "only an officer reviews, and never their own question" {
+  (user_id, role, signed_by) = each(
+    ("omar", Role.officer, "olga"),
+    ("ann", Role.officer, "ann"),
+    ("bo", Role.author, "bo"),
+    ("cora", Role.coordinator, "cora"),
+  )
+  review = each(Review.approved(by(signed_by)), Review.sent_back(by(signed_by)))
+  expect broken_rule(user_id, role, draft([illness()]), draft([illness(review)]))
+    == "only an officer reviews, and never their own question"
+  expect broken_rule("omar", :officer, draft([illness()]), draft([illness(:approved(by("omar")))]))
+    is none
+}
+
+test "a question that has needed approval always needs it" {
+  unmarked = Question("illness", "ann", yes_or_no("Ill?"))
+  expect broken_rule("ann", :author, draft([illness()]), draft([unmarked]))
+    == "a question that has needed approval always needs it"
 }

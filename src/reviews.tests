@@ -1,0 +1,100 @@
+import tasks
+import server/scenarios
+import ./account
+import ./helpers { new_office, yes_or_no }
+import ./main { play }
+import ./people { invited }
+
+with scenarios
+
+test "sensitive and consent questions wait for approval, and ordinary ones don't" {
+  play(() => {
+    office = new_office()
+    for kind in question.Kind.all { _ = office.add(office.ann, yes_or_no("Well?", kind)) }
+    expect office.questions().map(one => copy one.review) == [:not_needed, :waiting, :waiting]
+  })
+}
+
+test "any edit cancels that question's approval, and no other's" {
+  play(() => {
+    office = new_office()
+    original = yes_or_no("Ill?", :sensitive)
+    (id, other) = (office.add(office.ann, original), office.add(office.ann, original))
+    office.approve(other)
+    for edited in [
+      yes_or_no("Unwell?", :sensitive),
+      yes_or_no("Ill?", :sensitive, no: :end),
+      yes_or_no("Ill?", :sensitive, seconds: 21),
+      yes_or_no("Ill?", :sensitive, team: "Water"),
+      yes_or_no("Ill?", :ordinary),
+    ] {
+      office.approve(id)
+      office.rewrite(office.ann, id, original)
+      expect office.question(id).review is :approved(_)
+      office.rewrite(office.ann, id, edited)
+      expect office.question(id).review is :waiting
+      office.rewrite(office.ann, id, original)
+      expect office.question(id).review is :waiting
+    }
+
+    expect office.question(other).review is :approved(_)
+  })
+}
+
+test "only an officer decides, and not on their own question" {
+  play(() => {
+    office = new_office()
+    seen = Seen.of(office.question(office.add(office.omar, yes_or_no("Ill?", :sensitive))))
+    call = each(
+      Server.reviews.approve(office.form_id, seen),
+      Server.reviews.send_back(office.form_id, seen, "Why?"),
+    )
+    for other in [copy office.ann, copy office.cora] {
+      expect other.send(call) fails e
+        and e.message == "Only a data protection officer can approve a question or send it back."
+    }
+
+    expect office.omar.send(call) fails e
+      and e.message == "Another officer has to review your own question."
+    invited("olga", :officer).0.send(call)
+  })
+}
+
+test "an officer who has lost the role can't approve" {
+  play(() => {
+    office = new_office()
+    id = office.add(office.ann, yes_or_no("Ill?", :sensitive))
+    office.cora.send(Server.people.set_role(office.omar.send(Server.account.me()).id, :author))
+    expect office.approve(id) fails e and e.kind is :forbidden
+  })
+}
+
+test "an unmarked question that's sent back needs approval from then on" {
+  play(() => {
+    office = new_office()
+    id = office.add(office.ann, yes_or_no("Religion?"))
+    expect office.approve(id) fails e and e.message == "That question doesn't need approval."
+    office.send_back(id, "This is sensitive.")
+    expect office.question(id).review is :sent_back(verdict)
+      and verdict.note == "This is sensitive."
+    office.rewrite(office.ann, id, yes_or_no("Faith?"))
+    expect office.question(id).review is :waiting
+  })
+}
+
+test "if an edit and an approval race, the new wording is never approved" {
+  play(() => {
+    office = new_office()
+    seen = office.question(office.add(office.ann, yes_or_no("Ill?", :sensitive)))
+    simulate(only: [], () => {
+      _ = tasks.map_index(2, i => if i == 0 {
+        office.rewrite(office.ann, seen.id, yes_or_no("HIV?", :sensitive))
+      } else {
+        _ = office.omar.post_call(Server.reviews.approve(office.form_id, Seen.of(seen)))
+      })
+
+      saved = office.question(seen.id)
+      expect saved.content.wording == "HIV?" and saved.review is :waiting
+    })
+  })
+}
