@@ -68,3 +68,8 @@
 .answer-row { display: flex; flex-wrap: wrap; gap: .5rem; align-items: center }
 .answer-row > div, .answer-row > select { flex: 1 1 9rem; width: 0 }
 .answer-row > div > input { width: 100% }
+
+/* Approvals */
+.pile { display: grid; grid-template-columns: minmax(0, 1fr); gap: .75rem; margin-block: .5rem 2rem; outline: none }
+.alert + .pile { margin-top: 1.5rem }
+.note { margin: 0; padding: .5rem .75rem; border-radius: var(--radius); background: var(--destructive-soft); white-space: pre-line }

@@ -9,8 +9,16 @@ import ./state { Form, State }
 
 pub data FormSummary { key id: Text, details: Details }
 
-// A question, with its author's name and what this user may do to it.
-pub data Item { question: Question, author: Text, is_mine: Bool, actions: List<QuestionAction> }
+// A question, with its position, the names of its author and its reviewer, and what this user may
+// do to it.
+pub data Item {
+  question: Question,
+  at: Size,
+  author: Text,
+  officer: Text?,
+  is_mine: Bool,
+  actions: List<QuestionAction>,
+}
 
 pub data ShownForm { id: Text, details: Details, items: List<Item>, actions: List<FormAction> }
 
@@ -20,14 +28,20 @@ export query list(user: User, db: State) -> List<FormSummary> {
 
 export query get(user: User, db: State, id: Text) -> ShownForm {
   form = access.form(db, user, id)
-  items = form.questions.map(one => Item {
+  items = List.filled_by(form.questions.size, at => item_at(db, user, form, at))
+  ShownForm { id, details: form.details, items, actions: access.form_actions(user, form) }
+}
+
+fn item_at(db: State, user: User, form: Form, at: Size) -> Item {
+  one = form.questions[at]
+  Item {
     question: one,
+    at,
     author: account.name_of(db, one.author_id),
+    officer: one.review.verdict().map(verdict => Text(account.name_of(db, verdict.officer_id))),
     is_mine: one.author_id == user.id,
     actions: access.question_actions(user, form, one),
-  })
-
-  ShownForm { id, details: form.details, items, actions: access.form_actions(user, form) }
+  }
 }
 
 // Returns the new form's id.

@@ -1,4 +1,5 @@
 import tasks
+import test_tabs { becomes_true, css }
 import server/scenarios
 import ./account
 import ./helpers { new_office, yes_or_no }
@@ -96,5 +97,51 @@ test "if an edit and an approval race, the new wording is never approved" {
       saved = office.question(seen.id)
       expect saved.content.wording == "HIV?" and saved.review is :waiting
     })
+  })
+}
+
+// ## Through the page
+
+test "the officer approves one question and sends one back, which its author mends" with test_tabs {
+  play(() => {
+    office = new_office()
+    _ = office.add(office.bo, yes_or_no("May we?", :consent))
+    _ = office.add(office.bo, yes_or_no("Roof?"))
+    _ = office.add(office.ann, yes_or_no("Ill?", :sensitive))
+    tab = office.open(office.omar, "approvals")
+    expect tab.texts(css(".pile-waiting h3")) == ["May we?", "Ill?"]
+    tab.click("Approve Q1")
+    tab.click("Send back Q3")
+    tab.type("What has to change?", "Let them decline.")
+    tab.click("Send it back")
+    expect tab.texts(css(".pile h2"))
+      == ["Sent back (1)", "Approved (1)", "Not marked as sensitive (1)"]
+    expect tab.has_text(css(".pile-approved"), "Approved by omar")
+
+    anns = office.open(office.ann, "approvals")
+    expect anns.is_visible("omar: Let them decline.")
+    expect not anns.is_visible("Approve Q3") and not anns.is_visible("Send back Q1")
+    anns.click("Edit Q3")
+    anns.click("Add an answer")
+    anns.type("Answer 3", "Prefers not to say")
+    anns.click("Save")
+    expect becomes_true(15s, () => tab.texts(css(".pile-waiting h3")) == ["Ill?"])
+    tab.click("Approve Q3")
+    expect tab.is_visible("No question is waiting for approval.")
+  })
+}
+
+test "Approve is refused once if the question changed while the officer had it open"
+    with test_tabs {
+  play(() => {
+    office = new_office()
+    id = office.add(office.ann, yes_or_no("Ill?", :sensitive))
+    tab = office.open(office.omar, "approvals")
+    office.rewrite(office.ann, id, yes_or_no("HIV?", :sensitive))
+    expect becomes_true(15s, () => tab.is_visible("HIV?"))
+    tab.click("Approve Q1")
+    expect tab.has_text(css("body"), "has changed since") and office.question(id).review is :waiting
+    tab.click("Approve Q1")
+    expect office.question(id).review is :approved(_)
   })
 }

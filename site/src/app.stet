@@ -3,6 +3,7 @@ import calls { CallError }
 import site
 import ./layout { Layout }
 import ./account_screen
+import ./approvals_screen
 import ./editor_screens
 import ./forms_screen
 import ./people_screen

@@ -125,6 +125,17 @@ view EditQuestionForm(shown: ShownForm, saved: Question, at: Size) {
         <button class="primary">"Save"</button>
       </footer>
     </form>
+    <aside>
+      match saved.review {
+        :approved(_) => <p class="alert warning">
+          "This question is approved. Saving any change cancels that."
+        </p>
+        :sent_back(verdict) => <p class="alert danger">
+          "The officer sent this back: {verdict.note}"
+        </p>
+        else => {}
+      }
+    </aside>
   </div>
 }
 

@@ -12,6 +12,7 @@ import ./layout { Shell }
 
 table Tab   | title: Str {
   questions | "Questions"
+  approvals | "Approvals"
 }
 
 pub fn questions_of(shown: ShownForm) -> List<Question> {

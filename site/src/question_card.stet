@@ -1,32 +1,38 @@
 // How a question is shown, wherever it's shown in full.
 import icons { Icon }
+import locale
 import ../../share/question { can_follow, Kind, Question }
 import ../../src/forms { Item }
 import ./words { number, skip_text, time_text }
 
 // `children` are the buttons that go at its top.
-pub view QuestionCard(questions: [Question], at: Size, item: Item, children: view()) {
+pub view QuestionCard(questions: [Question], item: Item, children: view()) {
+  live at = item.at
   live content = item.question.content
 
   <div class="question kind-{@content.kind.name}">
-    <span class="question-number">{number(at)}</span>
+    <span class="question-number">{number(@at)}</span>
     <div class="question-body">
       <h3 dir="auto">{@content.wording}</h3>
       <p class="question-facts">
         <KindBadge kind={@content.kind}/>
+        <ReviewBadge item={item}/>
         <span>"{@content.team} · {item.author} · {time_text(@content.seconds)}"</span>
       </p>
       <ul class="answers">
         for answer in @content.answers {
-          <li class.broken={not can_follow(questions, at, answer.skip)}>
+          <li class.broken={not can_follow(questions, @at, answer.skip)}>
             <bdi>{answer.label}</bdi>
             if @content.kind is :consent and answer.gives_consent {
               <b class="yes">" ✓ Gives consent"</b>
             }
-            if skip_text(questions, at, answer.skip) is some(skip) { <b>" → {skip}"</b> }
+            if skip_text(questions, @at, answer.skip) is some(skip) { <b>" → {skip}"</b> }
           </li>
         }
       </ul>
+      if item.question.review is :sent_back(verdict) {
+        <p class="note" dir="auto"><b>"{item.officer else ""}: "</b>{verdict.note}</p>
+      }
     </div>
     <div class="question-buttons">children()</div>
   </div>
@@ -37,5 +43,29 @@ pub view KindBadge(kind: Kind) {
     :sensitive => <span class="badge sensitive"><Icon name={icons.eye_off}/>"Sensitive"</span>
     :consent => <span class="badge primary"><Icon name={icons.handshake}/>"Consent"</span>
     :ordinary => {}
+  }
+}
+
+pub view ReviewBadge(item: Item) {
+  match item.question.review {
+    :waiting => <span class="badge warning">"Awaiting approval"</span>
+    :sent_back(_) => <span class="badge danger">"Sent back"</span>
+    :approved(verdict) => <span class="badge success" title={locale.date_time(verdict.at)}>
+      "Approved by {item.officer else ""}"
+    </span>
+    :not_needed => {}
+  }
+}
+
+// Draws nothing for someone who may not edit the question.
+pub view EditLink(form_id: Str, item: Item) {
+  if item.actions.has(:update) {
+    <a
+      class="button small"
+      href="/forms/{form_id}/questions/{item.question.id}"
+      aria-label="Edit {number(item.at)}"
+    >
+      <Icon name={icons.pencil}/>"Edit"
+    </a>
   }
 }

@@ -7,7 +7,7 @@ import ../../share/question { Question }
 import ../../src/forms { Item }
 import ../../src/questions
 import ./form_layout { FormLayout, questions_of }
-import ./question_card { QuestionCard }
+import ./question_card { EditLink, QuestionCard }
 import ./words { number, numbers }
 
 view QuestionsScreen(
@@ -29,35 +29,27 @@ view QuestionsScreen(
     </label>
   }
   <ul class="question-list">
-    for at, item in @shown.items if item.is_mine or not @mine key item.question.id {
+    for item in @shown.items if item.is_mine or not @mine key item.question.id {
       <li id="q-{item.question.id}" tabindex="-1">
-        <QuestionRow form_id={form_id} all={@all} at={at} item={item}/>
+        <QuestionRow form_id={form_id} all={@all} item={item}/>
       </li>
     }
   </ul>
 }
 
-view QuestionRow(form_id: Str, all: [Question], at: Size, item: Item) {
+view QuestionRow(form_id: Str, all: [Question], item: Item) {
   live decision = calls.deciding_on(item.question)
 
-  <QuestionCard questions={all} at={at} item={item}>
-    if item.actions.has(:update) {
-      <a
-        class="button small"
-        href="/forms/{form_id}/questions/{item.question.id}"
-        aria-label="Edit {number(at)}"
-      >
-        <Icon name={icons.pencil}/>"Edit"
-      </a>
-    }
+  <QuestionCard questions={all} item={item}>
+    <EditLink form_id={form_id} item={item}/>
     if item.actions.has(:remove) {
-      <menus.Menu class="ghost icon small" aria-label="More for {number(at)}">
+      <menus.Menu class="ghost icon small" aria-label="More for {number(item.at)}">
         view label() { <Icon name={icons.ellipsis}/> }
         <menus.MenuItem
           on.click={
             detail = removal_warning(all, item.question)
             if await dialog.confirm(
-              "Remove {number(at)}?",
+              "Remove {number(item.at)}?",
               detail,
               accept: "Remove question",
               is_destructive: true,

@@ -1,0 +1,92 @@
+// The officer's queue. Everyone else can read it, to see what a form is waiting for.
+import calls
+import icons { Icon }
+import widgets/dialog
+import ../../share/question { Question, Review }
+import ../../src/forms { Item }
+import ../../src/reviews
+import ./form_layout { FormLayout, questions_of }
+import ./question_card { EditLink, QuestionCard }
+import ./words { number }
+
+table Pile  | title: Str                | hint: Str {
+  waiting   | "Waiting for approval"    | "The form can't be released until an officer has approved these."
+  sent_back | "Sent back"               | "These return to the officer once their authors have edited them."
+  approved  | "Approved"                | "Any edit cancels a question's approval."
+  unmarked  | "Not marked as sensitive" | "These need no approval, unless an officer sends one back."
+}
+
+table pile_of(review: Review) -> Pile {
+  :waiting      => :waiting
+  :sent_back(_) => :sent_back
+  :approved(_)  => :approved
+  :not_needed   => :unmarked
+}
+
+view ApprovalsScreen(form_id: Text) at "/forms/{form_id}/approvals" in FormLayout {
+  live shown = await Server.forms.get(form_id)
+  live all = questions_of(@shown)
+
+  if @all.all(one => pile_of(one.review) is :approved | :unmarked) {
+    <p class="alert success">"No question is waiting for approval."</p>
+  }
+  for pile in Pile.all key pile {
+    items = @shown.items.filter(item => pile_of(item.question.review) == pile)
+    if items.is_empty() { continue }
+    <section class="pile pile-{pile.name}" tabindex="-1">
+      <hgroup><h2>"{pile.title} ({items.size})"</h2><p>{pile.hint}</p></hgroup>
+      <ul class="question-list">
+        for item in items key item.question.id {
+          <li><ReviewRow form_id={form_id} all={@all} item={item}/></li>
+        }
+      </ul>
+    </section>
+  }
+}
+
+view ReviewRow(form_id: Str, all: [Question], item: Item) {
+  live decision = calls.deciding_on(item.question)
+  var is_sending_back = false
+
+  <QuestionCard questions={all} item={item}>
+    <EditLink form_id={form_id} item={item}/>
+    if item.actions.has(:send_back) {
+      <button
+        class="small ghost"
+        aria-label="Send back {number(item.at)}"
+        on.click={@is_sending_back = true}
+      >
+        <Icon name={icons.undo_2}/>"Send back"
+      </button>
+    }
+    if item.actions.has(:approve) {
+      <button
+        class="small primary"
+        aria-label="Approve {number(item.at)}"
+        on.click={await Server.reviews.approve(form_id, @decision.seen)}
+      >
+        <Icon name={icons.check}/>"Approve"
+      </button>
+    }
+  </QuestionCard>
+  if @is_sending_back {
+    <dialog.Dialog aria-label="Send back" on.close={@is_sending_back = false}>
+      <h2>"Send {number(item.at)} back to {item.author}"</h2>
+      <p class="muted" dir="auto">{item.question.content.wording}</p>
+      <form
+        on.submit={
+          await Server.reviews.send_back(form_id, @decision.seen, form)
+          @is_sending_back = false
+        }
+      >
+        <div>
+          <label>"What has to change?" <textarea name="note" required autofocus></textarea></label>
+        </div>
+        <footer>
+          <button type="button" on.click={@is_sending_back = false}>"Cancel"</button>
+          <button class="primary">"Send it back"</button>
+        </footer>
+      </form>
+    </dialog.Dialog>
+  }
+}
