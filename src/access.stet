@@ -6,14 +6,17 @@ import ../share/question { position_of, Question, Review }
 import ../share/roles { Role }
 import ./state { Form, State }
 
-pub type FormAction = add_question | rename
+pub type FormAction = add_question | rename | release
 pub type QuestionAction = update | remove | approve | send_back
+
+const already_released = "This form has been released, so it can't be changed."
 
 // These return why an action is refused, or none if it's allowed. The first row that matches wins.
 table form_refusal(action: FormAction, role: Role) -> Str? {
   :add_question | _            => none
   _             | :coordinator => none
   :rename       | _            => "Only a coordinator can change a form's details."
+  :release      | _            => "Only a coordinator can release a form."
 }
 
 table question_refusal(action: QuestionAction, role: Role, is_author: Bool) -> Str? {
@@ -31,11 +34,13 @@ table review_refusal(action: QuestionAction, review: Review) -> Str? {
   _          | _             => none
 }
 
-fn refusal_on_form(user: User, _saved: Form, action: FormAction) -> Str? {
+fn refusal_on_form(user: User, saved: Form, action: FormAction) -> Str? {
+  if saved.release is not none { return already_released }
   form_refusal(action, roles.with_rank(user.role))
 }
 
-fn refusal_on_question(user: User, _saved: Form, asked: Question, action: QuestionAction) -> Str? {
+fn refusal_on_question(user: User, saved: Form, asked: Question, action: QuestionAction) -> Str? {
+  if saved.release is not none { return already_released }
   question_refusal(action, roles.with_rank(user.role), is_author: asked.author_id == user.id)
     else review_refusal(action, asked.review)
 }

@@ -55,6 +55,11 @@ fn set_up_users(name: Str) -> Customer {
   )
   office.approve(last)
   office.send_back(last, "Why, {name}?")
+
+  finished_id = coordinator.send(Server.forms.create(Details { title: "Finished for {name}" }))
+  finished = Office { ..office, form_id: finished_id }
+  _ = finished.add(author, yes_or_no("Roof, {name}?"))
+  finished.release()
   Customer {
     people: [copy author, copy officer],
     staff: [copy coordinator],
@@ -63,7 +68,10 @@ fn set_up_users(name: Str) -> Customer {
       (author, not_for_authors),
       (officer, not_for_officers),
       (coordinator, "/_calls/reviews/*"),
-      (leaver, "/_calls/forms/* /_calls/people/* /_calls/questions/* /_calls/reviews/*"),
+      (
+        leaver,
+        "/_calls/* except /_calls/account/sign_in /_calls/reset/* /_calls/session /_calls/sign_out",
+      ),
     ],
   }
 }

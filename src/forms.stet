@@ -20,7 +20,16 @@ pub data Item {
   actions: List<QuestionAction>,
 }
 
-pub data ShownForm { id: Text, details: Details, items: List<Item>, actions: List<FormAction> }
+pub data ShownRelease { coordinator: Text, at: Moment }
+
+pub data ShownForm {
+  id: Text,
+  details: Details,
+  revision: Int,
+  release: ShownRelease?,
+  items: List<Item>,
+  actions: List<FormAction>,
+}
 
 export query list(user: User, db: State) -> List<FormSummary> {
   access.all_forms(db, user).map(((id, form)) => FormSummary { id, details: form.details })
@@ -28,8 +37,17 @@ export query list(user: User, db: State) -> List<FormSummary> {
 
 export query get(user: User, db: State, id: Text) -> ShownForm {
   form = access.form(db, user, id)
-  items = List.filled_by(form.questions.size, at => item_at(db, user, form, at))
-  ShownForm { id, details: form.details, items, actions: access.form_actions(user, form) }
+  ShownForm {
+    id,
+    details: form.details,
+    revision: form.revision,
+    release: form.release.map(release => ShownRelease {
+      coordinator: account.name_of(db, release.coordinator_id),
+      at: release.at,
+    }),
+    items: List.filled_by(form.questions.size, at => item_at(db, user, form, at)),
+    actions: access.form_actions(user, form),
+  }
 }
 
 fn item_at(db: State, user: User, form: Form, at: Size) -> Item {
@@ -61,6 +79,6 @@ export mutation set_details(
   var form = access.form_to_change(db, user, id, :rename)
   details = change.over(form.details)
   form.details = details
-  db.forms.put(id, form)
+  db.save(id, form)
   details
 }

@@ -7,9 +7,10 @@ import ../share/question {
   Answer, Answers, Content, Kind, Label, Note, Question, Seconds, Skip, Team, Wording,
 }
 import ./account { signed_in }
-import ./forms
+import ./forms { ShownForm }
 import ./people { invited }
 import ./questions
+import ./releases
 import ./reviews
 
 // Cora coordinates, Omar is the officer, and Ann and Bo are authors. They have one empty form.
@@ -68,9 +69,13 @@ pub fn Office.send_back(self, id: Str, note: Note) {
   @omar.send(Server.reviews.send_back(@form_id, Seen.of(@question(id)), note))
 }
 
-pub fn Office.questions(self) -> List<Question> {
-  @cora.send(Server.forms.get(@form_id)).items.map(item => copy item.question)
+pub fn Office.release(self) {
+  @cora.send(Server.releases.release(@form_id, Seen.of(@shown().revision)))
 }
+
+pub fn Office.shown(self) -> ShownForm { @cora.send(Server.forms.get(@form_id)) }
+
+pub fn Office.questions(self) -> List<Question> { @shown().items.map(item => copy item.question) }
 
 pub fn Office.wordings(self) -> List<Text> { @questions().map(one => Text(one.content.wording)) }
 

@@ -22,7 +22,7 @@ export mutation add(
   (id, at) = (tx.new_id(), place_before(form.questions, before))
   form.questions.insert(at, Question(id, user.id, content))
   check_content(form.questions, at, content)
-  db.forms.put(form_id, form)
+  db.save(form_id, form)
   id
 }
 
@@ -40,7 +40,7 @@ export mutation update(
 
   check_content(form.questions, at, content)
   form.questions[at] = form.questions[at].edited(content)
-  db.forms.put(form_id, form)
+  db.save(form_id, form)
   content
 }
 
@@ -50,7 +50,7 @@ export mutation remove(user: User, edit db: State, form_id: Text, seen: Seen<Que
   at = access.question_at(user, form, seen.value.id, :remove)
   seen.check_unchanged(form.questions[at])
   _ = form.questions.remove(at)
-  db.forms.put(form_id, form)
+  db.save(form_id, form)
 }
 
 fn place_before(questions: [Question], before: Text?) -> Size {

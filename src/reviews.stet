@@ -10,7 +10,7 @@ export mutation approve(user: User, edit db: State, now: Now, form_id: Text, see
   at = access.question_at(user, form, seen.value.id, :approve)
   seen.check_unchanged(form.questions[at])
   form.questions[at].review = :approved(Verdict { officer_id: user.id, at: now })
-  db.forms.put(form_id, form)
+  db.save(form_id, form)
 }
 
 // This also withdraws an approval, or stops a question that its author didn't mark as sensitive.
@@ -26,5 +26,5 @@ export mutation send_back(
   at = access.question_at(user, form, seen.value.id, :send_back)
   seen.check_unchanged(form.questions[at])
   form.questions[at].review = :sent_back(Verdict { officer_id: user.id, at: now, note })
-  db.forms.put(form_id, form)
+  db.save(form_id, form)
 }

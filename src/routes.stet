@@ -6,6 +6,7 @@ import ./account_mail
 import ./forms
 import ./people
 import ./questions
+import ./releases
 import ./reset
 import ./reviews
 import ./state { database }
@@ -22,6 +23,7 @@ pub fn add(edit router: backend.Router) {
   forms.add_routes(edit router)
   people.add_routes(edit router)
   questions.add_routes(edit router)
+  releases.add_routes(edit router)
   reset.add_routes(edit router)
   reviews.add_routes(edit router)
   backend.add_sign_out(edit router, database)

@@ -4,6 +4,7 @@ import server/saved_state
 import server/store
 import ../share/form_details { Details }
 import ../share/question { Question }
+import ../share/readiness
 import ../share/roles { Role }
 import ./form_rules { Actor, questions_in }
 
@@ -14,8 +15,14 @@ pub type UserName = Text
 // through.
 pub const max_questions = 500
 
-// The questions are in the order that they're asked.
-pub data Form { details: Details, questions: List<Question> = [] }
+pub data Release { coordinator_id: Text, at: Moment }
+
+pub data Form {
+  details: Details,
+  questions: List<Question> = [],  // in the order that they're asked
+  release: Release? = none,        // A form is a draft until it has one.
+  revision: Int = 1,               // This goes up with each change.
+}
 
 // Everyone who is signed in may see all of these rows. Email addresses are kept with the accounts.
 pub type State {
@@ -24,6 +31,11 @@ pub type State {
 }
 
 pub State is store.Tables
+
+pub fn State.save(edit self, id: Str, take form: Form) {
+  form.revision += 1
+  @forms.put(id, form)
+}
 
 pub const database = saved_state.Database<State>.new()
 
@@ -51,11 +63,23 @@ pub State is saved_state.Stored {
     only_own_name = names.all_changes(before.names, (member_id, _, _) => member_id == tx.user_id)
     tx.guard_rule("only a coordinator sets someone else's name", only_own_name or is_coordinator)
 
+    only_drafts = forms.all_old_rows(before.forms, form => form.release is none)
+    kept_only_drafts = tx.keeps_rule("a released form never changes", only_drafts)
+    proved require kept_only_drafts
+
     same_forms = forms.all_changes(before.forms, (_, was, now) => was?.details == now?.details)
     tx.guard_rule(
       "only a coordinator starts, renames or discards a form",
       same_forms or is_coordinator,
     )
+
+    by_coordinator = forms.all_changes(before.forms, (_, _, now) => {
+      release = now?.release else return true
+      is_coordinator and release.coordinator_id == actor.id
+    })
+
+    kept_by_coordinator = tx.keeps_rule("only a coordinator releases a form", by_coordinator)
+    proved require kept_by_coordinator
 
     only_own =
       each_form(before, after, (was, now) => form_rules.leaves_others_alone(actor, was, now))
@@ -78,6 +102,17 @@ pub State is saved_state.Stored {
 
   // These hold for every form that's stored, and a new build tests them as it starts.
   fn invariants(before: State, after: State, edit checks: saved_state.Checks) {
+    are_ready = after.forms.all_changes(before.forms, (_, _, now) => {
+      form = now else return true
+      form.release is none or readiness.first_unmet(form.questions) is none
+    })
+
+    kept_are_ready = checks.keeps_rule(
+      "a released form has consent on every route, and all its approvals",
+      are_ready,
+    )
+    proved require kept_are_ready
+
     are_distinct = after.forms.all_changes(before.forms, (_, _, now) => {
       form_rules.has_distinct_ids(questions_in(now))
     })

@@ -95,3 +95,35 @@ test "a question that has needed approval always needs it" {
   expect broken_rule("ann", :author, draft([illness()]), draft([unmarked]))
     == "a question that has needed approval always needs it"
 }
+
+fn released(questions: List<Question>, coordinator_id: Str = "cora") -> Form {
+  Form { ..draft(questions), release: Release { coordinator_id, at: Moment.epoch() } }
+}
+
+test "a released form never changes" {
+  was = released([water("cora")])
+  now: Form? = each(none, draft([water("cora")]), released([]), Form { ..was, revision: 9 })
+  expect broken_rule("cora", :coordinator, was, now) == "a released form never changes"
+}
+
+test "only a coordinator releases a form" {
+  expect broken_rule("cora", :coordinator, draft([water()]), released([water()])) is none
+  expect broken_rule("ann", each(:author, :officer), draft([water()]), released([water()], "ann"))
+    == "only a coordinator releases a form"
+}
+
+test "a released form has consent on every route, and all its approvals" {
+  waiting = Question("consent", "ann", yes_or_no("May we?", :consent, no: :end))
+  consent = Question { ..waiting, review: :approved(by("omar")) }
+  approved = illness(:approved(by("omar")))
+  expect broken_rule(
+    "cora",
+    :coordinator,
+    draft([consent, approved]),
+    released([consent, approved]),
+  ) is none
+  questions: List<Question> =
+    each([approved], [approved, consent], [waiting, approved], [consent, illness()])
+  expect broken_rule("cora", :coordinator, draft(questions), released(questions))
+    == "a released form has consent on every route, and all its approvals"
+}

@@ -1,0 +1,140 @@
+import calls { Edit }
+import tasks
+import server/scenarios { kill, start }
+import ../share/form_details { Details }
+import ./forms
+import ./helpers { new_office, Office, yes_or_no }
+import ./main { play }
+import ./questions
+
+with scenarios
+
+// Adds a consent question and a sensitive one that it covers, and returns their ids.
+pub fn fill_and_approve(office: Office) -> (Text, Text) {
+  consent = office.add(office.ann, yes_or_no("May we?", :consent, no: :end))
+  illness = office.add(office.bo, yes_or_no("Ill?", :sensitive))
+  for id in [copy consent, copy illness] { office.approve(id) }
+  (consent, illness)
+}
+
+test "an empty form isn't released" {
+  play(() => {
+    expect new_office().release() fails e and e.message == "This form has no questions yet."
+  })
+}
+
+test "another team's skip over the consent question stops the release, until it's mended" {
+  play(() => {
+    office = new_office()
+    (consent, illness) = fill_and_approve(office)
+    met = office.add(office.bo, yes_or_no("Met before?", yes: :to(illness)), before: consent)
+    expect office.release() fails e and e.message.contains("without a yes to consent")
+    office.rewrite(office.bo, met, yes_or_no("Met before?", yes: :to(consent)))
+    office.release()
+    expect office.shown().release is not none
+  })
+}
+
+test "a refusal that carries on, or a consent question that's removed, stops the release" {
+  play(() => {
+    office = new_office()
+    (consent, _) = fill_and_approve(office)
+    office.rewrite(office.ann, consent, yes_or_no("May we?", :consent))
+    office.approve(consent)
+    expect office.release() fails e and e.message.contains("without a yes to consent")
+    office.ann.send(Server.questions.remove(office.form_id, Seen.of(office.question(consent))))
+    expect office.release() fails e and e.message.contains("without a yes to consent")
+  })
+}
+
+test "a question that's waiting or sent back stops the release" {
+  play(() => {
+    office = new_office()
+    (consent, _) = fill_and_approve(office)
+    office.rewrite(office.ann, consent, yes_or_no("May we, please?", :consent, no: :end))
+    expect office.release() fails e and e.message.contains("the officer's approval")
+    office.approve(consent)
+    office.send_back(office.add(office.bo, yes_or_no("Religion?")), "This is sensitive.")
+    expect office.release() fails e and e.message.contains("the officer's approval")
+  })
+}
+
+test "a skip to a removed question stops the release" {
+  play(() => {
+    office = new_office()
+    roof = office.add(office.bo, yes_or_no("Roof?"))
+    _ = office.add(office.ann, yes_or_no("Water?", no: :to(roof)), before: roof)
+    office.bo.send(Server.questions.remove(office.form_id, Seen.of(office.question(roof))))
+    expect office.release() fails e and e.message.contains("has been removed")
+  })
+}
+
+test "only a coordinator releases, and only the form that they saw" {
+  play(() => {
+    office = new_office()
+    _ = fill_and_approve(office)
+    call = Server.releases.release(office.form_id, Seen.of(office.shown().revision))
+    for other in [copy office.ann, copy office.omar] {
+      expect other.send(call) fails e and e.message == "Only a coordinator can release a form."
+    }
+
+    _ = office.add(office.bo, yes_or_no("One more?"))
+    expect office.cora.send(call) fails e
+      and e.message.contains("Someone has just changed this form.")
+  })
+}
+
+test "a released form refuses every change, even after a restart" {
+  play(() => {
+    office = new_office()
+    (_, illness) = fill_and_approve(office)
+    office.release()
+    released = office.shown()
+    kill()
+    start([])
+
+    refusal = "This form has been released, so it can't be changed."
+    expect office.add(office.bo, yes_or_no("Late?")) fails e and e.message == refusal
+    expect office.rewrite(office.bo, illness, yes_or_no("HIV?")) fails e and e.message == refusal
+    expect office.bo.send(
+      Server.questions.remove(office.form_id, Seen.of(office.question(illness)))
+    ) fails e and e.message == refusal
+    expect office.send_back(illness, "Too late.") fails e and e.message == refusal
+    renaming = Edit.of(released.details, Details { title: "Other" })
+    expect office.cora.send(Server.forms.set_details(office.form_id, renaming)) fails e
+      and e.message == refusal
+    expect office.release() fails e and e.message == refusal
+    expect office.shown() == released
+  })
+}
+
+test "of a release and an unsafe question that race, exactly one is saved" {
+  play(() => {
+    office = new_office()
+    (consent, _) = fill_and_approve(office)
+    releasing = Server.releases.release(office.form_id, Seen.of(office.shown().revision))
+    adding = Server.questions.add(office.form_id, consent, yes_or_no("HIV?", :sensitive))
+    simulate(only: [], () => {
+      replies = tasks.map_index(2, i => if i == 0 {
+        office.cora.post_call(releasing)
+      } else {
+        office.bo.post_call(adding)
+      })
+
+      expect replies.count(reply => reply.status() == 200) == 1
+      expect (office.shown().release is none) == office.wordings().has("HIV?")
+    })
+  })
+}
+
+test "a release is saved once, even if the server crashes or its disk fails" {
+  play(() => {
+    office = new_office()
+    _ = fill_and_approve(office)
+    call = Server.releases.release(office.form_id, Seen.of(office.shown().revision))
+    same_call = office.cora.with_header("idempotency-key", "release")
+    _ = simulate(() => same_call.post_call(call))
+    same_call.send(call)
+    expect office.shown().release is not none and office.wordings() == ["May we?", "Ill?"]
+  })
+}
