@@ -73,3 +73,15 @@
 .pile { display: grid; grid-template-columns: minmax(0, 1fr); gap: .75rem; margin-block: .5rem 2rem; outline: none }
 .alert + .pile { margin-top: 1.5rem }
 .note { margin: 0; padding: .5rem .75rem; border-radius: var(--radius); background: var(--destructive-soft); white-space: pre-line }
+
+/* The list of forms */
+.form-cards { display: grid; grid-template-columns: repeat(auto-fill, minmax(min(19rem, 100%), 1fr)); gap: 1rem; padding: 0; list-style: none }
+.form-cards > li { position: relative; display: grid; gap: .6rem; align-content: start; margin: 0; overflow-wrap: anywhere }
+.form-cards > li:hover { border-color: var(--ring) }
+.form-cards p, .form-cards h2 { margin: 0; --gap: .35rem }
+.form-cards a { color: inherit; text-decoration: none }
+.form-cards a::after { content: ""; position: absolute; inset: 0 }
+.to-do:empty { display: none }
+.bar { height: .4rem; overflow: hidden; border-radius: 1rem; background: var(--secondary) }
+.bar > div { height: 100%; border-radius: inherit; background: var(--chart-1) }
+.bar.over > div { background: var(--warning-mark) }

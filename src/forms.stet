@@ -1,13 +1,25 @@
 // Starting forms and reading them.
 import calls { Edit }
 import server/backend { Tx, User }
+import ../share/findings { Findings }
 import ../share/form_details { Details }
 import ../share/question { Question }
+import ../share/readiness
 import ./access { FormAction, QuestionAction }
 import ./account
 import ./state { Form, State }
 
-pub data FormSummary { key id: Text, details: Details }
+pub data FormSummary {
+  key id: Text,
+  details: Details,
+  is_released: Bool,
+  is_ready: Bool,
+  question_count: Int,
+  longest_seconds: Int,
+  has_bypass: Bool,
+  unapproved: Int,
+  for_me: Int,  // how many questions wait for this user to approve or to mend them
+}
 
 // A question, with its position, the names of its author and its reviewer, and what this user may
 // do to it.
@@ -32,7 +44,26 @@ pub data ShownForm {
 }
 
 export query list(user: User, db: State) -> List<FormSummary> {
-  access.all_forms(db, user).map(((id, form)) => FormSummary { id, details: form.details })
+  access.all_forms(db, user).map(((id, form)) => summary_of(user, id, form))
+}
+
+fn summary_of(user: User, id: Str, form: Form) -> FormSummary {
+  found = Findings(form.questions)
+  FormSummary {
+    id,
+    details: form.details,
+    is_released: form.release is not none,
+    is_ready: readiness.first_unmet(form.questions) is none,
+    question_count: form.questions.size,
+    longest_seconds: found.longest.seconds,
+    has_bypass: not found.bypasses.is_empty(),
+    unapproved: found.unapproved.size,
+    for_me: form.questions.count(one => match one.review {
+      :waiting => access.question_actions(user, form, one).has(:approve)
+      :sent_back(_) => access.question_actions(user, form, one).has(:update)
+      else => false
+    }),
+  }
 }
 
 export query get(user: User, db: State, id: Text) -> ShownForm {

@@ -5,8 +5,10 @@ import router
 import widgets/dialog
 import widgets/menus
 import widgets/tabs
+import ../../share/findings { Findings }
 import ../../share/question { Question }
 import ../../src/forms { ShownForm }
+import ./figures { Figures, StatusBadge }
 import ./forms_screen { DetailsFields }
 import ./layout { Shell }
 
@@ -21,6 +23,8 @@ pub fn questions_of(shown: ShownForm) -> List<Question> {
 
 pub view FormLayout(form_id: Text, children: view()) at "/forms/{form_id}" in Shell {
   live shown = await Server.forms.get(form_id)
+  live all = questions_of(@shown)
+  live found = Findings(@all)
   live tab = Tab.from_name(router.segments().get(2) else "") else :questions
 
   <title>{@shown.details.title}</title>
@@ -28,6 +32,7 @@ pub view FormLayout(form_id: Text, children: view()) at "/forms/{form_id}" in Sh
     <header class="form-heading">
       <hgroup>
         <h1>{@shown.details.title}</h1>
+        <p><StatusBadge is_released={@shown.release is not none}/></p>
       </hgroup>
       if @shown.actions.has(:add_question) {
         <a class="button primary" href="/forms/{form_id}/new">
@@ -36,6 +41,7 @@ pub view FormLayout(form_id: Text, children: view()) at "/forms/{form_id}" in Sh
       }
       if @shown.actions.has(:rename) { <FormMenu shown={@shown}/> }
     </header>
+    <Figures all={@all} found={@found} target_minutes={@shown.details.target_minutes}/>
     <tabs.Tabs
       id="form-tabs"
       aria-label="Parts of this form"

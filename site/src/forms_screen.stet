@@ -5,8 +5,11 @@ import router
 import widgets/dialog
 import ../../share/form_details { Details }
 import ../../src/account
-import ../../src/forms
+import ../../src/example
+import ../../src/forms { FormSummary }
+import ./figures { StatusBadge, TimeBar }
 import ./layout { Field, Shell }
+import ./words { time_text }
 
 view FormsScreen() at "/" in Shell {
   live me = await Server.account.me()
@@ -21,6 +24,12 @@ view FormsScreen() at "/" in Shell {
         <p>"Every team's questions, checked for consent before they reach a family."</p>
       </hgroup>
       if @me.role is :coordinator {
+        <button
+          class="ghost"
+          on.click={router.push("/forms/{await Server.example.load()}/questions")}
+        >
+          "Load an example"
+        </button>
         <button class="primary" on.click={@is_starting = true}>
           <Icon name={icons.plus}/>"New form"
         </button>
@@ -32,14 +41,35 @@ view FormsScreen() at "/" in Shell {
       </p>
     }
     <ul class="form-cards">
-      for summary in @summaries {
-        <li class="card">
-          <h2><a href="/forms/{summary.id}/questions">{summary.details.title}</a></h2>
-        </li>
-      }
+      for summary in @summaries { <FormCard summary={summary}/> }
     </ul>
   </main>
   if @is_starting { <NewFormDialog on.close={@is_starting = false}/> }
+}
+
+view FormCard(summary: FormSummary) {
+  <li class="card">
+    <p class="row">
+      <StatusBadge is_released={summary.is_released}/>
+      if summary.is_ready and not summary.is_released {
+        <span class="badge primary">"Ready to release"</span>
+      }
+    </p>
+    <h2><a href="/forms/{summary.id}/questions">{summary.details.title}</a></h2>
+    <p class="muted">
+      "{summary.question_count.with_noun("question", "questions")} · up to {time_text(summary.longest_seconds)}"
+    </p>
+    <TimeBar seconds={summary.longest_seconds} target_minutes={summary.details.target_minutes}/>
+    <p class="row to-do">
+      if summary.for_me > 0 {
+        <span class="badge primary">"{summary.for_me} waiting for you"</span>
+      }
+      if summary.has_bypass { <span class="badge danger">"Consent can be bypassed"</span> }
+      if summary.unapproved > 0 {
+        <span class="badge warning">"{summary.unapproved} not approved"</span>
+      }
+    </p>
+  </li>
 }
 
 view NewFormDialog(on.close) {

@@ -1,0 +1,23 @@
+import ./model { form_of, Sketch }
+
+test "a condition has culprits just when it isn't met" (sketches: List<Sketch>) {
+  questions = form_of(sketches)
+  found = Findings(questions)
+  for condition in [Condition.consent, Condition.skips, Condition.approvals] {
+    expect found.culprits(condition).is_empty() == condition.is_met(questions)
+  }
+}
+
+test "a team's time counts only the questions on the route, however its name is spelled" {
+  var questions = form_of([10, 20, 40, 80].map(seconds => Sketch {
+    kind: :ordinary,
+    seconds,
+    exits: [(:next, true); 3],
+  }))
+
+  questions[1].content.team = "Water"
+  questions[2].content.team = " health"
+  route = [0, 1, 2].map(at => Step { at, answer: 0 })
+  expect shares_of(questions, route)
+    == [Share { team: "Health", seconds: 50 }, Share { team: "Water", seconds: 20 }]
+}

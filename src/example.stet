@@ -1,0 +1,113 @@
+// A form to try the app on. It has the usual mistakes: Q2 skips over the consent question, nothing
+// leads to Q11, and the longest interview runs over its target.
+import server/backend { Tx, User }
+import ../share/form_details { Details }
+import ../share/question {
+  Answer, Answers, Content, Kind, Label, Question, Seconds, Skip, Team, Wording,
+}
+import ./access
+import ./state { Form, State }
+
+// Its questions belong to the coordinator who loads it. Returns the form's id.
+export mutation load(user: User, edit db: State, edit tx: Tx) -> Text {
+  access.check_may_start_forms(user)
+  var form = Form {
+    details: Details { title: "Example: flood needs assessment", target_minutes: 6 },
+  }
+
+  for at, content in contents {
+    form.questions.push(Question("example-{at + 1}", user.id, content))
+  }
+
+  id = tx.new_id()
+  db.forms.insert(id, form)
+  id
+}
+
+const contents: List<Content> = [
+  ask("Registration", 15, "Is an adult from the household free to talk?", [
+    go_on("Yes"), stop("No"),
+  ]),
+  ask("Registration", 15, "Have we registered this household before?", [
+    skip("Yes", to: 5),
+    go_on("No"),
+  ]),
+  ask(
+    "Protection",
+    55,
+    "We would like to ask about health, safety and documents. Saying no won't affect the help that you get. May we?",
+    [Answer { ..go_on("Yes"), gives_consent: true }, skip("No", to: 9)],
+    kind: :consent,
+  ),
+  ask(
+    "Protection",
+    25,
+    "Does every adult here have an identity document?",
+    [go_on("Yes"), go_on("No"), go_on("Prefers not to say")],
+    kind: :sensitive,
+  ),
+  ask("Registration", 20, "How many people live here?", [
+    go_on("1 to 3"), go_on("4 to 6"), go_on("7 or more"),
+  ]),
+  ask(
+    "Health",
+    25,
+    "Is anyone here pregnant or breastfeeding?",
+    [go_on("Yes"), skip("No", to: 8), skip("Prefers not to say", to: 8)],
+    kind: :sensitive,
+  ),
+  ask(
+    "Health",
+    30,
+    "Has she seen a midwife since the flood?",
+    [go_on("Yes"), go_on("No")],
+    kind: :sensitive,
+  ),
+  ask(
+    "Protection",
+    60,
+    "Does anyone here feel unsafe at night?",
+    [go_on("Yes"), go_on("No"), go_on("Prefers not to say")],
+    kind: :sensitive,
+  ),
+  ask("Shelter", 25, "Where did you sleep last night?", [
+    go_on("At home"),
+    skip("With relatives", to: 12),
+    skip("In a shelter", to: 12),
+    skip("Outside", to: 12),
+  ]),
+  ask("Shelter", 40, "How badly is your home damaged?", [
+    skip("A little", to: 12),
+    skip("Badly", to: 12),
+  ]),
+  ask("Shelter", 20, "Do you have tools to repair it?", [go_on("Yes"), go_on("No")]),
+  ask("Water", 25, "Where does your drinking water come from?", [
+    skip("A tap or tanker", to: 14),
+    go_on("A well"),
+    go_on("A river or pond"),
+  ]),
+  ask("Water", 20, "Do you boil or treat it?", [
+    go_on("Always"), go_on("Sometimes"), go_on("Never"),
+  ]),
+  ask("Food", 35, "How many meals did you eat yesterday?", [
+    go_on("None"), go_on("One"), go_on("Two or more"),
+  ]),
+]
+
+fn ask(
+  team: Team,
+  seconds: Seconds,
+  wording: Wording,
+  choices: [Answer],
+  kind: Kind = :ordinary,
+) -> Content {
+  numbered = List.filled_by(choices.size, id => Answer { ..choices[id], id })
+  answers = Answers.of(numbered) else panic("each example has a few answers")
+  Content { wording, team, kind, seconds, answers }
+}
+
+fn go_on(label: Label) -> Answer { Answer { id: 0, label } }
+fn stop(label: Label) -> Answer { Answer { id: 0, label, skip: :end } }
+fn skip(label: Label, to: Int) -> Answer { Answer { id: 0, label, skip: :to("example-{to}") } }
+
+expect contents.all(content => content.problem() is none)
