@@ -12,6 +12,8 @@
   .with-aside { grid-template-columns: minmax(0, 1fr) }
 }
 
+.people > li { gap: .75rem }
+
 /* Signing in */
 .welcome { display: flex; flex-wrap: wrap; gap: 2rem 5rem; place-content: center; align-items: center; min-height: 100dvh; padding: 1.5rem; background: linear-gradient(160deg, var(--selected), var(--background) 65%) }
 .welcome > :first-child { max-width: 29rem; --gap: 1.25rem }
@@ -70,7 +72,8 @@
 .answer-row > div > input { width: 100% }
 
 /* Approvals */
-.pile { display: grid; grid-template-columns: minmax(0, 1fr); gap: .75rem; margin-block: .5rem 2rem; outline: none }
+.pile { display: grid; grid-template-columns: minmax(0, 1fr); gap: .75rem; margin-block: .5rem 2rem; padding: 0; border: 0; outline: none }
+.pile > * { margin: 0 }
 .alert + .pile { margin-top: 1.5rem }
 .note { margin: 0; padding: .5rem .75rem; border-radius: var(--radius); background: var(--destructive-soft); white-space: pre-line }
 
@@ -85,3 +88,29 @@
 .bar { height: .4rem; overflow: hidden; border-radius: 1rem; background: var(--secondary) }
 .bar > div { height: 100%; border-radius: inherit; background: var(--chart-1) }
 .bar.over > div { background: var(--warning-mark) }
+
+/* The diagram. Its heights are set by site/src/diagram_layout.stet. */
+.diagram { position: relative; overflow-x: auto; padding-inline-end: 2px; --lit: var(--chart-1); --lit-text: var(--primary-text) }
+.diagram.is-danger { --lit: var(--destructive); --lit-text: var(--destructive) }
+.diagram > svg { position: absolute; top: 0; left: 0; max-width: none; height: auto; pointer-events: none }
+.diagram > svg path { fill: none; stroke: var(--input); stroke-width: 1.25; stroke-linecap: round; stroke-linejoin: round }
+.diagram > svg .lit { stroke: var(--lit); stroke-width: 2.75 }
+.diagram ol { min-width: 15rem; margin-block: 0; padding: 0; list-style: none }
+.node { margin: 0 }
+.node .box { border-radius: var(--radius); outline: 1px solid var(--border); outline-offset: -1px; background: var(--card) }
+.node.lit .box { outline: 1.5px solid var(--lit) }
+.node.unreachable .box { outline: 1.5px dashed var(--input); background: none; color: var(--muted-foreground) }
+.node a, .finish .box { display: flex; gap: .5rem; align-items: center; padding-inline: .65rem; color: inherit; text-decoration: none }
+.node .wording { display: -webkit-box; flex: 1; overflow: hidden; overflow-wrap: anywhere; -webkit-box-orient: vertical; -webkit-line-clamp: 2; font-weight: 500; line-height: 1.25 }
+.node a:hover .wording { text-decoration: underline }
+.node small { min-width: 2.2rem; color: var(--muted-foreground); text-align: end; white-space: nowrap }
+.finish .box { width: fit-content; padding-inline: 1.4rem; font-weight: 600 }
+.exit { display: flex; align-items: center; max-width: none; margin: 0; padding-inline: .75rem; border-top: 1px solid var(--border); color: var(--muted-foreground); font-size: .8rem; white-space: pre }
+.exit bdi { overflow: hidden; text-overflow: ellipsis }
+.exit.down { height: 2rem; padding-left: 2.6rem; border: 0 }
+.exit.lit { color: var(--lit-text); font-weight: 600 }
+
+@media (max-width: 40rem) {
+  .node a { gap: .3rem }
+  .node .badge > span { position: absolute; clip-path: inset(50%); width: 1px; overflow: hidden }
+}

@@ -9,6 +9,7 @@ import ./forms_screen
 import ./people_screen
 import ./questions_screen
 import ./reset_screens
+import ./routes_screen
 import ./sign_in { Welcome }
 
 const config = site.Config {}

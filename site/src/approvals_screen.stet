@@ -2,6 +2,7 @@
 import calls
 import icons { Icon }
 import widgets/dialog
+import ../../share/findings { Findings }
 import ../../share/question { Question, Review }
 import ../../src/forms { Item }
 import ../../src/reviews
@@ -26,6 +27,7 @@ table pile_of(review: Review) -> Pile {
 view ApprovalsScreen(form_id: Text) at "/forms/{form_id}/approvals" in FormLayout {
   live shown = await Server.forms.get(form_id)
   live all = questions_of(@shown)
+  live found = Findings(@all)
 
   if @all.all(one => pile_of(one.review) is :approved | :unmarked) {
     <p class="alert success">"No question is waiting for approval."</p>
@@ -37,18 +39,18 @@ view ApprovalsScreen(form_id: Text) at "/forms/{form_id}/approvals" in FormLayou
       <hgroup><h2>"{pile.title} ({items.size})"</h2><p>{pile.hint}</p></hgroup>
       <ul class="question-list">
         for item in items key item.question.id {
-          <li><ReviewRow form_id={form_id} all={@all} item={item}/></li>
+          <li><ReviewRow form_id={form_id} all={@all} found={@found} item={item}/></li>
         }
       </ul>
     </section>
   }
 }
 
-view ReviewRow(form_id: Str, all: [Question], item: Item) {
+view ReviewRow(form_id: Str, all: [Question], found: Findings, item: Item) {
   live decision = calls.deciding_on(item.question)
   var is_sending_back = false
 
-  <QuestionCard questions={all} item={item}>
+  <QuestionCard questions={all} found={found} item={item}>
     <EditLink form_id={form_id} item={item}/>
     if item.actions.has(:send_back) {
       <button

@@ -14,6 +14,7 @@ import ./layout { Shell }
 
 table Tab   | title: Str {
   questions | "Questions"
+  routes    | "Routes"
   approvals | "Approvals"
 }
 

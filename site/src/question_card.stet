@@ -1,12 +1,13 @@
 // How a question is shown, wherever it's shown in full.
 import icons { Icon }
 import locale
+import ../../share/findings { Findings }
 import ../../share/question { can_follow, Kind, Question }
 import ../../src/forms { Item }
 import ./words { number, skip_text, time_text }
 
 // `children` are the buttons that go at its top.
-pub view QuestionCard(questions: [Question], item: Item, children: view()) {
+pub view QuestionCard(questions: [Question], found: Findings, item: Item, children: view()) {
   live at = item.at
   live content = item.question.content
 
@@ -17,6 +18,7 @@ pub view QuestionCard(questions: [Question], item: Item, children: view()) {
       <p class="question-facts">
         <KindBadge kind={@content.kind}/>
         <ReviewBadge item={item}/>
+        <RouteBadge found={found} at={@at}/>
         <span>"{@content.team} · {item.author} · {time_text(@content.seconds)}"</span>
       </p>
       <ul class="answers">
@@ -40,8 +42,12 @@ pub view QuestionCard(questions: [Question], item: Item, children: view()) {
 
 pub view KindBadge(kind: Kind) {
   match kind {
-    :sensitive => <span class="badge sensitive"><Icon name={icons.eye_off}/>"Sensitive"</span>
-    :consent => <span class="badge primary"><Icon name={icons.handshake}/>"Consent"</span>
+    :sensitive => <span class="badge sensitive">
+      <Icon name={icons.eye_off}/><span>"Sensitive"</span>
+    </span>
+    :consent => <span class="badge primary">
+      <Icon name={icons.handshake}/><span>"Consent"</span>
+    </span>
     :ordinary => {}
   }
 }
@@ -54,6 +60,16 @@ pub view ReviewBadge(item: Item) {
       "Approved by {item.officer else ""}"
     </span>
     :not_needed => {}
+  }
+}
+
+pub view RouteBadge(found: Findings, at: Size) {
+  if found.bypasses.any(bypass => bypass.to == at) {
+    <span class="badge danger">
+      <Icon name={icons.shield_alert}/><span>"Consent bypassed"</span>
+    </span>
+  } else if found.unreachable.has(at) {
+    <span class="badge warning"><Icon name={icons.route_off}/><span>"Unreachable"</span></span>
   }
 }
 

@@ -3,6 +3,7 @@ import calls
 import icons { Icon }
 import widgets/dialog
 import widgets/menus
+import ../../share/findings { Findings }
 import ../../share/question { Question }
 import ../../src/forms { Item }
 import ../../src/questions
@@ -16,6 +17,7 @@ view QuestionsScreen(
 ) at "/forms/{form_id}/questions" in FormLayout {
   live shown = await Server.forms.get(form_id)
   live all = questions_of(@shown)
+  live found = Findings(@all)
   live own_count = @shown.items.count(item => item.is_mine)
 
   if @all.is_empty() {
@@ -31,16 +33,16 @@ view QuestionsScreen(
   <ul class="question-list">
     for item in @shown.items if item.is_mine or not @mine key item.question.id {
       <li id="q-{item.question.id}" tabindex="-1">
-        <QuestionRow form_id={form_id} all={@all} item={item}/>
+        <QuestionRow form_id={form_id} all={@all} found={@found} item={item}/>
       </li>
     }
   </ul>
 }
 
-view QuestionRow(form_id: Str, all: [Question], item: Item) {
+view QuestionRow(form_id: Str, all: [Question], found: Findings, item: Item) {
   live decision = calls.deciding_on(item.question)
 
-  <QuestionCard questions={all} item={item}>
+  <QuestionCard questions={all} found={found} item={item}>
     <EditLink form_id={form_id} item={item}/>
     if item.actions.has(:remove) {
       <menus.Menu class="ghost icon small" aria-label="More for {number(item.at)}">
