@@ -2,7 +2,7 @@ import ./model { all_interviews, form_of, Sketch }
 
 // Plays one interview, and returns the steps before each sensitive question that it asks without
 // consent, with that question's position.
-fn violations(questions: [Question], route: Route) -> List<(Route, Size)> {
+pub fn violations(questions: [Question], route: Route) -> List<(Route, Size)> {
   var found = List<(Route, Size)>(), has_agreed = false
   for i, step in route {
     content = questions[step.at].content

@@ -114,3 +114,25 @@
   .node a { gap: .3rem }
   .node .badge > span { position: absolute; clip-path: inset(50%); width: 1px; overflow: hidden }
 }
+
+/* What's been found in the routes */
+aside .card { --gap: .4rem }
+aside .card h2 { display: flex; gap: .45rem; align-items: center; margin-block: 0 .25rem }
+aside .card h3 { margin-block: .75rem .1rem; font-size: .875rem }
+aside .card p { margin: 0 }
+.choice { display: grid; grid-template-columns: minmax(0, 1fr); gap: .1rem; width: 100%; padding: .45rem .7rem; border: 1px solid var(--border); border-radius: var(--radius); text-align: start; overflow-wrap: anywhere }
+.choice b { font-weight: 550 }
+.choice small { color: var(--muted-foreground) }
+.choice[aria-pressed=true] { border-color: var(--chart-1); background: var(--selected) }
+.bypasses .choice[aria-pressed=true] { border-color: var(--destructive); background: var(--destructive-soft) }
+.shares { display: grid; grid-template-columns: fit-content(45%) 1fr auto; gap: .3rem .6rem; padding: 0; margin: 0; list-style: none }
+.shares li { display: grid; grid-column: 1 / -1; grid-template-columns: subgrid; align-items: center; margin: 0; overflow-wrap: anywhere }
+.shares small { color: var(--muted-foreground); text-align: end }
+
+@media screen and (width > 60rem) {
+  .routes > aside { position: sticky; top: 4.25rem; max-height: calc(100dvh - 5rem); overflow-y: auto }
+}
+
+@media (max-width: 60rem) {
+  .routes > aside { order: -1 }
+}

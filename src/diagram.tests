@@ -1,8 +1,8 @@
 // The routes screen, on the example form.
-import test_tabs { css }
+import test_tabs { becomes_true, BrowserTab, css }
 import server/scenarios
 import ./example { example_office }
-import ./helpers { new_office }
+import ./helpers { new_office, yes_or_no }
 import ./main { play }
 
 with scenarios, test_tabs
@@ -33,5 +33,55 @@ test "an empty form has nothing to draw" {
   play(() => {
     office = new_office()
     expect office.open(office.ann, "routes").has_text(css("main"), "once there are questions")
+  })
+}
+
+fn lit_questions(tab: BrowserTab) -> Text { tab.texts(css(".node.lit .question-number")).join(" ") }
+
+test "each way past consent is spelled out and lit, until its author mends it" {
+  play(() => {
+    office = example_office()
+    tab = office.open(office.omar, "routes")
+    expect tab.texts(css(".bypasses small")) == [
+      "Q1 “Yes” → Q2 “Yes” → Q6",
+      "Q1 “Yes” → Q2 “Yes” → Q6 “Yes” → Q7",
+      "Q1 “Yes” → Q2 “Yes” → Q6 “No” → Q8",
+    ]
+    expect lit_questions(tab) == "Q1 Q2 Q5 Q6 Q7 Q8" and tab.count(css(".is-danger path.lit")) == 6
+    tab.click(css(".choice b", text: "One route to Q8"))
+    expect lit_questions(tab) == "Q1 Q2 Q5 Q6 Q8"
+    expect tab.texts(css(".box .exit.lit")) == ["Yes → Q5", "No / Prefers not to say → Q8"]
+
+    office.rewrite(office.cora, "example-2", yes_or_no("Registered?"))
+    expect becomes_true(15s, () => tab.is_visible("Consent comes first"))
+    expect tab.count(css(".is-danger")) == 0 and tab.count(css(".node .badge.danger")) == 0
+  })
+}
+
+test "the longest and shortest interviews are lit, with each team's part of the longest" {
+  play(() => {
+    office = example_office()
+    tab = office.open(office.ann, "routes")
+    expect tab.texts(css(".lengths .choice small"))
+      == ["6 min 30 s, 13 questions", "15 s, 1 question"]
+    expect tab.texts(css(".shares span"))
+      == ["Protection", "Shelter", "Health", "Registration", "Water", "Food"]
+    expect tab.texts(css(".shares small"))
+      == ["2 min 20 s", "1 min 5 s", "55 s", "50 s", "45 s", "35 s"]
+    expect tab.has_text(css(".unreached"), "leads to Q11.")
+
+    tab.click(css(".choice b", text: "Longest interview"))
+    expect lit_questions(tab) == "Q1 Q2 Q3 Q4 Q5 Q6 Q7 Q8 Q9 Q10 Q12 Q13 Q14"
+    tab.click(css(".choice b", text: "Shortest interview"))
+    expect lit_questions(tab) == "Q1" and tab.count(css(".finish.lit")) == 1
+  })
+}
+
+test "a sensitive question with no consent question before it is explained" {
+  play(() => {
+    office = new_office()
+    _ = office.add(office.ann, yes_or_no("Ill?", :sensitive))
+    expect office.open(office.ann, "routes")
+      .is_visible("Every interview gets to Q1 before consent is asked.")
   })
 }

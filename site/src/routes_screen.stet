@@ -1,23 +1,127 @@
 // The diagram of a form's routes, beside what's been found in them.
-import ../../share/findings { Findings }
+import icons { Icon }
+import ../../share/bypass_steps { steps_past_consent }
+import ../../share/findings { Findings, shares_of }
+import ../../share/interview { Route }
+import ../../share/question { Question }
+import ../../share/timing { Timed }
 import ../../src/forms
 import ./diagram { RouteDiagram }
 import ./form_layout { FormLayout, questions_of }
+import ./words { number, numbers, route_text, time_text }
+
+// What stands out in the diagram. A bypass has the id of the sensitive question that it reaches.
+type Highlight = longest | shortest | all_bypasses | bypass(Text)
 
 view RoutesScreen(form_id: Text) at "/forms/{form_id}/routes" in FormLayout {
   live shown = await Server.forms.get(form_id)
   live all = questions_of(@shown)
   live found = Findings(@all)
+  var chosen = Highlight.all_bypasses
+  live highlight = still_there(@chosen, @all, @found)
+  live lit: Route = match @highlight {
+    :longest => copy @found.longest.route
+    :shortest => copy @found.shortest.route
+    :all_bypasses => steps_past_consent(@all)
+    :bypass(id) => bypass_to(id, @all, @found) else []
+  }
 
   if @all.is_empty() {
     <p class="empty">"The routes will be drawn here once there are questions."</p>
   } else {
-    <RouteDiagram
-      form_id={form_id}
-      all={@all}
-      found={@found}
-      lit={@found.longest.route}
-      is_danger={false}
-    />
+    <div class="with-aside routes">
+      <RouteDiagram
+        form_id={form_id}
+        all={@all}
+        found={@found}
+        lit={@lit}
+        is_danger={@highlight is :all_bypasses | :bypass(_)}
+      />
+      <aside>
+        <ConsentCard all={@all} found={@found} highlight={@highlight} on.choose={@chosen = value}/>
+        <div class="card stack lengths">
+          <h2><Icon name={icons.timer}/>"Length"</h2>
+          <LengthChoice
+            name="Longest"
+            timed={@found.longest}
+            is_on={@highlight is :longest}
+            on.choose={@chosen = :longest}
+          />
+          <LengthChoice
+            name="Shortest"
+            timed={@found.shortest}
+            is_on={@highlight is :shortest}
+            on.choose={@chosen = :shortest}
+          />
+          <TeamShares all={@all} longest={@found.longest}/>
+        </div>
+        if not @found.unreachable.is_empty() {
+          <div class="card stack unreached">
+            <h2 class="warning"><Icon name={icons.route_off}/>"Never asked"</h2>
+            <p>"No answer that can be given leads to {numbers(@found.unreachable)}."</p>
+          </div>
+        }
+      </aside>
+    </div>
   }
+}
+
+// Someone may mend a bypass while it's being shown.
+fn still_there(chosen: Highlight, all: [Question], found: Findings) -> Highlight {
+  match chosen {
+    :all_bypasses | :bypass(_) if found.bypasses.is_empty() => :longest
+    :bypass(id) if bypass_to(id, all, found) is none => :all_bypasses
+    else => chosen
+  }
+}
+
+fn bypass_to(id: Str, all: [Question], found: Findings) -> Route? {
+  found.bypasses.first_where(bypass => all[bypass.to].id == id).map(bypass => copy bypass.route)
+}
+
+view ConsentCard(all: [Question], found: Findings, highlight: Highlight, on.choose: Highlight) {
+  <div class="card stack bypasses">
+    if found.bypasses.is_empty() {
+      <h2 class="success"><Icon name={icons.shield_check}/>"Consent comes first"</h2>
+      <p>"No route reaches a sensitive question without a yes to consent."</p>
+    } else {
+      <h2 class="danger"><Icon name={icons.shield_alert}/>"Consent can be bypassed"</h2>
+      <Choice is_on={highlight is :all_bypasses} on.click={on.choose(:all_bypasses)}>
+        <b>"Every way past consent"</b>
+      </Choice>
+      for bypass in found.bypasses {
+        id = all[bypass.to].id
+        <Choice is_on={highlight == :bypass(id)} on.click={on.choose(:bypass(id))}>
+          <b>"One route to {number(bypass.to)}"</b>
+          <small>{route_text(all, bypass.route, bypass.to)}</small>
+        </Choice>
+      }
+    }
+  </div>
+}
+
+view LengthChoice(name: Str, timed: Timed, is_on: Bool, on.choose) {
+  <Choice is_on={is_on} on.click={on.choose()}>
+    <b>"{name} interview"</b>
+    <small>
+      "{time_text(timed.seconds)}, {timed.route.size.with_noun("question", "questions")}"
+    </small>
+  </Choice>
+}
+
+view Choice(is_on: Bool, children: view(), ...button) {
+  <button class="plain choice" aria-pressed={is_on} ...>children()</button>
+}
+
+view TeamShares(all: [Question], longest: Timed) {
+  <h3>"Each team's part of the longest"</h3>
+  <ul class="shares">
+    for share in shares_of(all, longest.route) {
+      <li>
+        <span>{share.team}</span>
+        <div class="bar"><div style.width="{share.seconds * 100 / longest.seconds}%"></div></div>
+        <small>{time_text(share.seconds)}</small>
+      </li>
+    }
+  </ul>
 }

@@ -1,5 +1,5 @@
 // How the screens write numbers, times and skips.
-import ../../share/interview { destination }
+import ../../share/interview { destination, Step }
 import ../../share/question { can_follow, Question, Skip }
 
 // A question goes by its place in the form, so its number changes as others are added.
@@ -28,6 +28,24 @@ pub fn skip_text(questions: [Question], from: Size, skip: Skip) -> Text? {
     :end => "End the interview"
     :to(_) => "Go to {number(destination(questions, from, skip))}"
   }
+}
+
+// Tells a route by the answers that decide it, and leaves out the questions that don't branch.
+pub fn route_text(questions: [Question], route: [Step], to: Size) -> Text {
+  choices = route.filter(step => is_decisive(questions, step.at)).map(step => {
+    "{number(step.at)} “{questions[step.at].content.answers[step.answer].label}” → "
+  })
+
+  if choices.is_empty() {
+    return "Every interview gets to {number(to)} before consent is asked."
+  }
+
+  "{choices.join("")}{number(to)}"
+}
+
+fn is_decisive(questions: [Question], at: Size) -> Bool {
+  content = questions[at].content
+  content.kind is :consent or content.answers.any(answer => answer.skip != content.answers[0].skip)
 }
 
 expect time_text(0) == "0 s" and time_text(120) == "2 min" and time_text(3_605) == "60 min 5 s"
