@@ -2,6 +2,7 @@
 import calls { Seen }
 import test_tabs { css, wait }
 import server/scenarios
+import ./example { example_office }
 import ./helpers { new_office, yes_or_no }
 import ./main { play }
 import ./questions
@@ -93,5 +94,41 @@ test "an author has to mend a broken skip when they edit, and is offered only la
 
     expect office.open(office.bo, "questions/{water}")
       .is_visible("Only its author can change a question.")
+  })
+}
+
+test "an author sees what an edit would do before they save it" {
+  play(() => {
+    office = example_office()
+    tab = office.open(office.cora, "questions/example-2")
+    over = "That's over the 6 min target."
+    expect tab.texts(css(".preview p")) == ["The longest interview stays at 6 min 30 s. {over}"]
+    tab.type("After answer 1", "Next question")
+    expect tab.texts(css(".preview .alert")) == ["No route will bypass consent any more."]
+
+    // This leaves out Q3, which takes 55 s, and exposes Q4 as well as those that were exposed.
+    for answer in ["After answer 1", "After answer 2"] {
+      tab.type(answer, "Go to Q4: Does every adult here have an identity document?")
+    }
+
+    expect tab.texts(css(".preview p")) == [
+      "The longest interview goes from 6 min 30 s to 5 min 35 s.",
+      "Q4 could be asked without consent, which stops a release.",
+      "Q3 would never be asked.",
+    ]
+  })
+}
+
+test "a new question's preview depends on where it goes" {
+  play(() => {
+    office = example_office()
+    tab = office.open(office.cora, "new")
+    expect tab.has_text(css(".preview"), "Fill in the question")
+    tab.type("Question, as it's read aloud", "Ill?")
+    tab.click("Sensitive")
+    expect tab.has_text(css(".preview"), "to 6 min 50 s.")
+      and tab.has_text(css(".preview"), "Q15 could be asked")
+    tab.type("Place in the form", "Before Q4: Does every adult here have an identity document?")
+    expect tab.count(css(".preview .alert")) == 0
   })
 }

@@ -8,6 +8,7 @@ import ../../src/forms { ShownForm }
 import ../../src/questions
 import ./form_layout { questions_of }
 import ./layout { Shell }
+import ./preview { Preview }
 import ./question_fields { fill_in_answers, QuestionFields }
 import ./words { number, shortened }
 
@@ -29,6 +30,9 @@ view NewQuestionForm(shown: ShownForm) {
     fill_in_answers(edit new)
     if @last_team is some(team) { new.team.set(team) }
   })
+
+  live proposed =
+    @draft.value().map(content => @all[..@at] + [Question("new", "", content)] + @all[@at..])
 
   <div class="with-aside">
     <form
@@ -57,6 +61,9 @@ view NewQuestionForm(shown: ShownForm) {
         <button class="primary">"Add question"</button>
       </footer>
     </form>
+    <aside>
+      <Preview saved={@all} proposed={@proposed} target_minutes={shown.details.target_minutes}/>
+    </aside>
   </div>
 }
 
@@ -97,6 +104,8 @@ view EditQuestionScreen(form_id: Text, id: Text) at "/forms/{form_id}/questions/
 view EditQuestionForm(shown: ShownForm, saved: Question, at: Size) {
   live all = questions_of(shown)
   var draft = Draft.of(saved.content)
+  live proposed =
+    @draft.value().map(content => @all[..at] + [saved.edited(content)] + @all[at + 1..])
 
   fn close() { router.push("/forms/{shown.id}/questions#q-{saved.id}") }
 
@@ -135,6 +144,7 @@ view EditQuestionForm(shown: ShownForm, saved: Question, at: Size) {
         </p>
         else => {}
       }
+      <Preview saved={@all} proposed={@proposed} target_minutes={shown.details.target_minutes}/>
     </aside>
   </div>
 }
