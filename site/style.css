@@ -137,3 +137,16 @@ aside .card p { margin: 0 }
 @media (max-width: 60rem) {
   .routes > aside { order: -1 }
 }
+
+/* Release */
+.checklist { padding: 0; margin: 0; border: 1px solid var(--border); border-radius: var(--radius); background: var(--card); list-style: none }
+.checklist > li { display: flex; gap: .75rem; margin: 0; padding: .9rem 1rem; overflow-wrap: anywhere }
+.checklist > li + li { border-top: 1px solid var(--border) }
+.checklist svg { flex: none; width: 1.3rem; height: 1.3rem }
+.checklist h3 { margin: 0; font-size: .95rem; font-weight: 550 }
+.checklist p { margin: .3rem 0 0 }
+.checklist small { color: var(--muted-foreground) }
+.met > svg { color: var(--success) }
+.unmet > svg { color: var(--destructive) }
+.caution > svg { color: var(--warning) }
+aside .card.roomy { --gap: .75rem }

@@ -1,7 +1,9 @@
 import calls { Edit }
 import tasks
+import test_tabs { becomes_true, css }
 import server/scenarios { kill, start }
 import ../share/form_details { Details }
+import ./example { example_office }
 import ./forms
 import ./helpers { new_office, Office, yes_or_no }
 import ./main { play }
@@ -136,5 +138,47 @@ test "a release is saved once, even if the server crashes or its disk fails" {
     _ = simulate(() => same_call.post_call(call))
     same_call.send(call)
     expect office.shown().release is not none and office.wordings() == ["May we?", "Ill?"]
+  })
+}
+
+// ## Through the page
+
+test "the checklist names what's holding a form up, and the coordinator then releases it"
+    with test_tabs {
+  play(() => {
+    office = example_office()
+    tab = office.open(office.cora, "release")
+    expect tab.texts(css(".met h3")) == ["The form has questions", "Every skip leads somewhere"]
+    expect tab.texts(css(".unmet a")) == ["Q6", "Q7", "Q8", "Q3", "Q4", "Q6", "Q7", "Q8"]
+    expect tab.is_visible("2 checks have still to pass.") and tab.is_disabled("Release form")
+
+    office.rewrite(office.cora, "example-2", yes_or_no("Registered?"))
+    for number in [3, 4, 6, 7, 8] { office.approve("example-{number}") }
+    tab.reload()
+    expect not office.open(office.ann, "release").is_visible("Release form")
+    expect office.ann.open_tab("/").count(css(".badge", text: "Ready to release")) == 1
+    tab.click("Release form")
+    expect tab.has_text(css("dialog"), "is 35 s over its target. Q11 will never be asked.")
+    tab.click("Release it")
+    expect tab.has_text(css("aside"), "Coordinator released this form on Mar 1, 2027")
+
+    tab.click("Questions")
+    expect not tab.is_visible("Edit Q1") and not tab.is_visible("Add a question")
+    expect not office.open(office.omar, "approvals").is_visible("Send back Q3")
+    expect office.open(office.ann, "new").has_text(css("main"), "has been released")
+  })
+}
+
+test "a question that's added while the coordinator is confirming stops the release"
+    with test_tabs {
+  play(() => {
+    office = new_office()
+    _ = fill_and_approve(office)
+    tab = office.open(office.cora, "release")
+    tab.click("Release form")
+    _ = office.add(office.bo, yes_or_no("One more?"))
+    expect becomes_true(15s, () => tab.texts(css(".stats dd")).has("3"))
+    tab.click("Release it")
+    expect tab.has_text(css("body"), "has changed since") and office.shown().release is none
   })
 }

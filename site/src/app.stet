@@ -8,6 +8,7 @@ import ./editor_screens
 import ./forms_screen
 import ./people_screen
 import ./questions_screen
+import ./release_screen
 import ./reset_screens
 import ./routes_screen
 import ./sign_in { Welcome }

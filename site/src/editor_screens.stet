@@ -16,7 +16,7 @@ view NewQuestionScreen(form_id: Text) at "/forms/{form_id}/new" in Shell {
   live shown = await Server.forms.get(form_id)
 
   <EditorFrame shown={@shown} title="Add a question">
-    <NewQuestionForm shown={@shown}/>
+    if @shown.release is none { <NewQuestionForm shown={@shown}/> } else { <ReleasedAlert/> }
   </EditorFrame>
 }
 
@@ -90,6 +90,8 @@ view EditQuestionScreen(form_id: Text, id: Text) at "/forms/{form_id}/questions/
     <EditorFrame shown={@shown} title="Edit {number(at)}">
       if @shown.items[at].actions.has(:update) {
         <EditQuestionForm shown={@shown} saved={@all[at]} at={at}/>
+      } else if @shown.release is not none {
+        <ReleasedAlert/>
       } else {
         <p class="alert">"Only its author can change a question."</p>
       }
@@ -147,6 +149,10 @@ view EditQuestionForm(shown: ShownForm, saved: Question, at: Size) {
       <Preview saved={@all} proposed={@proposed} target_minutes={shown.details.target_minutes}/>
     </aside>
   </div>
+}
+
+view ReleasedAlert() {
+  <p class="alert">"This form has been released, so it can't be changed."</p>
 }
 
 view EditorFrame(shown: ShownForm, title: Str, children: view()) {

@@ -16,6 +16,7 @@ table Tab   | title: Str {
   questions | "Questions"
   routes    | "Routes"
   approvals | "Approvals"
+  release   | "Release"
 }
 
 pub fn questions_of(shown: ShownForm) -> List<Question> {

@@ -1,0 +1,116 @@
+// The checklist that a form has to pass, and the coordinator's button.
+import calls
+import icons { Icon }
+import locale
+import widgets/dialog
+import ../../share/findings { Findings }
+import ../../share/readiness { Condition }
+import ../../src/forms { ShownForm, ShownRelease }
+import ../../src/releases
+import ./form_layout { FormLayout, questions_of }
+import ./words { number, numbers, shortened, time_text }
+
+view ReleaseScreen(form_id: Text) at "/forms/{form_id}/release" in FormLayout {
+  live shown = await Server.forms.get(form_id)
+  live all = questions_of(@shown)
+  live found = Findings(@all)
+  live unmet = Condition.all.filter(condition => not condition.is_met(@all))
+  live cautions = cautions_for(@shown, @found)
+
+  <div class="with-aside">
+    <ul class="checklist">
+      for condition in Condition.all key condition {
+        <CheckRow
+          shown={@shown}
+          title={condition.title}
+          is_met={not @unmet.has(condition)}
+          culprits={@found.culprits(condition)}
+        />
+      }
+      for caution in @cautions {
+        <li class="caution">
+          <Icon name={icons.triangle_alert}/>
+          <div><h3>{caution}</h3><small>"This doesn't stop a release."</small></div>
+        </li>
+      }
+    </ul>
+    <aside>
+      if @shown.release is some(release) {
+        <ReleasedCard release={release}/>
+      } else {
+        <DraftCard shown={@shown} unmet_count={@unmet.size} cautions={@cautions}/>
+      }
+    </aside>
+  </div>
+}
+
+fn cautions_for(shown: ShownForm, found: Findings) -> List<Text> {
+  var cautions = List<Text>()
+  over = found.longest.seconds - shown.details.target_minutes * 60
+  if over > 0 {
+    cautions.push("The longest interview is {time_text(over)} over its target.")
+  }
+
+  if not found.unreachable.is_empty() {
+    cautions.push("{numbers(found.unreachable)} will never be asked.")
+  }
+
+  cautions
+}
+
+view CheckRow(shown: ShownForm, title: Str, is_met: Bool, culprits: [Size]) {
+  <li class={if is_met { "met" } else { "unmet" }}>
+    <Icon name={if is_met { icons.circle_check } else { icons.circle_x }}/>
+    <div>
+      <h3>{title}</h3>
+      <span class="sr-only">
+        if is_met { "Yes." } else { "Not yet." }
+      </span>
+      for at in culprits {
+        item = shown.items[at]
+        <p>
+          <a href="/forms/{shown.id}/questions#q-{item.question.id}">{number(at)}</a>
+          " {shortened(item.question.content.wording)} "
+          <small>{item.author}</small>
+        </p>
+      }
+    </div>
+  </li>
+}
+
+view DraftCard(shown: ShownForm, unmet_count: Int, cautions: [Text]) {
+  live decision = calls.deciding_on(shown.revision)
+
+  <div class="card stack roomy">
+    <h2>
+      if unmet_count == 0 { "Ready to release" } else { "Not ready yet" }
+    </h2>
+    if unmet_count > 0 {
+      <p>"{unmet_count.with_noun("check has", "checks have")} still to pass."</p>
+    }
+    <p class="muted">"Once a coordinator has released a form, nobody can change it."</p>
+    if shown.actions.has(:release) {
+      <button
+        class="primary"
+        disabled={unmet_count > 0}
+        on.click={
+          detail = "It can never be changed afterward. {cautions.join(" ")}"
+          if await dialog.confirm("Release this form?", detail, accept: "Release it") {
+            await Server.releases.release(shown.id, @decision.seen)
+          }
+        }
+      >
+        <Icon name={icons.lock}/>"Release form"
+      </button>
+    }
+  </div>
+}
+
+view ReleasedCard(release: ShownRelease) {
+  <div class="card stack roomy">
+    <h2 class="success"><Icon name={icons.lock}/>"Released"</h2>
+    <p>
+      "{release.coordinator} released this form on {locale.date_time(release.at)}. It will never change."
+    </p>
+  </div>
+}
