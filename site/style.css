@@ -39,7 +39,8 @@
 .filter { margin-bottom: .75rem }
 .question-list { display: grid; grid-template-columns: minmax(0, 1fr); gap: .6rem; padding: 0; margin: 0; list-style: none }
 .question-list > li { margin: 0; border: 1px solid var(--border); border-radius: var(--radius); background: var(--card) }
-.question { display: flex; flex: 1; gap: .9rem; align-items: start; min-width: 0; padding: .9rem 1rem }
+.question { display: flex; flex: 1; gap: .9rem; align-items: start; min-width: 0; padding: .9rem 1rem; scroll-margin-top: 5rem }
+.question:target { border-radius: var(--radius); outline: 2px solid var(--ring) }
 .question-number { flex: none; min-width: 2.4rem; padding: .15rem .3rem; border-radius: .4rem; color: var(--kind); background: var(--kind-soft); font-size: .8rem; font-weight: 650; text-align: center }
 .question-body { display: grid; flex: 1; gap: .45rem; min-width: 0; overflow-wrap: anywhere }
 .question h3 { margin: 0; font-size: 1rem; font-weight: 550; line-height: 1.4 }

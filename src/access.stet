@@ -7,7 +7,7 @@ import ../share/roles { Role }
 import ./state { Form, State }
 
 pub type FormAction = add_question | rename | release
-pub type QuestionAction = update | remove | approve | send_back
+pub type QuestionAction = update | remove | move | approve | send_back
 
 const already_released = "This form has been released, so it can't be changed."
 
@@ -20,11 +20,14 @@ table form_refusal(action: FormAction, role: Role) -> Str? {
 }
 
 table question_refusal(action: QuestionAction, role: Role, is_author: Bool) -> Str? {
-  :update or :remove     | _        | true  => none
-  :update or :remove     | _        | false => "Only its author can change a question."
-  :approve or :send_back | :officer | false => none
-  :approve or :send_back | :officer | true  => "Another officer has to review your own question."
-  :approve or :send_back | _        | _     => "Only a data protection officer can approve a question or send it back."
+  :update or :remove     | _            | true  => none
+  :update or :remove     | _            | false => "Only its author can change a question."
+  :move                  | _            | true  => none
+  :move                  | :coordinator | false => none
+  :move                  | _            | false => "Only its author or a coordinator can move a question."
+  :approve or :send_back | :officer     | false => none
+  :approve or :send_back | :officer     | true  => "Another officer has to review your own question."
+  :approve or :send_back | _            | _     => "Only a data protection officer can approve a question or send it back."
 }
 
 table review_refusal(action: QuestionAction, review: Review) -> Str? {

@@ -21,6 +21,14 @@ fn is_kept(was: Question, now: Question) -> Bool {
   was.id == now.id and was.content == now.content and was.author_id == now.author_id
 }
 
+pub fn keeps_others_in_order(actor: Actor, was: [Question], now: [Question]) -> Bool {
+  actor.role is :coordinator or ids_of_others(actor, was) == ids_of_others(actor, now)
+}
+
+fn ids_of_others(actor: Actor, questions: [Question]) -> List<Text> {
+  questions.filter_map(one => if one.author_id == actor.id { none } else { copy one.id })
+}
+
 // A question that's approved says just what it said before this change.
 pub fn approves_no_edit(was: [Question], now: [Question]) -> Bool {
   now.all(

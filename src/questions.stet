@@ -2,6 +2,7 @@
 import calls { Edit, Seen }
 import server/backend { Tx, User }
 import ../share/question { can_follow, Content, position_of, Question }
+import ../share/readiness
 import ./access
 import ./state { max_questions, State }
 
@@ -51,6 +52,30 @@ export mutation remove(user: User, edit db: State, form_id: Text, seen: Seen<Que
   seen.check_unchanged(form.questions[at])
   _ = form.questions.remove(at)
   db.save(form_id, form)
+}
+
+// Puts a question just before the one with the id `before`, or else at the end.
+export mutation move(user: User, edit db: State, form_id: Text, id: Text, before: Text?) {
+  var form = access.form(db, user, form_id)
+  from = access.question_at(user, form, id, :move)
+  to = place_before(form.questions, before)
+  if to == from or to == from + 1 { return }
+
+  moved = form.questions.remove(from)
+  form.questions.insert(if to > from { to - 1 } else { to }, moved)
+  check_skips_go_forward(form.questions)
+  db.save(form_id, form)
+}
+
+fn check_skips_go_forward(questions: [Question]) {
+  for step in readiness.broken_skips(questions) {
+    source = questions[step.at].content
+    if source.answers[step.answer].skip is :to(id) and position_of(questions, id) is some(target) {
+      fail calls.invalid(
+        "“{source.wording}” skips to “{questions[target].content.wording}”, so it has to come before that."
+      )
+    }
+  }
 }
 
 fn place_before(questions: [Question], before: Text?) -> Size {

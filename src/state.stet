@@ -86,6 +86,10 @@ pub State is saved_state.Stored {
     kept_only_own = tx.keeps_rule("authors change only their own questions", only_own)
     proved require kept_only_own
 
+    in_order =
+      each_form(before, after, (was, now) => form_rules.keeps_others_in_order(actor, was, now))
+    tx.guard_rule("only a coordinator moves someone else's question", in_order)
+
     is_cancelled = each_form(before, after, form_rules.approves_no_edit)
     kept_is_cancelled = tx.keeps_rule("an edit cancels a question's approval", is_cancelled)
     proved require kept_is_cancelled

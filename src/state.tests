@@ -62,6 +62,14 @@ test "nobody takes a question, or gives theirs away" {
     == "authors change only their own questions"
 }
 
+test "only a coordinator moves someone else's question" {
+  (was, now) = (draft([water(), illness()]), draft([illness(), water()]))
+  expect broken_rule("ann", :author, was, now) is none
+  expect broken_rule("cora", :coordinator, was, now) is none
+  expect broken_rule("bo", each(:author, :officer), was, now)
+    == "only a coordinator moves someone else's question"
+}
+
 test "no two questions in a form share an id" {
   expect broken_rule("bo", :author, draft([water()]), draft([water("bo"), water()]))
     == "no two questions in a form share an id"

@@ -67,13 +67,20 @@ view NewQuestionForm(shown: ShownForm) {
   </div>
 }
 
-pub view PlaceSelect(all: [Question], edit before: Text?) {
+// `moving` is the id of the question that's being placed, if it's already in the form.
+pub view PlaceSelect(all: [Question], edit before: Text?, moving: Str = "") {
   <label>
     "Place in the form"
     <select value={@before else ""} on.change={@before = if value == "" { none } else { value }}>
       <option value="">"At the end"</option>
       for at, other in all {
-        <option value={other.id}>"Before {number(at)}: {shortened(other.content.wording)}"</option>
+        <option value={other.id}>
+          if other.id == moving {
+            "Where it is now"
+          } else {
+            "Before {number(at)}: {shortened(other.content.wording)}"
+          }
+        </option>
       }
       if @before is some(id) and position_of(all, id) is none {
         <option value={id}>"Choose again: that question has been removed"</option>

@@ -11,7 +11,7 @@ pub view QuestionCard(questions: [Question], found: Findings, item: Item, childr
   live at = item.at
   live content = item.question.content
 
-  <div class="question kind-{@content.kind.name}">
+  <div id="q-{item.question.id}" tabindex="-1" class="question kind-{@content.kind.name}">
     <span class="question-number">{number(@at)}</span>
     <div class="question-body">
       <h3 dir="auto">{@content.wording}</h3>

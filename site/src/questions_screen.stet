@@ -1,15 +1,13 @@
 // A form's questions, in the order that they're asked.
-import calls
-import icons { Icon }
-import widgets/dialog
-import widgets/menus
+import extra/sortable { Sortable }
 import ../../share/findings { Findings }
 import ../../share/question { Question }
 import ../../src/forms { Item }
 import ../../src/questions
 import ./form_layout { FormLayout, questions_of }
 import ./question_card { EditLink, QuestionCard }
-import ./words { number, numbers }
+import ./question_menu { QuestionMenu }
+import ./words { number }
 
 view QuestionsScreen(
   form_id: Text,
@@ -18,7 +16,6 @@ view QuestionsScreen(
   live shown = await Server.forms.get(form_id)
   live all = questions_of(@shown)
   live found = Findings(@all)
-  live own_count = @shown.items.count(item => item.is_mine)
 
   if @all.is_empty() {
     <p class="empty">
@@ -27,53 +24,56 @@ view QuestionsScreen(
   } else {
     <label class="filter">
       <input type="checkbox" role="switch" checked={edit @mine}/>
-      "Only mine ({@own_count})"
+      "Only mine ({@shown.items.count(item => item.is_mine)})"
     </label>
   }
-  <ul class="question-list">
-    for item in @shown.items if item.is_mine or not @mine key item.question.id {
-      <li id="q-{item.question.id}" tabindex="-1">
-        <QuestionRow form_id={form_id} all={@all} found={@found} item={item}/>
-      </li>
+  if not @mine and @shown.items.all(item => item.actions.has(:move)) {
+    <SortableQuestions form_id={form_id} all={@all} found={@found} items={@shown.items}/>
+  } else {
+    <ul class="question-list">
+      for item in @shown.items if item.is_mine or not @mine key item.question.id {
+        <li><QuestionRow form_id={form_id} all={@all} found={@found} item={item}/></li>
+      }
+    </ul>
+  }
+}
+
+// A row stays where it was dropped until the server has answered.
+view SortableQuestions(form_id: Str, all: [Question], found: Findings, items: [Item]) {
+  live ordered = {
+    var rows: List<Item> = items
+    for call in Server.questions.move.pending {
+      move_row(edit rows, call.args.id, call.args.before)
     }
-  </ul>
+
+    rows
+  }
+
+  <Sortable
+    class="question-list"
+    label="Questions"
+    items={@ordered}
+    id={item => copy item.question.id}
+    name={item => number(item.at)}
+    by_handle_only={true}
+    on.move={Server.questions.move(form_id, value.id, value.before)}
+  >
+    view row(item) {
+      <QuestionRow form_id={form_id} all={all} found={found} item={item}/>
+    }
+  </Sortable>
+}
+
+fn move_row(edit rows: List<Item>, id: Str, before: Text?) {
+  if before == id { return }
+  from = rows.find_where(row => row.question.id == id) else return
+  moved = rows.remove(from)
+  rows.insert(rows.find_where(row => row.question.id == before) else rows.size, moved)
 }
 
 view QuestionRow(form_id: Str, all: [Question], found: Findings, item: Item) {
-  live decision = calls.deciding_on(item.question)
-
   <QuestionCard questions={all} found={found} item={item}>
     <EditLink form_id={form_id} item={item}/>
-    if item.actions.has(:remove) {
-      <menus.Menu class="ghost icon small" aria-label="More for {number(item.at)}">
-        view label() { <Icon name={icons.ellipsis}/> }
-        <menus.MenuItem
-          on.click={
-            detail = removal_warning(all, item.question)
-            if await dialog.confirm(
-              "Remove {number(item.at)}?",
-              detail,
-              accept: "Remove question",
-              is_destructive: true,
-            ) {
-              await Server.questions.remove(form_id, @decision.seen)
-            }
-          }
-        >
-          "Remove"
-        </menus.MenuItem>
-      </menus.Menu>
-    }
+    <QuestionMenu form_id={form_id} all={all} item={item}/>
   </QuestionCard>
-}
-
-fn removal_warning(all: [Question], removed: Question) -> Text {
-  var skipping = List<Size>()
-  for at, other in all {
-    if other.content.answers.any(answer => answer.skip == :to(removed.id)) { skipping.push(at) }
-  }
-
-  wording = "“{removed.content.wording}”"
-  if skipping.is_empty() { return wording }
-  "{wording} There are skips to it from {numbers(skipping)}, which will have to be mended before the form is released."
 }

@@ -1,0 +1,76 @@
+// Changing the order of a form's questions.
+import test_tabs { css }
+import server/scenarios { TestClient }
+import ./helpers { new_office, Office, yes_or_no }
+import ./main { play }
+import ./questions
+import ./releases { fill_and_approve }
+
+with scenarios
+
+fn move(office: Office, person: TestClient, id: Str, before: Text?) {
+  person.send(Server.questions.move(office.form_id, id, before))
+}
+
+test "an author moves their own question, and a coordinator anyone's" {
+  play(() => {
+    office = new_office()
+    [a, b, c] = ["A?", "B?", "C?"].map(wording => office.add(office.ann, yes_or_no(wording)))
+      else panic("three")
+    move(office, office.ann, a, c)
+    expect office.wordings() == ["B?", "A?", "C?"]
+    move(office, office.cora, b, none)
+    move(office, office.cora, c, c)
+    expect office.wordings() == ["A?", "C?", "B?"]
+    expect move(office, each(office.bo, office.omar), a, none) fails e
+      and e.message == "Only its author or a coordinator can move a question."
+    expect move(office, office.ann, a, "gone") fails e and e.message.contains("has been removed")
+  })
+}
+
+test "no move makes a skip go backward" {
+  play(() => {
+    office = new_office()
+    roof = office.add(office.bo, yes_or_no("Roof?"))
+    water = office.add(office.ann, yes_or_no("Water?", no: :to(roof)), before: roof)
+    refusal = "“Water?” skips to “Roof?”, so it has to come before that."
+    expect move(office, office.bo, roof, water) fails e and e.message == refusal
+    expect move(office, office.ann, water, none) fails e and e.message == refusal
+  })
+}
+
+test "a question that's moved ahead of consent keeps its approval, but stops the release" {
+  play(() => {
+    office = new_office()
+    (consent, illness) = fill_and_approve(office)
+    move(office, office.bo, illness, consent)
+    expect office.question(illness).review is :approved(_)
+    expect office.release() fails e and e.message.contains("without a yes to consent")
+    move(office, office.bo, illness, none)
+    office.release()
+    expect move(office, office.cora, illness, consent) fails e
+      and e.message.contains("has been released")
+  })
+}
+
+test "an author chooses a new place, and a coordinator drags" with test_tabs {
+  play(() => {
+    office = new_office()
+    _ = office.add(office.bo, yes_or_no("Roof?"))
+    _ = office.add(office.ann, yes_or_no("Water?"))
+    anns = office.open(office.ann, "questions")
+    expect not anns.is_visible("More for Q1")
+    anns.click("More for Q2")
+    anns.click("Move")
+    anns.type("Place in the form", "Before Q1: Roof?")
+    anns.click("Move it")
+    expect anns.texts(css(".question h3")) == ["Water?", "Roof?"]
+
+    coras = office.open(office.cora, "questions")
+    coras.click("Move Q1")
+    coras.press("arrowdown")
+    coras.press("enter")
+    expect office.wordings() == ["Roof?", "Water?"]
+    expect coras.texts(css(".question h3")) == ["Roof?", "Water?"]
+  })
+}
