@@ -65,6 +65,11 @@ pub fn Question.edited(self, content: Content) -> Question {
   Question { ..self, content, review: :waiting }
 }
 
+// An approval is for one version of a form, since the next may be used somewhere else.
+pub fn Question.for_next_version(self) -> Question {
+  Question { ..self, review: if @review is :not_needed { :not_needed } else { :waiting } }
+}
+
 pub fn Review.verdict(self) -> Verdict? {
   match self {
     :approved(verdict) | :sent_back(verdict) => verdict

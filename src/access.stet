@@ -6,17 +6,27 @@ import ../share/question { position_of, Question, Review }
 import ../share/roles { Role }
 import ./state { Form, State }
 
-pub type FormAction = add_question | rename | release
+pub type FormAction = add_question | rename | discard | release | start_next_version
 pub type QuestionAction = update | remove | move | approve | send_back
 
 const already_released = "This form has been released, so it can't be changed."
 
 // These return why an action is refused, or none if it's allowed. The first row that matches wins.
 table form_refusal(action: FormAction, role: Role) -> Str? {
-  :add_question | _            => none
-  _             | :coordinator => none
-  :rename       | _            => "Only a coordinator can change a form's details."
-  :release      | _            => "Only a coordinator can release a form."
+  :add_question       | _            => none
+  _                   | :coordinator => none
+  :rename             | _            => "Only a coordinator can change a form's details."
+  :discard            | _            => "Only a coordinator can discard a form."
+  :release            | _            => "Only a coordinator can release a form."
+  :start_next_version | _            => "Only a coordinator can start the next version."
+}
+
+table stage_refusal(action: FormAction, is_released: Bool, has_others_questions: Bool) -> Str? {
+  :start_next_version | true  | _    => none
+  :start_next_version | false | _    => "This form is still a draft, so it can be changed as it is."
+  _                   | true  | _    => already_released
+  :discard            | false | true => "This form has other people's questions, so it can't be discarded."
+  _                   | false | _    => none
 }
 
 table question_refusal(action: QuestionAction, role: Role, is_author: Bool) -> Str? {
@@ -38,8 +48,9 @@ table review_refusal(action: QuestionAction, review: Review) -> Str? {
 }
 
 fn refusal_on_form(user: User, saved: Form, action: FormAction) -> Str? {
-  if saved.release is not none { return already_released }
+  has_others_questions = saved.questions.any(one => one.author_id != user.id)
   form_refusal(action, roles.with_rank(user.role))
+    else stage_refusal(action, is_released: saved.release is not none, has_others_questions)
 }
 
 fn refusal_on_question(user: User, saved: Form, asked: Question, action: QuestionAction) -> Str? {

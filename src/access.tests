@@ -1,3 +1,4 @@
+import calls { Seen }
 import server/access_test { Customer }
 import server/scenarios { anonymous }
 import server/two_worlds
@@ -7,6 +8,7 @@ import ./helpers { Office, yes_or_no }
 import ./main { play }
 import ./people { invited }
 import ./forms
+import ./releases
 
 // Everyone works on the same forms, so this tests only that a role can't use another's exports, and
 // that a visitor or someone who has left can't use any. It finds each export by itself.
@@ -60,6 +62,10 @@ fn set_up_users(name: Str) -> Customer {
   finished = Office { ..office, form_id: finished_id }
   _ = finished.add(author, yes_or_no("Roof, {name}?"))
   finished.release()
+  _ = coordinator.send(Server.releases.start_next_version(finished_id))
+
+  spare_id = coordinator.send(Server.forms.create(Details { title: "Spare for {name}" }))
+  coordinator.send(Server.forms.discard(spare_id, Seen.of(1)))
   Customer {
     people: [copy author, copy officer],
     staff: [copy coordinator],

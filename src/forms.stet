@@ -1,5 +1,5 @@
 // Starting forms and reading them.
-import calls { Edit }
+import calls { Edit, Seen }
 import server/backend { Tx, User }
 import ../share/findings { Findings }
 import ../share/form_details { Details }
@@ -12,6 +12,7 @@ import ./state { Form, State }
 pub data FormSummary {
   key id: Text,
   details: Details,
+  version: Int,
   is_released: Bool,
   is_ready: Bool,
   question_count: Int,
@@ -37,6 +38,9 @@ pub data ShownRelease { coordinator: Text, at: Moment }
 pub data ShownForm {
   id: Text,
   details: Details,
+  version: Int,
+  previous_id: Text?,
+  next_id: Text?,
   revision: Int,
   release: ShownRelease?,
   items: List<Item>,
@@ -52,6 +56,7 @@ fn summary_of(user: User, id: Str, form: Form) -> FormSummary {
   FormSummary {
     id,
     details: form.details,
+    version: form.version,
     is_released: form.release is not none,
     is_ready: readiness.first_unmet(form.questions) is none,
     question_count: form.questions.size,
@@ -71,6 +76,9 @@ export query get(user: User, db: State, id: Text) -> ShownForm {
   ShownForm {
     id,
     details: form.details,
+    version: form.version,
+    previous_id: form.previous_id,
+    next_id: db.next_version_of(id),
     revision: form.revision,
     release: form.release.map(release => ShownRelease {
       coordinator: account.name_of(db, release.coordinator_id),
@@ -112,4 +120,10 @@ export mutation set_details(
   form.details = details
   db.save(id, form)
   details
+}
+
+export mutation discard(user: User, edit db: State, id: Text, seen_revision: Seen<Int>) {
+  form = access.form_to_change(db, user, id, :discard)
+  seen_revision.check_unchanged(form.revision)
+  db.forms.remove(id)
 }

@@ -1,9 +1,9 @@
-// Releasing a form to the field, after which it never changes.
+// Releasing a form to the field, after which it never changes, and starting its next version.
 import calls { Seen }
-import server/backend { Now, User }
+import server/backend { Now, Tx, User }
 import ../share/readiness
 import ./access
-import ./state { Release, State }
+import ./state { Form, Release, State }
 
 // `seen_revision` is the one on the coordinator's screen, so nothing is released unread.
 export mutation release(
@@ -22,4 +22,20 @@ export mutation release(
 
   form.release = Release { coordinator_id: user.id, at: now }
   db.save(form_id, form)
+}
+
+// Returns the next version's id. If another coordinator has just started it, that's the one.
+export mutation start_next_version(user: User, edit db: State, edit tx: Tx, form_id: Text) -> Text {
+  released = access.form_to_change(db, user, form_id, :start_next_version)
+  if db.next_version_of(form_id) is some(started) { return started }
+
+  id = tx.new_id()
+  db.forms.insert(id, Form {
+    details: released.details,
+    questions: released.questions.map(one => one.for_next_version()),
+    version: released.version + 1,
+    previous_id: form_id,
+  })
+
+  id
 }

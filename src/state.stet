@@ -20,14 +20,24 @@ pub data Release { coordinator_id: Text, at: Moment }
 pub data Form {
   details: Details,
   questions: List<Question> = [],  // in the order that they're asked
-  release: Release? = none,        // A form is a draft until it has one.
-  revision: Int = 1,               // This goes up with each change.
+  version: Int = 1,
+  previous_id: Text? = none,  // the released form that this began as a copy of
+  release: Release? = none,   // A form is a draft until it has one.
+  revision: Int = 1,          // This goes up with each change.
+}
+
+pub data FormIndexes { previous: store.Index<Text> }
+
+pub FormIndexes is store.Indexes<Text, Form> {
+  fn add_keys(edit self, _id: Text, form: Form) {
+    if form.previous_id is some(id) { @previous.add_unique(id) }
+  }
 }
 
 // Everyone who is signed in may see all of these rows. Email addresses are kept with the accounts.
 pub type State {
-  pub names: store.Table<Text, UserName> = store.Table(),  // by user id
-  pub forms: store.Table<Text, Form> = store.Table(),      // by id
+  pub names: store.Table<Text, UserName> = store.Table(),                           // by user id
+  pub forms: store.Table<Text, Form, store.InMemory, FormIndexes> = store.Table(),  // by id
 }
 
 pub State is store.Tables
@@ -35,6 +45,10 @@ pub State is store.Tables
 pub fn State.save(edit self, id: Str, take form: Form) {
   form.revision += 1
   @forms.put(id, form)
+}
+
+pub fn State.next_version_of(self, id: Str) -> Text? {
+  @forms.find(it => it.previous, id).map(((next_id, _)) => next_id)
 }
 
 pub const database = saved_state.Database<State>.new()
@@ -125,10 +139,14 @@ pub State is saved_state.Stored {
   }
 }
 
-// Tests the questions of each form that has changed, as they were and as they are now.
+// Tests the questions of each form that has changed, as they were and as they are now. A new
+// version is compared with the one before it, so it keeps its authors.
 fn each_form(before: State, after: State, holds: fn([Question], [Question]) -> Bool) -> Bool {
-  after.forms.all_changes(
-    before.forms,
-    (_, was, now) => holds(questions_in(was), questions_in(now)),
-  )
+  after.forms.all_changes(before.forms, (_, was, now) => {
+    if was is none and now?.previous_id is some(id) {
+      return holds(questions_in(before.forms.get(id)), questions_in(now))
+    }
+
+    holds(questions_in(was), questions_in(now))
+  })
 }

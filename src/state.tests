@@ -135,3 +135,14 @@ test "a released form has consent on every route, and all its approvals" {
   expect broken_rule("cora", :coordinator, draft(questions), released(questions))
     == "a released form has consent on every route, and all its approvals"
 }
+
+test "a next version can't reword anyone's question" {
+  var before = State {}
+  before.forms.put("first", released([water()]))
+  for wording in ["Water?", "Something else?"] {
+    var after = copy before
+    copied = Question { ..water(), content: yes_or_no(wording) }
+    after.forms.put("second", Form { ..draft([copied]), previous_id: "first" })
+    expect (broken_between("cora", :coordinator, before, after) is none) == (wording == "Water?")
+  }
+}

@@ -1,4 +1,5 @@
 // The heading and the tabs that go around one form's screens.
+import calls
 import editing { Draft }
 import icons { Icon }
 import router
@@ -34,7 +35,16 @@ pub view FormLayout(form_id: Text, children: view()) at "/forms/{form_id}" in Sh
     <header class="form-heading">
       <hgroup>
         <h1>{@shown.details.title}</h1>
-        <p><StatusBadge is_released={@shown.release is not none}/></p>
+        <p class="row form-facts">
+          <StatusBadge is_released={@shown.release is not none}/>
+          <span>"Version {@shown.version}"</span>
+          if @shown.previous_id is some(id) {
+            <a href="/forms/{id}/questions">"See version {@shown.version - 1}"</a>
+          }
+          if @shown.next_id is some(id) {
+            <a href="/forms/{id}/questions">"See version {@shown.version + 1}"</a>
+          }
+        </p>
       </hgroup>
       if @shown.actions.has(:add_question) {
         <a class="button primary" href="/forms/{form_id}/new">
@@ -58,11 +68,30 @@ pub view FormLayout(form_id: Text, children: view()) at "/forms/{form_id}" in Sh
 }
 
 view FormMenu(shown: ShownForm) {
+  live decision = calls.deciding_on(shown.revision)
   var is_editing = false
+
+  action discard() {
+    skip if running
+
+    detail = "“{shown.details.title}” and its questions will be gone for good."
+    if await dialog.confirm(
+      "Discard this draft?",
+      detail,
+      accept: "Discard",
+      is_destructive: true,
+    ) {
+      await Server.forms.discard(shown.id, @decision.seen)
+      router.push("/")
+    }
+  }
 
   <menus.Menu class="icon" aria-label="More for this form">
     view label() { <Icon name={icons.ellipsis}/> }
     <menus.MenuItem on.click={@is_editing = true}>"Change title or target"</menus.MenuItem>
+    if shown.actions.has(:discard) {
+      <menus.MenuItem on.click={discard()}>"Discard this draft"</menus.MenuItem>
+    }
   </menus.Menu>
   if @is_editing {
     <DetailsDialog shown={shown} on.close={@is_editing = false}/>

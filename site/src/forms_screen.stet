@@ -51,6 +51,7 @@ view FormCard(summary: FormSummary) {
   <li class="card">
     <p class="row">
       <StatusBadge is_released={summary.is_released}/>
+      <span class="badge">"Version {summary.version}"</span>
       if summary.is_ready and not summary.is_released {
         <span class="badge primary">"Ready to release"</span>
       }

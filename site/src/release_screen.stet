@@ -2,6 +2,7 @@
 import calls
 import icons { Icon }
 import locale
+import router
 import widgets/dialog
 import ../../share/findings { Findings }
 import ../../share/readiness { Condition }
@@ -36,7 +37,7 @@ view ReleaseScreen(form_id: Text) at "/forms/{form_id}/release" in FormLayout {
     </ul>
     <aside>
       if @shown.release is some(release) {
-        <ReleasedCard release={release}/>
+        <ReleasedCard shown={@shown} release={release}/>
       } else {
         <DraftCard shown={@shown} unmet_count={@unmet.size} cautions={@cautions}/>
       }
@@ -106,11 +107,26 @@ view DraftCard(shown: ShownForm, unmet_count: Int, cautions: [Text]) {
   </div>
 }
 
-view ReleasedCard(release: ShownRelease) {
+view ReleasedCard(shown: ShownForm, release: ShownRelease) {
+  action start_next_version() {
+    skip if running
+
+    detail = "It begins as a copy, with the same authors. The officer has to approve it afresh."
+    if await dialog.confirm("Start the next version?", detail, accept: "Start it") {
+      id = await Server.releases.start_next_version(shown.id)
+      router.push("/forms/{id}/questions")
+    }
+  }
+
   <div class="card stack roomy">
     <h2 class="success"><Icon name={icons.lock}/>"Released"</h2>
     <p>
       "{release.coordinator} released this form on {locale.date_time(release.at)}. It will never change."
     </p>
+    if shown.actions.has(:start_next_version) and shown.next_id is none {
+      <button on.click={start_next_version()}>
+        <Icon name={icons.copy_plus}/>"Start version {shown.version + 1}"
+      </button>
+    }
   </div>
 }

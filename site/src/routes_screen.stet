@@ -76,7 +76,8 @@ fn still_there(chosen: Highlight, all: [Question], found: Findings) -> Highlight
 }
 
 fn bypass_to(id: Str, all: [Question], found: Findings) -> Route? {
-  found.bypasses.first_where(bypass => all[bypass.to].id == id).map(bypass => copy bypass.route)
+  bypass = try found.bypasses.first_where(it => all[it.to].id == id)
+  copy bypass.route
 }
 
 view ConsentCard(all: [Question], found: Findings, highlight: Highlight, on.choose: Highlight) {
