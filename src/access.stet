@@ -7,7 +7,7 @@ import ../share/roles { Role }
 import ./state { Form, State }
 
 pub type FormAction = add_question | rename | discard | release | start_next_version
-pub type QuestionAction = update | remove | move | approve | send_back
+pub type QuestionAction = update | remove | move | hand_over | approve | send_back
 
 const already_released = "This form has been released, so it can't be changed."
 
@@ -35,6 +35,8 @@ table question_refusal(action: QuestionAction, role: Role, is_author: Bool) -> S
   :move                  | _            | true  => none
   :move                  | :coordinator | false => none
   :move                  | _            | false => "Only its author or a coordinator can move a question."
+  :hand_over             | :coordinator | _     => none
+  :hand_over             | _            | _     => "Only a coordinator can hand a question over."
   :approve or :send_back | :officer     | false => none
   :approve or :send_back | :officer     | true  => "Another officer has to review your own question."
   :approve or :send_back | _            | _     => "Only a data protection officer can approve a question or send it back."
@@ -53,8 +55,18 @@ fn refusal_on_form(user: User, saved: Form, action: FormAction) -> Str? {
     else stage_refusal(action, is_released: saved.release is not none, has_others_questions)
 }
 
-fn refusal_on_question(user: User, saved: Form, asked: Question, action: QuestionAction) -> Str? {
+fn refusal_on_question(
+  db: State,
+  user: User,
+  saved: Form,
+  asked: Question,
+  action: QuestionAction,
+) -> Str? {
   if saved.release is not none { return already_released }
+  if action is :hand_over and not db.leavers.has(asked.author_id) {
+    return "Its author still has an account, so the question stays theirs."
+  }
+
   question_refusal(action, roles.with_rank(user.role), is_author: asked.author_id == user.id)
     else review_refusal(action, asked.review)
 }
@@ -63,8 +75,13 @@ pub fn form_actions(user: User, saved: Form) -> List<FormAction> {
   FormAction.all.filter(action => refusal_on_form(user, saved, action) is none)
 }
 
-pub fn question_actions(user: User, saved: Form, asked: Question) -> List<QuestionAction> {
-  QuestionAction.all.filter(action => refusal_on_question(user, saved, asked, action) is none)
+pub fn question_actions(
+  db: State,
+  user: User,
+  saved: Form,
+  asked: Question,
+) -> List<QuestionAction> {
+  QuestionAction.all.filter(action => refusal_on_question(db, user, saved, asked, action) is none)
 }
 
 pub fn check_may_start_forms(user: User) {
@@ -89,9 +106,9 @@ pub fn form_to_change(db: State, user: User, id: Str, action: FormAction) -> For
 }
 
 // Returns the question's position in the form, if `user` may do `action` to it.
-pub fn question_at(user: User, saved: Form, id: Str, action: QuestionAction) -> Size {
+pub fn question_at(db: State, user: User, saved: Form, id: Str, action: QuestionAction) -> Size {
   at = position_of(saved.questions, id) else fail calls.not_found("That question has been removed.")
-  if refusal_on_question(user, saved, saved.questions[at], action) is some(reason) {
+  if refusal_on_question(db, user, saved, saved.questions[at], action) is some(reason) {
     fail calls.forbidden(reason)
   }
 

@@ -9,6 +9,7 @@ import ./main { play }
 import ./people { invited }
 import ./forms
 import ./releases
+import ./questions
 
 // Everyone works on the same forms, so this tests only that a role can't use another's exports, and
 // that a visitor or someone who has left can't use any. It finds each export by itself.
@@ -35,7 +36,8 @@ test "only a coordinator can tell what someone's email address is" with scenario
 // What a role may use comes after `except`, so that a route that's added later is refused too.
 const not_for_authors = """
   /_calls/* except /_calls/account/* /_calls/reset/* /_calls/session /_calls/sign_out
-  /_calls/forms/list /_calls/forms/get /_calls/questions/*
+  /_calls/forms/list /_calls/forms/get
+  /_calls/questions/add /_calls/questions/update /_calls/questions/remove /_calls/questions/move
   """
 
 const not_for_officers = "{not_for_authors} /_calls/reviews/*"
@@ -44,7 +46,6 @@ fn set_up_users(name: Str) -> Customer {
   coordinator = signed_in("admin")
   ((author, _), (officer, _)) = (invited(name), invited("officer-{name}", :officer))
   (leaver, leaver_id) = invited("left-{name}", :coordinator)
-  coordinator.send(Server.people.set_disabled(leaver_id, true))
 
   // The test copies these calls, which it couldn't make up.
   form_id = coordinator.send(Server.forms.create(Details { title: "Survey for {name}" }))
@@ -57,6 +58,11 @@ fn set_up_users(name: Str) -> Customer {
   )
   office.approve(last)
   office.send_back(last, "Why, {name}?")
+
+  orphan = office.add(leaver, yes_or_no("Food, {name}?"))
+  coordinator.send(Server.people.set_disabled(leaver_id, true))
+  heir_id = author.send(Server.account.me()).id
+  coordinator.send(Server.questions.hand_over(form_id, Seen.of(office.question(orphan)), heir_id))
 
   finished_id = coordinator.send(Server.forms.create(Details { title: "Finished for {name}" }))
   finished = Office { ..office, form_id: finished_id }

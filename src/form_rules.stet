@@ -4,8 +4,8 @@ import ../share/question { Question }
 import ../share/roles { Role }
 import ./state { Form }
 
-// Whoever is making the change.
-pub data Actor { id: Text, role: Role }
+// Whoever is making the change, and the ids of those who had left before it.
+pub data Actor { id: Text, role: Role, leavers: List<Text> }
 
 pub fn questions_in(form: Form?) -> List<Question> {
   if form is some(saved) { copy saved.questions } else { [] }
@@ -13,12 +13,18 @@ pub fn questions_in(form: Form?) -> List<Question> {
 
 // Everyone else's questions are still there, unchanged, and there are no new ones in their names.
 pub fn leaves_others_alone(actor: Actor, was: [Question], now: [Question]) -> Bool {
-  was.all(one => one.author_id == actor.id or now.any(other => is_kept(one, other)))
-    and now.all(one => one.author_id == actor.id or was.any(other => is_kept(other, one)))
+  was.all(one => one.author_id == actor.id or now.any(other => is_kept(actor, one, other)))
+    and now.all(one => one.author_id == actor.id or was.any(other => is_kept(actor, other, one)))
 }
 
-fn is_kept(was: Question, now: Question) -> Bool {
-  was.id == now.id and was.content == now.content and was.author_id == now.author_id
+fn is_kept(actor: Actor, was: Question, now: Question) -> Bool {
+  was.id == now.id
+    and was.content == now.content
+    and (was.author_id == now.author_id or may_hand_over(actor, was))
+}
+
+fn may_hand_over(actor: Actor, one: Question) -> Bool {
+  actor.role is :coordinator and actor.leavers.has(one.author_id)
 }
 
 pub fn keeps_others_in_order(actor: Actor, was: [Question], now: [Question]) -> Bool {

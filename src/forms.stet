@@ -48,10 +48,10 @@ pub data ShownForm {
 }
 
 export query list(user: User, db: State) -> List<FormSummary> {
-  access.all_forms(db, user).map(((id, form)) => summary_of(user, id, form))
+  access.all_forms(db, user).map(((id, form)) => summary_of(db, user, id, form))
 }
 
-fn summary_of(user: User, id: Str, form: Form) -> FormSummary {
+fn summary_of(db: State, user: User, id: Str, form: Form) -> FormSummary {
   found = Findings(form.questions)
   FormSummary {
     id,
@@ -64,8 +64,8 @@ fn summary_of(user: User, id: Str, form: Form) -> FormSummary {
     has_bypass: not found.bypasses.is_empty(),
     unapproved: found.unapproved.size,
     for_me: form.questions.count(one => match one.review {
-      :waiting => access.question_actions(user, form, one).has(:approve)
-      :sent_back(_) => access.question_actions(user, form, one).has(:update)
+      :waiting => access.question_actions(db, user, form, one).has(:approve)
+      :sent_back(_) => access.question_actions(db, user, form, one).has(:update)
       else => false
     }),
   }
@@ -97,7 +97,7 @@ fn item_at(db: State, user: User, form: Form, at: Size) -> Item {
     author: account.name_of(db, one.author_id),
     officer: one.review.verdict().map(verdict => Text(account.name_of(db, verdict.officer_id))),
     is_mine: one.author_id == user.id,
-    actions: access.question_actions(user, form, one),
+    actions: access.question_actions(db, user, form, one),
   }
 }
 

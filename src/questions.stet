@@ -1,4 +1,4 @@
-// What authors do to their questions.
+// Writing questions, and putting them in order.
 import calls { Edit, Seen }
 import server/backend { Tx, User }
 import ../share/question { can_follow, Content, position_of, Question }
@@ -35,7 +35,7 @@ export mutation update(
   change: Edit<Content>,
 ) -> Content {
   var form = access.form(db, user, form_id)
-  at = access.question_at(user, form, id, :update)
+  at = access.question_at(db, user, form, id, :update)
   content = change.over(form.questions[at].content)
   if content == form.questions[at].content { return content }
 
@@ -48,7 +48,7 @@ export mutation update(
 // Other people's skips to this question are left as they are, for their authors to mend.
 export mutation remove(user: User, edit db: State, form_id: Text, seen: Seen<Question>) {
   var form = access.form(db, user, form_id)
-  at = access.question_at(user, form, seen.value.id, :remove)
+  at = access.question_at(db, user, form, seen.value.id, :remove)
   seen.check_unchanged(form.questions[at])
   _ = form.questions.remove(at)
   db.save(form_id, form)
@@ -57,13 +57,32 @@ export mutation remove(user: User, edit db: State, form_id: Text, seen: Seen<Que
 // Puts a question just before the one with the id `before`, or else at the end.
 export mutation move(user: User, edit db: State, form_id: Text, id: Text, before: Text?) {
   var form = access.form(db, user, form_id)
-  from = access.question_at(user, form, id, :move)
+  from = access.question_at(db, user, form, id, :move)
   to = place_before(form.questions, before)
   if to == from or to == from + 1 { return }
 
   moved = form.questions.remove(from)
   form.questions.insert(if to > from { to - 1 } else { to }, moved)
   check_skips_go_forward(form.questions)
+  db.save(form_id, form)
+}
+
+// Gives a question whose author has left to someone who can look after it.
+export mutation hand_over(
+  user: User,
+  edit db: State,
+  form_id: Text,
+  seen: Seen<Question>,
+  to: Text,
+) {
+  var form = access.form(db, user, form_id)
+  at = access.question_at(db, user, form, seen.value.id, :hand_over)
+  seen.check_unchanged(form.questions[at])
+  if not db.names.has(to) or db.leavers.has(to) {
+    fail calls.invalid("Choose someone who still has an account.")
+  }
+
+  form.questions[at].author_id = to
   db.save(form_id, form)
 }
 

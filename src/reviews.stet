@@ -7,7 +7,7 @@ import ./state { State }
 
 export mutation approve(user: User, edit db: State, now: Now, form_id: Text, seen: Seen<Question>) {
   var form = access.form(db, user, form_id)
-  at = access.question_at(user, form, seen.value.id, :approve)
+  at = access.question_at(db, user, form, seen.value.id, :approve)
   seen.check_unchanged(form.questions[at])
   form.questions[at].review = :approved(Verdict { officer_id: user.id, at: now })
   db.save(form_id, form)
@@ -23,7 +23,7 @@ export mutation send_back(
   note: Note,
 ) {
   var form = access.form(db, user, form_id)
-  at = access.question_at(user, form, seen.value.id, :send_back)
+  at = access.question_at(db, user, form, seen.value.id, :send_back)
   seen.check_unchanged(form.questions[at])
   form.questions[at].review = :sent_back(Verdict { officer_id: user.id, at: now, note })
   db.save(form_id, form)

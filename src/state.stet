@@ -36,7 +36,8 @@ pub FormIndexes is store.Indexes<Text, Form> {
 
 // Everyone who is signed in may see all of these rows. Email addresses are kept with the accounts.
 pub type State {
-  pub names: store.Table<Text, UserName> = store.Table(),                           // by user id
+  pub names: store.Table<Text, UserName> = store.Table(),  // by user id
+  pub leavers: store.Table<Text, Moment> = store.Table(),  // when each was disabled, by user id
   pub forms: store.Table<Text, Form, store.InMemory, FormIndexes> = store.Table(),  // by id
 }
 
@@ -70,12 +71,20 @@ pub State is saved_state.Stored {
   // This runs after every change, whichever mutation made it. If a rule is broken, nothing is
   // saved.
   fn rules(before: State, after: State, edit tx: saved_state.Tx) {
-    State { names, forms } = after
-    actor = Actor { id: tx.user_id, role: roles.with_rank(tx.role) }
+    State { names, leavers, forms } = after
+    actor = Actor {
+      id: tx.user_id,
+      role: roles.with_rank(tx.role),
+      leavers: before.leavers.all().keys(),
+    }
+
     is_coordinator = actor.role is :coordinator
 
     only_own_name = names.all_changes(before.names, (member_id, _, _) => member_id == tx.user_id)
     tx.guard_rule("only a coordinator sets someone else's name", only_own_name or is_coordinator)
+
+    same_leavers = leavers.all_changes(before.leavers, (_, _, _) => false)
+    tx.guard_rule("only a coordinator says who has left", same_leavers or is_coordinator)
 
     only_drafts = forms.all_old_rows(before.forms, form => form.release is none)
     kept_only_drafts = tx.keeps_rule("a released form never changes", only_drafts)

@@ -146,3 +146,24 @@ test "a next version can't reword anyone's question" {
     expect (broken_between("cora", :coordinator, before, after) is none) == (wording == "Water?")
   }
 }
+
+test "a question changes hands only by a coordinator, unchanged, and once its author has left" {
+  var before = State {}
+  before.forms.put("form", draft([water()]))
+  var after = copy before
+  after.forms.put("form", draft([water("cora")]))
+  expect broken_between("cora", :coordinator, before, after) is not none
+
+  before.leavers.put("ann", Moment.epoch())
+  after.leavers.put("ann", Moment.epoch())
+  expect broken_between("cora", :coordinator, before, after) is none
+  expect broken_between("cora", :author, before, after) is not none
+  after.forms.put("form", draft([water("cora").edited(yes_or_no("Mine?"))]))
+  expect broken_between("cora", :coordinator, before, after) is not none
+}
+
+test "only a coordinator says who has left" {
+  var after = State {}
+  after.leavers.put("ann", Moment.epoch())
+  expect broken_between("bo", :officer, State {}, after) == "only a coordinator says who has left"
+}
