@@ -151,3 +151,6 @@ aside .card p { margin: 0 }
 .unmet > svg { color: var(--destructive) }
 .caution > svg { color: var(--warning) }
 aside .card.roomy { --gap: .75rem }
+
+/* History */
+.entry-note { display: block; color: var(--muted-foreground) }

@@ -4,7 +4,7 @@ import calls
 import server/backend { User }
 import ../share/question { position_of, Question, Review }
 import ../share/roles { Role }
-import ./state { Form, State }
+import ./state { Event, Form, State }
 
 pub type FormAction = add_question | rename | discard | release | start_next_version
 pub type QuestionAction = update | remove | move | hand_over | approve | send_back
@@ -97,6 +97,12 @@ pub fn all_forms(db: State, _user: User) -> List<(Text, Form)> {
 
 pub fn form(db: State, _user: User, id: Str) -> Form {
   db.forms.get(id) else fail calls.not_found("There's no such form. It may have been discarded.")
+}
+
+// Returns a form's events with their ids, oldest first. Whoever may read the form may read these.
+pub fn history(db: State, user: User, form_id: Str) -> List<(Text, Event)> {
+  _ = form(db, user, form_id)
+  db.history.all().under(form_id).map(row => (row.key().1, row.value()))
 }
 
 pub fn form_to_change(db: State, user: User, id: Str, action: FormAction) -> Form {

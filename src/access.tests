@@ -36,7 +36,7 @@ test "only a coordinator can tell what someone's email address is" with scenario
 // What a role may use comes after `except`, so that a route that's added later is refused too.
 const not_for_authors = """
   /_calls/* except /_calls/account/* /_calls/reset/* /_calls/session /_calls/sign_out
-  /_calls/forms/list /_calls/forms/get
+  /_calls/forms/list /_calls/forms/get /_calls/history/*
   /_calls/questions/add /_calls/questions/update /_calls/questions/remove /_calls/questions/move
   """
 

@@ -19,9 +19,7 @@ export mutation load(user: User, edit db: State, edit tx: Tx) -> Text {
     form.questions.push(Question("example-{at + 1}", user.id, content))
   }
 
-  id = tx.new_id()
-  db.forms.insert(id, form)
-  id
+  db.start(edit tx, form)
 }
 
 const contents: List<Content> = [

@@ -104,21 +104,20 @@ fn item_at(db: State, user: User, form: Form, at: Size) -> Item {
 // Returns the new form's id.
 export mutation create(user: User, edit db: State, edit tx: Tx, details: Details) -> Text {
   access.check_may_start_forms(user)
-  id = tx.new_id()
-  db.forms.insert(id, Form { details })
-  id
+  db.start(edit tx, Form { details })
 }
 
 export mutation set_details(
   user: User,
   edit db: State,
+  edit tx: Tx,
   id: Text,
   change: Edit<Details>,
 ) -> Details {
   var form = access.form_to_change(db, user, id, :rename)
   details = change.over(form.details)
   form.details = details
-  db.save(id, form)
+  db.save(edit tx, id, form, :renamed)
   details
 }
 
@@ -126,4 +125,5 @@ export mutation discard(user: User, edit db: State, id: Text, seen_revision: See
   form = access.form_to_change(db, user, id, :discard)
   seen_revision.check_unchanged(form.revision)
   db.forms.remove(id)
+  for key in db.history.all().under(id).keys() { db.history.remove(key) }
 }

@@ -23,13 +23,14 @@ export mutation add(
   (id, at) = (tx.new_id(), place_before(form.questions, before))
   form.questions.insert(at, Question(id, user.id, content))
   check_content(form.questions, at, content)
-  db.save(form_id, form)
+  db.save(edit tx, form_id, form, :added, question: form.questions[at])
   id
 }
 
 export mutation update(
   user: User,
   edit db: State,
+  edit tx: Tx,
   form_id: Text,
   id: Text,
   change: Edit<Content>,
@@ -41,21 +42,34 @@ export mutation update(
 
   check_content(form.questions, at, content)
   form.questions[at] = form.questions[at].edited(content)
-  db.save(form_id, form)
+  db.save(edit tx, form_id, form, :edited, question: form.questions[at])
   content
 }
 
 // Other people's skips to this question are left as they are, for their authors to mend.
-export mutation remove(user: User, edit db: State, form_id: Text, seen: Seen<Question>) {
+export mutation remove(
+  user: User,
+  edit db: State,
+  edit tx: Tx,
+  form_id: Text,
+  seen: Seen<Question>,
+) {
   var form = access.form(db, user, form_id)
   at = access.question_at(db, user, form, seen.value.id, :remove)
   seen.check_unchanged(form.questions[at])
-  _ = form.questions.remove(at)
-  db.save(form_id, form)
+  removed = form.questions.remove(at)
+  db.save(edit tx, form_id, form, :removed, question: removed)
 }
 
 // Puts a question just before the one with the id `before`, or else at the end.
-export mutation move(user: User, edit db: State, form_id: Text, id: Text, before: Text?) {
+export mutation move(
+  user: User,
+  edit db: State,
+  edit tx: Tx,
+  form_id: Text,
+  id: Text,
+  before: Text?,
+) {
   var form = access.form(db, user, form_id)
   from = access.question_at(db, user, form, id, :move)
   to = place_before(form.questions, before)
@@ -64,13 +78,14 @@ export mutation move(user: User, edit db: State, form_id: Text, id: Text, before
   moved = form.questions.remove(from)
   form.questions.insert(if to > from { to - 1 } else { to }, moved)
   check_skips_go_forward(form.questions)
-  db.save(form_id, form)
+  db.save(edit tx, form_id, form, :moved, question: moved)
 }
 
 // Gives a question whose author has left to someone who can look after it.
 export mutation hand_over(
   user: User,
   edit db: State,
+  edit tx: Tx,
   form_id: Text,
   seen: Seen<Question>,
   to: Text,
@@ -83,7 +98,7 @@ export mutation hand_over(
   }
 
   form.questions[at].author_id = to
-  db.save(form_id, form)
+  db.save(edit tx, form_id, form, :handed_over, question: form.questions[at])
 }
 
 fn check_skips_go_forward(questions: [Question]) {

@@ -1,6 +1,6 @@
 // Releasing a form to the field, after which it never changes, and starting its next version.
 import calls { Seen }
-import server/backend { Now, Tx, User }
+import server/backend { Tx, User }
 import ../share/readiness
 import ./access
 import ./state { Form, Release, State }
@@ -9,7 +9,7 @@ import ./state { Form, Release, State }
 export mutation release(
   user: User,
   edit db: State,
-  now: Now,
+  edit tx: Tx,
   form_id: Text,
   seen_revision: Seen<Int>,
 ) {
@@ -20,8 +20,8 @@ export mutation release(
   )
   if readiness.first_unmet(form.questions) is some(unmet) { fail calls.invalid(unmet.refusal) }
 
-  form.release = Release { coordinator_id: user.id, at: now }
-  db.save(form_id, form)
+  form.release = Release { coordinator_id: user.id, at: tx.now }
+  db.save(edit tx, form_id, form, :released)
 }
 
 // Returns the next version's id. If another coordinator has just started it, that's the one.
@@ -29,13 +29,12 @@ export mutation start_next_version(user: User, edit db: State, edit tx: Tx, form
   released = access.form_to_change(db, user, form_id, :start_next_version)
   if db.next_version_of(form_id) is some(started) { return started }
 
-  id = tx.new_id()
-  db.forms.insert(id, Form {
+  next = Form {
     details: released.details,
     questions: released.questions.map(one => one.for_next_version()),
     version: released.version + 1,
     previous_id: form_id,
-  })
+  }
 
-  id
+  db.start(edit tx, next)
 }

@@ -5,6 +5,7 @@ import ./account
 import ./account_mail
 import ./example
 import ./forms
+import ./history
 import ./people
 import ./questions
 import ./releases
@@ -23,6 +24,7 @@ pub fn add(edit router: backend.Router) {
   account.add_routes(edit router)
   example.add_routes(edit router)
   forms.add_routes(edit router)
+  history.add_routes(edit router)
   people.add_routes(edit router)
   questions.add_routes(edit router)
   releases.add_routes(edit router)

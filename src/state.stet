@@ -34,18 +34,60 @@ pub FormIndexes is store.Indexes<Text, Form> {
   }
 }
 
+pub type Act =
+  | started
+  | renamed
+  | added
+  | edited
+  | removed
+  | moved
+  | handed_over
+  | approved
+  | sent_back
+  | released
+
+// One line of a form's history. It has the question that it's about, as that then stood.
+pub data Event { at: Moment, person_id: Text, act: Act, question: Question? }
+
 // Everyone who is signed in may see all of these rows. Email addresses are kept with the accounts.
 pub type State {
   pub names: store.Table<Text, UserName> = store.Table(),  // by user id
   pub leavers: store.Table<Text, Moment> = store.Table(),  // when each was disabled, by user id
   pub forms: store.Table<Text, Form, store.InMemory, FormIndexes> = store.Table(),  // by id
+  pub history: store.Table<(Text, Text), Event> = store.Table(),  // by form id, and then in order
 }
 
 pub State is store.Tables
 
-pub fn State.save(edit self, id: Str, take form: Form) {
+// Adds a form, and returns its id.
+pub fn State.start(edit self, edit tx: saved_state.Tx, take form: Form) -> Text {
+  id = tx.new_id()
+  @forms.insert(id, form)
+  @record(edit tx, id, :started, none)
+  id
+}
+
+// Saves a form, with a line in its history that says what was done.
+pub fn State.save(
+  edit self,
+  edit tx: saved_state.Tx,
+  id: Str,
+  take form: Form,
+  act: Act,
+  question: Question? = none,
+) {
   form.revision += 1
   @forms.put(id, form)
+  @record(edit tx, id, act, question)
+}
+
+fn State.record(edit self, edit tx: saved_state.Tx, form_id: Str, act: Act, question: Question?) {
+  @history.insert((form_id, tx.new_id()), Event {
+    at: tx.now,
+    person_id: tx.user_id,
+    act,
+    question,
+  })
 }
 
 pub fn State.next_version_of(self, id: Str) -> Text? {
@@ -71,7 +113,7 @@ pub State is saved_state.Stored {
   // This runs after every change, whichever mutation made it. If a rule is broken, nothing is
   // saved.
   fn rules(before: State, after: State, edit tx: saved_state.Tx) {
-    State { names, leavers, forms } = after
+    State { names, leavers, forms, history } = after
     actor = Actor {
       id: tx.user_id,
       role: roles.with_rank(tx.role),
@@ -89,6 +131,18 @@ pub State is saved_state.Stored {
     only_drafts = forms.all_old_rows(before.forms, form => form.release is none)
     kept_only_drafts = tx.keeps_rule("a released form never changes", only_drafts)
     proved require kept_only_drafts
+
+    is_recorded = forms.all_changes(before.forms, (id, _, now) => {
+      now is none or history.count_under(id) > before.history.count_under(id)
+    })
+
+    tx.guard_rule("every change to a form is in its history", is_recorded)
+
+    is_added_to = history.all_changes(before.history, ((form_id, _), was, now) => {
+      if was is none { now?.person_id == actor.id } else { not forms.has(form_id) }
+    })
+
+    tx.guard_rule("a form's history is only added to, by whoever made the change", is_added_to)
 
     same_forms = forms.all_changes(before.forms, (_, was, now) => was?.details == now?.details)
     tx.guard_rule(

@@ -23,7 +23,18 @@ fn broken_rule(user_id: Str, role: Role, was: Form?, now: Form?) -> Text? {
   broken_between(user_id, role, before, after)
 }
 
+// This adds the history that `State.save` would, so that only the change itself is judged.
 fn broken_between(user_id: Str, role: Role, before: State, after: State) -> Text? {
+  var recorded = copy after
+  for id in after.forms.all().keys() { recorded.history.put((id, "new"), event_by(user_id)) }
+  broken_as_it_is(user_id, role, before, recorded)
+}
+
+fn event_by(person_id: Str) -> Event {
+  Event { at: Moment.epoch(), person_id, act: :edited, question: none }
+}
+
+fn broken_as_it_is(user_id: Str, role: Role, before: State, after: State) -> Text? {
   var tx = saved_state.fake_tx(user_id, Moment.epoch(), role.rank())
   saved_state.run_rules(before, after, edit tx)
   tx.broken_rule.map(rule => "{rule.text()}")
@@ -166,4 +177,22 @@ test "only a coordinator says who has left" {
   var after = State {}
   after.leavers.put("ann", Moment.epoch())
   expect broken_between("bo", :officer, State {}, after) == "only a coordinator says who has left"
+}
+
+test "every change to a form is in its history, which is only added to" {
+  var before = State {}
+  before.forms.put("form", draft())
+  before.history.put(("form", "1"), event_by("ann"))
+  var unrecorded = copy before, erased = copy before, rewritten = copy before, forged = copy before
+  unrecorded.forms.put("form", draft([water()]))
+  expect broken_as_it_is("ann", :author, before, unrecorded)
+    == "every change to a form is in its history"
+
+  erased.history.remove(("form", "1"))
+  rewritten.history.put(("form", "1"), event_by("cora"))
+  forged.history.put(("form", "2"), event_by("ann"))
+  for after in [erased, rewritten, forged] {
+    expect broken_as_it_is("cora", :coordinator, before, after)
+      == "a form's history is only added to, by whoever made the change"
+  }
 }

@@ -6,6 +6,7 @@ import ./account_screen
 import ./approvals_screen
 import ./editor_screens
 import ./forms_screen
+import ./history_screen
 import ./people_screen
 import ./questions_screen
 import ./release_screen

@@ -18,6 +18,7 @@ table Tab   | title: Str {
   routes    | "Routes"
   approvals | "Approvals"
   release   | "Release"
+  history   | "History"
 }
 
 pub fn questions_of(shown: ShownForm) -> List<Question> {
