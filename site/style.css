@@ -77,6 +77,8 @@
 .pile { display: grid; grid-template-columns: minmax(0, 1fr); gap: .75rem; margin-block: .5rem 2rem; padding: 0; border: 0; outline: none }
 .pile > * { margin: 0 }
 .alert + .pile { margin-top: 1.5rem }
+.changes { display: grid; gap: .25rem; padding: .75rem 1rem; border-top: 1px solid var(--border); border-radius: 0 0 var(--radius) var(--radius); background: var(--muted) }
+.changes p { margin-block: 0 }
 .note { margin: 0; padding: .5rem .75rem; border-radius: var(--radius); background: var(--destructive-soft); white-space: pre-line }
 
 /* The list of forms */

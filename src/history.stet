@@ -1,6 +1,7 @@
 // Who did what to a form, and when.
 import fields
 import server/backend { User }
+import ../share/question { Question }
 import ./access
 import ./account
 import ./state { Act, Event, State }
@@ -19,6 +20,22 @@ export query list(user: User, db: State, form_id: Text) -> List<Entry> {
     subject: event.question.map(one => Text(one.content.wording)) else "",
     note: note_on(db, event),
   })
+}
+
+// Each question as it stood when an officer last decided on it, in this version or the one before.
+export query last_decided(user: User, db: State, form_id: Text) -> List<Question> {
+  var latest = Map<Text, Question>()
+  if access.form(db, user, form_id).previous_id is some(previous_id) {
+    for one in access.form(db, user, previous_id).questions {
+      if one.review is :approved(_) { latest[one.id] = one }
+    }
+  }
+
+  for (_, event) in access.history(db, user, form_id) {
+    if event.act is :approved | :sent_back and event.question is some(one) { latest[one.id] = one }
+  }
+
+  latest.values()
 }
 
 table act_text(act: Act) -> Str {

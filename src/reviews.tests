@@ -145,3 +145,19 @@ test "Approve is refused once if the question changed while the officer had it o
     expect office.question(id).review is :approved(_)
   })
 }
+
+test "the officer sees what has changed since their latest decision" with test_tabs {
+  play(() => {
+    office = new_office()
+    id = office.add(office.ann, yes_or_no("Is anyone here ill today?", :sensitive))
+    office.approve(id)
+    office.rewrite(office.ann, id, yes_or_no("Is anyone here hurt today?", :sensitive))
+    office.send_back(id, "Be precise.")
+    office.rewrite(office.ann, id, yes_or_no("Is anyone here bleeding today?", :sensitive))
+    tab = office.open(office.omar, "approvals")
+    expect tab.texts(css(".changes > p"))
+      == ["Changes since it was last sent back:", "The note was: “Be precise.”"]
+    expect tab.has_text(css(".changes del"), "hurt")
+      and tab.has_text(css(".changes ins"), "bleeding")
+  })
+}

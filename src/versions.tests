@@ -81,6 +81,8 @@ test "a coordinator starts the next version, and the two link to each other" wit
     tab.click("Start version 2")
     tab.click("Start it")
     expect tab.texts(css(".form-facts > *")) == ["Draft", "Version 2", "See version 1"]
+    tab.click("Approvals")
+    expect tab.count(css("p", text: "It's the same as when it was last approved.")) == 2
     tab.click("See version 1")
     expect tab.texts(css(".form-facts > *")) == ["Released", "Version 1", "See version 2"]
     tab.click("Release")

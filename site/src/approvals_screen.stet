@@ -5,7 +5,9 @@ import widgets/dialog
 import ../../share/findings { Findings }
 import ../../share/question { Question, Review }
 import ../../src/forms { Item }
+import ../../src/history
 import ../../src/reviews
+import ./changes { Changes }
 import ./form_layout { FormLayout, questions_of }
 import ./question_card { EditLink, QuestionCard }
 import ./words { number }
@@ -26,6 +28,7 @@ table pile_of(review: Review) -> Pile {
 
 view ApprovalsScreen(form_id: Text) at "/forms/{form_id}/approvals" in FormLayout {
   live shown = await Server.forms.get(form_id)
+  live decided = await Server.history.last_decided(form_id)
   live all = questions_of(@shown)
   live found = Findings(@all)
 
@@ -39,7 +42,13 @@ view ApprovalsScreen(form_id: Text) at "/forms/{form_id}/approvals" in FormLayou
       <hgroup><h2>"{pile.title} ({items.size})"</h2><p>{pile.hint}</p></hgroup>
       <ul class="question-list">
         for item in items key item.question.id {
-          <li><ReviewRow form_id={form_id} all={@all} found={@found} item={item}/></li>
+          <li>
+            <ReviewRow form_id={form_id} all={@all} found={@found} item={item}/>
+            if pile is :waiting
+                and @decided.first_where(one => one.id == item.question.id) is some(earlier) {
+              <Changes all={@all} item={item} decided={earlier}/>
+            }
+          </li>
         }
       </ul>
     </section>

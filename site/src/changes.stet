@@ -1,0 +1,45 @@
+// Shows an officer what has changed in a question since it was last decided on.
+import extra/diff_view
+import extra/prose_diff { Paragraph }
+import ../../share/question { Content, Question }
+import ../../src/forms { Item }
+import ./words { skip_text, time_text }
+
+pub view Changes(all: [Question], item: Item, decided: Question) {
+  live decision = if decided.review is :approved(_) { "approved" } else { "sent back" }
+
+  <div class="changes">
+    if decided.content == item.question.content {
+      <p class="muted">"It's the same as when it was last {@decision}."</p>
+    } else {
+      <p class="muted">"Changes since it was last {@decision}:"</p>
+      <diff_view.Prose
+        before={paragraphs(all, item.at, decided.content)}
+        after={paragraphs(all, item.at, item.question.content)}
+        whole_text={true}
+      />
+    }
+    if decided.review is :sent_back(verdict) {
+      <p class="muted">"The note was: “{verdict.note}”"</p>
+    }
+  </div>
+}
+
+fn paragraphs(all: [Question], at: Size, content: Content) -> List<Paragraph> {
+  var lines: List<Text> = [
+    content.wording,
+    "{content.kind.title} · {content.team} · {time_text(content.seconds)}",
+  ]
+  for answer in content.answers {
+    consent = if content.kind is :consent and answer.gives_consent {
+      " (gives consent)"
+    } else {
+      ""
+    }
+
+    skip = skip_text(all, at, answer.skip).map(text => " → {text}") else ""
+    lines.push("○ {answer.label}{consent}{skip}")
+  }
+
+  lines.map(text => Paragraph { spans: [prose_diff.Span { text }] })
+}
