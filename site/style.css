@@ -73,6 +73,13 @@
 .answer-row > div, .answer-row > select { flex: 1 1 9rem; width: 0 }
 .answer-row > div > input { width: 100% }
 
+/* Rehearsing */
+.prompt { --gap: .6rem; outline: none; overflow-wrap: anywhere }
+.prompt h2 { margin-block: 0 .5rem; font-size: 1.4rem; line-height: 1.3 }
+.prompt .choice { padding: .75rem 1rem; font-size: 1rem }
+.so-far .list { margin: 0; overflow-wrap: anywhere }
+.so-far .list li { min-height: 0; padding-block: .45rem }
+
 /* Approvals */
 .pile { display: grid; grid-template-columns: minmax(0, 1fr); gap: .75rem; margin-block: .5rem 2rem; padding: 0; border: 0; outline: none }
 .pile > * { margin: 0 }

@@ -9,6 +9,7 @@ import ./forms_screen
 import ./history_screen
 import ./people_screen
 import ./questions_screen
+import ./rehearsal_screen
 import ./release_screen
 import ./reset_screens
 import ./routes_screen

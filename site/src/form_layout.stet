@@ -16,6 +16,7 @@ import ./layout { Shell }
 table Tab   | title: Str {
   questions | "Questions"
   routes    | "Routes"
+  rehearse  | "Rehearse"
   approvals | "Approvals"
   release   | "Release"
   history   | "History"

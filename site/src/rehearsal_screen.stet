@@ -1,0 +1,117 @@
+// Goes through a form as a family would hear it. The answers never leave the page.
+import icons { Icon }
+import ../../share/interview { Route, Step }
+import ../../share/question { Question }
+import ../../src/forms
+import ./figures { TimeBar }
+import ./form_layout { FormLayout, questions_of }
+import ./question_card { KindBadge }
+import ./words { number, shortened, time_text }
+
+// An answer is kept by its ids, since someone may change the form during a rehearsal.
+data Pick { question_id: Text, answer_id: Int }
+
+data Progress { route: Route = [], at: Size = 0, seconds: Int = 0, has_consent: Bool = false }
+
+// Follows the picks for as long as they still fit the form.
+fn replay(all: [Question], picks: [Pick]) -> Progress {
+  var progress = Progress {}
+  for pick in picks {
+    asked = all.get(progress.at) else break
+    if asked.id != pick.question_id { break }
+    content = asked.content
+    answer = content.answers.find_where(it => it.id == pick.answer_id) else break
+    step = Step { at: progress.at, answer }
+    if content.kind is :consent { progress.has_consent = content.answers[answer].gives_consent }
+    progress.route.push(step)
+    progress.seconds += content.seconds
+    progress.at = step.destination(all)
+  }
+
+  progress
+}
+
+view RehearsalScreen(form_id: Text) at "/forms/{form_id}/rehearse" in FormLayout {
+  live shown = await Server.forms.get(form_id)
+  live all = questions_of(@shown)
+  var picks: List<Pick> = []
+  live progress = replay(@all, @picks)
+  live count = @progress.route.size
+
+  fn answer(pick: Pick) {
+    @picks.truncate(@count)
+    @picks.push(pick)
+    Window.focus("prompt")
+  }
+
+  if @all.is_empty() {
+    <p class="empty">"There's nothing to rehearse until there are questions."</p>
+  } else {
+    <div class="with-aside">
+      <div id="prompt" class="card stack prompt" tabindex="-1">
+        if @all.get(@progress.at) is some(asked) {
+          <Prompt asked={asked} progress={@progress} on.pick={answer(value)}/>
+        } else {
+          <h2>"That's the end of the interview."</h2>
+          <p>
+            "The family answered {@count.with_noun("question", "questions")} in about {time_text(@progress.seconds)}."
+          </p>
+        }
+        <div class="row">
+          <button
+            class="ghost"
+            disabled={@count == 0}
+            on.click={@picks.truncate(max(@count - 1, 0))}
+          >
+            <Icon name={icons.arrow_left}/>"Back"
+          </button>
+          <button class="ghost" disabled={@count == 0} on.click={@picks.clear()}>
+            <Icon name={icons.rotate_ccw}/>"Start again"
+          </button>
+        </div>
+      </div>
+      <aside>
+        <SoFar all={@all} progress={@progress} target_minutes={@shown.details.target_minutes}/>
+      </aside>
+    </div>
+  }
+}
+
+view Prompt(asked: Question, progress: Progress, on.pick: Pick) {
+  <p class="row kind-{asked.content.kind.name}">
+    <span class="question-number">{number(progress.at)}</span>
+    <KindBadge kind={asked.content.kind}/>
+  </p>
+  <h2 dir="auto">{asked.content.wording}</h2>
+  if asked.content.kind is :sensitive and not progress.has_consent {
+    <p class="alert danger">"This is sensitive, and the family hasn't given consent."</p>
+  }
+  for answer in asked.content.answers {
+    <button
+      class="plain choice"
+      dir="auto"
+      on.click={on.pick(Pick { question_id: asked.id, answer_id: answer.id })}
+    >
+      {answer.label}
+    </button>
+  }
+}
+
+view SoFar(all: [Question], progress: Progress, target_minutes: Int) {
+  <div class="card stack so-far">
+    <h2><Icon name={icons.timer}/>"{time_text(progress.seconds)} so far"</h2>
+    <TimeBar seconds={progress.seconds} target_minutes={target_minutes}/>
+    <ul class="list">
+      for step in progress.route key step.at {
+        content = all[step.at].content
+        <li>
+          <div>
+            <small>"{number(step.at)} {shortened(content.wording)}"</small>
+            <b>{content.answers[step.answer].label}</b>
+          </div>
+        </li>
+      }
+    </ul>
+    <p class="muted">"This is only practice. No answer is saved."</p>
+  </div>
+}

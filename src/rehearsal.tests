@@ -1,0 +1,46 @@
+import test_tabs { becomes_true, css }
+import server/scenarios
+import ./example { example_office }
+import ./helpers { yes_or_no }
+import ./main { play }
+
+with scenarios, test_tabs
+
+const warning = "This is sensitive, and the family hasn't given consent."
+
+test "a refusal skips the sensitive questions, and the time adds up" {
+  play(() => {
+    office = example_office()
+    tab = office.open(office.ann, "rehearse")
+    for answer in ["Yes", "No", "No", "Outside", "A tap or tanker"] { tab.click(answer) }
+    expect tab.texts(css(".so-far b")) == ["Yes", "No", "No", "Outside", "A tap or tanker"]
+    expect tab.is_visible("2 min 15 s so far")  // 15 + 15 + 55 + 25 + 25
+    tab.click("One")
+    expect tab.is_visible("The family answered 6 questions in about 2 min 50 s.")
+    tab.click("Start again")
+    expect tab.texts(css(".question-number")) == ["Q1"]
+  })
+}
+
+test "a sensitive question has a warning only on a route that missed consent" {
+  play(() => {
+    office = example_office()
+    tab = office.open(office.ann, "rehearse")
+    for answer in ["Yes", "Yes", "1 to 3"] { tab.click(answer) }
+    expect tab.texts(css(".question-number")) == ["Q6"] and tab.is_visible(warning)
+    for step in ["Back", "Back", "No", "Yes"] { tab.click(step) }
+    expect tab.texts(css(".question-number")) == ["Q4"] and not tab.is_visible(warning)
+  })
+}
+
+test "a rehearsal goes back to where the form has changed under it" {
+  play(() => {
+    office = example_office()
+    tab = office.open(office.ann, "rehearse")
+    for answer in ["Yes", "No", "Yes"] { tab.click(answer) }
+    _ = office.add(office.bo, yes_or_no("New?"), before: "example-2")
+    expect becomes_true(15s, () => tab.texts(css(".prompt h2")) == ["New?"])
+    tab.click("No")
+    expect tab.texts(css(".so-far b")) == ["Yes", "No"] and tab.is_visible("35 s so far")
+  })
+}
