@@ -163,3 +163,22 @@ aside .card.roomy { --gap: .75rem }
 
 /* History */
 .entry-note { display: block; color: var(--muted-foreground) }
+
+/* The paper copy */
+.paper { width: 100%; max-width: 50rem; margin-inline: auto; color: var(--foreground); overflow-wrap: anywhere }
+.paper > p { margin-block: .5rem }
+.paper ol { padding: 0; margin-block: 1rem; list-style: none }
+.paper li { display: grid; grid-template-columns: 3rem minmax(0, 1fr); margin: 0; padding-block: .7rem; border-top: 1px solid var(--input); break-inside: avoid }
+.paper h2 { margin: 0 0 .3rem; font-size: 1rem }
+.paper small { font-style: italic }
+.tick { margin: .15rem 0 }
+.tick::before { content: ""; display: inline-block; width: .85em; height: .85em; margin-inline-end: .5em; border: 1px solid; vertical-align: -.05em }
+.draft-mark { max-width: none; padding: .5rem .75rem; border: 2px solid; color: var(--destructive); font-weight: 700 }
+
+@media screen {
+  .paper { padding: clamp(1rem, 5vw, 3rem); border: 1px solid var(--border); background: var(--card) }
+}
+
+@media print {
+  .screen-only, .shell > header { display: none }
+}

@@ -182,3 +182,24 @@ test "a question that's added while the coordinator is confirming stops the rele
     expect tab.has_text(css("body"), "has changed since") and office.shown().release is none
   })
 }
+
+test "a paper copy has every skip, and says that it's a draft until it's released" with test_tabs {
+  play(() => {
+    office = new_office()
+    (_, illness) = fill_and_approve(office)
+    roof = office.add(office.bo, yes_or_no("Roof?"))
+    _ = office.add(office.bo, yes_or_no("Anyone else?", no: :to(roof)), before: illness)
+    tab = office.open(office.ann, "questions")
+    tab.click("Paper copy")
+    expect tab.is_visible("Draft. Don't use this to interview anyone.")
+    office.release()
+    expect becomes_true(
+      15s,
+      () => tab.has_text(css(".paper"), "Version 1, released by Coordinator"),
+    )
+    expect tab.count(css(".draft-mark")) == 0
+    expect tab.texts(css(".paper h2")) == ["May we?", "Anyone else?", "Ill?", "Roof?"]
+    expect tab.texts(css(".tick:has(b)")) == ["No → End the interview", "No → Go to Q4"]
+    expect tab.texts(css(".paper li:has(small) > b")) == ["Q1", "Q3"]
+  })
+}

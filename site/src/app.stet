@@ -7,6 +7,7 @@ import ./approvals_screen
 import ./editor_screens
 import ./forms_screen
 import ./history_screen
+import ./paper_screen
 import ./people_screen
 import ./questions_screen
 import ./rehearsal_screen

@@ -48,6 +48,9 @@ pub view FormLayout(form_id: Text, children: view()) at "/forms/{form_id}" in Sh
           }
         </p>
       </hgroup>
+      <a class="button" class.primary={@shown.release is not none} href="/forms/{form_id}/paper">
+        <Icon name={icons.printer}/>"Paper copy"
+      </a>
       if @shown.actions.has(:add_question) {
         <a class="button primary" href="/forms/{form_id}/new">
           <Icon name={icons.plus}/>"Add a question"

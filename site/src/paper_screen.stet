@@ -1,0 +1,62 @@
+// The form as an interviewer takes it to the field.
+import icons { Icon }
+import locale
+import ../../share/question { Question }
+import ../../src/forms
+import ./form_layout { questions_of }
+import ./layout { Shell }
+import ./words { number, skip_text }
+
+view PaperScreen(form_id: Text) at "/forms/{form_id}/paper" in Shell {
+  live shown = await Server.forms.get(form_id)
+  live all = questions_of(@shown)
+
+  <title>"{@shown.details.title}, version {@shown.version}"</title>
+  <main class="flow">
+    <div class="row screen-only">
+      <a class="back" href="/forms/{form_id}/release">
+        <Icon name={icons.arrow_left}/>"Back to the form"
+      </a>
+      <button class="primary end" on.click={Window.print()}>
+        <Icon name={icons.printer}/>"Print"
+      </button>
+    </div>
+    <article class="paper light">
+      <h1>{@shown.details.title}</h1>
+      if @shown.release is some(release) {
+        <p>
+          "Version {@shown.version}, released by {release.coordinator} on {locale.date_time(release.at)}"
+        </p>
+      } else {
+        <p class="draft-mark">"Draft. Don't use this to interview anyone."</p>
+      }
+      <p class="muted">
+        "Tick one answer. Go on to the next question, unless the answer says otherwise."
+      </p>
+      <ol>
+        for at, one in @all { <PaperQuestion all={@all} at={at} one={one}/> }
+      </ol>
+      <p><b>"That's the end. Thank the family for their time."</b></p>
+    </article>
+  </main>
+}
+
+view PaperQuestion(all: [Question], at: Size, one: Question) {
+  <li>
+    <b>{number(at)}</b>
+    <div>
+      match one.content.kind {
+        :consent => <small>"Consent: read this out in full"</small>
+        :sensitive => <small>"Sensitive: ask only if they've given consent"</small>
+        :ordinary => {}
+      }
+      <h2 dir="auto">{one.content.wording}</h2>
+      for answer in one.content.answers {
+        <p class="tick">
+          <bdi>{answer.label}</bdi>
+          if skip_text(all, at, answer.skip) is some(skip) { <b>" → {skip}"</b> }
+        </p>
+      }
+    </div>
+  </li>
+}
