@@ -7,12 +7,14 @@
 .account small { display: block; color: var(--muted-foreground); font-weight: 400 }
 .with-aside { display: grid; grid-template-columns: minmax(0, 1fr) 22rem; gap: 2rem; align-items: start }
 .with-aside > aside { display: grid; gap: 1rem; min-width: 0 }
+.with-aside > aside > * { margin: 0 }
 
 @media (max-width: 60rem) {
   .with-aside { grid-template-columns: minmax(0, 1fr) }
 }
 
 .people > li { gap: .75rem }
+.alert { max-width: none }
 
 /* Signing in */
 .welcome { display: flex; flex-wrap: wrap; gap: 2rem 5rem; place-content: center; align-items: center; min-height: 100dvh; padding: 1.5rem; background: linear-gradient(160deg, var(--selected), var(--background) 65%) }
@@ -38,10 +40,11 @@
 /* Questions */
 .filter { margin-bottom: .75rem }
 .question-list { display: grid; grid-template-columns: minmax(0, 1fr); gap: .6rem; padding: 0; margin: 0; list-style: none }
-.question-list > li { margin: 0; border: 1px solid var(--border); border-radius: var(--radius); background: var(--card) }
+.question-list > li { gap: 0; margin: 0; padding: 0; border: 1px solid var(--border); border-radius: var(--radius); background: var(--card) }
 .question { display: flex; flex: 1; gap: .9rem; align-items: start; min-width: 0; padding: .9rem 1rem; scroll-margin-top: 5rem }
-.question:target { border-radius: var(--radius); outline: 2px solid var(--ring) }
+.question.linked { border-radius: var(--radius); outline: 2px solid var(--ring) }
 .question-number { flex: none; min-width: 2.4rem; padding: .15rem .3rem; border-radius: .4rem; color: var(--kind); background: var(--kind-soft); font-size: .8rem; font-weight: 650; text-align: center }
+.question h3, .prompt h2, .paper h2 { white-space: pre-line; text-wrap: wrap }
 .question-body { display: grid; flex: 1; gap: .45rem; min-width: 0; overflow-wrap: anywhere }
 .question h3 { margin: 0; font-size: 1rem; font-weight: 550; line-height: 1.4 }
 .question-facts { display: flex; flex-wrap: wrap; gap: .3rem .5rem; align-items: center; margin: 0; color: var(--muted-foreground); font-size: .82rem }
@@ -54,6 +57,7 @@
 .answers .broken b { color: var(--destructive) }
 
 @media (max-width: 40rem) {
+  .stats dt + dd { font-size: 1.35rem }
   .question { flex-wrap: wrap; gap: .5rem; padding: .75rem }
   .question-body { flex-basis: 100%; order: 1 }
   .question-buttons { margin-inline-start: auto }
@@ -150,8 +154,9 @@ aside .card p { margin: 0 }
 
 /* Release */
 .checklist { padding: 0; margin: 0; border: 1px solid var(--border); border-radius: var(--radius); background: var(--card); list-style: none }
-.checklist > li { display: flex; gap: .75rem; margin: 0; padding: .9rem 1rem; overflow-wrap: anywhere }
+.checklist > li { display: flex; flex-wrap: wrap; gap: .75rem; align-items: start; margin: 0; padding: .9rem 1rem; overflow-wrap: anywhere }
 .checklist > li + li { border-top: 1px solid var(--border) }
+.checklist > li > div { flex: 1 1 14rem }
 .checklist svg { flex: none; width: 1.3rem; height: 1.3rem }
 .checklist h3 { margin: 0; font-size: .95rem; font-weight: 550 }
 .checklist p { margin: .3rem 0 0 }

@@ -149,7 +149,8 @@ test "the checklist names what's holding a form up, and the coordinator then rel
     office = example_office()
     tab = office.open(office.cora, "release")
     expect tab.texts(css(".met h3")) == ["The form has questions", "Every skip leads somewhere"]
-    expect tab.texts(css(".unmet a")) == ["Q6", "Q7", "Q8", "Q3", "Q4", "Q6", "Q7", "Q8"]
+    expect tab.texts(css(".unmet p a")) == ["Q6", "Q7", "Q8", "Q3", "Q4", "Q6", "Q7", "Q8"]
+    expect tab.texts(css(".unmet > a")) == ["See the routes", "See the queue"]
     expect tab.is_visible("2 checks have still to pass.") and tab.is_disabled("Release form")
 
     office.rewrite(office.cora, "example-2", yes_or_no("Registered?"))

@@ -13,7 +13,7 @@ import ./question_card { EditLink, QuestionCard }
 import ./words { number }
 
 table Pile  | title: Str                | hint: Str {
-  waiting   | "Waiting for approval"    | "The form can't be released until an officer has approved these."
+  waiting   | "Waiting for approval"    | "These hold up the release. An officer can't approve their own."
   sent_back | "Sent back"               | "These return to the officer once their authors have edited them."
   approved  | "Approved"                | "Any edit cancels a question's approval."
   unmarked  | "Not marked as sensitive" | "These need no approval, unless an officer sends one back."

@@ -26,11 +26,7 @@ pub view Changes(all: [Question], item: Item, decided: Question) {
 }
 
 fn paragraphs(all: [Question], at: Size, content: Content) -> List<Paragraph> {
-  var lines: List<Text> = [
-    content.wording,
-    "{content.kind.title} · {content.team} · {time_text(content.seconds)}",
-  ]
-  for answer in content.answers {
+  answers = content.answers.map(answer => {
     consent = if content.kind is :consent and answer.gives_consent {
       " (gives consent)"
     } else {
@@ -38,8 +34,11 @@ fn paragraphs(all: [Question], at: Size, content: Content) -> List<Paragraph> {
     }
 
     skip = skip_text(all, at, answer.skip).map(text => " → {text}") else ""
-    lines.push("○ {answer.label}{consent}{skip}")
-  }
+    "{answer.label}{consent}{skip}"
+  })
 
-  lines.map(text => Paragraph { spans: [prose_diff.Span { text }] })
+  facts = "{content.kind.title} · {content.team} · {time_text(content.seconds)}"
+  [Text(content.wording), "Answers: {answers.join(" / ")}", facts].map(text => Paragraph {
+    spans: [prose_diff.Span { text }],
+  })
 }

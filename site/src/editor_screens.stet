@@ -3,7 +3,7 @@ import drafts
 import editing { Draft }
 import icons { Icon }
 import router
-import ../../share/question { Content, position_of, Question }
+import ../../share/question { Content, position_of, Question, Review }
 import ../../src/forms { ShownForm }
 import ../../src/questions
 import ./form_layout { questions_of }
@@ -128,6 +128,7 @@ view EditQuestionForm(shown: ShownForm, saved: Question, at: Size) {
         close()
       }
     >
+      <ReviewAlert review={saved.review}/>
       <QuestionFields content={edit @draft} all={@all} first_later={at + 1}/>
       <drafts.Autosave name="question"/>
       <footer>
@@ -144,18 +145,19 @@ view EditQuestionForm(shown: ShownForm, saved: Question, at: Size) {
       </footer>
     </form>
     <aside>
-      match saved.review {
-        :approved(_) => <p class="alert warning">
-          "This question is approved. Saving any change cancels that."
-        </p>
-        :sent_back(verdict) => <p class="alert danger">
-          "The officer sent this back: {verdict.note}"
-        </p>
-        else => {}
-      }
       <Preview saved={@all} proposed={@proposed} target_minutes={shown.details.target_minutes}/>
     </aside>
   </div>
+}
+
+view ReviewAlert(review: Review) {
+  match review {
+    :approved(_) => <p class="alert warning">
+      "This question is approved. Saving any change cancels that."
+    </p>
+    :sent_back(verdict) => <p class="alert danger">"The officer sent this back: {verdict.note}"</p>
+    else => {}
+  }
 }
 
 view ReleasedAlert() {

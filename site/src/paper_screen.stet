@@ -14,7 +14,7 @@ view PaperScreen(form_id: Text) at "/forms/{form_id}/paper" in Shell {
   <title>"{@shown.details.title}, version {@shown.version}"</title>
   <main class="flow">
     <div class="row screen-only">
-      <a class="back" href="/forms/{form_id}/release">
+      <a class="back" href="/forms/{form_id}/questions">
         <Icon name={icons.arrow_left}/>"Back to the form"
       </a>
       <button class="primary end" on.click={Window.print()}>

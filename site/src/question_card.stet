@@ -1,6 +1,7 @@
 // How a question is shown, wherever it's shown in full.
 import icons { Icon }
 import locale
+import router
 import ../../share/findings { Findings }
 import ../../share/question { can_follow, Kind, Question }
 import ../../src/forms { Item }
@@ -11,7 +12,12 @@ pub view QuestionCard(questions: [Question], found: Findings, item: Item, childr
   live at = item.at
   live content = item.question.content
 
-  <div id="q-{item.question.id}" tabindex="-1" class="question kind-{@content.kind.name}">
+  <div
+    id="q-{item.question.id}"
+    tabindex="-1"
+    class.linked={router.fragment() == "q-{item.question.id}"}
+    class="question kind-{@content.kind.name}"
+  >
     <span class="question-number">{number(@at)}</span>
     <div class="question-body">
       <h3 dir="auto">{@content.wording}</h3>

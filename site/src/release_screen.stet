@@ -23,7 +23,7 @@ view ReleaseScreen(form_id: Text) at "/forms/{form_id}/release" in FormLayout {
       for condition in Condition.all key condition {
         <CheckRow
           shown={@shown}
-          title={condition.title}
+          condition={condition}
           is_met={not @unmet.has(condition)}
           culprits={@found.culprits(condition)}
         />
@@ -59,11 +59,11 @@ fn cautions_for(shown: ShownForm, found: Findings) -> List<Text> {
   cautions
 }
 
-view CheckRow(shown: ShownForm, title: Str, is_met: Bool, culprits: [Size]) {
+view CheckRow(shown: ShownForm, condition: Condition, is_met: Bool, culprits: [Size]) {
   <li class={if is_met { "met" } else { "unmet" }}>
     <Icon name={if is_met { icons.circle_check } else { icons.circle_x }}/>
     <div>
-      <h3>{title}</h3>
+      <h3>{condition.title}</h3>
       <span class="sr-only">
         if is_met { "Yes." } else { "Not yet." }
       </span>
@@ -76,6 +76,12 @@ view CheckRow(shown: ShownForm, title: Str, is_met: Bool, culprits: [Size]) {
         </p>
       }
     </div>
+    if not is_met and condition is :consent {
+      <a class="button small" href="/forms/{shown.id}/routes">"See the routes"</a>
+    }
+    if not is_met and condition is :approvals {
+      <a class="button small" href="/forms/{shown.id}/approvals">"See the queue"</a>
+    }
   </li>
 }
 
