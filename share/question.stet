@@ -92,6 +92,12 @@ pub fn Content.problem(self) -> Str? {
 }
 
 pub fn position_of(questions: [Question], id: Str) -> Size? {
+  claim if result is some(at) {
+    at < questions.size and questions[at].id == id
+  } else {
+    questions.all(one => one.id != id)
+  }
+
   questions.find_where(question => question.id == id)
 }
 

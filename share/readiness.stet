@@ -32,16 +32,38 @@ pub fn first_unmet(questions: [Question]) -> Condition? {
     every one in questions { one.content.kind is :ordinary or one.review is :approved(_) }
   }
 
-  // A form is only held back for a condition that it really fails.
-  claim if result is some(unmet) { not unmet.is_met(questions) }
+  // It passes if, and only if, all four conditions hold.
+  claim (result is none)
+    == (questions.size > 0
+      and consent.is_always_asked(questions)
+      and all_skips_work(questions)
+      and every one in questions { one.review is :not_needed | :approved(_) })
 
   Condition.all.first_where(condition => not condition.is_met(questions))
 }
 
+pub spec fn all_skips_work(questions: [Question]) -> Bool {
+  every at in 0..questions.size { skips_work(questions, at) }
+}
+
+pub spec fn skips_work(questions: [Question], at: Size) -> Bool {
+  require at < questions.size
+
+  every answer in questions[at].content.answers { can_follow(questions, at, answer.skip) }
+}
+
 pub fn broken_skips(questions: [Question]) -> List<Step> {
+  claim result.is_empty() == all_skips_work(questions)
+
   var broken = List<Step>()
   for at, one in questions {
+    invariant broken.is_empty() == every earlier in 0..at { skips_work(questions, earlier) }
+
     for answer, choice in one.content.answers {
+      invariant broken.is_empty()
+        == ((every earlier in 0..at { skips_work(questions, earlier) })
+          and every i in 0..answer { can_follow(questions, at, one.content.answers[i].skip) })
+
       if not can_follow(questions, at, choice.skip) { broken.push(Step { at, answer }) }
     }
   }

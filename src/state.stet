@@ -1,12 +1,12 @@
 // What the server saves, and the rules that every change has to follow.
 import server/members
-import server/saved_state
+import server/saved_state { Tx }
 import server/store
 import ../share/form_details { Details }
 import ../share/question { Question }
-import ../share/readiness
 import ../share/roles { Role }
-import ./form_rules { Actor, questions_in }
+import ./question_rules { Actor }
+import ./rules { each_form }
 
 pub type UserName = Text
   where not it.is_blank() and it.char_count() <= 100, "Enter a name of up to 100 characters."
@@ -60,7 +60,7 @@ pub type State {
 pub State is store.Tables
 
 // Adds a form, and returns its id.
-pub fn State.start(edit self, edit tx: saved_state.Tx, take form: Form) -> Text {
+pub fn State.start(edit self, edit tx: Tx, take form: Form) -> Text {
   id = tx.new_id()
   @forms.insert(id, form)
   @record(edit tx, id, :started, none)
@@ -70,7 +70,7 @@ pub fn State.start(edit self, edit tx: saved_state.Tx, take form: Form) -> Text 
 // Saves a form, with a line in its history that says what was done.
 pub fn State.save(
   edit self,
-  edit tx: saved_state.Tx,
+  edit tx: Tx,
   id: Str,
   take form: Form,
   act: Act,
@@ -81,7 +81,7 @@ pub fn State.save(
   @record(edit tx, id, act, question)
 }
 
-fn State.record(edit self, edit tx: saved_state.Tx, form_id: Str, act: Act, question: Question?) {
+fn State.record(edit self, edit tx: Tx, form_id: Str, act: Act, question: Question?) {
   @history.insert((form_id, tx.new_id()), Event {
     at: tx.now,
     person_id: tx.user_id,
@@ -110,106 +110,90 @@ pub State is saved_state.Stored {
   keeps_jobs = true
   staff_role = Role.coordinator.rank()  // The lowest rank for an export that takes `Staff`.
 
-  // This runs after every change, whichever mutation made it. If a rule is broken, nothing is
-  // saved.
-  fn rules(before: State, after: State, edit tx: saved_state.Tx) {
-    State { names, leavers, forms, history } = after
+  // This runs after every change, and nothing is saved if a rule is broken. Those that have a
+  // `proved require` are also proved of every mutation.
+  fn rules(before: State, after: State, edit tx: Tx) {
+    // A new table won't compile until it's listed here, so give it a rule.
+    State { names: _, leavers: _, forms: _, history: _ } = after
     actor = Actor {
       id: tx.user_id,
       role: roles.with_rank(tx.role),
       leavers: before.leavers.all().keys(),
     }
 
-    is_coordinator = actor.role is :coordinator
+    // ## Releases
+    kept_released =
+      tx.keeps_rule("a released form never changes", rules.changes_only_drafts(before, after))
+    proved require kept_released
 
-    only_own_name = names.all_changes(before.names, (member_id, _, _) => member_id == tx.user_id)
-    tx.guard_rule("only a coordinator sets someone else's name", only_own_name or is_coordinator)
-
-    same_leavers = leavers.all_changes(before.leavers, (_, _, _) => false)
-    tx.guard_rule("only a coordinator says who has left", same_leavers or is_coordinator)
-
-    only_drafts = forms.all_old_rows(before.forms, form => form.release is none)
-    kept_only_drafts = tx.keeps_rule("a released form never changes", only_drafts)
-    proved require kept_only_drafts
-
-    is_recorded = forms.all_changes(before.forms, (id, _, now) => {
-      now is none or history.count_under(id) > before.history.count_under(id)
-    })
-
-    tx.guard_rule("every change to a form is in its history", is_recorded)
-
-    is_added_to = history.all_changes(before.history, ((form_id, _), was, now) => {
-      if was is none { now?.person_id == actor.id } else { not forms.has(form_id) }
-    })
-
-    tx.guard_rule("a form's history is only added to, by whoever made the change", is_added_to)
-
-    same_forms = forms.all_changes(before.forms, (_, was, now) => was?.details == now?.details)
-    tx.guard_rule(
-      "only a coordinator starts, renames or discards a form",
-      same_forms or is_coordinator,
+    kept_releaser = tx.keeps_rule(
+      "only a coordinator releases a form",
+      rules.releases_as_coordinator(actor, before, after),
     )
+    proved require kept_releaser
 
-    by_coordinator = forms.all_changes(before.forms, (_, _, now) => {
-      release = now?.release else return true
-      is_coordinator and release.coordinator_id == actor.id
-    })
-
-    kept_by_coordinator = tx.keeps_rule("only a coordinator releases a form", by_coordinator)
-    proved require kept_by_coordinator
-
-    only_own =
-      each_form(before, after, (was, now) => form_rules.leaves_others_alone(actor, was, now))
-    kept_only_own = tx.keeps_rule("authors change only their own questions", only_own)
-    proved require kept_only_own
-
-    in_order =
-      each_form(before, after, (was, now) => form_rules.keeps_others_in_order(actor, was, now))
-    tx.guard_rule("only a coordinator moves someone else's question", in_order)
-
-    is_cancelled = each_form(before, after, form_rules.approves_no_edit)
-    kept_is_cancelled = tx.keeps_rule("an edit cancels a question's approval", is_cancelled)
-    proved require kept_is_cancelled
-
-    by_officer =
-      each_form(before, after, (was, now) => form_rules.has_only_officers_verdicts(actor, was, now))
-    kept_by_officer =
-      tx.keeps_rule("only an officer reviews, and never their own question", by_officer)
-    proved require kept_by_officer
-
-    still_needed = each_form(before, after, form_rules.still_needs_approval)
-    tx.guard_rule("a question that has needed approval always needs it", still_needed)
-  }
-
-  // These hold for every form that's stored, and a new build tests them as it starts.
-  fn invariants(before: State, after: State, edit checks: saved_state.Checks) {
-    are_ready = after.forms.all_changes(before.forms, (_, _, now) => {
-      form = now else return true
-      form.release is none or readiness.first_unmet(form.questions) is none
-    })
-
-    kept_are_ready = checks.keeps_rule(
+    kept_ready = tx.keeps_rule(
       "a released form has consent on every route, and all its approvals",
-      are_ready,
+      rules.releases_only_ready_forms(before, after),
     )
-    proved require kept_are_ready
+    proved require kept_ready
 
-    are_distinct = after.forms.all_changes(before.forms, (_, _, now) => {
-      form_rules.has_distinct_ids(questions_in(now))
-    })
+    // ## Authors
+    kept_authors = tx.keeps_rule(
+      "authors change only their own questions",
+      each_form(before, after, (was, now) => question_rules.leaves_others_alone(actor, was, now)),
+    )
+    proved require kept_authors
 
-    checks.guard_rule("no two questions in a form share an id", are_distinct)
-  }
-}
+    tx.guard_rule(
+      "only a coordinator moves someone else's question",
+      each_form(before, after, (was, now) => question_rules.keeps_others_in_order(actor, was, now)),
+    )
+    tx.guard_rule(
+      "no two questions in a form share an id",
+      each_form(before, after, (_, now) => question_rules.has_distinct_ids(now)),
+    )
 
-// Tests the questions of each form that has changed, as they were and as they are now. A new
-// version is compared with the one before it, so it keeps its authors.
-fn each_form(before: State, after: State, holds: fn([Question], [Question]) -> Bool) -> Bool {
-  after.forms.all_changes(before.forms, (_, was, now) => {
-    if was is none and now?.previous_id is some(id) {
-      return holds(questions_in(before.forms.get(id)), questions_in(now))
+    // ## Approvals
+    kept_approvals = tx.keeps_rule(
+      "an edit cancels a question's approval",
+      each_form(before, after, question_rules.approves_no_edit),
+    )
+    proved require kept_approvals
+
+    kept_reviewer = tx.keeps_rule(
+      "only an officer reviews, and never their own question",
+      each_form(
+        before,
+        after,
+        (was, now) => question_rules.has_only_officers_verdicts(actor, was, now),
+      ),
+    )
+    proved require kept_reviewer
+
+    tx.guard_rule(
+      "a question that has needed approval always needs it",
+      each_form(before, after, question_rules.still_needs_approval),
+    )
+
+    // ## What's left to coordinators
+    if actor.role is not :coordinator {
+      tx.guard_rule(
+        "only a coordinator sets someone else's name",
+        rules.sets_only_own_name(actor, before, after),
+      )
+      tx.guard_rule("only a coordinator says who has left", rules.keeps_leavers(before, after))
+      tx.guard_rule(
+        "only a coordinator starts, renames or discards a form",
+        rules.keeps_details(before, after),
+      )
     }
 
-    holds(questions_in(was), questions_in(now))
-  })
+    // ## History
+    tx.guard_rule("every change to a form is in its history", rules.is_recorded(before, after))
+    tx.guard_rule(
+      "a form's history is only added to, by whoever made the change",
+      rules.only_adds_to_history(actor, before, after),
+    )
+  }
 }

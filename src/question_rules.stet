@@ -1,15 +1,10 @@
-// What one change may do to one form. `State.rules` applies these to every form that's saved. They
-// share no code with access.stet, so that one slip can't open both.
+// What one change may do to one form's questions, which `State.rules` applies to every form. This
+// shares no code with access.stet, so that one slip can't open both.
 import ../share/question { Question }
 import ../share/roles { Role }
-import ./state { Form }
 
 // Whoever is making the change, and the ids of those who had left before it.
 pub data Actor { id: Text, role: Role, leavers: List<Text> }
-
-pub fn questions_in(form: Form?) -> List<Question> {
-  if form is some(saved) { copy saved.questions } else { [] }
-}
 
 // Everyone else's questions are still there, unchanged, and there are no new ones in their names.
 pub fn leaves_others_alone(actor: Actor, was: [Question], now: [Question]) -> Bool {
@@ -46,7 +41,7 @@ pub fn approves_no_edit(was: [Question], now: [Question]) -> Bool {
 // Each verdict was already on that question, or is this officer's on someone else's.
 pub fn has_only_officers_verdicts(actor: Actor, was: [Question], now: [Question]) -> Bool {
   now.all(one => {
-    verdict = one.review.verdict() else return true
+    :approved(verdict) | :sent_back(verdict) = one.review else return true
     was.any(other => other.id == one.id and other.review == one.review)
       or (actor.role is :officer and verdict.officer_id == actor.id and one.author_id != actor.id)
   })

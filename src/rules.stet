@@ -1,0 +1,65 @@
+// What each rule in `State.rules` means. Each function tests one change, which took the State from
+// `before` to `after`, and looks only at the rows that it touched.
+import ../share/question { Question }
+import ../share/readiness
+import ./question_rules { Actor }
+import ./state { Form, State }
+
+pub fn sets_only_own_name(actor: Actor, before: State, after: State) -> Bool {
+  after.names.all_changes(before.names, (id, _, _) => id == actor.id)
+}
+
+pub fn keeps_leavers(before: State, after: State) -> Bool {
+  after.leavers.all_changes(before.leavers, (_, _, _) => false)
+}
+
+pub fn keeps_details(before: State, after: State) -> Bool {
+  after.forms.all_changes(before.forms, (_, was, now) => was?.details == now?.details)
+}
+
+pub fn changes_only_drafts(before: State, after: State) -> Bool {
+  after.forms.all_old_rows(before.forms, form => form.release is none)
+}
+
+pub fn releases_as_coordinator(actor: Actor, before: State, after: State) -> Bool {
+  after.forms.all_changes(before.forms, (_, _, now) => {
+    release = now?.release else return true
+    actor.role is :coordinator and release.coordinator_id == actor.id
+  })
+}
+
+pub fn releases_only_ready_forms(before: State, after: State) -> Bool {
+  after.forms.all_changes(before.forms, (_, _, now) => {
+    form = now else return true
+    form.release is none or readiness.first_unmet(form.questions) is none
+  })
+}
+
+pub fn is_recorded(before: State, after: State) -> Bool {
+  after.forms.all_changes(before.forms, (id, _, now) => {
+    now is none or after.history.count_under(id) > before.history.count_under(id)
+  })
+}
+
+// A discarded draft takes its history with it.
+pub fn only_adds_to_history(actor: Actor, before: State, after: State) -> Bool {
+  after.history.all_changes(before.history, ((form_id, _), was, now) => {
+    if was is none { now?.person_id == actor.id } else { not after.forms.has(form_id) }
+  })
+}
+
+// Tests the questions of each form that has changed, as they were and as they are now. A new
+// version is compared with the one before it, so it keeps its authors.
+pub fn each_form(before: State, after: State, holds: fn([Question], [Question]) -> Bool) -> Bool {
+  after.forms.all_changes(before.forms, (_, was, now) => {
+    if was is none and now?.previous_id is some(id) {
+      return holds(questions_in(before.forms.get(id)), questions_in(now))
+    }
+
+    holds(questions_in(was), questions_in(now))
+  })
+}
+
+fn questions_in(form: Form?) -> List<Question> {
+  if form is some(saved) { copy saved.questions } else { [] }
+}
