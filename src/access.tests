@@ -1,15 +1,17 @@
-import calls { Seen }
+import calls { Edit, Seen }
 import server/access_test { Customer }
+import server/request_search
 import server/scenarios { anonymous }
 import server/two_worlds
 import ../share/form_details { Details }
 import ./account { signed_in }
-import ./helpers { Office, yes_or_no }
+import ./forms
+import ./helpers { new_office, Office, yes_or_no }
 import ./main { play }
 import ./people { invited }
-import ./forms
-import ./releases
 import ./questions
+import ./releases
+import ./reviews
 
 // Everyone works on the same forms, so this tests only that a role can't use another's exports, and
 // that a visitor or someone who has left can't use any. It finds each export by itself.
@@ -23,14 +25,38 @@ test "each route is kept to the roles that may use it" with scenarios {
 test "only a coordinator can tell what someone's email address is" with scenarios {
   set_time_limit(5m)
   two_worlds.run(play, worlds => {
-    (admin, (bo, _)) = (signed_in("admin"), invited("bo"))
+    office = new_office()
+    seen = office.question(office.add(office.ann, yes_or_no("Ill?", :sensitive)))
+    outsiders = [copy office.ann, copy office.omar, anonymous()]
     _ = worlds.secretly_either(
-      owner: admin,
-      outsiders: [bo, anonymous()],
-      () => admin.post_call(Server.people.invite("Ann", "ann@example.com", :author)),
-      () => admin.post_call(Server.people.invite("Ann", "amy@example.com", :author)),
+      owner: office.cora,
+      outsiders: outsiders,
+      () => office.cora.post_call(Server.people.invite("Cy", "cy@example.com", :author)),
+      () => office.cora.post_call(Server.people.invite("Cy", "si@example.com", :author)),
     )
+
+    // The test can't make up a question, so the outsiders send the calls that take one.
+    for outsider in outsiders {
+      _ = outsider.post_call(
+        Server.questions.update(office.form_id, seen.id, Edit.of(seen.content, seen.content))
+      )
+      for call in [
+        Server.reviews.approve(office.form_id, Seen.of(seen)),
+        Server.reviews.send_back(office.form_id, Seen.of(seen), "Why?"),
+        Server.questions.hand_over(office.form_id, Seen.of(seen), seen.author_id),
+        Server.questions.remove(office.form_id, Seen.of(seen)),
+      ] {
+        _ = outsider.post_call(call)
+      }
+    }
   })
+}
+
+// This sends generated calls, moves the clock and restarts the server. It fails on a panic, or on a
+// call that only `State.rules` stops, since the person would then get no explanation.
+test "no call gets as far as breaking a rule" (seed: request_search.Seed) with scenarios {
+  set_time_limit(10m)
+  request_search.run(play, seed, set_up_users)
 }
 
 // What a role may use comes after `except`, so that a route that's added later is refused too.
@@ -58,6 +84,9 @@ fn set_up_users(name: Str) -> Customer {
   )
   office.approve(last)
   office.send_back(last, "Why, {name}?")
+  office.rewrite(author, last, yes_or_no("Unwell, {name}?", :sensitive))
+  spare = office.question(office.add(author, yes_or_no("Soap, {name}?")))
+  author.send(Server.questions.remove(form_id, Seen.of(spare)))
 
   orphan = office.add(leaver, yes_or_no("Food, {name}?"))
   coordinator.send(Server.people.set_disabled(leaver_id, true))

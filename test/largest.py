@@ -1,0 +1,75 @@
+#!/usr/bin/env python3
+"""Fills a form to every limit on the built server, and checks its figures and its release.
+
+The form has more routes than could ever be listed, so this also shows that none of them is.
+"""
+import http.cookiejar, json, os, subprocess, tempfile, time, urllib.error, urllib.request, uuid
+
+QUESTIONS, ANSWERS, SECONDS = 500, 30, 900
+URL = os.environ["URL"]
+browser = urllib.request.build_opener(
+    urllib.request.ProxyHandler({}), urllib.request.HTTPCookieProcessor(http.cookiejar.CookieJar())
+)
+headers = {"content-type": "application/json", "origin": URL}
+
+
+def call(name, **arguments):
+    request = urllib.request.Request(
+        f"{URL}/_calls/{name}",
+        json.dumps(arguments).encode(),
+        {**headers, "idempotency-key": str(uuid.uuid4())},
+    )
+    try:
+        return json.loads(browser.open(request, timeout=60).read() or "null")
+    except urllib.error.HTTPError as refusal:
+        return json.loads(refusal.read())
+
+
+def content(later_ids):
+    """Its first answer goes on to the next question, and the others skip to the last few."""
+    skips = ["next"] + [{"to": id} for id in later_ids[: ANSWERS - 1]]
+    skips += ["end"] * (ANSWERS - len(skips))
+    answers = [{"id": n, "label": str(n).ljust(120, "a"), "skip": skip} for n, skip in enumerate(skips)]
+    return {"wording": "q" * 1000, "team": "t" * 40, "seconds": SECONDS, "answers": answers}
+
+
+def wait_until_serving():
+    for _ in range(300):
+        try:
+            return browser.open(f"{URL}/healthz", timeout=5)
+        except OSError:
+            time.sleep(0.1)
+    raise SystemExit("the server didn't start")
+
+
+def fill_and_release():
+    call("account/sign_in", email="cora@example.com", password="a-long-password")
+    form_id = call("forms/create", details={"title": "The largest form"})
+    ids = []  # from the last question to the first
+    for _ in range(QUESTIONS):
+        added = call("questions/add", form_id=form_id, before=ids[-1] if ids else None, content=content(ids))
+        assert isinstance(added, str), added
+        ids.append(added)
+
+    refusal = call("questions/add", form_id=form_id, content=content([]))
+    assert refusal["message"] == "A form can't have more than 500 questions.", refusal
+
+    revision = call("forms/get", id=form_id)["revision"]
+    call("releases/release", form_id=form_id, seen_revision=revision)
+    started = time.monotonic()
+    [summary] = call("forms/list")
+    print(f"Checking its routes took {time.monotonic() - started:.2f} s.")
+    assert summary["is_released"] and summary["longest_seconds"] == QUESTIONS * SECONDS, summary
+
+
+with tempfile.TemporaryDirectory() as data:
+    settings = {"DATA": data, "ADMIN_EMAIL": "cora@example.com", "ADMIN_PASSWORD": "a-long-password"}
+    server = subprocess.Popen(
+        [os.environ["PROGRAM"]], env={**os.environ, **settings}, stdout=subprocess.DEVNULL, stderr=subprocess.DEVNULL
+    )
+    try:
+        wait_until_serving()
+        fill_and_release()
+    finally:
+        server.terminate()
+        server.wait()
