@@ -60,6 +60,6 @@ pub fn each_form(before: State, after: State, holds: fn([Question], [Question]) 
   })
 }
 
-fn questions_in(form: Form?) -> List<Question> {
-  if form is some(saved) { copy saved.questions } else { [] }
+fn questions_in(form: read Form?) -> [Question] {
+  if form is some(saved) { saved.questions } else { [] }
 }
