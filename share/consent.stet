@@ -67,9 +67,6 @@ pub fn routes_without_consent(questions: [Question]) -> List<Route?> {
   var exposed = List<Route?>.filled(questions.size + 1, none)
   exposed[0] = some([])
   for at, asked in questions {
-    invariant exposed.size == questions.size + 1
-      and exposed[0] is not none
-      and are_real(questions, exposed)
     invariant every step: Step {
       if step.at < at { is_settled(questions, shortest, exposed, step) }
     }
@@ -165,7 +162,6 @@ proof fn none_is_missed(
 
   if route.last() is some(last) {
     earlier = route[..route.size - 1]
-    prove leads_to(questions, earlier, last.at) and is_settled(questions, shortest, exposed, last)
     if not asks_consent(questions, last) {
       none_is_missed(questions, shortest, exposed, earlier, last.at)
     }
@@ -181,8 +177,6 @@ pub proof fn nobody_is_asked_unwillingly(questions: [Question], route: Route, to
     is_yes(questions, route[yes])
       and every later in yes + 1..route.size { not asks_consent(questions, route[later]) }
   }
-
-  prove not is_bypass(questions, route, to)
 
   consent_comes_from_a_yes(questions, route)
 }

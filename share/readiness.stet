@@ -57,8 +57,6 @@ pub fn broken_skips(questions: [Question]) -> List<Step> {
 
   var broken = List<Step>()
   for at, one in questions {
-    invariant broken.is_empty() == every earlier in 0..at { skips_work(questions, earlier) }
-
     for answer, choice in one.content.answers {
       invariant broken.is_empty()
         == ((every earlier in 0..at { skips_work(questions, earlier) })

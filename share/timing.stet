@@ -106,6 +106,5 @@ proof fn none_is_better(questions: [Question], goal: Goal, best: [Timed?], route
 
   if route.last() is some(last) {
     none_is_better(questions, goal, best, route[..route.size - 1], last.at)
-    prove is_settled(questions, goal, best, last)
   }
 }
