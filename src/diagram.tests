@@ -29,6 +29,21 @@ test "the diagram has every skip, and marks the questions that have a problem" {
   })
 }
 
+test "in a real browser, the boxes are where the lines expect them" {
+  play(() => {
+    office = example_office()
+    tab = office.open(office.ann, "routes")
+    tab.resize(each(1280, 390), 900)
+    (boxes, lines) =
+      (tab.bounding_boxes(css(".node .box")), tab.bounding_box(css(".diagram > svg")))
+
+    // Q1 to Q3 have a skip each, so they're 74 high, and Q4 is 48. Each has a gap of 32 after it.
+    expect boxes[..5].map(box => box.y - lines.y) == [0.0, 106.0, 212.0, 318.0, 398.0]
+    expect boxes[14].y + boxes[14].height == lines.y + lines.height
+    expect not tab.overflows_horizontally(css("main"))
+  })
+}
+
 test "an empty form has nothing to draw" {
   play(() => {
     office = new_office()
@@ -68,6 +83,9 @@ test "the longest and shortest interviews are lit, with each team's part of the 
       == ["Protection", "Shelter", "Health", "Registration", "Water", "Food"]
     expect tab.texts(css(".shares small"))
       == ["2 min 20 s", "1 min 5 s", "55 s", "50 s", "45 s", "35 s"]
+
+    // 140 of 390
+    expect tab.attribute(css(".shares li:first-child .bar > div"), "style") == "width: 35%;"
     expect tab.has_text(css(".unreached"), "leads to Q11.")
 
     tab.click(css(".choice b", text: "Longest interview"))

@@ -84,7 +84,8 @@ test "an author has to mend a broken skip when they edit, and is offered only la
     tab.click("Save")
     expect office.question(water).content.answers[1].skip == :to(gone)
     tab.click("Edit Q2")
-    expect tab.count(css("option", text: "Go to Q1: First?")) == 0
+    expect tab.texts(css("select[aria-label='After answer 1'] option"))
+      == ["Next question", "Go to Q3: Last?", "End the interview"]
     tab.type("Question, as it's read aloud", "Clean water?")
     tab.click("Save")
     expect tab.is_visible("“No” has to skip to a question that comes later in the form.")

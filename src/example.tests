@@ -1,7 +1,7 @@
 // The example's figures are worked out here by hand.
 import test_tabs { css }
 import server/scenarios
-import ./helpers { new_office, Office }
+import ./helpers { new_office, Office, yes_or_no }
 import ./main { play }
 
 with scenarios, test_tabs
@@ -55,5 +55,19 @@ test "only a coordinator loads the example" {
     expect tab.count(css(".question")) == 14
     expect not office.ann.open_tab("/").is_visible("Load an example")
     expect office.ann.send(Server.example.load()) fails e and e.kind is :forbidden
+  })
+}
+
+test "an interview that just meets its target is within it, and its bar fills as it nears that" {
+  play(() => {
+    office = new_office()  // The target is 2 minutes.
+    _ = office.add(office.ann, yes_or_no("May we?", :consent, seconds: 30))
+    home = office.ann.open_tab("/")
+    expect home.attribute(css(".bar > div"), "style") == "width: 25%;"
+    expect not home.is_visible("Ready to release")
+
+    _ = office.add(office.ann, yes_or_no("Roof?", seconds: 90))
+    expect office.open(office.ann, "questions").is_visible("Within the 2 min target")
+    expect office.open(office.ann, "release").count(css(".caution")) == 0
   })
 }

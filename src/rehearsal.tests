@@ -1,7 +1,8 @@
 import test_tabs { becomes_true, css }
 import server/scenarios
+import ../share/question { Kind }
 import ./example { example_office }
-import ./helpers { yes_or_no }
+import ./helpers { new_office, yes_or_no }
 import ./main { play }
 
 with scenarios, test_tabs
@@ -30,6 +31,19 @@ test "a sensitive question has a warning only on a route that missed consent" {
     expect tab.texts(css(".question-number")) == ["Q6"] and tab.is_visible(warning)
     for step in ["Back", "Back", "No", "Yes"] { tab.click(step) }
     expect tab.texts(css(".question-number")) == ["Q4"] and not tab.is_visible(warning)
+  })
+}
+
+test "a sensitive question that follows a refusal has the warning" {
+  play(() => {
+    office = new_office()
+    for kind in [Kind.consent, Kind.sensitive] {
+      _ = office.add(office.ann, yes_or_no("Well?", kind))
+    }
+
+    tab = office.open(office.ann, "rehearse")
+    tab.click("No")
+    expect tab.is_visible(warning)
   })
 }
 
