@@ -26,7 +26,9 @@ view QuestionsScreen(
       <input type="checkbox" role="switch" checked={edit @mine}/>
       "Only mine ({@shown.items.count(item => item.is_mine)})"
     </label>
-    if @mine and not @shown.items.any(item => item.is_mine) { <p class="empty">"None of these questions is yours."</p> }
+    if @mine and not @shown.items.any(item => item.is_mine) {
+      <p class="empty">"None of these questions is yours."</p>
+    }
   }
   if not @mine and @shown.items.all(item => item.actions.has(:move)) {
     <SortableQuestions form_id={form_id} all={@all} found={@found} items={@shown.items}/>
