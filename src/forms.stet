@@ -122,6 +122,8 @@ export mutation set_details(
 }
 
 export mutation discard(user: User, edit db: State, id: Text, seen_revision: Seen<Int>) {
+  claim if succeeds { (old db).forms.row(id)?.revision == seen_revision.value }
+
   form = access.form_to_change(db, user, id, :discard)
   seen_revision.check_unchanged(form.revision)
   db.forms.remove(id)

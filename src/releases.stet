@@ -13,6 +13,10 @@ export mutation release(
   form_id: Text,
   seen_revision: Seen<Int>,
 ) {
+  claim if succeeds { (old db).forms.row(form_id)?.revision == seen_revision.value }
+  claim if succeeds { db.forms.row(form_id)?.release is not none }
+  claim db.forms.differs_only_at((old db).forms, form_id)
+
   var form = access.form_to_change(db, user, form_id, :release)
   seen_revision.check_unchanged(
     form.revision,

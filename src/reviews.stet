@@ -12,6 +12,8 @@ export mutation approve(
   form_id: Text,
   seen: Seen<Question>,
 ) {
+  claim if succeeds { decides_only_on(seen.value, form_id, old db, db) }
+
   var form = access.form(db, user, form_id)
   at = access.question_at(db, user, form, seen.value.id, :approve)
   seen.check_unchanged(form.questions[at])
@@ -28,9 +30,20 @@ export mutation send_back(
   seen: Seen<Question>,
   note: Note,
 ) {
+  claim if succeeds { decides_only_on(seen.value, form_id, old db, db) }
+
   var form = access.form(db, user, form_id)
   at = access.question_at(db, user, form, seen.value.id, :send_back)
   seen.check_unchanged(form.questions[at])
   form.questions[at].review = :sent_back(Verdict { officer_id: user.id, at: tx.now, note })
   db.save(edit tx, form_id, form, :sent_back, question: form.questions[at])
+}
+
+// The form had this question just as the officer saw it, and no other question has changed.
+spec fn decides_only_on(seen: Question, form_id: Str, before: State, after: State) -> Bool {
+  (some(was), some(now)) = (before.forms.row(form_id), after.forms.row(form_id)) else return false
+  after.forms.differs_only_at(before.forms, form_id)
+    and now.questions.size == was.questions.size
+    and was.questions.has(seen)
+    and every at, one in was.questions { one == seen or now.questions[at] == one }
 }

@@ -35,6 +35,22 @@ pub fn releases_only_ready_forms(before: State, after: State) -> Bool {
   })
 }
 
+// A release or a discard names the revision that was seen, so no two states may share one.
+pub fn raises_revisions(before: State, after: State) -> Bool {
+  after.forms.all_changes(before.forms, (_, was, now) => {
+    (some(earlier), some(later)) = (was, now) else return true
+    later.revision > earlier.revision
+  })
+}
+
+pub fn releases_drafts_as_they_are(before: State, after: State) -> Bool {
+  after.forms.all_changes(before.forms, (_, was, now) => {
+    form = now else return true
+    form.release is none
+      or (was is some(draft) and draft.questions == form.questions and draft.details == form.details)
+  })
+}
+
 pub fn is_recorded(before: State, after: State) -> Bool {
   after.forms.all_changes(before.forms, (id, _, now) => {
     now is none or after.history.count_under(id) > before.history.count_under(id)

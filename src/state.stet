@@ -138,6 +138,18 @@ pub State is saved_state.Stored {
     )
     proved require kept_ready
 
+    kept_as_seen = tx.keeps_rule(
+      "a release changes nothing else in the form",
+      rules.releases_drafts_as_they_are(before, after),
+    )
+    proved require kept_as_seen
+
+    kept_revisions = tx.keeps_rule(
+      "a form's revision goes up with each change",
+      rules.raises_revisions(before, after),
+    )
+    proved require kept_revisions
+
     // ## Authors
     kept_authors = tx.keeps_rule(
       "authors change only their own questions",

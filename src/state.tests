@@ -23,10 +23,16 @@ fn broken_rule(user_id: Str, role: Role, was: Form?, now: Form?) -> Text? {
   broken_between(user_id, role, before, after)
 }
 
-// This adds the history that `State.save` would, so that only the change itself is judged.
+// This adds the history and the revision that `State.save` would, so that only the change itself is
+// judged.
 fn broken_between(user_id: Str, role: Role, before: State, after: State) -> Text? {
   var recorded = copy after
-  for id in after.forms.all().keys() { recorded.history.put((id, "new"), event_by(user_id)) }
+  for id in after.forms.all().keys() {
+    if before.forms.get(id) == after.forms.get(id) { continue }
+    recorded.history.put((id, "new"), event_by(user_id))
+    _ = recorded.forms.update(id, form => { form.revision += 1 })
+  }
+
   broken_as_it_is(user_id, role, before, recorded)
 }
 
@@ -147,6 +153,28 @@ test "a released form has consent on every route, and all its approvals" {
     == "a released form has consent on every route, and all its approvals"
 }
 
+test "a release changes nothing else in the form" {
+  (mine, theirs) = (Question { ..water("cora"), id: "mine" }, water())
+  was: Form? = each(none, draft([theirs]), draft([mine, theirs]), Form {
+    ..draft([theirs, mine]),
+    details: Details { title: "Other" },
+  })
+
+  expect broken_rule("cora", :coordinator, was, released([theirs, mine]))
+    == "a release changes nothing else in the form"
+}
+
+test "a form's revision goes up with each change" {
+  var before = State {}
+  before.forms.put("form", Form { ..draft([water()]), revision: 5 })
+  var after = copy before
+  revision = each(4, 5, 6)
+  after.forms.put("form", Form { ..draft([water().edited(yes_or_no("Clean water?"))]), revision })
+  after.history.put(("form", "new"), event_by("ann"))
+  expected: Text? = if revision == 6 { none } else { "a form's revision goes up with each change" }
+  expect broken_as_it_is("ann", :author, before, after) == expected
+}
+
 test "a next version can't reword anyone's question" {
   var before = State {}
   before.forms.put("first", released([water()]))
@@ -184,7 +212,7 @@ test "every change to a form is in its history, which is only added to" {
   before.forms.put("form", draft())
   before.history.put(("form", "1"), event_by("ann"))
   var unrecorded = copy before, erased = copy before, rewritten = copy before, forged = copy before
-  unrecorded.forms.put("form", draft([water()]))
+  unrecorded.forms.put("form", Form { ..draft([water()]), revision: 2 })
   expect broken_as_it_is("ann", :author, before, unrecorded)
     == "every change to a form is in its history"
 
