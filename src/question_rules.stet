@@ -52,6 +52,14 @@ pub fn still_needs_approval(was: [Question], now: [Question]) -> Bool {
   now.all(one => one.review is not :not_needed or not reviewed.has(one.id))
 }
 
+// The same questions by the same authors, in the same order. Each that was reviewed waits again.
+pub fn are_copies_to_review(was: [Question], now: [Question]) -> Bool {
+  now == was.map(one => Question {
+    ..one,
+    review: if one.review is :not_needed { :not_needed } else { :waiting },
+  })
+}
+
 // The other rules tell questions apart by their ids.
 pub fn has_distinct_ids(questions: [Question]) -> Bool {
   Set.of(questions.map(one => copy one.id)).size == questions.size

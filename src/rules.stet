@@ -51,6 +51,24 @@ pub fn releases_drafts_as_they_are(before: State, after: State) -> Bool {
   })
 }
 
+pub fn keeps_versions(before: State, after: State) -> Bool {
+  after.forms.all_changes(before.forms, (_, was, now) => {
+    (some(earlier), some(later)) = (was, now) else return true
+    later.version == earlier.version and later.previous_id == earlier.previous_id
+  })
+}
+
+pub fn starts_versions_in_turn(before: State, after: State) -> Bool {
+  after.forms.all_changes(before.forms, (_, was, now) => {
+    (none, some(form)) = (was, now) else return true
+    id = form.previous_id else return form.version == 1
+    previous = before.forms.get(id) else return false
+    previous.release is not none
+      and form.version - 1 == previous.version
+      and question_rules.are_copies_to_review(previous.questions, form.questions)
+  })
+}
+
 pub fn is_recorded(before: State, after: State) -> Bool {
   after.forms.all_changes(before.forms, (id, _, now) => {
     now is none or after.history.count_under(id) > before.history.count_under(id)

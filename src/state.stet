@@ -150,6 +150,19 @@ pub State is saved_state.Stored {
     )
     proved require kept_revisions
 
+    // ## Versions
+    kept_versions = tx.keeps_rule(
+      "a form keeps its version, and the form that it follows",
+      rules.keeps_versions(before, after),
+    )
+    proved require kept_versions
+
+    kept_copies = tx.keeps_rule(
+      "a new form is version 1, or the next version of a released one with no approvals",
+      rules.starts_versions_in_turn(before, after),
+    )
+    proved require kept_copies
+
     // ## Authors
     kept_authors = tx.keeps_rule(
       "authors change only their own questions",

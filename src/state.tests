@@ -181,9 +181,47 @@ test "a next version can't reword anyone's question" {
   for wording in ["Water?", "Something else?"] {
     var after = copy before
     copied = Question { ..water(), content: yes_or_no(wording) }
-    after.forms.put("second", Form { ..draft([copied]), previous_id: "first" })
+    after.forms.put("second", Form { ..draft([copied]), version: 2, previous_id: "first" })
     expect (broken_between("cora", :coordinator, before, after) is none) == (wording == "Water?")
   }
+}
+
+test "a form keeps its version, and the form that it follows" {
+  was = Form { ..draft([water()]), version: 2, previous_id: "first" }
+  now = each(
+    Form { ..was, version: 3 },
+    Form { ..was, previous_id: "other" },
+    Form { ..was, previous_id: none },
+  )
+  expect broken_rule("ann", each(:author, :officer, :coordinator), was, now)
+    == "a form keeps its version, and the form that it follows"
+}
+
+fn broken_by_starting(first: Form, next: Form) -> Text? {
+  var before = State {}
+  before.forms.put("first", first)
+  var after = copy before
+  after.forms.put("second", next)
+  broken_between("cora", :coordinator, before, after)
+}
+
+test "a new form is version 1, or the next version of a released one with no approvals" {
+  first = released([water(), illness(:approved(by("omar")))])
+  next = Form { ..draft([water(), illness()]), version: 2, previous_id: "first" }
+  expect broken_by_starting(first, next) is none
+
+  (previous, wrong) = each(
+    (first, Form { ..next, questions: first.questions }),
+    (first, Form { ..next, questions: [illness(), water()] }),
+    (first, Form { ..next, questions: next.questions + [Question { ..water("cora"), id: "new" }] }),
+    (first, Form { ..next, version: 1 }),
+    (first, Form { ..next, version: 3 }),
+    (first, Form { ..draft(), version: 2 }),
+    (first, Form { ..draft(), version: 2, previous_id: "missing" }),
+    (Form { ..first, release: none }, next),
+  )
+  expect broken_by_starting(previous, wrong)
+    == "a new form is version 1, or the next version of a released one with no approvals"
 }
 
 test "a question changes hands only by a coordinator, unchanged, and once its author has left" {
