@@ -62,5 +62,13 @@ pub fn are_copies_to_review(was: [Question], now: [Question]) -> Bool {
 
 // The other rules tell questions apart by their ids.
 pub fn has_distinct_ids(questions: [Question]) -> Bool {
+  claim result == are_distinct(questions)
+
   Set.of(questions.map(one => copy one.id)).size == questions.size
+}
+
+pub spec fn are_distinct(questions: [Question]) -> Bool {
+  every i, one in questions {
+    every j, other in questions { i == j or one.id != other.id }
+  }
 }

@@ -21,6 +21,7 @@ export mutation add(
   }
 
   (id, at) = (tx.new_id(), place_before(form.questions, before))
+  if position_of(form.questions, id) is not none { panic("the store never repeats an id") }
   form.questions.insert(at, Question(id, user.id, content))
   check_content(form.questions, at, content)
   db.save(edit tx, form_id, form, :added, question: form.questions[at])

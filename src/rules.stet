@@ -47,7 +47,9 @@ pub fn releases_drafts_as_they_are(before: State, after: State) -> Bool {
   after.forms.all_changes(before.forms, (_, was, now) => {
     form = now else return true
     form.release is none
-      or (was is some(draft) and draft.questions == form.questions and draft.details == form.details)
+      or (was is some(draft)
+        and draft.questions == form.questions
+        and draft.details == form.details)
   })
 }
 
@@ -66,6 +68,13 @@ pub fn starts_versions_in_turn(before: State, after: State) -> Bool {
     previous.release is not none
       and form.version - 1 == previous.version
       and question_rules.are_copies_to_review(previous.questions, form.questions)
+  })
+}
+
+pub fn has_distinct_ids(before: State, after: State) -> Bool {
+  after.forms.all_changes(before.forms, (_, _, now) => {
+    form = now else return true
+    question_rules.has_distinct_ids(form.questions)
   })
 }
 

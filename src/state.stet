@@ -94,6 +94,25 @@ pub fn State.next_version_of(self, id: Str) -> Text? {
   @forms.find(it => it.previous, id).map(((next_id, _)) => next_id)
 }
 
+// What the proofs may assume of the saved rows. `State.invariants` keeps it true.
+spec fn State.is_valid(self) -> Bool {
+  every id: Text {
+    if @forms.row(id) is some(form) { question_rules.are_distinct(form.questions) }
+  }
+}
+
+fn State.has_valid_forms(self) -> Bool {
+  claim if result { @is_valid() }
+
+  for form in @forms.all().values() {
+    if not question_rules.has_distinct_ids(form.questions) { return false }
+  }
+
+  true
+}
+
+pub proof fn new_state_is_valid() { claim State {}.is_valid() }
+
 pub const database = saved_state.Database<State>.new()
 
 // Users sign in with an email address that they've shown is theirs. Their session is in a cookie.
@@ -174,10 +193,6 @@ pub State is saved_state.Stored {
       "only a coordinator moves someone else's question",
       each_form(before, after, (was, now) => question_rules.keeps_others_in_order(actor, was, now)),
     )
-    tx.guard_rule(
-      "no two questions in a form share an id",
-      each_form(before, after, (_, now) => question_rules.has_distinct_ids(now)),
-    )
 
     // ## Approvals
     kept_approvals = tx.keeps_rule(
@@ -220,5 +235,18 @@ pub State is saved_state.Stored {
       "a form's history is only added to, by whoever made the change",
       rules.only_adds_to_history(actor, before, after),
     )
+  }
+
+  // These run after every change too, and on all the saved rows when a new release starts.
+  fn invariants(before: State, after: State, edit checks: saved_state.Checks) {
+    has_distinct_ids = rules.has_distinct_ids(before, after)
+    checks.guard_rule("no two questions in a form share an id", has_distinct_ids)
+
+    // A start begins from an empty State. Its proof needs this walk of the whole table.
+    checks.guard_rule(
+      "the saved forms are valid",
+      before.forms.size() > 0 or after.has_valid_forms(),
+    )
+    proved require if before.is_valid() and checks.have_passed() { after.is_valid() }
   }
 }
