@@ -52,6 +52,15 @@ pub fn still_needs_approval(was: [Question], now: [Question]) -> Bool {
   now.all(one => one.review is not :not_needed or not reviewed.has(one.id))
 }
 
+// An edit leaves a question with no verdict. Without one, only a new verdict changes its review.
+pub fn resets_only_edits(was: [Question], now: [Question]) -> Bool {
+  now.all(one => {
+    earlier = was.first_where(other => other.id == one.id) else return true
+    has_verdict = one.review is :approved(_) | :sent_back(_)
+    if earlier.content == one.content { has_verdict or one.review == earlier.review } else { not has_verdict }
+  })
+}
+
 // The same questions by the same authors, in the same order. Each that was reviewed waits again.
 pub fn are_copies_to_review(was: [Question], now: [Question]) -> Bool {
   now == was.map(one => Question {

@@ -71,6 +71,13 @@ pub fn starts_versions_in_turn(before: State, after: State) -> Bool {
   })
 }
 
+// A new version resets every review, so this doesn't compare one with the version before.
+pub fn resets_only_edited_questions(before: State, after: State) -> Bool {
+  after.forms.all_changes(before.forms, (_, was, now) => {
+    question_rules.resets_only_edits(questions_in(was), questions_in(now))
+  })
+}
+
 pub fn has_distinct_ids(before: State, after: State) -> Bool {
   after.forms.all_changes(before.forms, (_, _, now) => {
     form = now else return true

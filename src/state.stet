@@ -211,10 +211,17 @@ pub State is saved_state.Stored {
     )
     proved require kept_reviewer
 
-    tx.guard_rule(
-      "a question that has needed approval always needs it",
-      each_form(before, after, question_rules.still_needs_approval),
-    )
+    still_needs_approval = each_form(before, after, question_rules.still_needs_approval)
+    tx.guard_rule("a question that has needed approval always needs it", still_needs_approval)
+
+    only_edits_reset = rules.resets_only_edited_questions(before, after)
+    tx.guard_rule("a question goes back to waiting just when it's edited", only_edits_reset)
+
+    // These two follow a question by its id, so their proofs rest on the invariants.
+    if not tx.skips_proof {
+      proved require if before.is_valid() { still_needs_approval }
+      proved require if before.is_valid() { only_edits_reset }
+    }
 
     // ## What's left to coordinators
     if actor.role is not :coordinator {

@@ -101,6 +101,33 @@ test "an edit cancels a question's approval" {
   expect broken_rule("ann", :author, draft([approved]), draft([cancelled])) is none
 }
 
+const only_edits_reset = "a question goes back to waiting just when it's edited"
+
+test "nobody resets the review of a question that hasn't been edited, not even its author" {
+  (user_id, role) = each(
+    ("bo", Role.author),
+    ("ann", Role.author),
+    ("omar", Role.officer),
+    ("cora", Role.coordinator),
+  )
+  was = each(illness(:approved(by("omar"))), illness(:sent_back(by("omar"))), water())
+  expect broken_rule(user_id, role, draft([was]), draft([Question { ..was, review: :waiting }]))
+    == only_edits_reset
+}
+
+test "an edit resets that question's review, and no other's" {
+  (theirs, mine) =
+    (illness(:approved(by("omar"))), Question { ..water("bo"), review: :sent_back(by("omar")) })
+  edited = Question { ..mine, content: yes_or_no("Clean water?"), review: :waiting }
+  was = draft([theirs, mine])
+  expect broken_rule("bo", :author, was, draft([theirs, edited])) is none
+  expect broken_rule("bo", :author, was, draft([illness(), edited])) == only_edits_reset
+  expect broken_rule("bo", :author, was, draft([
+    theirs,
+    Question { ..edited, review: mine.review },
+  ])) == only_edits_reset
+}
+
 test "only an officer reviews, and never their own question" {
   (user_id, role, signed_by) = each(
     ("omar", Role.officer, "olga"),
