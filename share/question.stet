@@ -77,11 +77,15 @@ pub fn Review.verdict(self) -> Verdict? {
   }
 }
 
-// Returns what's wrong with the answers as a whole, in words for their author.
-pub fn Content.problem(self) -> Str? {
+pub fn Content.has_distinct_answers(self) -> Bool {
   labels = Set.of(@answers.map(answer => unicode.lower(unicode.trim(answer.label))))
   ids = Set.of(@answers.map(answer => answer.id))
-  if min(labels.size, ids.size) < @answers.size { return "Two of the answers are the same." }
+  min(labels.size, ids.size) == @answers.size
+}
+
+// Returns what's wrong with the answers as a whole, in words for their author.
+pub fn Content.problem(self) -> Str? {
+  if not @has_distinct_answers() { return "Two of the answers are the same." }
 
   yes_count = @answers.count(answer => answer.gives_consent)
   if @kind is :consent and not (0 < yes_count < @answers.size) {

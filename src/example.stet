@@ -16,6 +16,14 @@ export mutation load(user: User, edit db: State, edit tx: Tx) -> Text {
   }
 
   for at, content in contents {
+    invariant form.release is none and form.version == 1 and form.previous_id is none
+    invariant every one in form.questions {
+      one.author_id == user.id
+        and one.review.verdict() is none
+        and one.content.has_distinct_answers()
+    }
+
+    if not content.has_distinct_answers() { panic("the example's answers all differ") }
     form.questions.push(Question("example-{at + 1}", user.id, content))
   }
 

@@ -57,7 +57,11 @@ pub fn resets_only_edits(was: [Question], now: [Question]) -> Bool {
   now.all(one => {
     earlier = was.first_where(other => other.id == one.id) else return true
     has_verdict = one.review is :approved(_) | :sent_back(_)
-    if earlier.content == one.content { has_verdict or one.review == earlier.review } else { not has_verdict }
+    if earlier.content == one.content {
+      has_verdict or one.review == earlier.review
+    } else {
+      not has_verdict
+    }
   })
 }
 
@@ -67,6 +71,22 @@ pub fn are_copies_to_review(was: [Question], now: [Question]) -> Bool {
     ..one,
     review: if one.review is :not_needed { :not_needed } else { :waiting },
   })
+}
+
+// If every answer counted as a yes, a family's refusal would get past the consent check.
+pub fn offers_a_choice(one: Question) -> Bool {
+  answers = one.content.answers
+  one.content.kind is not :consent
+    or (answers.any(answer => answer.gives_consent)
+      and answers.any(answer => not answer.gives_consent))
+}
+
+// Comparing labels is slow, so this leaves out the questions that haven't changed.
+pub fn writes_only_distinct_answers(was: [Question], now: [Question]) -> Bool {
+  now.all(
+    one => was.any(other => other.id == one.id and other.content == one.content)
+      or one.content.has_distinct_answers()
+  )
 }
 
 // The other rules tell questions apart by their ids.

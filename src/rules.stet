@@ -85,6 +85,12 @@ pub fn has_distinct_ids(before: State, after: State) -> Bool {
   })
 }
 
+pub fn lets_families_choose(before: State, after: State) -> Bool {
+  after.forms.all_changes(before.forms, (_, _, now) => {
+    questions_in(now).all(question_rules.offers_a_choice)
+  })
+}
+
 pub fn is_recorded(before: State, after: State) -> Bool {
   after.forms.all_changes(before.forms, (id, _, now) => {
     now is none or after.history.count_under(id) > before.history.count_under(id)

@@ -97,7 +97,10 @@ pub fn State.next_version_of(self, id: Str) -> Text? {
 // What the proofs may assume of the saved rows. `State.invariants` keeps it true.
 spec fn State.is_valid(self) -> Bool {
   every id: Text {
-    if @forms.row(id) is some(form) { question_rules.are_distinct(form.questions) }
+    if @forms.row(id) is some(form) {
+      question_rules.are_distinct(form.questions)
+        and form.questions.all(question_rules.offers_a_choice)
+    }
   }
 }
 
@@ -106,6 +109,7 @@ fn State.has_valid_forms(self) -> Bool {
 
   for form in @forms.all().values() {
     if not question_rules.has_distinct_ids(form.questions) { return false }
+    if not form.questions.all(question_rules.offers_a_choice) { return false }
   }
 
   true
@@ -223,6 +227,18 @@ pub State is saved_state.Stored {
       proved require if before.is_valid() { only_edits_reset }
     }
 
+    // ## Answers
+    kept_answers = tx.keeps_rule(
+      "a question is only written with answers that differ",
+      each_form(before, after, question_rules.writes_only_distinct_answers),
+    )
+    proved require kept_answers
+
+    // No mutation gets as far as breaking an invariant.
+    if not tx.skips_proof {
+      proved require if before.is_valid() { after.is_valid() }
+    }
+
     // ## What's left to coordinators
     if actor.role is not :coordinator {
       tx.guard_rule(
@@ -248,6 +264,10 @@ pub State is saved_state.Stored {
   fn invariants(before: State, after: State, edit checks: saved_state.Checks) {
     has_distinct_ids = rules.has_distinct_ids(before, after)
     checks.guard_rule("no two questions in a form share an id", has_distinct_ids)
+    checks.guard_rule(
+      "a consent question has an answer that gives consent, and one that doesn't",
+      rules.lets_families_choose(before, after),
+    )
 
     // A start begins from an empty State. Its proof needs this walk of the whole table.
     checks.guard_rule(

@@ -180,6 +180,35 @@ test "a released form has consent on every route, and all its approvals" {
     == "a released form has consent on every route, and all its approvals"
 }
 
+test "a consent question has an answer that gives consent, and one that doesn't" {
+  rule = "a consent question has an answer that gives consent, and one that doesn't"
+  var content = yes_or_no("May we?", :consent)
+  gives_consent = each(true, false)
+  for at in 0..2 { content.answers[at].gives_consent = gives_consent }
+  waiting = Question("consent", "ann", content)
+  expect broken_rule("ann", :author, draft(), draft([waiting])) == rule
+
+  // With two yeses, every route has consent, so no other rule would stop this release.
+  if gives_consent {
+    questions: List<Question> = [
+      Question { ..waiting, review: :approved(by("omar")) },
+      illness(:approved(by("omar"))),
+    ]
+    expect broken_rule("cora", :coordinator, draft(questions), released(questions)) == rule
+  }
+}
+
+test "a question is only written with answers that differ" {
+  var content = yes_or_no("Water?")
+  if each(true, false) { content.answers[1].label = " yes" } else { content.answers[1].id = 1 }
+  expect broken_rule(
+    "ann",
+    :author,
+    each(draft(), draft([water()])),
+    draft([water().edited(content)]),
+  ) == "a question is only written with answers that differ"
+}
+
 test "a release changes nothing else in the form" {
   (mine, theirs) = (Question { ..water("cora"), id: "mine" }, water())
   was: Form? = each(none, draft([theirs]), draft([mine, theirs]), Form {
