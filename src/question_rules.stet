@@ -48,8 +48,9 @@ pub fn has_only_officers_verdicts(actor: Actor, was: [Question], now: [Question]
 }
 
 pub fn still_needs_approval(was: [Question], now: [Question]) -> Bool {
-  reviewed = Set.of(was.filter(one => one.review is not :not_needed).map(one => copy one.id))
-  now.all(one => one.review is not :not_needed or not reviewed.has(one.id))
+  was.all(one => {
+    one.review is :not_needed or now.all(later => later.review is not :not_needed or later.id != one.id)
+  })
 }
 
 // An edit leaves a question with no verdict. Without one, only a new verdict changes its review.
