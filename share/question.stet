@@ -85,6 +85,11 @@ pub fn Content.has_distinct_answers(self) -> Bool {
 
 // Returns what's wrong with the answers as a whole, in words for their author.
 pub fn Content.problem(self) -> Str? {
+  claim (result is none)
+    == (@has_distinct_answers()
+      and (@kind is not :consent
+        or ((any one in @answers { one.gives_consent }) and any one in @answers { not one.gives_consent })))
+
   if not @has_distinct_answers() { return "Two of the answers are the same." }
 
   yes_count = @answers.count(answer => answer.gives_consent)

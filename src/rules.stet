@@ -119,9 +119,10 @@ pub fn is_recorded(before: State, after: State, changes: [FormChange]) -> Bool {
 }
 
 // A discarded draft takes its history with it.
-pub fn only_adds_to_history(actor: Actor, before: State, after: State) -> Bool {
+pub fn only_adds_to_history(actor: Actor, time: Moment, before: State, after: State) -> Bool {
   after.history.all_changes(before.history, ((form_id, _), was, now) => {
-    if was is none { now?.person_id == actor.id } else { not after.forms.has(form_id) }
+    event = now else return not after.forms.has(form_id)
+    was is none and event.person_id == actor.id and event.at == time
   })
 }
 

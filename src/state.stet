@@ -249,21 +249,25 @@ pub State is saved_state.Stored {
         rules.sets_only_own_name(actor, before, after),
       )
       tx.guard_rule("only a coordinator says who has left", rules.keeps_leavers(before, after))
-      tx.guard_rule(
+      kept_details = tx.keeps_rule(
         "only a coordinator starts, renames or discards a form",
         rules.keeps_details(changes),
       )
+      proved require kept_details
     }
 
     // ## History
-    tx.guard_rule(
+    kept_recorded = tx.keeps_rule(
       "every change to a form is in its history",
       rules.is_recorded(before, after, changes),
     )
-    tx.guard_rule(
+    proved require kept_recorded
+
+    kept_history = tx.keeps_rule(
       "a form's history is only added to, by whoever made the change",
-      rules.only_adds_to_history(actor, before, after),
+      rules.only_adds_to_history(actor, tx.now, before, after),
     )
+    proved require kept_history
   }
 
   // These run after every change too, and on all the saved rows when a new release starts.

@@ -332,7 +332,9 @@ test "every change to a form is in its history, which is only added to" {
   erased.history.remove(("form", "1"))
   rewritten.history.put(("form", "1"), event_by("cora"))
   forged.history.put(("form", "2"), event_by("ann"))
-  for after in [erased, rewritten, forged] {
+  var misdated = copy before
+  misdated.history.put(("form", "2"), Event { ..event_by("cora"), at: Moment.epoch() + 1h })
+  for after in [erased, rewritten, forged, misdated] {
     expect broken_as_it_is("cora", :coordinator, before, after)
       == "a form's history is only added to, by whoever made the change"
   }
