@@ -1,4 +1,18 @@
-import ./model { form_of, Sketch }
+import ./consent { violations }
+import ./model { all_interviews, form_of, Sketch }
+
+test "the findings are those from playing every interview" (sketches: List<Sketch>) {
+  questions = form_of(sketches)
+  (found, interviews) = (Findings(questions), all_interviews(questions))
+  times = interviews.map(route => route.sum(step => Int(questions[step.at].content.seconds)))
+  expect found.longest.seconds == times.max() and found.shortest.seconds == times.min()
+
+  asked = Set.of(interviews.flat_map(route => route.map(step => step.at)))
+  exposed = Set.of(interviews.flat_map(route => violations(questions, route).map(((_, to)) => to)))
+  positions = List<Size>.filled_by(questions.size, at => at)
+  expect found.unreachable == positions.filter(at => not asked.has(at))
+  expect found.culprits(:consent) == positions.filter(at => exposed.has(at))
+}
 
 test "a condition has culprits just when it isn't met" (sketches: List<Sketch>) {
   questions = form_of(sketches)

@@ -88,7 +88,8 @@ pub fn Content.problem(self) -> Str? {
   claim (result is none)
     == (@has_distinct_answers()
       and (@kind is not :consent
-        or ((any one in @answers { one.gives_consent }) and any one in @answers { not one.gives_consent })))
+        or ((any one in @answers { one.gives_consent })
+          and any one in @answers { not one.gives_consent })))
 
   if not @has_distinct_answers() { return "Two of the answers are the same." }
 
@@ -102,7 +103,7 @@ pub fn Content.problem(self) -> Str? {
 
 pub fn position_of(questions: [Question], id: Str) -> Size? {
   claim if result is some(at) {
-    at < questions.size and questions[at].id == id
+    at < questions.size and questions[at].id == id and questions[..at].all(one => one.id != id)
   } else {
     questions.all(one => one.id != id)
   }
@@ -113,6 +114,14 @@ pub fn position_of(questions: [Question], id: Str) -> Size? {
 // Whether a skip from the question at `from` can be followed. It can't if the question that it
 // names has been removed, or doesn't come later.
 pub fn can_follow(questions: [Question], from: Size, skip: Skip) -> Bool {
+  // The routes and their claims both call this, so only these would notice a mistake in it.
+  claim if skip is not :to(_) { result }
+  claim if skip is :to(id) {
+    result
+      == ((any at, one in questions { one.id == id and at > from })
+        and every at, one in questions { one.id != id or at > from })
+  }
+
   :to(id) = skip else return true
   position_of(questions, id) is some(target) and target > from
 }

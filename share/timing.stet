@@ -18,6 +18,9 @@ pub fn Timed.followed_by(self, step: Step, seconds: Int) -> Timed {
 pub fn best_routes(questions: [Question], goal: Goal) -> List<Timed?> {
   claim result.size == questions.size + 1
 
+  // Every form has a way to its end.
+  claim result[questions.size] is not none
+
   // Each one is a real route, and takes the time that it says.
   claim are_real(questions, result)
 
@@ -35,6 +38,7 @@ pub fn best_routes(questions: [Question], goal: Goal) -> List<Timed?> {
   for at, asked in questions {
     invariant best.size == questions.size + 1 and are_real(questions, best)
     invariant best[0] is some(start) and start.seconds == 0
+    invariant any ahead in at..best.size { best[ahead] is not none }
     invariant every step: Step {
       if step.at < at { is_settled(questions, goal, best, step) }
     }

@@ -1,8 +1,10 @@
 // Starting forms and reading them.
 import calls { Edit, Seen }
 import server/backend { Tx, User }
+import ../share/consent
 import ../share/findings { Findings }
 import ../share/form_details { Details }
+import ../share/interview { duration, leads_to, Route }
 import ../share/question { Question }
 import ../share/readiness
 import ./access { FormAction, QuestionAction }
@@ -52,6 +54,20 @@ export query list(user: User, db: State) -> List<FormSummary> {
 }
 
 fn summary_of(db: State, user: User, id: Str, form: Form) -> FormSummary {
+  claim any route: Route {
+    leads_to(form.questions, route, form.questions.size)
+      and duration(form.questions, route) == result.longest_seconds
+  }
+
+  claim every route: Route {
+    if leads_to(form.questions, route, form.questions.size) {
+      duration(form.questions, route) <= result.longest_seconds
+    }
+  }
+
+  claim result.has_bypass == not consent.is_always_asked(form.questions)
+  claim result.is_ready == (readiness.first_unmet(form.questions) is none)
+
   found = Findings(form.questions)
   FormSummary {
     id,

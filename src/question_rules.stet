@@ -49,7 +49,8 @@ pub fn has_only_officers_verdicts(actor: Actor, was: [Question], now: [Question]
 
 pub fn still_needs_approval(was: [Question], now: [Question]) -> Bool {
   was.all(one => {
-    one.review is :not_needed or now.all(later => later.review is not :not_needed or later.id != one.id)
+    one.review is :not_needed
+      or now.all(later => later.review is not :not_needed or later.id != one.id)
   })
 }
 

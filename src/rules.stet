@@ -64,7 +64,9 @@ pub fn releases_drafts_as_they_are(changes: [FormChange]) -> Bool {
   changes.all(it => {
     form = it.now else return true
     form.release is none
-      or (it.was is some(draft) and draft.questions == form.questions and draft.details == form.details)
+      or (it.was is some(draft)
+        and draft.questions == form.questions
+        and draft.details == form.details)
   })
 }
 
@@ -115,7 +117,9 @@ pub fn lets_families_choose(before: State, after: State) -> Bool {
 }
 
 pub fn is_recorded(before: State, after: State, changes: [FormChange]) -> Bool {
-  changes.all(it => it.now is none or after.history.count_under(it.id) > before.history.count_under(it.id))
+  changes.all(
+    it => it.now is none or after.history.count_under(it.id) > before.history.count_under(it.id)
+  )
 }
 
 // A discarded draft takes its history with it.
@@ -128,7 +132,11 @@ pub fn only_adds_to_history(actor: Actor, time: Moment, before: State, after: St
 
 // Tests the questions of each form that has changed, as they were and as they are now. A new
 // version is compared with the one before it, so it keeps its authors.
-pub fn each_form(before: State, changes: [FormChange], holds: fn([Question], [Question]) -> Bool) -> Bool {
+pub fn each_form(
+  before: State,
+  changes: [FormChange],
+  holds: fn([Question], [Question]) -> Bool,
+) -> Bool {
   changes.all(it => {
     if it.was is none and it.now?.previous_id is some(id) {
       return holds(questions_in(before.forms.get(id)), questions_in(it.now))
