@@ -58,3 +58,16 @@ test "a rehearsal goes back to where the form has changed under it" {
     expect tab.texts(css(".so-far b")) == ["Yes", "No"] and tab.is_visible("35 s so far")
   })
 }
+
+test "a rehearsal's answers aren't saved with the form, or kept after a reload" {
+  play(() => {
+    office = example_office()
+    saved = office.shown()
+    tab = office.open(office.ann, "rehearse")
+    for answer in ["Yes", "No", "Yes"] { tab.click(answer) }
+    expect tab.count(css(".so-far b")) == 3
+    tab.reload()
+    expect tab.count(css(".so-far b")) == 0 and tab.texts(css(".question-number")) == ["Q1"]
+    expect office.shown() == saved
+  })
+}

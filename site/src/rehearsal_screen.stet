@@ -1,35 +1,12 @@
 // Goes through a form as a family would hear it. The answers never leave the page.
 import icons { Icon }
-import ../../share/interview { Route, Step }
 import ../../share/question { Question }
+import ../../share/rehearsal { Pick, Progress, replay }
 import ../../src/forms
 import ./figures { TimeBar }
 import ./form_layout { FormLayout, questions_of }
 import ./question_card { KindBadge }
 import ./words { number, shortened, time_text }
-
-// An answer is kept by its ids, since someone may change the form during a rehearsal.
-data Pick { question_id: Text, answer_id: Int }
-
-data Progress { route: Route = [], at: Size = 0, seconds: Int = 0, has_consent: Bool = false }
-
-// Follows the picks for as long as they still fit the form.
-fn replay(all: [Question], picks: [Pick]) -> Progress {
-  var progress = Progress {}
-  for pick in picks {
-    asked = all.get(progress.at) else break
-    if asked.id != pick.question_id { break }
-    content = asked.content
-    answer = content.answers.find_where(it => it.id == pick.answer_id) else break
-    step = Step { at: progress.at, answer }
-    if content.kind is :consent { progress.has_consent = content.answers[answer].gives_consent }
-    progress.route.push(step)
-    progress.seconds += content.seconds
-    progress.at = step.destination(all)
-  }
-
-  progress
-}
 
 view RehearsalScreen(form_id: Text) at "/forms/{form_id}/rehearse" in FormLayout {
   live shown = await Server.forms.get(form_id)
@@ -83,7 +60,7 @@ view Prompt(asked: Question, progress: Progress, on.pick: Pick) {
     <KindBadge kind={asked.content.kind}/>
   </p>
   <h2 dir="auto">{asked.content.wording}</h2>
-  if asked.content.kind is :sensitive and not progress.has_consent {
+  if progress.is_bypass {
     <p class="alert danger">"This is sensitive, and the family hasn't given consent."</p>
   }
   for answer in asked.content.answers {
