@@ -88,6 +88,14 @@ fn summary_of(db: State, user: User, id: Str, form: Form) -> FormSummary {
 }
 
 export query get(user: User, db: State, id: Text) -> ShownForm {
+  // A release names this revision, so what's shown with it has to be what's saved under it.
+  claim if succeeds {
+    db.forms.row(id) is some(saved)
+      and result.revision == saved.revision
+      and result.details == saved.details
+      and result.items.map(item => item.question) == saved.questions
+  }
+
   form = access.form(db, user, id)
   ShownForm {
     id,

@@ -22,6 +22,18 @@ pub fn time_text(seconds: Int) -> Text {
 
 // Returns none for an answer that just goes on to the next question.
 pub fn skip_text(questions: [Question], from: Size, skip: Skip) -> Text? {
+  require from < questions.size
+
+  // An interviewer follows the paper copy, so it has to send them where the consent check went.
+  spec to = destination(questions, from, skip)
+  claim if can_follow(questions, from, skip) {
+    match result {
+      none => to == from + 1
+      some(text) => text
+        == if to == questions.size { "End the interview" } else { "Go to Q{to + 1}" }
+    }
+  }
+
   if not can_follow(questions, from, skip) { return "Skips to a removed question" }
   match skip {
     :next => none
