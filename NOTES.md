@@ -24,15 +24,17 @@ The brief is silent on these. Each has the answer that the app gives today.
 - A form can't be released unless every route to a sensitive question passes through a yes to consent, with no refusal after it.
 - A form can't be released until every sensitive question and every consent question is approved.
 - A form can't be released with no questions, or with a skip that leads nowhere.
-- An edit cancels that question's approval.
+- An edit cancels that question's approval, and no other's. Nothing else puts a question back to waiting.
+- A consent question has an answer that gives consent, and one that doesn't.
 - A question that has needed approval always needs it, so taking off its mark doesn't get it past the officer.
 - A released form never changes.
 - Every change to a form is in its history, which nobody can alter.
-- Nobody approves or releases something that has changed since they saw it.
+- Nobody approves or releases something that has changed since they saw it. A form's revision goes up with each change.
+- A form keeps its version number, and the form that it follows.
 - No answer is kept from any household. The app holds only the questions.
 
 ## Other rules that you'd notice
-- A question has 2 to 30 different answers, of which one is chosen. A consent question needs one that gives consent and one that doesn't. A form has at most 500 questions.
+- A question has 2 to 30 different answers, of which one is chosen. A form has at most 500 questions.
 - Skips only go forward, so a move that would turn one backward is refused.
 - Removing a question leaves the skips to it broken, for their authors to mend. Until then they're counted as going to the next question.
 - An interview's length is the sum of its questions' times, which their authors estimate.

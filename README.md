@@ -12,22 +12,40 @@ Sign in with those at http://127.0.0.1:8081. You're the first coordinator. **Loa
 
 ## What's proved
 For a form of any size:
-- The consent check passes if, and only if, no route reaches a sensitive question without a yes to consent, or with a refusal after that yes. Each sensitive question that such a route reaches is reported, with a route that really does.
-- The longest and shortest interviews are real routes, their times are the sums of their questions' estimates, and no route is longer or shorter. The search finds no route to a question just when there's none.
+- The consent check passes if, and only if, no route reaches a sensitive question without a yes to consent, or with a refusal after that yes.
+- The findings that the screens draw from are exact. The longest and shortest interviews are real routes, their times are the sums of their questions' estimates, and no route is longer or shorter. They list just the questions that can't be reached, those that still need approval, and the sensitive ones that can be reached without consent, each of those with a route that really does.
+- The list of forms is sent the same longest interview, and the same answers on consent and on being ready.
+- The steps that the diagram is given to draw in red include every bypass, from its last refusal on. That they include nothing else is only tested.
+- A rehearsal follows the answers that were picked, adds up their time, and finds consent missing just where the consent check would.
+- The words for a working skip, as on the paper copy, name the question that the routes go to.
 
 For every mutation, including any that's added later:
-- A form is only released by a coordinator, and only if it passes the consent check, has no broken skip, and has every sensitive and consent question approved.
+- A form is only released by a coordinator, and only if it passes the consent check, has no broken skip, and has every sensitive and consent question approved. A release changes none of its questions or details.
 - A released form is never changed or removed.
+- Every consent question has an answer that gives consent and one that doesn't. A question is only written if it passes the test that its answers differ, though that test itself isn't proved.
 - Nobody edits, removes or takes someone else's question, or adds one in their name. The exceptions are that a coordinator can hand over a leaver's question unchanged, and that a new version copies the last one's.
-- No edit leaves a question approved, and only an officer approves one or sends it back, never their own.
+- Only an officer approves a question or sends it back, and never their own. An edit cancels that question's verdict. Nothing but its own edit, or a new verdict, changes a question's review.
+- A question that has needed approval always needs it, for as long as it's in the form.
+- A form's revision goes up with each change, and its version and the form that it follows never change. A next version is a copy of a released form, with no approvals.
+- Only a coordinator starts, renames or discards a form.
+- Each change to a form adds a line to its history, with who made it and when. No line is altered, or removed unless its form is discarded. What a line says was done is only tested.
 
-Those last proofs take the store's and the sign-in library's word for the rows and for who is calling. They tell questions apart by id.
+For today's mutations, but not for one that's added later:
+- A release or a discard only succeeds on the revision that its caller names, and a form is always sent with its own revision.
+- Approving or sending back only succeeds on the question just as its caller says they saw it, and changes no other.
+
+### Where the proofs stop
+- They're about calls that return, and they end at the values that a screen is given. Drawing those is only tested, and so is that the page sends back what it showed.
+- They take the store's and the sign-in library's word for the rows and for who is calling. `rules.changed_forms` lists the forms that a change touched, and that it misses none is only tested.
+- They tell questions apart by id. No mutation gives two in a form the same one, but only because `add` checks each new id on every call.
+- Some assume that the saved forms begin with distinct ids, and with a yes and a no in each consent question. `State.invariants` checks that when a new release starts, which it won't if a form fails.
+- A server that refused everything would keep the rules about mutations, so the scenes check that valid requests succeed.
 
 ## What's checked on every save
-That ids are distinct, that only a coordinator moves someone else's question or starts, renames or discards a form, that a question which has needed approval still does, and that each change is in the history. These are in `State.rules` too, but aren't proved.
+That only a coordinator moves someone else's question, sets someone else's name or says who has left. These are in `State.rules` too, but aren't proved. The proved rules there are also checked on every save, and src/state.tests breaks each of them on purpose.
 
 ## What's only tested
-Everything on the page, including the diagram, the figures and the paper copy. So are signing in, who sees email addresses, keeping track of who has left, and refusing a decision from a screen that's out of date. The route searches and the diagram's red lines are compared with a slow model that plays every interview. Scenes cover races, lost replies and crashes, and test/largest.py runs a form of 500 questions on the built server.
+Everything that the page draws, including the diagram's layout, the figures, each team's share and the paper copy. So are signing in, who sees email addresses, that the list of leavers matches the disabled accounts, and that a rehearsal's answers aren't kept. The route searches, the findings, the rehearsal and the diagram's red lines are compared with a slow model that plays every interview. Scenes cover races, lost replies and crashes, and test/largest.py runs a form of 500 questions on the built server.
 
 Nothing can check that an author has marked a question truthfully, or timed it well. The officer sees the unmarked questions too, and can send any of them back.
 
