@@ -161,3 +161,18 @@ test "the officer sees what has changed since their latest decision" with test_t
       and tab.has_text(css(".changes ins"), "bleeding")
   })
 }
+
+test "Approve is refused once if a question that was sent back has been reworded" with test_tabs {
+  play(() => {
+    office = new_office()
+    id = office.add(office.ann, yes_or_no("Ill?", :sensitive))
+    office.send_back(id, "Why ask?")
+    tab = office.open(office.omar, "approvals")
+    office.rewrite(office.ann, id, yes_or_no("HIV?", :sensitive))
+    expect becomes_true(15s, () => tab.is_visible("HIV?"))
+    tab.click("Approve Q1")
+    expect office.question(id).review is :waiting and tab.has_text(css("body"), "has changed since")
+    tab.click("Approve Q1")
+    expect office.question(id).review is :approved(_)
+  })
+}
