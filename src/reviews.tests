@@ -1,8 +1,8 @@
 import tasks
-import test_tabs { becomes_true, css }
+import test_tabs { becomes_true, css, wait }
 import server/scenarios
 import ./account
-import ./helpers { new_office, yes_or_no }
+import ./helpers { new_office, Office, yes_or_no }
 import ./main { play }
 import ./people { invited }
 
@@ -174,5 +174,49 @@ test "Approve is refused once if a question that was sent back has been reworded
     expect office.question(id).review is :waiting and tab.has_text(css("body"), "has changed since")
     tab.click("Approve Q1")
     expect office.question(id).review is :approved(_)
+  })
+}
+
+type Standing = unmarked | waiting | sent_back | approved
+
+fn add_standing(office: Office, standing: Standing) -> Text {
+  kind: question.Kind = if standing is :unmarked { :ordinary } else { :sensitive }
+  id = office.add(office.ann, yes_or_no("Ill?", kind))
+  if standing is :sent_back { office.send_back(id, "Why ask?") }
+  if standing is :approved { office.approve(id) }
+  id
+}
+
+test "wherever a question stood, an edit stops the decision that the officer was about to make"
+    with test_tabs {
+  play(() => {
+    office = new_office()
+    _ = add_standing(office, :waiting)
+    is_approving = each(true, false)
+    standing: Standing = if is_approving {
+      each(:waiting, :sent_back)
+    } else {
+      each(:unmarked, :waiting, :approved)
+    }
+
+    id = add_standing(office, standing)
+    tab = office.open(office.omar, "approvals")
+    if not is_approving {
+      tab.click("Send back Q2")
+      tab.type("What has to change?", "Let them decline.")
+    }
+
+    office.rewrite(office.ann, id, yes_or_no("HIV?", each(question.Kind.all)))
+    edited = office.question(id)
+    expect becomes_true(15s, () => tab.is_visible(css("h3", text: "HIV?")))
+    wait(1s)
+    deciding = if is_approving { "Approve Q2" } else { "Send it back" }
+    tab.click(deciding)
+    expect office.question(id) == edited and tab.has_text(css("body"), "has changed since")
+
+    // They've been told now, and their note is still there.
+    tab.click(deciding)
+    expect office.question(id).review.verdict()?.note
+      == if is_approving { "" } else { "Let them decline." }
   })
 }
