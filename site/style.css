@@ -40,7 +40,7 @@
 /* Questions */
 .filter { margin-bottom: .75rem }
 .question-list { display: grid; grid-template-columns: minmax(0, 1fr); gap: .6rem; padding: 0; margin: 0; list-style: none }
-.question-list > li { gap: 0; margin: 0; padding: 0; border: 1px solid var(--border); border-radius: var(--radius); background: var(--card) }
+.question-list > li, .review { gap: 0; margin: 0; padding: 0; border: 1px solid var(--border); border-radius: var(--radius); background: var(--card) }
 .question { display: flex; flex: 1; gap: .9rem; align-items: start; min-width: 0; padding: .9rem 1rem; scroll-margin-top: 5rem }
 .question.linked { border-radius: var(--radius); outline: 2px solid var(--ring) }
 .question-number { flex: none; min-width: 2.4rem; padding: .15rem .3rem; border-radius: .4rem; color: var(--kind); background: var(--kind-soft); font-size: .8rem; font-weight: 650; text-align: center }
@@ -85,9 +85,10 @@
 .so-far .list li { min-height: 0; padding-block: .45rem }
 
 /* Approvals */
-.pile { display: grid; grid-template-columns: minmax(0, 1fr); gap: .75rem; margin-block: .5rem 2rem; padding: 0; border: 0; outline: none }
-.pile > * { margin: 0 }
-.alert + .pile { margin-top: 1.5rem }
+.piles { display: grid; grid-template-columns: minmax(0, 1fr); gap: .6rem; margin-block: .5rem 2rem; outline: none }
+.pile > hgroup { margin-block: 0 .75rem }
+.pile + .pile > hgroup { margin-top: 1.4rem }
+.alert + .piles { margin-top: 1.5rem }
 .changes { display: grid; gap: .25rem; padding: .75rem 1rem; border-top: 1px solid var(--border); border-radius: 0 0 var(--radius) var(--radius); background: var(--muted) }
 .changes p { margin-block: 0 }
 .note { margin: 0; padding: .5rem .75rem; border-radius: var(--radius); background: var(--destructive-soft); white-space: pre-line }

@@ -127,6 +127,8 @@ test "the officer approves one question and sends one back, which its author men
     anns.click("Save")
     expect becomes_true(15s, () => tab.texts(css(".pile-waiting h3")) == ["Ill?"])
     tab.click("Approve Q3")
+    expect tab.has_text(css("body"), "has changed since")
+    tab.click("Approve Q3")
     expect tab.is_visible("No question is waiting for approval.")
   })
 }
@@ -218,5 +220,23 @@ test "wherever a question stood, an edit stops the decision that the officer was
     tab.click(deciding)
     expect office.question(id).review.verdict()?.note
       == if is_approving { "" } else { "Let them decline." }
+  })
+}
+
+test "after a decision, the keyboard goes on to the next question that's waiting" with test_tabs {
+  play(() => {
+    office = new_office()
+    for _ in 0..2 { _ = add_standing(office, :waiting) }
+    tab = office.open(office.omar, "approvals")
+    if each(true, false) {
+      tab.press_in("Approve Q1", "enter")
+    } else {
+      tab.press_in("Send back Q1", "enter")
+      tab.type("What has to change?", "Let them decline.")
+      tab.press_in("Send it back", "enter")
+    }
+
+    tab.press("tab")
+    expect tab.is_focused("Send back Q2")
   })
 }

@@ -31,33 +31,45 @@ view ApprovalsScreen(form_id: Text) at "/forms/{form_id}/approvals" in FormLayou
   live decided = await Server.history.last_decided(form_id)
   live all = questions_of(@shown)
   live found = Findings(@all)
+  live queue = @shown.items.sorted_by(item => Int(pile_of(item.question.review)))
 
   if @all.all(one => pile_of(one.review) is :approved | :unmarked) {
     <p class="alert success">"No question is waiting for approval."</p>
   }
-  for pile in Pile.all key pile {
-    items = @shown.items.filter(item => pile_of(item.question.review) == pile)
-    if items.is_empty() { continue }
-    <section class="pile pile-{pile.name}" tabindex="-1">
-      <hgroup><h2>"{pile.title} ({items.size})"</h2><p>{pile.hint}</p></hgroup>
-      <ul class="question-list">
-        for item in items key item.question.id {
-          <li>
-            <ReviewRow form_id={form_id} all={@all} found={@found} item={item}/>
-            if pile is :waiting
-                and @decided.first_where(one => one.id == item.question.id) is some(earlier) {
-              <Changes all={@all} item={item} decided={earlier}/>
-            }
-          </li>
+
+  // The piles share one loop, so a question that's edited into another pile keeps its ReviewRow,
+  // which remembers what the officer had been shown.
+  <div id="piles" class="piles" tabindex="-1">
+    for i, item in @queue key item.question.id {
+      pile = pile_of(item.question.review)
+      <div class="pile pile-{pile.name}">
+        if i == 0 or pile_of(@queue[i - 1].question.review) != pile {
+          <hgroup>
+            <h2>"{pile.title} ({@all.count(one => pile_of(one.review) == pile)})"</h2>
+            <p>{pile.hint}</p>
+          </hgroup>
         }
-      </ul>
-    </section>
-  }
+        <div class="review">
+          <ReviewRow form_id={form_id} all={@all} found={@found} item={item}/>
+          if pile is :waiting
+              and @decided.first_where(one => one.id == item.question.id) is some(earlier) {
+            <Changes all={@all} item={item} decided={earlier}/>
+          }
+        </div>
+      </div>
+    }
+  </div>
 }
 
 view ReviewRow(form_id: Str, all: [Question], found: Findings, item: Item) {
   live decision = calls.deciding_on(item.question)
   var is_sending_back = false
+
+  // Otherwise the focus would follow this question down the page, to its new pile.
+  fn return_to_queue() {
+    @is_sending_back = false
+    Window.focus("piles")
+  }
 
   <QuestionCard questions={all} found={found} item={item}>
     <EditLink form_id={form_id} item={item}/>
@@ -74,7 +86,10 @@ view ReviewRow(form_id: Str, all: [Question], found: Findings, item: Item) {
       <button
         class="small primary"
         aria-label="Approve {number(item.at)}"
-        on.click={await Server.reviews.approve(form_id, @decision.seen)}
+        on.click={
+          await Server.reviews.approve(form_id, @decision.seen)
+          return_to_queue()
+        }
       >
         <Icon name={icons.check}/>"Approve"
       </button>
@@ -87,7 +102,7 @@ view ReviewRow(form_id: Str, all: [Question], found: Findings, item: Item) {
       <form
         on.submit={
           await Server.reviews.send_back(form_id, @decision.seen, form)
-          @is_sending_back = false
+          return_to_queue()
         }
       >
         <div>
