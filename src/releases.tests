@@ -204,3 +204,17 @@ test "a paper copy has every skip, and says that it's a draft until it's release
     expect tab.texts(css(".paper li:has(small) > b")) == ["Q1", "Q3"]
   })
 }
+
+test "a question that's reworded after the coordinator has read it stops the release"
+    with test_tabs {
+  play(() => {
+    office = new_office()
+    water = office.add(office.ann, yes_or_no("Water?"))
+    tab = office.open(office.cora, "questions")
+    office.rewrite(office.ann, water, yes_or_no("HIV?"))
+    tab.click("Release")
+    tab.click("Release form")
+    tab.click("Release it")
+    expect office.shown().release is none and tab.has_text(css("body"), "has changed since")
+  })
+}
