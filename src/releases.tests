@@ -1,12 +1,13 @@
 import calls { Edit }
 import tasks
-import test_tabs { becomes_true, css }
+import test_tabs { becomes_true, BrowserTab, css, wait }
 import server/scenarios { kill, start }
 import ../share/form_details { Details }
 import ./example { example_office }
 import ./forms
 import ./helpers { new_office, Office, yes_or_no }
 import ./main { play }
+import ./people { invited }
 import ./questions
 
 with scenarios
@@ -216,5 +217,48 @@ test "a question that's reworded after the coordinator has read it stops the rel
     tab.click("Release form")
     tab.click("Release it")
     expect office.shown().release is none and tab.has_text(css("body"), "has changed since")
+  })
+}
+
+type Change = add | reword | remove | move | rename
+
+fn make_change(office: Office, change: Change, id: Str) {
+  match change {
+    :add => _ = office.add(office.bo, yes_or_no("HIV?"))
+    :reword => office.rewrite(office.ann, id, yes_or_no("HIV?"))
+    :remove =>
+      office.ann.send(Server.questions.remove(office.form_id, Seen.of(office.question(id))))
+    :move => office.ann.send(Server.questions.move(office.form_id, id, none))
+    :rename => _ = invited("cy", :coordinator).0
+      .send(Server.forms.set_details(office.form_id, Edit.of(office.shown().details, Details {
+        title: "Other",
+      })))
+  }
+}
+
+fn press_release(tab: BrowserTab) {
+  if not tab.is_visible("Release") { tab.click(css("a.back")) }
+  tab.click("Release")
+  tab.click("Release form")
+  tab.click("Release it")
+}
+
+test "wherever the coordinator was in a form, any change since they opened it stops a release once"
+    with test_tabs {
+  set_time_limit(2m)
+  play(() => {
+    office = new_office()
+    water = office.add(office.ann, yes_or_no("Water?"))
+    _ = office.add(office.bo, yes_or_no("Roof?"))
+    tab = office.open(
+      office.cora,
+      each("questions", "routes", "rehearse", "approvals", "release", "history", "paper", "new"),
+    )
+    make_change(office, each(Change.all), water)
+    wait(each(0s, 5s))  // The change may not reach the page until they move on.
+    press_release(tab)
+    expect office.shown().release is none and tab.has_text(css("body"), "has changed since")
+    press_release(tab)
+    expect office.shown().release is not none
   })
 }
