@@ -20,7 +20,7 @@ export mutation release(
   var form = access.form_to_change(db, user, form_id, :release)
   seen_revision.check_unchanged(
     form.revision,
-    "Someone has just changed this form. Look it over, and then release it again.",
+    "This form has changed since you opened it. Look it over, and then release it again.",
   )
   if readiness.first_unmet(form.questions) is some(unmet) { fail calls.invalid(unmet.refusal) }
 

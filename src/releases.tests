@@ -83,7 +83,7 @@ test "only a coordinator releases, and only the form that they saw" {
 
     _ = office.add(office.bo, yes_or_no("One more?"))
     expect office.cora.send(call) fails e
-      and e.message.contains("Someone has just changed this form.")
+      and e.message.contains("This form has changed since you opened it.")
   })
 }
 
@@ -220,6 +220,9 @@ test "a question that's reworded after the coordinator has read it stops the rel
   })
 }
 
+// When the page hears of a change.
+type Arrival = while_reading | while_pressing | with_next_screen
+
 type Change = add | reword | remove | move | rename
 
 fn make_change(office: Office, change: Change, id: Str) {
@@ -254,11 +257,35 @@ test "wherever the coordinator was in a form, any change since they opened it st
       office.cora,
       each("questions", "routes", "rehearse", "approvals", "release", "history", "paper", "new"),
     )
+    arrival = each(Arrival.all)
+    if arrival is :with_next_screen { tab.set_network(:offline) }
     make_change(office, each(Change.all), water)
-    wait(each(0s, 5s))  // The change may not reach the page until they move on.
+    if arrival is not :while_pressing { wait(5s) }
+    tab.set_network(:ok)
     press_release(tab)
     expect office.shown().release is none and tab.has_text(css("body"), "has changed since")
     press_release(tab)
     expect office.shown().release is not none
+  })
+}
+
+test "a coordinator's own change doesn't stop their release, nor does one to another form"
+    with test_tabs {
+  play(() => {
+    office = new_office()
+    _ = office.add(office.cora, yes_or_no("Water?"))
+    other_id = office.cora.send(Server.forms.create(Details { title: "Other" }))
+    other = Office { ..office, form_id: other_id }
+    tab = other.open(office.cora, "questions")
+    _ = other.add(office.ann, yes_or_no("Roof?"))
+    expect becomes_true(15s, () => tab.is_visible("Roof?"))
+
+    tab.click("Forms")
+    tab.click("Flood survey")
+    tab.click("Edit Q1")
+    tab.type("Question, as it's read aloud", "Clean water?")
+    tab.click("Save")
+    press_release(tab)
+    expect office.shown().release is not none and office.wordings() == ["Clean water?"]
   })
 }

@@ -7,12 +7,12 @@ import ../../share/question { Content, position_of, Question, Review }
 import ../../src/forms { ShownForm }
 import ../../src/questions
 import ./form_layout { questions_of }
-import ./layout { Shell }
+import ./open_form { OpenForm }
 import ./preview { Preview }
 import ./question_fields { fill_in_answers, QuestionFields }
 import ./words { number, shortened }
 
-view NewQuestionScreen(form_id: Text) at "/forms/{form_id}/new" in Shell {
+view NewQuestionScreen(form_id: Text) at "/forms/{form_id}/new" in OpenForm {
   live shown = await Server.forms.get(form_id)
 
   <EditorFrame shown={@shown} title="Add a question">
@@ -89,7 +89,7 @@ pub view PlaceSelect(all: [Question], edit before: Text?, moving: Str = "") {
   </label>
 }
 
-view EditQuestionScreen(form_id: Text, id: Text) at "/forms/{form_id}/questions/{id}" in Shell {
+view EditQuestionScreen(form_id: Text, id: Text) at "/forms/{form_id}/questions/{id}" in OpenForm {
   live shown = await Server.forms.get(form_id)
   live all = questions_of(@shown)
 

@@ -11,7 +11,7 @@ import ../../share/question { Question }
 import ../../src/forms { ShownForm }
 import ./figures { Figures, StatusBadge }
 import ./forms_screen { DetailsFields }
-import ./layout { Shell }
+import ./open_form { OpenForm }
 
 table Tab   | title: Str {
   questions | "Questions"
@@ -26,7 +26,7 @@ pub fn questions_of(shown: ShownForm) -> List<Question> {
   shown.items.map(item => copy item.question)
 }
 
-pub view FormLayout(form_id: Text, children: view()) at "/forms/{form_id}" in Shell {
+pub view FormLayout(form_id: Text, children: view()) at "/forms/{form_id}" in OpenForm {
   live shown = await Server.forms.get(form_id)
   live all = questions_of(@shown)
   live found = Findings(@all)

@@ -4,10 +4,10 @@ import locale
 import ../../share/question { Question }
 import ../../src/forms
 import ./form_layout { questions_of }
-import ./layout { Shell }
+import ./open_form { OpenForm }
 import ./words { number, skip_text }
 
-view PaperScreen(form_id: Text) at "/forms/{form_id}/paper" in Shell {
+view PaperScreen(form_id: Text) at "/forms/{form_id}/paper" in OpenForm {
   live shown = await Server.forms.get(form_id)
   live all = questions_of(@shown)
 

@@ -1,5 +1,4 @@
 // The checklist that a form has to pass, and the coordinator's button.
-import calls
 import icons { Icon }
 import locale
 import router
@@ -9,6 +8,7 @@ import ../../share/readiness { Condition }
 import ../../src/forms { ShownForm, ShownRelease }
 import ../../src/releases
 import ./form_layout { FormLayout, questions_of }
+import ./open_form
 import ./words { number, numbers, shortened, time_text }
 
 view ReleaseScreen(form_id: Text) at "/forms/{form_id}/release" in FormLayout {
@@ -86,8 +86,6 @@ view CheckRow(shown: ShownForm, condition: Condition, is_met: Bool, culprits: [S
 }
 
 view DraftCard(shown: ShownForm, unmet_count: Int, cautions: [Text]) {
-  live decision = calls.deciding_on(shown.revision)
-
   <div class="card stack roomy">
     <h2>
       if unmet_count == 0 { "Ready to release" } else { "Not ready yet" }
@@ -103,7 +101,8 @@ view DraftCard(shown: ShownForm, unmet_count: Int, cautions: [Text]) {
         on.click={
           detail = "It can never be changed afterward. {cautions.join(" ")}"
           if await dialog.confirm("Release this form?", detail, accept: "Release it") {
-            await Server.releases.release(shown.id, @decision.seen)
+            seen = open_form.seen_revision else panic("this screen is inside OpenForm")
+            await Server.releases.release(shown.id, seen)
           }
         }
       >
