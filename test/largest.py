@@ -2,10 +2,12 @@
 """Fills a form to every limit on the built server, and checks its figures and its release.
 
 The form has more routes than could ever be listed, so this also shows that none of them is.
+Then it gives another form a very long history, and checks that its screens can still be loaded.
 """
 import http.cookiejar, json, os, subprocess, tempfile, time, urllib.error, urllib.request, uuid
 
 QUESTIONS, ANSWERS, SECONDS = 500, 30, 900
+MOVES = 15_000  # Their lines in the history take more memory than one request may use.
 URL = os.environ["URL"]
 browser = urllib.request.build_opener(
     urllib.request.ProxyHandler({}), urllib.request.HTTPCookieProcessor(http.cookiejar.CookieJar())
@@ -25,12 +27,12 @@ def call(name, **arguments):
         return json.loads(refusal.read())
 
 
-def content(later_ids):
+def content(later_ids, letter="a"):
     """Its first answer goes on to the next question, and the others skip to the last few."""
     skips = ["next"] + [{"to": id} for id in later_ids[: ANSWERS - 1]]
     skips += ["end"] * (ANSWERS - len(skips))
-    answers = [{"id": n, "label": str(n).ljust(120, "a"), "skip": skip} for n, skip in enumerate(skips)]
-    return {"wording": "q" * 1000, "team": "t" * 40, "seconds": SECONDS, "answers": answers}
+    answers = [{"id": n, "label": str(n).ljust(120, letter), "skip": skip} for n, skip in enumerate(skips)]
+    return {"wording": letter * 1000, "team": letter * 40, "seconds": SECONDS, "answers": answers}
 
 
 def wait_until_serving():
@@ -62,6 +64,19 @@ def fill_and_release():
     assert summary["is_released"] and summary["longest_seconds"] == QUESTIONS * SECONDS, summary
 
 
+def fill_history():
+    form_id = call("forms/create", details={"title": "The longest history"})
+    first, second = (call("questions/add", form_id=form_id, content=content([], "𞤀")) for _ in range(2))
+    for n in range(MOVES):
+        refusal = call("questions/move", form_id=form_id, id=first, before=second if n % 2 else None)
+        assert not refusal, refusal
+
+    decided = call("history/last_decided", form_id=form_id)
+    assert decided == [], decided
+    history = call("history/list", form_id=form_id)
+    assert "Moved" in str(history), history
+
+
 with tempfile.TemporaryDirectory() as data:
     settings = {"DATA": data, "ADMIN_EMAIL": "cora@example.com", "ADMIN_PASSWORD": "a-long-password"}
     server = subprocess.Popen(
@@ -70,6 +85,7 @@ with tempfile.TemporaryDirectory() as data:
     try:
         wait_until_serving()
         fill_and_release()
+        fill_history()
     finally:
         server.terminate()
         server.wait()
