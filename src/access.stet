@@ -2,6 +2,7 @@
 // user themselves. The page is sent the same answers, so it offers only what would be allowed.
 import calls
 import server/backend { User }
+import server/store
 import ../share/question { position_of, Question, Review }
 import ../share/roles { Role }
 import ./state { Event, Form, State }
@@ -91,18 +92,17 @@ pub fn check_may_start_forms(user: User) {
 }
 
 // Everyone who is signed in may read every form. The newest is first.
-pub fn all_forms(db: State, _user: User) -> List<(Text, Form)> {
-  db.forms.all().reversed().map(row => (row.key(), row.value()))
-}
+pub fn form_ids(db: State, _user: User) -> List<Text> { db.forms.all().reversed().keys() }
 
 pub fn form(db: State, _user: User, id: Str) -> Form {
   db.forms.get(id) else fail calls.not_found("There's no such form. It may have been discarded.")
 }
 
-// Returns a form's events with their ids, oldest first. Whoever may read the form may read these.
-pub fn history(db: State, user: User, form_id: Str) -> List<(Text, Event)> {
+// Whoever may read a form may read its history. The newest is first. There's no limit to its
+// length, so don't copy it into a list.
+pub fn history(db: State, user: User, form_id: Str) -> store.Iter<(Text, Text), Event> {
   _ = form(db, user, form_id)
-  db.history.all().under(form_id).map(row => (row.key().1, row.value()))
+  db.history.all().under(form_id).reversed()
 }
 
 pub fn form_to_change(db: State, user: User, id: Str, action: FormAction) -> Form {

@@ -50,7 +50,7 @@ pub data ShownForm {
 }
 
 export query list(user: User, db: State) -> List<FormSummary> {
-  access.all_forms(db, user).map(((id, form)) => summary_of(db, user, id, form))
+  access.form_ids(db, user).map(id => summary_of(db, user, id, access.form(db, user, id)))
 }
 
 fn summary_of(db: State, user: User, id: Str, form: Form) -> FormSummary {

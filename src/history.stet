@@ -10,32 +10,45 @@ pub data Entry { key id: Text, at: Moment, person: Text, act: Text, subject: Tex
 
 pub Entry is fields.Fields
 
-// The newest is first.
-export query list(user: User, db: State, form_id: Text) -> List<Entry> {
-  access.history(db, user, form_id).reversed().map(((id, event)) => Entry {
+// `earlier` is the cursor of the part before this one, if there is one.
+pub data Part { entries: List<Entry>, earlier: Text? }
+
+const part_size = 1_000
+
+// The newest is first. `cursor` is "" for the latest part.
+export query list(user: User, db: State, form_id: Text, cursor: Text = "") -> Part {
+  page = access.history(db, user, form_id).page(cursor, part_size, ((_, id), event) => some(Entry {
     id,
     at: event.at,
     person: account.name_of(db, event.person_id),
     act: act_text(event.act),
     subject: event.question.map(one => Text(one.content.wording)) else "",
     note: note_on(db, event),
-  })
+  }))
+
+  Part { entries: page.items, earlier: page.next }
 }
 
-// Each question as it stood when an officer last decided on it, in this version or the one before.
+// Each of the form's questions as it stood when an officer last decided on it, in this version or
+// the one before.
 export query last_decided(user: User, db: State, form_id: Text) -> List<Question> {
-  var latest = Map<Text, Question>()
-  if access.form(db, user, form_id).previous_id is some(previous_id) {
+  form = access.form(db, user, form_id)
+  var unfound = Set.of(form.questions.map(one => copy one.id)), decided = List<Question>()
+  for row in access.history(db, user, form_id) {
+    row.read(event => {
+      if event.act is :approved | :sent_back and event.question is some(one) {
+        if unfound.swap_remove(one.id) { decided.push(one) }
+      }
+    })
+  }
+
+  if form.previous_id is some(previous_id) {
     for one in access.form(db, user, previous_id).questions {
-      if one.review is :approved(_) { latest[one.id] = one }
+      if one.review is :approved(_) and unfound.has(one.id) { decided.push(one) }
     }
   }
 
-  for (_, event) in access.history(db, user, form_id) {
-    if event.act is :approved | :sent_back and event.question is some(one) { latest[one.id] = one }
-  }
-
-  latest.values()
+  decided
 }
 
 table act_text(act: Act) -> Str {

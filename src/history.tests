@@ -24,7 +24,7 @@ test "the history has each change with who made it, and none that was refused"
     office.bo.send(Server.questions.remove(office.form_id, Seen.of(office.question(roof))))
     office.release()
 
-    expect office.ann.send(Server.history.list(office.form_id))
+    expect office.ann.send(Server.history.list(office.form_id)).entries
         .map(it => "{it.person}: {it.act} {it.subject}")
       == [
         "Coordinator: Released the form ",
@@ -77,4 +77,25 @@ fn memory_to_show(db: State) -> Int {
 // Anyone can lengthen a history, and nobody can shorten it.
 test "a form's screens need no more memory as its history grows" (acts: [(Act, Bool); 4]) {
   expect memory_to_show(state_after(acts, 2_400)) <= memory_to_show(state_after(acts, 1_200))
+}
+
+test "a long history is shown in parts, down to its first line" with scenarios, test_tabs {
+  set_time_limit(2m)
+  play(() => {
+    office = new_office()
+    roof = office.add(office.bo, yes_or_no("Roof?"))
+    water = office.add(office.ann, yes_or_no("Water?"))
+    for n in 0..part_size - 1 {
+      before: Text? = if n % 2 == 0 { copy roof } else { none }
+      office.ann.send(Server.questions.move(office.form_id, water, before))
+    }
+
+    tab = office.open(office.ann, "history")
+    expect not tab.is_visible("Latest changes")
+    tab.click("Earlier changes")
+    expect tab.texts(css("tbody td:first-child")) == ["Added", "Started the form"]
+    expect not tab.is_visible("Earlier changes")
+    tab.click("Latest changes")
+    expect tab.texts(css("tbody td:first-child"))[0] == "Moved"
+  })
 }

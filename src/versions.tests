@@ -5,6 +5,7 @@ import test_tabs { css }
 import server/scenarios
 import ./forms
 import ./helpers { new_office, Office, yes_or_no }
+import ./history
 import ./main { play }
 import ./releases { fill_and_approve }
 import ../share/question
@@ -87,5 +88,18 @@ test "a coordinator starts the next version, and the two link to each other" wit
     expect tab.texts(css(".form-facts > *")) == ["Released", "Version 1", "See version 2"]
     tab.click("Release")
     expect not tab.is_visible("Start version 2")
+  })
+}
+
+test "a decision in the next version replaces the approval in the one before" {
+  play(() => {
+    first = new_office()
+    (consent, illness) = fill_and_approve(first)
+    first.release()
+    form_id = first.cora.send(Server.releases.start_next_version(first.form_id))
+    second = Office { ..first, form_id }
+    second.send_back(illness, "Not this time.")
+    expect second.omar.send(Server.history.last_decided(form_id))
+      == [second.question(illness), first.question(consent)]
   })
 }
