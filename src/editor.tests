@@ -133,3 +133,18 @@ test "a new question's preview depends on where it goes" {
     expect tab.count(css(".preview .alert")) == 0
   })
 }
+
+test "a new question keeps its place through a reload" {
+  play(() => {
+    office = new_office()
+    _ = office.add(office.ann, yes_or_no("Ill?", :sensitive))
+    tab = office.open(office.ann, "new")
+    tab.type("Place in the form", "Before Q1: Ill?")
+    tab.type("Question, as it's read aloud", "May we?")
+    tab.type("Team that's asking", "Protection")
+    wait(5s)
+    tab.reload()
+    tab.click("Add question")
+    expect office.wordings() == ["May we?", "Ill?"]
+  })
+}
