@@ -148,3 +148,46 @@ test "a new question keeps its place through a reload" {
     expect office.wordings() == ["May we?", "Ill?"]
   })
 }
+
+type Interruption = reload | back | link | closed_tab
+
+test "whatever interrupts an author, the question that they add is the one that they wrote" {
+  play(() => {
+    office = new_office()
+    _ = office.add(office.bo, yes_or_no("Ill?", :sensitive))
+    roof = office.add(office.bo, yes_or_no("Roof?"))
+    var tab = office.open(office.ann, "new")
+    tab.type("Place in the form", "Before Q1: Ill?")
+    tab.type("Question, as it's read aloud", "May we?")
+    tab.click("Consent")
+    tab.type("Team that's asking", "Protection")
+    tab.type("Seconds to ask and answer", "45")
+    tab.type("After answer 2", "Go to Q2: Roof?")
+    tab.click("Add an answer")
+    tab.type("Answer 3", "Gladly")
+    tab.click("Answer 3 gives consent")
+    wait(5s)
+    match each(Interruption.all) {
+      :reload => tab.reload()
+      :back => {
+        tab.click("Flood survey")
+        tab.back()
+      }
+      :link => {
+        tab.click("Flood survey")
+        tab.click("Add a question")
+      }
+      :closed_tab => {
+        tab.close()
+        tab = office.open(office.ann, "new")
+      }
+    }
+
+    tab.click("Add question")
+    expect office.wordings() == ["May we?", "Ill?", "Roof?"]
+    saved = copy office.questions()[0].content
+    expect (saved.kind, saved.team, saved.seconds) == (:consent, "Protection", 45)
+    expect saved.answers.map(answer => (Text(answer.label), answer.gives_consent, copy answer.skip))
+      == [("Yes", true, :next), ("No", false, :to(roof)), ("Gladly", true, :next)]
+  })
+}
