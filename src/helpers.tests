@@ -9,7 +9,7 @@ import ../share/question {
 import ./account { signed_in }
 import ./forms { ShownForm }
 import ./people { invited }
-import ./questions
+import ./questions { NewQuestion }
 import ./releases
 import ./reviews
 
@@ -54,7 +54,7 @@ pub fn Office.open(self, person: TestClient, screen: Str) -> BrowserTab {
 }
 
 pub fn Office.add(self, author: TestClient, content: Content, before: Text? = none) -> Text {
-  author.send(Server.questions.add(@form_id, before, content))
+  author.send(Server.questions.add(@form_id, NewQuestion { before, content }))
 }
 
 pub fn Office.rewrite(self, author: TestClient, id: Str, content: Content) {

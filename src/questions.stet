@@ -6,15 +6,18 @@ import ../share/readiness
 import ./access
 import ./state { max_questions, State }
 
-// Adds a question just before the one with the id `before`, or else at the end. Returns its id.
+// It goes just before the question with the id `before`, or else at the end.
+pub data NewQuestion { before: Text? = none, content: Content }
+
+// Returns the question's id.
 export mutation add(
   user: User,
   edit db: State,
   edit tx: Tx,
   form_id: Text,
-  before: Text?,
-  content: Content,
+  new: NewQuestion,
 ) -> Text {
+  NewQuestion { before, content } = new
   var form = access.form_to_change(db, user, form_id, :add_question)
   if form.questions.size >= max_questions {
     fail calls.invalid("A form can't have more than {max_questions} questions.")

@@ -8,7 +8,7 @@ import ./forms
 import ./helpers { new_office, Office, yes_or_no }
 import ./main { play }
 import ./people { invited }
-import ./questions
+import ./questions { NewQuestion }
 
 with scenarios
 
@@ -116,7 +116,11 @@ test "of a release and an unsafe question that race, exactly one is saved" {
     office = new_office()
     (consent, _) = fill_and_approve(office)
     releasing = Server.releases.release(office.form_id, Seen.of(office.shown().revision))
-    adding = Server.questions.add(office.form_id, consent, yes_or_no("HIV?", :sensitive))
+    adding = Server.questions.add(office.form_id, NewQuestion {
+      before: consent,
+      content: yes_or_no("HIV?", :sensitive),
+    })
+
     simulate(only: [], () => {
       replies = tasks.map_index(2, i => if i == 0 {
         office.cora.post_call(releasing)

@@ -49,11 +49,11 @@ def fill_and_release():
     form_id = call("forms/create", details={"title": "The largest form"})
     ids = []  # from the last question to the first
     for _ in range(QUESTIONS):
-        added = call("questions/add", form_id=form_id, before=ids[-1] if ids else None, content=content(ids))
+        added = call("questions/add", form_id=form_id, new={"before": ids[-1] if ids else None, "content": content(ids)})
         assert isinstance(added, str), added
         ids.append(added)
 
-    refusal = call("questions/add", form_id=form_id, content=content([]))
+    refusal = call("questions/add", form_id=form_id, new={"content": content([])})
     assert refusal["message"] == "A form can't have more than 500 questions.", refusal
 
     revision = call("forms/get", id=form_id)["revision"]
@@ -66,7 +66,7 @@ def fill_and_release():
 
 def fill_history():
     form_id = call("forms/create", details={"title": "The longest history"})
-    first, second = (call("questions/add", form_id=form_id, content=content([], "𞤀")) for _ in range(2))
+    first, second = (call("questions/add", form_id=form_id, new={"content": content([], "𞤀")}) for _ in range(2))
     for n in range(MOVES):
         refusal = call("questions/move", form_id=form_id, id=first, before=second if n % 2 else None)
         assert not refusal, refusal

@@ -3,9 +3,9 @@ import drafts
 import editing { Draft }
 import icons { Icon }
 import router
-import ../../share/question { Content, position_of, Question, Review }
+import ../../share/question { position_of, Question, Review }
 import ../../src/forms { ShownForm }
-import ../../src/questions
+import ../../src/questions { NewQuestion }
 import ./form_layout { questions_of }
 import ./open_form { OpenForm }
 import ./preview { Preview }
@@ -24,15 +24,15 @@ view NewQuestionForm(shown: ShownForm) {
   live all = questions_of(shown)
   live last_team =
     shown.items.last_where(item => item.is_mine).map(item => copy item.question.content.team)
-  var before: Text? = none
-  live at = position_of(@all, @before else "") else @all.size
-  var draft = Draft<Content>.blank().preset((edit new) => {
-    fill_in_answers(edit new)
-    if @last_team is some(team) { new.team.set(team) }
+  var draft = Draft<NewQuestion>.blank().preset((edit new) => {
+    fill_in_answers(edit new.content)
+    if @last_team is some(team) { new.content.team.set(team) }
   })
 
-  live proposed =
-    @draft.value().map(content => @all[..@at] + [Question("new", "", content)] + @all[@at..])
+  live before: Text? = @draft.before.value() else none
+  live at = position_of(@all, @before else "") else @all.size
+  live proposed = @draft.content.value()
+    .map(content => @all[..@at] + [Question("new", "", content)] + @all[@at..])
 
   <div class="with-aside">
     <form
@@ -40,13 +40,13 @@ view NewQuestionForm(shown: ShownForm) {
       edits={edit @draft}
       key={shown.id}
       on.submit={
-        id = await Server.questions.add(shown.id, @before, form)
+        id = await Server.questions.add(shown.id, form)
         form.reset()
         router.push("/forms/{shown.id}/questions#q-{id}")
       }
     >
-      <PlaceSelect all={@all} before={edit @before}/>
-      <QuestionFields content={edit @draft} all={@all} first_later={@at}/>
+      <PlaceSelect all={@all} before={@before} on.pick={@draft.before.set(value)}/>
+      <QuestionFields content={edit @draft.content} all={@all} first_later={@at}/>
       <drafts.Autosave name="new question"/>
       <footer>
         <button
@@ -68,10 +68,10 @@ view NewQuestionForm(shown: ShownForm) {
 }
 
 // `moving` is the id of the question that's being placed, if it's already in the form.
-pub view PlaceSelect(all: [Question], edit before: Text?, moving: Str = "") {
+pub view PlaceSelect(all: [Question], before: Text?, on.pick: Text?, moving: Str = "") {
   <label>
     "Place in the form"
-    <select value={@before else ""} on.change={@before = if value == "" { none } else { value }}>
+    <select value={before else ""} on.change={on.pick(if value == "" { none } else { value })}>
       <option value="">"At the end"</option>
       for at, other in all {
         <option value={other.id}>
@@ -82,7 +82,7 @@ pub view PlaceSelect(all: [Question], edit before: Text?, moving: Str = "") {
           }
         </option>
       }
-      if @before is some(id) and position_of(all, id) is none {
+      if before is some(id) and position_of(all, id) is none {
         <option value={id}>"Choose again: that question has been removed"</option>
       }
     </select>

@@ -92,7 +92,7 @@ view MoveDialog(form_id: Str, all: [Question], item: Item, on.close) {
         on.close()
       }
     >
-      <PlaceSelect all={all} before={edit @before} moving={item.question.id}/>
+      <PlaceSelect all={all} before={@before} on.pick={@before = value} moving={item.question.id}/>
       <footer>
         <button type="button" on.click={on.close()}>"Cancel"</button>
         <button class="primary">"Move it"</button>
