@@ -3,6 +3,7 @@ import calls { Seen }
 import test_tabs { css, wait }
 import server/scenarios
 import ./example { example_office }
+import ./forms
 import ./helpers { new_office, yes_or_no }
 import ./main { play }
 import ./questions
@@ -189,5 +190,17 @@ test "whatever interrupts an author, the question that they add is the one that 
     expect (saved.kind, saved.team, saved.seconds) == (:consent, "Protection", 45)
     expect saved.answers.map(answer => (Text(answer.label), answer.gives_consent, copy answer.skip))
       == [("Yes", true, :next), ("No", false, :to(roof)), ("Gladly", true, :next)]
+  })
+}
+
+test "an author can still read their unsaved question once its form has been discarded" {
+  play(() => {
+    office = new_office()
+    tab = office.open(office.ann, "new")
+    tab.type("Question, as it's read aloud", "How far is the well?")
+    wait(5s)
+    tab.close()
+    office.cora.send(Server.forms.discard(office.form_id, Seen.of(office.shown().revision)))
+    expect office.open(office.ann, "new").has_text(css("main"), "How far is the well?")
   })
 }
