@@ -1,5 +1,6 @@
 // The page. Each screen is a view with an address, in one of the files that are imported here.
 import calls { CallError }
+import drafts
 import site
 import ./layout { Layout }
 import ./account_screen
@@ -28,6 +29,7 @@ view ErrorPage(error: CallError) at else in Layout {
     <main class="flow narrow">
       <h1>{error.message}</h1>
       <a href="/">"Go to the forms"</a>
+      <drafts.UnsavedDrafts/>
     </main>
   }
 }
