@@ -35,3 +35,11 @@ test "a team's time counts only the questions on the route, however its name is 
   expect shares_of(questions, route)
     == [Share { team: "Health", seconds: 50 }, Share { team: "Water", seconds: 20 }]
 }
+
+test "a team is one team however its accents were typed" {
+  var questions = form_of([Sketch { kind: :ordinary, seconds: 10, exits: [(:next, true); 3] }; 2])
+  questions[0].content.team = "Sant\u{e9}"
+  questions[1].content.team = "Sante\u{301}"
+  route = [0, 1].map(at => Step { at, answer: 0 })
+  expect shares_of(questions, route) == [Share { team: "Sant\u{e9}", seconds: 20 }]
+}

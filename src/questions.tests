@@ -140,3 +140,13 @@ test "an author is warned of skips to a question that they remove, and others se
     expect becomes_true(15s, () => anns.is_visible("Yes → Skips to a removed question"))
   })
 }
+
+test "answers are the same however their accents were typed" {
+  play(() => {
+    office = new_office()
+    var consent = yes_or_no("¿Podemos?", :consent)
+    consent.answers[0].label = "S\u{ed}"
+    consent.answers[1].label = "Si\u{301}"
+    expect office.add(office.ann, consent) fails e and e.message.contains("are the same")
+  })
+}
