@@ -38,7 +38,7 @@ The brief is silent on these. Each has the answer that the app gives today.
 - Skips only go forward, so a move that would turn one backward is refused.
 - Removing a question leaves the skips to it broken, for their authors to mend. Until then they're counted as going to the next question.
 - An interview's length is the sum of its questions' times, which their authors estimate.
-- Each question names the team that's asking. Names that differ only in capitals or outer spaces are one team.
+- Each question names the team that's asking. Names that differ only in capitals, outer spaces or how an accent was typed are one team. Answers are compared in the same way.
 - Saving a question unchanged isn't an edit.
 - An officer can send back any question but their own, even one that's approved or unmarked. It then holds up the release until an officer approves it.
 - A question that's removed and written again is a new one, with no review behind it.

@@ -95,7 +95,7 @@ pub fn shares_of(questions: [Question], route: Route) -> List<Share> {
   for step in route {
     content = questions[step.at].content
     team = unicode.trim(content.team)
-    shares.get_or_insert(unicode.lower(team), Share { team }).seconds += content.seconds
+    shares.get_or_insert(unicode.name_key(team), Share { team }).seconds += content.seconds
   }
 
   shares.values().sorted_by(share => -share.seconds)

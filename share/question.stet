@@ -78,7 +78,7 @@ pub fn Review.verdict(self) -> Verdict? {
 }
 
 pub fn Content.has_distinct_answers(self) -> Bool {
-  labels = Set.of(@answers.map(answer => unicode.lower(unicode.trim(answer.label))))
+  labels = Set.of(@answers.map(answer => unicode.name_key(answer.label)))
   ids = Set.of(@answers.map(answer => answer.id))
   min(labels.size, ids.size) == @answers.size
 }
