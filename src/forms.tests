@@ -51,3 +51,14 @@ test "a coordinator renames a form, and nobody else can" with test_tabs {
       and e.kind is :forbidden
   })
 }
+
+test "saving a form's details unchanged isn't a change" with test_tabs {
+  play(() => {
+    office = new_office()
+    (tab, was) = (office.open(office.cora, "history"), office.shown())
+    tab.click("More for this form")
+    tab.click("Change title or target")
+    tab.click("Save")
+    expect tab.texts(css("tbody td:first-child")) == ["Started the form"] and office.shown() == was
+  })
+}
