@@ -79,6 +79,15 @@ pub fn raises_revisions(changes: [FormChange]) -> Bool {
   })
 }
 
+// Otherwise its history would tell of a change that never happened.
+pub fn saves_only_changes(changes: [FormChange]) -> Bool {
+  changes.all(it => {
+    was = it.was else return true
+    now = it.now else return true
+    now.details != was.details or now.questions != was.questions or now.release != was.release
+  })
+}
+
 pub fn keeps_versions(changes: [FormChange]) -> Bool {
   changes.all(it => {
     was = it.was else return true

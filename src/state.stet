@@ -268,6 +268,12 @@ pub State is saved_state.Stored {
       rules.only_adds_to_history(actor, tx.now, before, after),
     )
     proved require kept_history
+
+    only_changes = rules.saves_only_changes(changes)
+    tx.guard_rule("a form is only saved if it has changed", only_changes)
+    if not tx.skips_proof {
+      proved require if before.is_valid() { only_changes }
+    }
   }
 
   // These run after every change too, and on all the saved rows when a new release starts.

@@ -250,6 +250,12 @@ test "a form's revision goes up with each change" {
   expect broken_as_it_is("ann", :author, before, after) == expected
 }
 
+test "a form is only saved if it has changed" {
+  was = draft([water()])
+  expect broken_rule("cora", :coordinator, was, Form { ..was, revision: 2 })
+    == "a form is only saved if it has changed"
+}
+
 test "a next version can't reword anyone's question" {
   var before = State {}
   before.forms.put("first", released([water()]))
