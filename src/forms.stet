@@ -140,6 +140,8 @@ export mutation set_details(
 ) -> Details {
   var form = access.form_to_change(db, user, id, :rename)
   details = change.over(form.details)
+  if details == form.details { return details }
+
   form.details = details
   db.save(edit tx, id, form, :renamed)
   details
