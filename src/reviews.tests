@@ -5,6 +5,7 @@ import ./account
 import ./helpers { new_office, Office, yes_or_no }
 import ./main { play }
 import ./people { invited }
+import ./questions
 
 with scenarios
 
@@ -238,5 +239,19 @@ test "after a decision, the keyboard goes on to the next question that's waiting
 
     tab.press("tab")
     expect tab.is_focused("Send back Q2")
+  })
+}
+
+test "the officer isn't told that a question has been removed when it has only moved"
+    with test_tabs {
+  play(() => {
+    office = new_office()
+    roof = office.add(office.bo, yes_or_no("Roof?"))
+    id = office.add(office.ann, yes_or_no("May we?", :consent, no: :to(roof)), before: roof)
+    office.approve(id)
+    office.rewrite(office.ann, id, yes_or_no("May we?", :consent, no: :end))
+    office.bo.send(Server.questions.move(office.form_id, roof, id))
+    tab = office.open(office.omar, "approvals")
+    expect tab.texts(css(".changes del")).join(" ") == "Go to Q1"
   })
 }
