@@ -34,6 +34,15 @@ pub fn skip_text(questions: [Question], from: Size, skip: Skip) -> Text? {
     }
   }
 
+  // Any other still names its question, as long as that's in the form.
+  claim if skip is :to(id) and not can_follow(questions, from, skip) {
+    if questions.any(one => one.id == id) {
+      any at, one in questions { one.id == id and result == "Go to Q{at + 1}" }
+    } else {
+      result == "Skips to a removed question"
+    }
+  }
+
   if not can_follow(questions, from, skip) { return "Skips to a removed question" }
   match skip {
     :next => none
