@@ -1,6 +1,6 @@
 // How the screens write numbers, times and skips.
 import ../../share/interview { destination, Step }
-import ../../share/question { can_follow, Question, Skip }
+import ../../share/question { can_follow, position_of, Question, Skip }
 
 // A question goes by its place in the form, so its number changes as others are added.
 pub fn number(at: Size) -> Text { "Q{at + 1}" }
@@ -34,7 +34,7 @@ pub fn skip_text(questions: [Question], from: Size, skip: Skip) -> Text? {
     }
   }
 
-  // Any other still names its question, as long as that's in the form.
+  // An earlier wording may skip to a question that has since moved up, which still has a number.
   claim if skip is :to(id) and not can_follow(questions, from, skip) {
     if questions.any(one => one.id == id) {
       any at, one in questions { one.id == id and result == "Go to Q{at + 1}" }
@@ -43,11 +43,11 @@ pub fn skip_text(questions: [Question], from: Size, skip: Skip) -> Text? {
     }
   }
 
-  if not can_follow(questions, from, skip) { return "Skips to a removed question" }
   match skip {
     :next => none
     :end => "End the interview"
-    :to(_) => "Go to {number(destination(questions, from, skip))}"
+    :to(id) if position_of(questions, id) is some(target) => "Go to {number(target)}"
+    :to(_) => "Skips to a removed question"
   }
 }
 
