@@ -38,11 +38,12 @@ pub fn Step.destination(self, questions: [Question]) -> Size {
   destination(questions, @at, questions[@at].content.answers[@answer].skip)
 }
 
-// Whether an interview can go this way from the start, and is then at the position `to`.
+// Whether an interview can go this way from the start, and is then at the position `to`. The
+// searches use `Step.destination`, so this doesn't, or a slip there would change both.
 pub spec fn leads_to(questions: [Question], route: [Step], to: Int) -> Bool {
   last = route.last() else return to == 0
   last.is_in(questions)
-    and last.destination(questions) == to
+    and destination(questions, last.at, questions[last.at].content.answers[last.answer].skip) == to
     and leads_to(questions, route[..route.size - 1], last.at)
 }
 
