@@ -27,7 +27,7 @@ For every mutation, including any that's added later:
 - Only an officer approves a question or sends it back, and never their own. An edit cancels that question's verdict. Nothing but its own edit, or a new verdict, changes a question's review.
 - A question that has needed approval always needs it, for as long as it's in the form.
 - A form's revision goes up with each change, and its version and the form that it follows never change. A next version is a copy of a released form, with no approvals.
-- Only a coordinator starts, renames or discards a form.
+- Only a coordinator starts, renames or discards a form, sets someone else's name or says who has left.
 - Each change to a form adds a line to its history, with who made it and when. No line is altered, or removed unless its form is discarded. What a line says was done is only tested.
 
 For today's mutations, but not for one that's added later:
@@ -42,7 +42,7 @@ For today's mutations, but not for one that's added later:
 - A server that refused everything would keep the rules about mutations, so the scenes check that valid requests succeed.
 
 ## What's checked on every save
-That only a coordinator moves someone else's question, sets someone else's name or says who has left. These are in `State.rules` too, but aren't proved. The proved rules there are also checked on every save, and src/state.tests breaks each of them on purpose.
+That only a coordinator moves someone else's question. That's in `State.rules` too, but isn't proved. The proved rules there are also checked on every save, and src/state.tests breaks each of them on purpose.
 
 ## What's only tested
 Everything that the page draws, including the diagram's layout, the figures, each team's share and the paper copy. So are signing in, who sees email addresses, that the list of leavers matches the disabled accounts, and that a rehearsal's answers aren't kept. The route searches, the findings, the rehearsal and the diagram's red lines are compared with a slow model that plays every interview. Scenes cover races, lost replies and crashes, and test/largest.py runs a form of 500 questions on the built server.

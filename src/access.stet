@@ -1,7 +1,7 @@
 // Who may do what. Queries and mutations get their rows from these functions, and don't test the
 // user themselves. The page is sent the same answers, so it offers only what would be allowed.
 import calls
-import server/backend { User }
+import server/backend { Tx, User }
 import server/store
 import ../share/question { position_of, Question, Review }
 import ../share/roles { Role }
@@ -88,6 +88,13 @@ pub fn question_actions(
 pub fn check_may_start_forms(user: User) {
   if roles.with_rank(user.role) is not :coordinator {
     fail calls.forbidden("Only a coordinator can start a form.")
+  }
+}
+
+// `Staff` lets in any rank from a coordinator's up, which could include a role that's added later.
+pub fn check_may_manage_people(tx: Tx) {
+  if roles.with_rank(tx.role) is not :coordinator {
+    fail calls.forbidden("Only a coordinator can change someone else's account.")
   }
 }
 

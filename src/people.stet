@@ -7,6 +7,7 @@ import server/backend { After, Staff, Tx }
 import server/members
 import server/password_reset
 import ../share/roles { Role }
+import ./access
 import ./account
 import ./account { UserName }
 import ./account_mail
@@ -58,6 +59,7 @@ data Invitation { name: UserName, email: Text, role: Role }
 
 Invitation is backend.Change {
   fn save(self, staff: Staff, edit db: State, edit tx: Tx) {
+    access.check_may_manage_people(tx)
     member = password_reset.invite(edit tx, @email, members.as_staff(staff), database)
     members.set_role(edit tx, member.id, @role.rank(), members.as_staff(staff), database)
     db.names.put(member.id, @name)
@@ -66,12 +68,14 @@ Invitation is backend.Change {
 
 // Removes someone who hasn't accepted, which ends their link and frees their address.
 export mutation withdraw(staff: Staff, edit db: State, edit tx: Tx, id: Text) {
+  access.check_may_manage_people(tx)
   members.withdraw_invitation(edit tx, id, members.as_staff(staff), database)
   db.names.remove(id)
   db.leavers.put(id, tx.now)  // A question may have been handed to them.
 }
 
 export mutation set_role(staff: Staff, edit _db: State, edit tx: Tx, id: Text, role: Role) {
+  access.check_may_manage_people(tx)
   members.set_role(edit tx, id, role.rank(), members.as_staff(staff), database)
 }
 
@@ -83,6 +87,7 @@ export mutation set_disabled(
   id: Text,
   is_disabled: Bool,
 ) {
+  access.check_may_manage_people(tx)
   if is_disabled {
     members.disable(edit tx, id, members.as_staff(staff), database)
     db.leavers.put(id, tx.now)

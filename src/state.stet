@@ -244,11 +244,16 @@ pub State is saved_state.Stored {
 
     // ## What's left to coordinators
     if actor.role is not :coordinator {
-      tx.guard_rule(
+      kept_names = tx.keeps_rule(
         "only a coordinator sets someone else's name",
         rules.sets_only_own_name(actor, before, after),
       )
-      tx.guard_rule("only a coordinator says who has left", rules.keeps_leavers(before, after))
+      proved require kept_names
+
+      kept_leavers =
+        tx.keeps_rule("only a coordinator says who has left", rules.keeps_leavers(before, after))
+      proved require kept_leavers
+
       kept_details = tx.keeps_rule(
         "only a coordinator starts, renames or discards a form",
         rules.keeps_details(changes),
