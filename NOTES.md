@@ -3,12 +3,16 @@
 ## Open questions
 The brief is silent on these. Each has the answer that the app gives today.
 
-- **Does a later "no" take back an earlier "yes"?** It does. Read literally, the brief would let a family that agreed at the start, and then refused a second consent question, be asked sensitive questions anyway. Here the latest answer to a consent question has to be a yes. The cost is that a narrow consent, such as for a photo, has to come after the other sensitive questions.
+- **Does a yes to one consent question cover every sensitive question after it?** It does, even after a no to another. A family that refuses "May we ask about health?" and then agrees to "May we take a photo?" can be asked about HIV, and that form can be released. The alternatives are to make a refusal final, or to have each sensitive question name the consent that it needs.
+- **Must the officer see a form before it's released?** No, only its marked questions. An author whose question is sent back can remove it and add it again unmarked, and it's then released with no approval and no consent. The alternative is for an officer to sign off the whole form.
+- **Does a later "no" take back an earlier "yes"?** It does. Read literally, the brief would let a family that agreed at the start, and then refused a second consent question, be asked sensitive questions anyway. Here the latest answer to a consent question has to be a yes. The cost is that refusing a narrow consent, such as for a photo, also rules out the sensitive questions after it.
 - **Who says that a question asks for consent?** Its author marks it, and the officer has to approve it. Otherwise any yes-or-no question could be made to count.
-- **Is moving a question an edit?** No, so its approval stays. The routes are checked again at release.
+- **Is moving a question an edit?** No, so its approval stays. The routes are checked again at release, but its author can move an approved question behind a different consent question. The alternative is for a move to cancel its approval.
 - **Should an unreachable question, or an interview that runs over its target, stop a release?** Neither does. The coordinator is warned, and decides.
-- **What happens to the questions of someone who has left?** Once their account is disabled, a coordinator can hand each one to someone else. Otherwise one of them could hold up a form for good.
+- **What happens to the questions of someone who has left?** Once their account is disabled, a coordinator can hand each one to someone else. Otherwise one of them could hold up a form for good. So a coordinator can also disable someone, take their question and enable them again. An officer can then approve words that they wrote. The history shows the handover. The alternative is to refuse to enable someone whose questions have been handed over.
 - **May a coordinator also be the officer?** Not at once, since each account has one role. A coordinator gives out the roles, though, so the agency has to trust them not to appoint a second account of their own.
+- **Are the names on a released form part of it?** No. People can change their own names, even to someone else's, and the new name then shows on their earlier work, including the "released by" line of a paper copy. The alternative is to save each name with the approval or the release.
+- **Is there a limit on what one person can add?** Only the 500 questions in a form. One author can use all of those, and their moves and edits lengthen the history without end, until the server's memory is full and it refuses changes. A script added 25 MB a second. A coordinator can disable them. The alternative is a daily quota.
 
 ## Rules that always hold
 ### Who may see and do what
@@ -39,10 +43,11 @@ The brief is silent on these. Each has the answer that the app gives today.
 - Removing a question leaves the skips to it broken, for their authors to mend. Until then they're counted as going to the next question.
 - An interview's length is the sum of its questions' times, which their authors estimate.
 - Each question names the team that's asking. Names that differ only in capitals, outer spaces or how an accent was typed are one team. Answers are compared in the same way.
-- Saving a question unchanged isn't an edit.
+- Saving a question or a form's details unchanged isn't an edit.
+- Approve and Send back are stopped once if the question has changed while the queue was open. Release is stopped once if someone else has changed the form since the coordinator opened it, on any of its screens. A reload counts as opening it.
 - An officer can send back any question but their own, even one that's approved or unmarked. It then holds up the release until an officer approves it.
 - A question that's removed and written again is a new one, with no review behind it.
 - An approval stays if its officer leaves or changes role, or if the question is handed over.
 - A released form can have one next version. That's a draft with the same questions and authors, and no approvals.
 - A draft can only be discarded if all its questions are the coordinator's own. Its history goes with it.
-- People can change their own names, and the new name then shows on their earlier work, even in a released form.
+- The history shows up to 1,000 lines at a time, or fewer if they're long, and its search covers only those.

@@ -17,7 +17,7 @@ For a form of any size:
 - The list of forms is sent the same longest interview, and the same answers on consent and on being ready.
 - The steps that the diagram is given to draw in red include every bypass, from its last refusal on. That they include nothing else is only tested.
 - A rehearsal follows the answers that were picked, adds up their time, and finds consent missing just where the consent check would.
-- The words for a working skip, as on the paper copy, name the question that the routes go to.
+- The words for a working skip, as on the paper copy, name the question that the routes go to. A skip is only said to lead to a removed question if it does.
 
 For every mutation, including any that's added later:
 - A form is only released by a coordinator, and only if it passes the consent check, has no broken skip, and has every sensitive and consent question approved. A release changes none of its questions or details.
@@ -26,16 +26,17 @@ For every mutation, including any that's added later:
 - Nobody edits, removes or takes someone else's question, or adds one in their name. The exceptions are that a coordinator can hand over a leaver's question unchanged, and that a new version copies the last one's.
 - Only an officer approves a question or sends it back, and never their own. An edit cancels that question's verdict. Nothing but its own edit, or a new verdict, changes a question's review.
 - A question that has needed approval always needs it, for as long as it's in the form.
-- A form's revision goes up with each change, and its version and the form that it follows never change. A next version is a copy of a released form, with no approvals.
+- A form's revision goes up with each change, and its version and the form that it follows never change. A next version has a released form's questions, with no approvals.
 - Only a coordinator starts, renames or discards a form, sets someone else's name or says who has left.
-- Each change to a form adds a line to its history, with who made it and when. No line is altered, or removed unless its form is discarded. What a line says was done is only tested.
+- Each change to a form adds a line to its history, with who made it and when, and a form is never saved unchanged. No line is altered, or removed unless its form is discarded. What a line says was done is only tested.
 
 For today's mutations, but not for one that's added later:
 - A release or a discard only succeeds on the revision that its caller names, and a form is always sent with its own revision.
 - Approving or sending back only succeeds on the question just as its caller says they saw it, and changes no other.
 
 ### Where the proofs stop
-- They're about calls that return, and they end at the values that a screen is given. Drawing those is only tested, and so is that the page sends back what it showed.
+- They're about calls that return, and they end at the values that a screen is given. Drawing those is only tested, and so is that the page stops a decision on something that changed while it was open.
+- "Consent" is a yes to the latest question that's marked as asking for it, whatever that asked, and "sensitive" is a question that's marked so. NOTES.md says what that lets through.
 - They take the store's and the sign-in library's word for the rows and for who is calling. `rules.changed_forms` lists the forms that a change touched, and that it misses none is only tested.
 - They tell questions apart by id. No mutation gives two in a form the same one, but only because `add` checks each new id on every call.
 - Some assume that the saved forms begin with distinct ids, and with a yes and a no in each consent question. `State.invariants` checks that when a new release starts, which it won't if a form fails.
@@ -45,7 +46,7 @@ For today's mutations, but not for one that's added later:
 That only a coordinator moves someone else's question. That's in `State.rules` too, but isn't proved. The proved rules there are also checked on every save, and src/state.tests breaks each of them on purpose.
 
 ## What's only tested
-Everything that the page draws, including the diagram's layout, the figures, each team's share and the paper copy. So are signing in, who sees email addresses, that the list of leavers matches the disabled accounts, and that a rehearsal's answers aren't kept. The route searches, the findings, the rehearsal and the diagram's red lines are compared with a slow model that plays every interview. Scenes cover races, lost replies and crashes, and test/largest.py runs a form of 500 questions on the built server.
+Everything that the page draws, including the diagram's layout, the figures, each team's share and the paper copy. So are signing in, who sees email addresses, that the list of leavers matches the disabled accounts, and that a rehearsal's answers aren't kept. The route searches, the findings, the rehearsal and the diagram's red lines are compared with a slow model that plays every interview. Scenes cover races, lost replies and crashes, and test/largest.py runs a form of 500 questions, and a history of 15,000 lines, on the built server.
 
 Nothing can check that an author has marked a question truthfully, or timed it well. The officer sees the unmarked questions too, and can send any of them back.
 
@@ -62,6 +63,6 @@ Stet's pages are experimental, and `stet doc KNOWN.pages` lists their known bugs
 For a hosting service, run `stet release --verify --target x86_64-linux-gnu` and then `stet deploy docker`, which adds a Dockerfile and out/backup. Ship everything in out/, and give it these settings. `stet doc DEPLOY BACKUPS` has the rest.
 - HOST=0.0.0.0 serves other machines, and PORT is 8080 by default. HOSTS lists the names that people call it by, separated by commas, such as notes.example.com or a router's nas.lan or nas.fritz.box. The server refuses any other, apart from an address or a local name such as localhost.
 - STET_BEHIND_PROXY=https says that a proxy in front of it handles TLS. With no proxy, as on a local network, set it to `none`. Passwords and cookies then travel unencrypted.
-- DATA is the folder that it saves in, which has to be on a disk that lasts. After the first start, set DATA_THERE=1, so that it won't start empty if that disk is missing. Back it up with `out/backup --from FOLDER --to NEW_FOLDER`, and never with cp.
+- DATA is the folder that it saves in, which has to be on a disk that lasts. After the first start, set DATA_THERE=1, so that it won't start empty if that disk is missing. Back it up with `out/backup --from FOLDER --to NEW_FOLDER`, and never with cp. Each change saves its whole form, so the largest form that's allowed can take 4 GB there for a while.
 - ADMIN_EMAIL and ADMIN_PASSWORD add a coordinator. Use an address that's yours, since its mail can reset the password. If no coordinator can sign in, a new address adds another. Any coordinator can demote or disable the others.
 - SMTP is the mail relay's HOST:PORT, and SMTP_LOGIN is user:password@HOST if it needs a login. MAIL_FROM is the sender's address, and SITE_URL is where a mail's links lead.
