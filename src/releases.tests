@@ -293,3 +293,31 @@ test "a coordinator's own change doesn't stop their release, nor does one to ano
     expect office.shown().release is not none and office.wordings() == ["Clean water?"]
   })
 }
+
+test "a coordinator's own edit doesn't hide an earlier change by someone else" with test_tabs {
+  play(() => {
+    office = new_office()
+    _ = office.add(office.cora, yes_or_no("Water?"))
+    tab = office.open(office.cora, "questions")
+    _ = office.add(office.ann, yes_or_no("HIV?"))
+    wait(each(5s, 20m))
+    tab.click("Edit Q1")
+    tab.type("Question, as it's read aloud", "Clean water?")
+    tab.click("Save")
+    press_release(tab)
+    expect office.shown().release is none and tab.has_text(css("body"), "has changed since")
+  })
+}
+
+test "a coordinator goes straight from one version's release to the next's" with test_tabs {
+  play(() => {
+    office = new_office()
+    _ = office.add(office.ann, yes_or_no("Water?"))
+    tab = office.open(office.cora, "questions")
+    press_release(tab)
+    tab.click("Start version 2")
+    tab.click("Start it")
+    press_release(tab)
+    expect tab.texts(css(".form-facts > *")) == ["Released", "Version 2", "See version 1"]
+  })
+}
