@@ -177,6 +177,16 @@ test "a released form never changes" {
   expect broken_rule("cora", :coordinator, was, now) == "a released form never changes"
 }
 
+test "a released form can't be reworded or removed, whatever its version and revision" (
+  version: Int,
+  revision: u32,
+) {
+  was = Form { ..released([water("cora")]), version: each(3, version), revision }
+  reworded = Form { ..was, questions: [water("cora").edited(yes_or_no("HIV?"))] }
+  now: Form? = each(reworded, none)
+  expect broken_rule("cora", :coordinator, was, now) == "a released form never changes"
+}
+
 test "only a coordinator releases a form" {
   expect broken_rule("cora", :coordinator, draft([water()]), released([water()])) is none
   expect broken_rule("ann", each(:author, :officer), draft([water()]), released([water()], "ann"))
