@@ -37,7 +37,7 @@ For today's mutations, but not for one that's added later:
 ### Where the proofs stop
 - They're about calls that return, and they end at the values that a screen is given. Drawing those is only tested, and so is that the page stops a decision on something that changed while it was open.
 - "Consent" is a yes to the latest question that's marked as asking for it, whatever that asked, and "sensitive" is a question that's marked so. NOTES.md says what that lets through.
-- They take the store's and the sign-in library's word for the rows and for who is calling. `rules.changed_forms` lists the forms that a change touched, and that it misses none is only tested.
+- They take the store's and the sign-in library's word for the rows, for which of them a change touched, and for who is calling.
 - They tell questions apart by id. No mutation gives two in a form the same one, but only because `add` checks each new id on every call.
 - Some assume that the saved forms begin with distinct ids, and with a yes and a no in each consent question. `State.invariants` checks that when a new release starts, which it won't if a form fails.
 - A server that refused everything would keep the rules about mutations, so the scenes check that valid requests succeed.

@@ -1,34 +1,10 @@
 // What each rule in `State.rules` means. Each function tests one change, which took the State from
-// `before` to `after`, and looks only at the rows that it touched.
+// `before` to `after`, and looks only at the rows that it touched. Each asks the store for those
+// itself. A shared list would save some copying, but no proof could show that it missed none.
 import ../share/question { Question }
 import ../share/readiness
 import ./question_rules { Actor }
 import ./state { Form, State }
-
-// A form is none before it's started, and after it's discarded.
-pub data FormChange { id: Text, was: Form?, now: Form? }
-
-// Each call of `all_changes` copies the forms that it tests, so the rules share this list.
-pub fn changed_forms(before: State, after: State) -> List<FormChange> {
-  claim every it in result {
-    it.was == before.forms.row(it.id) and it.now == after.forms.row(it.id) and it.was != it.now
-  }
-
-  var ids = List<Text>()
-  _ = after.forms.all_changes(before.forms, (id, _, _) => {
-    ids.push(id)
-    true
-  })
-
-  // A proof can't see what that closure does, so the rows are read here.
-  var changes = List<FormChange>()
-  for id in ids {
-    (was, now) = (before.forms.get(id), after.forms.get(id))
-    if was != now { changes.push(FormChange { id, was, now }) }
-  }
-
-  changes
-}
 
 pub fn sets_only_own_name(actor: Actor, before: State, after: State) -> Bool {
   after.names.all_changes(before.names, (id, _, _) => id == actor.id)
@@ -38,68 +14,64 @@ pub fn keeps_leavers(before: State, after: State) -> Bool {
   after.leavers.all_changes(before.leavers, (_, _, _) => false)
 }
 
-pub fn keeps_details(changes: [FormChange]) -> Bool {
-  changes.all(it => it.was?.details == it.now?.details)
+// A form is none before it's started, and after it's discarded.
+pub fn keeps_details(before: State, after: State) -> Bool {
+  after.forms.all_changes(before.forms, (_, was, now) => was?.details == now?.details)
 }
 
-pub fn changes_only_drafts(changes: [FormChange]) -> Bool {
-  changes.all(it => it.was?.release is none)
+pub fn changes_only_drafts(before: State, after: State) -> Bool {
+  after.forms.all_old_rows(before.forms, form => form.release is none)
 }
 
-pub fn releases_as_coordinator(actor: Actor, changes: [FormChange]) -> Bool {
-  changes.all(it => {
-    release = it.now?.release else return true
+pub fn releases_as_coordinator(actor: Actor, before: State, after: State) -> Bool {
+  after.forms.all_new_values(before.forms, form => copy form.release, given => {
+    release = given else return true
     actor.role is :coordinator and release.coordinator_id == actor.id
   })
 }
 
-pub fn releases_only_ready_forms(changes: [FormChange]) -> Bool {
-  changes.all(it => {
-    form = it.now else return true
+pub fn releases_only_ready_forms(before: State, after: State) -> Bool {
+  after.forms.all_changes(before.forms, (_, _, now) => {
+    form = now else return true
     form.release is none or readiness.first_unmet(form.questions) is none
   })
 }
 
-pub fn releases_drafts_as_they_are(changes: [FormChange]) -> Bool {
-  changes.all(it => {
-    form = it.now else return true
+pub fn releases_drafts_as_they_are(before: State, after: State) -> Bool {
+  after.forms.all_changes(before.forms, (_, was, now) => {
+    form = now else return true
     form.release is none
-      or (it.was is some(draft)
-        and draft.questions == form.questions
-        and draft.details == form.details)
+      or (was is some(draft) and draft.questions == form.questions and draft.details == form.details)
   })
 }
 
 // A release or a discard names the revision that was seen, so no two states may share one.
-pub fn raises_revisions(changes: [FormChange]) -> Bool {
-  changes.all(it => {
-    was = it.was else return true
-    now = it.now else return true
+pub fn raises_revisions(before: State, after: State) -> Bool {
+  after.forms.all_changes(before.forms, (_, earlier, later) => {
+    (some(was), some(now)) = (earlier, later) else return true
     now.revision > was.revision
   })
 }
 
 // Otherwise its history would tell of a change that never happened.
-pub fn saves_only_changes(changes: [FormChange]) -> Bool {
-  changes.all(it => {
-    was = it.was else return true
-    now = it.now else return true
+pub fn saves_only_changes(before: State, after: State) -> Bool {
+  after.forms.all_changes(before.forms, (_, earlier, later) => {
+    (some(was), some(now)) = (earlier, later) else return true
     now.details != was.details or now.questions != was.questions or now.release != was.release
   })
 }
 
-pub fn keeps_versions(changes: [FormChange]) -> Bool {
-  changes.all(it => {
-    was = it.was else return true
-    now = it.now else return true
+pub fn keeps_versions(before: State, after: State) -> Bool {
+  after.forms.all_changes(before.forms, (_, earlier, later) => {
+    (some(was), some(now)) = (earlier, later) else return true
     now.version == was.version and now.previous_id == was.previous_id
   })
 }
 
-pub fn starts_versions_in_turn(before: State, changes: [FormChange]) -> Bool {
-  changes.all(it => {
-    if it.was is not none { return true }
-    form = it.now else return true
+pub fn starts_versions_in_turn(before: State, after: State) -> Bool {
+  after.forms.all_changes(before.forms, (_, was, now) => {
+    if was is not none { return true }
+    form = now else return true
     id = form.previous_id else return form.version == 1
     previous = before.forms.get(id) else return false
     previous.release is not none
@@ -109,8 +81,10 @@ pub fn starts_versions_in_turn(before: State, changes: [FormChange]) -> Bool {
 }
 
 // A new version resets every review, so this doesn't compare one with the version before.
-pub fn resets_only_edited_questions(changes: [FormChange]) -> Bool {
-  changes.all(it => question_rules.resets_only_edits(questions_in(it.was), questions_in(it.now)))
+pub fn resets_only_edited_questions(before: State, after: State) -> Bool {
+  after.forms.all_changes(before.forms, (_, was, now) => {
+    question_rules.resets_only_edits(questions_in(was), questions_in(now))
+  })
 }
 
 pub fn has_distinct_ids(before: State, after: State) -> Bool {
@@ -125,10 +99,10 @@ pub fn lets_families_choose(before: State, after: State) -> Bool {
   })
 }
 
-pub fn is_recorded(before: State, after: State, changes: [FormChange]) -> Bool {
-  changes.all(
-    it => it.now is none or after.history.count_under(it.id) > before.history.count_under(it.id)
-  )
+pub fn is_recorded(before: State, after: State) -> Bool {
+  after.forms.all_changes(before.forms, (id, _, now) => {
+    now is none or after.history.count_under(id) > before.history.count_under(id)
+  })
 }
 
 // A discarded draft takes its history with it.
@@ -141,17 +115,13 @@ pub fn only_adds_to_history(actor: Actor, time: Moment, before: State, after: St
 
 // Tests the questions of each form that has changed, as they were and as they are now. A new
 // version is compared with the one before it, so it keeps its authors.
-pub fn each_form(
-  before: State,
-  changes: [FormChange],
-  holds: fn([Question], [Question]) -> Bool,
-) -> Bool {
-  changes.all(it => {
-    if it.was is none and it.now?.previous_id is some(id) {
-      return holds(questions_in(before.forms.get(id)), questions_in(it.now))
+pub fn each_form(before: State, after: State, holds: fn([Question], [Question]) -> Bool) -> Bool {
+  after.forms.all_changes(before.forms, (_, was, now) => {
+    if was is none and now?.previous_id is some(id) {
+      return holds(questions_in(before.forms.get(id)), questions_in(now))
     }
 
-    holds(questions_in(it.was), questions_in(it.now))
+    holds(questions_in(was), questions_in(now))
   })
 }
 

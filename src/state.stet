@@ -138,7 +138,6 @@ pub State is saved_state.Stored {
   fn rules(before: State, after: State, edit tx: Tx) {
     // A new table won't compile until it's listed here, so give it a rule.
     State { names: _, leavers: _, forms: _, history: _ } = after
-    changes = rules.changed_forms(before, after)
     actor = Actor {
       id: tx.user_id,
       role: roles.with_rank(tx.role),
@@ -147,64 +146,62 @@ pub State is saved_state.Stored {
 
     // ## Releases
     kept_released =
-      tx.keeps_rule("a released form never changes", rules.changes_only_drafts(changes))
+      tx.keeps_rule("a released form never changes", rules.changes_only_drafts(before, after))
     proved require kept_released
 
     kept_releaser = tx.keeps_rule(
       "only a coordinator releases a form",
-      rules.releases_as_coordinator(actor, changes),
+      rules.releases_as_coordinator(actor, before, after),
     )
     proved require kept_releaser
 
     kept_ready = tx.keeps_rule(
       "a released form has consent on every route, and all its approvals",
-      rules.releases_only_ready_forms(changes),
+      rules.releases_only_ready_forms(before, after),
     )
     proved require kept_ready
 
     kept_as_seen = tx.keeps_rule(
       "a release changes nothing else in the form",
-      rules.releases_drafts_as_they_are(changes),
+      rules.releases_drafts_as_they_are(before, after),
     )
     proved require kept_as_seen
 
-    kept_revisions =
-      tx.keeps_rule("a form's revision goes up with each change", rules.raises_revisions(changes))
+    kept_revisions = tx.keeps_rule(
+      "a form's revision goes up with each change",
+      rules.raises_revisions(before, after),
+    )
     proved require kept_revisions
 
     // ## Versions
     kept_versions = tx.keeps_rule(
       "a form keeps its version, and the form that it follows",
-      rules.keeps_versions(changes),
+      rules.keeps_versions(before, after),
     )
     proved require kept_versions
 
     kept_copies = tx.keeps_rule(
       "a new form is version 1, or the next version of a released one with no approvals",
-      rules.starts_versions_in_turn(before, changes),
+      rules.starts_versions_in_turn(before, after),
     )
     proved require kept_copies
 
     // ## Authors
     kept_authors = tx.keeps_rule(
       "authors change only their own questions",
-      each_form(before, changes, (was, now) => question_rules.leaves_others_alone(actor, was, now)),
+      each_form(before, after, (was, now) => question_rules.leaves_others_alone(actor, was, now)),
     )
     proved require kept_authors
 
     tx.guard_rule(
       "only a coordinator moves someone else's question",
-      each_form(
-        before,
-        changes,
-        (was, now) => question_rules.keeps_others_in_order(actor, was, now),
-      ),
+      each_form(before, after, (was, now) => question_rules.keeps_others_in_order(actor, was, now)),
     )
 
     // ## Approvals
     kept_approvals = tx.keeps_rule(
       "an edit cancels a question's approval",
-      each_form(before, changes, question_rules.approves_no_edit),
+      each_form(before, after, question_rules.approves_no_edit),
     )
     proved require kept_approvals
 
@@ -212,16 +209,16 @@ pub State is saved_state.Stored {
       "only an officer reviews, and never their own question",
       each_form(
         before,
-        changes,
+        after,
         (was, now) => question_rules.has_only_officers_verdicts(actor, was, now),
       ),
     )
     proved require kept_reviewer
 
-    still_needs_approval = each_form(before, changes, question_rules.still_needs_approval)
+    still_needs_approval = each_form(before, after, question_rules.still_needs_approval)
     tx.guard_rule("a question that has needed approval always needs it", still_needs_approval)
 
-    only_edits_reset = rules.resets_only_edited_questions(changes)
+    only_edits_reset = rules.resets_only_edited_questions(before, after)
     tx.guard_rule("a question goes back to waiting just when it's edited", only_edits_reset)
 
     // These two follow a question by its id, so their proofs rest on the invariants.
@@ -233,7 +230,7 @@ pub State is saved_state.Stored {
     // ## Answers
     kept_answers = tx.keeps_rule(
       "a question is only written with answers that differ",
-      each_form(before, changes, question_rules.writes_only_distinct_answers),
+      each_form(before, after, question_rules.writes_only_distinct_answers),
     )
     proved require kept_answers
 
@@ -256,16 +253,14 @@ pub State is saved_state.Stored {
 
       kept_details = tx.keeps_rule(
         "only a coordinator starts, renames or discards a form",
-        rules.keeps_details(changes),
+        rules.keeps_details(before, after),
       )
       proved require kept_details
     }
 
     // ## History
-    kept_recorded = tx.keeps_rule(
-      "every change to a form is in its history",
-      rules.is_recorded(before, after, changes),
-    )
+    kept_recorded =
+      tx.keeps_rule("every change to a form is in its history", rules.is_recorded(before, after))
     proved require kept_recorded
 
     kept_history = tx.keeps_rule(
@@ -274,7 +269,7 @@ pub State is saved_state.Stored {
     )
     proved require kept_history
 
-    only_changes = rules.saves_only_changes(changes)
+    only_changes = rules.saves_only_changes(before, after)
     tx.guard_rule("a form is only saved if it has changed", only_changes)
     if not tx.skips_proof {
       proved require if before.is_valid() { only_changes }

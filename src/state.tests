@@ -46,25 +46,6 @@ fn broken_as_it_is(user_id: Str, role: Role, before: State, after: State) -> Tex
   tx.broken_rule.map(rule => "{rule.text()}")
 }
 
-test "the rules get just the forms that a change adds, edits or removes" (steps: List<(u8, Bool)>) {
-  var before = State {}
-  for id in ["0", "1", "2"] { before.forms.put(id, draft()) }
-  var after = copy before
-  for (n, is_removed) in steps {
-    id = "{n % 5}"
-    if is_removed {
-      after.forms.remove(id)
-    } else {
-      after.forms.put(id, Form { ..draft(), revision: n % 2 })
-    }
-  }
-
-  expected = ["0", "1", "2", "3", "4"]
-    .map(id => rules.FormChange { id, was: before.forms.get(id), now: after.forms.get(id) })
-    .filter(it => it.was != it.now)
-  expect rules.changed_forms(before, after).sorted_by(it => copy it.id) == expected
-}
-
 test "only a coordinator sets someone else's name" {
   var named = State {}
   named.names.put("ann", "Ann")
