@@ -22,7 +22,7 @@ For a form of any size:
 For every mutation, including any that's added later:
 - A form is only released by a coordinator, and only if it passes the consent check, has no broken skip, and has every sensitive and consent question approved. A release changes none of its questions or details.
 - A released form is never changed or removed.
-- Every consent question has an answer that gives consent and one that doesn't. A question is only written if it passes the test that its answers differ, though that test itself isn't proved.
+- Every consent question has an answer that gives consent and one that doesn't. A question is only written if its answers all differ, by more than capitals, outer spaces or how an accent was typed.
 - Nobody edits, removes or takes someone else's question, or adds one in their name. The exceptions are that a coordinator can hand over a leaver's question unchanged, and that a new version copies the last one's.
 - Only an officer approves a question or sends it back, and never their own. An edit cancels that question's verdict. Nothing but its own edit, or a new verdict, changes a question's review.
 - A question that has needed approval always needs it, for as long as it's in the form.
@@ -37,7 +37,7 @@ For today's mutations, but not for one that's added later:
 ### Where the proofs stop
 - They're about calls that return, and they end at the values that a screen is given. Drawing those is only tested, and so is that the page stops a decision on something that changed while it was open.
 - "Consent" is a yes to the latest question that's marked as asking for it, whatever that asked, and "sensitive" is a question that's marked so. NOTES.md says what that lets through.
-- They take the store's and the sign-in library's word for the rows, for which of them a change touched, and for who is calling.
+- They take the store's and the sign-in library's word for the rows, for which of them a change touched, and for who is calling, and `unicode.name_key`'s for which spellings are the same.
 - They tell questions apart by id. No mutation gives two in a form the same one, but only because `add` checks each new id on every call.
 - Some assume that the saved forms begin with distinct ids, and with a yes and a no in each consent question. `State.invariants` checks that when a new release starts, which it won't if a form fails.
 - A server that refused everything would keep the rules about mutations, so the scenes check that valid requests succeed.

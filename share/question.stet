@@ -78,6 +78,13 @@ pub fn Review.verdict(self) -> Verdict? {
 }
 
 pub fn Content.has_distinct_answers(self) -> Bool {
+  // The rule on what's saved calls this too, so only this claim would notice a mistake in it.
+  claim result == every i, one in @answers {
+    every j, other in @answers {
+      i == j or (one.id != other.id and unicode.name_key(one.label) != unicode.name_key(other.label))
+    }
+  }
+
   labels = Set.of(@answers.map(answer => unicode.name_key(answer.label)))
   ids = Set.of(@answers.map(answer => answer.id))
   min(labels.size, ids.size) == @answers.size

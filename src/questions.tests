@@ -1,6 +1,7 @@
 import tasks
 import test_tabs { becomes_true, css }
 import server/scenarios { kill, start }
+import ../share/question { Answer }
 import ./helpers { new_office, yes_or_no }
 import ./main { play }
 import ./account
@@ -148,5 +149,19 @@ test "answers are the same however their accents were typed" {
     consent.answers[0].label = "S\u{ed}"
     consent.answers[1].label = "Si\u{301}"
     expect office.add(office.ann, consent) fails e and e.message.contains("are the same")
+  })
+}
+
+test "the last two of thirty answers can't be the same" {
+  play(() => {
+    office = new_office()
+    var districts = yes_or_no("Which district?")
+    for id in 3..=30 { districts.answers.push(Answer { id, label: "District" }) }
+    for edit answer in districts.answers { answer.label = "District {answer.id}" }
+    districts.answers[28].label = "Gao"
+    _ = office.add(office.ann, districts)
+    districts.answers[29].label = "gao"
+    expect office.add(office.ann, districts) fails e
+      and e.message == "Two of the answers are the same."
   })
 }
