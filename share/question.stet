@@ -30,12 +30,22 @@ pub data Answer { key id: Int, label: Label, gives_consent: Bool = false, skip: 
 pub type Answers = List<Answer> where 2 <= it.size <= max_answers, "Give from 2 to 30 answers."
 
 // All that an author writes. `seconds` is their estimate of the time to ask it and get an answer.
+// `consents` has the ids of the consent questions that a sensitive question names as covering it.
 pub data Content {
   wording: Wording,
   team: Team,
   kind: Kind = :ordinary,
   seconds: Seconds = 20,
   answers: Answers,
+  consents: List<Text> = [],
+}
+
+// The content as it's saved, so that naming the same consents in another order isn't an edit.
+pub fn Content.tidied(self) -> Content {
+  Content {
+    ..self,
+    consents: if @kind is :sensitive { Set.of(@consents).keys().sorted() } else { [] },
+  }
 }
 
 pub type Note = Text
@@ -81,7 +91,8 @@ pub fn Content.has_distinct_answers(self) -> Bool {
   // The rule on what's saved calls this too, so only this claim would notice a mistake in it.
   claim result == every i, one in @answers {
     every j, other in @answers {
-      i == j or (one.id != other.id and unicode.name_key(one.label) != unicode.name_key(other.label))
+      i == j
+        or (one.id != other.id and unicode.name_key(one.label) != unicode.name_key(other.label))
     }
   }
 

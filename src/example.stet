@@ -109,7 +109,8 @@ fn ask(
 ) -> Content {
   numbered = List.filled_by(choices.size, id => Answer { ..choices[id], id })
   answers = Answers.of(numbered) else panic("each example has a few answers")
-  Content { wording, team, kind, seconds, answers }
+  consents: List<Text> = if kind is :sensitive { ["example-3"] } else { [] }
+  Content { wording, team, kind, seconds, answers, consents }
 }
 
 fn go_on(label: Label) -> Answer { Answer { id: 0, label } }

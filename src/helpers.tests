@@ -41,12 +41,13 @@ pub fn yes_or_no(
   no: Skip = :next,
   seconds: Seconds = 20,
   team: Team = "Health",
+  consents: List<Text> = [],
 ) -> Content {
   answers: Answers = [
     Answer { id: 1, label: "Yes", gives_consent: kind is :consent, skip: yes },
     Answer { id: 2, label: "No", skip: no },
   ]
-  Content { wording, team, kind, seconds, answers }
+  Content { wording, team, kind, seconds, answers, consents }
 }
 
 pub fn Office.open(self, person: TestClient, screen: Str) -> BrowserTab {

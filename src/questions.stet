@@ -17,7 +17,7 @@ export mutation add(
   form_id: Text,
   new: NewQuestion,
 ) -> Text {
-  NewQuestion { before, content } = new
+  (before, content) = (new.before, new.content.tidied())
   var form = access.form_to_change(db, user, form_id, :add_question)
   if form.questions.size >= max_questions {
     fail calls.invalid("A form can't have more than {max_questions} questions.")
@@ -26,7 +26,7 @@ export mutation add(
   (id, at) = (tx.new_id(), place_before(form.questions, before))
   if position_of(form.questions, id) is not none { panic("the store never repeats an id") }
   form.questions.insert(at, Question(id, user.id, content))
-  check_content(form.questions, at, content)
+  check_content(form.questions, at, content, already_named: [])
   db.save(edit tx, form_id, form, :added, question: form.questions[at])
   id
 }
@@ -41,10 +41,10 @@ export mutation update(
 ) -> Content {
   var form = access.form(db, user, form_id)
   at = access.question_at(db, user, form, id, :update)
-  content = change.over(form.questions[at].content)
+  content = change.over(form.questions[at].content).tidied()
   if content == form.questions[at].content { return content }
 
-  check_content(form.questions, at, content)
+  check_content(form.questions, at, content, already_named: form.questions[at].content.consents)
   form.questions[at] = form.questions[at].edited(content)
   db.save(edit tx, form_id, form, :edited, question: form.questions[at])
   content
@@ -123,11 +123,19 @@ fn place_before(questions: [Question], before: Text?) -> Size {
   )
 }
 
-fn check_content(questions: [Question], at: Size, content: Content) {
+// A consent that's already named may stay so, even if it no longer covers the question.
+fn check_content(questions: [Question], at: Size, content: Content, already_named: [Text]) {
   if content.problem() is some(problem) { fail calls.invalid(problem) }
   for answer in content.answers {
     if not can_follow(questions, at, answer.skip) {
       fail calls.invalid("“{answer.label}” has to skip to a question that comes later in the form.")
+    }
+  }
+
+  for id in content.consents {
+    if already_named.has(id) { continue }
+    if not questions[..at].any(one => one.id == id and one.content.kind is :consent) {
+      fail calls.invalid("A question can only name consent questions that come before it.")
     }
   }
 }

@@ -15,7 +15,7 @@ with scenarios
 // Adds a consent question and a sensitive one that it covers, and returns their ids.
 pub fn fill_and_approve(office: Office) -> (Text, Text) {
   consent = office.add(office.ann, yes_or_no("May we?", :consent, no: :end))
-  illness = office.add(office.bo, yes_or_no("Ill?", :sensitive))
+  illness = office.add(office.bo, yes_or_no("Ill?", :sensitive, consents: [consent]))
   for id in [copy consent, copy illness] { office.approve(id) }
   (consent, illness)
 }

@@ -24,10 +24,14 @@ pub fn changes_only_drafts(before: State, after: State) -> Bool {
 }
 
 pub fn releases_as_coordinator(actor: Actor, before: State, after: State) -> Bool {
-  after.forms.all_new_values(before.forms, form => copy form.release, given => {
-    release = given else return true
-    actor.role is :coordinator and release.coordinator_id == actor.id
-  })
+  after.forms.all_new_values(
+    before.forms,
+    form => copy form.release,
+    given => {
+      release = given else return true
+      actor.role is :coordinator and release.coordinator_id == actor.id
+    },
+  )
 }
 
 pub fn releases_only_ready_forms(before: State, after: State) -> Bool {
@@ -41,7 +45,9 @@ pub fn releases_drafts_as_they_are(before: State, after: State) -> Bool {
   after.forms.all_changes(before.forms, (_, was, now) => {
     form = now else return true
     form.release is none
-      or (was is some(draft) and draft.questions == form.questions and draft.details == form.details)
+      or (was is some(draft)
+        and draft.questions == form.questions
+        and draft.details == form.details)
   })
 }
 

@@ -10,7 +10,8 @@ fn draft(questions: List<Question> = []) -> Form {
 fn water(author_id: Str = "ann") -> Question { Question("water", author_id, yes_or_no("Water?")) }
 
 fn illness(review: Review = :waiting) -> Question {
-  Question { id: "illness", author_id: "ann", content: yes_or_no("Ill?", :sensitive), review }
+  content = yes_or_no("Ill?", :sensitive, consents: ["consent"])
+  Question { id: "illness", author_id: "ann", content, review }
 }
 
 fn by(officer_id: Str) -> Verdict { Verdict { officer_id, at: Moment.epoch() } }
