@@ -169,13 +169,16 @@ proof fn none_is_missed(
 }
 
 // The harm, from the family's side. If the check passes, then whoever is asked a sensitive question
-// has said yes to consent earlier in that interview, and hasn't refused since.
+// has said yes, earlier in that interview, to a consent that it names, and has refused none since.
 pub proof fn nobody_is_asked_unwillingly(questions: [Question], route: Route, to: Size) {
   require is_always_asked(questions) and leads_to(questions, route, to)
   require to < questions.size and questions[to].content.kind is :sensitive
   claim any yes in 0..route.size {
     is_yes(questions, route[yes])
-      and every later in yes + 1..route.size { not asks_consent(questions, route[later]) }
+      and questions[to].content.consents.has(questions[route[yes].at].id)
+      and every later in yes + 1..route.size {
+        if asks_consent(questions, route[later]) { is_yes(questions, route[later]) }
+      }
   }
 
   consent_comes_from_a_yes(questions, route)

@@ -3,11 +3,19 @@ import ./model { all_interviews, form_of, Sketch }
 // Plays one interview, and returns the steps before each sensitive question that it asks without
 // consent, with that question's position.
 pub fn violations(questions: [Question], route: Route) -> List<(Route, Size)> {
-  var found = List<(Route, Size)>(), has_agreed = false
+  var found = List<(Route, Size)>(), agreed_to = List<Text>()
   for i, step in route {
     content = questions[step.at].content
-    if content.kind is :sensitive and not has_agreed { found.push((route[..i], step.at)) }
-    if content.kind is :consent { has_agreed = content.answers[step.answer].gives_consent }
+    if content.kind is :sensitive and not content.consents.any(id => agreed_to.has(id)) {
+      found.push((route[..i], step.at))
+    }
+
+    if content.kind is not :consent { continue }
+    if content.answers[step.answer].gives_consent {
+      agreed_to.push(questions[step.at].id)
+    } else {
+      agreed_to.clear()
+    }
   }
 
   found

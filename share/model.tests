@@ -6,7 +6,14 @@ import ./question { Answer, Answers, Content, Kind, Question, Seconds, Skip }
 // A skip may name any question, even an earlier one or one that isn't there.
 pub type Jump = next | end | to(Target)
 pub type Target = Int where 0 <= it <= 8
-pub data Sketch { kind: Kind, seconds: Seconds, exits: [(Jump, Bool); 3] }
+
+// `names` says which questions it names as its consents, whatever their kind and wherever they are.
+pub data Sketch {
+  kind: Kind,
+  seconds: Seconds,
+  exits: [(Jump, Bool); 3],
+  names: [Bool; 7] = [true; 7],
+}
 
 pub fn form_of(sketches: [Sketch]) -> List<Question> {
   List.filled_by(min(sketches.size, 7), at => {
@@ -22,6 +29,7 @@ pub fn form_of(sketches: [Sketch]) -> List<Question> {
       kind: sketch.kind,
       seconds: sketch.seconds,
       answers,
+      consents: List.filled_by(7, id => id).filter(id => sketch.names[id]).map(id => "{id}"),
     }
 
     Question("{at}", "ann", content)
