@@ -3,7 +3,6 @@
 ## Open questions
 The brief is silent on these. Each has the answer that the app gives today.
 
-- **Does a yes to one consent question cover every sensitive question after it?** It does, even after a no to another. A family that refuses "May we ask about health?" and then agrees to "May we take a photo?" can be asked about HIV, and that form can be released. The alternatives are to make a refusal final, or to have each sensitive question name the consent that it needs.
 - **Must the officer see a form before it's released?** No, only its marked questions. An author whose question is sent back can remove it and add it again unmarked, and it's then released with no approval and no consent. The alternative is for an officer to sign off the whole form.
 - **Does a later "no" take back an earlier "yes"?** It does. Read literally, the brief would let a family that agreed at the start, and then refused a second consent question, be asked sensitive questions anyway. Here the latest answer to a consent question has to be a yes. The cost is that refusing a narrow consent, such as for a photo, also rules out the sensitive questions after it.
 - **Who says that a question asks for consent?** Its author marks it, and the officer has to approve it. Otherwise any yes-or-no question could be made to count.
@@ -25,7 +24,7 @@ The brief is silent on these. Each has the answer that the app gives today.
 - Only a coordinator starts, renames, discards or releases a form, or moves someone else's question.
 
 ### Forms
-- A form can't be released unless every route to a sensitive question passes through a yes to consent, with no refusal after it.
+- A form can't be released unless every route to a sensitive question passes through a yes to a consent question that it names, with no refusal of any consent question after that yes.
 - A form can't be released until every sensitive question and every consent question is approved.
 - A form can't be released with no questions, or with a skip that leads nowhere.
 - An edit cancels that question's approval, and no other's. Nothing else puts a question back to waiting.
@@ -39,6 +38,9 @@ The brief is silent on these. Each has the answer that the app gives today.
 
 ## Other rules that you'd notice
 - A question has 2 to 30 different answers, of which one is chosen. A form has at most 500 questions.
+- A sensitive question's author names the consent questions that cover it, from those before it, whoever wrote them. A yes to any one is enough. It can be saved and approved naming none, but every route to it is then a bypass.
+- Changing which consents a question names is an edit. Saving it as another kind drops them.
+- A named question that's removed, unmarked or moved after the sensitive one covers nothing, though it stays named until the author drops it. Changing a consent question cancels only its own approval.
 - Skips only go forward, so a move that would turn one backward is refused.
 - Removing a question leaves the skips to it broken, for their authors to mend. Until then they're counted as going to the next question.
 - An interview's length is the sum of its questions' times, which their authors estimate.

@@ -12,7 +12,7 @@ Sign in with those at http://127.0.0.1:8081. You're the first coordinator. **Loa
 
 ## What's proved
 For a form of any size:
-- The consent check passes if, and only if, no route reaches a sensitive question without a yes to consent, or with a refusal after that yes.
+- The consent check passes if, and only if, no route reaches a sensitive question without a yes to a consent that it names, or with a refusal of any consent after that yes.
 - The findings that the screens draw from are exact. The longest and shortest interviews are real routes, their times are the sums of their questions' estimates, and no route is longer or shorter. They list just the questions that can't be reached, those that still need approval, and the sensitive ones that can be reached without consent, each of those with a route that really does.
 - The list of forms is sent the same longest interview, and the same answers on consent and on being ready.
 - The steps that the diagram is given to draw in red include every bypass, from its last refusal on. That they include nothing else is only tested.
@@ -36,7 +36,7 @@ For today's mutations, but not for one that's added later:
 
 ### Where the proofs stop
 - They're about calls that return, and they end at the values that a screen is given. Drawing those is only tested, and so is that the page stops a decision on something that changed while it was open.
-- "Consent" is a yes to the latest question that's marked as asking for it, whatever that asked, and "sensitive" is a question that's marked so. NOTES.md says what that lets through.
+- A question is "sensitive", or asks for "consent", if it's marked so. Whether a consent's words really cover the questions that name it is for the officer to judge.
 - They take the store's and the sign-in library's word for the rows, for which of them a change touched, and for who is calling, and `unicode.name_key`'s for which spellings are the same.
 - They tell questions apart by id. No mutation gives two in a form the same one, but only because `add` checks each new id on every call.
 - Some assume that the saved forms begin with distinct ids, and with a yes and a no in each consent question. `State.invariants` checks that when a new release starts, which it won't if a form fails.
@@ -55,7 +55,7 @@ Nothing can check that an author has marked a question truthfully, or timed it w
 - src/ is the server. state.stet has the data and the rules, and access.stet says who may do what. No table is private, since everyone who is signed in may read every form.
 - site/ is the page, which starts in site/src/app.stet.
 
-It uses Stet's look, dialogs, menus, tabs, toasts, combobox, sortable list, data table and diff view. It leaves out extra/zoomable, which begins by fitting a whole picture into its frame, where a long form's diagram has to be read by scrolling. It also leaves out extra/panes, since the side column has to stack on a phone and needs no resizing, and tooltips, since only text that's cut short or a date needs one, and a `title` does for those.
+It uses Stet's look, dialogs, menus, tabs, toasts, combobox, sortable list, data table and diff view. It leaves out extra/zoomable, which begins by fitting a whole picture into its frame, where a long form's diagram has to be read by scrolling. It also leaves out extra/panes, since the side column has to stack on a phone and needs no resizing, and tooltips, since only text that's cut short or a date needs one, and a `title` does for those. An author names consents with checkboxes, and not the combobox's MultiSelect, since there are few and each has to be read in full.
 
 ## Putting it online
 Stet's pages are experimental, and `stet doc KNOWN.pages` lists their known bugs.

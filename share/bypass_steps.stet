@@ -1,9 +1,8 @@
 // Finds every way past consent at once, for the diagram. consent.stet gives one example for each
 // question, but mending that one may leave another.
-import ./consent { asks_consent, has_consent, is_bypass, is_yes }
+import ./consent { has_consent, is_bypass, is_exposed, is_named_yes, is_refusal, Paths }
 import ./interview { leads_to, Route, Step }
 import ./question { Question }
-import ./timing
 
 // Returns each step that's taken without consent on the way to a sensitive question. Such a stretch
 // begins at the first question, or at a refusal.
@@ -15,113 +14,142 @@ pub fn steps_past_consent(questions: [Question]) -> List<Step> {
     }
   }
 
-  exposed = consent.routes_without_consent(questions)
-  reached = timing.best_routes(questions, :shortest)
+  paths = Paths(questions)
+  var steps = Set<Step>()
+  for goal, one in questions {
+    invariant every to in 0..goal {
+      every route: Route {
+        if is_bypass(questions, route, to) { is_drawn(questions, route, steps.keys()) }
+      }
+    }
 
-  // Whether a sensitive question can come at or after each position, before consent is asked again.
+    if one.content.kind is not :sensitive { continue }
+    found = steps_to(questions, paths, goal)
+    spec earlier = steps.keys()
+    for i, step in found {
+      invariant every kept in earlier { steps.has(kept) }
+      invariant every kept in found[..i] { steps.has(kept) }
+
+      steps.add(step)
+    }
+  }
+
+  steps.keys()
+}
+
+// The same, for the one sensitive question at `goal`.
+fn steps_to(questions: [Question], paths: Paths, goal: Size) -> List<Step> {
+  proved require paths.are_of(questions) and goal < questions.size
+  claim every route: Route {
+    if is_bypass(questions, route, goal) { is_drawn(questions, route, result) }
+  }
+
+  named = questions[goal].content.consents
+  arrivals = consent.arrivals_without_consent(questions, paths, named, goal)
+  if not is_exposed(arrivals, goal) { return [] }
+
+  // Whether the goal can follow each position with no refusal, and no yes that it names, on the
+  // way.
   var is_risky = List.filled(questions.size + 1, false), steps = List<Step>()
-  for at, one in reverse questions {
-    invariant is_risky.size == questions.size + 1
-    invariant every i in at..questions.size {
-      if questions[i].content.kind is :sensitive { is_risky[i] }
-    }
-
+  is_risky[goal] = true
+  for at in reverse 0..goal {
+    invariant is_risky.size == questions.size + 1 and is_risky[goal]
     invariant every step: Step {
-      if step.at >= at {
-        is_settled(questions, exposed, reached, is_risky, steps, step)
+      if at <= step.at < goal {
+        is_settled(questions, paths, named, arrivals, is_risky, steps, step)
       }
     }
 
-    is_consent = one.content.kind is :consent
-    is_risky[at] = one.content.kind is :sensitive
-    for answer, choice in one.content.answers {
-      invariant is_risky.size == questions.size + 1
-      invariant every i in at..questions.size {
-        if questions[i].content.kind is :sensitive { is_risky[i] }
-      }
-
+    asked = questions[at]
+    is_consent = asked.content.kind is :consent
+    is_named = is_consent and named.has(asked.id)
+    for answer, to in paths.destinations[at] {
+      invariant is_risky.size == questions.size + 1 and is_risky[goal]
       invariant every step: Step {
-        if step.at > at or (step.at == at and step.answer < answer) {
-          is_settled(questions, exposed, reached, is_risky, steps, step)
+        if at < step.at < goal or (step.at == at and step.answer < answer) {
+          is_settled(questions, paths, named, arrivals, is_risky, steps, step)
         }
       }
 
-      step = Step { at, answer }
-      if not is_risky[step.destination(questions)] { continue }
-      if is_consent {
-        if reached[at] is not none and not choice.gives_consent { steps.push(step) }
-      } else {
+      if not is_risky[to] { continue }
+      if is_consent and not asked.content.answers[answer].gives_consent {
+        if paths.shortest[at] is not none { steps.push(Step { at, answer }) }
+      } else if not is_named {
         is_risky[at] = true
-        if exposed[at] is not none { steps.push(step) }
+        if is_exposed(arrivals, at) { steps.push(Step { at, answer }) }
       }
     }
   }
 
-  prove every to in 0..questions.size {
-    every route: Route {
-      if is_bypass(questions, route, to) { is_drawn(questions, route, steps) }
-    }
+  prove every route: Route {
+    if is_bypass(questions, route, goal) { is_drawn(questions, route, steps) }
   } by {
-    none_is_missed(questions, exposed, reached, is_risky, steps, route, to)
+    none_is_missed(questions, paths, named, arrivals, is_risky, steps, goal, route, goal)
   }
 
   steps
 }
 
-// `steps` has the route's last answer to a consent question, if any, and each step after that.
+// `steps` has the route's last refusal, if any, and each step after that.
 spec fn is_drawn(questions: [Question], route: [Step], steps: [Step]) -> Bool {
-  last = route.last() else return true
-  steps.has(last)
-    and (asks_consent(questions, last) or is_drawn(questions, route[..route.size - 1], steps))
+  every i, step in route {
+    steps.has(step) or any later in i + 1..route.size { is_refusal(questions, route[later]) }
+  }
 }
 
-// If this step leads toward a sensitive question and can be taken without consent, it's listed.
+// If this step leads toward the goal and can be taken without consent, it's listed.
 spec fn is_settled(
   questions: [Question],
-  exposed: [Route?],
-  reached: [timing.Timed?],
+  paths: Paths,
+  named: [Text],
+  arrivals: [Step?],
   is_risky: [Bool],
   steps: [Step],
   step: Step,
 ) -> Bool {
   if not step.is_in(questions) or is_risky.get(step.destination(questions)) != true { return true }
-  if asks_consent(questions, step) {
-    is_yes(questions, step) or reached.get(step.at) is not some(some(_)) or steps.has(step)
+  if is_refusal(questions, step) {
+    paths.shortest.get(step.at) is not some(some(_)) or steps.has(step)
   } else {
-    is_risky.get(step.at) == true and (exposed.get(step.at) is not some(some(_)) or steps.has(step))
+    is_named_yes(questions, named, step)
+      or (is_risky.get(step.at) == true and (not is_exposed(arrivals, step.at) or steps.has(step)))
   }
 }
 
 proof fn none_is_missed(
   questions: [Question],
-  exposed: [Route?],
-  reached: [timing.Timed?],
+  paths: Paths,
+  named: [Text],
+  arrivals: [Step?],
   is_risky: [Bool],
   steps: [Step],
+  goal: Size,
   route: Route,
-  to: Int,
+  to: Size,
 ) {
-  require exposed.size == questions.size + 1
-    and reached.size == exposed.size
-    and is_risky.size == exposed.size
-  require every at in 0..exposed.size {
+  require paths.are_of(questions)
+  require every at in 0..=goal {
     every other: Route {
-      if leads_to(questions, other, at) {
-        reached[at] is not none and (has_consent(questions, other) or exposed[at] is not none)
+      if leads_to(questions, other, at) and not has_consent(questions, named, other) {
+        is_exposed(arrivals, at)
       }
     }
   }
 
   require every step: Step {
-    is_settled(questions, exposed, reached, is_risky, steps, step)
+    if step.at < goal {
+      is_settled(questions, paths, named, arrivals, is_risky, steps, step)
+    }
   }
 
-  require leads_to(questions, route, to)
-    and not has_consent(questions, route)
+  require to <= goal
+    and leads_to(questions, route, to)
+    and not has_consent(questions, named, route)
     and is_risky.get(to) == true
   claim is_drawn(questions, route, steps)
 
-  if route.last() is some(last) and not asks_consent(questions, last) {
-    none_is_missed(questions, exposed, reached, is_risky, steps, route[..route.size - 1], last.at)
+  if route.last() is some(last) and not is_refusal(questions, last) {
+    earlier = route[..route.size - 1]
+    none_is_missed(questions, paths, named, arrivals, is_risky, steps, goal, earlier, last.at)
   }
 }

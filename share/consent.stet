@@ -1,21 +1,30 @@
-// Finds the routes that reach a sensitive question without consent. A household has consented if
-// its latest answer to a consent question was a yes, so a refusal takes back an earlier yes.
+// Finds the routes that reach a sensitive question without consent. A household has consented to a
+// question if it has said yes to a consent that the question names, and has refused none since.
 import ./interview { leads_to, Route, Step }
 import ./question { Question }
-import ./timing
-
-pub spec fn is_yes(questions: [Question], step: Step) -> Bool {
-  asks_consent(questions, step) and questions[step.at].content.answers[step.answer].gives_consent
-}
+import ./timing { Timed }
 
 pub spec fn asks_consent(questions: [Question], step: Step) -> Bool {
   step.is_in(questions) and questions[step.at].content.kind is :consent
 }
 
-pub spec fn has_consent(questions: [Question], route: [Step]) -> Bool {
+pub spec fn is_yes(questions: [Question], step: Step) -> Bool {
+  asks_consent(questions, step) and questions[step.at].content.answers[step.answer].gives_consent
+}
+
+pub spec fn is_refusal(questions: [Question], step: Step) -> Bool {
+  asks_consent(questions, step) and not is_yes(questions, step)
+}
+
+// Here and below, `named` has the ids of the consents that a sensitive question names.
+pub spec fn is_named_yes(questions: [Question], named: [Text], step: Step) -> Bool {
+  is_yes(questions, step) and named.has(questions[step.at].id)
+}
+
+pub spec fn has_consent(questions: [Question], named: [Text], route: [Step]) -> Bool {
   last = route.last() else return false
-  if asks_consent(questions, last) { return is_yes(questions, last) }
-  has_consent(questions, route[..route.size - 1])
+  if is_refusal(questions, last) { return false }
+  is_named_yes(questions, named, last) or has_consent(questions, named, route[..route.size - 1])
 }
 
 // Whether this route arrives at a sensitive question, at the position `to`, without consent.
@@ -23,7 +32,7 @@ pub spec fn is_bypass(questions: [Question], route: [Step], to: Int) -> Bool {
   0 <= to < questions.size
     and questions[to].content.kind is :sensitive
     and leads_to(questions, route, to)
-    and not has_consent(questions, route)
+    and not has_consent(questions, questions[to].content.consents, route)
 }
 
 // A release depends on this.
@@ -46,125 +55,233 @@ pub fn bypasses(questions: [Question]) -> List<Route?> {
     }
   }
 
-  exposed = routes_without_consent(questions)
-  List<Route?>.filled_by(questions.size, at => {
-    if questions[at].content.kind is :sensitive { copy exposed[at] } else { none }
-  })
+  paths = Paths(questions)
+  List<Route?>.filled_by(questions.size, to => bypass_to(questions, paths, to))
 }
 
-// For each position, returns a route that arrives there without consent, or none if there's none.
-pub fn routes_without_consent(questions: [Question]) -> List<Route?> {
-  claim result.size == questions.size + 1 and are_real(questions, result)
-  claim every to in 0..result.size {
+fn bypass_to(questions: [Question], paths: Paths, to: Size) -> Route? {
+  proved require paths.are_of(questions) and to < questions.size
+  claim if result is some(found) {
+    is_bypass(questions, found, to)
+  } else {
+    every route: Route { not is_bypass(questions, route, to) }
+  }
+
+  content = questions[to].content
+  if content.kind is not :sensitive { return none }
+  arrivals = arrivals_without_consent(questions, paths, content.consents, to)
+  if not is_exposed(arrivals, to) { return none }
+  trace_back(questions, paths, content.consents, arrivals, to)
+}
+
+// Each sensitive question needs a search of its own, so what those share is worked out once.
+pub data Paths {
+  destinations: List<List<Size>>,  // by position, and then by answer
+  shortest: List<Timed?>,
+}
+
+pub fn Paths.new(questions: [Question]) -> Paths {
+  claim result.are_of(questions)
+
+  Paths {
+    destinations: List.filled_by(questions.size, at => {
+      List.filled_by(questions[at].content.answers.size, answer => {
+        Step { at, answer }.destination(questions)
+      })
+    }),
+    shortest: timing.best_routes(questions, :shortest),
+  }
+}
+
+pub spec fn Paths.are_of(self, questions: [Question]) -> Bool {
+  @destinations.size == questions.size
+    and (every at, row in @destinations {
+      row.size == questions[at].content.answers.size
+        and every answer, to in row { to == Step { at, answer }.destination(questions) }
+    })
+    and @shortest.size == questions.size + 1
+    and timing.are_real(questions, @shortest)
+    and every at in 0..@shortest.size {
+      every route: Route {
+        if leads_to(questions, route, at) { @shortest[at] is not none }
+      }
+    }
+}
+
+// For each position up to `goal`, returns the last step of a route that arrives there without
+// consent, or none if there's none.
+pub fn arrivals_without_consent(
+  questions: [Question],
+  paths: Paths,
+  named: [Text],
+  goal: Size,
+) -> List<Step?> {
+  proved require paths.are_of(questions) and goal <= questions.size
+  claim are_real(questions, paths, named, result)
+  claim every to in 0..=goal {
     every route: Route {
-      if leads_to(questions, route, to) and not has_consent(questions, route) {
-        result[to] is not none
+      if leads_to(questions, route, to) and not has_consent(questions, named, route) {
+        is_exposed(result, to)
       }
     }
   }
 
-  shortest = timing.best_routes(questions, :shortest)
-  var exposed = List<Route?>.filled(questions.size + 1, none)
-  exposed[0] = some([])
-  for at, asked in questions {
+  var arrivals = List<Step?>.filled(questions.size + 1, none)
+  for at in 0..goal {
+    invariant are_real(questions, paths, named, arrivals)
     invariant every step: Step {
-      if step.at < at { is_settled(questions, shortest, exposed, step) }
+      if step.at < at { is_settled(questions, paths, named, arrivals, step) }
     }
 
-    // How a household came to a consent question makes no difference once it refuses.
+    if paths.shortest[at] is none { continue }
+    asked = questions[at]
     is_consent = asked.content.kind is :consent
-    arrival: Route? = if is_consent {
-      shortest[at].map(found => copy found.route)
-    } else {
-      copy exposed[at]
-    }
-
-    so_far = arrival else continue
-    for answer, choice in asked.content.answers {
-      invariant exposed.size == questions.size + 1
-        and exposed[0] is not none
-        and are_real(questions, exposed)
+    stays_exposed = is_exposed(arrivals, at) and not (is_consent and named.has(asked.id))
+    if not stays_exposed and not is_consent { continue }
+    for answer, to in paths.destinations[at] {
+      invariant are_real(questions, paths, named, arrivals)
+      invariant stays_exposed
+        == (is_exposed(arrivals, at) and not (is_consent and named.has(asked.id)))
       invariant every step: Step {
         if step.at < at or (step.at == at and step.answer < answer) {
-          is_settled(questions, shortest, exposed, step)
+          is_settled(questions, paths, named, arrivals, step)
         }
       }
 
-      if is_consent and choice.gives_consent { continue }
-      step = Step { at, answer }
-      to = step.destination(questions)
-      if exposed[to] is none { exposed[to] = so_far + [step] }
+      if arrivals[to] is none
+          and (stays_exposed or not asked.content.answers[answer].gives_consent) {
+        arrivals[to] = Step { at, answer }
+      }
     }
   }
 
-  prove every to in 0..exposed.size {
+  prove every to in 0..=goal {
     every route: Route {
-      if leads_to(questions, route, to) and not has_consent(questions, route) {
-        exposed[to] is not none
+      if leads_to(questions, route, to) and not has_consent(questions, named, route) {
+        is_exposed(arrivals, to)
       }
     }
   } by {
-    none_is_missed(questions, shortest, exposed, route, to)
+    none_is_missed(questions, paths, named, arrivals, goal, route, to)
   }
 
-  exposed
+  arrivals
 }
 
-pub spec fn are_real(questions: [Question], exposed: [Route?]) -> Bool {
-  every to in 0..exposed.size {
-    if exposed[to] is some(found) {
-      leads_to(questions, found, to) and not has_consent(questions, found)
+// Whether a household can be at this position without consent, as every one is at the start.
+pub fn is_exposed(arrivals: [Step?], at: Size) -> Bool {
+  at == 0 or arrivals.get(at) is some(some(_))
+}
+
+// Whether a household can take this step and then be without consent. How it came to a consent
+// question makes no difference once it refuses.
+pub spec fn exposes(
+  questions: [Question],
+  paths: Paths,
+  named: [Text],
+  arrivals: [Step?],
+  step: Step,
+) -> Bool {
+  step.is_in(questions)
+    and paths.shortest.get(step.at) is some(some(_))
+    and (is_refusal(questions, step)
+      or (is_exposed(arrivals, step.at) and not is_named_yes(questions, named, step)))
+}
+
+pub spec fn are_real(
+  questions: [Question],
+  paths: Paths,
+  named: [Text],
+  arrivals: [Step?],
+) -> Bool {
+  arrivals.size == questions.size + 1 and every to in 0..arrivals.size {
+    if arrivals[to] is some(step) {
+      exposes(questions, paths, named, arrivals, step) and step.destination(questions) == to
     }
   }
 }
 
-// If this step can be taken and leave a household without consent, its destination has a route.
 spec fn is_settled(
   questions: [Question],
-  shortest: [timing.Timed?],
-  exposed: [Route?],
+  paths: Paths,
+  named: [Text],
+  arrivals: [Step?],
   step: Step,
 ) -> Bool {
-  if shortest.size != questions.size + 1
-      or exposed.size != shortest.size
-      or not step.is_in(questions) {
-    return true
+  not exposes(questions, paths, named, arrivals, step)
+    or is_exposed(arrivals, step.destination(questions))
+}
+
+// Follows the arrivals back from `to`, as far as a refusal or the start.
+fn trace_back(
+  questions: [Question],
+  paths: Paths,
+  named: [Text],
+  arrivals: [Step?],
+  to: Size,
+) -> Route {
+  proved require paths.are_of(questions) and are_real(questions, paths, named, arrivals)
+  proved require is_exposed(arrivals, to)
+  claim leads_to(questions, result, to) and not has_consent(questions, named, result)
+
+  var route = Route(), from = to, way_back = List<Step>()
+  while arrivals[from] is some(step) {
+    invariant is_exposed(arrivals, from) and route.is_empty()
+    invariant leads_back(questions, named, way_back, to, from)
+
+    way_back.push(step)
+    from = step.at
+    content = questions[from].content
+    if content.kind is :consent and not content.answers[step.answer].gives_consent {
+      route = (paths.shortest[from] else panic("each arrival can be reached")).route
+      break
+    }
   }
 
-  is_exposed = if asks_consent(questions, step) {
-    shortest[step.at] is not none and not is_yes(questions, step)
-  } else {
-    exposed[step.at] is not none
+  for i, step in reverse way_back {
+    invariant leads_to(questions, route, if i == 0 { to } else { way_back[i - 1].at })
+    invariant i == way_back.size or not has_consent(questions, named, route)
+
+    route.push(step)
   }
 
-  not is_exposed or exposed[step.destination(questions)] is not none
+  route
+}
+
+// These steps go from the position `from` to `to`, with the last first, and none is a named yes.
+spec fn leads_back(
+  questions: [Question],
+  named: [Text],
+  steps: [Step],
+  to: Size,
+  from: Size,
+) -> Bool {
+  from == (steps.last()?.at else to) and every i, step in steps {
+    step.is_in(questions)
+      and not is_named_yes(questions, named, step)
+      and step.destination(questions) == if i == 0 { to } else { steps[i - 1].at }
+  }
 }
 
 proof fn none_is_missed(
   questions: [Question],
-  shortest: [timing.Timed?],
-  exposed: [Route?],
+  paths: Paths,
+  named: [Text],
+  arrivals: [Step?],
+  goal: Size,
   route: Route,
-  to: Int,
+  to: Size,
 ) {
-  require shortest.size == questions.size + 1
-    and exposed.size == shortest.size
-    and exposed[0] is not none
-  require every at in 0..shortest.size {
-    every other: Route {
-      if leads_to(questions, other, at) { shortest[at] is not none }
-    }
+  require paths.are_of(questions)
+  require every step: Step {
+    if step.at < goal { is_settled(questions, paths, named, arrivals, step) }
   }
 
-  require every step: Step { is_settled(questions, shortest, exposed, step) }
-  require leads_to(questions, route, to) and not has_consent(questions, route)
-  claim 0 <= to < exposed.size and exposed[to] is not none
+  require to <= goal and leads_to(questions, route, to) and not has_consent(questions, named, route)
+  claim is_exposed(arrivals, to)
 
-  if route.last() is some(last) {
-    earlier = route[..route.size - 1]
-    if not asks_consent(questions, last) {
-      none_is_missed(questions, shortest, exposed, earlier, last.at)
-    }
+  if route.last() is some(last) and not is_refusal(questions, last) {
+    none_is_missed(questions, paths, named, arrivals, goal, route[..route.size - 1], last.at)
   }
 }
 
@@ -181,17 +298,17 @@ pub proof fn nobody_is_asked_unwillingly(questions: [Question], route: Route, to
       }
   }
 
-  consent_comes_from_a_yes(questions, route)
+  consent_comes_from_a_yes(questions, questions[to].content.consents, route)
 }
 
-proof fn consent_comes_from_a_yes(questions: [Question], route: [Step]) {
-  require has_consent(questions, route)
+proof fn consent_comes_from_a_yes(questions: [Question], named: [Text], route: [Step]) {
+  require has_consent(questions, named, route)
   claim any yes in 0..route.size {
-    is_yes(questions, route[yes])
-      and every later in yes + 1..route.size { not asks_consent(questions, route[later]) }
+    is_named_yes(questions, named, route[yes])
+      and every later in yes + 1..route.size { not is_refusal(questions, route[later]) }
   }
 
-  if route.last() is some(last) and not asks_consent(questions, last) {
-    consent_comes_from_a_yes(questions, route[..route.size - 1])
+  if route.last() is some(last) and not is_named_yes(questions, named, last) {
+    consent_comes_from_a_yes(questions, named, route[..route.size - 1])
   }
 }

@@ -7,7 +7,7 @@ import ./question { Question }
 pub data Pick { question_id: Text, answer_id: Int }
 
 // `at` is the position of the next question. `is_bypass` says that it's sensitive, and that the
-// family hasn't consented.
+// family hasn't consented to it.
 pub type Progress {
   pub readonly route: Route,
   pub readonly at: Size,
@@ -31,23 +31,35 @@ pub fn replay(questions: [Question], picks: [Pick]) -> Progress {
     }
   }
 
-  var route = Route(), at: Size = 0, seconds = 0, has_consent = false
+  var route = Route(), at: Size = 0, seconds = 0
+  var agreed_to = List<Text>()  // the consents that have had a yes since the last refusal
   for pick in picks {
-    invariant has_consent == consent.has_consent(questions, route)
+    invariant every named: List<Text> {
+      consent.has_consent(questions, named, route) == agreed_to.any(id => named.has(id))
+    }
 
     asked = questions.get(at) else break
     if asked.id != pick.question_id { break }
     content = asked.content
     answer = content.answers.find_where(it => it.id == pick.answer_id) else break
     step = Step { at, answer }
-    if content.kind is :consent { has_consent = content.answers[answer].gives_consent }
+    if content.kind is :consent {
+      if content.answers[answer].gives_consent {
+        agreed_to.push(asked.id)
+      } else {
+        agreed_to.clear()
+      }
+    }
+
     route.push(step)
     seconds += content.seconds
     at = step.destination(questions)
   }
 
-  is_sensitive = questions.get(at)?.content.kind == :sensitive
-  Progress { route, at, seconds, is_bypass: is_sensitive and not has_consent }
+  lacks_consent = questions.get(at) is some(next)
+    and next.content.kind is :sensitive
+    and not agreed_to.any(id => next.content.consents.has(id))
+  Progress { route, at, seconds, is_bypass: lacks_consent }
 }
 
 spec fn follows(questions: [Question], picks: [Pick], route: [Step]) -> Bool {

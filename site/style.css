@@ -70,6 +70,8 @@
 .kinds label { display: flex; gap: .55rem; align-items: start; padding: .65rem .75rem; border: 1px solid var(--border); border-radius: var(--radius); cursor: pointer }
 .kinds label:has(:checked) { border-color: var(--kind); background: var(--kind-soft) }
 .kinds small { display: block; color: var(--muted-foreground); font-weight: 400 }
+.consent-fields { display: grid; grid-template-columns: minmax(0, 1fr); gap: .5rem; overflow-wrap: anywhere }
+.consent-fields p { margin: 0 }
 .preview .bar { margin-block: .25rem }
 .answer-fields { display: grid; grid-template-columns: minmax(0, 1fr); gap: .5rem }
 .answer-fields > button { justify-self: start }

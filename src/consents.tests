@@ -1,14 +1,32 @@
 // Consent for one thing isn't consent for another.
 import calls { Seen }
 import server/scenarios
+import ../share/findings { Findings }
 import ../share/question { Content }
 import ./helpers { new_office, Office, yes_or_no }
 import ./main { play }
 import ./questions
+import ./releases
 
 with scenarios
 
 fn hiv_naming(consents: List<Text>) -> Content { yes_or_no("HIV?", :sensitive, consents: consents) }
+
+// The answers on each bypass that's found.
+fn bypasses(office: Office) -> List<Text> {
+  all = office.questions()
+  Findings(all).bypasses.map(
+    bypass => bypass.route
+      .map(step => {
+        "{all[step.at].content.wording} {all[step.at].content.answers[step.answer].label}"
+      })
+      .join(", ")
+  )
+}
+
+fn waiting(office: Office) -> List<Text> {
+  office.questions().filter(one => one.review is :waiting).map(one => Text(one.content.wording))
+}
 
 fn remove(office: Office, id: Str) {
   office.ann.send(Server.questions.remove(office.form_id, Seen.of(office.question(id))))
@@ -21,6 +39,81 @@ test "a family that refuses health questions, and agrees to a photo, isn't asked
     photo = office.add(office.bo, yes_or_no("Photo?", :consent, no: :end))
     hiv = office.add(office.ann, hiv_naming([health]))
     for id in [health, photo, hiv] { office.approve(id) }
+    expect office.release() fails e and e.message.contains("without a yes to consent")
+    expect bypasses(office) == ["Health? No, Photo? Yes"]
+
+    office.rewrite(office.ann, health, yes_or_no("Health?", :consent, no: :end))
+    expect bypasses(office).is_empty() and waiting(office) == ["Health?"]
+    office.approve(health)
+    office.release()
+  })
+}
+
+test "refusing any consent takes back an earlier yes, until that consent is moved out of the way" {
+  play(() => {
+    office = new_office()
+    health = office.add(office.ann, yes_or_no("Health?", :consent, no: :end))
+    photo = office.add(office.bo, yes_or_no("Photo?", :consent))
+    hiv = office.add(office.ann, hiv_naming([health]))
+    for id in [health, photo, hiv] { office.approve(id) }
+    expect bypasses(office) == ["Health? Yes, Photo? No"]
+    office.bo.send(Server.questions.move(office.form_id, photo, none))
+    expect bypasses(office).is_empty() and waiting(office).is_empty()
+    office.release()
+  })
+}
+
+test "a yes to either of two named consents is enough, and the next version names both" {
+  play(() => {
+    office = new_office()
+    hiv = office.add(office.ann, hiv_naming([]))
+    guardian = office.add(office.bo, yes_or_no("Guardian?", :consent, no: :end), before: hiv)
+    adults_consent = yes_or_no("Adult?", :consent, yes: :to(hiv), no: :end)
+    adult = office.add(office.bo, adults_consent, before: guardian)
+    var who = yes_or_no("Who is answering?", no: :to(guardian))
+    who.answers[0].label = "Adult"
+    who.answers[1].label = "Child"
+    _ = office.add(office.bo, who, before: adult)
+
+    office.rewrite(office.ann, hiv, hiv_naming([adult]))
+    expect bypasses(office) == ["Who is answering? Child, Guardian? Yes"]
+    office.rewrite(office.ann, hiv, hiv_naming([adult, guardian]))
+    expect bypasses(office).is_empty()
+    for id in [adult, guardian, hiv] {
+      expect office.release() fails e and e.message.contains("the officer's approval")
+      office.approve(id)
+    }
+
+    office.release()
+    form_id = office.cora.send(Server.releases.start_next_version(office.form_id))
+    next = Office { ..office, form_id }
+    expect next.question(hiv).content.consents == [adult, guardian].sorted()
+    expect bypasses(next).is_empty()
+  })
+}
+
+type Lapse = removed | written_again | unmarked | moved
+
+test "a named consent that's removed, unmarked or moved later covers nothing, and cancels no other approval" {
+  play(() => {
+    office = new_office()
+    asking = yes_or_no("Health?", :consent, no: :end)
+    health = office.add(office.ann, asking)
+    hiv = office.add(office.bo, hiv_naming([health]))
+    for id in [health, hiv] { office.approve(id) }
+    expect bypasses(office).is_empty()
+    match each(Lapse.all) {
+      :removed => remove(office, health)
+      :written_again => {
+        remove(office, health)
+        office.approve(office.add(office.ann, asking, before: hiv))
+        expect bypasses(office) == ["Health? Yes"]
+      }
+      :unmarked => office.rewrite(office.ann, health, Content { ..asking, kind: :ordinary })
+      :moved => office.ann.send(Server.questions.move(office.form_id, health, none))
+    }
+
+    expect office.question(hiv).review is :approved(_)
     expect office.release() fails e and e.message.contains("without a yes to consent")
   })
 }

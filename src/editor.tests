@@ -131,6 +131,8 @@ test "a new question's preview depends on where it goes" {
     expect tab.has_text(css(".preview"), "to 6 min 50 s.")
       and tab.has_text(css(".preview"), "Q15 could be asked")
     tab.type("Place in the form", "Before Q4: Does every adult here have an identity document?")
+    expect tab.has_text(css(".preview"), "Q4 could be asked")
+    tab.click(css(".consent-fields input"))
     expect tab.count(css(".preview .alert")) == 0
   })
 }
@@ -202,5 +204,43 @@ test "an author can still read their unsaved question once its form has been dis
     tab.close()
     office.cora.send(Server.forms.discard(office.form_id, Seen.of(office.shown().revision)))
     expect office.open(office.ann, "new").has_text(css("main"), "How far is the well?")
+  })
+}
+
+test "an author names the consents before their question, whoever wrote them, and drops those that have lapsed" {
+  play(() => {
+    office = new_office()
+    [adult, guardian, photo, visit] = ["Adult?", "Guardian?", "Photo?", "Visit?"].map(
+      wording => office.add(office.bo, yes_or_no(wording, :consent))
+    ) else panic("four")
+    _ = office.add(office.bo, yes_or_no("Roof?"), before: visit)
+    tab = office.open(office.ann, "new")
+    expect not tab.is_visible("Consents that cover it")
+    tab.type("Place in the form", "Before Q5: Visit?")
+    tab.type("Question, as it's read aloud", "HIV?")
+    tab.type("Team that's asking", "Health")
+    tab.click("Sensitive")
+    offered: List<Text> = ["Q1: Adult?", "Q2: Guardian?", "Q3: Photo?"]
+    expect tab.texts(css(".consent-fields label")) == offered
+    for consent in offered { tab.click(consent) }
+    wait(5s)
+    tab.reload()
+    tab.click("Add question")
+    expect office.questions()[4].content.consents == [adult, guardian, photo]
+
+    office.rewrite(office.bo, adult, yes_or_no("Adult?"))
+    office.bo.send(Server.questions.move(office.form_id, guardian, none))
+    office.bo.send(Server.questions.remove(office.form_id, Seen.of(office.question(photo))))
+    tab.reload()
+    tab.click("Edit Q3")
+    lapsed: List<Text> = [
+      "Q1: Adult? (covers nothing: it's no longer a consent question)",
+      "Q5: Guardian? (covers nothing: it comes later)",
+      "A removed question (covers nothing)",
+    ]
+    expect tab.texts(css(".consent-fields label")) == lapsed
+    for consent in lapsed { tab.click(consent) }
+    tab.click("Save")
+    expect office.questions()[2].content.consents.is_empty()
   })
 }

@@ -46,7 +46,7 @@ view NewQuestionForm(shown: ShownForm) {
       }
     >
       <PlaceSelect all={@all} before={@before} on.pick={@draft.before.set(value)}/>
-      <QuestionFields content={edit @draft.content} all={@all} first_later={@at}/>
+      <QuestionFields content={edit @draft.content} all={@all} at={@at} first_later={@at}/>
       <drafts.Autosave name="new question"/>
       <footer>
         <button
@@ -129,7 +129,7 @@ view EditQuestionForm(shown: ShownForm, saved: Question, at: Size) {
       }
     >
       <ReviewAlert review={saved.review}/>
-      <QuestionFields content={edit @draft} all={@all} first_later={at + 1}/>
+      <QuestionFields content={edit @draft} all={@all} at={at} first_later={at + 1}/>
       <drafts.Autosave name="question"/>
       <footer>
         <button

@@ -4,16 +4,21 @@ import icons { Icon }
 import text_search
 import widgets/combobox
 import ../../share/question { Answer, Content, Kind, max_answers, Question, Skip }
-import ./words { number, shortened }
+import ./words { consent_text, number, shortened }
 
 table explanation(kind: Kind) -> Str {
   :ordinary  => "Can be asked of anyone."
-  :sensitive => "Only asked after a yes to consent."
-  :consent   => "Asks permission for what follows."
+  :sensitive => "Only asked after a yes to a consent that it names."
+  :consent   => "Asks permission for the questions that name it."
 }
 
-// An answer can skip to any of `all` from the position `first_later` on.
-pub view QuestionFields(edit content: Draft<Content>, all: [Question], first_later: Size) {
+// The question comes after the first `at` of `all`, and can skip to any from `first_later` on.
+pub view QuestionFields(
+  edit content: Draft<Content>,
+  all: [Question],
+  at: Size,
+  first_later: Size,
+) {
   live teams = Set.of(all.map(one => Text(one.content.team))).keys().sorted()
 
   <div>
@@ -31,6 +36,9 @@ pub view QuestionFields(edit content: Draft<Content>, all: [Question], first_lat
       </label>
     }
   </fieldset>
+  if @content.kind.value() is some(:sensitive) {
+    <ConsentFields content={edit @content} all={all} at={at}/>
+  }
   <div class="columns">
     <div>
       <label>
@@ -55,6 +63,28 @@ pub view QuestionFields(edit content: Draft<Content>, all: [Question], first_lat
     </div>
   </div>
   <AnswerFields content={edit @content} all={all} first_later={first_later}/>
+}
+
+view ConsentFields(edit content: Draft<Content>, all: [Question], at: Size) {
+  live offered = all[..at].filter(one => one.content.kind is :consent).map(one => copy one.id)
+  live lapsed = (@content.consents.value() else []).filter(id => not @offered.has(id))
+
+  <fieldset class="consent-fields">
+    <legend>"Consents that cover it"</legend>
+    <p class="muted">
+      if @offered.is_empty() {
+        "No consent question comes before this one. You can save it now, and name one later."
+      } else {
+        "A yes to any one that you tick is enough, unless the family refuses a consent after that."
+      }
+    </p>
+    for id in @offered + @lapsed key id {
+      <label>
+        <input type="checkbox" value={id} checked={edit @content.consents}/>
+        <bdi>{consent_text(all, at, id)}</bdi>
+      </label>
+    }
+  </fieldset>
 }
 
 view AnswerFields(edit content: Draft<Content>, all: [Question], first_later: Size) {

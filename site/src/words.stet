@@ -51,6 +51,21 @@ pub fn skip_text(questions: [Question], from: Size, skip: Skip) -> Text? {
   }
 }
 
+// Tells a consent that the question at `at` names, and says why if it doesn't cover that question.
+pub fn consent_text(questions: [Question], at: Size, id: Str) -> Text {
+  found = position_of(questions, id) else return "A removed question (covers nothing)"
+  content = questions[found].content
+  fault = if content.kind is not :consent {
+    " (covers nothing: it's no longer a consent question)"
+  } else if found >= at {
+    " (covers nothing: it comes later)"
+  } else {
+    ""
+  }
+
+  "{number(found)}: {content.wording}{fault}"
+}
+
 // Tells a route by the answers that decide it, and leaves out the questions that don't branch.
 pub fn route_text(questions: [Question], route: [Step], to: Size) -> Text {
   choices = route.filter(step => is_decisive(questions, step.at)).map(step => {
