@@ -1,10 +1,10 @@
 // Who did what to a form, and when.
 import fields
 import server/backend { User }
-import ../share/question { Question }
+import ../share/question { Content, Question }
 import ./access
 import ./account
-import ./state { Act, Event, State }
+import ./state { Act, Event, Form, State }
 
 pub data Entry { key id: Text, at: Moment, person: Text, act: Text, subject: Text, note: Text }
 
@@ -37,7 +37,9 @@ export query last_decided(user: User, db: State, form_id: Text) -> List<Question
   for row in access.history(db, user, form_id) {
     row.read(event => {
       if event.act is :approved | :sent_back and event.question is some(one) {
-        if unfound.swap_remove(one.id) { decided.push(one) }
+        if unfound.swap_remove(one.id) {
+          decided.push(if event.has_consents { copy one } else { as_upgraded(form, one) })
+        }
       }
     })
   }
@@ -49,6 +51,12 @@ export query last_decided(user: User, db: State, form_id: Text) -> List<Question
   }
 
   decided
+}
+
+// Otherwise the officer would be told that a question had named no consent when they decided on it.
+fn as_upgraded(form: Form, take one: Question) -> Question {
+  naming = form.named_at_upgrade.first_where(it => it.question_id == one.id) else return one
+  Question { ..one, content: Content { ..one.content, consents: naming.consents }.tidied() }
 }
 
 table act_text(act: Act) -> Str {

@@ -7,6 +7,7 @@ import ../share/question { Question }
 import ../share/roles { Role }
 import ./question_rules { Actor }
 import ./rules { each_form }
+import ./upgrades { FormV1 }
 
 pub type UserName = Text
   where not it.is_blank() and it.char_count() <= 100, "Enter a name of up to 100 characters."
@@ -24,7 +25,16 @@ pub data Form {
   previous_id: Text? = none,  // the released form that this began as a copy of
   release: Release? = none,   // A form is a draft until it has one.
   revision: Int = 1,          // This goes up with each change.
+  named_at_upgrade: List<Naming> = [],
 }
+
+pub Form is store.Row {
+  version = 2
+  fn upgrade(take old: FormV1) -> Form { upgrades.name_earlier_consents(old) }
+}
+
+// The consents that an upgrade gave a question. The lines that its history already had lack them.
+pub data Naming { question_id: Text, consents: List<Text> }
 
 pub data FormIndexes { previous: store.Index<Text> }
 
@@ -47,7 +57,13 @@ pub type Act =
   | released
 
 // One line of a form's history. It has the question that it's about, as that then stood.
-pub data Event { at: Moment, person_id: Text, act: Act, question: Question? }
+pub data Event {
+  at: Moment,
+  person_id: Text,
+  act: Act,
+  question: Question?,
+  has_consents: Bool = false,  // false if it was saved before questions named their consents
+}
 
 // Everyone who is signed in may see all of these rows. Email addresses are kept with the accounts.
 pub type State {
@@ -87,6 +103,7 @@ fn State.record(edit self, edit tx: Tx, form_id: Str, act: Act, question: Questi
     person_id: tx.user_id,
     act,
     question,
+    has_consents: true,
   })
 }
 
