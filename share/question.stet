@@ -48,6 +48,8 @@ pub fn Content.tidied(self) -> Content {
   }
 }
 
+pub fn Content.names_no_consent(self) -> Bool { @kind is :sensitive and @consents.is_empty() }
+
 pub type Note = Text
   where not it.is_blank() and it.char_count() <= 1_000,
     "Say what has to change, in up to 1,000 characters."
@@ -142,4 +144,28 @@ pub fn can_follow(questions: [Question], from: Size, skip: Skip) -> Bool {
 
   :to(id) = skip else return true
   position_of(questions, id) is some(target) and target > from
+}
+
+// The positions of the consent questions that cover the one at `at`. A yes to any of them will do.
+pub fn covering(questions: [Question], at: Size) -> List<Size> {
+  require at < questions.size
+
+  // An interviewer goes by these, so they have to be the ones that the consent check counts.
+  claim every from: Size {
+    result.has(from)
+      == (from < at
+        and questions[from].content.kind is :consent
+        and questions[at].content.kind is :sensitive
+        and questions[at].content.consents.has(questions[from].id))
+  }
+
+  List<Size>.filled_by(at, from => from).filter(from => covers(questions, from, at))
+}
+
+pub fn covers(questions: [Question], from: Size, to: Size) -> Bool {
+  (asking, asked) = (questions[from], questions[to].content)
+  from < to
+    and asking.content.kind is :consent
+    and asked.kind is :sensitive
+    and asked.consents.has(asking.id)
 }

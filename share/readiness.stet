@@ -6,7 +6,7 @@ import ./question { can_follow, Question }
 
 pub table Condition | title: Str                                  | refusal: Str {
   has_questions     | "The form has questions"                    | "This form has no questions yet."
-  consent           | "Every route to a sensitive question passes a yes to consent" | "A route reaches a sensitive question without a yes to consent."
+  consent           | "Every route to a sensitive question passes a yes to a consent that it names" | "A route reaches a sensitive question without a yes to a consent that it names."
   skips             | "Every skip leads somewhere"                | "An answer skips to a question that has been removed."
   approvals         | "Every question that needs approval has it" | "A question still needs the officer's approval."
 }

@@ -48,6 +48,7 @@
 .question-body { display: grid; flex: 1; gap: .45rem; min-width: 0; overflow-wrap: anywhere }
 .question h3 { margin: 0; font-size: 1rem; font-weight: 550; line-height: 1.4 }
 .question-facts { display: flex; flex-wrap: wrap; gap: .3rem .5rem; align-items: center; margin: 0; color: var(--muted-foreground); font-size: .82rem }
+.needs { margin: 0; color: var(--sensitive); font-size: .85rem; font-weight: 550 }
 .question-buttons { display: flex; gap: .25rem; align-items: center }
 .answers { display: flex; flex-wrap: wrap; gap: .35rem; padding: 0; margin: 0; list-style: none }
 .answers li { margin: 0; padding: .15rem .6rem; border: 1px solid var(--border); border-radius: .8rem; font-size: .85rem }
@@ -164,6 +165,7 @@ aside .card p { margin: 0 }
 .checklist svg { flex: none; width: 1.3rem; height: 1.3rem }
 .checklist h3 { margin: 0; font-size: .95rem; font-weight: 550 }
 .checklist p { margin: .3rem 0 0 }
+.checklist .needs { display: block }
 .checklist small { color: var(--muted-foreground) }
 .met > svg { color: var(--success) }
 .unmet > svg { color: var(--destructive) }

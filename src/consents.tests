@@ -1,5 +1,6 @@
 // Consent for one thing isn't consent for another.
 import calls { Seen }
+import test_tabs { css }
 import server/scenarios
 import ../share/findings { Findings }
 import ../share/question { Content }
@@ -39,7 +40,8 @@ test "a family that refuses health questions, and agrees to a photo, isn't asked
     photo = office.add(office.bo, yes_or_no("Photo?", :consent, no: :end))
     hiv = office.add(office.ann, hiv_naming([health]))
     for id in [health, photo, hiv] { office.approve(id) }
-    expect office.release() fails e and e.message.contains("without a yes to consent")
+    expect office.release() fails e
+      and e.message.contains("without a yes to a consent that it names")
     expect bypasses(office) == ["Health? No, Photo? Yes"]
 
     office.rewrite(office.ann, health, yes_or_no("Health?", :consent, no: :end))
@@ -114,7 +116,8 @@ test "a named consent that's removed, unmarked or moved later covers nothing, an
     }
 
     expect office.question(hiv).review is :approved(_)
-    expect office.release() fails e and e.message.contains("without a yes to consent")
+    expect office.release() fails e
+      and e.message.contains("without a yes to a consent that it names")
   })
 }
 
@@ -153,5 +156,78 @@ test "only an earlier consent question can be named, though one that has gone ma
     remove(office, health)
     office.rewrite(office.ann, hiv, Content { ..hiv_naming([health]), seconds: 30 })
     expect office.add(office.ann, hiv_naming([health])) fails e and e.message == refusal
+  })
+}
+
+// ## Through the page
+
+test "a yes to the wrong consent is a bypass in the diagram and in a rehearsal, until it's mended"
+    with test_tabs {
+  play(() => {
+    office = new_office()
+    health = office.add(office.ann, yes_or_no("Health?", :consent))
+    photo = office.add(office.bo, yes_or_no("Photo?", :consent, no: :end))
+    hiv = office.add(office.ann, hiv_naming([health]))
+    tab = office.open(office.omar, "routes")
+    expect tab.texts(css(".bypasses small")) == ["Q1 “No” → Q2 “Yes” → Q3"]
+    expect tab.texts(css(".bypasses .needs")) == ["Needs a yes to Q1"]
+    expect tab.texts(css(".exit.lit")) == ["No → Q2", "Yes ✓ consent"]
+
+    warning = "This is sensitive, and the family hasn't given consent."
+    tab.click("Rehearse")
+    for answer in ["No", "Yes"] { tab.click(answer) }
+    expect tab.is_visible(warning)
+    for answer in ["Start again", "Yes", "Yes"] { tab.click(answer) }
+    expect tab.is_visible("HIV?") and not tab.is_visible(warning)
+
+    office.rewrite(office.ann, health, yes_or_no("Health?", :consent, no: :end))
+    for id in [health, photo, hiv] { office.approve(id) }
+    office.release()
+    paper = office.open(office.ann, "paper")
+    expect paper.texts(css(".tick")) == [
+      "Yes (gives consent)", "No → End the interview",
+      "Yes (gives consent)", "No → End the interview",
+      "Yes", "No",
+    ]
+    expect paper.texts(css(".paper li:last-child small"))
+      == ["Sensitive. Needs a yes to Q1, with no consent refused since."]
+  })
+}
+
+test "every screen, and a refused release, says that a question names no consent" with test_tabs {
+  play(() => {
+    office = new_office()
+    health = office.add(office.ann, yes_or_no("Health?", :consent, no: :end))
+    hiv = office.add(office.ann, hiv_naming([]))
+    for id in [health, hiv] { office.approve(id) }
+    expect bypasses(office) == ["Health? Yes"]
+    expect office.release() fails e and e.message.ends_with("that it names. Q2 names no consent.")
+    for screen in ["questions", "routes", "rehearse", "approvals", "release", "questions/{hiv}"] {
+      tab = office.open(office.ann, screen)
+      if screen == "rehearse" { tab.click("Yes") }
+      expect tab.texts(css(".needs")) == ["Names no consent"]
+    }
+
+    expect office.open(office.ann, "paper")
+      .is_visible("Sensitive. Names no consent, so don't ask it.")
+    editor = office.open(office.ann, "new")
+    editor.type("Question, as it's read aloud", "Pregnant?")
+    editor.click("Sensitive")
+    expect editor.texts(css(".preview .alert"))
+      == ["Q3 could be asked without consent, which stops a release. Q3 names no consent."]
+  })
+}
+
+test "the paper copy gives only the named consents that still cover a question" with test_tabs {
+  play(() => {
+    office = new_office()
+    consents = List.filled_by(4, _ => office.add(office.ann, yes_or_no("May we?", :consent)))
+    _ = office.add(office.bo, hiv_naming(consents[1..]))
+    _ = office.add(office.bo, hiv_naming(consents[2..3]))
+    office.ann.send(Server.questions.move(office.form_id, consents[2], none))
+    expect office.open(office.ann, "paper").texts(css(".paper small"))[3..5] == [
+      "Sensitive. Needs a yes to Q2 or Q3, with no consent refused since.",
+      "Sensitive. The consents that it names no longer cover it, so don't ask it.",
+    ]
   })
 }

@@ -45,7 +45,8 @@ test "a question that's moved ahead of consent keeps its approval, but stops the
     (consent, illness) = fill_and_approve(office)
     move(office, office.bo, illness, consent)
     expect office.question(illness).review is :approved(_)
-    expect office.release() fails e and e.message.contains("without a yes to consent")
+    expect office.release() fails e
+      and e.message.contains("without a yes to a consent that it names")
     move(office, office.bo, illness, none)
     office.release()
     expect move(office, office.cora, illness, consent) fails e

@@ -1,6 +1,8 @@
 // Releasing a form to the field, after which it never changes, and starting its next version.
 import calls { Seen }
 import server/backend { Tx, User }
+import ../share/consent
+import ../share/question { Question }
 import ../share/readiness
 import ./access
 import ./state { Form, Release, State }
@@ -22,10 +24,22 @@ export mutation release(
     form.revision,
     "This form has changed since you opened it. Look it over, and then release it again.",
   )
-  if readiness.first_unmet(form.questions) is some(unmet) { fail calls.invalid(unmet.refusal) }
+  if readiness.first_unmet(form.questions) is some(unmet) {
+    fail calls.invalid("{unmet.refusal}{cause_of_bypass(form.questions)}")
+  }
 
   form.release = Release { coordinator_id: user.id, at: tx.now }
   db.save(edit tx, form_id, form, :released)
+}
+
+fn cause_of_bypass(questions: [Question]) -> Text {
+  for at, found in consent.bypasses(questions) {
+    if found is not none and questions[at].content.names_no_consent() {
+      return " Q{at + 1} names no consent."
+    }
+  }
+
+  ""
 }
 
 // Returns the next version's id. If another coordinator has just started it, that's the one.

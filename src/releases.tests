@@ -31,7 +31,8 @@ test "another team's skip over the consent question stops the release, until it'
     office = new_office()
     (consent, illness) = fill_and_approve(office)
     met = office.add(office.bo, yes_or_no("Met before?", yes: :to(illness)), before: consent)
-    expect office.release() fails e and e.message.contains("without a yes to consent")
+    expect office.release() fails e
+      and e.message.contains("without a yes to a consent that it names")
     office.rewrite(office.bo, met, yes_or_no("Met before?", yes: :to(consent)))
     office.release()
     expect office.shown().release is not none
@@ -44,9 +45,11 @@ test "a refusal that carries on, or a consent question that's removed, stops the
     (consent, _) = fill_and_approve(office)
     office.rewrite(office.ann, consent, yes_or_no("May we?", :consent))
     office.approve(consent)
-    expect office.release() fails e and e.message.contains("without a yes to consent")
+    expect office.release() fails e
+      and e.message.contains("without a yes to a consent that it names")
     office.ann.send(Server.questions.remove(office.form_id, Seen.of(office.question(consent))))
-    expect office.release() fails e and e.message.contains("without a yes to consent")
+    expect office.release() fails e
+      and e.message.contains("without a yes to a consent that it names")
   })
 }
 

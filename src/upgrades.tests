@@ -8,7 +8,6 @@ import ../share/question { Review, Verdict }
 import ./account { signed_in }
 import ./helpers { Office, yes_or_no }
 import ./history
-import ./questions
 import ./main
 import ./state { Act, Event }
 

@@ -1,11 +1,11 @@
 // The form as an interviewer takes it to the field.
 import icons { Icon }
 import locale
-import ../../share/question { Question }
+import ../../share/question { covering, Question }
 import ../../src/forms
 import ./form_layout { questions_of }
 import ./open_form { OpenForm }
-import ./words { number, skip_text }
+import ./words { needs_text, number, skip_text }
 
 view PaperScreen(form_id: Text) at "/forms/{form_id}/paper" in OpenForm {
   live shown = await Server.forms.get(form_id)
@@ -47,13 +47,21 @@ view PaperQuestion(all: [Question], at: Size, one: Question) {
     <div>
       match one.content.kind {
         :consent => <small>"Consent: read this out in full"</small>
-        :sensitive => <small>"Sensitive: ask only if they've given consent"</small>
+        :sensitive => <small>
+          "Sensitive. {needs_text(all, at)}"
+          if covering(all, at).is_empty() {
+            ", so don't ask it."
+          } else {
+            ", with no consent refused since."
+          }
+        </small>
         :ordinary => {}
       }
       <h2 dir="auto">{one.content.wording}</h2>
       for answer in one.content.answers {
         <p class="tick">
           <bdi>{answer.label}</bdi>
+          if one.content.kind is :consent and answer.gives_consent { <em>" (gives consent)"</em> }
           if skip_text(all, at, answer.skip) is some(skip) { <b>" → {skip}"</b> }
         </p>
       }

@@ -3,7 +3,7 @@ import icons { Icon }
 import ../../share/findings { Findings }
 import ../../share/question { position_of, Question }
 import ./figures { TimeBar }
-import ./words { numbers, time_text }
+import ./words { number, numbers, time_text }
 
 // `proposed` is the form with the author's change in it, or none while their fields aren't valid.
 pub view Preview(saved: [Question], proposed: List<Question>?, target_minutes: Int) {
@@ -37,6 +37,7 @@ view Effects(saved: [Question], was: Findings, all: [Question], target_minutes: 
   if not @exposed.is_empty() {
     <p class="alert danger">
       "{numbers(@exposed)} could be asked without consent, which stops a release."
+      for at in @exposed if all[at].content.names_no_consent() { " {number(at)} names no consent." }
     </p>
   } else if @found.bypasses.is_empty() and not was.bypasses.is_empty() {
     <p class="alert success">"No route will bypass consent any more."</p>

@@ -5,7 +5,7 @@ import router
 import ../../share/findings { Findings }
 import ../../share/question { can_follow, Kind, Question }
 import ../../src/forms { Item }
-import ./words { number, skip_text, time_text }
+import ./words { needs_text, number, skip_text, time_text }
 
 // `children` are the buttons that go at its top.
 pub view QuestionCard(questions: [Question], found: Findings, item: Item, children: view()) {
@@ -27,6 +27,7 @@ pub view QuestionCard(questions: [Question], found: Findings, item: Item, childr
         <RouteBadge found={found} at={@at}/>
         <span>"{@content.team} · {item.author} · {time_text(@content.seconds)}"</span>
       </p>
+      if @content.kind is :sensitive { <p class="needs">{needs_text(questions, @at)}</p> }
       <ul class="answers">
         for answer in @content.answers {
           <li class.broken={not can_follow(questions, @at, answer.skip)}>

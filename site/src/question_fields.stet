@@ -84,6 +84,7 @@ view ConsentFields(edit content: Draft<Content>, all: [Question], at: Size) {
         <bdi>{consent_text(all, at, id)}</bdi>
       </label>
     }
+    if @content.consents.is_empty() { <p class="needs">"Names no consent"</p> }
   </fieldset>
 }
 

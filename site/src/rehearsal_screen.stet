@@ -6,7 +6,7 @@ import ../../src/forms
 import ./figures { TimeBar }
 import ./form_layout { FormLayout, questions_of }
 import ./question_card { KindBadge }
-import ./words { number, shortened, time_text }
+import ./words { needs_text, number, shortened, time_text }
 
 view RehearsalScreen(form_id: Text) at "/forms/{form_id}/rehearse" in FormLayout {
   live shown = await Server.forms.get(form_id)
@@ -27,7 +27,7 @@ view RehearsalScreen(form_id: Text) at "/forms/{form_id}/rehearse" in FormLayout
     <div class="with-aside">
       <div id="prompt" class="card stack prompt" tabindex="-1">
         if @all.get(@progress.at) is some(asked) {
-          <Prompt asked={asked} progress={@progress} on.pick={answer(value)}/>
+          <Prompt all={@all} asked={asked} progress={@progress} on.pick={answer(value)}/>
         } else {
           <h2>"That's the end of the interview."</h2>
           <p>
@@ -54,10 +54,13 @@ view RehearsalScreen(form_id: Text) at "/forms/{form_id}/rehearse" in FormLayout
   }
 }
 
-view Prompt(asked: Question, progress: Progress, on.pick: Pick) {
+view Prompt(all: [Question], asked: Question, progress: Progress, on.pick: Pick) {
   <p class="row kind-{asked.content.kind.name}">
     <span class="question-number">{number(progress.at)}</span>
     <KindBadge kind={asked.content.kind}/>
+    if asked.content.kind is :sensitive {
+      <span class="needs">{needs_text(all, progress.at)}</span>
+    }
   </p>
   <h2 dir="auto">{asked.content.wording}</h2>
   if progress.is_bypass {

@@ -4,12 +4,13 @@ import locale
 import router
 import widgets/dialog
 import ../../share/findings { Findings }
+import ../../share/question { Question }
 import ../../share/readiness { Condition }
 import ../../src/forms { ShownForm, ShownRelease }
 import ../../src/releases
 import ./form_layout { FormLayout, questions_of }
 import ./open_form
-import ./words { number, numbers, shortened, time_text }
+import ./words { needs_text, number, numbers, shortened, time_text }
 
 view ReleaseScreen(form_id: Text) at "/forms/{form_id}/release" in FormLayout {
   live shown = await Server.forms.get(form_id)
@@ -23,6 +24,7 @@ view ReleaseScreen(form_id: Text) at "/forms/{form_id}/release" in FormLayout {
       for condition in Condition.all key condition {
         <CheckRow
           shown={@shown}
+          all={@all}
           condition={condition}
           is_met={not @unmet.has(condition)}
           culprits={@found.culprits(condition)}
@@ -59,7 +61,13 @@ fn cautions_for(shown: ShownForm, found: Findings) -> List<Text> {
   cautions
 }
 
-view CheckRow(shown: ShownForm, condition: Condition, is_met: Bool, culprits: [Size]) {
+view CheckRow(
+  shown: ShownForm,
+  all: [Question],
+  condition: Condition,
+  is_met: Bool,
+  culprits: [Size],
+) {
   <li class={if is_met { "met" } else { "unmet" }}>
     <Icon name={if is_met { icons.circle_check } else { icons.circle_x }}/>
     <div>
@@ -73,6 +81,7 @@ view CheckRow(shown: ShownForm, condition: Condition, is_met: Bool, culprits: [S
           <a href="/forms/{shown.id}/questions#q-{item.question.id}">{number(at)}</a>
           " {shortened(item.question.content.wording)} "
           <small>{item.author}</small>
+          if condition is :consent { <span class="needs">{needs_text(all, at)}</span> }
         </p>
       }
     </div>

@@ -8,7 +8,7 @@ import ../../share/timing { Timed }
 import ../../src/forms
 import ./diagram { RouteDiagram }
 import ./form_layout { FormLayout, questions_of }
-import ./words { number, numbers, route_text, time_text }
+import ./words { needs_text, number, numbers, route_text, time_text }
 
 // What stands out in the diagram. A bypass has the id of the sensitive question that it reaches.
 type Highlight = longest | shortest | all_bypasses | bypass(Text)
@@ -84,7 +84,7 @@ view ConsentCard(all: [Question], found: Findings, highlight: Highlight, on.choo
   <div class="card stack bypasses">
     if found.bypasses.is_empty() {
       <h2 class="success"><Icon name={icons.shield_check}/>"Consent comes first"</h2>
-      <p>"No route reaches a sensitive question without a yes to consent."</p>
+      <p>"No route reaches a sensitive question without a yes to a consent that it names."</p>
     } else {
       <h2 class="danger"><Icon name={icons.shield_alert}/>"Consent can be bypassed"</h2>
       <Choice is_on={highlight is :all_bypasses} on.click={on.choose(:all_bypasses)}>
@@ -95,6 +95,7 @@ view ConsentCard(all: [Question], found: Findings, highlight: Highlight, on.choo
         <Choice is_on={highlight == :bypass(id)} on.click={on.choose(:bypass(id))}>
           <b>"One route to {number(bypass.to)}"</b>
           <small>{route_text(all, bypass.route, bypass.to)}</small>
+          <span class="needs">{needs_text(all, bypass.to)}</span>
         </Choice>
       }
     }

@@ -1,6 +1,6 @@
 // How the screens write numbers, times and skips.
 import ../../share/interview { destination, Step }
-import ../../share/question { can_follow, position_of, Question, Skip }
+import ../../share/question { can_follow, covering, position_of, Question, Skip }
 
 // A question goes by its place in the form, so its number changes as others are added.
 pub fn number(at: Size) -> Text { "Q{at + 1}" }
@@ -49,6 +49,14 @@ pub fn skip_text(questions: [Question], from: Size, skip: Skip) -> Text? {
     :to(id) if position_of(questions, id) is some(target) => "Go to {number(target)}"
     :to(_) => "Skips to a removed question"
   }
+}
+
+// Tells which consent the sensitive question at `at` needs, or else why none would do.
+pub fn needs_text(questions: [Question], at: Size) -> Text {
+  if questions[at].content.names_no_consent() { return "Names no consent" }
+  consents = covering(questions, at)
+  if consents.is_empty() { return "The consents that it names no longer cover it" }
+  "Needs a yes to {consents.map(number).join(" or ")}"
 }
 
 // Tells a consent that the question at `at` names, and says why if it doesn't cover that question.
