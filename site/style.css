@@ -93,7 +93,12 @@
 .pile + .pile > hgroup { margin-top: 1.4rem }
 .alert + .piles { margin-top: 1.5rem }
 .changes { display: grid; gap: .25rem; padding: .75rem 1rem; border-top: 1px solid var(--border); border-radius: 0 0 var(--radius) var(--radius); background: var(--muted) }
-.changes p { margin-block: 0 }
+.changes p, .coverage p { max-width: none; margin-block: 0; overflow-wrap: anywhere }
+.coverage { display: grid; gap: .4rem; justify-items: start; padding: .75rem 1rem; border-top: 1px solid var(--border); overflow-wrap: anywhere }
+.coverage > ul { display: grid; gap: .5rem; padding: 0; margin: 0; list-style: none }
+.coverage > ul:empty { display: none }
+.coverage > ul > li { display: grid; gap: .3rem; margin: 0 }
+.coverage bdi { white-space: pre-line }
 .note { margin: 0; padding: .5rem .75rem; border-radius: var(--radius); background: var(--destructive-soft); white-space: pre-line }
 
 /* The list of forms */

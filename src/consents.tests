@@ -231,3 +231,60 @@ test "the paper copy gives only the named consents that still cover a question" 
     ]
   })
 }
+
+test "the officer sees which consents a question has begun or ceased to name" with test_tabs {
+  play(() => {
+    office = new_office()
+    asking = yes_or_no("Health?", :consent, no: :end)
+    health = office.add(office.ann, asking)
+    hiv = office.add(office.ann, hiv_naming([]))
+    for id in [health, hiv] { office.approve(id) }
+    office.rewrite(office.ann, hiv, hiv_naming([health]))
+    expect bypasses(office).is_empty() and waiting(office) == ["HIV?"]
+    tab = office.open(office.omar, "approvals")
+    since = "Changes since it was last approved:"
+    expect tab.texts(css(".changes > *")) == [since, "Now names: Q1: Health?"]
+    tab.click("Approve Q2")
+
+    remove(office, health)
+    again = office.add(office.ann, asking, before: hiv)
+    expect bypasses(office) == ["Health? Yes"] and waiting(office) == ["Health?"]
+    tab.reload()
+    expect tab.texts(css(".coverage p")) == [
+      "It covers no question.",
+      "The consents that it names:",
+      "A removed question (covers nothing)",
+    ]
+
+    office.rewrite(office.ann, hiv, Content { ..hiv_naming([again]), wording: "TB?" })
+    tab.reload()
+    expect tab.texts(css(".changes > p"))
+      == [since, "Now names: Q1: Health?", "No longer names: A removed question (covers nothing)"]
+    expect tab.has_text(css(".changes ins"), "TB")
+  })
+}
+
+test "the officer reads each named consent in full, and what each consent covers" with test_tabs {
+  play(() => {
+    office = new_office()
+    wording =
+      "We would like to ask about health. Saying no won't affect the help that you get. May we?"
+    health = office.add(office.bo, yes_or_no(wording, :consent, no: :end))
+    photo = office.add(office.bo, yes_or_no("Photo?", :consent))
+    office.approve(office.add(office.ann, hiv_naming([health, photo])))
+    for _ in 0..10 { _ = office.add(office.ann, hiv_naming([health])) }
+    office.approve(health)
+    office.send_back(photo, "Of what?")
+    tab = office.open(office.omar, "approvals")
+    expect tab.texts(css(".pile-sent_back .coverage li")) == ["Q3: HIV?"]
+    named = ".pile-approved .review:has(.kind-sensitive) .coverage"
+    expect tab.texts(css("{named} li p"))
+      == ["Q1: {wording} Approved by omar", "Q2: Photo? Sent back"]
+    expect tab.texts(css("{named} .answers li"))
+      == ["Yes ✓ Gives consent", "No → End the interview", "Yes ✓ Gives consent", "No"]
+
+    tab.click("Show the other 1")
+    expect tab.texts(css(".pile-approved .review:has(.kind-consent) .coverage li"))
+      == List.filled_by(11, n => "Q{n + 3}: HIV?")
+  })
+}

@@ -8,6 +8,7 @@ import ../../src/forms { Item }
 import ../../src/history
 import ../../src/reviews
 import ./changes { Changes }
+import ./coverage { Coverage }
 import ./form_layout { FormLayout, questions_of }
 import ./question_card { EditLink, QuestionCard }
 import ./words { number }
@@ -51,6 +52,7 @@ view ApprovalsScreen(form_id: Text) at "/forms/{form_id}/approvals" in FormLayou
         }
         <div class="review">
           <ReviewRow form_id={form_id} all={@all} found={@found} item={item}/>
+          <Coverage all={@all} items={@shown.items} at={item.at}/>
           if pile is :waiting
               and @decided.first_where(one => one.id == item.question.id) is some(earlier) {
             <Changes all={@all} item={item} decided={earlier}/>

@@ -28,23 +28,29 @@ pub view QuestionCard(questions: [Question], found: Findings, item: Item, childr
         <span>"{@content.team} · {item.author} · {time_text(@content.seconds)}"</span>
       </p>
       if @content.kind is :sensitive { <p class="needs">{needs_text(questions, @at)}</p> }
-      <ul class="answers">
-        for answer in @content.answers {
-          <li class.broken={not can_follow(questions, @at, answer.skip)}>
-            <bdi>{answer.label}</bdi>
-            if @content.kind is :consent and answer.gives_consent {
-              <b class="yes">" ✓ Gives consent"</b>
-            }
-            if skip_text(questions, @at, answer.skip) is some(skip) { <b>" → {skip}"</b> }
-          </li>
-        }
-      </ul>
+      <AnswerList questions={questions} at={@at}/>
       if item.question.review is :sent_back(verdict) {
         <p class="note" dir="auto"><b>"{item.officer else ""}: "</b>{verdict.note}</p>
       }
     </div>
     <div class="question-buttons">children()</div>
   </div>
+}
+
+pub view AnswerList(questions: [Question], at: Size) {
+  live content = questions[at].content
+
+  <ul class="answers">
+    for answer in @content.answers {
+      <li class.broken={not can_follow(questions, at, answer.skip)}>
+        <bdi>{answer.label}</bdi>
+        if @content.kind is :consent and answer.gives_consent {
+          <b class="yes">" ✓ Gives consent"</b>
+        }
+        if skip_text(questions, at, answer.skip) is some(skip) { <b>" → {skip}"</b> }
+      </li>
+    }
+  </ul>
 }
 
 pub view KindBadge(kind: Kind) {

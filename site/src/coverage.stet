@@ -1,0 +1,65 @@
+// Shows an officer the consents that a sensitive question names, and the questions that a consent
+// covers, so that they can judge whether its words really do.
+import ../../share/question { covers, position_of, Question }
+import ../../src/forms { Item }
+import ./question_card { AnswerList, ReviewBadge }
+import ./words { consent_text, number }
+
+pub view Coverage(all: [Question], items: [Item], at: Size) {
+  match all[at].content.kind {
+    :sensitive => <NamedConsents all={all} items={items} at={at}/>
+    :consent => <CoveredQuestions all={all} at={at}/>
+    :ordinary => {}
+  }
+}
+
+view NamedConsents(all: [Question], items: [Item], at: Size) {
+  live named =
+    all[at].content.consents.map(id => (position_of(all, id) else all.size, copy id)).sorted()
+
+  if not @named.is_empty() {
+    <div class="coverage">
+      <p class="muted">"The consents that it names:"</p>
+      <FoldedList count={@named.size}>
+        view row(i) {
+          (from, id) = @named[i]
+          <p>
+            <bdi>{consent_text(all, at, id)}</bdi>" "
+            if items.get(from) is some(item) { <ReviewBadge item={item}/> }
+          </p>
+          if from < all.size { <AnswerList questions={all} at={from}/> }
+        }
+      </FoldedList>
+    </div>
+  }
+}
+
+view CoveredQuestions(all: [Question], at: Size) {
+  live covered = List<Size>.filled_by(all.size, to => to).filter(to => covers(all, at, to))
+
+  <div class="coverage">
+    <p class="muted">
+      if @covered.is_empty() { "It covers no question." } else { "The questions that it covers:" }
+    </p>
+    <FoldedList count={@covered.size}>
+      view row(i) {
+        <p><bdi>"{number(@covered[i])}: {all[@covered[i]].content.wording}"</bdi></p>
+      }
+    </FoldedList>
+  </div>
+}
+
+// Hundreds of questions can each name hundreds of consents, which is too much to draw at once.
+const rows_at_first = 10
+
+view FoldedList(count: Size, row: view(Size)) {
+  var is_unfolded = false
+  live shown = if @is_unfolded { count } else { min(count, rows_at_first) }
+
+  <ul>
+    for i in 0..@shown key i { <li>row(i)</li> }
+  </ul>
+  if @shown < count {
+    <button class="small" on.click={@is_unfolded = true}>"Show the other {count - @shown}"</button>
+  }
+}
