@@ -25,14 +25,6 @@ fn bypasses(office: Office) -> List<Text> {
   )
 }
 
-fn waiting(office: Office) -> List<Text> {
-  office.questions().filter(one => one.review is :waiting).map(one => Text(one.content.wording))
-}
-
-fn remove(office: Office, id: Str) {
-  office.ann.send(Server.questions.remove(office.form_id, Seen.of(office.question(id))))
-}
-
 test "a family that refuses health questions, and agrees to a photo, isn't asked about HIV" {
   play(() => {
     office = new_office()
@@ -45,7 +37,7 @@ test "a family that refuses health questions, and agrees to a photo, isn't asked
     expect bypasses(office) == ["Health? No, Photo? Yes"]
 
     office.rewrite(office.ann, health, yes_or_no("Health?", :consent, no: :end))
-    expect bypasses(office).is_empty() and waiting(office) == ["Health?"]
+    expect bypasses(office).is_empty() and office.waiting() == ["Health?"]
     office.approve(health)
     office.release()
   })
@@ -60,7 +52,7 @@ test "refusing any consent takes back an earlier yes, until that consent is move
     for id in [health, photo, hiv] { office.approve(id) }
     expect bypasses(office) == ["Health? Yes, Photo? No"]
     office.bo.send(Server.questions.move(office.form_id, photo, none))
-    expect bypasses(office).is_empty() and waiting(office).is_empty()
+    expect bypasses(office).is_empty() and office.waiting().is_empty()
     office.release()
   })
 }
@@ -105,9 +97,9 @@ test "a named consent that's removed, unmarked or moved later covers nothing, an
     for id in [health, hiv] { office.approve(id) }
     expect bypasses(office).is_empty()
     match each(Lapse.all) {
-      :removed => remove(office, health)
+      :removed => office.remove(office.ann, health)
       :written_again => {
-        remove(office, health)
+        office.remove(office.ann, health)
         office.approve(office.add(office.ann, asking, before: hiv))
         expect bypasses(office) == ["Health? Yes"]
       }
@@ -153,7 +145,7 @@ test "only an earlier consent question can be named, though one that has gone ma
       expect office.add(office.ann, wrong, before: hiv) fails e and e.message == refusal
     }
 
-    remove(office, health)
+    office.remove(office.ann, health)
     office.rewrite(office.ann, hiv, Content { ..hiv_naming([health]), seconds: 30 })
     expect office.add(office.ann, hiv_naming([health])) fails e and e.message == refusal
   })
@@ -240,15 +232,15 @@ test "the officer sees which consents a question has begun or ceased to name" wi
     hiv = office.add(office.ann, hiv_naming([]))
     for id in [health, hiv] { office.approve(id) }
     office.rewrite(office.ann, hiv, hiv_naming([health]))
-    expect bypasses(office).is_empty() and waiting(office) == ["HIV?"]
+    expect bypasses(office).is_empty() and office.waiting() == ["HIV?"]
     tab = office.open(office.omar, "approvals")
     since = "Changes since it was last approved:"
     expect tab.texts(css(".changes > *")) == [since, "Now names: Q1: Health?"]
     tab.click("Approve Q2")
 
-    remove(office, health)
+    office.remove(office.ann, health)
     again = office.add(office.ann, asking, before: hiv)
-    expect bypasses(office) == ["Health? Yes"] and waiting(office) == ["Health?"]
+    expect bypasses(office) == ["Health? Yes"] and office.waiting() == ["Health?"]
     tab.reload()
     expect tab.texts(css(".coverage p")) == [
       "It covers no question.",

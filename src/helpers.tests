@@ -62,6 +62,10 @@ pub fn Office.rewrite(self, author: TestClient, id: Str, content: Content) {
   _ = author.send(Server.questions.update(@form_id, id, Edit.of(@question(id).content, content)))
 }
 
+pub fn Office.remove(self, author: TestClient, id: Str) {
+  author.send(Server.questions.remove(@form_id, Seen.of(@question(id))))
+}
+
 pub fn Office.approve(self, id: Str) {
   @omar.send(Server.reviews.approve(@form_id, Seen.of(@question(id))))
 }
@@ -79,6 +83,10 @@ pub fn Office.shown(self) -> ShownForm { @cora.send(Server.forms.get(@form_id)) 
 pub fn Office.questions(self) -> List<Question> { @shown().items.map(item => copy item.question) }
 
 pub fn Office.wordings(self) -> List<Text> { @questions().map(one => Text(one.content.wording)) }
+
+pub fn Office.waiting(self) -> List<Text> {
+  @questions().filter(one => one.review is :waiting).map(one => Text(one.content.wording))
+}
 
 pub fn Office.question(self, id: Str) -> Question {
   copy (@questions().first_where(one => one.id == id) else panic("it isn't in the form"))
