@@ -54,6 +54,15 @@ pub fn still_needs_approval(was: [Question], now: [Question]) -> Bool {
   })
 }
 
+// A question by one of these authors only goes without approval if this change didn't write it.
+pub fn reviews_what_they_write(author_ids: [Text], was: [Question], now: [Question]) -> Bool {
+  now.all(
+    one => one.review is not :not_needed
+      or not author_ids.has(one.author_id)
+      or was.any(other => other.id == one.id and other.content == one.content)
+  )
+}
+
 // An edit leaves a question with no verdict. Without one, only a new verdict changes its review.
 pub fn resets_only_edits(was: [Question], now: [Question]) -> Bool {
   now.all(one => {

@@ -22,6 +22,7 @@ export mutation approve(
 }
 
 // This also withdraws an approval, or stops a question that its author didn't mark as sensitive.
+// The form remembers the author, who could otherwise remove the question and write it again.
 export mutation send_back(
   user: User,
   edit db: State,
@@ -36,6 +37,8 @@ export mutation send_back(
   at = access.question_at(db, user, form, seen.value.id, :send_back)
   seen.check_unchanged(form.questions[at])
   form.questions[at].review = :sent_back(Verdict { officer_id: user.id, at: tx.now, note })
+  author_id = form.questions[at].author_id
+  if not form.sent_back_authors.has(author_id) { form.sent_back_authors.push(author_id) }
   db.save(edit tx, form_id, form, :sent_back, question: form.questions[at])
 }
 

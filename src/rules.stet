@@ -93,6 +93,28 @@ pub fn resets_only_edited_questions(before: State, after: State) -> Bool {
   })
 }
 
+pub fn remembers_send_backs(actor: Actor, before: State, after: State) -> Bool {
+  after.forms.all_changes(before.forms, (_, was, now) => {
+    form = now else return true
+    (listed, earlier) = (sent_back_in(was), questions_in(was))
+    refused = form.questions.filter(one => one.review is :sent_back(_))
+    listed.all(id => form.sent_back_authors.has(id))
+      and refused.all(one => {
+        form.sent_back_authors.has(one.author_id)
+          or earlier.any(other => other.id == one.id and other.review == one.review)
+      })
+      and form.sent_back_authors.all(id => {
+        listed.has(id) or (actor.role is :officer and refused.any(one => one.author_id == id))
+      })
+  })
+}
+
+pub fn reviews_after_send_backs(before: State, after: State) -> Bool {
+  after.forms.all_changes(before.forms, (_, was, now) => {
+    question_rules.reviews_what_they_write(sent_back_in(was), questions_in(was), questions_in(now))
+  })
+}
+
 pub fn has_distinct_ids(before: State, after: State) -> Bool {
   after.forms.all_changes(before.forms, (_, _, now) => {
     question_rules.has_distinct_ids(questions_in(now))
@@ -133,4 +155,8 @@ pub fn each_form(before: State, after: State, holds: fn([Question], [Question]) 
 
 fn questions_in(form: read Form?) -> [Question] {
   if form is some(saved) { saved.questions } else { [] }
+}
+
+fn sent_back_in(form: read Form?) -> [Text] {
+  if form is some(saved) { saved.sent_back_authors } else { [] }
 }

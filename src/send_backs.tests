@@ -33,3 +33,59 @@ test "a question that's sent back, removed and written again unmarked isn't rele
     other.release()
   })
 }
+
+type Action = add | reword | remove | send_back | approve
+
+// `pick` chooses the author of a new question, or else the question to act on.
+data Move { action: Action, pick: u8 }
+
+test "a draft waits for just what's been sent back, or written since its author was" (
+  moves: [Move; 12],
+) {
+  set_time_limit(2m)
+  play(() => {
+    office = new_office()
+    authors = [copy office.ann, copy office.bo]
+    var written = List<(Text, Int)>(), were_sent_back = Set<Int>(), unapproved = Set<Text>()
+    for n, move in moves {
+      content = yes_or_no("Question {n}?")
+      if move.action is :add or written.is_empty() {
+        by = Int(move.pick % 2)
+        id = office.add(authors[by], content)
+        written.push((id, by))
+        if were_sent_back.has(by) { unapproved.add(id) }
+      } else {
+        at = move.pick % written.size
+        (id, by) = copy written[at]
+        match move.action {
+          :reword => {
+            office.rewrite(authors[by], id, content)
+            if were_sent_back.has(by) { unapproved.add(id) }
+          }
+          :remove => {
+            office.remove(authors[by], id)
+            _ = written.remove(at)
+            unapproved.swap_remove(id)
+          }
+          :send_back if office.question(id).review is not :sent_back(_) => {
+            office.send_back(id, "Don't ask this.")
+            were_sent_back.add(by)
+            unapproved.add(id)
+          }
+          :approve if unapproved.has(id) => {
+            office.approve(id)
+            unapproved.swap_remove(id)
+          }
+          else => {}
+        }
+      }
+
+      for one in office.questions() {
+        expect (one.review is :waiting | :sent_back(_)) == unapproved.has(one.id)
+      }
+    }
+
+    expect office.cora.send(Server.forms.list())[0].is_ready
+      == (unapproved.is_empty() and not written.is_empty())
+  })
+}

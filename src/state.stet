@@ -22,9 +22,10 @@ pub data Form {
   details: Details,
   questions: List<Question> = [],  // in the order that they're asked
   version: Int = 1,
-  previous_id: Text? = none,  // the released form that this began as a copy of
-  release: Release? = none,   // A form is a draft until it has one.
-  revision: Int = 1,          // This goes up with each change.
+  previous_id: Text? = none,           // the released form that this began as a copy of
+  release: Release? = none,            // A form is a draft until it has one.
+  revision: Int = 1,                   // This goes up with each change.
+  sent_back_authors: List<Text> = [],  // Whatever they write in this form needs approval.
   named_at_upgrade: List<Naming> = [],
 }
 
@@ -243,6 +244,18 @@ pub State is saved_state.Stored {
       proved require if before.is_valid() { still_needs_approval }
       proved require if before.is_valid() { only_edits_reset }
     }
+
+    kept_send_backs = tx.keeps_rule(
+      "a form remembers just the authors who have been sent back in it",
+      rules.remembers_send_backs(actor, before, after),
+    )
+    proved require kept_send_backs
+
+    kept_watched = tx.keeps_rule(
+      "whatever an author writes after being sent back needs approval",
+      rules.reviews_after_send_backs(before, after),
+    )
+    proved require kept_watched
 
     // ## Answers
     kept_answers = tx.keeps_rule(

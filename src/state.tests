@@ -149,6 +149,32 @@ test "a question that has needed approval always needs it" {
     == "a question that has needed approval always needs it"
 }
 
+test "a form remembers just the authors who have been sent back in it" {
+  refused = Form { ..draft([illness(:sent_back(by("omar")))]), sent_back_authors: ["ann"] }
+  expect broken_rule("omar", :officer, draft([illness()]), refused) is none
+  (user_id, role, was, now) = each(
+    ("omar", Role.officer, draft([illness()]), Form { ..refused, sent_back_authors: [] }),
+    (
+      "omar",
+      Role.officer,
+      draft([illness()]),
+      Form { ..refused, sent_back_authors: ["ann", "bo"] },
+    ),
+    ("ann", Role.author, refused, draft()),
+  )
+  expect broken_rule(user_id, role, was, now)
+    == "a form remembers just the authors who have been sent back in it"
+}
+
+test "whatever an author writes after being sent back needs approval" {
+  was = Form { ..draft(each([], [water()])), sent_back_authors: ["ann"] }
+  written = Question { ..water(), content: yes_or_no("Religion?") }
+  expect broken_rule("ann", :author, was, Form { ..was, questions: [written] })
+    == "whatever an author writes after being sent back needs approval"
+  waiting = Question { ..written, review: :waiting }
+  expect broken_rule("ann", :author, was, Form { ..was, questions: [waiting] }) is none
+}
+
 fn released(questions: List<Question>, coordinator_id: Str = "cora") -> Form {
   Form { ..draft(questions), release: Release { coordinator_id, at: Moment.epoch() } }
 }
