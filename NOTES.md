@@ -3,7 +3,6 @@
 ## Open questions
 The brief is silent on these. Each has the answer that the app gives today.
 
-- **Must the officer see a form before it's released?** No, only its marked questions. An author whose question is sent back can remove it and add it again unmarked, and it's then released with no approval and no consent. The alternative is for an officer to sign off the whole form.
 - **Does a later "no" take back an earlier "yes"?** It does. Read literally, the brief would let a family that agreed at the start, and then refused a second consent question, be asked sensitive questions anyway. Here the latest answer to a consent question has to be a yes. The cost is that refusing a narrow consent, such as for a photo, also rules out the sensitive questions after it.
 - **Who says that a question asks for consent?** Its author marks it, and the officer has to approve it. Otherwise any yes-or-no question could be made to count.
 - **Is moving a question an edit?** No, so its approval stays. The routes are checked again at release, but its author can move an approved question behind a different consent question. The alternative is for a move to cancel its approval.
@@ -30,6 +29,7 @@ The brief is silent on these. Each has the answer that the app gives today.
 - An edit cancels that question's approval, and no other's. Nothing else puts a question back to waiting.
 - A consent question has an answer that gives consent, and one that doesn't.
 - A question that has needed approval always needs it, so taking off its mark doesn't get it past the officer.
+- Once an officer has sent back one of an author's questions in a draft, whatever that author adds or edits in that draft needs approval, marked or not. Nothing that they write there afterward is released unapproved.
 - A released form never changes.
 - Every change to a form is in its history, which nobody can alter.
 - Nobody approves or releases something that has changed since they saw it. A form's revision goes up with each change.
@@ -50,7 +50,8 @@ The brief is silent on these. Each has the answer that the app gives today.
 - Saving a question or a form's details unchanged isn't an edit.
 - Approve and Send back are stopped once if the question has changed while the queue was open. Release is stopped once if someone else has changed the form since the coordinator opened it, on any of its screens. A reload counts as opening it.
 - An officer can send back any question but their own, even one that's approved or unmarked. It then holds up the release until an officer approves it.
-- A question that's removed and written again is a new one, with no review behind it.
+- A question that's removed and written again is a new one, with no review behind it, and no question names it.
+- A send-back counts against whoever is the question's author at the time, until the draft is released, even if the question is then approved or removed. It doesn't affect their untouched questions, other drafts or the next version. Send-backs that were saved before this rule don't count.
 - An approval stays if its officer leaves or changes role, or if the question is handed over.
 - A released form can have one next version. That's a draft with the same questions and authors, and no approvals.
 - A draft can only be discarded if all its questions are the coordinator's own. Its history goes with it.

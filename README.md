@@ -20,12 +20,13 @@ For a form of any size:
 - The words for a working skip, as on the paper copy, name the question that the routes go to. A skip is only said to lead to a removed question if it does.
 
 For every mutation, including any that's added later:
-- A form is only released by a coordinator, and only if it passes the consent check, has no broken skip, and has every sensitive and consent question approved. A release changes none of its questions or details.
+- A form is only released by a coordinator, and only if it passes the consent check, has no broken skip, and has every question approved that needs it, including each sensitive and consent question. A release changes none of its questions or details.
 - A released form is never changed or removed.
 - Every consent question has an answer that gives consent and one that doesn't. A question is only written if its answers all differ, by more than capitals, outer spaces or how an accent was typed.
 - Nobody edits, removes or takes someone else's question, or adds one in their name. The exceptions are that a coordinator can hand over a leaver's question unchanged, and that a new version copies the last one's.
 - Only an officer approves a question or sends it back, and never their own. An edit cancels that question's verdict. Nothing but its own edit, or a new verdict, changes a question's review.
 - A question that has needed approval always needs it, for as long as it's in the form.
+- A form remembers just the authors who have had a question sent back in it. Whatever they then add or edit there needs approval, so it isn't released without.
 - A form's revision goes up with each change, and its version and the form that it follows never change. A next version has a released form's questions, with no approvals.
 - Only a coordinator starts, renames or discards a form, sets someone else's name or says who has left.
 - Each change to a form adds a line to its history, with who made it and when, and a form is never saved unchanged. No line is altered, or removed unless its form is discarded. What a line says was done is only tested.
@@ -48,7 +49,7 @@ That only a coordinator moves someone else's question. That's in `State.rules` t
 ## What's only tested
 Everything that the page draws, including the diagram's layout, the figures, each team's share and the paper copy. So are signing in, who sees email addresses, that the list of leavers matches the disabled accounts, and that a rehearsal's answers aren't kept. The route searches, the findings, the rehearsal and the diagram's red lines are compared with a slow model that plays every interview. Scenes cover races, lost replies and crashes, and test/largest.py runs a form of 500 questions, and a history of 15,000 lines, on the built server.
 
-Nothing can check that an author has marked a question truthfully, or timed it well. The officer sees the unmarked questions too, and can send any of them back.
+Nothing can check that an author has marked a question truthfully, or timed it well. The officer sees the unmarked questions too, and can send any of them back. That only holds its author to approval in that draft, so a colleague could still write the same question unmarked, and it would be released without.
 
 ## Finding your way around
 - share/ has what a question is and the route searches, which the server and the page both use. Start at interview.stet and consent.stet.

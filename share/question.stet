@@ -62,18 +62,19 @@ pub type Review = not_needed | waiting | approved(Verdict) | sent_back(Verdict)
 pub data Question { key id: Text, author_id: Text, content: Content, review: Review }
   where content.kind is :ordinary or review is not :not_needed
 
-pub fn Question.new(id: Str, author_id: Str, content: Content) -> Question {
+// An unmarked question needs approval too if its author has been sent back in this form.
+pub fn Question.new(id: Str, author_id: Str, content: Content, was_sent_back: Bool = false) -> Question {
   Question {
     id,
     author_id,
     content,
-    review: if content.kind is :ordinary { :not_needed } else { :waiting },
+    review: if content.kind is :ordinary and not was_sent_back { :not_needed } else { :waiting },
   }
 }
 
 // Cancels any approval. A question that has needed one still does, even if it's no longer marked.
-pub fn Question.edited(self, content: Content) -> Question {
-  if @review is :not_needed { return Question(@id, @author_id, content) }
+pub fn Question.edited(self, content: Content, was_sent_back: Bool = false) -> Question {
+  if @review is :not_needed { return Question(@id, @author_id, content, was_sent_back) }
   Question { ..self, content, review: :waiting }
 }
 

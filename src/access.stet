@@ -85,6 +85,9 @@ pub fn question_actions(
   QuestionAction.all.filter(action => refusal_on_question(db, user, saved, asked, action) is none)
 }
 
+// If so, whatever this user adds to the form or edits in it needs approval, marked or not.
+pub fn was_sent_back(user: User, saved: Form) -> Bool { saved.sent_back_authors.has(user.id) }
+
 pub fn check_may_start_forms(user: User) {
   if roles.with_rank(user.role) is not :coordinator {
     fail calls.forbidden("Only a coordinator can start a form.")

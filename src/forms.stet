@@ -47,6 +47,7 @@ pub data ShownForm {
   release: ShownRelease?,
   items: List<Item>,
   actions: List<FormAction>,
+  was_sent_back: Bool,  // whether this user has had a question sent back in it
 }
 
 export query list(user: User, db: State) -> List<FormSummary> {
@@ -110,6 +111,7 @@ export query get(user: User, db: State, id: Text) -> ShownForm {
     }),
     items: List.filled_by(form.questions.size, at => item_at(db, user, form, at)),
     actions: access.form_actions(user, form),
+    was_sent_back: access.was_sent_back(user, form),
   }
 }
 

@@ -25,7 +25,7 @@ export mutation add(
 
   (id, at) = (tx.new_id(), place_before(form.questions, before))
   if position_of(form.questions, id) is not none { panic("the store never repeats an id") }
-  form.questions.insert(at, Question(id, user.id, content))
+  form.questions.insert(at, Question(id, user.id, content, access.was_sent_back(user, form)))
   check_content(form.questions, at, content, already_named: [])
   db.save(edit tx, form_id, form, :added, question: form.questions[at])
   id
@@ -45,7 +45,7 @@ export mutation update(
   if content == form.questions[at].content { return content }
 
   check_content(form.questions, at, content, already_named: form.questions[at].content.consents)
-  form.questions[at] = form.questions[at].edited(content)
+  form.questions[at] = form.questions[at].edited(content, access.was_sent_back(user, form))
   db.save(edit tx, form_id, form, :edited, question: form.questions[at])
   content
 }

@@ -1,10 +1,14 @@
 // What an author writes in a draft after an officer has sent back one of their questions there.
 import calls { Seen }
-import server/scenarios
+import tasks
+import test_tabs { css }
+import server/scenarios { kill, start }
 import ../share/form_details { Details }
 import ./forms
 import ./helpers { new_office, Office, yes_or_no }
+import ./history
 import ./main { play }
+import ./releases
 
 with scenarios
 
@@ -87,5 +91,56 @@ test "a draft waits for just what's been sent back, or written since its author 
 
     expect office.cora.send(Server.forms.list())[0].is_ready
       == (unapproved.is_empty() and not written.is_empty())
+  })
+}
+
+test "a send-back outlasts an approval and a restart, but doesn't reach the next version" {
+  play(() => {
+    office = new_office()
+    water = office.add(office.ann, yes_or_no("Water?"))
+    office.send_back(water, "Why?")
+    office.approve(water)
+    kill()
+    start([])
+    food = office.add(office.ann, yes_or_no("Food?"))
+    expect office.waiting() == ["Food?"]
+    office.approve(food)
+    office.release()
+
+    form_id = office.cora.send(Server.releases.start_next_version(office.form_id))
+    next = Office { ..office, form_id }
+    expect next.question(next.add(next.ann, yes_or_no("Soap?"))).review is :not_needed
+  })
+}
+
+test "a question that races with a send-back waits just if it was saved after it" {
+  play(() => {
+    office = new_office()
+    refused = office.add(office.ann, yes_or_no("Religion?"))
+    simulate(only: [], () => {
+      _ = tasks.map_index(2, i => if i == 0 {
+        office.send_back(refused, "Don't ask this.")
+      } else {
+        _ = office.add(office.ann, yes_or_no("Faith?"))
+      })
+
+      latest = copy office.ann.send(Server.history.list(office.form_id)).entries[0]
+      expect office.waiting().has("Faith?") == (latest.act == "Added")
+    })
+  })
+}
+
+test "the editor tells an author who has been sent back why, and tells nobody else" with test_tabs {
+  play(() => {
+    office = new_office()
+    water = office.add(office.ann, yes_or_no("Water?"))
+    why = "An officer has sent back one of your questions in this draft"
+    expect not office.open(office.ann, "new").has_text(css("form"), why)
+    office.send_back(office.add(office.ann, yes_or_no("Religion?")), "Don't ask this.")
+    for screen in ["new", "questions/{water}"] {
+      expect office.open(office.ann, screen).has_text(css("form"), why)
+    }
+
+    expect not office.open(office.bo, "new").has_text(css("form"), why)
   })
 }

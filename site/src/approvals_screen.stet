@@ -17,7 +17,7 @@ table Pile  | title: Str                | hint: Str {
   waiting   | "Waiting for approval"    | "These hold up the release. An officer can't approve their own."
   sent_back | "Sent back"               | "These return to the officer once their authors have edited them."
   approved  | "Approved"                | "Any edit cancels a question's approval."
-  unmarked  | "Not marked as sensitive" | "These need no approval, unless an officer sends one back."
+  unmarked  | "Not marked as sensitive" | "These need no approval, unless one is sent back, or edited by an author who has been."
 }
 
 table pile_of(review: Review) -> Pile {

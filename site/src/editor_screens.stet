@@ -45,6 +45,7 @@ view NewQuestionForm(shown: ShownForm) {
         router.push("/forms/{shown.id}/questions#q-{id}")
       }
     >
+      if shown.was_sent_back { <SentBackAlert/> }
       <PlaceSelect all={@all} before={@before} on.pick={@draft.before.set(value)}/>
       <QuestionFields content={edit @draft.content} all={@all} at={@at} first_later={@at}/>
       <drafts.Autosave name="new question"/>
@@ -129,6 +130,7 @@ view EditQuestionForm(shown: ShownForm, saved: Question, at: Size) {
       }
     >
       <ReviewAlert review={saved.review}/>
+      if shown.was_sent_back { <SentBackAlert/> }
       <QuestionFields content={edit @draft} all={@all} at={at} first_later={at + 1}/>
       <drafts.Autosave name="question"/>
       <footer>
@@ -158,6 +160,12 @@ view ReviewAlert(review: Review) {
     :sent_back(verdict) => <p class="alert danger">"The officer sent this back: {verdict.note}"</p>
     else => {}
   }
+}
+
+view SentBackAlert() {
+  <p class="alert warning">
+    "An officer has sent back one of your questions in this draft, so whatever you add or edit here needs approval, marked or not."
+  </p>
 }
 
 view ReleasedAlert() {
