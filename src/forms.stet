@@ -9,7 +9,7 @@ import ../share/question { Question }
 import ../share/readiness
 import ./access { FormAction, QuestionAction }
 import ./account
-import ./state { Form, State }
+import ./state { Form, Release, State }
 
 pub data FormSummary {
   key id: Text,
@@ -97,6 +97,8 @@ export query get(user: User, db: State, id: Text) -> ShownForm {
       and result.items.map(item => item.question) == saved.questions
   }
 
+  claim if succeeds and db.forms.row(id)?.release is some(release) { has_names_of(release, result) }
+
   form = access.form(db, user, id)
   ShownForm {
     id,
@@ -113,6 +115,18 @@ export query get(user: User, db: State, id: Text) -> ShownForm {
     actions: access.form_actions(user, form),
     was_sent_back: access.was_sent_back(user, form),
   }
+}
+
+// Whatever anyone is called now, each name is the one that the release kept for them.
+spec fn has_names_of(release: Release, shown: ShownForm) -> Bool {
+  is_as_kept(release, release.coordinator_id, shown.release?.coordinator) and every item in shown.items {
+    is_as_kept(release, item.question.author_id, item.author)
+      and if item.question.review is :approved(verdict) { is_as_kept(release, verdict.officer_id, item.officer) }
+  }
+}
+
+spec fn is_as_kept(release: Release, person_id: Str, shown: Text?) -> Bool {
+  if release.name_of(person_id) is some(kept) { shown == Text(kept) }
 }
 
 fn item_at(db: State, user: User, form: Form, at: Size) -> Item {

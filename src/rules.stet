@@ -4,7 +4,7 @@
 import ../share/question { Question }
 import ../share/readiness
 import ./question_rules { Actor }
-import ./state { Form, State }
+import ./state { Form, Release, State }
 
 pub fn sets_only_own_name(actor: Actor, before: State, after: State) -> Bool {
   after.names.all_changes(before.names, (id, _, _) => id == actor.id)
@@ -49,6 +49,25 @@ pub fn releases_drafts_as_they_are(before: State, after: State) -> Bool {
         and draft.questions == form.questions
         and draft.details == form.details)
   })
+}
+
+pub fn releases_with_names(before: State, after: State) -> Bool {
+  after.forms.all_changes(before.forms, (_, _, now) => {
+    form = now else return true
+    release = form.release else return true
+    keeps_name(before, release, release.coordinator_id) and form.questions.all(one => {
+      if not keeps_name(before, release, one.author_id) { return false }
+      :approved(verdict) | :sent_back(verdict) = one.review else return true
+      keeps_name(before, release, verdict.officer_id)
+    })
+  })
+}
+
+// Someone whose invitation was withdrawn has no name, so whatever is kept for them will do.
+fn keeps_name(before: State, release: Release, person_id: Str) -> Bool {
+  kept = release.name_of(person_id) else return false
+  current = before.names.get(person_id) else return true
+  kept == current
 }
 
 // A release or a discard names the revision that was seen, so no two states may share one.

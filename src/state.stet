@@ -16,7 +16,15 @@ pub type UserName = Text
 // through.
 pub const max_questions = 500
 
-pub data Release { coordinator_id: Text, at: Moment }
+pub data Name { person_id: Text, name: UserName }
+
+// `names` has its coordinator, authors and officers as they were then called. It's empty if the
+// release is from before those were kept.
+pub data Release { coordinator_id: Text, at: Moment, names: List<Name> = [] }
+
+pub fn Release.name_of(self, person_id: Str) -> UserName? {
+  @names.first_where(it => it.person_id == person_id).map(it => copy it.name)
+}
 
 pub data Form {
   details: Details,
@@ -184,6 +192,12 @@ pub State is saved_state.Stored {
       rules.releases_drafts_as_they_are(before, after),
     )
     proved require kept_as_seen
+
+    kept_signers = tx.keeps_rule(
+      "a release keeps the names of its coordinator, authors and officers",
+      rules.releases_with_names(before, after),
+    )
+    proved require kept_signers
 
     kept_revisions = tx.keeps_rule(
       "a form's revision goes up with each change",

@@ -176,7 +176,27 @@ test "whatever an author writes after being sent back needs approval" {
 }
 
 fn released(questions: List<Question>, coordinator_id: Str = "cora") -> Form {
-  Form { ..draft(questions), release: Release { coordinator_id, at: Moment.epoch() } }
+  names: List<Name> = ["cora", "ann", "omar"].map(person_id => Name { person_id, name: "Kim" })
+  Form { ..draft(questions), release: Release { coordinator_id, at: Moment.epoch(), names } }
+}
+
+test "a release keeps the names of its coordinator, authors and officers" {
+  questions: List<Question> = [Question { ..water(), review: :approved(by("omar")) }]
+  var before = State {}, form = released(questions)
+  before.forms.put("form", draft(questions))
+  for id in ["cora", "ann", "omar"] { before.names.put(id, "Kim") }
+  var after = copy before
+  after.forms.put("form", form)
+  expect broken_between("cora", :coordinator, before, after) is none
+
+  if edit form.release is some(release) {
+    at = each(0..3)
+    if each(true, false) { _ = release.names.remove(at) } else { release.names[at].name = "Lee" }
+  }
+
+  after.forms.put("form", form)
+  expect broken_between("cora", :coordinator, before, after)
+    == "a release keeps the names of its coordinator, authors and officers"
 }
 
 test "a released form never changes" {
