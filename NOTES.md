@@ -9,7 +9,6 @@ The brief is silent on these. Each has the answer that the app gives today.
 - **Should an unreachable question, or an interview that runs over its target, stop a release?** Neither does. The coordinator is warned, and decides.
 - **What happens to the questions of someone who has left?** Once their account is disabled, a coordinator can hand each one to someone else. Otherwise one of them could hold up a form for good. So a coordinator can also disable someone, take their question and enable them again. An officer can then approve words that they wrote. The history shows the handover. The alternative is to refuse to enable someone whose questions have been handed over.
 - **May a coordinator also be the officer?** Not at once, since each account has one role. A coordinator gives out the roles, though, so the agency has to trust them not to appoint a second account of their own.
-- **Are the names on a released form part of it?** No. People can change their own names, even to someone else's, and the new name then shows on their earlier work, including the "released by" line of a paper copy. The alternative is to save each name with the approval or the release.
 - **Is there a limit on what one person can add?** Only the 500 questions in a form. One author can use all of those, and their moves and edits lengthen the history without end, until the server's memory is full and it refuses changes. A script added 25 MB a second. A coordinator can disable them. The alternative is a daily quota.
 
 ## Rules that always hold
@@ -30,7 +29,7 @@ The brief is silent on these. Each has the answer that the app gives today.
 - A consent question has an answer that gives consent, and one that doesn't.
 - A question that has needed approval always needs it, so taking off its mark doesn't get it past the officer.
 - Once an officer has sent back one of an author's questions in a draft, whatever that author adds or edits in that draft needs approval, marked or not. Nothing that they write there afterward is released unapproved.
-- A released form never changes.
+- A released form never changes, nor do the names on it. It keeps its coordinator's, authors' and officers' as they were at release.
 - Every change to a form is in its history, which nobody can alter.
 - Nobody approves or releases something that has changed since they saw it. A form's revision goes up with each change.
 - A form keeps its version number, and the form that it follows.
@@ -53,6 +52,7 @@ The brief is silent on these. Each has the answer that the app gives today.
 - A question that's removed and written again is a new one, with no review behind it, and no question names it.
 - A send-back counts against whoever is the question's author at the time, until the draft is released, even if the question is then approved or removed. It doesn't affect their untouched questions, other drafts or the next version. Send-backs that were saved before this rule don't count.
 - An approval stays if its officer leaves or changes role, or if the question is handed over.
+- History and drafts show people's current names, and so does a form that was released before names were kept.
 - A released form can have one next version. That's a draft with the same questions and authors, and no approvals.
 - A draft can only be discarded if all its questions are the coordinator's own. Its history goes with it.
 - The history shows up to 1,000 lines at a time, or fewer if they're long, and its search covers only those.

@@ -21,7 +21,7 @@ For a form of any size:
 
 For every mutation, including any that's added later:
 - A form is only released by a coordinator, and only if it passes the consent check, has no broken skip, and has every question approved that needs it, including each sensitive and consent question. A release changes none of its questions or details.
-- A released form is never changed or removed.
+- A released form is never changed or removed. Its release keeps the names of its coordinator, authors and officers as they then were.
 - Every consent question has an answer that gives consent and one that doesn't. A question is only written if its answers all differ, by more than capitals, outer spaces or how an accent was typed.
 - Nobody edits, removes or takes someone else's question, or adds one in their name. The exceptions are that a coordinator can hand over a leaver's question unchanged, and that a new version copies the last one's.
 - Only an officer approves a question or sends it back, and never their own. An edit cancels that question's verdict. Nothing but its own edit, or a new verdict, changes a question's review.
@@ -33,6 +33,7 @@ For every mutation, including any that's added later:
 
 For today's mutations, but not for one that's added later:
 - A release or a discard only succeeds on the revision that its caller names, and a form is always sent with its own revision.
+- A released form is sent to its screens with the names that its release kept. Those released before names were kept have none, and show the current ones.
 - Approving or sending back only succeeds on the question just as its caller says they saw it, and changes no other.
 
 ### Where the proofs stop

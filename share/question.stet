@@ -63,7 +63,12 @@ pub data Question { key id: Text, author_id: Text, content: Content, review: Rev
   where content.kind is :ordinary or review is not :not_needed
 
 // An unmarked question needs approval too if its author has been sent back in this form.
-pub fn Question.new(id: Str, author_id: Str, content: Content, was_sent_back: Bool = false) -> Question {
+pub fn Question.new(
+  id: Str,
+  author_id: Str,
+  content: Content,
+  was_sent_back: Bool = false,
+) -> Question {
   Question {
     id,
     author_id,

@@ -108,7 +108,7 @@ export query get(user: User, db: State, id: Text) -> ShownForm {
     next_id: db.next_version_of(id),
     revision: form.revision,
     release: form.release.map(release => ShownRelease {
-      coordinator: account.name_of(db, release.coordinator_id),
+      coordinator: name_on(db, form, release.coordinator_id),
       at: release.at,
     }),
     items: List.filled_by(form.questions.size, at => item_at(db, user, form, at)),
@@ -119,10 +119,13 @@ export query get(user: User, db: State, id: Text) -> ShownForm {
 
 // Whatever anyone is called now, each name is the one that the release kept for them.
 spec fn has_names_of(release: Release, shown: ShownForm) -> Bool {
-  is_as_kept(release, release.coordinator_id, shown.release?.coordinator) and every item in shown.items {
-    is_as_kept(release, item.question.author_id, item.author)
-      and if item.question.review is :approved(verdict) { is_as_kept(release, verdict.officer_id, item.officer) }
-  }
+  is_as_kept(release, release.coordinator_id, shown.release?.coordinator)
+    and every item in shown.items {
+      is_as_kept(release, item.question.author_id, item.author)
+        and if item.question.review is :approved(verdict) {
+          is_as_kept(release, verdict.officer_id, item.officer)
+        }
+    }
 }
 
 spec fn is_as_kept(release: Release, person_id: Str, shown: Text?) -> Bool {
@@ -134,11 +137,16 @@ fn item_at(db: State, user: User, form: Form, at: Size) -> Item {
   Item {
     question: one,
     at,
-    author: account.name_of(db, one.author_id),
-    officer: one.review.verdict().map(verdict => Text(account.name_of(db, verdict.officer_id))),
+    author: name_on(db, form, one.author_id),
+    officer: one.review.verdict().map(verdict => name_on(db, form, verdict.officer_id)),
     is_mine: one.author_id == user.id,
     actions: access.question_actions(db, user, form, one),
   }
+}
+
+// A released form has the names that it was released with, and a draft has the current ones.
+fn name_on(db: State, form: Form, person_id: Str) -> Text {
+  form.release?.name_of(person_id) else account.name_of(db, person_id)
 }
 
 // Returns the new form's id.

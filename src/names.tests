@@ -1,10 +1,12 @@
 // The names on a released form.
-import calls { Edit }
+import calls { Edit, Seen }
 import test_tabs { css }
 import server/scenarios { kill, start, TestClient }
 import ./account
 import ./helpers { new_office, Office, yes_or_no }
 import ./main { play }
+import ./people
+import ./questions
 import ./releases
 
 with scenarios, test_tabs
@@ -43,5 +45,20 @@ test "a released form keeps its names, though its history and its next version h
     form_id = office.cora.send(Server.releases.start_next_version(office.form_id))
     expect Office { ..office, form_id }.shown().items.map(item => copy item.author)
       == ["Lee", "Lee"]
+  })
+}
+
+test "a released form keeps the name of an author whose invitation is then withdrawn" {
+  play(() => {
+    office = new_office()
+    water = office.question(office.add(office.ann, yes_or_no("Water?")))
+    office.cora.send(Server.people.set_disabled(water.author_id, true))
+    office.cora.send(Server.people.invite("Cy", "cy@example.com", :author))
+    cy = copy office.cora.send(Server.people.list()).filter(person => person.name == "Cy")[0]
+    office.cora.send(Server.questions.hand_over(office.form_id, Seen.of(water), cy.id))
+    office.release()
+    released = office.shown()
+    office.cora.send(Server.people.withdraw(cy.id))
+    expect office.shown() == released and released.items[0].author == "Cy"
   })
 }

@@ -5,7 +5,8 @@ import ../share/consent
 import ../share/question { Question }
 import ../share/readiness
 import ./access
-import ./state { Form, Release, State }
+import ./account
+import ./state { Form, Name, Release, State }
 
 // `seen_revision` is the one on the coordinator's screen, so nothing is released unread.
 export mutation release(
@@ -28,8 +29,38 @@ export mutation release(
     fail calls.invalid("{unmet.refusal}{cause_of_bypass(form.questions)}")
   }
 
-  form.release = Release { coordinator_id: user.id, at: tx.now }
+  form.release = Release {
+    coordinator_id: user.id,
+    at: tx.now,
+    names: names_on(db, user.id, form.questions),
+  }
+
   db.save(edit tx, form_id, form, :released)
+}
+
+fn names_on(db: State, coordinator_id: Str, questions: [Question]) -> List<Name> {
+  claim every it in result { it.name == account.name_of(db, it.person_id) }
+  claim result.any(it => it.person_id == coordinator_id)
+  claim every one in questions {
+    result.any(it => it.person_id == one.author_id)
+      and if one.review.verdict() is some(verdict) {
+        result.any(it => it.person_id == verdict.officer_id)
+      }
+  }
+
+  var ids = Set<Text>()
+  ids.add(coordinator_id)
+  for at, one in questions {
+    invariant ids.has(coordinator_id) and every done in questions[..at] {
+      ids.has(done.author_id)
+        and if done.review.verdict() is some(verdict) { ids.has(verdict.officer_id) }
+    }
+
+    ids.add(one.author_id)
+    if one.review.verdict() is some(verdict) { ids.add(verdict.officer_id) }
+  }
+
+  ids.keys().map(person_id => Name { person_id, name: account.name_of(db, person_id) })
 }
 
 fn cause_of_bypass(questions: [Question]) -> Text {
