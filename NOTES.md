@@ -1,15 +1,16 @@
 # Notes
 
 ## Open questions
-The brief is silent on these. Each has the answer that the app gives today.
+There are none. The brief is silent on these, and the owner has decided them.
 
-- **Does a later "no" take back an earlier "yes"?** It does. Read literally, the brief would let a family that agreed at the start, and then refused a second consent question, be asked sensitive questions anyway. Here the latest answer to a consent question has to be a yes. The cost is that refusing a narrow consent, such as for a photo, also rules out the sensitive questions after it.
-- **Who says that a question asks for consent?** Its author marks it, and the officer has to approve it. Otherwise any yes-or-no question could be made to count.
-- **Is moving a question an edit?** No, so its approval stays. The routes are checked again at release, but its author can move an approved question behind a different consent question. The alternative is for a move to cancel its approval.
-- **Should an unreachable question, or an interview that runs over its target, stop a release?** Neither does. The coordinator is warned, and decides.
-- **What happens to the questions of someone who has left?** Once their account is disabled, a coordinator can hand each one to someone else. Otherwise one of them could hold up a form for good. So a coordinator can also disable someone, take their question and enable them again. An officer can then approve words that they wrote. The history shows the handover. The alternative is to refuse to enable someone whose questions have been handed over.
-- **May a coordinator also be the officer?** Not at once, since each account has one role. A coordinator gives out the roles, though, so the agency has to trust them not to appoint a second account of their own.
-- **Is there a limit on what one person can add?** Only the 500 questions in a form. One author can use all of those, and their moves and edits lengthen the history without end, until the server's memory is full and it refuses changes. A script added 25 MB a second. A coordinator can disable them. The alternative is a daily quota.
+- **A later "no" takes back an earlier "yes",** whichever consent question it answers. So refusing a narrow consent, such as for a photo, also rules out the sensitive questions after it, until there's a yes to one that they name.
+- **Consent questions need approval.** Their authors mark them, so any yes-or-no question could otherwise be made to count.
+- **The officer doesn't sign off a whole form.** An unmarked question that hasn't been sent back is released without approval, unless its author had been sent back in that draft when they wrote it.
+- **A move isn't an edit,** so the question's approval stays. The routes are checked again at release.
+- **An unreachable question, or an interview that runs over its target, only warns.** The coordinator decides whether to release.
+- **Coordinators are trusted with handovers.** Once someone's account is disabled, a coordinator can hand each of their questions to someone else, and can then enable them again. So an officer could approve words that they wrote. The history shows the handover.
+- **Coordinators are trusted with roles.** Each account has one, so a coordinator isn't also the officer, but they could appoint a second account of their own.
+- **There's no quota,** only the 500 questions in a form. One author's moves and edits can lengthen the history until the server's memory is full and it refuses changes. A coordinator can disable them.
 
 ## Rules that always hold
 ### Who may see and do what
