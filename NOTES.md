@@ -41,7 +41,7 @@ There are none. The brief is silent on these, and the owner has decided them.
 - A sensitive question's author names the consent questions that cover it, from those before it, whoever wrote them. A yes to any one is enough. It can be saved and approved naming none, but every route to it is then a bypass.
 - Changing which consents a question names is an edit. Saving it as another kind drops them.
 - A named question that's removed, unmarked or moved after the sensitive one covers nothing, though it stays named until the author drops it. Changing a consent question cancels only its own approval.
-- The officer's queue shows each sensitive question's consents in full, and each consent's questions. After the first ten, the rest open with a button.
+- The officer's queue shows each sensitive question's consents in full, and each consent's questions. After three consents, or ten questions, the rest open with a button.
 - In a form that was saved before questions named their consents, each sensitive question names every consent question that was before it. The officer's earlier decisions count as having been on those.
 - Skips only go forward, so a move that would turn one backward is refused.
 - Removing a question leaves the skips to it broken, for their authors to mend. Until then they're counted as going to the next question.

@@ -72,6 +72,8 @@
 .kinds label:has(:checked) { border-color: var(--kind); background: var(--kind-soft) }
 .kinds small { display: block; color: var(--muted-foreground); font-weight: 400 }
 .consent-fields { display: grid; grid-template-columns: minmax(0, 1fr); gap: .5rem; overflow-wrap: anywhere }
+.consent-fields label { display: flex; flex-wrap: nowrap; gap: .55rem; align-items: start }
+.consent-fields input { flex: none; margin-top: .15rem }
 .consent-fields p { margin: 0 }
 .preview .bar { margin-block: .25rem }
 .answer-fields { display: grid; grid-template-columns: minmax(0, 1fr); gap: .5rem }

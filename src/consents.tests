@@ -1,6 +1,6 @@
 // Consent for one thing isn't consent for another.
 import calls { Seen }
-import test_tabs { css }
+import test_tabs { becomes_true, css }
 import server/scenarios
 import ../share/findings { Findings }
 import ../share/question { Content }
@@ -278,5 +278,26 @@ test "the officer reads each named consent in full, and what each consent covers
     tab.click("Show the other 1")
     expect tab.texts(css(".pile-approved .review:has(.kind-consent) .coverage li"))
       == List.filled_by(11, n => "Q{n + 3}: HIV?")
+  })
+}
+
+test "an officer's open queue follows the consents as they're dropped and removed" with test_tabs {
+  play(() => {
+    office = new_office()
+    consents = List.filled_by(4, _ => office.add(office.bo, yes_or_no("May we?", :consent)))
+    hiv = office.add(office.ann, hiv_naming(consents))
+    tab = office.open(office.omar, "approvals")
+    named = css(".review:has(.kind-sensitive) .coverage bdi:not(.answers *)")
+    expect tab.count(named) == 3
+    tab.click("Show the other 1")
+    expect tab.texts(named) == ["Q1: May we?", "Q2: May we?", "Q3: May we?", "Q4: May we?"]
+
+    office.rewrite(office.ann, hiv, hiv_naming(consents[2..]))
+    office.remove(office.bo, consents[2])
+    expect becomes_true(
+      15s,
+      () => tab.texts(named) == ["Q3: May we?", "A removed question (covers nothing)"],
+    )
+    expect tab.count(css("p", text: "It covers no question.")) == 2
   })
 }

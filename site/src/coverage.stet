@@ -20,7 +20,7 @@ view NamedConsents(all: [Question], items: [Item], at: Size) {
   if not @named.is_empty() {
     <div class="coverage">
       <p class="muted">"The consents that it names:"</p>
-      <FoldedList count={@named.size}>
+      <FoldedList count={@named.size} rows_at_first={3}>
         view row(i) {
           (from, id) = @named[i]
           <p>
@@ -41,7 +41,7 @@ view CoveredQuestions(all: [Question], at: Size) {
     <p class="muted">
       if @covered.is_empty() { "It covers no question." } else { "The questions that it covers:" }
     </p>
-    <FoldedList count={@covered.size}>
+    <FoldedList count={@covered.size} rows_at_first={10}>
       view row(i) {
         <p><bdi>"{number(@covered[i])}: {all[@covered[i]].content.wording}"</bdi></p>
       }
@@ -50,9 +50,7 @@ view CoveredQuestions(all: [Question], at: Size) {
 }
 
 // Hundreds of questions can each name hundreds of consents, which is too much to draw at once.
-const rows_at_first = 10
-
-view FoldedList(count: Size, row: view(Size)) {
+view FoldedList(count: Size, rows_at_first: Size, row: view(Size)) {
   var is_unfolded = false
   live shown = if @is_unfolded { count } else { min(count, rows_at_first) }
 
