@@ -17,6 +17,7 @@ For a form of any size:
 - The list of forms is sent the same longest interview, and the same answers on consent and on being ready.
 - The steps that the diagram is given to draw in red include every bypass, from its last refusal on. That they include nothing else is only tested.
 - A rehearsal follows the answers that were picked, adds up their time, and finds consent missing just where the consent check would.
+- The consents that the screens and the paper copy are given as covering a question are just the earlier consent questions that it names.
 - The words for a working skip, as on the paper copy, name the question that the routes go to. A skip is only said to lead to a removed question if it does.
 
 For every mutation, including any that's added later:
@@ -48,7 +49,7 @@ For today's mutations, but not for one that's added later:
 That only a coordinator moves someone else's question. That's in `State.rules` too, but isn't proved. The proved rules there are also checked on every save, and src/state.tests breaks each of them on purpose.
 
 ## What's only tested
-Everything that the page draws, including the diagram's layout, the figures, each team's share and the paper copy. So are signing in, who sees email addresses, that the list of leavers matches the disabled accounts, and that a rehearsal's answers aren't kept. The route searches, the findings, the rehearsal and the diagram's red lines are compared with a slow model that plays every interview. Scenes cover races, lost replies and crashes, and test/largest.py runs a form of 500 questions, and a history of 15,000 lines, on the built server.
+Everything that the page draws, including the diagram's layout, the figures, each team's share and the paper copy. So are signing in, which consents an author may name, what the officer is told has changed, who sees email addresses, that the list of leavers matches the disabled accounts, and that a rehearsal's answers aren't kept. The route searches, the findings, the rehearsal and the diagram's red lines are compared with a slow model that plays every interview. So is the upgrade of forms that were saved before questions named their consents, which the rules about mutations don't cover. Scenes cover races, lost replies and crashes, and test/largest.py runs a form of 500 questions, another in which half name the other half as their consents, and a history of 15,000 lines, on the built server.
 
 Nothing can check that an author has marked a question truthfully, or timed it well. The officer sees the unmarked questions too, and can send any of them back. That only holds its author to approval in that draft, so a colleague could still write the same question unmarked, and it would be released without.
 

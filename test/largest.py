@@ -2,7 +2,8 @@
 """Fills a form to every limit on the built server, and checks its figures and its release.
 
 The form has more routes than could ever be listed, so this also shows that none of them is.
-Then it gives another form a very long history, and checks that its screens can still be loaded.
+It then fills a form with sensitive questions that each name every consent, and checks its routes.
+Last, it gives another form a very long history, and checks that its screens can still be loaded.
 """
 import http.cookiejar, json, os, subprocess, tempfile, time, urllib.error, urllib.request, uuid
 
@@ -64,6 +65,27 @@ def fill_and_release():
     assert summary["is_released"] and summary["longest_seconds"] == QUESTIONS * SECONDS, summary
 
 
+def fill_consents():
+    form_id = call("forms/create", details={"title": "The most consents"})
+    answers = [{"id": n, "label": str(n), "gives_consent": n > 0, "skip": "next" if n else "end"} for n in range(ANSWERS)]
+
+    def add(kind, consents):
+        new = {"content": {"wording": "Well?", "team": "Health", "kind": kind, "answers": answers, "consents": consents}}
+        added = call("questions/add", form_id=form_id, new=new)
+        assert isinstance(added, str), added
+        return added
+
+    def refusal():
+        return call("releases/release", form_id=form_id, seen_revision=call("forms/get", id=form_id)["revision"])["message"]
+
+    consents = [add("consent", []) for _ in range(QUESTIONS // 2)]
+    for _ in range(QUESTIONS // 2 - 1):
+        add("sensitive", consents)
+    assert refusal() == "A question still needs the officer's approval.", refusal()
+    add("sensitive", [])
+    assert refusal().endswith("Q500 names no consent."), refusal()
+
+
 def fill_history():
     form_id = call("forms/create", details={"title": "The longest history"})
     first, second = (call("questions/add", form_id=form_id, new={"content": content([], "𞤀")}) for _ in range(2))
@@ -85,6 +107,7 @@ with tempfile.TemporaryDirectory() as data:
     try:
         wait_until_serving()
         fill_and_release()
+        fill_consents()
         fill_history()
     finally:
         server.terminate()
