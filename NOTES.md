@@ -1,7 +1,13 @@
 # Notes
 
 ## Open questions
-There are none. The brief is silent on these, and the owner has decided them.
+The ticket on tablets is silent on these, and the program does as each says.
+
+- **Is a name taken if a question only had it in a draft?** No. An earlier version counts as it was released. Codes are stricter: one that was only in a draft is never given again.
+- **Does an old character that the file can't carry stop other edits?** No. Only a title, question or answer whose own words are new or changed is refused for one.
+- **What if versions from before column names disagree?** Each question may keep the name that the upgrade gave it. Any name or code that's given afterward avoids those of every earlier version.
+
+The brief is silent on these, and the owner has decided them.
 
 - **A later "no" takes back an earlier "yes",** whichever consent question it answers. So refusing a narrow consent, such as for a photo, also rules out the sensitive questions after it, until there's a yes to one that they name.
 - **Consent questions need approval.** Their authors mark them, so any yes-or-no question could otherwise be made to count.
@@ -15,7 +21,7 @@ There are none. The brief is silent on these, and the owner has decided them.
 ## Rules that always hold
 ### Who may see and do what
 - Only people whom a coordinator has invited can sign in. A visitor sees nothing.
-- Everyone who is signed in sees every form, and can add questions to a draft.
+- Everyone who is signed in sees every form, can add questions to a draft, and can download a released form. Nobody can download a draft.
 - Only a coordinator sees email addresses, invites people, gives roles and disables accounts.
 - Only its author can edit or remove a question. That goes for coordinators and officers too.
 - Nobody can put a question in someone else's name, except that a coordinator can hand over a leaver's.
@@ -36,6 +42,12 @@ There are none. The brief is silent on these, and the owner has decided them.
 - A form keeps its version number, and the form that it follows.
 - No answer is kept from any household. The app holds only the questions.
 
+### Tablets
+- Whatever a family answers, the downloaded form asks just the questions that the released form does, in the same order. It shows nothing after an unanswered question.
+- A released form's download is the same every time, byte for byte.
+- No two questions in a form share a column name, and no two answers of a question share a code.
+- No released column name passes to another question in a later version, nor a code to another answer of its question. Versions that were saved before there were names needn't match each other.
+
 ## Other rules that you'd notice
 - A question has 2 to 30 different answers, of which one is chosen. A form has at most 500 questions.
 - A sensitive question's author names the consent questions that cover it, from those before it, whoever wrote them. A yes to any one is enough. It can be saved and approved naming none, but every route to it is then a bypass.
@@ -55,5 +67,14 @@ There are none. The brief is silent on these, and the owner has decided them.
 - An approval stays if its officer leaves or changes role, or if the question is handed over.
 - History and drafts show people's current names, and so does a form that was released before names were kept.
 - A released form can have one next version. That's a draft with the same questions and authors, and no approvals.
+- The download is an ODK XForm, with one id for all of a form's versions. Each question is a required single choice, and a consent question has the hint "Read this out in full".
+- A title, question or answer can't be written with a character that XML can't carry: U+FFFE, U+FFFF, or one below a space other than a tab or a line break. One that's already saved is downloaded as U+FFFD.
+- A column name is a letter from a to z, then up to 31 such letters, digits or underscores, and isn't `meta`. Changing it is an edit, and the officer is shown both names.
+- A name is taken if another question has it in this form, or had it in an earlier version, and the refusal says which. Left blank, it stays as it was, and a new question gets the first of q1, q2 and so on that isn't taken.
+- A new question's answers are coded 1, 2 and so on. An answer keeps its code however it's reworded, and a new one gets the next above any that its question has ever had. Nobody chooses codes.
+- Moves, handovers and next versions keep names and codes. The editor and the paper copy show both, though a new answer has no code until it's saved.
+- In a form that was saved before there were names, questions are named q1, q2 by position, and answers are numbered in order. Approvals stay, and the officer isn't shown that as a change.
+- Each bypass that's listed in Routes names an answer and its author: the last on that route that refuses any consent, or skips over one that covers the question. If none covers it, it names the sensitive question's author.
+- On a phone, all six tabs are in sight, and the diagram comes before its cards.
 - A draft can only be discarded if all its questions are the coordinator's own. Its history goes with it.
 - The history shows up to 1,000 lines at a time, or fewer if they're long, and its search covers only those.
