@@ -10,6 +10,7 @@ import ../share/readiness
 import ./access { FormAction, QuestionAction }
 import ./account
 import ./state { Form, Release, State }
+import ./xml_text
 
 pub data FormSummary {
   key id: Text,
@@ -152,6 +153,7 @@ fn name_on(db: State, form: Form, person_id: Str) -> Text {
 // Returns the new form's id.
 export mutation create(user: User, edit db: State, edit tx: Tx, details: Details) -> Text {
   access.check_may_start_forms(user)
+  xml_text.check("The title", details.title)
   db.start(edit tx, Form { details })
 }
 
@@ -166,6 +168,7 @@ export mutation set_details(
   details = change.over(form.details)
   if details == form.details { return details }
 
+  if details.title != form.details.title { xml_text.check("The title", details.title) }
   form.details = details
   db.save(edit tx, id, form, :renamed)
   details

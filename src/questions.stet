@@ -5,6 +5,7 @@ import ../share/question { can_follow, Content, position_of, Question }
 import ../share/readiness
 import ./access
 import ./state { max_questions, State }
+import ./xml_text
 
 // It goes just before the question with the id `before`, or else at the end.
 pub data NewQuestion { before: Text? = none, content: Content }
@@ -26,7 +27,7 @@ export mutation add(
   (id, at) = (tx.new_id(), place_before(form.questions, before))
   if position_of(form.questions, id) is not none { panic("the store never repeats an id") }
   form.questions.insert(at, Question(id, user.id, content, access.was_sent_back(user, form)))
-  check_content(form.questions, at, content, already_named: [])
+  check_content(form.questions, at, content, was: none)
   db.save(edit tx, form_id, form, :added, question: form.questions[at])
   id
 }
@@ -44,7 +45,7 @@ export mutation update(
   content = change.over(form.questions[at].content).tidied()
   if content == form.questions[at].content { return content }
 
-  check_content(form.questions, at, content, already_named: form.questions[at].content.consents)
+  check_content(form.questions, at, content, was: form.questions[at].content)
   form.questions[at] = form.questions[at].edited(content, access.was_sent_back(user, form))
   db.save(edit tx, form_id, form, :edited, question: form.questions[at])
   content
@@ -124,7 +125,8 @@ fn place_before(questions: [Question], before: Text?) -> Size {
 }
 
 // A consent that's already named may stay so, even if it no longer covers the question.
-fn check_content(questions: [Question], at: Size, content: Content, already_named: [Text]) {
+fn check_content(questions: [Question], at: Size, content: Content, was: Content?) {
+  check_new_words(content, was)
   if content.problem() is some(problem) { fail calls.invalid(problem) }
   for answer in content.answers {
     if not can_follow(questions, at, answer.skip) {
@@ -133,9 +135,18 @@ fn check_content(questions: [Question], at: Size, content: Content, already_name
   }
 
   for id in content.consents {
-    if already_named.has(id) { continue }
+    if was is some(saved) and saved.consents.has(id) { continue }
     if not questions[..at].any(one => one.id == id and one.content.kind is :consent) {
       fail calls.invalid("A question can only name consent questions that come before it.")
     }
+  }
+}
+
+fn check_new_words(content: Content, was: Content?) {
+  if content.wording != was?.wording { xml_text.check("The question", content.wording) }
+  for i, answer in content.answers {
+    is_kept = was is some(saved)
+      and saved.answers.any(it => it.id == answer.id and it.label == answer.label)
+    if not is_kept { xml_text.check("Answer {i + 1}", answer.label) }
   }
 }
