@@ -15,6 +15,19 @@ pub type Team = Text
 
 pub type Seconds = Int where 1 <= it <= 900, "Enter a number of seconds from 1 to 900."
 
+// What a question is called in the results. An author may leave it blank, but it's never saved so.
+pub type Column = Text
+  where it.is_blank() or is_column_name(it),
+    "Enter a letter from a to z, then up to 31 such letters, digits or underscores. It can't be “meta”."
+
+// A tablet keeps its own facts about an interview under "meta".
+fn is_column_name(name: Str) -> Bool {
+  1 <= name.size <= 32
+    and name[0] is 'a'..='z'
+    and name.bytes.all(byte => byte is 'a'..='z' | '0'..='9' | '_')
+    and name != "meta"
+}
+
 pub table Kind | title: Str {
   ordinary     | "Ordinary"
   sensitive    | "Sensitive"
@@ -25,7 +38,14 @@ pub table Kind | title: Str {
 pub type Skip = next | to(Text) | end
 
 // `gives_consent` only counts in a consent question, where every other answer is a refusal.
-pub data Answer { key id: Int, label: Label, gives_consent: Bool = false, skip: Skip = :next }
+// `code` stands for the answer in the results. The server gives it one as it's first saved.
+pub data Answer {
+  key id: Int,
+  label: Label,
+  gives_consent: Bool = false,
+  skip: Skip = :next,
+  code: Int = 0,
+}
 
 pub type Answers = List<Answer> where 2 <= it.size <= max_answers, "Give from 2 to 30 answers."
 
@@ -38,6 +58,7 @@ pub data Content {
   seconds: Seconds = 20,
   answers: Answers,
   consents: List<Text> = [],
+  column: Column = "",
 }
 
 // The content as it's saved, so that naming the same consents in another order isn't an edit.
@@ -50,6 +71,10 @@ pub fn Content.tidied(self) -> Content {
 
 pub fn Content.names_no_consent(self) -> Bool { @kind is :sensitive and @consents.is_empty() }
 
+pub fn Content.code_of(self, answer_id: Int) -> Int? {
+  @answers.first_where(answer => answer.id == answer_id)?.code
+}
+
 pub type Note = Text
   where not it.is_blank() and it.char_count() <= 1_000,
     "Say what has to change, in up to 1,000 characters."
@@ -59,8 +84,14 @@ pub data Verdict { officer_id: Text, at: Moment, note: Text = "" }
 
 pub type Review = not_needed | waiting | approved(Verdict) | sent_back(Verdict)
 
-pub data Question { key id: Text, author_id: Text, content: Content, review: Review }
-  where content.kind is :ordinary or review is not :not_needed
+// `highest_past_code` is the highest that any of its answers had before its latest edit.
+pub data Question {
+  key id: Text,
+  author_id: Text,
+  content: Content,
+  review: Review,
+  highest_past_code: Int = 0,
+} where content.kind is :ordinary or review is not :not_needed
 
 // An unmarked question needs approval too if its author has been sent back in this form.
 pub fn Question.new(
@@ -79,8 +110,19 @@ pub fn Question.new(
 
 // Cancels any approval. A question that has needed one still does, even if it's no longer marked.
 pub fn Question.edited(self, content: Content, was_sent_back: Bool = false) -> Question {
-  if @review is :not_needed { return Question(@id, @author_id, content, was_sent_back) }
-  Question { ..self, content, review: :waiting }
+  fresh = Question(@id, @author_id, content, was_sent_back)
+  Question {
+    ..fresh,
+    review: if @review is :not_needed { fresh.review } else { :waiting },
+    highest_past_code: @highest_code(),
+  }
+}
+
+// The highest code that any of its answers has had, even one that has been removed.
+pub fn Question.highest_code(self) -> Int {
+  var highest = @highest_past_code
+  for answer in @content.answers { highest = max(highest, answer.code) }
+  highest
 }
 
 // An approval is for one version of a form, since the next may be used somewhere else.

@@ -3,7 +3,7 @@
 import server/backend { Tx, User }
 import ../share/form_details { Details }
 import ../share/question {
-  Answer, Answers, Content, Kind, Label, Question, Seconds, Skip, Team, Wording,
+  Answer, Answers, Column, Content, Kind, Label, Question, Seconds, Skip, Team, Wording,
 }
 import ./access
 import ./state { Form, State }
@@ -15,7 +15,7 @@ export mutation load(user: User, edit db: State, edit tx: Tx) -> Text {
     details: Details { title: "Example: flood needs assessment", target_minutes: 6 },
   }
 
-  for at, content in contents {
+  for at, unnamed in contents {
     invariant form.release is none and form.version == 1 and form.previous_id is none
     invariant every one in form.questions {
       one.author_id == user.id
@@ -23,6 +23,7 @@ export mutation load(user: User, edit db: State, edit tx: Tx) -> Text {
         and one.content.has_distinct_answers()
     }
 
+    content = Content { ..unnamed, column: Column("q{at + 1}") }
     if not content.has_distinct_answers() { panic("the example's answers all differ") }
     form.questions.push(Question("example-{at + 1}", user.id, content))
   }
@@ -107,7 +108,7 @@ fn ask(
   choices: [Answer],
   kind: Kind = :ordinary,
 ) -> Content {
-  numbered = List.filled_by(choices.size, id => Answer { ..choices[id], id })
+  numbered = List.filled_by(choices.size, id => Answer { ..choices[id], id, code: id + 1 })
   answers = Answers.of(numbered) else panic("each example has a few answers")
   consents: List<Text> = if kind is :sensitive { ["example-3"] } else { [] }
   Content { wording, team, kind, seconds, answers, consents }

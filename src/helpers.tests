@@ -70,6 +70,12 @@ pub fn Office.approve(self, id: Str) {
   @omar.send(Server.reviews.approve(@form_id, Seen.of(@question(id))))
 }
 
+pub fn Office.approve_all(self) {
+  for one in @questions() {
+    if one.review is :waiting { @approve(one.id) }
+  }
+}
+
 pub fn Office.send_back(self, id: Str, note: Note) {
   @omar.send(Server.reviews.send_back(@form_id, Seen.of(@question(id)), note))
 }
@@ -78,11 +84,25 @@ pub fn Office.release(self) {
   @cora.send(Server.releases.release(@form_id, Seen.of(@shown().revision)))
 }
 
+// Returns the same team, at work on the next version.
+pub fn Office.release_and_go_on(self) -> Office {
+  @release()
+  @next_version()
+}
+
+pub fn Office.next_version(self) -> Office {
+  Office { ..self, form_id: @cora.send(Server.releases.start_next_version(@form_id)) }
+}
+
 pub fn Office.shown(self) -> ShownForm { @cora.send(Server.forms.get(@form_id)) }
 
 pub fn Office.questions(self) -> List<Question> { @shown().items.map(item => copy item.question) }
 
 pub fn Office.wordings(self) -> List<Text> { @questions().map(one => Text(one.content.wording)) }
+
+pub fn Office.columns(self) -> List<Text> { @questions().map(one => Text(one.content.column)) }
+
+pub fn Office.codes(self, id: Str) -> List<Int> { @question(id).content.answers.map(it => it.code) }
 
 pub fn Office.waiting(self) -> List<Text> {
   @questions().filter(one => one.review is :waiting).map(one => Text(one.content.wording))

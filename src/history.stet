@@ -38,7 +38,8 @@ export query last_decided(user: User, db: State, form_id: Text) -> List<Question
     row.read(event => {
       if event.act is :approved | :sent_back and event.question is some(one) {
         if unfound.swap_remove(one.id) {
-          decided.push(if event.has_consents { copy one } else { as_upgraded(form, one) })
+          seen = if event.has_consents { copy one } else { with_consents(form, one) }
+          decided.push(with_column(form, seen))
         }
       }
     })
@@ -54,9 +55,24 @@ export query last_decided(user: User, db: State, form_id: Text) -> List<Question
 }
 
 // Otherwise the officer would be told that a question had named no consent when they decided on it.
-fn as_upgraded(form: Form, take one: Question) -> Question {
+fn with_consents(form: Form, take one: Question) -> Question {
   naming = form.named_at_upgrade.first_where(it => it.question_id == one.id) else return one
   Question { ..one, content: Content { ..one.content, consents: naming.consents }.tidied() }
+}
+
+// Nor are they told that the name and the codes that an upgrade gave it are a change.
+fn with_column(form: Form, take one: Question) -> Question {
+  if one.content.column != "" { return one }
+  given = form.columns_at_upgrade.first_where(it => it.question_id == one.id) else return one
+  current = form.questions.first_where(it => it.id == one.id) else return one
+  one.content.column = given.column
+  for i in 0..one.content.answers.size {
+    if current.content.code_of(one.content.answers[i].id) is some(code) {
+      one.content.answers[i].code = code
+    }
+  }
+
+  one
 }
 
 table act_text(act: Act) -> Str {

@@ -4,6 +4,7 @@ import server/backend { Tx, User }
 import ../share/question { can_follow, Content, position_of, Question }
 import ../share/readiness
 import ./access
+import ./columns
 import ./state { max_questions, State }
 import ./xml_text
 
@@ -18,14 +19,14 @@ export mutation add(
   form_id: Text,
   new: NewQuestion,
 ) -> Text {
-  (before, content) = (new.before, new.content.tidied())
   var form = access.form_to_change(db, user, form_id, :add_question)
   if form.questions.size >= max_questions {
     fail calls.invalid("A form can't have more than {max_questions} questions.")
   }
 
-  (id, at) = (tx.new_id(), place_before(form.questions, before))
+  (id, at) = (tx.new_id(), place_before(form.questions, new.before))
   if position_of(form.questions, id) is not none { panic("the store never repeats an id") }
+  content = columns.assign(db, form, id, was: none, new.content.tidied())
   form.questions.insert(at, Question(id, user.id, content, access.was_sent_back(user, form)))
   check_content(form.questions, at, content, was: none)
   db.save(edit tx, form_id, form, :added, question: form.questions[at])
@@ -42,7 +43,8 @@ export mutation update(
 ) -> Content {
   var form = access.form(db, user, form_id)
   at = access.question_at(db, user, form, id, :update)
-  content = change.over(form.questions[at].content).tidied()
+  typed = change.over(form.questions[at].content).tidied()
+  content = columns.assign(db, form, id, was: form.questions[at], typed)
   if content == form.questions[at].content { return content }
 
   check_content(form.questions, at, content, was: form.questions[at].content)

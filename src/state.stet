@@ -3,11 +3,11 @@ import server/members
 import server/saved_state { Tx }
 import server/store
 import ../share/form_details { Details }
-import ../share/question { Question }
+import ../share/question { Column, Question }
 import ../share/roles { Role }
 import ./question_rules { Actor }
 import ./rules { each_form }
-import ./upgrades { FormV1 }
+import ./upgrades { FormV2 }
 
 pub type UserName = Text
   where not it.is_blank() and it.char_count() <= 100, "Enter a name of up to 100 characters."
@@ -35,15 +35,19 @@ pub data Form {
   revision: Int = 1,                   // This goes up with each change.
   sent_back_authors: List<Text> = [],  // Whatever they write in this form needs approval.
   named_at_upgrade: List<Naming> = [],
+  columns_at_upgrade: List<GivenColumn> = [],
 }
 
 pub Form is store.Row {
-  version = 2
-  fn upgrade(take old: FormV1) -> Form { upgrades.name_earlier_consents(old) }
+  version = 3
+  fn upgrade(take old: FormV2) -> Form { upgrades.name_by_position(old) }
 }
 
 // The consents that an upgrade gave a question. The lines that its history already had lack them.
 pub data Naming { question_id: Text, consents: List<Text> }
+
+// Likewise, the column name that an upgrade gave a question.
+pub data GivenColumn { question_id: Text, column: Column }
 
 pub data FormIndexes { previous: store.Index<Text> }
 
@@ -118,6 +122,21 @@ fn State.record(edit self, edit tx: Tx, form_id: Str, act: Act, question: Questi
 
 pub fn State.next_version_of(self, id: Str) -> Text? {
   @forms.find(it => it.previous, id).map(((next_id, _)) => next_id)
+}
+
+// The ids of all the versions before a form, given its `previous_id`. The latest is first.
+pub fn State.versions_before(self, previous_id: Text?) -> List<Text> {
+  var ids = List<Text>(), next = previous_id
+  while next is some(id) {
+    ids.push(id)
+    next = @earlier_version(id).previous_id
+  }
+
+  ids
+}
+
+pub fn State.earlier_version(self, id: Str) -> Form {
+  @forms.get(id) else panic("a released form is never removed")
 }
 
 // What the proofs may assume of the saved rows. `State.invariants` keeps it true.

@@ -1,15 +1,19 @@
-import test_tabs
+import calls { Edit }
+import test_tabs { css }
 import server/rules
 import server/saved_state
 import server/scenarios { kill, start }
 import ../share/consent
 import ../share/model { all_interviews, form_of, Sketch }
-import ../share/question { Review, Verdict }
+import ../share/question { Content, Review, Verdict }
 import ./account { signed_in }
+import ./columns { named, water_from }
+import ./forms
 import ./helpers { Office, yes_or_no }
 import ./history
 import ./main
 import ./state { Act, Event }
+import ./questions
 
 test "an upgrade changes only what's named, and the same questions can be asked without consent" (
   sketches: List<Sketch>,
@@ -46,6 +50,28 @@ test "an upgrade changes only what's named, and the same questions can be asked 
   for at, found in consent.bypasses(form.questions) {
     expect (found is not none) == exposed.has(at)
   }
+}
+
+test "an upgrade names questions by position, numbers answers in order, and changes nothing else" (
+  sketches: List<Sketch>,
+  saved: FormV2,
+) {
+  questions = form_of(sketches)
+  form = name_by_position(FormV2 { ..saved, questions })
+  expect (form.details, form.version, form.previous_id, form.release, form.revision)
+    == (saved.details, saved.version, saved.previous_id, saved.release, saved.revision)
+  expect (form.sent_back_authors, form.named_at_upgrade)
+    == (saved.sent_back_authors, saved.named_at_upgrade)
+
+  var bare = copy form.questions
+  for at in 0..bare.size {
+    expect bare[at].content.column == "q{at + 1}"
+    expect bare[at].content.answers.map(answer => answer.code) == [1, 2, 3]
+    bare[at].content.column = ""
+    for i in 0..3 { bare[at].content.answers[i].code = 0 }
+  }
+
+  expect bare == questions
 }
 
 // ## On a store that the earlier build wrote
@@ -95,14 +121,18 @@ fn save_earlier_forms() {
 }
 
 fn either_build() -> u8 {
-  if Env.get("BUILD") != "earlier" { return main.main() }
-  save_earlier_forms() catch e { panic("{e}") }
+  match Env.get("BUILD") else "" {
+    "earlier" => save_earlier_forms() catch e { panic("{e}") }
+    "unnamed" => save_unnamed_forms() catch e { panic("{e}") }
+    else => return main.main()
+  }
+
   0
 }
 
 // Runs a scene on the new build, with the forms that the earlier one saved.
-fn play_upgraded(form_id: Str, scene: fn(Office)) {
-  settings: [Str] = ["BUILD=earlier", "ADMIN_EMAIL=admin@example.com", "ADMIN_PASSWORD=a-password"]
+fn play_upgraded(form_id: Str, from: Str = "earlier", scene: fn(Office)) {
+  settings: [Str] = ["BUILD={from}", "ADMIN_EMAIL=admin@example.com", "ADMIN_PASSWORD=a-password"]
   scenarios.run(either_build, settings: settings, () => {
     start(["BUILD=new"])
     cora = signed_in("admin")
@@ -128,5 +158,126 @@ test "an earlier decision counts as one on the consents that the upgrade named" 
     start(["BUILD=new"])
     expect office.question("hiv") == upgraded
     expect office.cora.send(Server.history.last_decided(office.form_id)) == [upgraded]
+  })
+}
+
+// ## On a store from before column names
+
+type StateV2 {
+  forms: store.Table<Text, FormV2> = store.Table(),
+  history: store.Table<(Text, Text), Event> = store.Table(),
+  leavers: store.Table<Text, Moment> = store.Table(),
+}
+
+StateV2 is store.Tables
+
+StateV2 is saved_state.Stored {
+  keeps_members = true
+  keeps_jobs = true
+  fn rules(_before: StateV2, _after: StateV2, edit _tx: saved_state.Tx) {}
+}
+
+const unnamed_database = saved_state.Database<StateV2>.new()
+
+// Saves Health, HIV and Water as "draft", "released" and "first". The last has a next version,
+// "second", with only Water and two of its three answers. Their author has left.
+fn save_unnamed_forms() {
+  review = Review.approved(Verdict { officer_id: "omar", at: Moment.epoch() })
+  water = Content { ..water_from([(5, "Tap"), (3, "Well\u{1}")]), wording: "Water\u{0}?" }
+  all = [
+    ("health", yes_or_no("Health?", :consent, no: :to("water"))),
+    ("hiv", yes_or_no("HIV?", :sensitive, consents: ["health"])),
+  ].map(((id, content)) => Question { id, author_id: "ann", content, review })
+    + [Question("water", "ann", water)]
+  draft = FormV2 { details: Details { title: "Flood\u{b}survey" }, questions: all }
+  released = FormV2 { ..draft, release: Release { coordinator_id: "cora", at: Moment.epoch() } }
+  var first = copy released
+  first.questions[2].content = water_from([(5, "Tap"), (3, "Well"), (4, "River")])
+  with saved_state.Store = unnamed_database.open(state.store_options) {
+    unnamed_database.change(rules.no_caller(), (db, _) => {
+      db.leavers.put("ann", Moment.epoch())
+      db.forms.put("draft", draft)
+      db.forms.put("released", released)
+      db.forms.put("first", first)
+      db.forms.put("second", FormV2 {
+        ..draft,
+        questions: [all[2]],
+        version: 2,
+        previous_id: "first",
+      })
+
+      db.history.put(("draft", "0"), Event {
+        at: Moment.epoch(),
+        person_id: "omar",
+        act: :approved,
+        question: all[1],
+        has_consents: true,
+      })
+    })
+  }
+}
+
+fn take_over(office: Office, id: Str) {
+  cora_id = office.cora.send(Server.account.me()).id
+  office.cora.send(
+    Server.questions.hand_over(office.form_id, calls.Seen.of(office.question(id)), cora_id)
+  )
+}
+
+test "an earlier release has names, codes and its approvals, and its next version is the same"
+    with scenarios, test_tabs {
+  play_upgraded("released", from: "unnamed", first => {
+    expect first.open(first.cora, "routes").is_visible("2 of 2")
+    second = first.next_version()
+    for office in [first, second] {
+      expect office.columns() == ["q1", "q2", "q3"]
+      expect ["health", "hiv", "water"].all(id => office.codes(id) == [1, 2])
+    }
+
+    expect second.open(second.cora, "approvals").texts(css(".changes"))
+      == ["It's the same as when it was last approved."; 2]
+  })
+}
+
+test "an earlier decision counts as one on the name and codes that the upgrade gave"
+    with scenarios {
+  play_upgraded("draft", from: "unnamed", office => {
+    upgraded = office.question("hiv")
+    _ = office.add(office.cora, yes_or_no("Roof?"), before: "health")
+    take_over(office, "hiv")
+    office.rewrite(office.cora, "hiv", named("hiv", upgraded.content))
+    kill()
+    start(["BUILD=new"])
+    expect office.columns() == ["q4", "q1", "hiv", "q3"]
+    expect office.cora.send(Server.history.last_decided(office.form_id)) == [upgraded]
+  })
+}
+
+test "where earlier versions disagree, a question keeps its name, and nothing more is passed on"
+    with scenarios {
+  play_upgraded("second", from: "unnamed", office => {
+    take_over(office, "water")
+    office.rewrite(office.cora, "water", named("q1", water_from([(5, "Tap"), (9, "Rain")])))
+    expect office.codes("water") == [1, 4]
+    _ = office.add(office.cora, yes_or_no("Food?"))
+    expect office.release_and_go_on().columns() == ["q1", "q4"]
+  })
+}
+
+test "words that a file can't carry don't stop other edits, but can't be written again"
+    with scenarios {
+  play_upgraded("draft", from: "unnamed", office => {
+    details = office.shown().details
+    change = Edit.of(details, Details { ..details, target_minutes: 5 })
+    _ = office.cora.send(Server.forms.set_details(office.form_id, change))
+    take_over(office, "water")
+    content = named("water", office.question("water").content)
+    office.rewrite(office.cora, "water", content)
+    expect office.rewrite(office.cora, "water", Content {
+      ..content,
+      wording: "Any water\u{0}?",
+    }) fails e and e.message.contains("U+0000")
+
+    office.release()
   })
 }
