@@ -80,6 +80,7 @@
 .answer-fields > button { justify-self: start }
 .answer-row { display: flex; flex-wrap: wrap; gap: .5rem; align-items: center }
 .answer-row > div, .answer-row > select { flex: 1 1 9rem; width: 0 }
+.answer-row > .code { min-width: 3.9rem; color: var(--muted-foreground) }
 .answer-row > div > input { width: 100% }
 
 /* Rehearsing */
@@ -189,6 +190,7 @@ aside .card.roomy { --gap: .75rem }
 .paper li { display: grid; grid-template-columns: 3rem minmax(0, 1fr); margin: 0; padding-block: .7rem; border-top: 1px solid var(--input); break-inside: avoid }
 .paper h2 { margin: 0 0 .3rem; font-size: 1rem }
 .paper small { font-style: italic }
+.paper .column { margin: 0 0 .3rem; color: var(--muted-foreground); font-size: .85rem }
 .tick { margin: .15rem 0 }
 .tick::before { content: ""; display: inline-block; width: .85em; height: .85em; margin-inline-end: .5em; border: 1px solid; vertical-align: -.05em }
 .draft-mark { max-width: none; padding: .5rem .75rem; border: 2px solid; color: var(--destructive); font-weight: 700 }

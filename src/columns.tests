@@ -1,9 +1,10 @@
 import calls { Seen }
 import tasks
+import test_tabs { css }
 import server/scenarios
 import ../share/question { Label, Wording }
 import ./account
-import ./example { example_office }
+import ./example
 import ./helpers { new_office, Office, yes_or_no }
 import ./main { play }
 import ./people
@@ -181,5 +182,62 @@ test "a handover keeps a question's name and codes, and those that it has had" {
     )
     office.rewrite(office.ann, water, water_from([(1, "Tap"), (2, "Well"), (4, "Rain")]))
     expect office.columns() == ["water"] and office.codes(water) == [1, 2, 4]
+  })
+}
+
+// ## On the screens
+
+test "an author names a question in the editor, and is told why a name won't do" with test_tabs {
+  play(() => {
+    office = new_office()
+    _ = office.add(office.ann, named("q2", yes_or_no("Roof?")))
+    tab = office.open(office.bo, "new")
+    expect tab.texts(css(".code")) == ["New code", "New code"]
+    tab.type("Question, as it's read aloud", "Food?")
+    tab.type("Team that's asking", "Food")
+    for name in ["Water", "2nd", "a-b", "meta", "a".repeat(33)] {
+      tab.type("Column name", name)
+      tab.click("Add question")
+      expect tab.has_text(css("form"), "Enter a letter from a to z")
+    }
+
+    tab.type("Column name", "q2")
+    tab.click("Add question")
+    expect tab.is_visible("The column name q2 is taken by Q1, “Roof?”.")
+    tab.type("Column name", "a".repeat(32))
+    tab.click("Add question")
+    expect office.columns() == ["q2", "a".repeat(32)]
+  })
+}
+
+test "the editor and the paper copy show a question's name and its codes" with test_tabs {
+  play(() => {
+    (office, _) = second_version()
+    tab = office.open(office.bo, "questions")
+    for (label, code) in [("River", "Code 2"), ("Rain", "Code 3")] {
+      tab.click("Edit Q3")
+      expect tab.value("Column name") == "q1" and tab.texts(css(".code")) == ["Code 1", code]
+      tab.type("Column name", "")
+      tab.type("Answer 1", "Tap or tanker")
+      tab.click("Add an answer")
+      tab.type("Answer 3", label)
+      tab.click("Remove answer 2")
+      expect tab.texts(css(".code")) == ["Code 1", "New code"]
+      tab.click("Save")
+    }
+
+    office.release()
+    paper = office.open(office.ann, "paper")
+    expect paper.texts(css(".column")) == ["Column: health", "Column: hiv", "Column: q1"]
+    expect paper.texts(css("li:last-child .tick")) == ["[1] Tap or tanker", "[4] Rain"]
+  })
+}
+
+test "the officer is shown both names of a question that's been renamed" with test_tabs {
+  play(() => {
+    (office, Survey { hiv, .. }) = second_version()
+    office.rewrite(office.ann, hiv, named("hiv_status", office.question(hiv).content))
+    expect office.open(office.omar, "approvals").texts(css(".changes > *"))
+      == ["Changes since it was last approved:", "Column name: was hiv, now hiv_status"]
   })
 }

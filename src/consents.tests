@@ -177,9 +177,9 @@ test "a yes to the wrong consent is a bypass in the diagram and in a rehearsal, 
     office.release()
     paper = office.open(office.ann, "paper")
     expect paper.texts(css(".tick")) == [
-      "Yes (gives consent)", "No → End the interview",
-      "Yes (gives consent)", "No → End the interview",
-      "Yes", "No",
+      "[1] Yes (gives consent)", "[2] No → End the interview",
+      "[1] Yes (gives consent)", "[2] No → End the interview",
+      "[1] Yes", "[2] No",
     ]
     expect paper.texts(css(".paper li:last-child small"))
       == ["Sensitive. Needs a yes to Q1, with no consent refused since."]

@@ -208,7 +208,7 @@ test "a paper copy has every skip, and says that it's a draft until it's release
     )
     expect tab.count(css(".draft-mark")) == 0
     expect tab.texts(css(".paper h2")) == ["May we?", "Anyone else?", "Ill?", "Roof?"]
-    expect tab.texts(css(".tick:has(b)")) == ["No → End the interview", "No → Go to Q4"]
+    expect tab.texts(css(".tick:has(b)")) == ["[2] No → End the interview", "[2] No → Go to Q4"]
     expect tab.texts(css(".paper li:has(small) > b")) == ["Q1", "Q3"]
   })
 }

@@ -9,18 +9,23 @@ pub view Changes(all: [Question], item: Item, decided: Question) {
   live decision = if decided.review is :approved(_) { "approved" } else { "sent back" }
   live was_named = decided.content.consents
   live named = item.question.content.consents
+  live column = item.question.content.column
 
   <div class="changes">
     if decided.content == item.question.content {
       <p class="muted">"It's the same as when it was last {@decision}."</p>
     } else {
       <p class="muted">"Changes since it was last {@decision}:"</p>
-      if Content { ..decided.content, consents: @named } != item.question.content {
+      if Content { ..decided.content, consents: @named, column: @column } != item.question.content {
         <diff_view.Prose
           before={paragraphs(all, item.at, decided.content)}
           after={paragraphs(all, item.at, item.question.content)}
           whole_text={true}
         />
+      }
+
+      if decided.content.column != @column {
+        <p><b>"Column name: "</b>"was {decided.content.column}, now {@column}"</p>
       }
 
       // These go by id, since a consent that's written again is another one, even in the same

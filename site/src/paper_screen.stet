@@ -32,6 +32,7 @@ view PaperScreen(form_id: Text) at "/forms/{form_id}/paper" in OpenForm {
       }
       <p class="muted">
         "Tick one answer. Go on to the next question, unless the answer says otherwise."
+        " To type up an interview, put each answer's [code] in its question's column."
       </p>
       <ol>
         for at, one in @all { <PaperQuestion all={@all} at={at} one={one}/> }
@@ -58,8 +59,10 @@ view PaperQuestion(all: [Question], at: Size, one: Question) {
         :ordinary => {}
       }
       <h2 dir="auto">{one.content.wording}</h2>
+      <p class="column">"Column: {one.content.column}"</p>
       for answer in one.content.answers {
         <p class="tick">
+          <span class="muted">"[{answer.code}] "</span>
           <bdi>{answer.label}</bdi>
           if one.content.kind is :consent and answer.gives_consent { <em>" (gives consent)"</em> }
           if skip_text(all, at, answer.skip) is some(skip) { <b>" → {skip}"</b> }

@@ -62,6 +62,21 @@ pub view QuestionFields(
       </label>
     </div>
   </div>
+  <div>
+    <label>
+      "Column name"
+      <input
+        aria-label="Column name"
+        value={edit @content.column}
+        dir="ltr"
+        autocapitalize="none"
+        spellcheck="false"
+      />
+      <small>
+        "Its heading in the results. Left blank, it stays as it was, or a new question gets one such as q1."
+      </small>
+    </label>
+  </div>
   <AnswerFields content={edit @content} all={all} first_later={first_later}/>
 }
 
@@ -95,6 +110,9 @@ view AnswerFields(edit content: Draft<Content>, all: [Question], first_later: Si
     <legend>"Answers, and where each one leads"</legend>
     for i, answer in @content.answers {
       <div class="answer-row">
+        <small class="code">
+          if answer.code.value() is some(code) and code > 0 { "Code {code}" } else { "New code" }
+        </small>
         <div>
           <input
             aria-label="Answer {i + 1}"
