@@ -1,4 +1,4 @@
-// Which words an XML file can carry.
+// Which words an XML file can carry, and how they're written in one.
 import calls
 
 // XML has no way to write the others, even as references.
@@ -15,4 +15,20 @@ pub fn check(what: Str, words: Str) {
       fail calls.invalid("{what} has a character that tablets can't show (U+{code}). Retype it.")
     }
   }
+}
+
+// For an element's text, and not for an attribute.
+pub fn escaped(words: Str) -> Text {
+  var text = ""
+  for char in words.chars {
+    match char {
+      '&' => text.add("&amp;")
+      '<' => text.add("&lt;")
+      '>' => text.add("&gt;")
+      '\r' => text.add("&#13;")  // A reader would turn a bare one into a line feed.
+      else => text.push_char(if can_carry(char) { char } else { '\u{fffd}' })
+    }
+  }
+
+  text
 }

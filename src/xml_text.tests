@@ -6,6 +6,10 @@ import ./forms
 import ./helpers { new_office, yes_or_no }
 import ./main { play }
 
+expect escaped(`Is it < 5 km & "safe"? هل هو آمن؟`) == `Is it &lt; 5 km &amp; "safe"? هل هو آمن؟`
+expect escaped(" ]]> &lt;\t𞤀\r\n") == " ]]&gt; &amp;lt;\t𞤀&#13;\n"
+expect escaped("a\u{0}\u{1f}\u{fffe}\u{ffff}") == "a\u{fffd}\u{fffd}\u{fffd}\u{fffd}"
+
 test "a title, question or answer is refused just if the file couldn't carry it" with scenarios {
   play(() => {
     office = new_office()
