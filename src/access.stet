@@ -7,7 +7,7 @@ import ../share/question { position_of, Question, Review }
 import ../share/roles { Role }
 import ./state { Event, Form, State }
 
-pub type FormAction = add_question | rename | discard | release | start_next_version
+pub type FormAction = add_question | rename | discard | release | start_next_version | download
 pub type QuestionAction = update | remove | move | hand_over | approve | send_back
 
 const already_released = "This form has been released, so it can't be changed."
@@ -15,6 +15,7 @@ const already_released = "This form has been released, so it can't be changed."
 // These return why an action is refused, or none if it's allowed. The first row that matches wins.
 table form_refusal(action: FormAction, role: Role) -> Str? {
   :add_question       | _            => none
+  :download           | _            => none
   _                   | :coordinator => none
   :rename             | _            => "Only a coordinator can change a form's details."
   :discard            | _            => "Only a coordinator can discard a form."
@@ -25,6 +26,8 @@ table form_refusal(action: FormAction, role: Role) -> Str? {
 table stage_refusal(action: FormAction, is_released: Bool, has_others_questions: Bool) -> Str? {
   :start_next_version | true  | _    => none
   :start_next_version | false | _    => "This form is still a draft, so it can be changed as it is."
+  :download           | true  | _    => none
+  :download           | false | _    => "A draft can't be downloaded."
   _                   | true  | _    => already_released
   :discard            | false | true => "This form has other people's questions, so it can't be discarded."
   _                   | false | _    => none
@@ -119,6 +122,10 @@ pub fn form_to_change(db: State, user: User, id: Str, action: FormAction) -> For
   saved = form(db, user, id)
   if refusal_on_form(user, saved, action) is some(reason) { fail calls.forbidden(reason) }
   saved
+}
+
+pub fn form_to_download(db: State, user: User, id: Str) -> Form {
+  form_to_change(db, user, id, :download)
 }
 
 // Returns the question's position in the form, if `user` may do `action` to it.

@@ -62,7 +62,7 @@ test "no call gets as far as breaking a rule" (seed: request_search.Seed) with s
 // What a role may use comes after `except`, so that a route that's added later is refused too.
 const not_for_authors = """
   /_calls/* except /_calls/account/* /_calls/reset/* /_calls/session /_calls/sign_out
-  /_calls/forms/list /_calls/forms/get /_calls/history/*
+  /_calls/forms/list /_calls/forms/get /_calls/history/* /_calls/downloads/for_tablets
   /_calls/questions/add /_calls/questions/update /_calls/questions/remove /_calls/questions/move
   """
 

@@ -7,6 +7,7 @@ import ../share/question {
   Answer, Answers, Content, Kind, Label, Note, Question, Seconds, Skip, Team, Wording,
 }
 import ./account { signed_in }
+import ./downloads
 import ./forms { ShownForm }
 import ./people { invited }
 import ./questions { NewQuestion }
@@ -93,6 +94,8 @@ pub fn Office.release_and_go_on(self) -> Office {
 pub fn Office.next_version(self) -> Office {
   Office { ..self, form_id: @cora.send(Server.releases.start_next_version(@form_id)) }
 }
+
+pub fn Office.download(self) -> Text { @ann.send(Server.downloads.for_tablets(@form_id)) }
 
 pub fn Office.shown(self) -> ShownForm { @cora.send(Server.forms.get(@form_id)) }
 

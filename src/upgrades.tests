@@ -13,6 +13,7 @@ import ./helpers { Office, yes_or_no }
 import ./history
 import ./main
 import ./state { Act, Event }
+import ./xform { between }
 import ./questions
 
 test "an upgrade changes only what's named, and the same questions can be asked without consent" (
@@ -236,6 +237,19 @@ test "an earlier release has names, codes and its approvals, and its next versio
 
     expect second.open(second.cora, "approvals").texts(css(".changes"))
       == ["It's the same as when it was last approved."; 2]
+  })
+}
+
+test "an earlier release is downloaded with U+FFFD for each character that a file can't carry"
+    with scenarios {
+  play_upgraded("released", from: "unnamed", office => {
+    file = office.download()
+    expect between(file, "<h:title>", "<") == ["Flood\u{fffd}survey"]
+    expect between(file, "<label>", "<")[6..] == ["Water\u{fffd}?", "Tap", "Well\u{fffd}"]
+    expect file.contains("<q1/><q2/><q3/>")
+    kill()
+    start(["BUILD=new"])
+    expect office.download() == file
   })
 }
 

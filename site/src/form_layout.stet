@@ -1,4 +1,5 @@
 // The heading and the tabs that go around one form's screens.
+import browser
 import calls
 import editing { Draft }
 import icons { Icon }
@@ -8,6 +9,7 @@ import widgets/menus
 import widgets/tabs
 import ../../share/findings { Findings }
 import ../../share/question { Question }
+import ../../src/downloads
 import ../../src/forms { ShownForm }
 import ./figures { Figures, StatusBadge }
 import ./forms_screen { DetailsFields }
@@ -51,6 +53,7 @@ pub view FormLayout(form_id: Text, children: view()) at "/forms/{form_id}" in Op
       <a class="button" class.primary={@shown.release is not none} href="/forms/{form_id}/paper">
         <Icon name={icons.printer}/>"Paper copy"
       </a>
+      if @shown.actions.has(:download) { <DownloadButton shown={@shown}/> }
       if @shown.actions.has(:add_question) {
         <a class="button primary" href="/forms/{form_id}/new">
           <Icon name={icons.plus}/>"Add a question"
@@ -70,6 +73,17 @@ pub view FormLayout(form_id: Text, children: view()) at "/forms/{form_id}" in Op
     </tabs.Tabs>
     <tabs.Panel id="form-tabs">children()</tabs.Panel>
   </main>
+}
+
+view DownloadButton(shown: ShownForm) {
+  <button
+    on.click={
+      text = await Server.downloads.for_tablets(shown.id)
+      Files.download(File([text], "{shown.details.title} v{shown.version}.xml"))
+    }
+  >
+    <Icon name={icons.download}/>"Download for tablets"
+  </button>
 }
 
 view FormMenu(shown: ShownForm) {
