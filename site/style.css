@@ -152,6 +152,7 @@ aside .card p { margin: 0 }
 .choice small { color: var(--muted-foreground) }
 .choice[aria-pressed=true] { border-color: var(--chart-1); background: var(--selected) }
 .bypasses .choice[aria-pressed=true] { border-color: var(--destructive); background: var(--destructive-soft) }
+.mender { font-size: .85rem }
 .bypasses { max-height: 26rem; overflow-y: auto }
 .shares { display: grid; grid-template-columns: fit-content(45%) 1fr auto; gap: .3rem .6rem; padding: 0; margin: 0; list-style: none }
 .shares li { display: grid; grid-column: 1 / -1; grid-template-columns: subgrid; align-items: center; margin: 0; overflow-wrap: anywhere }

@@ -2,7 +2,7 @@
 import test_tabs { becomes_true, BrowserTab, css }
 import server/scenarios
 import ./example { example_office }
-import ./helpers { new_office, yes_or_no }
+import ./helpers { new_office, Office, yes_or_no }
 import ./main { play }
 
 with scenarios, test_tabs
@@ -101,5 +101,47 @@ test "a sensitive question with no consent question before it is explained" {
     _ = office.add(office.ann, yes_or_no("Ill?", :sensitive))
     expect office.open(office.ann, "routes")
       .is_visible("Every interview gets to Q1 before consent is asked.")
+  })
+}
+
+fn menders(office: Office) -> List<Text> {
+  office.open(office.omar, "routes").texts(css(".mender"))
+}
+
+test "each of the example's bypasses names the answer that skips the consent, and its author" {
+  play(() => {
+    expect menders(example_office()) == ["To mend: Q2 “Yes”, by Coordinator"; 3]
+  })
+}
+
+test "a bypass names a refusal of any consent, unless no consent covers the question" {
+  play(() => {
+    office = new_office()
+    health = office.add(office.ann, yes_or_no("Health?", :consent, no: :end))
+    _ = office.add(office.bo, yes_or_no("Photo?", :consent))
+    hiv = office.add(office.ann, yes_or_no("HIV?", :sensitive, consents: [health]))
+    expect menders(office) == ["To mend: Q2 “No”, by bo"]
+
+    if each(true, false) {
+      office.rewrite(office.ann, hiv, yes_or_no("HIV?", :sensitive))
+    } else {
+      office.rewrite(office.ann, health, yes_or_no("Health?"))
+    }
+
+    expect menders(office) == ["To mend: Q3, by ann"]
+  })
+}
+
+test "a bypass names the last skip over a consent that covers the question, and no other skip" {
+  play(() => {
+    office = new_office()
+    first = office.add(office.ann, yes_or_no("Health?", :consent, yes: :end, no: :end))
+    second = office.add(office.ann, yes_or_no("Again?", :consent, yes: :end, no: :end))
+    photo = office.add(office.ann, yes_or_no("Photo?", :consent, yes: :end, no: :end))
+    hiv = office.add(office.ann, yes_or_no("HIV?", :sensitive, consents: [first, second]))
+    fuel = office.add(office.cora, yes_or_no("Fuel?", no: :to(hiv)), before: photo)
+    soap = office.add(office.bo, yes_or_no("Soap?", no: :to(fuel)), before: second)
+    _ = office.add(office.cora, yes_or_no("Roof?", no: :to(soap)), before: first)
+    expect menders(office) == ["To mend: Q3 “No”, by bo"]
   })
 }

@@ -1,11 +1,12 @@
 // The diagram of a form's routes, beside what's been found in them.
 import icons { Icon }
+import ../../share/bypass_cause { answer_to_mend }
 import ../../share/bypass_steps { steps_past_consent }
-import ../../share/findings { Findings, shares_of }
+import ../../share/findings { Bypass, Findings, shares_of }
 import ../../share/interview { Route }
 import ../../share/question { Question }
 import ../../share/timing { Timed }
-import ../../src/forms
+import ../../src/forms { Item }
 import ./diagram { RouteDiagram }
 import ./form_layout { FormLayout, questions_of }
 import ./words { needs_text, number, numbers, route_text, time_text }
@@ -38,7 +39,7 @@ view RoutesScreen(form_id: Text) at "/forms/{form_id}/routes" in FormLayout {
         is_danger={@highlight is :all_bypasses | :bypass(_)}
       />
       <aside>
-        <ConsentCard all={@all} found={@found} highlight={@highlight} on.choose={@chosen = value}/>
+        <ConsentCard all={@all} items={@shown.items} found={@found} highlight={@highlight} on.choose={@chosen = value}/>
         <div class="card stack lengths">
           <h2><Icon name={icons.timer}/>"Length"</h2>
           <LengthChoice
@@ -80,7 +81,7 @@ fn bypass_to(id: Str, all: [Question], found: Findings) -> Route? {
   copy bypass.route
 }
 
-view ConsentCard(all: [Question], found: Findings, highlight: Highlight, on.choose: Highlight) {
+view ConsentCard(all: [Question], items: [Item], found: Findings, highlight: Highlight, on.choose: Highlight) {
   <div class="card stack bypasses">
     if found.bypasses.is_empty() {
       <h2 class="success"><Icon name={icons.shield_check}/>"Consent comes first"</h2>
@@ -96,10 +97,22 @@ view ConsentCard(all: [Question], found: Findings, highlight: Highlight, on.choo
           <b>"One route to {number(bypass.to)}"</b>
           <small>{route_text(all, bypass.route, bypass.to)}</small>
           <span class="needs">{needs_text(all, bypass.to)}</span>
+          <Mender all={all} items={items} bypass={bypass}/>
         </Choice>
       }
     }
   </div>
+}
+
+view Mender(all: [Question], items: [Item], bypass: Bypass) {
+  <span class="mender">
+    if answer_to_mend(all, bypass.route, bypass.to) is some(step) {
+      "To mend: {number(step.at)} “" <bdi>{all[step.at].content.answers[step.answer].label}</bdi>
+      "”, by " <bdi>{items[step.at].author}</bdi>
+    } else {
+      "To mend: {number(bypass.to)}, by " <bdi>{items[bypass.to].author}</bdi>
+    }
+  </span>
 }
 
 view LengthChoice(name: Str, timed: Timed, is_on: Bool, on.choose) {
