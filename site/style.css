@@ -13,6 +13,11 @@
   .with-aside { grid-template-columns: minmax(0, 1fr) }
 }
 
+@media (max-width: 32rem) {
+  [role=tablist] { display: grid; grid-template-columns: repeat(3, 1fr); gap: 0 }
+  [role=tab] { justify-content: center }
+}
+
 .people > li { gap: .75rem }
 .alert { max-width: none }
 
@@ -82,6 +87,10 @@
 .answer-row > div, .answer-row > select { flex: 1 1 9rem; width: 0 }
 .answer-row > .code { min-width: 3.9rem; color: var(--muted-foreground) }
 .answer-row > div > input { width: 100% }
+
+@media (max-width: 32rem) {
+  .answer-row > div, .answer-row > select { flex-basis: calc(100% - 5rem) }
+}
 
 /* Rehearsing */
 .prompt { --gap: .6rem; outline: none; overflow-wrap: anywhere }
@@ -162,7 +171,14 @@ aside .card p { margin: 0 }
   .routes > aside { position: sticky; top: 4.25rem; max-height: calc(100dvh - 5rem); overflow-y: auto }
 }
 
-@media (max-width: 60rem) {
+/* Where the cards go below the diagram, which may be long, these links lead from one to the other. */
+.routes, .routes > aside { row-gap: 1rem; scroll-margin-top: 5rem }
+
+@media print, (width > 60rem) {
+  .jump { display: none }
+}
+
+@media print and (max-width: 60rem) {
   .routes > aside { order: -1 }
 }
 

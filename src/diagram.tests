@@ -44,6 +44,30 @@ test "in a real browser, the boxes are where the lines expect them" {
   })
 }
 
+test "on a phone, all six tabs and the top of the diagram are in sight" {
+  play(() => {
+    office = example_office()
+    tab = office.open(office.ann, "routes")
+    width = each(320, 390, 520)
+    tab.resize(width, 800)
+    boxes = tab.bounding_boxes(css("[role=tab]"))
+    expect boxes.size == 6 and boxes.all(box => box.x >= 0.0 and box.x + box.width <= F64(width))
+    expect not tab.overflows_horizontally(css("[role=tablist]"))
+    expect is_in_sight(tab, ".node:first-child") and not is_in_sight(tab, ".bypasses")
+
+    tab.click("Consent and length")
+    expect becomes_true(5s, () => is_in_sight(tab, ".bypasses"))
+    tab.click(css(".choice b", text: "One route to Q8"))
+    tab.click("Back to the diagram")
+    expect becomes_true(5s, () => is_in_sight(tab, ".node:first-child"))
+    expect lit_questions(tab) == "Q1 Q2 Q5 Q6 Q8"
+  })
+}
+
+fn is_in_sight(tab: BrowserTab, selector: Str) -> Bool {
+  0.0 <= tab.bounding_box(css(selector)).y < 700.0
+}
+
 test "an empty form has nothing to draw" {
   play(() => {
     office = new_office()

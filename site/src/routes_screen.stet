@@ -30,7 +30,8 @@ view RoutesScreen(form_id: Text) at "/forms/{form_id}/routes" in FormLayout {
   if @all.is_empty() {
     <p class="empty">"The routes will be drawn here once there are questions."</p>
   } else {
-    <div class="with-aside routes">
+    <div id="diagram" class="with-aside routes">
+      <a class="back jump" href="#findings"><Icon name={icons.arrow_down}/>"Consent and length"</a>
       <RouteDiagram
         form_id={form_id}
         all={@all}
@@ -38,7 +39,8 @@ view RoutesScreen(form_id: Text) at "/forms/{form_id}/routes" in FormLayout {
         lit={@lit}
         is_danger={@highlight is :all_bypasses | :bypass(_)}
       />
-      <aside>
+      <aside id="findings">
+        <a class="back jump" href="#diagram"><Icon name={icons.arrow_up}/>"Back to the diagram"</a>
         <ConsentCard all={@all} items={@shown.items} found={@found} highlight={@highlight} on.choose={@chosen = value}/>
         <div class="card stack lengths">
           <h2><Icon name={icons.timer}/>"Length"</h2>
