@@ -1,11 +1,12 @@
 #!/usr/bin/env python3
-"""Fills a form to every limit on the built server, and checks its figures and its release.
+"""Fills a form to every limit on the built server, and checks its figures, release and download.
 
 The form has more routes than could ever be listed, so this also shows that none of them is.
 It then fills a form with sensitive questions that each name every consent, and checks its routes.
 Last, it gives another form a very long history, and checks that its screens can still be loaded.
 """
 import http.cookiejar, json, os, subprocess, tempfile, time, urllib.error, urllib.request, uuid
+from xml.etree import ElementTree
 
 QUESTIONS, ANSWERS, SECONDS = 500, 30, 900
 MOVES = 15_000  # Their lines in the history take more memory than one request may use.
@@ -65,6 +66,40 @@ def fill_and_release():
     assert summary["is_released"] and summary["longest_seconds"] == QUESTIONS * SECONDS, summary
 
 
+def check_download(letters):
+    """Each answer skips to a different place, and Python's own XML reader reads the file back."""
+    title = (letters * 120)[:120]
+    form_id = call("forms/create", details={"title": title})
+    names = [f"c{at}".ljust(32, "_") for at in range(QUESTIONS)]
+    wording, labels = (letters * 1000)[:1000], [(f"{n}." + letters * 120)[:120] for n in range(ANSWERS)]
+    ids = []  # of the questions after the one that's being added
+    for name in reversed(names):
+        new = {**content(ids[1:]), "wording": wording, "column": name}
+        for answer, label in zip(new["answers"], labels):
+            answer["label"] = label
+        added = call("questions/add", form_id=form_id, new={"before": ids[0] if ids else None, "content": new})
+        assert isinstance(added, str), added
+        ids.insert(0, added)
+
+    call("releases/release", form_id=form_id, seen_revision=QUESTIONS + 1)
+    started = time.monotonic()
+    file = call("downloads/for_tablets", form_id=form_id)
+    took = time.monotonic() - started
+    assert isinstance(file, str), file
+    print(f"Downloading {len(file.encode()) / 1e6:.1f} MB took {took:.2f} s.")
+    assert took < 10
+
+    root, xforms = ElementTree.fromstring(file.encode()), "{http://www.w3.org/2002/xforms}"
+    assert root.findtext(".//{http://www.w3.org/1999/xhtml}title") == title
+    assert [it.get("ref") for it in root.iter(f"{xforms}select1")] == [f"/data/{name}" for name in names]
+    assert [it.text for it in root.iter(f"{xforms}label")] == [wording, *labels] * QUESTIONS
+    assert [int(it.text) for it in root.iter(f"{xforms}value")] == [*range(1, ANSWERS + 1)] * QUESTIONS
+    conditions = {it.get("nodeset"): it.get("relevant") for it in root.iter(f"{xforms}bind")}
+    for at, name in enumerate(names):  # The answer with the code n goes n questions on.
+        ways_in = {f"/data/{names[at - code]} = '{code}'" for code in range(1, min(at, ANSWERS) + 1)}
+        assert set(conditions[f"/data/{name}"].split(" or ")) == (ways_in or {"true()"}), name
+
+
 def fill_consents():
     form_id = call("forms/create", details={"title": "The most consents"})
     answers = [{"id": n, "label": str(n), "gives_consent": n > 0, "skip": "next" if n else "end"} for n in range(ANSWERS)]
@@ -107,6 +142,8 @@ with tempfile.TemporaryDirectory() as data:
     try:
         wait_until_serving()
         fill_and_release()
+        check_download(' Is it < 5 km & "safe"? هل هو آمن؟ ]]> &amp;\t\r\n𞤀')
+        check_download("&")  # Nothing takes more room in the file.
         fill_consents()
         fill_history()
     finally:
