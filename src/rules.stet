@@ -3,6 +3,7 @@
 // itself. A shared list would save some copying, but no proof could show that it missed none.
 import ../share/question { Question }
 import ../share/readiness
+import ./column_rules
 import ./question_rules { Actor }
 import ./state { Form, Release, State }
 
@@ -132,6 +133,25 @@ pub fn reviews_after_send_backs(before: State, after: State) -> Bool {
   after.forms.all_changes(before.forms, (_, was, now) => {
     question_rules.reviews_what_they_write(sent_back_in(was), questions_in(was), questions_in(now))
   })
+}
+
+// A new form is left to `starts_versions_in_turn`, which only lets it copy the version before.
+pub fn passes_on_no_name_or_code(before: State, after: State) -> Bool {
+  after.forms.all_changes(before.forms, (_, earlier, later) => {
+    (some(was), some(now)) = (earlier, later) else return true
+    changed = now.questions.filter(one => not was.questions.has(one))
+    changed.all(one => {
+      was.questions.all(other => other.id != one.id or column_rules.keeps_codes(other, one))
+        and before.versions_before(was.previous_id).all(id => {
+          questions_in(before.forms.get(id))
+            .all(released => column_rules.takes_nothing_from(released, was.questions, one))
+        })
+    })
+  })
+}
+
+pub fn has_distinct_names_and_codes(before: State, after: State) -> Bool {
+  after.forms.all_changes(before.forms, (_, _, now) => column_rules.can_tell_apart(questions_in(now)))
 }
 
 pub fn has_distinct_ids(before: State, after: State) -> Bool {

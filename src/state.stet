@@ -297,6 +297,13 @@ pub State is saved_state.Stored {
     )
     proved require kept_answers
 
+    // ## Column names and codes
+    passes_on_none = rules.passes_on_no_name_or_code(before, after)
+    tx.guard_rule(
+      "no column name passes to another question, nor a code to another answer",
+      passes_on_none,
+    )
+
     // No mutation gets as far as breaking an invariant.
     if not tx.skips_proof {
       proved require if before.is_valid() { after.is_valid() }
@@ -346,6 +353,11 @@ pub State is saved_state.Stored {
     checks.guard_rule(
       "a consent question has an answer that gives consent, and one that doesn't",
       rules.lets_families_choose(before, after),
+    )
+
+    checks.guard_rule(
+      "each question has a column name of its own, and each of its answers a code",
+      rules.has_distinct_names_and_codes(before, after),
     )
 
     // A start begins from an empty State. Its proof needs this walk of the whole table.

@@ -1,7 +1,20 @@
 // These tests break each rule on purpose. The mutations never do, so nothing else would notice if a
 // rule were weakened or removed.
-import ../share/question { Review, Verdict }
-import ./helpers { yes_or_no }
+import ../share/question { Content, Kind, Review, Skip, Verdict, Wording }
+import ./helpers
+
+// As the server would save it, with codes, and with its kind for a column name.
+fn yes_or_no(
+  wording: Wording,
+  kind: Kind = :ordinary,
+  no: Skip = :next,
+  consents: List<Text> = [],
+) -> Content {
+  var content = helpers.yes_or_no(wording, kind, no: no, consents: consents)
+  content.column = Column(kind.name)
+  for at in 0..2 { content.answers[at].code = at + 1 }
+  content
+}
 
 fn draft(questions: List<Question> = []) -> Form {
   Form { details: Details { title: "Flood survey" }, questions }
@@ -56,8 +69,8 @@ test "only a coordinator sets someone else's name" {
 }
 
 test "only a coordinator starts, renames or discards a form" {
-  renamed = Form { ..draft(), details: Details { title: "Other" } }
-  (was, now): (Form?, Form?) = each((none, draft()), (draft(), renamed), (draft(), none))
+  retitled = Form { ..draft(), details: Details { title: "Other" } }
+  (was, now): (Form?, Form?) = each((none, draft()), (draft(), retitled), (draft(), none))
   expect broken_rule("cora", :coordinator, was, now) is none
   expect broken_rule("ann", each(:author, :officer), was, now)
     == "only a coordinator starts, renames or discards a form"
@@ -341,6 +354,65 @@ test "a new form is version 1, or the next version of a released one with no app
   )
   expect broken_by_starting(previous, wrong)
     == "a new form is version 1, or the next version of a released one with no approvals"
+}
+
+const nothing_passes_on = "no column name passes to another question, nor a code to another answer"
+
+// Ann makes this change in version 3. Only version 1 had Water.
+fn broken_in_third_version(was: List<Question>, now: List<Question>) -> Text? {
+  var before = State {}
+  before.forms.put("first", released([water()]))
+  before.forms.put("second", Form { ..released([]), version: 2, previous_id: "first" })
+  third = Form { ..draft(was), version: 3, previous_id: "second" }
+  before.forms.put("third", third)
+  var after = copy before
+  after.forms.put("third", Form { ..third, questions: now })
+  broken_between("ann", :author, before, after)
+}
+
+fn renamed(one: Question, column: Column) -> Question {
+  one.edited(Content { ..one.content, column })
+}
+
+fn with_second_answer(one: Question, id: Int, code: Int) -> Question {
+  var content = copy one.content
+  content.answers[1].id = id
+  content.answers[1].code = code
+  one.edited(content)
+}
+
+test "a released name doesn't pass to another question, though its own can have it back" {
+  food = Question { ..water(), id: "food" }
+  expect broken_in_third_version(each([], [renamed(food, "food")]), [food]) == nothing_passes_on
+  expect broken_in_third_version([], [renamed(food, "food")]) is none
+  expect broken_in_third_version([renamed(water(), "other")], [water()]) is none
+}
+
+test "an answer keeps its code, and a code that's been given up is remembered and not given again" {
+  river = with_second_answer(water(), id: 7, code: 3)
+  expect broken_in_third_version([water()], [river]) is none
+  (was, now) = each(
+    (water(), with_second_answer(water(), id: 2, code: 3)),
+    (water(), with_second_answer(water(), id: 7, code: 2)),
+    (Question { ..water(), highest_past_code: 3 }, river),
+    (Question { ..water(), highest_past_code: 3 }, water()),
+  )
+  expect broken_rule("ann", :author, draft([was]), draft([now])) == nothing_passes_on
+
+  // After an upgrade, a question may not know of the codes in its earlier versions.
+  upgraded = Question { ..with_second_answer(water(), id: 7, code: 0), highest_past_code: 0 }
+  expect broken_in_third_version([upgraded], [with_second_answer(upgraded, id: 8, code: 2)])
+    == nothing_passes_on
+}
+
+test "each question has a column name of its own, and each of its answers a code" {
+  questions: List<Question> = each(
+    [water(), Question { ..water(), id: "food" }],
+    [renamed(water(), "")],
+    [with_second_answer(water(), id: 2, code: 1)],
+  )
+  expect broken_rule("ann", :author, draft(), draft(questions))
+    == "each question has a column name of its own, and each of its answers a code"
 }
 
 test "a question changes hands only by a coordinator, unchanged, and once its author has left" {
