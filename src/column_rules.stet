@@ -32,7 +32,9 @@ fn has_with_same_code(one: Question, answer: Answer) -> Bool {
 
 // A tablet tells questions apart by their names, and a question's answers by their codes.
 pub spec fn are_told_apart(questions: [Question]) -> Bool {
-  (every one in questions { not one.content.column.is_blank() and codes_differ(one.content.answers) })
+  (every one in questions {
+    not one.content.column.is_blank() and codes_differ(one.content.answers)
+  })
     and every i, one in questions {
       every j, other in questions { i == j or one.content.column != other.content.column }
     }
@@ -47,8 +49,9 @@ pub spec fn codes_differ(answers: [Answer]) -> Bool {
 pub fn can_tell_apart(questions: [Question]) -> Bool {
   claim result == are_told_apart(questions)
 
-  questions.all(one => not one.content.column.is_blank() and has_distinct_codes(one.content.answers))
-    and Set.of(questions.map(one => Text(one.content.column))).size == questions.size
+  questions.all(
+    one => not one.content.column.is_blank() and has_distinct_codes(one.content.answers)
+  ) and Set.of(questions.map(one => Text(one.content.column))).size == questions.size
 }
 
 fn has_distinct_codes(answers: [Answer]) -> Bool {

@@ -151,7 +151,10 @@ pub fn passes_on_no_name_or_code(before: State, after: State) -> Bool {
 }
 
 pub fn has_distinct_names_and_codes(before: State, after: State) -> Bool {
-  after.forms.all_changes(before.forms, (_, _, now) => column_rules.can_tell_apart(questions_in(now)))
+  after.forms.all_changes(
+    before.forms,
+    (_, _, now) => column_rules.can_tell_apart(questions_in(now)),
+  )
 }
 
 pub fn has_distinct_ids(before: State, after: State) -> Bool {

@@ -41,7 +41,13 @@ view RoutesScreen(form_id: Text) at "/forms/{form_id}/routes" in FormLayout {
       />
       <aside id="findings">
         <a class="back jump" href="#diagram"><Icon name={icons.arrow_up}/>"Back to the diagram"</a>
-        <ConsentCard all={@all} items={@shown.items} found={@found} highlight={@highlight} on.choose={@chosen = value}/>
+        <ConsentCard
+          all={@all}
+          items={@shown.items}
+          found={@found}
+          highlight={@highlight}
+          on.choose={@chosen = value}
+        />
         <div class="card stack lengths">
           <h2><Icon name={icons.timer}/>"Length"</h2>
           <LengthChoice
@@ -83,7 +89,13 @@ fn bypass_to(id: Str, all: [Question], found: Findings) -> Route? {
   copy bypass.route
 }
 
-view ConsentCard(all: [Question], items: [Item], found: Findings, highlight: Highlight, on.choose: Highlight) {
+view ConsentCard(
+  all: [Question],
+  items: [Item],
+  found: Findings,
+  highlight: Highlight,
+  on.choose: Highlight,
+) {
   <div class="card stack bypasses">
     if found.bypasses.is_empty() {
       <h2 class="success"><Icon name={icons.shield_check}/>"Consent comes first"</h2>
