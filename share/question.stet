@@ -72,6 +72,12 @@ pub fn Content.tidied(self) -> Content {
 pub fn Content.names_no_consent(self) -> Bool { @kind is :sensitive and @consents.is_empty() }
 
 pub fn Content.code_of(self, answer_id: Int) -> Int? {
+  claim if result is some(code) {
+    any answer in @answers { answer.id == answer_id and answer.code == code }
+  } else {
+    every answer in @answers { answer.id != answer_id }
+  }
+
   @answers.first_where(answer => answer.id == answer_id)?.code
 }
 
@@ -120,6 +126,10 @@ pub fn Question.edited(self, content: Content, was_sent_back: Bool = false) -> Q
 
 // The highest code that any of its answers has had, even one that has been removed.
 pub fn Question.highest_code(self) -> Int {
+  // The rule on codes calls this too, so only these would notice a mistake in it.
+  claim result >= @highest_past_code and every answer in @content.answers { answer.code <= result }
+  claim result == @highest_past_code or any answer in @content.answers { answer.code == result }
+
   var highest = @highest_past_code
   for answer in @content.answers { highest = max(highest, answer.code) }
   highest

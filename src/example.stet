@@ -6,6 +6,8 @@ import ../share/question {
   Answer, Answers, Column, Content, Kind, Label, Question, Seconds, Skip, Team, Wording,
 }
 import ./access
+import ./column_rules
+import ./question_rules
 import ./state { Form, State }
 
 // Its questions belong to the coordinator who loads it. Returns the form's id.
@@ -21,13 +23,18 @@ export mutation load(user: User, edit db: State, edit tx: Tx) -> Text {
       one.author_id == user.id
         and one.review.verdict() is none
         and one.content.has_distinct_answers()
+        and question_rules.offers_a_choice(one)
     }
+
+    invariant form.questions.size == at
+    invariant every i, one in form.questions { one.id == "example-{i + 1}" }
 
     content = Content { ..unnamed, column: Column("q{at + 1}") }
     if not content.has_distinct_answers() { panic("the example's answers all differ") }
     form.questions.push(Question("example-{at + 1}", user.id, content))
   }
 
+  if not column_rules.can_tell_apart(form.questions) { panic("its names and codes all differ") }
   db.start(edit tx, form)
 }
 

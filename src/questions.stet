@@ -4,6 +4,7 @@ import server/backend { Tx, User }
 import ../share/question { can_follow, Content, position_of, Question }
 import ../share/readiness
 import ./access
+import ./column_rules
 import ./columns
 import ./state { max_questions, State }
 import ./xml_text
@@ -48,7 +49,17 @@ export mutation update(
   if content == form.questions[at].content { return content }
 
   check_content(form.questions, at, content, was: form.questions[at].content)
-  form.questions[at] = form.questions[at].edited(content, access.was_sent_back(user, form))
+  edited = form.questions[at].edited(content, access.was_sent_back(user, form))
+  prove column_rules.keeps_codes(form.questions[at], edited)
+  prove every earlier_id in db.versions_before(form.previous_id) {
+    if db.forms.row(earlier_id) is some(earlier) {
+      every one in earlier.questions {
+        column_rules.takes_nothing_from(one, form.questions, edited)
+      }
+    }
+  }
+
+  form.questions[at] = edited
   db.save(edit tx, form_id, form, :edited, question: form.questions[at])
   content
 }

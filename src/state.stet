@@ -5,6 +5,7 @@ import server/store
 import ../share/form_details { Details }
 import ../share/question { Column, Question }
 import ../share/roles { Role }
+import ./column_rules
 import ./question_rules { Actor }
 import ./rules { each_form }
 import ./upgrades { FormV2 }
@@ -126,8 +127,19 @@ pub fn State.next_version_of(self, id: Str) -> Text? {
 
 // The ids of all the versions before a form, given its `previous_id`. The latest is first.
 pub fn State.versions_before(self, previous_id: Text?) -> List<Text> {
+  claim result.first() == previous_id
+  claim every i, id in result {
+    @forms.row(id) is some(form) and form.previous_id == result.get(i + 1)
+  }
+
   var ids = List<Text>(), next = previous_id
   while next is some(id) {
+    invariant if ids.is_empty() { next == previous_id } else { previous_id == ids[0] }
+    invariant every i, done in ids {
+      @forms.row(done) is some(form)
+        and if i + 1 < ids.size { form.previous_id == ids[i + 1] } else { form.previous_id == next }
+    }
+
     ids.push(id)
     next = @earlier_version(id).previous_id
   }
@@ -145,6 +157,7 @@ spec fn State.is_valid(self) -> Bool {
     if @forms.row(id) is some(form) {
       question_rules.are_distinct(form.questions)
         and form.questions.all(question_rules.offers_a_choice)
+        and column_rules.are_told_apart(form.questions)
     }
   }
 }
@@ -155,6 +168,7 @@ fn State.has_valid_forms(self) -> Bool {
   for form in @forms.all().values() {
     if not question_rules.has_distinct_ids(form.questions) { return false }
     if not form.questions.all(question_rules.offers_a_choice) { return false }
+    if not column_rules.can_tell_apart(form.questions) { return false }
   }
 
   true
@@ -303,6 +317,9 @@ pub State is saved_state.Stored {
       "no column name passes to another question, nor a code to another answer",
       passes_on_none,
     )
+    if not tx.skips_proof {
+      proved require if before.is_valid() { passes_on_none }
+    }
 
     // No mutation gets as far as breaking an invariant.
     if not tx.skips_proof {

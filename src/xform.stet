@@ -13,7 +13,7 @@ pub fn text(id: Str, version: Int, title: Str, questions: [Question]) -> Text {
         <h:title>{escaped(title)}</h:title>
         <model>
           <instance>
-            <data id="{id}" version="{version}">{nodes}<meta><instanceID/></meta></data>
+            <data id="form_{id}" version="{version}">{nodes}<meta><instanceID/></meta></data>
           </instance>
 
     """
