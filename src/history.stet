@@ -39,7 +39,7 @@ export query last_decided(user: User, db: State, form_id: Text) -> List<Question
       if event.act is :approved | :sent_back and event.question is some(one) {
         if unfound.swap_remove(one.id) {
           seen = if event.has_consents { copy one } else { with_consents(form, one) }
-          decided.push(with_column(form, seen))
+          decided.push(if seen.content.column == "" { with_column(form, seen) } else { seen })
         }
       }
     })
@@ -47,7 +47,7 @@ export query last_decided(user: User, db: State, form_id: Text) -> List<Question
 
   if form.previous_id is some(previous_id) {
     for one in access.form(db, user, previous_id).questions {
-      if one.review is :approved(_) and unfound.has(one.id) { decided.push(one) }
+      if one.review is :approved(_) and unfound.has(one.id) { decided.push(with_column(form, one)) }
     }
   }
 
@@ -60,9 +60,9 @@ fn with_consents(form: Form, take one: Question) -> Question {
   Question { ..one, content: Content { ..one.content, consents: naming.consents }.tidied() }
 }
 
-// Nor are they told that the name and the codes that an upgrade gave it are a change.
+// Nor are they told that the name and the codes that an upgrade gave it are a change, even if it
+// gave the question others in the version before.
 fn with_column(form: Form, take one: Question) -> Question {
-  if one.content.column != "" { return one }
   given = form.columns_at_upgrade.first_where(it => it.question_id == one.id) else return one
   current = form.questions.first_where(it => it.id == one.id) else return one
   one.content.column = given.column

@@ -180,8 +180,9 @@ StateV2 is saved_state.Stored {
 
 const unnamed_database = saved_state.Database<StateV2>.new()
 
-// Saves Health, HIV and Water as "draft", "released" and "first". The last has a next version,
-// "second", with only Water and two of its three answers. Their author has left.
+// Saves Health, HIV and Water as "draft", "released", "first" and "original". Their author has
+// left. After "first" comes "second", with only Water and two of its three answers. After
+// "original" comes "longer", with Roof in front and no approvals yet.
 fn save_unnamed_forms() {
   review = Review.approved(Verdict { officer_id: "omar", at: Moment.epoch() })
   water = Content { ..water_from([(5, "Tap"), (3, "Well\u{1}")]), wording: "Water\u{0}?" }
@@ -205,6 +206,15 @@ fn save_unnamed_forms() {
         questions: [all[2]],
         version: 2,
         previous_id: "first",
+      })
+
+      db.forms.put("original", released)
+      db.forms.put("longer", FormV2 {
+        ..draft,
+        questions: [Question("roof", "ann", yes_or_no("Roof?"))]
+          + all.map(one => one.for_next_version()),
+        version: 2,
+        previous_id: "original",
       })
 
       db.history.put(("draft", "0"), Event {
@@ -264,6 +274,20 @@ test "an earlier decision counts as one on the name and codes that the upgrade g
     start(["BUILD=new"])
     expect office.columns() == ["q4", "q1", "hiv", "q3"]
     expect office.cora.send(Server.history.last_decided(office.form_id)) == [upgraded]
+  })
+}
+
+test "where earlier versions disagree, the officer is only shown a name that an author has changed"
+    with scenarios, test_tabs {
+  play_upgraded("longer", from: "unnamed", office => {
+    same = "It's the same as when it was last approved."
+    expect office.question("hiv").content.column == "q3"
+    expect office.open(office.cora, "approvals").texts(css(".changes > *")) == [same, same]
+
+    take_over(office, "hiv")
+    office.rewrite(office.cora, "hiv", named("hiv", office.question("hiv").content))
+    expect office.open(office.cora, "approvals").texts(css(".changes > *"))
+      == [same, "Changes since it was last approved:", "Column name: was q3, now hiv"]
   })
 }
 
