@@ -63,9 +63,10 @@ fn why_taken(db: State, form: Form, id: Str, column: Str) -> Text? {
   }
 
   for earlier_id in db.versions_before(form.previous_id) {
-    earlier = db.earlier_version(earlier_id)
-    if holder(earlier.questions, id, column) is some(other) {
-      return "The column name {column} was taken in version {earlier.version}, by {other}."
+    (version, found) =
+      db.read_version(earlier_id, it => (it.version, holder(it.questions, id, column)))
+    if found is some(other) {
+      return "The column name {column} was taken in version {version}, by {other}."
     }
   }
 
@@ -81,7 +82,9 @@ fn holder(questions: [Question], id: Str, column: Str) -> Text? {
 fn first_free(db: State, form: Form) -> Column {
   var taken = Set.of(form.questions.map(one => Text(one.content.column)))
   for earlier_id in db.versions_before(form.previous_id) {
-    for one in db.earlier_version(earlier_id).questions { taken.add(one.content.column) }
+    db.read_version(earlier_id, earlier => {
+      for one in earlier.questions { taken.add(one.content.column) }
+    })
   }
 
   var number = 1
@@ -99,9 +102,18 @@ fn highest_released_code(db: State, form: Form, id: Str) -> Int {
 
   var highest = 0
   for earlier_id in db.versions_before(form.previous_id) {
-    for one in db.earlier_version(earlier_id).questions {
-      if one.id == id { highest = max(highest, one.highest_code()) }
-    }
+    highest = max(highest, db.read_version(earlier_id, it => highest_code_in(it.questions, id)))
+  }
+
+  highest
+}
+
+fn highest_code_in(questions: [Question], id: Str) -> Int {
+  claim every one in questions { one.id != id or one.highest_code() <= result }
+
+  var highest = 0
+  for one in questions {
+    if one.id == id { highest = max(highest, one.highest_code()) }
   }
 
   highest

@@ -6,6 +6,7 @@ import ../share/readiness
 import ./access
 import ./column_rules
 import ./columns
+import ./question_rules
 import ./state { max_questions, State }
 import ./xml_text
 
@@ -59,7 +60,10 @@ export mutation update(
     }
   }
 
+  spec was_valid =
+    question_rules.are_distinct(form.questions) and column_rules.are_told_apart(form.questions)
   form.questions[at] = edited
+  prove if was_valid { column_rules.are_told_apart(form.questions) }
   db.save(edit tx, form_id, form, :edited, question: form.questions[at])
   content
 }

@@ -142,11 +142,20 @@ pub fn passes_on_no_name_or_code(before: State, after: State) -> Bool {
     changed = now.questions.filter(one => not was.questions.has(one))
     changed.all(one => {
       was.questions.all(other => other.id != one.id or column_rules.keeps_codes(other, one))
-        and before.versions_before(was.previous_id).all(id => {
-          questions_in(before.forms.get(id))
-            .all(released => column_rules.takes_nothing_from(released, was.questions, one))
-        })
+        and before.versions_before(was.previous_id)
+          .all(id => takes_nothing_from_version(before, id, was.questions, one))
     })
+  })
+}
+
+fn takes_nothing_from_version(db: State, id: Str, was: [Question], now: Question) -> Bool {
+  claim result
+    == if db.forms.row(id) is some(version) {
+      every released in version.questions { column_rules.takes_nothing_from(released, was, now) }
+    }
+
+  db.read_version(id, version => {
+    version.questions.all(released => column_rules.takes_nothing_from(released, was, now))
   })
 }
 

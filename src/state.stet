@@ -141,14 +141,15 @@ pub fn State.versions_before(self, previous_id: Text?) -> List<Text> {
     }
 
     ids.push(id)
-    next = @earlier_version(id).previous_id
+    next = @read_version(id, form => copy form.previous_id)
   }
 
   ids
 }
 
-pub fn State.earlier_version(self, id: Str) -> Form {
-  @forms.get(id) else panic("a released form is never removed")
+// Looks at an earlier version without copying it, since one save may look at all of them.
+pub fn State.read_version<R: Owned>(self, id: Str, look: fn(Form) -> R) -> R {
+  @forms.read(id, look) else panic("a released form is never removed")
 }
 
 // What the proofs may assume of the saved rows. `State.invariants` keeps it true.
