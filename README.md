@@ -1,6 +1,6 @@
 # Field Forms
 
-A relief agency's teams build one household questionnaire together. The app draws its routes, finds the questions that can't be reached and the longest interview, and shows every way that a sensitive question could be asked without consent. A data protection officer approves the sensitive questions, and a coordinator releases the form and prints it for the field. SPEC.md is the brief, and NOTES.md has the rules and the open questions.
+A relief agency's teams build one household questionnaire together. The app draws its routes, finds the questions that can't be reached and the longest interview, and shows every way that a sensitive question could be asked without consent. A data protection officer approves the sensitive questions, and a coordinator releases the form, to be printed or downloaded for tablets. SPEC.md is the brief, and NOTES.md has the rules and the open questions.
 
 ## Starting it
     ADMIN_EMAIL=you@example.com ADMIN_PASSWORD=a-long-password stet run --watch
@@ -9,6 +9,13 @@ Sign in with those at http://127.0.0.1:8081. You're the first coordinator. **Loa
 
     stet test --scripts    # needs Node 22.15 or later, Python 3 and Chromium
     stet prove
+
+## Taking a form to tablets
+**Download for tablets**, on a released form, gives an ODK XForm. Its results have a column for each question, with the code of the answer. The paper copy shows the same names and codes.
+
+- **No real tablet has been tried,** nor any of ODK's own tools. Play a form through on yours before it goes to the field.
+- **It relies on a tablet reading a hidden question's answer as empty.** Each condition only tests the answers that lead straight to its question. On a tablet that still counted hidden answers, going back to change a yes to a no could leave a sensitive question showing.
+- **Versions that were saved before there were column names needn't match each other.** Each has its questions named q1, q2 by position, and its answers numbered in order, so q2 may be another question in the next one. That goes for a draft too. Compare their paper copies before you join their results. A version that's started now matches the one that it follows.
 
 ## What's proved
 For a form of any size:
@@ -19,6 +26,8 @@ For a form of any size:
 - A rehearsal follows the answers that were picked, adds up their time, and finds consent missing just where the consent check would.
 - The consents that the screens and the paper copy are given as covering a question are just the earlier consent questions that it names.
 - The words for a working skip, as on the paper copy, name the question that the routes go to. A skip is only said to lead to a removed question if it does.
+- The answer that's found for a bypass is the last on its route that refuses any consent, or skips over one that covers the question. None is found just when no consent covers it. Naming the author is only tested.
+- Whatever a family has answered, changed or left out, the conditions that are worked out for a tablet show just the questions that the form's skips lead them to. Writing the conditions and the questions into the file, in order, is only tested.
 
 For every mutation, including any that's added later:
 - A form is only released by a coordinator, and only if it passes the consent check, has no broken skip, and has every question approved that needs it, including each sensitive and consent question. A release changes none of its questions or details.
@@ -29,6 +38,8 @@ For every mutation, including any that's added later:
 - A question that has needed approval always needs it, for as long as it's in the form.
 - A form remembers just the authors who have had a question sent back in it. Whatever they then add or edit there needs approval, so it isn't released without.
 - A form's revision goes up with each change, and its version and the form that it follows never change. A next version has a released form's questions, with no approvals.
+- Every question has a column name, no two in a form share one, and no two answers of a question share a code.
+- No question is given a name that another had in an earlier version. An answer keeps its code, and a new one's is above any that its question remembers, and isn't one that it had in an earlier version.
 - Only a coordinator starts, renames or discards a form, sets someone else's name or says who has left.
 - Each change to a form adds a line to its history, with who made it and when, and a form is never saved unchanged. No line is altered, or removed unless its form is discarded. What a line says was done is only tested.
 
@@ -36,26 +47,28 @@ For today's mutations, but not for one that's added later:
 - A release or a discard only succeeds on the revision that its caller names, and a form is always sent with its own revision.
 - A released form is sent to its screens with the names that its release kept. Those released before names were kept have none, and show the current ones.
 - Approving or sending back only succeeds on the question just as its caller says they saw it, and changes no other.
+- For someone who is signed in, a download succeeds just if the form is released. It depends only on that form's title, version and questions, and on its first version's id, none of which can change. That a later build writes the same bytes is only tested, on one form.
 
 ### Where the proofs stop
 - They're about calls that return, and they end at the values that a screen is given. Drawing those is only tested, and so is that the page stops a decision on something that changed while it was open.
 - A question is "sensitive", or asks for "consent", if it's marked so. Whether a consent's words really cover the questions that name it is for the officer to judge.
 - They take the store's and the sign-in library's word for the rows, for which of them a change touched, and for who is calling, and `unicode.name_key`'s for which spellings are the same.
-- They tell questions apart by id. No mutation gives two in a form the same one, but only because `add` checks each new id on every call.
-- Some assume that the saved forms begin with distinct ids, and with a yes and a no in each consent question. `State.invariants` checks that when a new release starts, which it won't if a form fails.
+- They tell questions apart by id. No mutation gives two in a form the same one, but only because `add` checks each new id on every call. The example's names and codes are likewise checked each time that it's loaded.
+- Answers go by id too. A question or an answer that's reworded to mean something else is still the same one, and keeps its name or its code.
+- Some assume that the saved forms begin with distinct ids, names and codes, and with a yes and a no in each consent question. `State.invariants` checks that when a new release starts, which it won't if a form fails.
 - A server that refused everything would keep the rules about mutations, so the scenes check that valid requests succeed.
 
 ## What's checked on every save
 That only a coordinator moves someone else's question. That's in `State.rules` too, but isn't proved. The proved rules there are also checked on every save, and src/state.tests breaks each of them on purpose.
 
 ## What's only tested
-Everything that the page draws, including the diagram's layout, the figures, each team's share and the paper copy. So are signing in, which consents an author may name, what the officer is told has changed, who sees email addresses, that the list of leavers matches the disabled accounts, and that a rehearsal's answers aren't kept. The route searches, the findings, the rehearsal and the diagram's red lines are compared with a slow model that plays every interview. So is the upgrade of forms that were saved before questions named their consents, which the rules about mutations don't cover. Scenes cover races, lost replies and crashes, and test/largest.py runs a form of 500 questions, another in which half name the other half as their consents, and a history of 15,000 lines, on the built server.
+Everything that the page draws, including the diagram's layout, the figures, each team's share and the paper copy. So are signing in, which consents an author may name, how a column name may be spelled, that a blank name or a new code is the first that's free, which characters are refused, what the officer is told has changed, who sees email addresses, that the list of leavers matches the disabled accounts, and that a rehearsal's answers aren't kept. The route searches, the findings, the rehearsal, the diagram's red lines and the conditions in a download's text are compared with a slow model that plays every interview. So is the upgrade of forms that were saved before questions named their consents, which the rules about mutations don't cover. Nor do they cover the upgrade that gives names and codes, which has its own tests. Scenes cover races, lost replies and crashes, and test/largest.py runs a form of 500 questions, another in which half name the other half as their consents, and a history of 15,000 lines, on the built server. It also downloads the largest form, and reads it back with Python's XML reader.
 
 Nothing can check that an author has marked a question truthfully, or timed it well. The officer sees the unmarked questions too, and can send any of them back. That only holds its author to approval in that draft, so a colleague could still write the same question unmarked, and it would be released without.
 
 ## Finding your way around
 - share/ has what a question is and the route searches, which the server and the page both use. Start at interview.stet and consent.stet.
-- src/ is the server. state.stet has the data and the rules, and access.stet says who may do what. No table is private, since everyone who is signed in may read every form.
+- src/ is the server. state.stet has the data and the rules, and access.stet says who may do what. columns.stet gives out names and codes, and xform.stet writes a download. No table is private, since everyone who is signed in may read every form.
 - site/ is the page, which starts in site/src/app.stet.
 
 It uses Stet's look, dialogs, menus, tabs, toasts, combobox, sortable list, data table and diff view. It leaves out extra/zoomable, which begins by fitting a whole picture into its frame, where a long form's diagram has to be read by scrolling. It also leaves out extra/panes, since the side column has to stack on a phone and needs no resizing, and tooltips, since only text that's cut short or a date needs one, and a `title` does for those. An author names consents with checkboxes, and not the combobox's MultiSelect, since there are few and each has to be read in full.
@@ -67,6 +80,6 @@ For a hosting service, run `stet release --verify --target x86_64-linux-gnu` and
 - HOST=0.0.0.0 serves other machines, and PORT is 8080 by default. HOSTS lists the names that people call it by, separated by commas, such as notes.example.com or a router's nas.lan or nas.fritz.box. The server refuses any other, apart from an address or a local name such as localhost.
 - STET_BEHIND_PROXY=https says that a proxy in front of it handles TLS. With no proxy, as on a local network, set it to `none`. Passwords and cookies then travel unencrypted.
 - DATA is the folder that it saves in, which has to be on a disk that lasts. After the first start, set DATA_THERE=1, so that it won't start empty if that disk is missing. Back it up with `out/backup --from FOLDER --to NEW_FOLDER`, and never with cp. Each change saves its whole form, so the largest form that's allowed can take 4 GB there for a while.
-- A release from before questions named their consents can't start on data that a later one has written, so take a backup before that upgrade.
+- A release from before questions named their consents, or from before they had column names, can't start on data that a later one has written, so take a backup before either upgrade.
 - ADMIN_EMAIL and ADMIN_PASSWORD add a coordinator. Use an address that's yours, since its mail can reset the password. If no coordinator can sign in, a new address adds another. Any coordinator can demote or disable the others.
 - SMTP is the mail relay's HOST:PORT, and SMTP_LOGIN is user:password@HOST if it needs a login. MAIL_FROM is the sender's address, and SITE_URL is where a mail's links lead.
