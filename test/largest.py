@@ -10,6 +10,7 @@ from xml.etree import ElementTree
 
 QUESTIONS, ANSWERS, SECONDS = 500, 30, 900
 MOVES = 15_000  # Their lines in the history take more memory than one request may use.
+XFORMS = "{http://www.w3.org/2002/xforms}"
 URL = os.environ["URL"]
 browser = urllib.request.build_opener(
     urllib.request.ProxyHandler({}), urllib.request.HTTPCookieProcessor(http.cookiejar.CookieJar())
@@ -46,12 +47,24 @@ def wait_until_serving():
     raise SystemExit("the server didn't start")
 
 
+def download(form_id):
+    """Python's own XML reader reads the file back."""
+    started = time.monotonic()
+    file = call("downloads/for_tablets", form_id=form_id)
+    took = time.monotonic() - started
+    assert isinstance(file, str), file
+    print(f"Downloading {len(file.encode()) / 1e6:.1f} MB took {took:.2f} s.")
+    assert took < 10
+    return ElementTree.fromstring(file.encode())
+
+
 def fill_and_release():
+    """Its words are ampersands, since nothing takes more room in a download."""
     call("account/sign_in", email="cora@example.com", password="a-long-password")
     form_id = call("forms/create", details={"title": "The largest form"})
     ids = []  # from the last question to the first
     for _ in range(QUESTIONS):
-        added = call("questions/add", form_id=form_id, new={"before": ids[-1] if ids else None, "content": content(ids)})
+        added = call("questions/add", form_id=form_id, new={"before": ids[-1] if ids else None, "content": content(ids, "&")})
         assert isinstance(added, str), added
         ids.append(added)
 
@@ -64,10 +77,12 @@ def fill_and_release():
     [summary] = call("forms/list")
     print(f"Checking its routes took {time.monotonic() - started:.2f} s.")
     assert summary["is_released"] and summary["longest_seconds"] == QUESTIONS * SECONDS, summary
+    labels = ["&" * 1000] + [str(n).ljust(120, "&") for n in range(ANSWERS)]
+    assert [it.text for it in download(form_id).iter(f"{XFORMS}label")] == labels * QUESTIONS
 
 
 def check_download(letters):
-    """Each answer skips to a different place, and Python's own XML reader reads the file back."""
+    """Each answer skips to a different place."""
     title = (letters * 120)[:120]
     form_id = call("forms/create", details={"title": title})
     names = [f"c{at}".ljust(32, "_") for at in range(QUESTIONS)]
@@ -82,19 +97,12 @@ def check_download(letters):
         ids.insert(0, added)
 
     call("releases/release", form_id=form_id, seen_revision=QUESTIONS + 1)
-    started = time.monotonic()
-    file = call("downloads/for_tablets", form_id=form_id)
-    took = time.monotonic() - started
-    assert isinstance(file, str), file
-    print(f"Downloading {len(file.encode()) / 1e6:.1f} MB took {took:.2f} s.")
-    assert took < 10
-
-    root, xforms = ElementTree.fromstring(file.encode()), "{http://www.w3.org/2002/xforms}"
+    root = download(form_id)
     assert root.findtext(".//{http://www.w3.org/1999/xhtml}title") == title
-    assert [it.get("ref") for it in root.iter(f"{xforms}select1")] == [f"/data/{name}" for name in names]
-    assert [it.text for it in root.iter(f"{xforms}label")] == [wording, *labels] * QUESTIONS
-    assert [int(it.text) for it in root.iter(f"{xforms}value")] == [*range(1, ANSWERS + 1)] * QUESTIONS
-    conditions = {it.get("nodeset"): it.get("relevant") for it in root.iter(f"{xforms}bind")}
+    assert [it.get("ref") for it in root.iter(f"{XFORMS}select1")] == [f"/data/{name}" for name in names]
+    assert [it.text for it in root.iter(f"{XFORMS}label")] == [wording, *labels] * QUESTIONS
+    assert [int(it.text) for it in root.iter(f"{XFORMS}value")] == [*range(1, ANSWERS + 1)] * QUESTIONS
+    conditions = {it.get("nodeset"): it.get("relevant") for it in root.iter(f"{XFORMS}bind")}
     for at, name in enumerate(names):  # The answer with the code n goes n questions on.
         ways_in = {f"/data/{names[at - code]} = '{code}'" for code in range(1, min(at, ANSWERS) + 1)}
         assert set(conditions[f"/data/{name}"].split(" or ")) == (ways_in or {"true()"}), name
@@ -143,7 +151,6 @@ with tempfile.TemporaryDirectory() as data:
         wait_until_serving()
         fill_and_release()
         check_download(' Is it < 5 km & "safe"? هل هو آمن؟ ]]> &amp;\t\r\n𞤀')
-        check_download("&")  # Nothing takes more room in the file.
         fill_consents()
         fill_history()
     finally:
