@@ -62,7 +62,7 @@ For today's mutations, but not for one that's added later:
 That only a coordinator moves someone else's question. That's in `State.rules` too, but isn't proved. The proved rules there are also checked on every save, and src/state.tests breaks each of them on purpose.
 
 ## What's only tested
-Everything that the page draws, including the diagram's layout, the figures, each team's share and the paper copy. So are signing in, which consents an author may name, how a column name may be spelled, that a blank name or a new code is the first that's free, which characters are refused, what the officer is told has changed, who sees email addresses, that the list of leavers matches the disabled accounts, and that a rehearsal's answers aren't kept. The route searches, the findings, the rehearsal, the diagram's red lines and the conditions in a download's text are compared with a slow model that plays every interview. So is the upgrade of forms that were saved before questions named their consents, which the rules about mutations don't cover. Nor do they cover the upgrade that gives names and codes, which has its own tests. Scenes cover races, lost replies and crashes, and test/largest.py runs a form of 500 questions, another in which half name the other half as their consents, and a history of 15,000 lines, on the built server. It also downloads the largest form, and reads it back with Python's XML reader.
+Everything that the page draws, including the diagram's layout, the figures, each team's share and the paper copy. So are signing in, which consents an author may name, how a column name may be spelled, that a blank name or a new code is the first that's free, which characters are refused, what the officer is told has changed, who sees email addresses, that the list of leavers matches the disabled accounts, and that a rehearsal's answers aren't kept. The route searches, the findings, the rehearsal, the diagram's red lines and the conditions in a download's text are compared with a slow model that plays every interview. So is the upgrade of forms that were saved before questions named their consents, which the rules about mutations don't cover. Nor do they cover the upgrade that gives names and codes, which has its own tests. Scenes cover races, lost replies and crashes, and the scripts in test/ run a form of 500 questions, another in which half name the other half as their consents, and a history of 15,000 lines, on the built server. They also download the largest form, and read it back with Python's XML reader.
 
 Nothing can check that an author has marked a question truthfully, or timed it well. The officer sees the unmarked questions too, and can send any of them back. That only holds its author to approval in that draft, so a colleague could still write the same question unmarked, and it would be released without.
 

@@ -3,48 +3,13 @@
 
 The form has more routes than could ever be listed, so this also shows that none of them is.
 It then fills a form with sensitive questions that each name every consent, and checks its routes.
-Last, it gives another form a very long history, and checks that its screens can still be loaded.
 """
-import http.cookiejar, json, os, subprocess, tempfile, time, urllib.error, urllib.request, uuid
+import time
 from xml.etree import ElementTree
 
-QUESTIONS, ANSWERS, SECONDS = 500, 30, 900
-MOVES = 15_000  # Their lines in the history take more memory than one request may use.
+from built_server import ANSWERS, QUESTIONS, SECONDS, call, content, signed_in
+
 XFORMS = "{http://www.w3.org/2002/xforms}"
-URL = os.environ["URL"]
-browser = urllib.request.build_opener(
-    urllib.request.ProxyHandler({}), urllib.request.HTTPCookieProcessor(http.cookiejar.CookieJar())
-)
-headers = {"content-type": "application/json", "origin": URL}
-
-
-def call(name, **arguments):
-    request = urllib.request.Request(
-        f"{URL}/_calls/{name}",
-        json.dumps(arguments).encode(),
-        {**headers, "idempotency-key": str(uuid.uuid4())},
-    )
-    try:
-        return json.loads(browser.open(request, timeout=60).read() or "null")
-    except urllib.error.HTTPError as refusal:
-        return json.loads(refusal.read())
-
-
-def content(later_ids, letter="a"):
-    """Its first answer goes on to the next question, and the others skip to the last few."""
-    skips = ["next"] + [{"to": id} for id in later_ids[: ANSWERS - 1]]
-    skips += ["end"] * (ANSWERS - len(skips))
-    answers = [{"id": n, "label": str(n).ljust(120, letter), "skip": skip} for n, skip in enumerate(skips)]
-    return {"wording": letter * 1000, "team": letter * 40, "seconds": SECONDS, "answers": answers}
-
-
-def wait_until_serving():
-    for _ in range(300):
-        try:
-            return browser.open(f"{URL}/healthz", timeout=5)
-        except OSError:
-            time.sleep(0.1)
-    raise SystemExit("the server didn't start")
 
 
 def download(form_id):
@@ -60,7 +25,6 @@ def download(form_id):
 
 def fill_and_release():
     """Its words are ampersands, since nothing takes more room in a download."""
-    call("account/sign_in", email="cora@example.com", password="a-long-password")
     form_id = call("forms/create", details={"title": "The largest form"})
     ids = []  # from the last question to the first
     for _ in range(QUESTIONS):
@@ -129,30 +93,7 @@ def fill_consents():
     assert refusal().endswith("Q500 names no consent."), refusal()
 
 
-def fill_history():
-    form_id = call("forms/create", details={"title": "The longest history"})
-    first, second = (call("questions/add", form_id=form_id, new={"content": content([], "𞤀")}) for _ in range(2))
-    for n in range(MOVES):
-        refusal = call("questions/move", form_id=form_id, id=first, before=second if n % 2 else None)
-        assert not refusal, refusal
-
-    decided = call("history/last_decided", form_id=form_id)
-    assert decided == [], decided
-    history = call("history/list", form_id=form_id)
-    assert "Moved" in str(history), history
-
-
-with tempfile.TemporaryDirectory() as data:
-    settings = {"DATA": data, "ADMIN_EMAIL": "cora@example.com", "ADMIN_PASSWORD": "a-long-password"}
-    server = subprocess.Popen(
-        [os.environ["PROGRAM"]], env={**os.environ, **settings}, stdout=subprocess.DEVNULL, stderr=subprocess.DEVNULL
-    )
-    try:
-        wait_until_serving()
-        fill_and_release()
-        check_download(' Is it < 5 km & "safe"? هل هو آمن؟ ]]> &amp;\t\r\n𞤀')
-        fill_consents()
-        fill_history()
-    finally:
-        server.terminate()
-        server.wait()
+with signed_in():
+    fill_and_release()
+    check_download(' Is it < 5 km & "safe"? هل هو آمن؟ ]]> &amp;\t\r\n𞤀')
+    fill_consents()
