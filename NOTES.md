@@ -1,11 +1,17 @@
 # Notes
 
 ## Open questions
-The ticket on tablets is silent on these, and the program does as each says.
+The ticket on carrying skips is silent on these, and the program does as each says.
 
-- **Is a name taken if a question only had it in a draft?** No. An earlier version counts as it was released. Codes are stricter: one that was only in a draft is never given again.
-- **Does an old character that the file can't carry stop other edits?** No. Only a title, question or answer whose own words are new or changed is refused for one.
-- **What if versions from before column names disagree?** Each question may keep the name that the upgrade gave it. Any name or code that's given afterward avoids those of every earlier version.
+- **Should a removal carry the skips in other people's questions?** It doesn't. The ticket asks for every skip, but the brief says that authors change only their own questions, and the ticket doesn't lift that. So only the remover's own are carried. The others break, for their authors to mend, and the confirmation says which. To carry those too, the owner would have to make an exception to that rule, and one team's removal could then cancel another's approval.
+- **Does a question keep its approval when its skips are carried?** No. That's an edit like any other, since the officer approved where its answers led. The confirmation says so.
+
+## Decided
+The ticket on tablets is silent on these, and the owner has decided them.
+
+- **A name that a question only had in a draft isn't taken.** An earlier version counts as it was released. Codes are stricter: one that was only in a draft is never given again.
+- **An old character that the file can't carry doesn't stop other edits.** Only a title, question or answer whose own words are new or changed is refused for one.
+- **Versions from before column names may disagree.** Each question may keep the name that the upgrade gave it. Any name or code that's given afterward avoids those of every earlier version.
 
 The brief is silent on these, and the owner has decided them.
 
@@ -33,6 +39,9 @@ The brief is silent on these, and the owner has decided them.
 - A form can't be released until every sensitive question and every consent question is approved.
 - A form can't be released with no questions, or with a skip that leads nowhere.
 - An edit cancels that question's approval, and no other's. Nothing else puts a question back to waiting.
+- A removal changes no answer but those that skipped to the removed question, and those keep their words and codes.
+- A carried skip always leads to a later question, or ends the interview.
+- A removal and its carried skips are saved together or not at all.
 - A consent question has an answer that gives consent, and one that doesn't.
 - A question that has needed approval always needs it, so taking off its mark doesn't get it past the officer.
 - Once an officer has sent back one of an author's questions in a draft, whatever that author adds or edits in that draft needs approval, marked or not. Nothing that they write there afterward is released unapproved.
@@ -56,7 +65,12 @@ The brief is silent on these, and the owner has decided them.
 - The officer's queue shows each sensitive question's consents in full, and each consent's questions. After three consents, or ten questions, the rest open with a button.
 - In a form that was saved before questions named their consents, each sensitive question names every consent question that was before it. The officer's earlier decisions count as having been on those.
 - Skips only go forward, so a move that would turn one backward is refused.
-- Removing a question leaves the skips to it broken, for their authors to mend. Until then they're counted as going to the next question.
+- Removing a question carries its author's own skips to it on to the question that followed it, wherever its answers led. If it was the last, they end the interview. A carried skip is an ordinary one from then on.
+- Carrying a question's skips is an edit by the remover. So it waits for approval again if it had been approved or sent back, or if its author has been sent back in that draft.
+- Other people's skips to a removed question are left broken. So are those of an old question that has two answers the same, which can't be saved again until they differ.
+- A broken skip stays so until its author mends it, whatever else is removed. Until then it's counted as going to the next question.
+- The confirmation of a removal says whose skips will be carried and where to, which of those questions will need approval, and whose skips will break. If what would be carried changes while it's open, nothing is removed.
+- The history has a line for a removal, and then one for each question whose skips were carried.
 - An interview's length is the sum of its questions' times, which their authors estimate.
 - Each question names the team that's asking. Names that differ only in capitals, outer spaces or how an accent was typed are one team. Answers are compared in the same way.
 - Saving a question or a form's details unchanged isn't an edit.
