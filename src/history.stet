@@ -81,6 +81,7 @@ table act_text(act: Act) -> Str {
   :added       => "Added"
   :edited      => "Edited"
   :removed     => "Removed"
+  :carried     => "Carried skips forward"
   :moved       => "Moved"
   :handed_over => "Handed over"
   :approved    => "Approved"

@@ -3,6 +3,7 @@ import calls { Edit, Seen }
 import server/backend { Tx, User }
 import ../share/question { can_follow, Content, position_of, Question }
 import ../share/readiness
+import ../share/removal
 import ./access
 import ./column_rules
 import ./columns
@@ -68,7 +69,8 @@ export mutation update(
   content
 }
 
-// Other people's skips to this question are left as they are, for their authors to mend.
+// The author's own skips to this question are carried on to the one after it. Other people's are
+// left as they are, for their authors to mend.
 export mutation remove(
   user: User,
   edit db: State,
@@ -79,8 +81,16 @@ export mutation remove(
   var form = access.form(db, user, form_id)
   at = access.question_at(db, user, form, seen.value.id, :remove)
   seen.check_unchanged(form.questions[at])
+  (carried, to) = (removal.carried(form.questions, at), removal.new_skip(form.questions, at))
   removed = form.questions.remove(at)
+  for from in carried {
+    content = removal.redirected(form.questions[from].content, removed.id, to)
+    form.questions[from] = form.questions[from].edited(content, access.was_sent_back(user, form))
+  }
+
+  changed = carried.map(from => copy form.questions[from])
   db.save(edit tx, form_id, form, :removed, question: removed)
+  for one in changed { db.record(edit tx, form_id, :carried, one) }
 }
 
 // Puts a question just before the one with the id `before`, or else at the end.

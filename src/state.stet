@@ -64,6 +64,7 @@ pub type Act =
   | added
   | edited
   | removed
+  | carried  // Its skips led to a question that was removed in the same change.
   | moved
   | handed_over
   | approved
@@ -111,7 +112,8 @@ pub fn State.save(
   @record(edit tx, id, act, question)
 }
 
-fn State.record(edit self, edit tx: Tx, form_id: Str, act: Act, question: Question?) {
+// Adds a line to a form's history. Call it after `save` if one change needs several.
+pub fn State.record(edit self, edit tx: Tx, form_id: Str, act: Act, question: Question?) {
   @history.insert((form_id, tx.new_id()), Event {
     at: tx.now,
     person_id: tx.user_id,

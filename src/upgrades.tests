@@ -12,6 +12,7 @@ import ./forms
 import ./helpers { Office, yes_or_no }
 import ./history
 import ./main
+import ./removals { skips }
 import ./state { Act, Event }
 import ./xform { between }
 import ./questions
@@ -125,6 +126,7 @@ fn either_build() -> u8 {
   match Env.get("BUILD") else "" {
     "earlier" => save_earlier_forms() catch e { panic("{e}") }
     "unnamed" => save_unnamed_forms() catch e { panic("{e}") }
+    "uncarried" => save_uncarried_forms() catch e { panic("{e}") }
     else => return main.main()
   }
 
@@ -317,5 +319,58 @@ test "words that a file can't carry don't stop other edits, but can't be written
     }) fails e and e.message.contains("U+0000")
 
     office.release()
+  })
+}
+
+// ## On a store from before skips were carried
+
+// In "trimmed", Water has been removed, and Roof's No still skips to it. In "repeated", Roof skips
+// to Boil, and has two answers that the first build took to be different.
+fn save_uncarried_forms() {
+  var repeated = yes_or_no("Roof?", no: :to("boil"))
+  repeated.answers[0].label = "S\u{ed}"
+  repeated.answers[1].label = "Si\u{301}"
+  rest = [("walls", "Walls?"), ("boil", "Boil?"), ("food", "Food?")].map(
+    ((id, wording)) => Question(id, "ann", yes_or_no(wording))
+  )
+  with saved_state.Store = unnamed_database.open(state.store_options) {
+    unnamed_database.change(rules.no_caller(), (db, _) => {
+      db.leavers.put("ann", Moment.epoch())
+      for (id, roof) in [
+        ("trimmed", yes_or_no("Roof?", no: :to("water"))),
+        ("repeated", repeated),
+      ] {
+        db.forms.put(id, FormV2 {
+          details: Details { title: "Flood survey" },
+          questions: [Question("roof", "ann", roof)] + rest,
+        })
+      }
+    })
+  }
+}
+
+test "a skip that was already broken stays so after another removal, and holds up the release"
+    with scenarios, test_tabs {
+  play_upgraded("trimmed", from: "uncarried", office => {
+    for id in ["roof", "boil"] { take_over(office, id) }
+    broken: List<Text> = ["No → Skips to a removed question"]
+    expect office.open(office.ann, "questions").texts(css("li.broken")) == broken
+    office.remove(office.ann, "boil")
+    tab = office.open(office.ann, "questions")
+    expect tab.texts(css("li.broken")) == broken and tab.texts(css(".stats dd"))[0] == "1 min"
+    expect office.release() fails e and e.message.contains("has been removed")
+
+    office.rewrite(office.ann, "roof", yes_or_no("Roof?", no: :to("food")))
+    office.release()
+  })
+}
+
+test "an old question with two answers the same doesn't stop a removal, and is left to be mended"
+    with scenarios {
+  play_upgraded("repeated", from: "uncarried", office => {
+    for id in ["roof", "boil"] { take_over(office, id) }
+    office.remove(office.ann, "boil")
+    expect office.wordings() == ["Roof?", "Walls?", "Food?"]
+    expect skips(office, "roof") == [:next, :to("boil")]
   })
 }

@@ -1,0 +1,208 @@
+// What removing a question does to the skips that led to it.
+import calls { Seen }
+import tasks
+import test_tabs { css }
+import server/scenarios { kill, start }
+import ../share/question { Skip }
+import ./forms
+import ./helpers { new_office, Office, yes_or_no }
+import ./history
+import ./main { play }
+import ./questions
+import ./xform { shown }
+
+with scenarios
+
+data ShortForm { roof: Text, walls: Text, water: Text, boil: Text, food: Text }
+
+// Ann's Roof, whose No skips to Water, then Walls, Water, whose Yes skips to Food, Boil and Food.
+fn fill_short_form(office: Office) -> ShortForm {
+  [roof, walls, water, boil, food] = ["Roof?", "Walls?", "Water?", "Boil?", "Food?"].map(
+    wording => office.add(office.ann, yes_or_no(wording))
+  ) else panic("five")
+  office.rewrite(office.ann, roof, yes_or_no("Roof?", no: :to(water)))
+  office.rewrite(office.ann, water, yes_or_no("Water?", yes: :to(food)))
+  ShortForm { roof, walls, water, boil, food }
+}
+
+pub fn skips(office: Office, id: Str) -> List<Skip> {
+  office.question(id).content.answers.map(answer => copy answer.skip)
+}
+
+// The newest is first.
+fn history_lines(office: Office) -> List<Text> {
+  office.ann.send(Server.history.list(office.form_id)).entries
+    .map(it => "{it.person}: {it.act} {it.subject}")
+}
+
+test "a skip is carried to whatever followed the removed question, again and again, and then ends" {
+  play(() => {
+    office = new_office()
+    ShortForm { roof, water, boil, food, .. } = fill_short_form(office)
+    office.remove(office.ann, water)
+    expect skips(office, roof) == [:next, :to(boil)]
+    office.remove(office.ann, boil)
+    expect skips(office, roof) == [:next, :to(food)]
+    office.remove(office.ann, food)
+    expect skips(office, roof) == [:next, :end]
+  })
+}
+
+test "a carried skip stays with its new question, which can't then be moved before it" {
+  play(() => {
+    office = new_office()
+    ShortForm { roof, water, boil, .. } = fill_short_form(office)
+    office.remove(office.ann, water)
+    _ = office.add(office.ann, yes_or_no("Soap?"), before: boil)
+    expect skips(office, roof) == [:next, :to(boil)]
+    office.ann.send(Server.questions.move(office.form_id, boil, none))
+    expect office.wordings() == ["Roof?", "Walls?", "Soap?", "Food?", "Boil?"]
+    expect skips(office, roof) == [:next, :to(boil)]
+    expect office.ann.send(Server.questions.move(office.form_id, boil, roof)) fails e
+      and e.message == "“Roof?” skips to “Boil?”, so it has to come before that."
+  })
+}
+
+test "a removal that nothing skipped to changes nothing else, and a skip to the next stays a skip"
+    with test_tabs {
+  play(() => {
+    office = new_office()
+    ShortForm { roof, walls, water, boil, .. } = fill_short_form(office)
+    (others, lines) = (office.questions().filter(one => one.id != walls), history_lines(office))
+    office.remove(office.ann, walls)
+    expect office.questions() == others
+    expect history_lines(office) == [Text("ann: Removed Walls?")] + lines
+
+    office.remove(office.ann, water)
+    _ = office.add(office.ann, yes_or_no("Soap?"), before: boil)
+    expect office.wordings() == ["Roof?", "Soap?", "Boil?", "Food?"]
+    expect skips(office, roof) == [:next, :to(boil)]
+    expect office.open(office.ann, "questions").texts(css(".answers li"))[..2]
+      == ["Yes", "No → Go to Q3"]
+  })
+}
+
+test "a trimmed form is released with nothing to mend, and paper and tablets follow its skips"
+    with test_tabs {
+  play(() => {
+    office = new_office()
+    office.remove(office.ann, fill_short_form(office).water)
+    office.release()
+    paper = office.open(office.ann, "paper")
+    expect paper.texts(css("li:first-child .tick")) == ["[1] Yes", "[2] No → Go to Q3"]
+    expect paper.texts(css(".column")) == ["Column: q1", "Column: q2", "Column: q4", "Column: q5"]
+    expect shown(office.download(), [("q1", "2")]) == ["q1", "q4"]
+  })
+}
+
+test "a refusal that's carried to a sensitive question is a bypass" with test_tabs {
+  play(() => {
+    office = new_office()
+    health = office.add(office.ann, yes_or_no("Health?", :consent))
+    water = office.add(office.ann, yes_or_no("Water?", yes: :end, no: :end))
+    pregnant = office.add(office.ann, yes_or_no("Pregnant?", :sensitive, consents: [health]))
+    onward = Skip.to(pregnant)
+    hiv = yes_or_no("HIV?", :sensitive, yes: onward, no: onward, consents: [health])
+    _ = office.add(office.ann, hiv, before: water)
+    office.rewrite(office.ann, health, yes_or_no("Health?", :consent, no: :to(water)))
+    expect office.open(office.ann, "routes").is_visible("Consent comes first")
+
+    office.remove(office.ann, water)
+    expect skips(office, health) == [:next, onward]
+    tab = office.open(office.ann, "routes")
+    expect tab.texts(css(".bypasses small")) == ["Q1 “No” → Q3"]
+    expect tab.texts(css(".mender")) == ["To mend: Q1 “No”, by ann"]
+    office.approve_all()
+    expect office.release() fails e and e.message.contains("without a yes to a consent")
+  })
+}
+
+// ## Where carrying meets the older rules
+
+test "someone else's skip isn't carried, whoever removes the question that it led to" {
+  play(() => {
+    office = new_office()
+    remover = each(office.ann, office.omar, office.cora)
+    water = office.add(remover, yes_or_no("Water?"))
+    boil = office.add(office.bo, yes_or_no("Boil?"))
+    own = office.add(remover, yes_or_no("Roof?", no: :to(water)), before: water)
+    theirs = office.add(office.bo, yes_or_no("May we?", :consent, no: :to(water)), before: water)
+    office.approve(theirs)
+    (approved, line_count) = (office.question(theirs), history_lines(office).size)
+
+    office.remove(remover, water)
+    expect skips(office, own) == [:next, :to(boil)] and office.question(theirs) == approved
+    expect history_lines(office).size == line_count + 2
+    expect office.release() fails e and e.message.contains("has been removed")
+  })
+}
+
+test "carrying a question's skips cancels its approval and no other's, and the officer sees why"
+    with test_tabs {
+  play(() => {
+    office = new_office()
+    water = office.add(office.ann, yes_or_no("Water?"))
+    _ = office.add(office.ann, yes_or_no("Photo?", :consent))
+    _ = office.add(office.ann, yes_or_no("Health?", :consent, no: :to(water)), before: water)
+    office.approve_all()
+    office.remove(office.ann, water)
+    expect office.waiting() == ["Health?"]
+    expect office.release() fails e and e.message.contains("the officer's approval")
+    tab = office.open(office.omar, "approvals")
+    expect tab.texts(css(".changes del")) == ["Skips", "a removed question"]
+    expect tab.texts(css(".changes ins")) == ["Go", "Q2"]
+  })
+}
+
+test "an author who has been sent back needs approval for an unmarked question that's carried" {
+  play(() => {
+    office = new_office()
+    water = fill_short_form(office).water
+    office.send_back(water, "Don't ask this.")
+    office.remove(office.ann, water)
+    expect office.waiting() == ["Roof?"]
+  })
+}
+
+// ## Crashes and races
+
+test "a removal and its carried skips are saved together or not at all, and only once" {
+  play(() => {
+    office = new_office()
+    ShortForm { roof, water, boil, .. } = fill_short_form(office)
+    (whole, lines) = (office.questions(), history_lines(office))
+    new_lines: List<Text> = ["ann: Carried skips forward Roof?", "ann: Removed Water?"]
+    call = Server.questions.remove(office.form_id, Seen.of(office.question(water)))
+    same_call = office.ann.with_header("idempotency-key", "removal")
+    _ = simulate(() => same_call.post_call(call))
+    kill()
+    start([])
+    if office.wordings().has("Water?") {
+      expect office.questions() == whole and history_lines(office) == lines
+      same_call.send(call)
+    }
+
+    expect skips(office, roof) == [:next, :to(boil)] and history_lines(office) == new_lines + lines
+    same_call.send(call)
+    expect office.questions().size == 4 and history_lines(office) == new_lines + lines
+  })
+}
+
+test "two removals and an addition at once leave the skip working, in whatever order they come" {
+  play(() => {
+    office = new_office()
+    ShortForm { roof, walls, water, boil, food } = fill_short_form(office)
+    removals =
+      [water, boil].map(id => Server.questions.remove(office.form_id, Seen.of(office.question(id))))
+    simulate(only: [], () => {
+      _ = tasks.map_index(3, i => if i < 2 {
+        office.ann.send(removals[i])
+      } else {
+        _ = office.add(office.bo, yes_or_no("Soap?"), before: walls)
+      })
+
+      expect office.wordings() == ["Roof?", "Soap?", "Walls?", "Food?"]
+      expect skips(office, roof) == [:next, :to(food)]
+    })
+  })
+}
