@@ -2,6 +2,16 @@
 // page tells of it beforehand.
 import ./question { Content, Question, Skip }
 
+// A question whose skips are carried, and where they then lead.
+pub data Carry { question_id: Text, to: Skip }
+
+// What the remover agrees to. It goes by id, so a question that's added elsewhere doesn't change
+// it.
+pub fn carries(questions: [Question], at: Size) -> List<Carry> {
+  carried(questions, at)
+    .map(from => Carry { question_id: questions[from].id, to: new_skip(questions, at) })
+}
+
 // The positions of the questions whose skips are carried if the one at `at` is removed.
 pub fn carried(questions: [Question], at: Size) -> List<Size> {
   require at < questions.size

@@ -3,7 +3,7 @@ import calls { Edit, Seen }
 import server/backend { Tx, User }
 import ../share/question { can_follow, Content, position_of, Question }
 import ../share/readiness
-import ../share/removal
+import ../share/removal { Carry }
 import ./access
 import ./column_rules
 import ./columns
@@ -70,17 +70,25 @@ export mutation update(
 }
 
 // The author's own skips to this question are carried on to the one after it. Other people's are
-// left as they are, for their authors to mend.
+// left as they are, for their authors to mend. `told` is what a confirmation said would be carried.
 export mutation remove(
   user: User,
   edit db: State,
   edit tx: Tx,
   form_id: Text,
   seen: Seen<Question>,
+  told: List<Carry>? = none,
 ) {
   var form = access.form(db, user, form_id)
   at = access.question_at(db, user, form, seen.value.id, :remove)
   seen.check_unchanged(form.questions[at])
+  if told is some(carries) {
+    Seen.of(carries).check_unchanged(
+      removal.carries(form.questions, at),
+      "The form has changed, so its skips wouldn't be carried as you were told. Nothing was removed.",
+    )
+  }
+
   (carried, to) = (removal.carried(form.questions, at), removal.new_skip(form.questions, at))
   removed = form.questions.remove(at)
   for from in carried {

@@ -1,10 +1,10 @@
 // What removing a question does to the skips that led to it.
 import calls { Seen }
 import tasks
-import test_tabs { css }
+import test_tabs { BrowserTab, css, wait }
 import server/scenarios { kill, start }
-import ../share/question { Skip }
-import ./forms
+import ../share/question { Kind, Skip }
+import ./example { example_office }
 import ./helpers { new_office, Office, yes_or_no }
 import ./history
 import ./main { play }
@@ -204,5 +204,148 @@ test "two removals and an addition at once leave the skip working, in whatever o
       expect office.wordings() == ["Roof?", "Soap?", "Walls?", "Food?"]
       expect skips(office, roof) == [:next, :to(food)]
     })
+  })
+}
+
+// ## The confirmation
+
+// Returns what the confirmation says.
+fn go_to_remove(tab: BrowserTab, number: Str) -> Text {
+  tab.click("More for {number}")
+  tab.click("Remove")
+  tab.texts(css("dialog p")).join(" ")
+}
+
+// Without Q12's 25 s, the longest is 390 - 25 = 365.
+test "removing the example's Q12 carries five answers, once the coordinator has confirmed it"
+    with test_tabs {
+  play(() => {
+    office = example_office()
+    (whole, lines) = (office.shown(), history_lines(office))
+    tab = office.open(office.cora, "questions")
+    expect go_to_remove(tab, "Q12")
+      == "“Where does your drinking water come from?” The skips to it from Q9, Q10 will be carried to the question after it, “Do you boil or treat it?”."
+    tab.click("Cancel")
+    expect office.shown() == whole and history_lines(office) == lines
+
+    _ = go_to_remove(tab, "Q12")
+    tab.click("Remove question")
+    expect tab.texts(css(".question h3"))[11] == "Do you boil or treat it?"
+    expect tab.texts(css("#q-example-9 .answers li")) == [
+      "At home",
+      "With relatives → Go to Q12",
+      "In a shelter → Go to Q12",
+      "Outside → Go to Q12",
+    ]
+    expect tab.texts(css("#q-example-10 .answers li"))
+      == ["A little → Go to Q12", "Badly → Go to Q12"]
+    expect tab.count(css("li.broken")) == 0 and tab.texts(css(".stats dd"))[0] == "6 min 5 s"
+    expect office.open(office.cora, "routes").has_text(css(".unreached"), "leads to Q11.")
+    expect office.open(office.ann, "history").texts(css("tbody td:not(:last-child)")) == [
+      "Carried skips forward",
+      "How badly is your home damaged?",
+      "Coordinator",
+      "Carried skips forward",
+      "Where did you sleep last night?",
+      "Coordinator",
+      "Removed",
+      "Where does your drinking water come from?",
+      "Coordinator",
+      "Started the form",
+      "",
+      "Coordinator",
+    ]
+  })
+}
+
+test "a form is trimmed in one sitting, and no removal is stopped by the one before"
+    with test_tabs {
+  play(() => {
+    office = new_office()
+    _ = fill_short_form(office)
+    tab = office.open(office.ann, "questions")
+    carried = "The skips to it from Q1 will be carried to the question after it"
+    for (number, warning) in [
+      ("Q2", "“Walls?”"),
+      ("Q2", "“Water?” {carried}, “Boil?”."),
+      ("Q2", "“Boil?” {carried}, “Food?”."),
+      ("Q2", "“Food?” The skips to it from Q1 will end the interview instead."),
+      ("Q1", "“Roof?”"),
+    ] {
+      expect go_to_remove(tab, number) == warning
+      tab.click("Remove question")
+    }
+
+    expect office.questions().is_empty()
+  })
+}
+
+test "the confirmation says which questions will need approval, and whose skips will break"
+    with test_tabs {
+  play(() => {
+    office = new_office()
+    water = office.add(office.ann, yes_or_no("Water?"))
+    for (author, kind) in [
+      (office.ann, Kind.consent),
+      (office.bo, Kind.consent),
+      (office.ann, Kind.ordinary),
+    ] {
+      _ = office.add(author, yes_or_no("Well?", kind, no: :to(water)), before: water)
+    }
+
+    office.approve_all()
+    was_sent_back = each(false, true)
+    if was_sent_back { office.send_back(water, "Don't ask this.") }
+    waiting = if was_sent_back { "Q1, Q3" } else { "Q1" }
+    tab = office.open(office.ann, "questions")
+    expect go_to_remove(tab, "Q4")
+      == [
+        "“Water?” The skips to it from Q1, Q3 will end the interview instead.",
+        "That's an edit, so {waiting} will need approval.",
+        "There are skips to it from Q2, which can't be carried.",
+        "Their authors will have to mend them before the form is released.",
+      ].join(" ")
+
+    tab.click("Remove question")
+    expect tab.texts(css(".question:has(.badge.warning) .question-number")).join(", ") == waiting
+  })
+}
+
+test "a removal is stopped if its skips would no longer go where the confirmation said"
+    with test_tabs {
+  play(() => {
+    office = new_office()
+    ShortForm { roof, water, boil, .. } = fill_short_form(office)
+    tab = office.open(office.ann, "questions")
+    _ = go_to_remove(tab, "Q3")
+    soap = office.add(office.bo, yes_or_no("Soap?"), before: boil)
+    if each(true, false) { wait(5s) }
+    tab.click("Remove question")
+    expect skips(office, roof) == [:next, :to(water)] and office.wordings().has("Water?")
+    expect tab.has_text(css("body"), "Nothing was removed.")
+
+    // A change that makes no difference to them doesn't stop it.
+    expect go_to_remove(tab, "Q3").ends_with("“Soap?”.")
+    _ = office.add(office.bo, yes_or_no("Fuel?"), before: roof)
+    wait(5s)
+    tab.click("Remove question")
+    expect skips(office, roof) == [:next, :to(soap)]
+  })
+}
+
+test "a question that's edited elsewhere while its confirmation is open isn't removed"
+    with test_tabs {
+  play(() => {
+    office = new_office()
+    water = fill_short_form(office).water
+    tab = office.open(office.ann, "questions")
+    _ = go_to_remove(tab, "Q3")
+    var edited = copy office.question(water).content
+    edited.wording = "Clean water?"
+    if each(true, false) { edited.answers[0].skip = :end }
+    office.rewrite(office.ann, water, edited)
+    if each(true, false) { wait(5s) }
+    if tab.is_visible("Remove question") { tab.click("Remove question") }
+    expect office.wordings().has("Clean water?")
   })
 }

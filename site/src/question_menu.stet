@@ -4,13 +4,14 @@ import icons { Icon }
 import widgets/dialog
 import widgets/menus
 import ../../share/question { Question }
+import ../../share/removal
 import ../../src/forms { Item }
 import ../../src/people
 import ../../src/questions
 import ./editor_screens { PlaceSelect }
 import ./words { number, numbers, shortened }
 
-pub view QuestionMenu(form_id: Str, all: [Question], item: Item) {
+pub view QuestionMenu(form_id: Str, all: [Question], item: Item, was_sent_back: Bool) {
   live decision = calls.deciding_on(item.question)
   var is_moving = false
   var is_handing_over = false
@@ -18,14 +19,15 @@ pub view QuestionMenu(form_id: Str, all: [Question], item: Item) {
   action remove() {
     skip if running
 
-    detail = removal_warning(all, item.question)
+    detail = removal_warning(all, item.at, was_sent_back)
+    told = removal.carries(all, item.at)
     if await dialog.confirm(
       "Remove {number(item.at)}?",
       detail,
       accept: "Remove question",
       is_destructive: true,
     ) {
-      await Server.questions.remove(form_id, @decision.seen)
+      await Server.questions.remove(form_id, @decision.seen, told)
     }
   }
 
@@ -101,13 +103,35 @@ view MoveDialog(form_id: Str, all: [Question], item: Item, on.close) {
   </dialog.Dialog>
 }
 
-fn removal_warning(all: [Question], removed: Question) -> Text {
-  var skipping = List<Size>()
-  for at, other in all {
-    if other.content.answers.any(answer => answer.skip == :to(removed.id)) { skipping.push(at) }
+fn removal_warning(all: [Question], at: Size, was_sent_back: Bool) -> Text {
+  carried = removal.carried(all, at)
+  waiting = carried.filter(from => {
+    all[from].edited(all[from].content, was_sent_back).review is :waiting
+  })
+
+  left = List<Size>
+    .filled_by(all.size, from => from)
+    .filter(from => removal.skips_to(all[from], all[at].id) and not carried.has(from))
+  var text = "“{all[at].content.wording}”"
+  if not carried.is_empty() {
+    outcome = if all.get(at + 1) is some(following) {
+      "be carried to the question after it, “{following.content.wording}”"
+    } else {
+      "end the interview instead"
+    }
+
+    text.add(" The skips to it from {numbers(carried)} will {outcome}.")
   }
 
-  wording = "“{removed.content.wording}”"
-  if skipping.is_empty() { return wording }
-  "{wording} There are skips to it from {numbers(skipping)}, which will have to be mended before the form is released."
+  if not waiting.is_empty() {
+    text.add(" That's an edit, so {numbers(waiting)} will need approval.")
+  }
+
+  if not left.is_empty() {
+    text.add(
+      " There are skips to it from {numbers(left)}, which can't be carried. Their authors will have to mend them before the form is released."
+    )
+  }
+
+  text
 }

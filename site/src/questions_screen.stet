@@ -31,18 +31,38 @@ view QuestionsScreen(
     }
   }
   if not @mine and @shown.items.all(item => item.actions.has(:move)) {
-    <SortableQuestions form_id={form_id} all={@all} found={@found} items={@shown.items}/>
+    <SortableQuestions
+      form_id={form_id}
+      all={@all}
+      found={@found}
+      items={@shown.items}
+      was_sent_back={@shown.was_sent_back}
+    />
   } else {
     <ul class="question-list">
       for item in @shown.items if item.is_mine or not @mine key item.question.id {
-        <li><QuestionRow form_id={form_id} all={@all} found={@found} item={item}/></li>
+        <li>
+          <QuestionRow
+            form_id={form_id}
+            all={@all}
+            found={@found}
+            item={item}
+            was_sent_back={@shown.was_sent_back}
+          />
+        </li>
       }
     </ul>
   }
 }
 
 // A row stays where it was dropped until the server has answered.
-view SortableQuestions(form_id: Str, all: [Question], found: Findings, items: [Item]) {
+view SortableQuestions(
+  form_id: Str,
+  all: [Question],
+  found: Findings,
+  items: [Item],
+  was_sent_back: Bool,
+) {
   live ordered = {
     var rows: List<Item> = items
     for call in Server.questions.move.pending {
@@ -62,7 +82,13 @@ view SortableQuestions(form_id: Str, all: [Question], found: Findings, items: [I
     on.move={Server.questions.move(form_id, value.id, value.before)}
   >
     view row(item) {
-      <QuestionRow form_id={form_id} all={all} found={found} item={item}/>
+      <QuestionRow
+        form_id={form_id}
+        all={all}
+        found={found}
+        item={item}
+        was_sent_back={was_sent_back}
+      />
     }
   </Sortable>
 }
@@ -74,9 +100,23 @@ fn move_row(edit rows: List<Item>, id: Str, before: Text?) {
   rows.insert(rows.find_where(row => row.question.id == before) else rows.size, moved)
 }
 
-view QuestionRow(form_id: Str, all: [Question], found: Findings, item: Item) {
+view QuestionRow(form_id: Str, all: [Question], found: Findings, item: Item, was_sent_back: Bool) {
+  // The menu starts over once its author's skips are carried. Otherwise it would take that for
+  // someone else's change, and stop them from removing this question too.
+  live own_skips = if item.is_mine {
+    item.question.content.answers.map(it => copy it.skip)
+  } else {
+    []
+  }
+
   <QuestionCard questions={all} found={found} item={item}>
     <EditLink form_id={form_id} item={item}/>
-    <QuestionMenu form_id={form_id} all={all} item={item}/>
+    <QuestionMenu
+      key={@own_skips}
+      form_id={form_id}
+      all={all}
+      item={item}
+      was_sent_back={was_sent_back}
+    />
   </QuestionCard>
 }
