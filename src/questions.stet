@@ -79,6 +79,14 @@ export mutation remove(
   seen: Seen<Question>,
   told: List<Carry>? = none,
 ) {
+  claim if succeeds {
+    (old db).forms.row(form_id) is some(was)
+      and db.forms.row(form_id) is some(now)
+      and db.forms.differs_only_at((old db).forms, form_id)
+      and position_of(was.questions, seen.value.id) is some(gone)
+      and removal.is_removal(was.questions, gone, now.questions)
+  }
+
   var form = access.form(db, user, form_id)
   at = access.question_at(db, user, form, seen.value.id, :remove)
   seen.check_unchanged(form.questions[at])
@@ -89,16 +97,36 @@ export mutation remove(
     )
   }
 
-  (carried, to) = (removal.carried(form.questions, at), removal.new_skip(form.questions, at))
-  removed = form.questions.remove(at)
-  for from in carried {
-    content = removal.redirected(form.questions[from].content, removed.id, to)
-    form.questions[from] = form.questions[from].edited(content, access.was_sent_back(user, form))
+  carried = removal.carried(form.questions, at)
+  spec whole = form.questions
+  removed = removal.remove(edit form.questions, at, access.was_sent_back(user, form))
+  proof if question_rules.are_distinct(whole) and column_rules.are_told_apart(whole) {
+    removal_keeps_columns(whole, at, form.questions)
   }
 
   changed = carried.map(from => copy form.questions[from])
   db.save(edit tx, form_id, form, :removed, question: removed)
-  for one in changed { db.record(edit tx, form_id, :carried, one) }
+  db.record_each(edit tx, form_id, :carried, changed)
+}
+
+// A carried question has the name and the codes that it had, so the rules on those still hold.
+proof fn removal_keeps_columns(was: [Question], at: Size, now: [Question]) {
+  require removal.is_removal(was, at, now)
+  require every i in 0..at {
+    now[i] == was[i] or now[i].highest_past_code == was[i].highest_code()
+  }
+
+  require question_rules.are_distinct(was) and column_rules.are_told_apart(was)
+  claim question_rules.are_distinct(now)
+  claim column_rules.are_told_apart(now)
+  claim if was.all(question_rules.offers_a_choice) { now.all(question_rules.offers_a_choice) }
+  claim every one in now {
+    every other in was { other.id != one.id or column_rules.keeps_codes(other, one) }
+  }
+
+  claim every one in now {
+    every released: Question { column_rules.takes_nothing_from(released, was, one) }
+  }
 }
 
 // Puts a question just before the one with the id `before`, or else at the end.

@@ -112,8 +112,19 @@ pub fn State.save(
   @record(edit tx, id, act, question)
 }
 
-// Adds a line to a form's history. Call it after `save` if one change needs several.
-pub fn State.record(edit self, edit tx: Tx, form_id: Str, act: Act, question: Question?) {
+// Adds a line to the history for each other question that a saved change has touched.
+pub fn State.record_each(edit self, edit tx: Tx, form_id: Str, act: Act, questions: [Question]) {
+  claim @history.count_in(:under(form_id))
+    == (old @history).count_in(:under(form_id)) + questions.size
+
+  for done, one in questions {
+    invariant @history.count_in(:under(form_id)) == (old @history).count_in(:under(form_id)) + done
+
+    @record(edit tx, form_id, act, one)
+  }
+}
+
+fn State.record(edit self, edit tx: Tx, form_id: Str, act: Act, question: Question?) {
   @history.insert((form_id, tx.new_id()), Event {
     at: tx.now,
     person_id: tx.user_id,
