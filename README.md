@@ -10,6 +10,13 @@ Sign in with those at http://127.0.0.1:8081. You're the first coordinator. **Loa
     stet test --scripts    # needs Node 22.15 or later, Python 3 and Chromium
     stet prove
 
+## Trimming a form
+When you remove a question, your own skips to it are carried on to the question that followed it, or end the interview if it was the last. The confirmation says which, and where to.
+
+- **Other people's skips to it still break,** since authors change only their own questions. They hold up the release until their authors mend them.
+- **Carrying is an edit,** so a question that was approved needs approval again.
+- **Look at Routes afterward.** A refusal that's carried can land on a sensitive question, which is a bypass.
+
 ## Taking a form to tablets
 **Download for tablets**, on a released form, gives an ODK XForm. Its results have a column for each question, with the code of the answer. The paper copy shows the same names and codes.
 
@@ -47,6 +54,9 @@ For today's mutations, but not for one that's added later:
 - A release or a discard only succeeds on the revision that its caller names, and a form is always sent with its own revision.
 - A released form is sent to its screens with the names that its release kept. Those released before names were kept have none, and show the current ones.
 - Approving or sending back only succeeds on the question just as its caller says they saw it, and changes no other.
+- A removal points its author's skips to that question at the one that followed it, or at the end. It changes no other answer, and no words, codes or column names. The exception is an old question with two answers the same, whose skips are left as they were.
+- A carried skip leads to a later question, or ends the interview.
+- The questions that the confirmation and the history are given as carried are just those whose skips are. What they then say is only tested.
 - For someone who is signed in, a download succeeds just if the form is released. It depends only on that form's title, version and questions, and on its first version's id, none of which can change. That a later build writes the same bytes is only tested, on one form.
 
 ### Where the proofs stop
@@ -62,12 +72,12 @@ For today's mutations, but not for one that's added later:
 That only a coordinator moves someone else's question. That's in `State.rules` too, but isn't proved. The proved rules there are also checked on every save, and src/state.tests breaks each of them on purpose.
 
 ## What's only tested
-Everything that the page draws, including the diagram's layout, the figures, each team's share and the paper copy. So are signing in, which consents an author may name, how a column name may be spelled, that a blank name or a new code is the first that's free, which characters are refused, what the officer is told has changed, who sees email addresses, that the list of leavers matches the disabled accounts, and that a rehearsal's answers aren't kept. The route searches, the findings, the rehearsal, the diagram's red lines and the conditions in a download's text are compared with a slow model that plays every interview. So is the upgrade of forms that were saved before questions named their consents, which the rules about mutations don't cover. Nor do they cover the upgrade that gives names and codes, which has its own tests. Scenes cover races, lost replies and crashes, and the scripts in test/ run a form of 500 questions, another in which half name the other half as their consents, and a history of 15,000 lines, on the built server. They also download the largest form, and read it back with Python's XML reader.
+Everything that the page draws, including the diagram's layout, the figures, each team's share and the paper copy. So are signing in, which consents an author may name, how a column name may be spelled, that a blank name or a new code is the first that's free, which characters are refused, what the officer is told has changed, that a removal is stopped if it wouldn't carry what its confirmation said, who sees email addresses, that the list of leavers matches the disabled accounts, and that a rehearsal's answers aren't kept. The route searches, the findings, the rehearsal, the diagram's red lines and the conditions in a download's text are compared with a slow model that plays every interview. So is the upgrade of forms that were saved before questions named their consents, which the rules about mutations don't cover. Nor do they cover the upgrade that gives names and codes, which has its own tests. Scenes cover races, lost replies and crashes, including that a removal and its carried skips are saved together or not at all. The scripts in test/ run a form of 500 questions, another in which half name the other half as their consents, and a history of 15,000 lines, on the built server. They also carry every skip in the largest form, and download one and read it back with Python's XML reader.
 
 Nothing can check that an author has marked a question truthfully, or timed it well. The officer sees the unmarked questions too, and can send any of them back. That only holds its author to approval in that draft, so a colleague could still write the same question unmarked, and it would be released without.
 
 ## Finding your way around
-- share/ has what a question is and the route searches, which the server and the page both use. Start at interview.stet and consent.stet.
+- share/ has what a question is and the route searches, which the server and the page both use. Start at interview.stet and consent.stet. removal.stet carries skips.
 - src/ is the server. state.stet has the data and the rules, and access.stet says who may do what. columns.stet gives out names and codes, and xform.stet writes a download. No table is private, since everyone who is signed in may read every form.
 - site/ is the page, which starts in site/src/app.stet.
 
@@ -80,6 +90,6 @@ For a hosting service, run `stet release --verify --target x86_64-linux-gnu` and
 - HOST=0.0.0.0 serves other machines, and PORT is 8080 by default. HOSTS lists the names that people call it by, separated by commas, such as notes.example.com or a router's nas.lan or nas.fritz.box. The server refuses any other, apart from an address or a local name such as localhost.
 - STET_BEHIND_PROXY=https says that a proxy in front of it handles TLS. With no proxy, as on a local network, set it to `none`. Passwords and cookies then travel unencrypted.
 - DATA is the folder that it saves in, which has to be on a disk that lasts. After the first start, set DATA_THERE=1, so that it won't start empty if that disk is missing. Back it up with `out/backup --from FOLDER --to NEW_FOLDER`, and never with cp. Each change saves its whole form, so the largest form that's allowed can take 4 GB there for a while.
-- A release from before questions named their consents, or from before they had column names, can't start on data that a later one has written, so take a backup before either upgrade.
+- A release from before questions named their consents, or from before they had column names, can't start on data that a later one has written, so take a backup before either upgrade. Likewise, one from before skips were carried refuses data in which any has been.
 - ADMIN_EMAIL and ADMIN_PASSWORD add a coordinator. Use an address that's yours, since its mail can reset the password. If no coordinator can sign in, a new address adds another. Any coordinator can demote or disable the others.
 - SMTP is the mail relay's HOST:PORT, and SMTP_LOGIN is user:password@HOST if it needs a login. MAIL_FROM is the sender's address, and SITE_URL is where a mail's links lead.
