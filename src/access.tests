@@ -4,6 +4,7 @@ import server/request_search
 import server/scenarios { anonymous }
 import server/two_worlds
 import ../share/form_details { Details }
+import ../share/removal { Carry }
 import ./account { signed_in }
 import ./forms
 import ./helpers { new_office, Office, yes_or_no }
@@ -87,6 +88,10 @@ fn set_up_users(name: Str) -> Customer {
   office.rewrite(author, last, yes_or_no("Unwell, {name}?", :sensitive))
   spare = office.question(office.add(author, yes_or_no("Soap, {name}?")))
   author.send(Server.questions.remove(form_id, Seen.of(spare)))
+  target = office.question(office.add(author, yes_or_no("Fuel, {name}?")))
+  skipping = office.add(author, yes_or_no("Stove, {name}?", no: :to(target.id)), before: target.id)
+  told: List<Carry> = [Carry { question_id: skipping, to: :end }]
+  author.send(Server.questions.remove(form_id, Seen.of(target), told))
 
   orphan = office.add(leaver, yes_or_no("Food, {name}?"))
   coordinator.send(Server.people.set_disabled(leaver_id, true))
