@@ -26,15 +26,17 @@ When you remove a question, your own skips to it are carried on to the question 
 
 ## What's proved
 For a form of any size:
-- The consent check passes if, and only if, no route reaches a sensitive question without a yes to a consent that it names, or with a refusal of any consent after that yes.
-- The findings that the screens draw from are exact. The longest and shortest interviews are real routes, their times are the sums of their questions' estimates, and no route is longer or shorter. They list just the questions that can't be reached, those that still need approval, and the sensitive ones that can be reached without consent, each of those with a route that really does.
-- The list of forms is sent the same longest interview, and the same answers on consent and on being ready.
+- The consent check passes if, and only if, every route to a sensitive question has a yes to a consent that it names, and no refusal of any consent after that yes.
+- The longest and shortest interviews are real routes, their times are the sums of their questions' estimates, and no route is longer or shorter.
+- Three lists of questions are exact: those that can't be reached, those that still need approval, and the sensitive ones that can be reached without consent. Each of the last comes with a real route that does so, which is called a bypass.
+- A broken skip is reported if, and only if, the form has one. Which questions the release checklist then names is only tested.
+- The list of forms is right about each one's longest interview, whether it has a bypass, and whether it's ready to release.
 - The steps that the diagram is given to draw in red include every bypass, from its last refusal on. That they include nothing else is only tested.
 - A rehearsal follows the answers that were picked, adds up their time, and finds consent missing just where the consent check would.
-- The consents that the screens and the paper copy are given as covering a question are just the earlier consent questions that it names.
+- The consents that are found for “Needs a yes to…”, on the screens and the paper copy, are just the earlier consent questions that the question names. Marking the others “covers nothing”, for its author and the officer, is only tested.
 - The words for a working skip, as on the paper copy, name the question that the routes go to. A skip is only said to lead to a removed question if it does.
-- The answer that's found for a bypass is the last on its route that refuses any consent, or skips over one that covers the question. None is found just when no consent covers it. Naming the author is only tested.
-- Whatever a family has answered, changed or left out, the conditions that are worked out for a tablet show just the questions that the form's skips lead them to. Writing the conditions and the questions into the file, in order, is only tested.
+- The answer that Routes says to mend is the last on the bypass that refuses any consent, or skips over one that covers the question. There always is one, unless no consent covers the question. Naming the author is only tested.
+- Whatever a family has answered, changed or left out, the conditions that are worked out for a tablet show just the questions that the form's skips lead them to, provided that the tablet reads a hidden answer as empty. Writing the conditions and the questions into the file, in order, is only tested.
 
 For every mutation, including any that's added later:
 - A form is only released by a coordinator, and only if it passes the consent check, has no broken skip, and has every question approved that needs it, including each sensitive and consent question. A release changes none of its questions or details.
@@ -46,21 +48,23 @@ For every mutation, including any that's added later:
 - A form remembers just the authors who have had a question sent back in it. Whatever they then add or edit there needs approval, so it isn't released without.
 - A form's revision goes up with each change, and its version and the form that it follows never change. A next version has a released form's questions, with no approvals.
 - Every question has a column name, no two in a form share one, and no two answers of a question share a code.
-- No question is given a name that another had in an earlier version. An answer keeps its code, and a new one's is above any that its question remembers, and isn't one that it had in an earlier version.
+- No question is given a name that another had in an earlier version. An answer keeps its code, and a new answer never gets a code that its question has had in this draft or in an earlier version. A discarded draft's codes don't count.
 - Only a coordinator starts, renames or discards a form, sets someone else's name or says who has left.
 - Each change to a form adds a line to its history, with who made it and when, and a form is never saved unchanged. No line is altered, or removed unless its form is discarded. What a line says was done is only tested.
 
 For today's mutations, but not for one that's added later:
-- A release or a discard only succeeds on the revision that its caller names, and a form is always sent with its own revision.
+- The server only releases or discards a form if it's just as the page last had it.
 - A released form is sent to its screens with the names that its release kept. Those released before names were kept have none, and show the current ones.
-- Approving or sending back only succeeds on the question just as its caller says they saw it, and changes no other.
-- A removal points its author's skips to that question at the one that followed it, or at the end. It changes no other answer, and no words, codes or column names. The exception is an old question with two answers the same, whose skips are left as they were.
+- The server only approves or sends back a question if it's just as the page last had it, and changes no other.
+- When an author removes a question, their own skips to it then lead to the one that followed it, or end the interview if it was the last. No other answer changes, nor any words, codes or column names. The exception is an old question with two answers the same, whose skips are left as they were.
 - A carried skip leads to a later question, or ends the interview.
-- The questions that the confirmation and the history are given as carried are just those whose skips are. What they then say is only tested.
-- For someone who is signed in, a download succeeds just if the form is released. It depends only on that form's title, version and questions, and on its first version's id, none of which can change. That a later build writes the same bytes is only tested, on one form.
+- The search for the questions whose skips will be carried finds just those. That the confirmation names them and where they'll lead, and that the history gets a line for each, is only tested.
+- For someone who is signed in, a download succeeds just if the form is released. The file is the same every time. That a later build of the app writes the same file is only tested, on one form.
 
 ### Where the proofs stop
-- They're about calls that return, and they end at the values that a screen is given. Drawing those is only tested, and so is that the page stops a decision on something that changed while it was open.
+- They're about calls that return, and they end at the values that a screen is given. Drawing those is only tested.
+- **They don't show that anyone read what they approved or released.** An open page takes in other people's changes by itself. Its warning that something has changed is only tested, and REVIEWS.md has two cases where it isn't given.
+- Routes and times count a broken skip as going to the next question.
 - A question is "sensitive", or asks for "consent", if it's marked so. Whether a consent's words really cover the questions that name it is for the officer to judge.
 - They take the store's and the sign-in library's word for the rows, for which of them a change touched, and for who is calling, and `unicode.name_key`'s for which spellings are the same.
 - They tell questions apart by id. No mutation gives two in a form the same one, but only because `add` checks each new id on every call. The example's names and codes are likewise checked each time that it's loaded.
