@@ -246,7 +246,7 @@ fn make_change(office: Office, change: Change, id: Str) {
   }
 }
 
-fn press_release(tab: BrowserTab) {
+pub fn press_release(tab: BrowserTab) {
   if not tab.is_visible("Release") { tab.click(css("a.back")) }
   tab.click("Release")
   tab.click("Release form")
