@@ -1,12 +1,14 @@
 // Nobody releases a form, or decides on a question, without being told once that it has changed.
 // The tab is that of Cy, a second coordinator, or Olga, a second officer.
 import test_tabs { becomes_true, BrowserTab, css, wait }
-import server/scenarios { TestClient }
+import server/scenarios { kill, start, TestClient }
+import ../share/question { Content, Kind, position_of, Wording }
 import ./account { sign_in_by_form, signed_in }
 import ./helpers { new_office, Office, yes_or_no }
 import ./main { play }
 import ./people { invited }
 import ./releases { press_release }
+import ./questions
 
 with scenarios, test_tabs
 
@@ -160,4 +162,210 @@ test "a title that's slow to save doesn't get a release past the warning" {
     expect_save(office, tab, () => press_release(tab))
     expect tab.is_visible("Released")
   })
+}
+
+// ## Whatever happens in between
+
+// What can befall a tab while somebody else makes a change.
+type Spell = moment | minutes | day | signed_out | offline | restart
+
+fn sit_through(tab: BrowserTab, name: Str, spell: Spell, meanwhile: fn()) {
+  match spell {
+    :moment | :minutes | :day => meanwhile()
+    :signed_out => while_signed_out(tab, name, meanwhile)
+    :offline => {
+      tab.set_network(:offline)
+      meanwhile()
+      wait(1m)
+      tab.set_network(:ok)
+    }
+    :restart => {
+      kill()
+      start([])
+      meanwhile()
+    }
+  }
+
+  wait(match spell {
+    :minutes => 11m
+    :day => 24h
+    else => 20s
+  })
+}
+
+type Screen = questions | routes | approvals | release | history
+
+fn go_to(tab: BrowserTab, screen: Screen) {
+  tab.click(css("[role=tab]", text: "{screen.name[..1].upper_ascii()}{screen.name[1..]}"))
+}
+
+type Change = reword | reword_and_undo | move
+
+// Returns whether that changed the question itself, and not just its place.
+fn make_change(office: Office, id: Str, change: Change) -> Bool {
+  content = office.question(id).content
+  if change is :move {
+    first = office.questions()[0].id
+    office.ann.send(
+      Server.questions.move(office.form_id, id, if first == id { none } else { first })
+    )
+    return false
+  }
+
+  office.rewrite(office.ann, id, Content { ..content, wording: Wording("{content.wording}?") })
+  if change is :reword_and_undo { office.rewrite(office.ann, id, content) }
+  true
+}
+
+type CoordinatorStep =
+  | sit(Spell)
+  | go(Screen)
+  | go_offline(Screen)
+  | go_and_come_back(Screen)
+  | rename(Connection)
+  | add_and_remove
+  | press_if_changed
+
+test "a release is stopped once just if someone else has changed the form, whatever else happens" (
+  steps: [(CoordinatorStep, Change?); 4],
+) {
+  set_time_limit(5m)
+  play(() => {
+    office = new_office()
+    ids = ["Roof?", "Water?"].map(it => office.add(office.ann, yes_or_no(it)))
+    tab = office.open(cy(), "questions")
+    var is_untold = false
+    for n, (step, change) in steps {
+      if step is :press_if_changed and is_untold {
+        expect_stop(office, tab, () => press_release(tab))
+        is_untold = false
+      }
+
+      take_step(tab, step, "Title {n}", () => {
+        if change is some(made) {
+          _ = make_change(office, ids[0], made)
+          is_untold = true
+        }
+      })
+    }
+
+    if is_untold { expect_stop(office, tab, () => press_release(tab)) }
+    expect_save(office, tab, () => press_release(tab))
+  })
+}
+
+fn take_step(tab: BrowserTab, step: CoordinatorStep, words: Str, meanwhile: fn()) {
+  match step {
+    :sit(spell) => sit_through(tab, "cy", spell, meanwhile)
+    :go(screen) => {
+      meanwhile()
+      go_to(tab, screen)
+    }
+    :go_offline(screen) => sit_through(tab, "cy", :offline, () => {
+      go_to(tab, screen)
+      meanwhile()
+    })
+    :go_and_come_back(screen) => {
+      go_to(tab, screen)
+      tab.click("Paper copy")
+      meanwhile()
+      tab.back()
+    }
+    :rename(connection) => {
+      type_title(tab, words)
+      save_badly(tab, "Save", connection, meanwhile)
+    }
+    :add_and_remove => {
+      tab.click("Add a question")
+      tab.type("Question, as it's read aloud", words)
+      tab.type("Team that's asking", "Health")
+      tab.press_in("Add question", "enter")
+      remove_own(tab, "Q3")
+      meanwhile()
+    }
+    :press_if_changed => meanwhile()
+  }
+
+  wait(2s)
+}
+
+type Which = Int where 0 <= it <= 1
+type OfficerStep = sit(Spell) | leave_queue | decide(Which, Bool) | decide_badly(Which, Connection)
+
+test "a decision is stopped once just if its question changed while the queue was open" (
+  kind: Kind,
+  steps: [(OfficerStep, Which, Change?); 4],
+) {
+  set_time_limit(5m)
+  play(() => {
+    office = new_office()
+    ids = [
+      office.add(office.ann, yes_or_no("Ill?", :sensitive)),
+      office.add(office.ann, yes_or_no("Roof?", kind)),
+    ]
+    tab = office.open(olga(), "approvals")
+    var is_untold = [false, false]
+    for (step, target, change) in steps {
+      if step is :decide(which, _) | :decide_badly(which, _) and is_untold[which] {
+        expect_stop(office, tab, () => decide(office, tab, ids[which], true))
+        is_untold[which] = false
+      }
+
+      var is_changed = false
+      match step {
+        :sit(spell) => sit_through(tab, "olga", spell, () => {
+          is_changed = change is some(made) and make_change(office, ids[target], made)
+        })
+        :leave_queue => {
+          go_to(tab, :routes)
+          if change is some(made) { _ = make_change(office, ids[target], made) }
+          go_to(tab, :approvals)
+        }
+        :decide(which, would_approve) => {
+          expect_save(office, tab, () => decide(office, tab, ids[which], would_approve))
+          is_changed = change is some(made) and make_change(office, ids[target], made)
+        }
+        :decide_badly(which, connection) => {
+          save_badly(tab, last_button(office, tab, ids[which], true), connection, () => {
+            is_changed = change is some(made) and make_change(office, ids[target], made)
+          })
+
+          // The change may have overtaken the press, which was then the one to be stopped.
+          if tab.has_text(css("body"), warning) {
+            expect is_changed and which == target
+            is_changed = false
+          }
+        }
+      }
+
+      if is_changed { is_untold[target] = true }
+      wait(2s)
+    }
+
+    for which, id in ids {
+      if is_untold[which] {
+        expect_stop(office, tab, () => decide(office, tab, id, false))
+      }
+
+      expect_save(office, tab, () => decide(office, tab, id, false))
+    }
+  })
+}
+
+fn decide(office: Office, tab: BrowserTab, id: Str, would_approve: Bool) {
+  tab.click(last_button(office, tab, id, would_approve))
+}
+
+// Gets as far as the last press of a decision. If only the other decision is offered, it's that.
+fn last_button(office: Office, tab: BrowserTab, id: Str, would_approve: Bool) -> Text {
+  if tab.is_visible("Cancel") { tab.click("Cancel") }
+  number = "Q{(position_of(office.questions(), id) else panic("it's in the form")) + 1}"
+  if tab.is_visible("Approve {number}")
+      and (would_approve or not tab.is_visible("Send back {number}")) {
+    return "Approve {number}"
+  }
+
+  tab.click("Send back {number}")
+  tab.type("What has to change?", "Let them decline.")
+  "Send it back"
 }
