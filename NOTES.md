@@ -48,6 +48,7 @@ The brief is silent on these, and the owner has decided them.
 - A released form never changes, nor do the names on it. It keeps its coordinator's, authors' and officers' as they were at release.
 - Every change to a form is in its history, which nobody can alter.
 - Nobody approves or releases something that has changed since they saw it. A form's revision goes up with each change.
+- Nobody releases a form that someone else has changed since they opened it, or decides on a question that has changed while their queue was open, without being stopped once. That's so however long they wait, whatever else they do there, and whatever becomes of their session or connection.
 - A form keeps its version number, and the form that it follows.
 - No answer is kept from any household. The app holds only the questions.
 
@@ -74,7 +75,11 @@ The brief is silent on these, and the owner has decided them.
 - An interview's length is the sum of its questions' times, which their authors estimate.
 - Each question names the team that's asking. Names that differ only in capitals, outer spaces or how an accent was typed are one team. Answers are compared in the same way.
 - Saving a question or a form's details unchanged isn't an edit.
-- Approve and Send back are stopped once if the question has changed while the queue was open. Release is stopped once if someone else has changed the form since the coordinator opened it, on any of its screens. A reload counts as opening it.
+- After a release or a decision has been stopped, the next press goes through if nothing more has changed. A stop on one question counts for both Approve and Send back, and for no other question.
+- A form is open on any of its screens. A reload opens it afresh, and so does leaving it and coming back. Signing in again on the dialog doesn't.
+- A coordinator's own changes on that page don't stop their release. One from another tab may.
+- An edit, a carried skip, a handover or another officer's decision changes a question. Adding it or moving it doesn't.
+- A change that came while the queue was open still stops a decision after a look at the form's other screens. One that came during that look doesn't.
 - An officer can send back any question but their own, even one that's approved or unmarked. It then holds up the release until an officer approves it.
 - A question that's removed and written again is a new one, with no review behind it, and no question names it.
 - A send-back counts against whoever is the question's author at the time, until the draft is released, even if the question is then approved or removed. It doesn't affect their untouched questions, other drafts or the next version. Send-backs that were saved before this rule don't count.

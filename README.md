@@ -56,6 +56,7 @@ For today's mutations, but not for one that's added later:
 - The server only releases or discards a form if it's just as the page last had it.
 - A released form is sent to its screens with the names that its release kept. Those released before names were kept have none, and show the current ones.
 - The server only approves or sends back a question if it's just as the page last had it, and changes no other.
+- With a release or a decision, the page says which parts of the form's history its user hasn't been warned about. The server only releases the form if nobody else changed it in those parts, and only decides on a question if nobody else did more there than add it or move it.
 - When an author removes a question, their own skips to it then lead to the one that followed it, or end the interview if it was the last. No other answer changes, nor any words, codes or column names. The exception is an old question with two answers the same, whose skips are left as they were.
 - A carried skip leads to a later question, or ends the interview.
 - The search for the questions whose skips will be carried finds just those. That the confirmation names them and where they'll lead, and that the history gets a line for each, is only tested.
@@ -63,7 +64,7 @@ For today's mutations, but not for one that's added later:
 
 ### Where the proofs stop
 - They're about calls that return, and they end at the values that a screen is given. Drawing those is only tested.
-- **They don't show that anyone read what they approved or released.** An open page takes in other people's changes by itself. Its warning that something has changed is only tested, and REVIEWS.md has two cases where it isn't given.
+- **They don't show that anyone read what they approved or released.** An open page takes in other people's changes by itself. That it names the right parts of the history, and so is stopped just once, is only tested, on drawn sequences of waits, sign-ins, slow saves and outages. A script that names none gets no such stop.
 - Routes and times count a broken skip as going to the next question.
 - A question is "sensitive", or asks for "consent", if it's marked so. Whether a consent's words really cover the questions that name it is for the officer to judge.
 - They take the store's and the sign-in library's word for the rows, for which of them a change touched, and for who is calling, and `unicode.name_key`'s for which spellings are the same.
@@ -82,8 +83,8 @@ Nothing can check that an author has marked a question truthfully, or timed it w
 
 ## Finding your way around
 - share/ has what a question is and the route searches, which the server and the page both use. Start at interview.stet and consent.stet. removal.stet carries skips.
-- src/ is the server. state.stet has the data and the rules, and access.stet says who may do what. columns.stet gives out names and codes, and xform.stet writes a download. No table is private, since everyone who is signed in may read every form.
-- site/ is the page, which starts in site/src/app.stet.
+- src/ is the server. state.stet has the data and the rules, and access.stet says who may do what. columns.stet gives out names and codes, xform.stet writes a download, and sign_offs.stet stops a release or a decision after someone else's change. No table is private, since everyone who is signed in may read every form.
+- site/ is the page, which starts in site/src/app.stet. visit.stet remembers which changes its user has been warned about.
 
 It uses Stet's look, dialogs, menus, tabs, toasts, combobox, sortable list, data table and diff view. It leaves out extra/zoomable, which begins by fitting a whole picture into its frame, where a long form's diagram has to be read by scrolling. It also leaves out extra/panes, since the side column has to stack on a phone and needs no resizing, and tooltips, since only text that's cut short or a date needs one, and a `title` does for those. An author names consents with checkboxes, and not the combobox's MultiSelect, since there are few and each has to be read in full.
 

@@ -13,6 +13,7 @@ import ./people { invited }
 import ./questions
 import ./releases
 import ./reviews
+import ./sign_offs { Span }
 
 // Everyone works on the same forms, so this tests only that a role can't use another's exports, and
 // that a visitor or someone who has left can't use any. It finds each export by itself.
@@ -83,7 +84,8 @@ fn set_up_users(name: Str) -> Customer {
     yes_or_no("May we, {name}?", :consent, no: :end, seconds: 30),
     before: last,
   )
-  office.approve(last)
+  untold: List<Span> = [Span { after: "", through: "" }, Span { after: office.shown().last_line }]
+  officer.send(Server.reviews.approve(form_id, Seen.of(office.question(last)), untold))
   office.send_back(last, "Why, {name}?")
   office.rewrite(author, last, yes_or_no("Unwell, {name}?", :sensitive))
   spare = office.question(office.add(author, yes_or_no("Soap, {name}?")))

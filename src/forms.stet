@@ -45,6 +45,7 @@ pub data ShownForm {
   previous_id: Text?,
   next_id: Text?,
   revision: Int,
+  last_line: Text,  // the id of the newest line in its history
   release: ShownRelease?,
   items: List<Item>,
   actions: List<FormAction>,
@@ -108,6 +109,7 @@ export query get(user: User, db: State, id: Text) -> ShownForm {
     previous_id: form.previous_id,
     next_id: db.next_version_of(id),
     revision: form.revision,
+    last_line: db.history.all().under(id).reversed().limit(1).keys().first()?.1 else "",
     release: form.release.map(release => ShownRelease {
       coordinator: name_on(db, form, release.coordinator_id),
       at: release.at,

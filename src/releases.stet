@@ -6,25 +6,36 @@ import ../share/question { Question }
 import ../share/readiness
 import ./access
 import ./account
+import ./sign_offs { Span }
 import ./state { Form, Name, Release, State }
 
-// `seen_revision` is the one on the coordinator's screen, so nothing is released unread.
+// `seen_revision` is the one on the coordinator's screen. `untold` is the history since they opened
+// the form, or were last stopped.
 export mutation release(
   user: User,
   edit db: State,
   edit tx: Tx,
   form_id: Text,
   seen_revision: Seen<Int>,
+  untold: List<Span> = [],
 ) {
   claim if succeeds { (old db).forms.row(form_id)?.revision == seen_revision.value }
   claim if succeeds { db.forms.row(form_id)?.release is not none }
   claim db.forms.differs_only_at((old db).forms, form_id)
+  claim every line_id: Text {
+    if succeeds
+        and (old db).history.row((form_id, line_id)) is some(event)
+        and untold.any(it => it.has(line_id)) {
+      event.person_id == user.id
+    }
+  }
 
   var form = access.form_to_change(db, user, form_id, :release)
   seen_revision.check_unchanged(
     form.revision,
     "This form has changed since you opened it. Look it over, and then release it again.",
   )
+  sign_offs.check_told(db, user, form_id, none, untold)
   if readiness.first_unmet(form.questions) is some(unmet) {
     fail calls.invalid("{unmet.refusal}{cause_of_bypass(form.questions)}")
   }

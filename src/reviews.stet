@@ -1,8 +1,10 @@
 // What the data protection officer does. Each decision is about the question as they saw it.
+// `untold` is the history from while their queue was open, since they were last stopped on it.
 import calls { Seen }
 import server/backend { Tx, User }
 import ../share/question { Note, Question, Verdict }
 import ./access
+import ./sign_offs { Span }
 import ./state { State }
 
 export mutation approve(
@@ -11,12 +13,17 @@ export mutation approve(
   edit tx: Tx,
   form_id: Text,
   seen: Seen<Question>,
+  untold: List<Span> = [],
 ) {
   claim if succeeds { decides_only_on(seen.value, form_id, old db, db) }
+  claim if succeeds {
+    is_untouched(seen.value.id, form_id, untold, user.id, old db)
+  }
 
   var form = access.form(db, user, form_id)
   at = access.question_at(db, user, form, seen.value.id, :approve)
   seen.check_unchanged(form.questions[at])
+  sign_offs.check_told(db, user, form_id, seen.value.id, untold)
   form.questions[at].review = :approved(Verdict { officer_id: user.id, at: tx.now })
   db.save(edit tx, form_id, form, :approved, question: form.questions[at])
 }
@@ -30,12 +37,17 @@ export mutation send_back(
   form_id: Text,
   seen: Seen<Question>,
   note: Note,
+  untold: List<Span> = [],
 ) {
   claim if succeeds { decides_only_on(seen.value, form_id, old db, db) }
+  claim if succeeds {
+    is_untouched(seen.value.id, form_id, untold, user.id, old db)
+  }
 
   var form = access.form(db, user, form_id)
   at = access.question_at(db, user, form, seen.value.id, :send_back)
   seen.check_unchanged(form.questions[at])
+  sign_offs.check_told(db, user, form_id, seen.value.id, untold)
   form.questions[at].review = :sent_back(Verdict { officer_id: user.id, at: tx.now, note })
   author_id = form.questions[at].author_id
   if not form.sent_back_authors.has(author_id) { form.sent_back_authors.push(author_id) }
@@ -49,4 +61,17 @@ spec fn decides_only_on(seen: Question, form_id: Str, before: State, after: Stat
     and now.questions.size == was.questions.size
     and was.questions.has(seen)
     and every at, one in was.questions { one == seen or now.questions[at] == one }
+}
+
+// In these parts of the history, nobody else has done anything to the question but add it or move
+// it.
+spec fn is_untouched(id: Str, form_id: Str, untold: [Span], officer_id: Str, db: State) -> Bool {
+  every line_id: Text {
+    if db.history.row((form_id, line_id)) is some(event)
+        and untold.any(it => it.has(line_id))
+        and event.question is some(one)
+        and one.id == id {
+      event.person_id == officer_id or event.act is :added | :moved
+    }
+  }
 }

@@ -12,22 +12,24 @@ import ./questions
 
 with scenarios, test_tabs
 
-const warning =
-  "That wasn't saved, because this has changed since you opened it. Please check it and try again."
-
 fn cy() -> TestClient { invited("cy", :coordinator).0 }
 fn olga() -> TestClient { invited("olga", :officer).0 }
 
 fn expect_stop(office: Office, tab: BrowserTab, press: fn()) {
   revision = office.shown().revision
   press()
-  expect office.shown().revision == revision and tab.has_text(css("body"), warning)
+  expect office.shown().revision == revision
+    and tab.has_text(
+      css("body"),
+      "That wasn't saved, because this has changed since you opened it.",
+    )
 }
 
 fn expect_save(office: Office, tab: BrowserTab, press: fn()) {
   revision = office.shown().revision
   press()
-  expect office.shown().revision == revision + 1 and not tab.has_text(css("body"), warning)
+  expect office.shown().revision == revision + 1
+    and not tab.has_text(css("body"), "has changed since")
 }
 
 // A change of password on another device ends the tab's session.
@@ -161,6 +163,65 @@ test "a title that's slow to save doesn't get a release past the warning" {
     if is_reworded { expect_stop(office, tab, () => press_release(tab)) }
     expect_save(office, tab, () => press_release(tab))
     expect tab.is_visible("Released")
+  })
+}
+
+test "an edit stops a decision once, even if it's what brought the Approve button" {
+  play(() => {
+    office = new_office()
+    id = office.add(office.ann, yes_or_no("Ill?", each(:ordinary, :sensitive)))
+    office.approve_all()
+    tab = office.open(olga(), "approvals")
+    office.rewrite(office.ann, id, yes_or_no("HIV?", :sensitive))
+    wait(5s)
+    expect_stop(office, tab, () => decide(office, tab, id, each(true, false)))
+    expect_save(office, tab, () => decide(office, tab, id, each(true, false)))
+  })
+}
+
+test "a look at another screen doesn't get a decision past the warning" {
+  play(() => {
+    office = new_office()
+    id = office.add(office.ann, yes_or_no("Ill?", :sensitive))
+    tab = office.open(olga(), "approvals")
+    if each(true, false) {
+      office.rewrite(office.ann, id, yes_or_no("HIV?", :sensitive))
+    } else {
+      office.send_back(id, "Why ask?")
+    }
+
+    tab.click("Routes")
+    if each(true, false) { tab.click("Approvals") } else { tab.back() }
+    expect_stop(office, tab, () => tab.click("Approve Q1"))
+    expect_save(office, tab, () => tab.click("Approve Q1"))
+  })
+}
+
+test "a question that's added while the queue is open hasn't changed" {
+  play(() => {
+    office = new_office()
+    tab = office.open(olga(), "approvals")
+    _ = office.add(office.ann, yes_or_no("Ill?", :sensitive))
+    wait(5s)
+    expect_save(office, tab, () => tab.click("Approve Q1"))
+  })
+}
+
+test "a reload, or opening the form again from the list, begins afresh" {
+  play(() => {
+    office = new_office()
+    roof = office.add(office.ann, yes_or_no("Roof?"))
+    tab = office.open(cy(), "release")
+    office.rewrite(office.ann, roof, yes_or_no("Walls?"))
+    wait(5s)
+    if each(true, false) {
+      tab.reload()
+    } else {
+      tab.click("Forms")
+      tab.click("Flood survey")
+    }
+
+    expect_save(office, tab, () => press_release(tab))
   })
 }
 
@@ -331,7 +392,7 @@ test "a decision is stopped once just if its question changed while the queue wa
           })
 
           // The change may have overtaken the press, which was then the one to be stopped.
-          if tab.has_text(css("body"), warning) {
+          if tab.has_text(css("body"), "has changed since") {
             expect is_changed and which == target
             is_changed = false
           }
@@ -339,6 +400,7 @@ test "a decision is stopped once just if its question changed while the queue wa
       }
 
       if is_changed { is_untold[target] = true }
+      close_dialog(tab)
       wait(2s)
     }
 
@@ -358,7 +420,7 @@ fn decide(office: Office, tab: BrowserTab, id: Str, would_approve: Bool) {
 
 // Gets as far as the last press of a decision. If only the other decision is offered, it's that.
 fn last_button(office: Office, tab: BrowserTab, id: Str, would_approve: Bool) -> Text {
-  if tab.is_visible("Cancel") { tab.click("Cancel") }
+  close_dialog(tab)
   number = "Q{(position_of(office.questions(), id) else panic("it's in the form")) + 1}"
   if tab.is_visible("Approve {number}")
       and (would_approve or not tab.is_visible("Send back {number}")) {
@@ -368,4 +430,9 @@ fn last_button(office: Office, tab: BrowserTab, id: Str, would_approve: Bool) ->
   tab.click("Send back {number}")
   tab.type("What has to change?", "Let them decline.")
   "Send it back"
+}
+
+// A Send back that's stopped leaves its dialog open.
+fn close_dialog(tab: BrowserTab) {
+  if tab.is_visible("Cancel") { tab.click("Cancel") }
 }

@@ -3,13 +3,14 @@ import calls
 import icons { Icon }
 import widgets/dialog
 import ../../share/findings { Findings }
-import ../../share/question { Question, Review }
+import ../../share/question { Note, Question, Review }
 import ../../src/forms { Item }
 import ../../src/history
 import ../../src/reviews
 import ./changes { Changes }
 import ./coverage { Coverage }
 import ./form_layout { FormLayout, questions_of }
+import ./open_form { sign_off }
 import ./question_card { EditLink, QuestionCard }
 import ./words { number }
 
@@ -73,6 +74,22 @@ view ReviewRow(form_id: Str, all: [Question], found: Findings, item: Item) {
     Window.focus("piles")
   }
 
+  fn approve() {
+    await sign_off(
+      item.question.id,
+      untold => await Server.reviews.approve(form_id, @decision.seen, untold),
+    )
+    return_to_queue()
+  }
+
+  fn send_back(note: Note) {
+    await sign_off(
+      item.question.id,
+      untold => await Server.reviews.send_back(form_id, @decision.seen, note, untold),
+    )
+    return_to_queue()
+  }
+
   <QuestionCard questions={all} found={found} item={item}>
     <EditLink form_id={form_id} item={item}/>
     if item.actions.has(:send_back) {
@@ -88,10 +105,7 @@ view ReviewRow(form_id: Str, all: [Question], found: Findings, item: Item) {
       <button
         class="small primary"
         aria-label="Approve {number(item.at)}"
-        on.click={
-          await Server.reviews.approve(form_id, @decision.seen)
-          return_to_queue()
-        }
+        on.click={await approve()}
       >
         <Icon name={icons.check}/>"Approve"
       </button>
@@ -101,12 +115,7 @@ view ReviewRow(form_id: Str, all: [Question], found: Findings, item: Item) {
     <dialog.Dialog aria-label="Send back" on.close={@is_sending_back = false}>
       <h2>"Send {number(item.at)} back to {item.author}"</h2>
       <p class="muted" dir="auto">{item.question.content.wording}</p>
-      <form
-        on.submit={
-          await Server.reviews.send_back(form_id, @decision.seen, form)
-          return_to_queue()
-        }
-      >
+      <form on.submit={await send_back(form)}>
         <div>
           <label>"What has to change?" <textarea name="note" required autofocus></textarea></label>
         </div>

@@ -111,7 +111,10 @@ view DraftCard(shown: ShownForm, unmet_count: Int, cautions: [Text]) {
           detail = "It can never be changed afterward. {cautions.join(" ")}"
           if await dialog.confirm("Release this form?", detail, accept: "Release it") {
             seen = open_form.seen_revision else panic("this screen is inside OpenForm")
-            await Server.releases.release(shown.id, seen)
+            await open_form.sign_off(
+              none,
+              untold => await Server.releases.release(shown.id, seen, untold),
+            )
           }
         }
       >
