@@ -51,3 +51,44 @@ test "answers that are written again are shown as removed and added, with their 
       == ["Code 1 Removed Yes", "Code 2 Removed No", "Code 3 Added Yes", "Code 4 Added No"]
   })
 }
+
+// Each answer has a line of its own, so nothing that's drawn in it can be read as another's.
+fn expect_rows_apart(tab: BrowserTab) {
+  for (width, height) in [(1280, 800), (390, 800)] {
+    tab.resize(width, height)
+    rows = tab.bounding_boxes(css(row))
+    for i, box in rows {
+      if i > 0 { expect rows[i - 1].y + rows[i - 1].height <= box.y + 0.5 }
+      for part in tab.bounding_boxes(css("{row}:nth-child({i + 1}) *")) {
+        expect box.y <= part.y + 0.5 and part.y + part.height <= box.y + box.height + 0.5
+      }
+    }
+
+    expect not tab.overflows_horizontally(css("html"))
+  }
+}
+
+test "with Arabic answers, a new skip is drawn with its own" {
+  play(() => {
+    was = asking(:sensitive, [(1, "نعم"), (2, "لا")])
+    var now = copy was
+    now.answers[1].skip = :end
+    tab = after_edits(was, [now])
+    expect tab.texts(css(row))
+      == ["Code 1 نعم", "Code 2 Changed لا was Next question now End the interview"]
+    expect_rows_apart(tab)
+  })
+}
+
+test "with Arabic answers, consent is drawn as taken from one and given to the other" {
+  play(() => {
+    var was = asking(:consent, [(1, "نعم"), (2, "لا")])
+    var now = copy was
+    was.answers[0].gives_consent = true
+    now.answers[1].gives_consent = true
+    tab = after_edits(was, [now])
+    expect tab.texts(css(row))
+      == ["Code 1 Changed نعم no longer Gives consent", "Code 2 Changed لا now Gives consent"]
+    expect_rows_apart(tab)
+  })
+}
