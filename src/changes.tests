@@ -1,7 +1,7 @@
 // What the officer is shown of a question that has changed since it was last decided on.
 import test_tabs { BrowserTab, css }
 import server/scenarios
-import ../share/question { Answer, Answers, Content, Kind, Label }
+import ../share/question { Answer, Answers, Content, Kind, Label, Skip }
 import ./helpers { new_office, Office, yes_or_no }
 import ./main { play }
 
@@ -90,5 +90,102 @@ test "with Arabic answers, consent is drawn as taken from one and given to the o
     expect tab.texts(css(row))
       == ["Code 1 Changed نعم no longer Gives consent", "Code 2 Changed لا now Gives consent"]
     expect_rows_apart(tab)
+  })
+}
+
+// ## Any edits at all
+
+// These look alike when they're joined, or turn the direction of what's drawn beside them.
+const labels: List<Label> = [
+  "A",
+  "A / B",
+  "B",
+  "B → End the interview",
+  "نعم",
+  "לא 2",
+  "\u{2069}\u{202e}x",
+]
+
+type Place = Int where 0 <= it < 7
+data Drawn { id: Place, label: Place, ends: Bool, gives_consent: Bool }
+
+// Drops a repeated answer, and adds what the server would otherwise refuse the question for
+// lacking.
+fn content_of(kind: Kind, drawn: [Drawn]) -> Content {
+  var answers = List<Answer>()
+  for one in drawn {
+    if answers.any(it => it.id == one.id or it.label == labels[one.label]) { continue }
+    skip: Skip = if one.ends { :end } else { :next }
+    answers.push(Answer {
+      id: one.id,
+      label: labels[one.label],
+      skip,
+      gives_consent: one.gives_consent,
+    })
+  }
+
+  answers.push(Answer { id: 100, label: "Yes", gives_consent: true })
+  answers.push(Answer { id: 101, label: "No" })
+  Content { ..yes_or_no("Well?", kind), answers: Answers(answers) }
+}
+
+// All that matters of the answer with this code, or nothing if there's none.
+fn facts_of(content: Content, code: Int) -> List<Text> {
+  answer = content.answers.first_where(it => it.code == code) else return []
+  var facts: List<Text> = [answer.label]
+  if answer.skip is :end { facts.push("End the interview") }
+  if content.kind is :consent and answer.gives_consent { facts.push("Gives consent") }
+  facts
+}
+
+test "each answer, as it was and as it is, can be read back from the line that has its code" (
+  versions: [(Kind, [Drawn; 3]); 3],
+) {
+  set_time_limit(2m)
+  play(() => {
+    office = new_office()
+    id = office.add(office.ann, content_of(versions[0].0, versions[0].1))
+    office.send_back(id, "Why ask?")
+    was = office.question(id).content
+    for (kind, drawn) in versions[1..] { office.rewrite(office.ann, id, content_of(kind, drawn)) }
+    now = office.question(id).content
+    tab = office.open(office.omar, "approvals")
+    expect not tab.has_text(css("body"), "No changes")
+
+    codes = Set.of((was.answers + now.answers).map(it => it.code)).keys()
+    shown = tab.texts(css("{row} .code"))
+    if shown.is_empty() {
+      expect was.answers == now.answers
+      expect codes.all(code => facts_of(was, code) == facts_of(now, code))
+      return
+    }
+
+    expect shown.sorted() == codes.map(code => "Code {code}").sorted()
+    for code in codes {
+      line = "{row}:nth-child({(shown.find("Code {code}") else panic("it's listed")) + 1})"
+      expect facts_shown(tab, "{line} .fact:not(ins)") == facts_of(was, code)
+      expect facts_shown(tab, "{line} .fact:not(del)") == facts_of(now, code)
+      is_same = facts_of(was, code) == facts_of(now, code)
+      expect is_same == (tab.count(css("{line} del, {line} ins")) == 0)
+    }
+  })
+}
+
+fn facts_shown(tab: BrowserTab, selector: Str) -> List<Text> {
+  tab.texts(css(selector)).filter(text => text != "Next question")
+}
+
+test "in any mix of scripts, and at any length, nothing of one answer is drawn beside another" {
+  play(() => {
+    all = labels + [Label("س".repeat(120)), Label("word ".repeat(24))]
+    was = asking(:consent, List.filled_by(all.size, i => (Int(i), copy all[i])))
+    var before = copy was
+    var now = copy was
+    for i in 0..all.size {
+      before.answers[i].gives_consent = i % 2 == 0
+      now.answers[i] = Answer { id: i + 1, label: all[i], skip: :end, gives_consent: i % 2 == 0 }
+    }
+
+    expect_rows_apart(after_edits(before, [now]))
   })
 }
