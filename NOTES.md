@@ -49,6 +49,7 @@ The brief is silent on these, and the owner has decided them.
 - Every change to a form is in its history, which nobody can alter.
 - Nobody approves or releases something that has changed since they saw it. A form's revision goes up with each change.
 - Nobody releases a form that someone else has changed since they opened it, or decides on a question that has changed while their queue was open, without being stopped once. That's so however long they wait, whatever else they do there, and whatever becomes of their session or connection.
+- The officer is shown every change to a question since it was last decided on, each with the answer that it belongs to.
 - A form keeps its version number, and the form that it follows.
 - No answer is kept from any household. The app holds only the questions.
 
@@ -80,6 +81,7 @@ The brief is silent on these, and the owner has decided them.
 - A coordinator's own changes on that page don't stop their release. One from another tab may.
 - An edit, a carried skip, a handover or another officer's decision changes a question. Adding it or moving it doesn't.
 - A change that came while the queue was open still stops a decision after a look at the form's other screens. One that came during that look doesn't.
+- If any answer has changed, the officer sees each on a line of its own, with its code, its skip and whether it gives consent, whichever way its script runs. It's marked as added, removed or changed, and a changed one shows what it was. Removed answers come first. An answer that's written again is a removed one and an added one.
 - An officer can send back any question but their own, even one that's approved or unmarked. It then holds up the release until an officer approves it.
 - A question that's removed and written again is a new one, with no review behind it, and no question names it.
 - A send-back counts against whoever is the question's author at the time, until the draft is released, even if the question is then approved or removed. It doesn't affect their untouched questions, other drafts or the next version. Send-backs that were saved before this rule don't count.

@@ -34,6 +34,7 @@ For a form of any size:
 - The steps that the diagram is given to draw in red include every bypass, from its last refusal on. That they include nothing else is only tested.
 - A rehearsal follows the answers that were picked, adds up their time, and finds consent missing just where the consent check would.
 - The consents that are found for “Needs a yes to…”, on the screens and the paper copy, are just the earlier consent questions that the question names. Marking the others “covers nothing”, for its author and the officer, is only tested.
+- When a question's answers are compared for the officer, no old or new one is left out, and each goes under its own code. Marking what has changed in it is only tested.
 - The words for a working skip, as on the paper copy, name the question that the routes go to. A skip is only said to lead to a removed question if it does.
 - The answer that Routes says to mend is the last on the bypass that refuses any consent, or skips over one that covers the question. There always is one, unless no consent covers the question. Naming the author is only tested.
 - Whatever a family has answered, changed or left out, the conditions that are worked out for a tablet show just the questions that the form's skips lead them to, provided that the tablet reads a hidden answer as empty. Writing the conditions and the questions into the file, in order, is only tested.
@@ -77,7 +78,7 @@ For today's mutations, but not for one that's added later:
 That only a coordinator moves someone else's question. That's in `State.rules` too, but isn't proved. The proved rules there are also checked on every save, and src/state.tests breaks each of them on purpose.
 
 ## What's only tested
-Everything that the page draws, including the diagram's layout, the figures, each team's share and the paper copy. So are signing in, which consents an author may name, how a column name may be spelled, that a blank name or a new code is the first that's free, which characters are refused, what the officer is told has changed, that a removal is stopped if it wouldn't carry what its confirmation said, who sees email addresses, that the list of leavers matches the disabled accounts, and that a rehearsal's answers aren't kept. The route searches, the findings, the rehearsal, the diagram's red lines and the conditions in a download's text are compared with a slow model that plays every interview. So is the upgrade of forms that were saved before questions named their consents, which the rules about mutations don't cover. Nor do they cover the upgrade that gives names and codes, which has its own tests. Scenes cover races, lost replies and crashes, including that a removal and its carried skips are saved together or not at all. The scripts in test/ run a form of 500 questions, another in which half name the other half as their consents, and a history of 15,000 lines, on the built server. They also carry every skip in the largest form, and download one and read it back with Python's XML reader.
+Everything that the page draws, including the diagram's layout, the figures, each team's share and the paper copy. So are signing in, which consents an author may name, how a column name may be spelled, that a blank name or a new code is the first that's free, which characters are refused, what the officer is told has changed, that a removal is stopped if it wouldn't carry what its confirmation said, who sees email addresses, that the list of leavers matches the disabled accounts, and that a rehearsal's answers aren't kept. The route searches, the findings, the rehearsal, the diagram's red lines and the conditions in a download's text are compared with a slow model that plays every interview. So is the upgrade of forms that were saved before questions named their consents, which the rules about mutations don't cover. Nor do they cover the upgrade that gives names and codes, which has its own tests. Drawn edits to a question's answers are read back from the officer's list of changes. Scenes cover races, lost replies and crashes, including that a removal and its carried skips are saved together or not at all. The scripts in test/ run a form of 500 questions, another in which half name the other half as their consents, and a history of 15,000 lines, on the built server. They also carry every skip in the largest form, and download one and read it back with Python's XML reader.
 
 Nothing can check that an author has marked a question truthfully, or timed it well. The officer sees the unmarked questions too, and can send any of them back. That only holds its author to approval in that draft, so a colleague could still write the same question unmarked, and it would be released without.
 
@@ -86,7 +87,7 @@ Nothing can check that an author has marked a question truthfully, or timed it w
 - src/ is the server. state.stet has the data and the rules, and access.stet says who may do what. columns.stet gives out names and codes, xform.stet writes a download, and sign_offs.stet stops a release or a decision after someone else's change. No table is private, since everyone who is signed in may read every form.
 - site/ is the page, which starts in site/src/app.stet. visit.stet remembers which changes its user has been warned about.
 
-It uses Stet's look, dialogs, menus, tabs, toasts, combobox, sortable list, data table and diff view. It leaves out extra/zoomable, which begins by fitting a whole picture into its frame, where a long form's diagram has to be read by scrolling. It also leaves out extra/panes, since the side column has to stack on a phone and needs no resizing, and tooltips, since only text that's cut short or a date needs one, and a `title` does for those. An author names consents with checkboxes, and not the combobox's MultiSelect, since there are few and each has to be read in full.
+It uses Stet's look, dialogs, menus, tabs, toasts, combobox, sortable list, data table and diff view. It leaves out extra/zoomable, which begins by fitting a whole picture into its frame, where a long form's diagram has to be read by scrolling. It also leaves out extra/panes, since the side column has to stack on a phone and needs no resizing, and tooltips, since only text that's cut short or a date needs one, and a `title` does for those. The diff view compares a question's wording, but not its answers, which have to be matched by code and not by their words. An author names consents with checkboxes, and not the combobox's MultiSelect, since there are few and each has to be read in full.
 
 ## Putting it online
 Stet's pages are experimental, and `stet doc KNOWN.pages` lists their known bugs.

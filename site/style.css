@@ -106,6 +106,23 @@
 .alert + .piles { margin-top: 1.5rem }
 .changes { display: grid; gap: .25rem; padding: .75rem 1rem; border-top: 1px solid var(--border); border-radius: 0 0 var(--radius) var(--radius); background: var(--muted) }
 .changes p, .coverage p { max-width: none; margin-block: 0; overflow-wrap: anywhere }
+.answer-changes { padding: 0; margin: .25rem 0; border: 1px solid var(--border); border-radius: var(--radius); background: var(--card); list-style: none }
+.answer-changes > li { display: grid; grid-template-columns: 9rem minmax(0, 1fr); gap: .15rem .5rem; align-items: baseline; margin: 0; padding: .45rem .75rem }
+.answer-changes > li + li { border-top: 1px solid var(--border) }
+.answer-changes p { margin-block: .1rem; color: var(--muted-foreground) }
+.answer-changes .leads-to::before { content: "→ " }
+.answer-changes .code { color: var(--muted-foreground) }
+
+/* An inline block keeps its script's direction to itself, whatever characters it has. */
+.fact { display: inline-block; max-width: 100%; color: var(--foreground); white-space: pre-wrap }
+del.fact, ins.fact { padding-inline: .25rem; border-radius: .25rem }
+del.fact { background: var(--destructive-soft) }
+ins.fact { background: var(--success-soft); text-decoration: none }
+
+@media (max-width: 32rem) {
+  .answer-changes > li { grid-template-columns: minmax(0, 1fr) }
+}
+
 .coverage { display: grid; gap: .4rem; justify-items: start; padding: .75rem 1rem; border-top: 1px solid var(--border); overflow-wrap: anywhere }
 .coverage > ul { display: grid; gap: .5rem; padding: 0; margin: 0; list-style: none }
 .coverage > ul:empty { display: none }

@@ -52,6 +52,42 @@ test "answers that are written again are shown as removed and added, with their 
   })
 }
 
+test "answers that have only changed places are told so, and none is marked" {
+  play(() => {
+    tab = after_edits(asking(:sensitive, [(1, "Yes"), (2, "No")]), [
+      asking(:sensitive, [(2, "No"), (1, "Yes")]),
+    ])
+    expect tab.texts(css(row)) == ["Code 2 No", "Code 1 Yes"]
+    expect tab.is_visible("Order of the answers: was codes 1, 2, now 2, 1")
+  })
+}
+
+test "a tick that doesn't count is told as that, and as consent once it does" {
+  play(() => {
+    was = asking(:sensitive, [(1, "Yes"), (2, "No")])
+    var now = Content { ..was, kind: each(:sensitive, :consent) }
+    now.answers[0].gives_consent = true
+    told = if now.kind is :consent {
+      "now Gives consent"
+    } else {
+      "Its tick for consent has changed, which only counts in a consent question."
+    }
+
+    expect after_edits(was, [now]).texts(css(row)) == ["Code 1 Changed Yes {told}", "Code 2 No"]
+  })
+}
+
+test "a question's other changes are shown without its answers" {
+  play(() => {
+    tab = after_edits(yes_or_no("Ill?", :sensitive), [
+      yes_or_no("Ill?", :ordinary, seconds: 30, team: "Water"),
+    ])
+    expect tab.texts(css(".changes del")) == ["Sensitive", "Health", "20"]
+    expect tab.texts(css(".changes ins")) == ["Ordinary", "Water", "30"]
+    expect tab.count(css(row)) == 0
+  })
+}
+
 // Each answer has a line of its own, so nothing that's drawn in it can be read as another's.
 fn expect_rows_apart(tab: BrowserTab) {
   for (width, height) in [(1280, 800), (390, 800)] {

@@ -149,8 +149,8 @@ test "carrying a question's skips cancels its approval and no other's, and the o
     expect office.waiting() == ["Health?"]
     expect office.release() fails e and e.message.contains("the officer's approval")
     tab = office.open(office.omar, "approvals")
-    expect tab.texts(css(".changes del")) == ["Skips", "a removed question"]
-    expect tab.texts(css(".changes ins")) == ["Go", "Q2"]
+    expect tab.texts(css(".changes del")) == ["Skips to a removed question"]
+    expect tab.texts(css(".changes ins")) == ["Go to Q2"]
   })
 }
 

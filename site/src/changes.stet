@@ -3,10 +3,13 @@ import extra/diff_view
 import extra/prose_diff { Paragraph }
 import ../../share/question { Content, Question }
 import ../../src/forms { Item }
-import ./words { consent_text, skip_text, time_text }
+import ./answer_changes { AnswerChanges }
+import ./words { consent_text, time_text }
 
 pub view Changes(all: [Question], item: Item, decided: Question) {
   live decision = if decided.review is :approved(_) { "approved" } else { "sent back" }
+  live before = paragraphs(decided.content)
+  live after = paragraphs(item.question.content)
   live was_named = decided.content.consents
   live named = item.question.content.consents
   live column = item.question.content.column
@@ -16,14 +19,10 @@ pub view Changes(all: [Question], item: Item, decided: Question) {
       <p class="muted">"It's the same as when it was last {@decision}."</p>
     } else {
       <p class="muted">"Changes since it was last {@decision}:"</p>
-      if Content { ..decided.content, consents: @named, column: @column } != item.question.content {
-        <diff_view.Prose
-          before={paragraphs(all, item.at, decided.content)}
-          after={paragraphs(all, item.at, item.question.content)}
-          whole_text={true}
-        />
+      if @before != @after {
+        <diff_view.Prose before={@before} after={@after} whole_text={true}/>
       }
-
+      <AnswerChanges all={all} at={item.at} was={decided.content} now={item.question.content}/>
       if decided.content.column != @column {
         <p><b>"Column name: "</b>"was {decided.content.column}, now {@column}"</p>
       }
@@ -43,20 +42,9 @@ pub view Changes(all: [Question], item: Item, decided: Question) {
   </div>
 }
 
-fn paragraphs(all: [Question], at: Size, content: Content) -> List<Paragraph> {
-  answers = content.answers.map(answer => {
-    consent = if content.kind is :consent and answer.gives_consent {
-      " (gives consent)"
-    } else {
-      ""
-    }
-
-    skip = skip_text(all, at, answer.skip).map(text => " → {text}") else ""
-    "{answer.label}{consent}{skip}"
-  })
-
-  facts = "{content.kind.title} · {content.team} · {time_text(content.seconds)}"
-  [Text(content.wording), "Answers: {answers.join(" / ")}", facts].map(text => Paragraph {
-    spans: [prose_diff.Span { text }],
-  })
+fn paragraphs(content: Content) -> List<Paragraph> {
+  // A new field won't compile until it's listed here, so show the officer its changes.
+  Content { wording, kind, team, seconds, answers: _, consents: _, column: _ } = content
+  facts = "{kind.title} · {team} · {time_text(seconds)}"
+  [Text(wording), facts].map(text => Paragraph { spans: [prose_diff.Span { text }] })
 }
