@@ -279,6 +279,18 @@ test "an earlier decision counts as one on the name and codes that the upgrade g
   })
 }
 
+test "an answer that's removed after the upgrade is shown with the code that the upgrade gave it"
+    with scenarios, test_tabs {
+  play_upgraded("draft", from: "unnamed", office => {
+    take_over(office, "hiv")
+    var content = office.question("hiv").content
+    content.answers[1].id = 9
+    office.rewrite(office.cora, "hiv", content)
+    expect office.open(office.cora, "approvals").texts(css(".answer-changes > li"))
+      == ["Code 2 Removed No", "Code 1 Yes", "Code 3 Added No"]
+  })
+}
+
 test "where earlier versions disagree, the officer is only shown a name that an author has changed"
     with scenarios, test_tabs {
   play_upgraded("longer", from: "unnamed", office => {
