@@ -1,11 +1,12 @@
 import calls { Edit }
 import test_tabs { css }
+import server/backend { fake_user }
 import server/rules
 import server/saved_state
 import server/scenarios { kill, start }
 import ../share/consent
 import ../share/model { all_interviews, form_of, Sketch }
-import ../share/question { Content, Review, Verdict }
+import ../share/question { Answer, Answers, Content, Review, Verdict }
 import ./account { signed_in }
 import ./columns { named, water_from }
 import ./forms
@@ -13,7 +14,7 @@ import ./helpers { Office, yes_or_no }
 import ./history
 import ./main
 import ./removals { skips }
-import ./state { Act, Event }
+import ./state { Act, Event, State }
 import ./xform { between }
 import ./questions
 
@@ -51,6 +52,42 @@ test "an upgrade changes only what's named, and the same questions can be asked 
 
   for at, found in consent.bypasses(form.questions) {
     expect (found is not none) == exposed.has(at)
+  }
+}
+
+type AnswerId = Int where 0 <= it < 4
+
+fn with_answers(ids: [AnswerId]) -> Question {
+  answers = (Set.of(ids.map(id => Int(id))).keys() + [8, 9]).map(id => Answer { id, label: "Yes" })
+  Question("hiv", "ann", Content { ..yes_or_no("HIV?", :sensitive), answers: Answers(answers) })
+}
+
+test "an earlier decision's answers have the upgrade's codes, whatever was edited before or since" (
+  decided: [AnswerId; 3],
+  at_upgrade: [AnswerId; 3],
+  since: [AnswerId; 3],
+) {
+  var db = State {}
+  for (n, act, ids) in [("0", Act.approved, decided), ("1", Act.edited, at_upgrade)] {
+    db.history.put(("form", n), Event {
+      at: Moment.epoch(),
+      person_id: "omar",
+      act,
+      question: with_answers(ids),
+    })
+  }
+
+  var form = name_by_position(FormV2 {
+    details: Details { title: "Flood survey" },
+    questions: [with_answers(at_upgrade)],
+  })
+
+  upgraded = copy form.questions[0].content
+  form.questions[0].content.answers =
+    Answers(with_answers(since).content.answers.map(it => Answer { ..it, code: it.id + 10 }))
+  db.forms.put("form", form)
+  for answer in history.last_decided(fake_user("omar"), db, "form")[0].content.answers {
+    expect answer.code == (upgraded.code_of(answer.id) else 0)
   }
 }
 
