@@ -94,7 +94,7 @@ The brief is silent on these, and the owner has decided them.
 - A name is taken if another question has it in this form, or had it in an earlier version, and the refusal says which. Left blank, it stays as it was, and a new question gets the first of q1, q2 and so on that isn't taken.
 - A new question's answers are coded 1, 2 and so on. An answer keeps its code however it's reworded, and a new one gets the next above any that its question has ever had. Nobody chooses codes.
 - Moves, handovers and next versions keep names and codes. The editor and the paper copy show both, though a new answer has no code until it's saved.
-- In a form that was saved before there were names, questions are named q1, q2 by position, and answers are numbered in order. Approvals stay, and the officer isn't shown that as a change.
+- In a form that was saved before there were names, questions are named q1, q2 by position, and answers are numbered in order. Approvals stay, and the officer isn't shown that as a change. An answer that was removed before then is shown with no code, or with the one that it has in the version before.
 - Each bypass that's listed in Routes names an answer and its author: the last on that route that refuses any consent, or skips over one that covers the question. If none covers it, it names the sensitive question's author.
 - On a phone, all six tabs are in sight, and the diagram comes before its cards.
 - A draft can only be discarded if all its questions are the coordinator's own. Its history goes with it.

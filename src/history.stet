@@ -34,20 +34,29 @@ export query list(user: User, db: State, form_id: Text, cursor: Text = "") -> Pa
 export query last_decided(user: User, db: State, form_id: Text) -> List<Question> {
   form = access.form(db, user, form_id)
   var unfound = Set.of(form.questions.map(one => copy one.id)), decided = List<Question>()
+  var numbered = Map<Text, List<Int>>()  // each question's answer ids, as an upgrade found them
   for row in access.history(db, user, form_id) {
     row.read(event => {
-      if event.act is :approved | :sent_back and event.question is some(one) {
-        if unfound.swap_remove(one.id) {
-          seen = if event.has_consents { copy one } else { with_consents(form, one) }
-          decided.push(if seen.content.column == "" { with_column(form, seen) } else { seen })
-        }
+      one = event.question else return
+      if not unfound.has(one.id) { return }
+      is_unnamed = one.content.column == ""
+      if is_unnamed and not numbered.has(one.id) {
+        numbered[one.id] = one.content.answers.map(answer => answer.id)
+      }
+
+      if event.act is :approved | :sent_back {
+        _ = unfound.swap_remove(one.id)
+        seen = if event.has_consents { copy one } else { with_consents(form, one) }
+        decided.push(if is_unnamed { with_column(form, numbered, seen) } else { seen })
       }
     })
   }
 
   if form.previous_id is some(previous_id) {
     for one in access.form(db, user, previous_id).questions {
-      if one.review is :approved(_) and unfound.has(one.id) { decided.push(with_column(form, one)) }
+      if one.review is :approved(_) and unfound.has(one.id) {
+        decided.push(with_column(form, numbered, one))
+      }
     }
   }
 
@@ -62,14 +71,12 @@ fn with_consents(form: Form, take one: Question) -> Question {
 
 // Nor are they told that the name and the codes that an upgrade gave it are a change, even if it
 // gave the question others in the version before.
-fn with_column(form: Form, take one: Question) -> Question {
+fn with_column(form: Form, numbered: Map<Text, List<Int>>, take one: Question) -> Question {
   given = form.columns_at_upgrade.first_where(it => it.question_id == one.id) else return one
-  current = form.questions.first_where(it => it.id == one.id) else return one
   one.content.column = given.column
+  ids = numbered.get(one.id) else return one
   for i in 0..one.content.answers.size {
-    if current.content.code_of(one.content.answers[i].id) is some(code) {
-      one.content.answers[i].code = code
-    }
+    if ids.find(one.content.answers[i].id) is some(at) { one.content.answers[i].code = at + 1 }
   }
 
   one
