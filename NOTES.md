@@ -1,15 +1,30 @@
 # Notes
 
 ## Open questions
-The ticket on carrying skips is silent on these, and the program does as each says.
-
-- **Should a removal carry the skips in other people's questions?** It doesn't. The ticket asks for every skip, but the brief says that authors change only their own questions, and the ticket doesn't lift that. So only the remover's own are carried. The others break, for their authors to mend, and the confirmation says which. To carry those too, the owner would have to make an exception to that rule, and one team's removal could then cancel another's approval.
-- **Does a question keep its approval when its skips are carried?** No. That's an edit like any other, since the officer approved where its answers led. The confirmation says so.
+- **Should a "Gives consent" tick that can't be seen count as an edit?** It does. An author who chooses Consent, ticks an answer, goes back to Sensitive and saves cancels their approval. The second review called that a bug, but no ticket has asked to change it. The officer is shown which answer's tick it was.
 
 ## Decided
+The ticket on carrying skips is silent on these, and the owner has decided them.
+
+- **A removal doesn't carry the skips in other people's questions,** since authors change only their own. Those break, for their authors to mend, and the confirmation says which.
+- **A question doesn't keep its approval when its skips are carried.** That's an edit like any other, since the officer approved where its answers led. The confirmation says so.
+
+Two reviews left these to the owner, who has decided that they stay. REVIEWS.md has an example of each.
+
+- **Carrying a sent-back question's skips returns it to the officer unmended.** The note is still in Approvals.
+- **A skip that someone adds while a removal's confirmation is open can break unmentioned.**
+- **A question that was sent back can be written again unmarked, and released,** by a colleague or in the next version.
+- **Rewording a consent leaves the questions that name it approved.**
+- **Retyping answers to change their order swaps what their codes mean.**
+- **A draft from before column names can be released with a name that was another question's.**
+- **Anyone can take a colleague's name, and a release keeps it.**
+- **A question that's removed from a next version can't get its column name back.**
+- **A diagram with many skips may open with no question in sight,** until it's scrolled sideways.
+
 The ticket on tablets is silent on these, and the owner has decided them.
 
-- **A name that a question only had in a draft isn't taken.** An earlier version counts as it was released. Codes are stricter: one that was only in a draft is never given again.
+- **A name that a question only had in a draft isn't taken.** An earlier version counts as it was released. Codes are stricter: one that was only in a draft isn't given again.
+- **A code that was only in a discarded draft may be given again,** since that draft never went to the field.
 - **An old character that the file can't carry doesn't stop other edits.** Only a title, question or answer whose own words are new or changed is refused for one.
 - **Versions from before column names may disagree.** Each question may keep the name that the upgrade gave it. Any name or code that's given afterward avoids those of every earlier version.
 
@@ -22,7 +37,7 @@ The brief is silent on these, and the owner has decided them.
 - **An unreachable question, or an interview that runs over its target, only warns.** The coordinator decides whether to release.
 - **Coordinators are trusted with handovers.** Once someone's account is disabled, a coordinator can hand each of their questions to someone else, and can then enable them again. So an officer could approve words that they wrote. The history shows the handover.
 - **Coordinators are trusted with roles.** Each account has one, so a coordinator isn't also the officer, but they could appoint a second account of their own.
-- **There's no quota,** only the 500 questions in a form. One author's moves and edits can lengthen the history until the server's memory is full and it refuses changes. A coordinator can disable them.
+- **There's no quota,** only the 500 questions in a form. One author's moves and edits can lengthen the history until the server's memory is full and it refuses changes, and a script can do that quickly. A coordinator can disable them.
 
 ## Rules that always hold
 ### Who may see and do what
@@ -92,7 +107,7 @@ The brief is silent on these, and the owner has decided them.
 - A title, question or answer can't be written with a character that XML can't carry: U+FFFE, U+FFFF, or one below a space other than a tab or a line break. One that's already saved is downloaded as U+FFFD.
 - A column name is a letter from a to z, then up to 31 such letters, digits or underscores, and isn't `meta`. Changing it is an edit, and the officer is shown both names.
 - A name is taken if another question has it in this form, or had it in an earlier version, and the refusal says which. Left blank, it stays as it was, and a new question gets the first of q1, q2 and so on that isn't taken.
-- A new question's answers are coded 1, 2 and so on. An answer keeps its code however it's reworded, and a new one gets the next above any that its question has ever had. Nobody chooses codes.
+- A new question's answers are coded 1, 2 and so on. An answer keeps its code however it's reworded, and a new one gets the next above any that its question has had, other than in a discarded draft. Nobody chooses codes.
 - Moves, handovers and next versions keep names and codes. The editor and the paper copy show both, though a new answer has no code until it's saved.
 - In a form that was saved before there were names, questions are named q1, q2 by position, and answers are numbered in order. Approvals stay, and the officer isn't shown that as a change. An answer that was removed before then is shown with no code, or with the one that it has in the version before.
 - Each bypass that's listed in Routes names an answer and its author: the last on that route that refuses any consent, or skips over one that covers the question. If none covers it, it names the sensitive question's author.
