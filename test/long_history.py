@@ -1,5 +1,8 @@
 #!/usr/bin/env python3
-"""Gives a form a very long history on the built server, and checks that its screens still load."""
+"""Gives a form a very long history on the built server, and checks that its screens still load.
+
+A release then has to look through all of it for someone else's change.
+"""
 from built_server import call, content, signed_in
 
 MOVES = 15_000  # Their lines in the history take more memory than one request may use.
@@ -16,6 +19,10 @@ def fill_history():
     assert decided == [], decided
     history = call("history/list", form_id=form_id)
     assert "Moved" in str(history), history
+
+    revision = call("forms/get", id=form_id)["revision"]
+    refusal = call("releases/release", form_id=form_id, seen_revision=revision, untold=[{"after": ""}])
+    assert not refusal, refusal
 
 
 with signed_in():
