@@ -32,10 +32,11 @@ fn expect_save(office: Office, tab: BrowserTab, press: fn()) {
     and not tab.has_text(css("body"), "has changed since")
 }
 
-// A change of password on another device ends the tab's session.
+// A change of password on another device ends the tab's session. It then shows the dialog, though
+// in Chromium a page that nobody has touched reloads itself, and shows a visitor's form.
 fn while_signed_out(tab: BrowserTab, name: Str, meanwhile: fn()) {
   signed_in(name).send(Server.account.change_password("a-password", "a-password"))
-  expect becomes_true(1m, () => tab.is_visible("Your session has ended."))
+  expect becomes_true(1m, () => tab.is_visible("Sign in"))
   meanwhile()
   sign_in_by_form(tab, name, "a-password")
 }
@@ -110,6 +111,24 @@ test "signing in again doesn't get Approve or Send back past the warning" {
     expect_save(office, tab, () => tab.click(deciding))
     expect office.question(id).review.verdict()?.note
       == if is_approving { "" } else { "Let them decline." }
+  })
+}
+
+test "signing in again doesn't get past the warning if the page has become a visitor's" {
+  play(() => {
+    office = new_office()
+    id = office.add(office.ann, yes_or_no("Is anyone ill?", :sensitive))
+    tab = office.open(olga(), "approvals")
+    is_reworded = each(true, false)
+    while_signed_out(tab, "olga", () => {
+      tab.reload()
+      if is_reworded {
+        office.rewrite(office.ann, id, yes_or_no("Who here has HIV?", :sensitive))
+      }
+    })
+
+    if is_reworded { expect_stop(office, tab, () => tab.click("Approve Q1")) }
+    expect_save(office, tab, () => tab.click("Approve Q1"))
   })
 }
 
