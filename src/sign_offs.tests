@@ -247,12 +247,16 @@ test "a reload, or opening the form again from the list, begins afresh" {
 // ## Whatever happens in between
 
 // What can befall a tab while somebody else makes a change.
-type Spell = moment | minutes | day | signed_out | offline | restart
+type Spell = moment | minutes | day | signed_out | made_a_visitor | offline | restart
 
 fn sit_through(tab: BrowserTab, name: Str, spell: Spell, meanwhile: fn()) {
   match spell {
     :moment | :minutes | :day => meanwhile()
     :signed_out => while_signed_out(tab, name, meanwhile)
+    :made_a_visitor => while_signed_out(tab, name, () => {
+      tab.reload()
+      meanwhile()
+    })
     :offline => {
       tab.set_network(:offline)
       meanwhile()
