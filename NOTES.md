@@ -92,7 +92,7 @@ The brief is silent on these, and the owner has decided them.
 - Each question names the team that's asking. Names that differ only in capitals, outer spaces or how an accent was typed are one team. Answers are compared in the same way.
 - Saving a question or a form's details unchanged isn't an edit.
 - After a release or a decision has been stopped, the next press goes through if nothing more has changed. A stop on one question counts for both Approve and Send back, and for no other question.
-- A form is open on any of its screens. A reload opens it afresh, and so does leaving it and coming back. Signing in again on the dialog doesn't.
+- A form is open on any of its screens. A reload opens it afresh, and so does leaving it and coming back. Signing in again at the same address doesn't, even if the page has reloaded as a visitor's.
 - A coordinator's own changes on that page don't stop their release. One from another tab may.
 - An edit, a carried skip, a handover or another officer's decision changes a question. Adding it or moving it doesn't.
 - A change that came while the queue was open still stops a decision after a look at the form's other screens. One that came during that look doesn't.

@@ -2,11 +2,14 @@
 // of. A page can't tell whose change has reached it, so it says which lines of the form's history
 // they haven't been warned about, and the history says whose those are.
 import calls
+import json { Json }
 import server/backend { User }
 import ./state { Event, State }
 
 // The lines of a form's history whose ids are above `after`, up to and including any `through`.
 pub data Span { after: Text, through: Text? = none }
+
+pub Span is Json
 
 pub fn Span.has(self, line_id: Str) -> Bool {
   line_id > @after and (@through is not some(last) or line_id <= last)

@@ -231,6 +231,7 @@ test "a reload, or opening the form again from the list, begins afresh" {
     office = new_office()
     roof = office.add(office.ann, yes_or_no("Roof?"))
     tab = office.open(cy(), "release")
+    if each(true, false) { while_signed_out(tab, "cy", () => tab.reload()) }
     office.rewrite(office.ann, roof, yes_or_no("Walls?"))
     wait(5s)
     if each(true, false) {

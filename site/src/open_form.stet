@@ -1,6 +1,7 @@
 // Goes around all of one form's screens. A coordinator reads a form on one screen and releases it
 // on another, so only a view that outlasts both can tell that it changed in between.
 import calls { CallError, Seen }
+import json
 import router
 import ../../src/forms
 import ../../src/sign_offs { Span }
@@ -22,7 +23,9 @@ pub view OpenForm(form_id: Text, children: view()) at "/forms/{form_id}" in Shel
     @seen_revision = @decision.seen
   }
 
-  task begin_visit { @visit = Visit(form_id, @shown.last_line) }
+  task begin_visit {
+    @visit = interrupted_visit(form_id) else Visit(form_id, @shown.last_line)
+  }
 
   task follow_visit {
     restart on @shown.last_line, @is_queue_open
@@ -32,6 +35,24 @@ pub view OpenForm(form_id: Text, children: view()) at "/forms/{form_id}" in Shel
   }
 
   children()
+}
+
+// When its session ends, a page that nobody has touched reloads itself as a visitor's. Signing in
+// there isn't opening the form afresh, so the tab keeps the visit, and where it asked for a
+// sign-in.
+task keep_visit {
+  restart on @visit
+
+  if @visit is some(current) { _ = Storage.set(:session, "visit", json.encode(current)) }
+}
+
+pub fn note_sign_in() { _ = Storage.set(:tab, "sign-in", router.url) }
+
+fn interrupted_visit(form_id: Str) -> Visit? {
+  address = try Storage.get(:tab, "sign-in")
+  _ = Storage.set(:tab, "sign-in", none)
+  kept = try json.try_decode<Visit>(try Storage.get(:session, "visit"))
+  if address == router.url and kept.form_id == form_id { kept } else { none }
 }
 
 // Sends a decision on this question, or a release if that's none. `calls.deciding_on` isn't enough

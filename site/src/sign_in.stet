@@ -2,8 +2,11 @@
 import icons { Icon }
 import ../../src/account
 import ./layout { Field }
+import ./open_form
 
 pub view Welcome() {
+  task note_address { open_form.note_sign_in() }
+
   <main class="welcome">
     <div class="stack">
       <p class="eyebrow"><Icon name={icons.clipboard_check}/>"Field Forms"</p>
