@@ -113,6 +113,9 @@
 .answer-changes .leads-to::before { content: "→ " }
 .answer-changes .code { color: var(--muted-foreground) }
 
+/* A long queue can list 30,000 answers, so those far down are only laid out once they're near. */
+.pile:nth-child(n + 20) .answer-changes { content-visibility: auto; contain-intrinsic-height: auto 10rem }
+
 /* An inline block keeps its script's direction to itself, whatever characters it has. */
 .fact { display: inline-block; max-width: 100%; color: var(--foreground); white-space: pre-wrap }
 del.fact, ins.fact { padding-inline: .25rem; border-radius: .25rem }
