@@ -57,7 +57,7 @@ For today's mutations, but not for one that's added later:
 - The server only releases or discards a form if it's just as the page last had it.
 - A released form is sent to its screens with the names that its release kept. Those released before names were kept have none, and show the current ones.
 - The server only approves or sends back a question if it's just as the page last had it, and changes no other.
-- With a release or a decision, the page says which parts of the form's history its user hasn't been warned about. The server only releases the form if nobody else changed it in those parts, and only decides on a question if nobody else did more there than add it or move it.
+- With a release or a decision, the page says which parts of the form's history its user hasn't been warned about. The server only releases the form if nobody else has a line there. It only decides on a question if nobody else has a line there about it, other than for adding or moving it. That an edit's line names its question is only tested.
 - When an author removes a question, their own skips to it then lead to the one that followed it, or end the interview if it was the last. No other answer changes, nor any words, codes or column names. The exception is an old question with two answers the same, whose skips are left as they were.
 - A carried skip leads to a later question, or ends the interview.
 - The search for the questions whose skips will be carried finds just those. That the confirmation names them and where they'll lead, and that the history gets a line for each, is only tested.
