@@ -1,8 +1,5 @@
 # Notes
 
-## Open questions
-- **Should a "Gives consent" tick that can't be seen count as an edit?** It does. An author who chooses Consent, ticks an answer, goes back to Sensitive and saves cancels their approval. The second review called that a bug, but no ticket has asked to change it. The officer is shown which answer's tick it was.
-
 ## Decided
 The ticket on carrying skips is silent on these, and the owner has decided them.
 
@@ -90,7 +87,7 @@ The brief is silent on these, and the owner has decided them.
 - The history has a line for a removal, and then one for each question whose skips were carried.
 - An interview's length is the sum of its questions' times, which their authors estimate.
 - Each question names the team that's asking. Names that differ only in capitals, outer spaces or how an accent was typed are one team. Answers are compared in the same way.
-- Saving a question or a form's details unchanged isn't an edit.
+- Saving a question or a form's details unchanged isn't an edit. Changing a "Gives consent" tick is one, even if the question is then saved as a kind that hides it.
 - After a release or a decision has been stopped, the next press goes through if nothing more has changed. A stop on one question counts for both Approve and Send back, and for no other question.
 - A form is open on any of its screens. A reload opens it afresh, and so does leaving it and coming back. Signing in again at the same address doesn't, even if the page has reloaded as a visitor's.
 - A coordinator's own changes on that page don't stop their release. One from another tab may.
