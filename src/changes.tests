@@ -77,6 +77,24 @@ test "a tick that doesn't count is told as that, and as consent once it does" {
   })
 }
 
+test "a tick that's hidden by going back to Sensitive is an edit, and the officer is shown it" {
+  play(() => {
+    office = new_office()
+    id = office.add(office.ann, yes_or_no("Ill?", :sensitive))
+    office.approve(id)
+    editor = office.open(office.ann, "questions/{id}")
+    for control in ["Consent", "Answer 2 gives consent", "Sensitive", "Save"] {
+      editor.click(control)
+    }
+
+    expect office.waiting() == ["Ill?"]
+    expect office.open(office.omar, "approvals").texts(css(row)) == [
+      "Code 1 Yes",
+      "Code 2 Changed No Its tick for consent has changed, which only counts in a consent question.",
+    ]
+  })
+}
+
 test "a question's other changes are shown without its answers" {
   play(() => {
     tab = after_edits(yes_or_no("Ill?", :sensitive), [

@@ -5,6 +5,7 @@ import server/scenarios
 import ../share/question { Label, Wording }
 import ./account
 import ./example
+import ./forms
 import ./helpers { new_office, Office, yes_or_no }
 import ./main { play }
 import ./people
@@ -150,6 +151,24 @@ test "a code that was only in a draft isn't given again, and nobody chooses one"
     second = first.release_and_go_on()
     second.rewrite(second.bo, water, water_from([(7, "River"), (5, "Well"), (1, "Rain")]))
     expect second.codes(water) == [4, 2, 5]
+  })
+}
+
+test "a code that was only in a discarded draft is given again" {
+  play(() => {
+    first = new_office()
+    roof = first.add(first.cora, yes_or_no("Roof?"))
+    discarded = first.release_and_go_on()
+    var content = yes_or_no("Roof?")
+    content.answers.push(Answer { id: 7, label: "Maybe" })
+    discarded.rewrite(first.cora, roof, content)
+    expect discarded.codes(roof) == [1, 2, 3]
+    first.cora.send(Server.forms.discard(discarded.form_id, Seen.of(discarded.shown().revision)))
+
+    second = first.next_version()
+    content.answers[2] = Answer { id: 8, label: "Refused" }
+    second.rewrite(first.cora, roof, content)
+    expect second.shown().version == 2 and second.codes(roof) == [1, 2, 3]
   })
 }
 

@@ -281,6 +281,19 @@ test "the officer reads each named consent in full, and what each consent covers
   })
 }
 
+test "a reworded consent waits alone, and the officer is shown what it covers" with test_tabs {
+  play(() => {
+    office = new_office()
+    health = office.add(office.ann, yes_or_no("Health?", :consent, no: :end))
+    _ = office.add(office.bo, hiv_naming([health]))
+    office.approve_all()
+    office.rewrite(office.ann, health, yes_or_no("Photo?", :consent, no: :end))
+    expect office.waiting() == ["Photo?"]
+    expect office.open(office.omar, "approvals").texts(css(".pile-waiting .coverage p"))
+      == ["The questions that it covers:", "Q2: HIV?"]
+  })
+}
+
 test "an officer's open queue follows the consents as they're dropped and removed" with test_tabs {
   play(() => {
     office = new_office()

@@ -1,6 +1,6 @@
 // Writing questions through the page.
 import calls { Seen }
-import test_tabs { css, wait }
+import test_tabs { becomes_true, css, wait }
 import server/scenarios
 import ./example { example_office }
 import ./forms
@@ -96,6 +96,20 @@ test "an author has to mend a broken skip when they edit, and is offered only la
 
     expect office.open(office.bo, "questions/{water}")
       .is_visible("Only its author can change a question.")
+  })
+}
+
+test "the editor says that a question is approved, and then why it was sent back" {
+  play(() => {
+    office = new_office()
+    id = office.add(office.ann, yes_or_no("Ill?", :sensitive))
+    office.approve(id)
+    approved = "This question is approved. Saving any change cancels that."
+    tab = office.open(office.ann, "questions/{id}")
+    expect tab.is_visible(approved)
+    office.send_back(id, "Say why we ask.")
+    expect becomes_true(15s, () => tab.is_visible("The officer sent this back: Say why we ask."))
+    expect not tab.is_visible(approved)
   })
 }
 

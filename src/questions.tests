@@ -127,6 +127,17 @@ test "the list shows each question with its skips, and offers changes only to it
   })
 }
 
+test "someone who has no questions is told so when they ask for only theirs" with test_tabs {
+  play(() => {
+    office = new_office()
+    _ = office.add(office.ann, yes_or_no("Roof?", no: :end))
+    _ = office.add(office.ann, yes_or_no("Water?"))
+    tab = office.open(office.bo, "questions")
+    tab.click("Only mine (0)")
+    expect tab.count(css(".question")) == 0 and tab.is_visible("None of these questions is yours.")
+  })
+}
+
 test "an author is warned of skips to a question that they remove, and others see them break"
     with test_tabs {
   play(() => {

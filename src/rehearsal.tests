@@ -23,6 +23,18 @@ test "a refusal skips the sensitive questions, and the time adds up" {
   })
 }
 
+test "an answer that ends the interview ends the rehearsal" {
+  play(() => {
+    office = new_office()
+    _ = office.add(office.ann, yes_or_no("Roof?", no: :end))
+    _ = office.add(office.ann, yes_or_no("Water?"))
+    tab = office.open(office.ann, "rehearse")
+    tab.click("No")
+    expect tab.is_visible("That's the end of the interview.")
+    expect tab.is_visible("The family answered 1 question in about 20 s.")
+  })
+}
+
 test "a sensitive question has a warning only on a route that missed consent" {
   play(() => {
     office = example_office()

@@ -62,6 +62,19 @@ test "only an officer decides, and not on their own question" {
   })
 }
 
+test "a second officer can't approve a question that's already approved" {
+  play(() => {
+    office = new_office()
+    id = office.add(office.ann, yes_or_no("Ill?", :sensitive))
+    office.approve(id)
+    approved = office.shown()
+    call = Server.reviews.approve(office.form_id, Seen.of(office.question(id)))
+    expect invited("olga", :officer).0.send(call) fails e
+      and e.message == "That question has already been approved."
+    expect office.shown() == approved and approved.items[0].officer == "omar"
+  })
+}
+
 test "an officer who has lost the role can't approve" {
   play(() => {
     office = new_office()
@@ -131,6 +144,23 @@ test "the officer approves one question and sends one back, which its author men
     expect tab.has_text(css("body"), "has changed since")
     tab.click("Approve Q3")
     expect tab.is_visible("No question is waiting for approval.")
+  })
+}
+
+test "a question is only sent back with a note of up to 1,000 characters" with test_tabs {
+  play(() => {
+    office = new_office()
+    id = office.add(office.ann, yes_or_no("Ill?", :sensitive))
+    tab = office.open(office.omar, "approvals")
+    tab.click("Send back Q1")
+    tab.type("What has to change?", "a".repeat(1_001))
+    tab.click("Send it back")
+    expect tab.has_text(css("dialog"), "Say what has to change, in up to 1,000 characters.")
+    expect office.question(id).review is :waiting
+
+    tab.type("What has to change?", "a".repeat(1_000))
+    tab.click("Send it back")
+    expect office.question(id).review is :sent_back(verdict) and verdict.note == "a".repeat(1_000)
   })
 }
 

@@ -245,6 +245,24 @@ test "a reload, or opening the form again from the list, begins afresh" {
   })
 }
 
+test "following the link to the next version opens that afresh" {
+  play(() => {
+    first = new_office()
+    roof = first.add(first.ann, yes_or_no("Roof?"))
+    second = first.release_and_go_on()
+    tab = first.open(cy(), "questions")
+    second.rewrite(second.ann, roof, yes_or_no("Walls?"))
+    tab.click("See version 2")
+    if each(true, false) {
+      second.rewrite(second.ann, roof, yes_or_no("Doors?"))
+      expect_stop(second, tab, () => press_release(tab))
+    }
+
+    expect_save(second, tab, () => press_release(tab))
+    expect second.shown().release is not none
+  })
+}
+
 // ## Whatever happens in between
 
 // What can befall a tab while somebody else makes a change.
