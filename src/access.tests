@@ -3,15 +3,14 @@ import server/access_test { Customer }
 import server/request_search
 import server/scenarios { anonymous }
 import server/two_worlds
-import ../share/form_details { Details }
+import ../share/form_details { Details, Title }
 import ../share/removal { Carry }
-import ./account { signed_in }
+import ./account { id_of, signed_in }
 import ./forms
 import ./helpers { new_office, Office, yes_or_no }
 import ./main { play }
 import ./people { invited }
 import ./questions
-import ./releases
 import ./reviews
 import ./sign_offs { Span }
 
@@ -88,8 +87,7 @@ fn set_up_users(name: Str) -> Customer {
   officer.send(Server.reviews.approve(form_id, Seen.of(office.question(last)), untold))
   office.send_back(last, "Why, {name}?")
   office.rewrite(author, last, yes_or_no("Unwell, {name}?", :sensitive))
-  spare = office.question(office.add(author, yes_or_no("Soap, {name}?")))
-  author.send(Server.questions.remove(form_id, Seen.of(spare)))
+  office.remove(author, office.add(author, yes_or_no("Soap, {name}?")))
   target = office.question(office.add(author, yes_or_no("Fuel, {name}?")))
   skipping = office.add(author, yes_or_no("Stove, {name}?", no: :to(target.id)), before: target.id)
   told: List<Carry> = [Carry { question_id: skipping, to: :end }]
@@ -97,17 +95,13 @@ fn set_up_users(name: Str) -> Customer {
 
   orphan = office.add(leaver, yes_or_no("Food, {name}?"))
   coordinator.send(Server.people.set_disabled(leaver_id, true))
-  heir_id = author.send(Server.account.me()).id
-  coordinator.send(Server.questions.hand_over(form_id, Seen.of(office.question(orphan)), heir_id))
+  office.hand_over(coordinator, orphan, id_of(author))
 
-  finished_id = coordinator.send(Server.forms.create(Details { title: "Finished for {name}" }))
-  finished = Office { ..office, form_id: finished_id }
+  finished = office.another_form(Title("Finished for {name}"))
   _ = finished.add(author, yes_or_no("Roof, {name}?"))
-  finished.release()
-  _ = coordinator.send(Server.releases.start_next_version(finished_id))
+  _ = finished.release_and_go_on()
 
-  spare_id = coordinator.send(Server.forms.create(Details { title: "Spare for {name}" }))
-  coordinator.send(Server.forms.discard(spare_id, Seen.of(1)))
+  office.another_form(Title("Spare for {name}")).discard()
   Customer {
     people: [copy author, copy officer],
     staff: [copy coordinator],

@@ -1,15 +1,12 @@
-import calls { Seen }
 import tasks
 import test_tabs { css }
 import server/scenarios
 import ../share/question { Label, Wording }
-import ./account
+import ./account { id_of }
 import ./example
-import ./forms
 import ./helpers { new_office, Office, yes_or_no }
 import ./main { play }
 import ./people
-import ./questions
 
 with scenarios
 
@@ -61,7 +58,7 @@ test "a question with no name gets the first that's free, and keeps it" {
     fuel = office.add(office.bo, named(" ", yes_or_no("Fuel?")))
     expect office.columns() == ["q2", "q1", "q3"]
 
-    office.bo.send(Server.questions.move(office.form_id, fuel, roof))
+    office.move(office.bo, fuel, roof)
     office.rewrite(office.bo, soap, yes_or_no("Any soap?"))
     revision = office.shown().revision
     office.rewrite(office.bo, fuel, yes_or_no("Fuel?"))
@@ -163,7 +160,7 @@ test "a code that was only in a discarded draft is given again" {
     content.answers.push(Answer { id: 7, label: "Maybe" })
     discarded.rewrite(first.cora, roof, content)
     expect discarded.codes(roof) == [1, 2, 3]
-    first.cora.send(Server.forms.discard(discarded.form_id, Seen.of(discarded.shown().revision)))
+    discarded.discard()
 
     second = first.next_version()
     content.answers[2] = Answer { id: 8, label: "Refused" }
@@ -193,12 +190,8 @@ test "a handover keeps a question's name and codes, and those that it has had" {
     water =
       office.add(office.bo, named("water", water_from([(1, "Tap"), (2, "Well"), (3, "Pond")])))
     office.rewrite(office.bo, water, water_from([(1, "Tap"), (2, "Well")]))
-    (ann_id, bo_id) =
-      (office.ann.send(Server.account.me()).id, office.bo.send(Server.account.me()).id)
-    office.cora.send(Server.people.set_disabled(bo_id, true))
-    office.cora.send(
-      Server.questions.hand_over(office.form_id, Seen.of(office.question(water)), ann_id)
-    )
+    office.cora.send(Server.people.set_disabled(id_of(office.bo), true))
+    office.hand_over(office.cora, water, id_of(office.ann))
     office.rewrite(office.ann, water, water_from([(1, "Tap"), (2, "Well"), (4, "Rain")]))
     expect office.columns() == ["water"] and office.codes(water) == [1, 2, 4]
   })

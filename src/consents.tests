@@ -1,13 +1,10 @@
 // Consent for one thing isn't consent for another.
-import calls { Seen }
 import test_tabs { becomes_true, css }
 import server/scenarios
 import ../share/findings { Findings }
 import ../share/question { Content }
 import ./helpers { new_office, Office, yes_or_no }
 import ./main { play }
-import ./questions
-import ./releases
 
 with scenarios
 
@@ -51,7 +48,7 @@ test "refusing any consent takes back an earlier yes, until that consent is move
     hiv = office.add(office.ann, hiv_naming([health]))
     for id in [health, photo, hiv] { office.approve(id) }
     expect bypasses(office) == ["Health? Yes, Photo? No"]
-    office.bo.send(Server.questions.move(office.form_id, photo, none))
+    office.move(office.bo, photo, none)
     expect bypasses(office).is_empty() and office.waiting().is_empty()
     office.release()
   })
@@ -79,8 +76,7 @@ test "a yes to either of two named consents is enough, and the next version name
     }
 
     office.release()
-    form_id = office.cora.send(Server.releases.start_next_version(office.form_id))
-    next = Office { ..office, form_id }
+    next = office.next_version()
     expect next.question(hiv).content.consents == [adult, guardian].sorted()
     expect bypasses(next).is_empty()
   })
@@ -104,7 +100,7 @@ test "a named consent that's removed, unmarked or moved later covers nothing, an
         expect bypasses(office) == ["Health? Yes"]
       }
       :unmarked => office.rewrite(office.ann, health, Content { ..asking, kind: :ordinary })
-      :moved => office.ann.send(Server.questions.move(office.form_id, health, none))
+      :moved => office.move(office.ann, health, none)
     }
 
     expect office.question(hiv).review is :approved(_)
@@ -216,7 +212,7 @@ test "the paper copy gives only the named consents that still cover a question" 
     consents = List.filled_by(4, _ => office.add(office.ann, yes_or_no("May we?", :consent)))
     _ = office.add(office.bo, hiv_naming(consents[1..]))
     _ = office.add(office.bo, hiv_naming(consents[2..3]))
-    office.ann.send(Server.questions.move(office.form_id, consents[2], none))
+    office.move(office.ann, consents[2], none)
     expect office.open(office.ann, "paper").texts(css(".paper small"))[3..5] == [
       "Sensitive. Needs a yes to Q2 or Q3, with no consent refused since.",
       "Sensitive. The consents that it names no longer cover it, so don't ask it.",

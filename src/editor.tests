@@ -1,12 +1,9 @@
 // Writing questions through the page.
-import calls { Seen }
 import test_tabs { becomes_true, css, wait }
 import server/scenarios
 import ./example { example_office }
-import ./forms
 import ./helpers { new_office, yes_or_no }
 import ./main { play }
-import ./questions
 
 with scenarios, test_tabs
 
@@ -78,7 +75,7 @@ test "an author has to mend a broken skip when they edit, and is offered only la
     gone = office.add(office.bo, yes_or_no("Gone?"))
     _ = office.add(office.bo, yes_or_no("Last?"))
     water = office.add(office.ann, yes_or_no("Water?", no: :to(gone)), before: gone)
-    office.bo.send(Server.questions.remove(office.form_id, Seen.of(office.question(gone))))
+    office.remove(office.bo, gone)
 
     tab = office.open(office.ann, "questions")
     tab.click("Edit Q2")
@@ -216,7 +213,7 @@ test "an author can still read their unsaved question once its form has been dis
     tab.type("Question, as it's read aloud", "How far is the well?")
     wait(5s)
     tab.close()
-    office.cora.send(Server.forms.discard(office.form_id, Seen.of(office.shown().revision)))
+    office.discard()
     expect office.open(office.ann, "new").has_text(css("main"), "How far is the well?")
   })
 }
@@ -243,8 +240,8 @@ test "an author names the consents before their question, whoever wrote them, an
     expect office.questions()[4].content.consents == [adult, guardian, photo]
 
     office.rewrite(office.bo, adult, yes_or_no("Adult?"))
-    office.bo.send(Server.questions.move(office.form_id, guardian, none))
-    office.bo.send(Server.questions.remove(office.form_id, Seen.of(office.question(photo))))
+    office.move(office.bo, guardian, none)
+    office.remove(office.bo, photo)
     tab.reload()
     tab.click("Edit Q3")
     lapsed: List<Text> = [

@@ -45,10 +45,8 @@ test "a coordinator renames a form, and nobody else can" with test_tabs {
     expect tab.texts(css("h1")) == ["Storm survey"]
 
     expect not office.open(office.ann, "questions").is_visible("More for this form")
-    saved = office.ann.send(Server.forms.get(office.form_id)).details
-    change = Edit.of(saved, Details { ..saved, target_minutes: 90 })
-    expect office.ann.send(Server.forms.set_details(office.form_id, change)) fails e
-      and e.kind is :forbidden
+    longer = Details { ..office.shown().details, target_minutes: 90 }
+    expect office.set_details(office.ann, longer) fails e and e.kind is :forbidden
   })
 }
 

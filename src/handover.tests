@@ -1,20 +1,12 @@
 // Handing over the questions of someone who has left.
-import calls { Seen }
 import test_tabs { css }
 import server/scenarios { TestClient }
-import ./account
+import ./account { id_of }
 import ./helpers { new_office, Office, yes_or_no }
 import ./main { play }
 import ./people
-import ./questions
 
 with scenarios
-
-fn id_of(person: TestClient) -> Text { person.send(Server.account.me()).id }
-
-fn hand_over(office: Office, by: TestClient, id: Str, to: Str) {
-  by.send(Server.questions.hand_over(office.form_id, Seen.of(office.question(id)), to))
-}
 
 test "only a coordinator hands a question over, and only while its author's account is disabled" {
   play(() => {
@@ -22,18 +14,18 @@ test "only a coordinator hands a question over, and only while its author's acco
     (ann_id, bo_id) = (id_of(office.ann), id_of(office.bo))
     water = office.add(office.ann, yes_or_no("Water?"))
     still_here = "Its author still has an account, so the question stays theirs."
-    expect hand_over(office, office.cora, water, bo_id) fails e and e.message == still_here
+    expect office.hand_over(office.cora, water, bo_id) fails e and e.message == still_here
 
     office.cora.send(Server.people.set_disabled(ann_id, true))
-    expect hand_over(office, each(office.bo, office.omar), water, bo_id) fails e
+    expect office.hand_over(each(office.bo, office.omar), water, bo_id) fails e
       and e.kind is :forbidden
     for nobody in [copy ann_id, "unknown"] {
-      expect hand_over(office, office.cora, water, nobody) fails e
+      expect office.hand_over(office.cora, water, nobody) fails e
         and e.message.contains("Choose someone")
     }
 
     office.cora.send(Server.people.set_disabled(ann_id, false))
-    expect hand_over(office, office.cora, water, bo_id) fails e and e.message == still_here
+    expect office.hand_over(office.cora, water, bo_id) fails e and e.message == still_here
   })
 }
 

@@ -2,7 +2,7 @@
 import calls { Edit, Seen }
 import test_tabs { BrowserTab }
 import server/scenarios { TestClient }
-import ../share/form_details { Details }
+import ../share/form_details { Details, Title }
 import ../share/question {
   Answer, Answers, Content, Kind, Label, Note, Question, Seconds, Skip, Team, Wording,
 }
@@ -67,6 +67,14 @@ pub fn Office.remove(self, author: TestClient, id: Str) {
   author.send(Server.questions.remove(@form_id, Seen.of(@question(id))))
 }
 
+pub fn Office.move(self, person: TestClient, id: Str, before: Text?) {
+  person.send(Server.questions.move(@form_id, id, before))
+}
+
+pub fn Office.hand_over(self, person: TestClient, id: Str, to: Str) {
+  person.send(Server.questions.hand_over(@form_id, Seen.of(@question(id)), to))
+}
+
 pub fn Office.approve(self, id: Str) {
   @omar.send(Server.reviews.approve(@form_id, Seen.of(@question(id))))
 }
@@ -81,6 +89,14 @@ pub fn Office.send_back(self, id: Str, note: Note) {
   @omar.send(Server.reviews.send_back(@form_id, Seen.of(@question(id)), note))
 }
 
+pub fn Office.set_details(self, person: TestClient, details: Details) {
+  _ = person.send(Server.forms.set_details(@form_id, Edit.of(@shown().details, details)))
+}
+
+pub fn Office.discard(self) {
+  @cora.send(Server.forms.discard(@form_id, Seen.of(@shown().revision)))
+}
+
 pub fn Office.release(self) {
   @cora.send(Server.releases.release(@form_id, Seen.of(@shown().revision)))
 }
@@ -93,6 +109,11 @@ pub fn Office.release_and_go_on(self) -> Office {
 
 pub fn Office.next_version(self) -> Office {
   Office { ..self, form_id: @cora.send(Server.releases.start_next_version(@form_id)) }
+}
+
+// Returns the same team, at work on a new, empty form.
+pub fn Office.another_form(self, title: Title = "Other") -> Office {
+  Office { ..self, form_id: @cora.send(Server.forms.create(Details { title })) }
 }
 
 pub fn Office.download(self) -> Text { @ann.send(Server.downloads.for_tablets(@form_id)) }

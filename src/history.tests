@@ -1,4 +1,3 @@
-import calls { Seen }
 import sim
 import test_tabs { css }
 import server/backend { fake_user }
@@ -7,7 +6,6 @@ import ../share/form_details { Details }
 import ./forms
 import ./helpers { new_office, yes_or_no }
 import ./main { play }
-import ./questions
 import ./state { Form }
 
 test "the history has each change with who made it, and none that was refused"
@@ -16,12 +14,12 @@ test "the history has each change with who made it, and none that was refused"
     office = new_office()
     roof = office.add(office.bo, yes_or_no("Roof?"))
     water = office.add(office.ann, yes_or_no("Water?"))
-    office.cora.send(Server.questions.move(office.form_id, water, roof))
+    office.move(office.cora, water, roof)
     office.send_back(water, "Too vague.")
     expect office.rewrite(office.bo, water, yes_or_no("Mine?")) fails _
     office.rewrite(office.ann, water, yes_or_no("Clean water?"))
     office.approve(water)
-    office.bo.send(Server.questions.remove(office.form_id, Seen.of(office.question(roof))))
+    office.remove(office.bo, roof)
     office.release()
 
     expect office.ann.send(Server.history.list(office.form_id)).entries
@@ -87,7 +85,7 @@ test "a long history is shown in parts, down to its first line" with scenarios, 
     water = office.add(office.ann, yes_or_no("Water?"))
     for n in 0..part_size - 1 {
       before: Text? = if n % 2 == 0 { copy roof } else { none }
-      office.ann.send(Server.questions.move(office.form_id, water, before))
+      office.move(office.ann, water, before)
     }
 
     tab = office.open(office.ann, "history")

@@ -3,28 +3,23 @@ import test_tabs { css }
 import server/scenarios { TestClient }
 import ./helpers { new_office, Office, yes_or_no }
 import ./main { play }
-import ./questions
 import ./releases { fill_and_approve }
 
 with scenarios
-
-fn move(office: Office, person: TestClient, id: Str, before: Text?) {
-  person.send(Server.questions.move(office.form_id, id, before))
-}
 
 test "an author moves their own question, and a coordinator anyone's" {
   play(() => {
     office = new_office()
     [a, b, c] = ["A?", "B?", "C?"].map(wording => office.add(office.ann, yes_or_no(wording)))
       else panic("three")
-    move(office, office.ann, a, c)
+    office.move(office.ann, a, c)
     expect office.wordings() == ["B?", "A?", "C?"]
-    move(office, office.cora, b, none)
-    move(office, office.cora, c, c)
+    office.move(office.cora, b, none)
+    office.move(office.cora, c, c)
     expect office.wordings() == ["A?", "C?", "B?"]
-    expect move(office, each(office.bo, office.omar), a, none) fails e
+    expect office.move(each(office.bo, office.omar), a, none) fails e
       and e.message == "Only its author or a coordinator can move a question."
-    expect move(office, office.ann, a, "gone") fails e and e.message.contains("has been removed")
+    expect office.move(office.ann, a, "gone") fails e and e.message.contains("has been removed")
   })
 }
 
@@ -34,8 +29,8 @@ test "no move makes a skip go backward" {
     roof = office.add(office.bo, yes_or_no("Roof?"))
     water = office.add(office.ann, yes_or_no("Water?", no: :to(roof)), before: roof)
     refusal = "“Water?” skips to “Roof?”, so it has to come before that."
-    expect move(office, office.bo, roof, water) fails e and e.message == refusal
-    expect move(office, office.ann, water, none) fails e and e.message == refusal
+    expect office.move(office.bo, roof, water) fails e and e.message == refusal
+    expect office.move(office.ann, water, none) fails e and e.message == refusal
   })
 }
 
@@ -43,13 +38,13 @@ test "a question that's moved ahead of consent keeps its approval, but stops the
   play(() => {
     office = new_office()
     (consent, illness) = fill_and_approve(office)
-    move(office, office.bo, illness, consent)
+    office.move(office.bo, illness, consent)
     expect office.question(illness).review is :approved(_)
     expect office.release() fails e
       and e.message.contains("without a yes to a consent that it names")
-    move(office, office.bo, illness, none)
+    office.move(office.bo, illness, none)
     office.release()
-    expect move(office, office.cora, illness, consent) fails e
+    expect office.move(office.cora, illness, consent) fails e
       and e.message.contains("has been released")
   })
 }

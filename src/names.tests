@@ -1,13 +1,11 @@
 // The names on a released form.
-import calls { Edit, Seen }
+import calls { Edit }
 import test_tabs { css }
 import server/scenarios { kill, start, TestClient }
 import ./account
 import ./helpers { new_office, Office, yes_or_no }
 import ./main { play }
 import ./people
-import ./questions
-import ./releases
 
 with scenarios, test_tabs
 
@@ -42,9 +40,7 @@ test "a released form keeps its names, though its history and its next version h
 
     expect Set.of(office.open(office.bo, "history").texts(css("tbody td:nth-child(3)")))
       == Set.of(["Kim", "Lee", "Max"].map(name => Text(name)))
-    form_id = office.cora.send(Server.releases.start_next_version(office.form_id))
-    expect Office { ..office, form_id }.shown().items.map(item => copy item.author)
-      == ["Lee", "Lee"]
+    expect office.next_version().shown().items.map(item => copy item.author) == ["Lee", "Lee"]
   })
 }
 
@@ -55,7 +51,7 @@ test "a released form keeps the name of an author whose invitation is then withd
     office.cora.send(Server.people.set_disabled(water.author_id, true))
     office.cora.send(Server.people.invite("Cy", "cy@example.com", :author))
     cy = copy office.cora.send(Server.people.list()).filter(person => person.name == "Cy")[0]
-    office.cora.send(Server.questions.hand_over(office.form_id, Seen.of(water), cy.id))
+    office.hand_over(office.cora, water.id, cy.id)
     office.release()
     released = office.shown()
     office.cora.send(Server.people.withdraw(cy.id))

@@ -1,7 +1,7 @@
 import test_tabs { open_tab }
 import server/scenarios { TestClient, anonymous, checkpoint }
 import ../share/roles { Role }
-import ./account { mailed_code, signed_in }
+import ./account { id_of, mailed_code, signed_in }
 import ./main { play }
 import ./people
 import ./reset
@@ -11,12 +11,8 @@ pub fn invited(name: Str, role: Role = :author) -> (TestClient, Text) {
   (admin, since) = (signed_in("admin"), checkpoint())
   admin.send(Server.people.invite(name, "{name}@example.com", role))
   anonymous().send(Server.reset.set_password(mailed_code(name, since), "a-password"))
-  (signed_in(name), id_of(admin, name))
-}
-
-fn id_of(staff: TestClient, name: Str) -> Text {
-  everyone = staff.send(Server.people.list())
-  copy (everyone.first_where(it => it.email == "{name}@example.com") else panic("not listed")).id
+  person = signed_in(name)
+  (person, id_of(person))
 }
 
 test "a coordinator invites another, demotes them, and disables them" with scenarios, test_tabs {
@@ -56,7 +52,7 @@ test "nobody but a coordinator can invite, give a role or disable" with scenario
 test "a coordinator can disable another, even the first, but not themselves" with scenarios {
   play(() => {
     ((ann, ann_id), first) = (invited("ann", :coordinator), signed_in("admin"))
-    ann.send(Server.people.set_disabled(id_of(ann, "admin"), true))
+    ann.send(Server.people.set_disabled(id_of(first), true))
     expect first.send(Server.people.list()) fails e and e.kind is :signed_out
     expect ann.send(Server.people.set_disabled(ann_id, true)) fails e and e.kind is :forbidden
   })

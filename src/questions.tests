@@ -4,7 +4,7 @@ import server/scenarios { kill, start }
 import ../share/question { Answer }
 import ./helpers { new_office, yes_or_no }
 import ./main { play }
-import ./account
+import ./account { id_of }
 
 with scenarios
 
@@ -16,7 +16,7 @@ test "authors add questions where they choose, and edit and remove their own" {
     _ = office.add(office.bo, yes_or_no("Food?"), before: roof)
     office.rewrite(office.ann, water, yes_or_no("Clean water?"))
     expect office.wordings() == ["Clean water?", "Food?", "Roof?"]
-    office.bo.send(Server.questions.remove(office.form_id, Seen.of(office.question(roof))))
+    office.remove(office.bo, roof)
     expect office.wordings() == ["Clean water?", "Food?"]
   })
 }
@@ -28,7 +28,7 @@ test "nobody edits or removes someone else's question, whatever their role" {
     for other in [copy office.bo, copy office.omar, copy office.cora] {
       expect office.rewrite(other, water.id, yes_or_no("Mine?")) fails e
         and e.message == "Only its author can change a question."
-      forged = Question { ..water, author_id: other.send(Server.account.me()).id }
+      forged = Question { ..water, author_id: id_of(other) }
       expect other.send(Server.questions.remove(office.form_id, Seen.of(forged))) fails e
         and e.kind is :forbidden
     }

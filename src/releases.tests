@@ -1,10 +1,8 @@
-import calls { Edit }
 import tasks
 import test_tabs { becomes_true, BrowserTab, css, wait }
 import server/scenarios { kill, start }
 import ../share/form_details { Details }
 import ./example { example_office }
-import ./forms
 import ./helpers { new_office, Office, yes_or_no }
 import ./main { play }
 import ./people { invited }
@@ -47,7 +45,7 @@ test "a refusal that carries on, or a consent question that's removed, stops the
     office.approve(consent)
     expect office.release() fails e
       and e.message.contains("without a yes to a consent that it names")
-    office.ann.send(Server.questions.remove(office.form_id, Seen.of(office.question(consent))))
+    office.remove(office.ann, consent)
     expect office.release() fails e
       and e.message.contains("without a yes to a consent that it names")
   })
@@ -70,7 +68,7 @@ test "a skip to a removed question stops the release" {
     office = new_office()
     roof = office.add(office.bo, yes_or_no("Roof?"))
     _ = office.add(office.ann, yes_or_no("Water?", no: :to(roof)), before: roof)
-    office.bo.send(Server.questions.remove(office.form_id, Seen.of(office.question(roof))))
+    office.remove(office.bo, roof)
     expect office.release() fails e and e.message.contains("has been removed")
   })
 }
@@ -102,12 +100,9 @@ test "a released form refuses every change, even after a restart" {
     refusal = "This form has been released, so it can't be changed."
     expect office.add(office.bo, yes_or_no("Late?")) fails e and e.message == refusal
     expect office.rewrite(office.bo, illness, yes_or_no("HIV?")) fails e and e.message == refusal
-    expect office.bo.send(
-      Server.questions.remove(office.form_id, Seen.of(office.question(illness)))
-    ) fails e and e.message == refusal
+    expect office.remove(office.bo, illness) fails e and e.message == refusal
     expect office.send_back(illness, "Too late.") fails e and e.message == refusal
-    renaming = Edit.of(released.details, Details { title: "Other" })
-    expect office.cora.send(Server.forms.set_details(office.form_id, renaming)) fails e
+    expect office.set_details(office.cora, Details { title: "Other" }) fails e
       and e.message == refusal
     expect office.release() fails e and e.message == refusal
     expect office.shown() == released
@@ -236,13 +231,9 @@ fn make_change(office: Office, change: Change, id: Str) {
   match change {
     :add => _ = office.add(office.bo, yes_or_no("HIV?"))
     :reword => office.rewrite(office.ann, id, yes_or_no("HIV?"))
-    :remove =>
-      office.ann.send(Server.questions.remove(office.form_id, Seen.of(office.question(id))))
-    :move => office.ann.send(Server.questions.move(office.form_id, id, none))
-    :rename => _ = invited("cy", :coordinator).0
-      .send(Server.forms.set_details(office.form_id, Edit.of(office.shown().details, Details {
-        title: "Other",
-      })))
+    :remove => office.remove(office.ann, id)
+    :move => office.move(office.ann, id, none)
+    :rename => office.set_details(invited("cy", :coordinator).0, Details { title: "Other" })
   }
 }
 
@@ -281,8 +272,7 @@ test "a coordinator's own change doesn't stop their release, nor does one to ano
   play(() => {
     office = new_office()
     _ = office.add(office.cora, yes_or_no("Water?"))
-    other_id = office.cora.send(Server.forms.create(Details { title: "Other" }))
-    other = Office { ..office, form_id: other_id }
+    other = office.another_form()
     tab = other.open(office.cora, "questions")
     _ = other.add(office.ann, yes_or_no("Roof?"))
     expect becomes_true(15s, () => tab.is_visible("Roof?"))

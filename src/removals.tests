@@ -55,10 +55,10 @@ test "a carried skip stays with its new question, which can't then be moved befo
     office.remove(office.ann, water)
     _ = office.add(office.ann, yes_or_no("Soap?"), before: boil)
     expect skips(office, roof) == [:next, :to(boil)]
-    office.ann.send(Server.questions.move(office.form_id, boil, none))
+    office.move(office.ann, boil, none)
     expect office.wordings() == ["Roof?", "Walls?", "Soap?", "Food?", "Boil?"]
     expect skips(office, roof) == [:next, :to(boil)]
-    expect office.ann.send(Server.questions.move(office.form_id, boil, roof)) fails e
+    expect office.move(office.ann, boil, roof) fails e
       and e.message == "“Roof?” skips to “Boil?”, so it has to come before that."
   })
 }

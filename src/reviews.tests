@@ -1,11 +1,10 @@
 import tasks
 import test_tabs { becomes_true, css, wait }
 import server/scenarios
-import ./account
+import ./account { id_of }
 import ./helpers { new_office, Office, yes_or_no }
 import ./main { play }
 import ./people { invited }
-import ./questions
 
 with scenarios
 
@@ -79,7 +78,7 @@ test "an officer who has lost the role can't approve" {
   play(() => {
     office = new_office()
     id = office.add(office.ann, yes_or_no("Ill?", :sensitive))
-    office.cora.send(Server.people.set_role(office.omar.send(Server.account.me()).id, :author))
+    office.cora.send(Server.people.set_role(id_of(office.omar), :author))
     expect office.approve(id) fails e and e.kind is :forbidden
   })
 }
@@ -280,7 +279,7 @@ test "the officer isn't told that a question has been removed when it has only m
     id = office.add(office.ann, yes_or_no("May we?", :consent, no: :to(roof)), before: roof)
     office.approve(id)
     office.rewrite(office.ann, id, yes_or_no("May we?", :consent, no: :end))
-    office.bo.send(Server.questions.move(office.form_id, roof, id))
+    office.move(office.bo, roof, id)
     tab = office.open(office.omar, "approvals")
     expect tab.texts(css(".changes del")).join(" ") == "Go to Q1"
   })

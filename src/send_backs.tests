@@ -1,14 +1,11 @@
 // What an author writes in a draft after an officer has sent back one of their questions there.
-import calls { Seen }
 import tasks
 import test_tabs { css }
 import server/scenarios { kill, start }
-import ../share/form_details { Details }
 import ./forms
 import ./helpers { new_office, Office, yes_or_no }
 import ./history
 import ./main { play }
-import ./releases
 
 with scenarios
 
@@ -31,8 +28,7 @@ test "a question that's sent back, removed and written again unmarked isn't rele
     _ = office.add(office.bo, yes_or_no("Roof?"))
     expect office.waiting() == ["Clean water?", "What is your religion?"]
 
-    form_id = office.cora.send(Server.forms.create(Details { title: "Other" }))
-    other = Office { ..office, form_id }
+    other = office.another_form()
     _ = other.add(other.ann, yes_or_no("Soap?"))
     other.release()
   })
@@ -107,8 +103,7 @@ test "a send-back outlasts an approval and a restart, but doesn't reach the next
     office.approve(food)
     office.release()
 
-    form_id = office.cora.send(Server.releases.start_next_version(office.form_id))
-    next = Office { ..office, form_id }
+    next = office.next_version()
     expect next.question(next.add(next.ann, yes_or_no("Soap?"))).review is :not_needed
   })
 }

@@ -8,7 +8,6 @@ import ./helpers { new_office, Office, yes_or_no }
 import ./main { play }
 import ./people { invited }
 import ./releases { press_release }
-import ./questions
 
 with scenarios, test_tabs
 
@@ -309,9 +308,7 @@ fn make_change(office: Office, id: Str, change: Change) -> Bool {
   content = office.question(id).content
   if change is :move {
     first = office.questions()[0].id
-    office.ann.send(
-      Server.questions.move(office.form_id, id, if first == id { none } else { first })
-    )
+    office.move(office.ann, id, if first == id { none } else { first })
     return false
   }
 

@@ -1,4 +1,3 @@
-import calls { Edit }
 import test_tabs { css }
 import server/backend { fake_user }
 import server/rules
@@ -7,16 +6,14 @@ import server/scenarios { kill, start }
 import ../share/consent
 import ../share/model { all_interviews, form_of, Sketch }
 import ../share/question { Answer, Answers, Content, Review, Verdict }
-import ./account { signed_in }
+import ./account { id_of, signed_in }
 import ./columns { named, water_from }
-import ./forms
 import ./helpers { Office, yes_or_no }
 import ./history
 import ./main
 import ./removals { skips }
 import ./state { Act, Event, State }
 import ./xform { between }
-import ./questions
 
 test "an upgrade changes only what's named, and the same questions can be asked without consent" (
   sketches: List<Sketch>,
@@ -267,12 +264,7 @@ fn save_unnamed_forms() {
   }
 }
 
-fn take_over(office: Office, id: Str) {
-  cora_id = office.cora.send(Server.account.me()).id
-  office.cora.send(
-    Server.questions.hand_over(office.form_id, calls.Seen.of(office.question(id)), cora_id)
-  )
-}
+fn take_over(office: Office, id: Str) { office.hand_over(office.cora, id, id_of(office.cora)) }
 
 test "an earlier release has names, codes and its approvals, and its next version is the same"
     with scenarios, test_tabs {
@@ -356,9 +348,7 @@ test "where earlier versions disagree, a question keeps its name, and nothing mo
 test "words that a file can't carry don't stop other edits, but can't be written again"
     with scenarios {
   play_upgraded("draft", from: "unnamed", office => {
-    details = office.shown().details
-    change = Edit.of(details, Details { ..details, target_minutes: 5 })
-    _ = office.cora.send(Server.forms.set_details(office.form_id, change))
+    office.set_details(office.cora, Details { ..office.shown().details, target_minutes: 5 })
     take_over(office, "water")
     content = named("water", office.question("water").content)
     office.rewrite(office.cora, "water", content)

@@ -18,11 +18,7 @@ test "the next version has the same questions and authors, but needs approving a
     (_, illness) = fill_and_approve(first)
     first.release()
     released = first.questions()
-    second = Office {
-      ..first,
-      form_id: first.cora.send(Server.releases.start_next_version(first.form_id)),
-    }
-
+    second = first.next_version()
     expect second.questions() == released.map(one => question.Question { ..one, review: :waiting })
     expect second.release() fails e and e.message.contains("the officer's approval")
 
@@ -55,9 +51,8 @@ test "a coordinator can't discard a draft that has someone else's question" {
     _ = office.add(office.cora, yes_or_no("Roof?"))
     expect office.cora.send(discard) fails e and e.code == "changed_elsewhere"
     _ = office.add(office.ann, yes_or_no("Water?"))
-    expect office.cora.send(
-      Server.forms.discard(office.form_id, Seen.of(office.shown().revision))
-    ) fails e and e.message == "This form has other people's questions, so it can't be discarded."
+    expect office.discard() fails e
+      and e.message == "This form has other people's questions, so it can't be discarded."
   })
 }
 
@@ -95,11 +90,9 @@ test "a decision in the next version replaces the approval in the one before" {
   play(() => {
     first = new_office()
     (consent, illness) = fill_and_approve(first)
-    first.release()
-    form_id = first.cora.send(Server.releases.start_next_version(first.form_id))
-    second = Office { ..first, form_id }
+    second = first.release_and_go_on()
     second.send_back(illness, "Not this time.")
-    expect second.omar.send(Server.history.last_decided(form_id))
+    expect second.omar.send(Server.history.last_decided(second.form_id))
       == [second.question(illness), first.question(consent)]
   })
 }

@@ -1,4 +1,3 @@
-import calls { Edit }
 import server/scenarios
 import ../share/form_details { Details, Title }
 import ../share/question { Label, Wording }
@@ -16,8 +15,8 @@ test "a title, question or answer is refused just if the file couldn't carry it"
     id = office.add(office.ann, yes_or_no("Water?"))
     for words in ["a\u{0}", "a\u{8}", "a\u{b}", "a\u{c}", "a\u{1f}", "a\u{fffe}", "a\u{ffff}"] {
       (details, asking, answering) = written_with(words)
-      rename = Server.forms.set_details(office.form_id, Edit.of(office.shown().details, details))
-      expect office.cora.send(rename) fails e and e.message.starts_with("The title has a character")
+      expect office.set_details(office.cora, details) fails e
+        and e.message.starts_with("The title has a character")
       expect office.cora.send(Server.forms.create(details)) fails e and e.kind is :invalid
       for (content, what) in [(asking, "The question has"), (answering, "Answer 2 has")] {
         expect office.add(office.ann, content) fails e and e.message.starts_with(what)
