@@ -7,33 +7,12 @@ import ./example
 import ./helpers { new_office, Office, yes_or_no }
 import ./main { play }
 import ./people
+import ./samples { fill_survey, Survey, water_from, with_column }
 
 with scenarios
 
-pub fn named(column: Column, content: Content) -> Content { Content { ..content, column } }
-
-// Each answer is its id and its label.
-pub fn water_from(sources: [(Int, Label)]) -> Content {
-  answers = Answers(sources.map(((id, label)) => Answer { id, label }))
-  Content { wording: "Where is your water from?", team: "Water", answers }
-}
-
-// The ids of the questions in the flood survey.
-pub data Survey { health: Text, hiv: Text, water: Text }
-
-// It's left ready to release.
-pub fn fill_survey(office: Office) -> Survey {
-  water = office.add(office.bo, water_from([(1, "Tap"), (2, "Well")]))
-  asking = named("health", yes_or_no("May we ask about health?", :consent, no: :to(water)))
-  health = office.add(office.ann, asking, before: water)
-  asked = named("hiv", yes_or_no("Does anyone have HIV?", :sensitive, consents: [health]))
-  hiv = office.add(office.ann, asked, before: water)
-  office.approve_all()
-  Survey { health, hiv, water }
-}
-
 // Releases the survey, and returns its next version with both approvals given again.
-pub fn second_version() -> (Office, Survey) {
+fn second_version() -> (Office, Survey) {
   first = new_office()
   survey = fill_survey(first)
   second = first.release_and_go_on()
@@ -53,9 +32,9 @@ test "a name is a letter from a to z, then up to 31 such letters, digits or unde
 test "a question with no name gets the first that's free, and keeps it" {
   play(() => {
     office = new_office()
-    roof = office.add(office.ann, named("q2", yes_or_no("Roof?")))
+    roof = office.add(office.ann, with_column("q2", yes_or_no("Roof?")))
     soap = office.add(office.bo, yes_or_no("Soap?"))
-    fuel = office.add(office.bo, named(" ", yes_or_no("Fuel?")))
+    fuel = office.add(office.bo, with_column(" ", yes_or_no("Fuel?")))
     expect office.columns() == ["q2", "q1", "q3"]
 
     office.move(office.bo, fuel, roof)
@@ -65,8 +44,9 @@ test "a question with no name gets the first that's free, and keeps it" {
     expect office.columns() == ["q3", "q2", "q1"] and office.shown().revision == revision
 
     taken = "The column name q2 is taken by Q2, “Roof?”."
-    expect office.add(office.bo, named("q2", yes_or_no("Food?"))) fails e and e.message == taken
-    expect office.rewrite(office.bo, soap, named("q2", yes_or_no("Soap?"))) fails e
+    expect office.add(office.bo, with_column("q2", yes_or_no("Food?"))) fails e
+      and e.message == taken
+    expect office.rewrite(office.bo, soap, with_column("q2", yes_or_no("Soap?"))) fails e
       and e.message == taken
 
     // A name that was never released is free again once its question has gone.
@@ -82,7 +62,10 @@ test "of two who save the same name at once, just one succeeds, and two with non
     column: Column = each("food", "")
     simulate(only: [], () => {
       saved = tasks.map_index(2, i => {
-        _ = office.add([office.ann, office.bo][i], named(column, yes_or_no("Food?"))) catch e {
+        _ = office.add(
+          [office.ann, office.bo][i],
+          with_column(column, yes_or_no("Food?")),
+        ) catch e {
           expect e.message == "The column name food is taken by Q1, “Food?”."
           return false
         }
@@ -107,7 +90,7 @@ test "an answer keeps its code, and no code or released name is given again" {
     third = second.release_and_go_on()
     expect third.columns() == ["health", "hiv", "q1"] and third.codes(water) == [1, 4]
     third.remove(third.bo, water)
-    expect third.add(third.bo, named("q1", yes_or_no("Food?"))) fails e
+    expect third.add(third.bo, with_column("q1", yes_or_no("Food?"))) fails e
       and e.message
         == "The column name q1 was taken in version 2, by Q3, “Where is your water from?”."
     _ = third.add(third.bo, yes_or_no("Food?"))
@@ -123,7 +106,7 @@ test "a name stays taken after a version without it, but only among that form's 
     second = first.release_and_go_on()
     second.remove(second.bo, soap)
     third = second.release_and_go_on()
-    expect third.add(third.bo, named("q1", yes_or_no("Soap?"))) fails e
+    expect third.add(third.bo, with_column("q1", yes_or_no("Soap?"))) fails e
       and e.message == "The column name q1 was taken in version 1, by Q1, “Soap?”."
     _ = third.add(third.bo, yes_or_no("Food?"))
     expect third.columns() == ["q2", "q3"]
@@ -173,11 +156,11 @@ test "changing a name is an edit, and only its own question can have the old one
   play(() => {
     (office, Survey { hiv, .. }) = second_version()
     content = office.question(hiv).content
-    expect office.rewrite(office.cora, hiv, named("hiv_status", content)) fails e
+    expect office.rewrite(office.cora, hiv, with_column("hiv_status", content)) fails e
       and e.kind is :forbidden
-    office.rewrite(office.ann, hiv, named("hiv_status", content))
+    office.rewrite(office.ann, hiv, with_column("hiv_status", content))
     expect office.waiting() == ["Does anyone have HIV?"]
-    expect office.add(office.bo, named("hiv", yes_or_no("Ill?"))) fails e
+    expect office.add(office.bo, with_column("hiv", yes_or_no("Ill?"))) fails e
       and e.message.contains("Does anyone have HIV?")
     office.rewrite(office.ann, hiv, content)
     expect office.columns() == ["health", "hiv", "q1"]
@@ -187,8 +170,9 @@ test "changing a name is an edit, and only its own question can have the old one
 test "a handover keeps a question's name and codes, and those that it has had" {
   play(() => {
     office = new_office()
-    water =
-      office.add(office.bo, named("water", water_from([(1, "Tap"), (2, "Well"), (3, "Pond")])))
+    water = office.add(office.bo, with_column("water", water_from([
+      (1, "Tap"), (2, "Well"), (3, "Pond"),
+    ])))
     office.rewrite(office.bo, water, water_from([(1, "Tap"), (2, "Well")]))
     office.cora.send(Server.people.set_disabled(id_of(office.bo), true))
     office.hand_over(office.cora, water, id_of(office.ann))
@@ -202,7 +186,7 @@ test "a handover keeps a question's name and codes, and those that it has had" {
 test "an author names a question in the editor, and is told why a name won't do" with test_tabs {
   play(() => {
     office = new_office()
-    _ = office.add(office.ann, named("q2", yes_or_no("Roof?")))
+    _ = office.add(office.ann, with_column("q2", yes_or_no("Roof?")))
     tab = office.open(office.bo, "new")
     expect tab.texts(css(".code")) == ["New code", "New code"]
     tab.type("Question, as it's read aloud", "Food?")
@@ -248,7 +232,7 @@ test "the editor and the paper copy show a question's name and its codes" with t
 test "the officer is shown both names of a question that's been renamed" with test_tabs {
   play(() => {
     (office, Survey { hiv, .. }) = second_version()
-    office.rewrite(office.ann, hiv, named("hiv_status", office.question(hiv).content))
+    office.rewrite(office.ann, hiv, with_column("hiv_status", office.question(hiv).content))
     expect office.open(office.omar, "approvals").texts(css(".changes > *"))
       == ["Changes since it was last approved:", "Column name: was hiv, now hiv_status"]
   })

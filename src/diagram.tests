@@ -1,9 +1,9 @@
 // The routes screen, on the example form.
 import test_tabs { becomes_true, BrowserTab, css }
 import server/scenarios
-import ./example { example_office }
 import ./helpers { new_office, Office, yes_or_no }
 import ./main { play }
+import ./samples { example_office }
 
 with scenarios, test_tabs
 

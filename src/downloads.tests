@@ -2,10 +2,10 @@ import calls { Edit }
 import test_tabs
 import server/scenarios { anonymous, kill, start }
 import ./account
-import ./columns { fill_survey, water_from }
 import ./helpers { new_office }
 import ./main { play }
-import ./xform { between, shown }
+import ./samples { fill_survey, water_from }
+import ./tablet { between, shown }
 
 with scenarios
 

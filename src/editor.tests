@@ -1,9 +1,9 @@
 // Writing questions through the page.
 import test_tabs { becomes_true, css, wait }
 import server/scenarios
-import ./example { example_office }
 import ./helpers { new_office, yes_or_no }
 import ./main { play }
+import ./samples { example_office }
 
 with scenarios, test_tabs
 

@@ -3,14 +3,9 @@ import test_tabs { css }
 import server/scenarios
 import ./helpers { new_office, Office, yes_or_no }
 import ./main { play }
+import ./samples { example_office }
 
 with scenarios, test_tabs
-
-// Its questions are Cora's, and their ids are "example-1" and so on.
-pub fn example_office() -> Office {
-  office = new_office()
-  Office { ..office, form_id: office.cora.send(Server.example.load()) }
-}
 
 // The longest asks all but Q11: 15 + 15 + 55 + 25 + 20 + 25 + 30 + 60 + 25 + 40 + 25 + 20 + 35
 // = 390. Q2's skip misses the consent question, and goes on to Q6, Q7 and Q8, but not to Q4.

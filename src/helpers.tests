@@ -1,6 +1,6 @@
 // What the scenes share: a small team, and short ways to write and find questions.
 import calls { Edit, Seen }
-import test_tabs { BrowserTab }
+import test_tabs { BrowserTab, css }
 import server/scenarios { TestClient }
 import ../share/form_details { Details, Title }
 import ../share/question {
@@ -9,6 +9,7 @@ import ../share/question {
 import ./account { signed_in }
 import ./downloads
 import ./forms { ShownForm }
+import ./history
 import ./people { invited }
 import ./questions { NewQuestion }
 import ./releases
@@ -128,10 +129,26 @@ pub fn Office.columns(self) -> List<Text> { @questions().map(one => Text(one.con
 
 pub fn Office.codes(self, id: Str) -> List<Int> { @question(id).content.answers.map(it => it.code) }
 
+pub fn Office.skips(self, id: Str) -> List<Skip> {
+  @question(id).content.answers.map(answer => copy answer.skip)
+}
+
+// The newest is first.
+pub fn Office.history_lines(self) -> List<Text> {
+  @ann.send(Server.history.list(@form_id)).entries.map(it => "{it.person}: {it.act} {it.subject}")
+}
+
 pub fn Office.waiting(self) -> List<Text> {
   @questions().filter(one => one.review is :waiting).map(one => Text(one.content.wording))
 }
 
 pub fn Office.question(self, id: Str) -> Question {
   copy (@questions().first_where(one => one.id == id) else panic("it isn't in the form"))
+}
+
+// On Questions, opens the confirmation of a removal, and returns what it says.
+pub fn go_to_remove(tab: BrowserTab, number: Str) -> Text {
+  tab.click("More for {number}")
+  tab.click("Remove")
+  tab.texts(css("dialog p")).join(" ")
 }

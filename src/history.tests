@@ -22,19 +22,17 @@ test "the history has each change with who made it, and none that was refused"
     office.remove(office.bo, roof)
     office.release()
 
-    expect office.ann.send(Server.history.list(office.form_id)).entries
-        .map(it => "{it.person}: {it.act} {it.subject}")
-      == [
-        "Coordinator: Released the form ",
-        "bo: Removed Roof?",
-        "omar: Approved Clean water?",
-        "ann: Edited Clean water?",
-        "omar: Sent back Water?",
-        "Coordinator: Moved Water?",
-        "ann: Added Water?",
-        "bo: Added Roof?",
-        "Coordinator: Started the form ",
-      ]
+    expect office.history_lines() == [
+      "Coordinator: Released the form ",
+      "bo: Removed Roof?",
+      "omar: Approved Clean water?",
+      "ann: Edited Clean water?",
+      "omar: Sent back Water?",
+      "Coordinator: Moved Water?",
+      "ann: Added Water?",
+      "bo: Added Roof?",
+      "Coordinator: Started the form ",
+    ]
 
     tab = office.open(office.ann, "history")
     expect tab.count(css("tbody tr")) == 9 and tab.texts(css(".entry-note")) == ["Too vague."]

@@ -3,7 +3,7 @@ import test_tabs { css }
 import server/scenarios { TestClient }
 import ./helpers { new_office, Office, yes_or_no }
 import ./main { play }
-import ./releases { fill_and_approve }
+import ./samples { fill_and_approve }
 
 with scenarios
 

@@ -2,7 +2,7 @@ import tasks
 import test_tabs { becomes_true, css }
 import server/scenarios { kill, start }
 import ../share/question { Answer }
-import ./helpers { new_office, yes_or_no }
+import ./helpers { go_to_remove, new_office, yes_or_no }
 import ./main { play }
 import ./account { id_of }
 
@@ -145,9 +145,7 @@ test "an author is warned of skips to a question that they remove, and others se
     roof = office.add(office.bo, yes_or_no("Roof?"))
     _ = office.add(office.ann, yes_or_no("Water?", yes: :to(roof)), before: roof)
     (anns, bos) = (office.open(office.ann, "questions"), office.open(office.bo, "questions"))
-    bos.click("More for Q2")
-    bos.click("Remove")
-    expect bos.has_text(css("dialog"), "There are skips to it from Q1,")
+    expect go_to_remove(bos, "Q2").contains("There are skips to it from Q1,")
     bos.click("Remove question")
     expect becomes_true(15s, () => anns.is_visible("Yes → Skips to a removed question"))
   })

@@ -1,9 +1,9 @@
 import test_tabs { becomes_true, css }
 import server/scenarios
 import ../share/question { Kind }
-import ./example { example_office }
 import ./helpers { new_office, yes_or_no }
 import ./main { play }
+import ./samples { example_office }
 
 with scenarios, test_tabs
 

@@ -2,21 +2,13 @@ import tasks
 import test_tabs { becomes_true, BrowserTab, css, wait }
 import server/scenarios { kill, start }
 import ../share/form_details { Details }
-import ./example { example_office }
 import ./helpers { new_office, Office, yes_or_no }
 import ./main { play }
 import ./people { invited }
 import ./questions { NewQuestion }
+import ./samples { example_office, fill_and_approve }
 
 with scenarios
-
-// Adds a consent question and a sensitive one that it covers, and returns their ids.
-pub fn fill_and_approve(office: Office) -> (Text, Text) {
-  consent = office.add(office.ann, yes_or_no("May we?", :consent, no: :end))
-  illness = office.add(office.bo, yes_or_no("Ill?", :sensitive, consents: [consent]))
-  for id in [copy consent, copy illness] { office.approve(id) }
-  (consent, illness)
-}
 
 test "an empty form isn't released" {
   play(() => {

@@ -4,12 +4,11 @@ import tasks
 import test_tabs { BrowserTab, css, wait }
 import server/scenarios { kill, start }
 import ../share/question { Kind, Skip }
-import ./example { example_office }
-import ./helpers { new_office, Office, yes_or_no }
-import ./history
+import ./helpers { go_to_remove, new_office, Office, yes_or_no }
 import ./main { play }
 import ./questions
-import ./xform { shown }
+import ./samples { example_office }
+import ./tablet { shown }
 
 with scenarios
 
@@ -25,26 +24,16 @@ fn fill_short_form(office: Office) -> ShortForm {
   ShortForm { roof, walls, water, boil, food }
 }
 
-pub fn skips(office: Office, id: Str) -> List<Skip> {
-  office.question(id).content.answers.map(answer => copy answer.skip)
-}
-
-// The newest is first.
-fn history_lines(office: Office) -> List<Text> {
-  office.ann.send(Server.history.list(office.form_id)).entries
-    .map(it => "{it.person}: {it.act} {it.subject}")
-}
-
 test "a skip is carried to whatever followed the removed question, again and again, and then ends" {
   play(() => {
     office = new_office()
     ShortForm { roof, water, boil, food, .. } = fill_short_form(office)
     office.remove(office.ann, water)
-    expect skips(office, roof) == [:next, :to(boil)]
+    expect office.skips(roof) == [:next, :to(boil)]
     office.remove(office.ann, boil)
-    expect skips(office, roof) == [:next, :to(food)]
+    expect office.skips(roof) == [:next, :to(food)]
     office.remove(office.ann, food)
-    expect skips(office, roof) == [:next, :end]
+    expect office.skips(roof) == [:next, :end]
   })
 }
 
@@ -54,10 +43,10 @@ test "a carried skip stays with its new question, which can't then be moved befo
     ShortForm { roof, water, boil, .. } = fill_short_form(office)
     office.remove(office.ann, water)
     _ = office.add(office.ann, yes_or_no("Soap?"), before: boil)
-    expect skips(office, roof) == [:next, :to(boil)]
+    expect office.skips(roof) == [:next, :to(boil)]
     office.move(office.ann, boil, none)
     expect office.wordings() == ["Roof?", "Walls?", "Soap?", "Food?", "Boil?"]
-    expect skips(office, roof) == [:next, :to(boil)]
+    expect office.skips(roof) == [:next, :to(boil)]
     expect office.move(office.ann, boil, roof) fails e
       and e.message == "“Roof?” skips to “Boil?”, so it has to come before that."
   })
@@ -68,15 +57,15 @@ test "a removal that nothing skipped to changes nothing else, and a skip to the 
   play(() => {
     office = new_office()
     ShortForm { roof, walls, water, boil, .. } = fill_short_form(office)
-    (others, lines) = (office.questions().filter(one => one.id != walls), history_lines(office))
+    (others, lines) = (office.questions().filter(one => one.id != walls), office.history_lines())
     office.remove(office.ann, walls)
     expect office.questions() == others
-    expect history_lines(office) == [Text("ann: Removed Walls?")] + lines
+    expect office.history_lines() == [Text("ann: Removed Walls?")] + lines
 
     office.remove(office.ann, water)
     _ = office.add(office.ann, yes_or_no("Soap?"), before: boil)
     expect office.wordings() == ["Roof?", "Soap?", "Boil?", "Food?"]
-    expect skips(office, roof) == [:next, :to(boil)]
+    expect office.skips(roof) == [:next, :to(boil)]
     expect office.open(office.ann, "questions").texts(css(".answers li"))[..2]
       == ["Yes", "No → Go to Q3"]
   })
@@ -108,7 +97,7 @@ test "a refusal that's carried to a sensitive question is a bypass" with test_ta
     expect office.open(office.ann, "routes").is_visible("Consent comes first")
 
     office.remove(office.ann, water)
-    expect skips(office, health) == [:next, onward]
+    expect office.skips(health) == [:next, onward]
     tab = office.open(office.ann, "routes")
     expect tab.texts(css(".bypasses small")) == ["Q1 “No” → Q3"]
     expect tab.texts(css(".mender")) == ["To mend: Q1 “No”, by ann"]
@@ -128,11 +117,11 @@ test "someone else's skip isn't carried, whoever removes the question that it le
     own = office.add(remover, yes_or_no("Roof?", no: :to(water)), before: water)
     theirs = office.add(office.bo, yes_or_no("May we?", :consent, no: :to(water)), before: water)
     office.approve(theirs)
-    (approved, line_count) = (office.question(theirs), history_lines(office).size)
+    (approved, line_count) = (office.question(theirs), office.history_lines().size)
 
     office.remove(remover, water)
-    expect skips(office, own) == [:next, :to(boil)] and office.question(theirs) == approved
-    expect history_lines(office).size == line_count + 2
+    expect office.skips(own) == [:next, :to(boil)] and office.question(theirs) == approved
+    expect office.history_lines().size == line_count + 2
     expect office.release() fails e and e.message.contains("has been removed")
   })
 }
@@ -170,7 +159,7 @@ test "a removal and its carried skips are saved together or not at all, and only
   play(() => {
     office = new_office()
     ShortForm { roof, water, boil, .. } = fill_short_form(office)
-    (whole, lines) = (office.questions(), history_lines(office))
+    (whole, lines) = (office.questions(), office.history_lines())
     new_lines: List<Text> = ["ann: Carried skips forward Roof?", "ann: Removed Water?"]
     call = Server.questions.remove(office.form_id, Seen.of(office.question(water)))
     same_call = office.ann.with_header("idempotency-key", "removal")
@@ -178,13 +167,13 @@ test "a removal and its carried skips are saved together or not at all, and only
     kill()
     start([])
     if office.wordings().has("Water?") {
-      expect office.questions() == whole and history_lines(office) == lines
+      expect office.questions() == whole and office.history_lines() == lines
       same_call.send(call)
     }
 
-    expect skips(office, roof) == [:next, :to(boil)] and history_lines(office) == new_lines + lines
+    expect office.skips(roof) == [:next, :to(boil)] and office.history_lines() == new_lines + lines
     same_call.send(call)
-    expect office.questions().size == 4 and history_lines(office) == new_lines + lines
+    expect office.questions().size == 4 and office.history_lines() == new_lines + lines
   })
 }
 
@@ -202,31 +191,24 @@ test "two removals and an addition at once leave the skip working, in whatever o
       })
 
       expect office.wordings() == ["Roof?", "Soap?", "Walls?", "Food?"]
-      expect skips(office, roof) == [:next, :to(food)]
+      expect office.skips(roof) == [:next, :to(food)]
     })
   })
 }
 
 // ## The confirmation
 
-// Returns what the confirmation says.
-fn go_to_remove(tab: BrowserTab, number: Str) -> Text {
-  tab.click("More for {number}")
-  tab.click("Remove")
-  tab.texts(css("dialog p")).join(" ")
-}
-
 // Without Q12's 25 s, the longest is 390 - 25 = 365.
 test "removing the example's Q12 carries five answers, once the coordinator has confirmed it"
     with test_tabs {
   play(() => {
     office = example_office()
-    (whole, lines) = (office.shown(), history_lines(office))
+    (whole, lines) = (office.shown(), office.history_lines())
     tab = office.open(office.cora, "questions")
     expect go_to_remove(tab, "Q12")
       == "“Where does your drinking water come from?” The skips to it from Q9, Q10 will be carried to the question after it, “Do you boil or treat it?”."
     tab.click("Cancel")
-    expect office.shown() == whole and history_lines(office) == lines
+    expect office.shown() == whole and office.history_lines() == lines
 
     _ = go_to_remove(tab, "Q12")
     tab.click("Remove question")
@@ -321,7 +303,7 @@ test "a removal is stopped if its skips would no longer go where the confirmatio
     soap = office.add(office.bo, yes_or_no("Soap?"), before: boil)
     if each(true, false) { wait(5s) }
     tab.click("Remove question")
-    expect skips(office, roof) == [:next, :to(water)] and office.wordings().has("Water?")
+    expect office.skips(roof) == [:next, :to(water)] and office.wordings().has("Water?")
     expect tab.has_text(css("body"), "Nothing was removed.")
 
     // A change that makes no difference to them doesn't stop it.
@@ -329,7 +311,7 @@ test "a removal is stopped if its skips would no longer go where the confirmatio
     _ = office.add(office.bo, yes_or_no("Fuel?"), before: roof)
     wait(5s)
     tab.click("Remove question")
-    expect skips(office, roof) == [:next, :to(soap)]
+    expect office.skips(roof) == [:next, :to(soap)]
   })
 }
 

@@ -4,7 +4,7 @@ import test_tabs { becomes_true, BrowserTab, css, wait }
 import server/scenarios { kill, start, TestClient }
 import ../share/question { Content, Kind, position_of, Wording }
 import ./account { sign_in_by_form, signed_in }
-import ./helpers { new_office, Office, yes_or_no }
+import ./helpers { go_to_remove, new_office, Office, yes_or_no }
 import ./main { play }
 import ./people { invited }
 import ./releases { press_release }
@@ -38,13 +38,6 @@ fn while_signed_out(tab: BrowserTab, name: Str, meanwhile: fn()) {
   expect becomes_true(1m, () => tab.is_visible("Sign in"))
   meanwhile()
   sign_in_by_form(tab, name, "a-password")
-}
-
-fn remove_own(tab: BrowserTab, number: Str) {
-  tab.click("Questions")
-  tab.click("More for {number}")
-  tab.click("Remove")
-  tab.click("Remove question")
 }
 
 type Connection = slow_request | slow_reply | lost_reply | offline
@@ -145,7 +138,9 @@ test "waiting, and then removing their own question, doesn't get a release past 
     }
 
     wait(each(11m, 24h))
-    remove_own(tab, "Q2")
+    tab.click("Questions")
+    _ = go_to_remove(tab, "Q2")
+    tab.click("Remove question")
     if is_reworded { expect_stop(office, tab, () => press_release(tab)) }
     expect_save(office, tab, () => press_release(tab))
     expect tab.is_visible("Released")
@@ -380,7 +375,9 @@ fn take_step(tab: BrowserTab, step: CoordinatorStep, words: Str, meanwhile: fn()
       tab.type("Question, as it's read aloud", words)
       tab.type("Team that's asking", "Health")
       tab.press_in("Add question", "enter")
-      remove_own(tab, "Q3")
+      tab.click("Questions")
+      _ = go_to_remove(tab, "Q3")
+      tab.click("Remove question")
       meanwhile()
     }
     :press_if_changed => meanwhile()

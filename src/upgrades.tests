@@ -7,13 +7,12 @@ import ../share/consent
 import ../share/model { all_interviews, form_of, Sketch }
 import ../share/question { Answer, Answers, Content, Review, Verdict }
 import ./account { id_of, signed_in }
-import ./columns { named, water_from }
 import ./helpers { Office, yes_or_no }
 import ./history
 import ./main
-import ./removals { skips }
+import ./samples { water_from, with_column }
 import ./state { Act, Event, State }
-import ./xform { between }
+import ./tablet { between }
 
 test "an upgrade changes only what's named, and the same questions can be asked without consent" (
   sketches: List<Sketch>,
@@ -300,7 +299,7 @@ test "an earlier decision counts as one on the name and codes that the upgrade g
     upgraded = office.question("hiv")
     _ = office.add(office.cora, yes_or_no("Roof?"), before: "health")
     take_over(office, "hiv")
-    office.rewrite(office.cora, "hiv", named("hiv", upgraded.content))
+    office.rewrite(office.cora, "hiv", with_column("hiv", upgraded.content))
     kill()
     start(["BUILD=new"])
     expect office.columns() == ["q4", "q1", "hiv", "q3"]
@@ -328,7 +327,7 @@ test "where earlier versions disagree, the officer is only shown a name that an 
     expect office.open(office.cora, "approvals").texts(css(".changes > *")) == [same, same]
 
     take_over(office, "hiv")
-    office.rewrite(office.cora, "hiv", named("hiv", office.question("hiv").content))
+    office.rewrite(office.cora, "hiv", with_column("hiv", office.question("hiv").content))
     expect office.open(office.cora, "approvals").texts(css(".changes > *"))
       == [same, "Changes since it was last approved:", "Column name: was q3, now hiv"]
   })
@@ -338,7 +337,7 @@ test "where earlier versions disagree, a question keeps its name, and nothing mo
     with scenarios {
   play_upgraded("second", from: "unnamed", office => {
     take_over(office, "water")
-    office.rewrite(office.cora, "water", named("q1", water_from([(5, "Tap"), (9, "Rain")])))
+    office.rewrite(office.cora, "water", with_column("q1", water_from([(5, "Tap"), (9, "Rain")])))
     expect office.codes("water") == [1, 4]
     _ = office.add(office.cora, yes_or_no("Food?"))
     expect office.release_and_go_on().columns() == ["q1", "q4"]
@@ -350,7 +349,7 @@ test "words that a file can't carry don't stop other edits, but can't be written
   play_upgraded("draft", from: "unnamed", office => {
     office.set_details(office.cora, Details { ..office.shown().details, target_minutes: 5 })
     take_over(office, "water")
-    content = named("water", office.question("water").content)
+    content = with_column("water", office.question("water").content)
     office.rewrite(office.cora, "water", content)
     expect office.rewrite(office.cora, "water", Content {
       ..content,
@@ -410,6 +409,6 @@ test "an old question with two answers the same doesn't stop a removal, and is l
     for id in ["roof", "boil"] { take_over(office, id) }
     office.remove(office.ann, "boil")
     expect office.wordings() == ["Roof?", "Walls?", "Food?"]
-    expect skips(office, "roof") == [:next, :to("boil")]
+    expect office.skips("roof") == [:next, :to("boil")]
   })
 }

@@ -7,8 +7,9 @@ import ./forms
 import ./helpers { new_office, Office, yes_or_no }
 import ./history
 import ./main { play }
-import ./releases { fill_and_approve }
+import ./samples { fill_and_approve }
 import ../share/question
+import ./releases
 
 with scenarios
 
