@@ -97,6 +97,10 @@ fn set_up_users(name: Str) -> Customer {
   coordinator.send(Server.people.set_disabled(leaver_id, true))
   office.hand_over(coordinator, orphan, id_of(author))
 
+  coordinator.send(Server.people.invite("Cy", "cy-{name}@example.com", :author))
+  unanswered = coordinator.send(Server.people.list()).filter(person => person.is_invited)
+  coordinator.send(Server.people.withdraw(unanswered[0].id))
+
   finished = office.another_form(Title("Finished for {name}"))
   _ = finished.add(author, yes_or_no("Roof, {name}?"))
   _ = finished.release_and_go_on()
