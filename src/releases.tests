@@ -165,20 +165,6 @@ test "the checklist names what's holding a form up, and the coordinator then rel
   })
 }
 
-test "a question that's added while the coordinator is confirming stops the release"
-    with test_tabs {
-  play(() => {
-    office = new_office()
-    _ = fill_and_approve(office)
-    tab = office.open(office.cora, "release")
-    tab.click("Release form")
-    _ = office.add(office.bo, yes_or_no("One more?"))
-    expect becomes_true(15s, () => tab.texts(css(".stats dd")).has("3"))
-    tab.click("Release it")
-    expect tab.has_text(css("body"), "has changed since") and office.shown().release is none
-  })
-}
-
 test "a paper copy has every skip, and says that it's a draft until it's released" with test_tabs {
   play(() => {
     office = new_office()
@@ -197,112 +183,5 @@ test "a paper copy has every skip, and says that it's a draft until it's release
     expect tab.texts(css(".paper h2")) == ["May we?", "Anyone else?", "Ill?", "Roof?"]
     expect tab.texts(css(".tick:has(b)")) == ["[2] No → End the interview", "[2] No → Go to Q4"]
     expect tab.texts(css(".paper li:has(small) > b")) == ["Q1", "Q3"]
-  })
-}
-
-test "a question that's reworded after the coordinator has read it stops the release"
-    with test_tabs {
-  play(() => {
-    office = new_office()
-    water = office.add(office.ann, yes_or_no("Water?"))
-    tab = office.open(office.cora, "questions")
-    office.rewrite(office.ann, water, yes_or_no("HIV?"))
-    tab.click("Release")
-    tab.click("Release form")
-    tab.click("Release it")
-    expect office.shown().release is none and tab.has_text(css("body"), "has changed since")
-  })
-}
-
-// When the page hears of a change.
-type Arrival = while_reading | while_pressing | with_next_screen
-
-type Change = add | reword | remove | move | rename
-
-fn make_change(office: Office, change: Change, id: Str) {
-  match change {
-    :add => _ = office.add(office.bo, yes_or_no("HIV?"))
-    :reword => office.rewrite(office.ann, id, yes_or_no("HIV?"))
-    :remove => office.remove(office.ann, id)
-    :move => office.move(office.ann, id, none)
-    :rename => office.set_details(invited("cy", :coordinator).0, Details { title: "Other" })
-  }
-}
-
-pub fn press_release(tab: BrowserTab) {
-  if not tab.is_visible("Release") { tab.click(css("a.back")) }
-  tab.click("Release")
-  tab.click("Release form")
-  tab.click("Release it")
-}
-
-test "wherever the coordinator was in a form, any change since they opened it stops a release once"
-    with test_tabs {
-  set_time_limit(2m)
-  play(() => {
-    office = new_office()
-    water = office.add(office.ann, yes_or_no("Water?"))
-    _ = office.add(office.bo, yes_or_no("Roof?"))
-    tab = office.open(
-      office.cora,
-      each("questions", "routes", "rehearse", "approvals", "release", "history", "paper", "new"),
-    )
-    arrival = each(Arrival.all)
-    if arrival is :with_next_screen { tab.set_network(:offline) }
-    make_change(office, each(Change.all), water)
-    if arrival is not :while_pressing { wait(5s) }
-    tab.set_network(:ok)
-    press_release(tab)
-    expect office.shown().release is none and tab.has_text(css("body"), "has changed since")
-    press_release(tab)
-    expect office.shown().release is not none
-  })
-}
-
-test "a coordinator's own change doesn't stop their release, nor does one to another form"
-    with test_tabs {
-  play(() => {
-    office = new_office()
-    _ = office.add(office.cora, yes_or_no("Water?"))
-    other = office.another_form()
-    tab = other.open(office.cora, "questions")
-    _ = other.add(office.ann, yes_or_no("Roof?"))
-    expect becomes_true(15s, () => tab.is_visible("Roof?"))
-
-    tab.click("Forms")
-    tab.click("Flood survey")
-    tab.click("Edit Q1")
-    tab.type("Question, as it's read aloud", "Clean water?")
-    tab.click("Save")
-    press_release(tab)
-    expect office.shown().release is not none and office.wordings() == ["Clean water?"]
-  })
-}
-
-test "a coordinator's own edit doesn't hide an earlier change by someone else" with test_tabs {
-  play(() => {
-    office = new_office()
-    _ = office.add(office.cora, yes_or_no("Water?"))
-    tab = office.open(office.cora, "questions")
-    _ = office.add(office.ann, yes_or_no("HIV?"))
-    wait(each(5s, 20m))
-    tab.click("Edit Q1")
-    tab.type("Question, as it's read aloud", "Clean water?")
-    tab.click("Save")
-    press_release(tab)
-    expect office.shown().release is none and tab.has_text(css("body"), "has changed since")
-  })
-}
-
-test "a coordinator goes straight from one version's release to the next's" with test_tabs {
-  play(() => {
-    office = new_office()
-    _ = office.add(office.ann, yes_or_no("Water?"))
-    tab = office.open(office.cora, "questions")
-    press_release(tab)
-    tab.click("Start version 2")
-    tab.click("Start it")
-    press_release(tab)
-    expect tab.texts(css(".form-facts > *")) == ["Released", "Version 2", "See version 1"]
   })
 }

@@ -163,21 +163,6 @@ test "a question is only sent back with a note of up to 1,000 characters" with t
   })
 }
 
-test "Approve is refused once if the question changed while the officer had it open"
-    with test_tabs {
-  play(() => {
-    office = new_office()
-    id = office.add(office.ann, yes_or_no("Ill?", :sensitive))
-    tab = office.open(office.omar, "approvals")
-    office.rewrite(office.ann, id, yes_or_no("HIV?", :sensitive))
-    expect becomes_true(15s, () => tab.is_visible("HIV?"))
-    tab.click("Approve Q1")
-    expect tab.has_text(css("body"), "has changed since") and office.question(id).review is :waiting
-    tab.click("Approve Q1")
-    expect office.question(id).review is :approved(_)
-  })
-}
-
 test "the officer sees what has changed since their latest decision" with test_tabs {
   play(() => {
     office = new_office()
@@ -194,69 +179,10 @@ test "the officer sees what has changed since their latest decision" with test_t
   })
 }
 
-test "Approve is refused once if a question that was sent back has been reworded" with test_tabs {
-  play(() => {
-    office = new_office()
-    id = office.add(office.ann, yes_or_no("Ill?", :sensitive))
-    office.send_back(id, "Why ask?")
-    tab = office.open(office.omar, "approvals")
-    office.rewrite(office.ann, id, yes_or_no("HIV?", :sensitive))
-    expect becomes_true(15s, () => tab.is_visible("HIV?"))
-    tab.click("Approve Q1")
-    expect office.question(id).review is :waiting and tab.has_text(css("body"), "has changed since")
-    tab.click("Approve Q1")
-    expect office.question(id).review is :approved(_)
-  })
-}
-
-type Standing = unmarked | waiting | sent_back | approved
-
-fn add_standing(office: Office, standing: Standing) -> Text {
-  kind: question.Kind = if standing is :unmarked { :ordinary } else { :sensitive }
-  id = office.add(office.ann, yes_or_no("Ill?", kind))
-  if standing is :sent_back { office.send_back(id, "Why ask?") }
-  if standing is :approved { office.approve(id) }
-  id
-}
-
-test "wherever a question stood, an edit stops the decision that the officer was about to make"
-    with test_tabs {
-  play(() => {
-    office = new_office()
-    _ = add_standing(office, :waiting)
-    is_approving = each(true, false)
-    standing: Standing = if is_approving {
-      each(:waiting, :sent_back)
-    } else {
-      each(:unmarked, :waiting, :approved)
-    }
-
-    id = add_standing(office, standing)
-    tab = office.open(office.omar, "approvals")
-    if not is_approving {
-      tab.click("Send back Q2")
-      tab.type("What has to change?", "Let them decline.")
-    }
-
-    office.rewrite(office.ann, id, yes_or_no("HIV?", each(question.Kind.all)))
-    edited = office.question(id)
-    expect becomes_true(15s, () => tab.is_visible(css("h3", text: "HIV?")))
-    wait(1s)
-    deciding = if is_approving { "Approve Q2" } else { "Send it back" }
-    tab.click(deciding)
-    expect office.question(id) == edited and tab.has_text(css("body"), "has changed since")
-
-    // They've been told now, and their note is still there.
-    tab.click(deciding)
-    expect office.question(id).review.verdict()?.note
-      == if is_approving { "" } else { "Let them decline." }
-  })
-}
-
 test "after a decision, the keyboard goes on to the next question that's waiting" with test_tabs {
   play(() => {
     office = new_office()
-    for _ in 0..2 { _ = add_standing(office, :waiting) }
+    for _ in 0..2 { _ = office.add(office.ann, yes_or_no("Ill?", :sensitive)) }
     tab = office.open(office.omar, "approvals")
     if each(true, false) {
       tab.press_in("Approve Q1", "enter")

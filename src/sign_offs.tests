@@ -1,27 +1,26 @@
 // Nobody releases a form, or decides on a question, without being told once that it has changed.
-// The tab is that of Cy, a second coordinator, or Olga, a second officer.
+// Cy is a second coordinator, and Olga a second officer.
 import test_tabs { becomes_true, BrowserTab, css, wait }
 import server/scenarios { kill, start, TestClient }
+import ../share/form_details { Details }
 import ../share/question { Content, Kind, position_of, Wording }
 import ./account { sign_in_by_form, signed_in }
 import ./helpers { go_to_remove, new_office, Office, yes_or_no }
 import ./main { play }
 import ./people { invited }
-import ./releases { press_release }
+import ./samples { fill_and_approve }
 
 with scenarios, test_tabs
 
 fn cy() -> TestClient { invited("cy", :coordinator).0 }
 fn olga() -> TestClient { invited("olga", :officer).0 }
 
-fn expect_stop(office: Office, tab: BrowserTab, press: fn()) {
+const usual_warning = "That wasn't saved, because this has changed since you opened it."
+
+fn expect_stop(office: Office, tab: BrowserTab, warning: Str = usual_warning, press: fn()) {
   revision = office.shown().revision
   press()
-  expect office.shown().revision == revision
-    and tab.has_text(
-      css("body"),
-      "That wasn't saved, because this has changed since you opened it.",
-    )
+  expect office.shown().revision == revision and tab.has_text(css("body"), warning)
 }
 
 fn expect_save(office: Office, tab: BrowserTab, press: fn()) {
@@ -29,6 +28,36 @@ fn expect_save(office: Office, tab: BrowserTab, press: fn()) {
   press()
   expect office.shown().revision == revision + 1
     and not tab.has_text(css("body"), "has changed since")
+}
+
+fn press_release(tab: BrowserTab) {
+  if not tab.is_visible("Release") { tab.click(css("a.back")) }
+  tab.click("Release")
+  tab.click("Release form")
+  tab.click("Release it")
+}
+
+// What someone else does to the form. The first four are done to one of Ann's questions.
+type Change = reword | reword_and_undo | move | remove | add | rename
+
+// Returns whether that edited the question with this id.
+fn make_change(office: Office, id: Str, change: Change) -> Bool {
+  content = office.question(id).content
+  match change {
+    :reword | :reword_and_undo => {
+      office.rewrite(office.ann, id, Content { ..content, wording: Wording("{content.wording}?") })
+      if change is :reword_and_undo { office.rewrite(office.ann, id, content) }
+    }
+    :move => {
+      first = office.questions()[0].id
+      office.move(office.ann, id, if first == id { none } else { first })
+    }
+    :remove => office.remove(office.ann, id)
+    :add => _ = office.add(office.bo, yes_or_no("HIV?"))
+    :rename => office.set_details(invited("dee", :coordinator).0, Details { title: "Other" })
+  }
+
+  change is :reword | :reword_and_undo
 }
 
 // A change of password on another device ends the tab's session. It then shows the dialog, though
@@ -63,6 +92,213 @@ fn type_title(tab: BrowserTab, title: Str) {
   tab.click("Change title or target")
   tab.type("Title", title)
 }
+
+// ## Changes that stop a press, and changes that don't
+
+// When the page hears of a change.
+type Arrival = while_reading | while_pressing | with_next_screen
+
+test "wherever the coordinator was in a form, any change since they opened it stops a release once" {
+  set_time_limit(2m)
+  play(() => {
+    office = new_office()
+    water = office.add(office.ann, yes_or_no("Water?"))
+    _ = office.add(office.bo, yes_or_no("Roof?"))
+    screen =
+      each("questions", "routes", "rehearse", "approvals", "release", "history", "paper", "new")
+    tab = office.open(office.cora, screen)
+    arrival = each(Arrival.all)
+    if arrival is :with_next_screen { tab.set_network(:offline) }
+    _ = make_change(office, water, each(Change.all))
+    if arrival is not :while_pressing { wait(5s) }
+    tab.set_network(:ok)
+
+    // Going to Release fetches the form. A page that's already there hasn't had the change yet.
+    is_behind = screen == "release" and arrival is :while_pressing
+    warning = if is_behind { "This form has changed since you opened it." } else { usual_warning }
+    expect_stop(office, tab, warning: warning, () => press_release(tab))
+    expect_save(office, tab, () => press_release(tab))
+    expect office.shown().release is not none
+  })
+}
+
+test "a question that's added while the coordinator is confirming stops the release" {
+  play(() => {
+    office = new_office()
+    _ = fill_and_approve(office)
+    tab = office.open(office.cora, "release")
+    tab.click("Release form")
+    _ = office.add(office.bo, yes_or_no("One more?"))
+    expect becomes_true(15s, () => tab.texts(css(".stats dd")).has("3"))
+    expect_stop(office, tab, () => tab.click("Release it"))
+  })
+}
+
+test "a coordinator's own change doesn't stop their release, nor does one to another form" {
+  play(() => {
+    office = new_office()
+    _ = office.add(office.cora, yes_or_no("Water?"))
+    other = office.another_form()
+    tab = other.open(office.cora, "questions")
+    _ = other.add(office.ann, yes_or_no("Roof?"))
+    expect becomes_true(15s, () => tab.is_visible("Roof?"))
+
+    tab.click("Forms")
+    tab.click("Flood survey")
+    reword_first(tab, "Clean water?")
+    expect_save(office, tab, () => press_release(tab))
+    expect office.shown().release is not none and office.wordings() == ["Clean water?"]
+  })
+}
+
+test "a coordinator's own edit doesn't hide an earlier change by someone else" {
+  play(() => {
+    office = new_office()
+    _ = office.add(office.cora, yes_or_no("Water?"))
+    tab = office.open(office.cora, "questions")
+    _ = office.add(office.ann, yes_or_no("HIV?"))
+    wait(each(5s, 20m))
+    reword_first(tab, "Clean water?")
+    expect_stop(office, tab, () => press_release(tab))
+  })
+}
+
+fn reword_first(tab: BrowserTab, wording: Str) {
+  tab.click("Edit Q1")
+  tab.type("Question, as it's read aloud", wording)
+  tab.click("Save")
+}
+
+test "a coordinator goes straight from one version's release to the next's" {
+  play(() => {
+    office = new_office()
+    _ = office.add(office.ann, yes_or_no("Water?"))
+    tab = office.open(office.cora, "questions")
+    press_release(tab)
+    tab.click("Start version 2")
+    tab.click("Start it")
+    press_release(tab)
+    expect tab.texts(css(".form-facts > *")) == ["Released", "Version 2", "See version 1"]
+  })
+}
+
+type Standing = unmarked | waiting | sent_back | approved
+
+fn add_standing(office: Office, standing: Standing) -> Text {
+  kind: Kind = if standing is :unmarked { :ordinary } else { :sensitive }
+  id = office.add(office.ann, yes_or_no("Ill?", kind))
+  if standing is :sent_back { office.send_back(id, "Why ask?") }
+  if standing is :approved { office.approve(id) }
+  id
+}
+
+test "wherever a question stood, an edit stops the decision that the officer was about to make" {
+  play(() => {
+    office = new_office()
+    if each(true, false) { _ = add_standing(office, :waiting) }
+    is_approving = each(true, false)
+    standing: Standing = if is_approving {
+      each(:waiting, :sent_back)
+    } else {
+      each(:unmarked, :waiting, :approved)
+    }
+
+    id = add_standing(office, standing)
+    tab = office.open(office.omar, "approvals")
+    deciding = last_button(office, tab, id, is_approving)
+    office.rewrite(office.ann, id, yes_or_no("HIV?", each(Kind.all)))
+    expect becomes_true(15s, () => tab.is_visible(css("h3", text: "HIV?")))
+    if each(true, false) { wait(1s) }
+    expect_stop(office, tab, () => tab.click(deciding))
+    if is_approving { expect office.question(id).review is :waiting }
+
+    // They've been told now, and their note is still there.
+    expect_save(office, tab, () => tab.click(deciding))
+    review = office.question(id).review
+    expect (review is :approved(_)) == is_approving
+    expect review.verdict()?.note == if is_approving { "" } else { "Let them decline." }
+  })
+}
+
+test "an edit stops a decision once, even if it's what brought the Approve button" {
+  play(() => {
+    office = new_office()
+    id = office.add(office.ann, yes_or_no("Ill?", each(:ordinary, :sensitive)))
+    office.approve_all()
+    tab = office.open(olga(), "approvals")
+    office.rewrite(office.ann, id, yes_or_no("HIV?", :sensitive))
+    wait(5s)
+    expect_stop(office, tab, () => decide(office, tab, id, each(true, false)))
+    expect_save(office, tab, () => decide(office, tab, id, each(true, false)))
+  })
+}
+
+test "a look at another screen doesn't get a decision past the warning" {
+  play(() => {
+    office = new_office()
+    id = office.add(office.ann, yes_or_no("Ill?", :sensitive))
+    tab = office.open(olga(), "approvals")
+    if each(true, false) {
+      office.rewrite(office.ann, id, yes_or_no("HIV?", :sensitive))
+    } else {
+      office.send_back(id, "Why ask?")
+    }
+
+    tab.click("Routes")
+    if each(true, false) { tab.click("Approvals") } else { tab.back() }
+    expect_stop(office, tab, () => tab.click("Approve Q1"))
+    expect_save(office, tab, () => tab.click("Approve Q1"))
+  })
+}
+
+test "a question that's added while the queue is open hasn't changed" {
+  play(() => {
+    office = new_office()
+    tab = office.open(olga(), "approvals")
+    _ = office.add(office.ann, yes_or_no("Ill?", :sensitive))
+    wait(5s)
+    expect_save(office, tab, () => tab.click("Approve Q1"))
+  })
+}
+
+test "a reload, or opening the form again from the list, begins afresh" {
+  play(() => {
+    office = new_office()
+    roof = office.add(office.ann, yes_or_no("Roof?"))
+    tab = office.open(cy(), "release")
+    if each(true, false) { while_signed_out(tab, "cy", () => tab.reload()) }
+    office.rewrite(office.ann, roof, yes_or_no("Walls?"))
+    wait(5s)
+    if each(true, false) {
+      tab.reload()
+    } else {
+      tab.click("Forms")
+      tab.click("Flood survey")
+    }
+
+    expect_save(office, tab, () => press_release(tab))
+  })
+}
+
+test "following the link to the next version opens that afresh" {
+  play(() => {
+    first = new_office()
+    roof = first.add(first.ann, yes_or_no("Roof?"))
+    second = first.release_and_go_on()
+    tab = first.open(cy(), "questions")
+    second.rewrite(second.ann, roof, yes_or_no("Walls?"))
+    tab.click("See version 2")
+    if each(true, false) {
+      second.rewrite(second.ann, roof, yes_or_no("Doors?"))
+      expect_stop(second, tab, () => press_release(tab))
+    }
+
+    expect_save(second, tab, () => press_release(tab))
+    expect second.shown().release is not none
+  })
+}
+
+// ## Sign-ins, waits and slow saves
 
 test "signing in again doesn't get a release past the warning" {
   play(() => {
@@ -179,84 +415,6 @@ test "a title that's slow to save doesn't get a release past the warning" {
   })
 }
 
-test "an edit stops a decision once, even if it's what brought the Approve button" {
-  play(() => {
-    office = new_office()
-    id = office.add(office.ann, yes_or_no("Ill?", each(:ordinary, :sensitive)))
-    office.approve_all()
-    tab = office.open(olga(), "approvals")
-    office.rewrite(office.ann, id, yes_or_no("HIV?", :sensitive))
-    wait(5s)
-    expect_stop(office, tab, () => decide(office, tab, id, each(true, false)))
-    expect_save(office, tab, () => decide(office, tab, id, each(true, false)))
-  })
-}
-
-test "a look at another screen doesn't get a decision past the warning" {
-  play(() => {
-    office = new_office()
-    id = office.add(office.ann, yes_or_no("Ill?", :sensitive))
-    tab = office.open(olga(), "approvals")
-    if each(true, false) {
-      office.rewrite(office.ann, id, yes_or_no("HIV?", :sensitive))
-    } else {
-      office.send_back(id, "Why ask?")
-    }
-
-    tab.click("Routes")
-    if each(true, false) { tab.click("Approvals") } else { tab.back() }
-    expect_stop(office, tab, () => tab.click("Approve Q1"))
-    expect_save(office, tab, () => tab.click("Approve Q1"))
-  })
-}
-
-test "a question that's added while the queue is open hasn't changed" {
-  play(() => {
-    office = new_office()
-    tab = office.open(olga(), "approvals")
-    _ = office.add(office.ann, yes_or_no("Ill?", :sensitive))
-    wait(5s)
-    expect_save(office, tab, () => tab.click("Approve Q1"))
-  })
-}
-
-test "a reload, or opening the form again from the list, begins afresh" {
-  play(() => {
-    office = new_office()
-    roof = office.add(office.ann, yes_or_no("Roof?"))
-    tab = office.open(cy(), "release")
-    if each(true, false) { while_signed_out(tab, "cy", () => tab.reload()) }
-    office.rewrite(office.ann, roof, yes_or_no("Walls?"))
-    wait(5s)
-    if each(true, false) {
-      tab.reload()
-    } else {
-      tab.click("Forms")
-      tab.click("Flood survey")
-    }
-
-    expect_save(office, tab, () => press_release(tab))
-  })
-}
-
-test "following the link to the next version opens that afresh" {
-  play(() => {
-    first = new_office()
-    roof = first.add(first.ann, yes_or_no("Roof?"))
-    second = first.release_and_go_on()
-    tab = first.open(cy(), "questions")
-    second.rewrite(second.ann, roof, yes_or_no("Walls?"))
-    tab.click("See version 2")
-    if each(true, false) {
-      second.rewrite(second.ann, roof, yes_or_no("Doors?"))
-      expect_stop(second, tab, () => press_release(tab))
-    }
-
-    expect_save(second, tab, () => press_release(tab))
-    expect second.shown().release is not none
-  })
-}
-
 // ## Whatever happens in between
 
 // What can befall a tab while somebody else makes a change.
@@ -296,21 +454,8 @@ fn go_to(tab: BrowserTab, screen: Screen) {
   tab.click(css("[role=tab]", text: "{screen.name[..1].upper_ascii()}{screen.name[1..]}"))
 }
 
-type Change = reword | reword_and_undo | move
-
-// Returns whether that changed the question itself, and not just its place.
-fn make_change(office: Office, id: Str, change: Change) -> Bool {
-  content = office.question(id).content
-  if change is :move {
-    first = office.questions()[0].id
-    office.move(office.ann, id, if first == id { none } else { first })
-    return false
-  }
-
-  office.rewrite(office.ann, id, Content { ..content, wording: Wording("{content.wording}?") })
-  if change is :reword_and_undo { office.rewrite(office.ann, id, content) }
-  true
-}
+// These can be made again and again, and leave the form with the same questions.
+type Repeatable = Change where it is :reword | :reword_and_undo | :move
 
 type CoordinatorStep =
   | sit(Spell)
@@ -322,7 +467,7 @@ type CoordinatorStep =
   | press_if_changed
 
 test "a release is stopped once just if someone else has changed the form, whatever else happens" (
-  steps: [(CoordinatorStep, Change?); 4],
+  steps: [(CoordinatorStep, Repeatable?); 4],
 ) {
   set_time_limit(5m)
   play(() => {
@@ -391,7 +536,7 @@ type OfficerStep = sit(Spell) | leave_queue | decide(Which, Bool) | decide_badly
 
 test "a decision is stopped once just if its question changed while the queue was open" (
   kind: Kind,
-  steps: [(OfficerStep, Which, Change?); 4],
+  steps: [(OfficerStep, Which, Repeatable?); 4],
 ) {
   set_time_limit(5m)
   play(() => {
