@@ -14,7 +14,7 @@ import ./samples { water_from, with_column }
 import ./state { Act, Event, State }
 import ./tablet { between }
 
-test "an upgrade changes only what's named, and the same questions can be asked without consent" (
+test "giving consents changes nothing else, and the same questions can be asked without consent" (
   sketches: List<Sketch>,
   version: Int,
   revision: Int,
@@ -31,9 +31,9 @@ test "an upgrade changes only what's named, and the same questions can be asked 
   form = name_earlier_consents(saved)
   expect (form.details, form.version, form.previous_id, form.release, form.revision)
     == (saved.details, version, saved.previous_id, saved.release, revision)
-  var unnamed = copy form.questions
-  for edit one in unnamed { one.content.consents.clear() }
-  expect unnamed == saved.questions
+  var bare = copy form.questions
+  for edit one in bare { one.content.consents.clear() }
+  expect bare == saved.questions
 
   // The rule was that the latest answer to a consent question has to be a yes.
   var exposed = Set<Size>()
@@ -58,7 +58,7 @@ fn with_answers(ids: [AnswerId]) -> Question {
   Question("hiv", "ann", Content { ..yes_or_no("HIV?", :sensitive), answers: Answers(answers) })
 }
 
-test "an earlier decision's answers have the upgrade's codes, whatever was edited before or since" (
+test "a decision from before codes has the upgrade's, whatever was edited before or since" (
   decided: [AnswerId; 3],
   at_upgrade: [AnswerId; 3],
   since: [AnswerId; 3],
@@ -87,7 +87,7 @@ test "an earlier decision's answers have the upgrade's codes, whatever was edite
   }
 }
 
-test "an upgrade names questions by position, numbers answers in order, and changes nothing else" (
+test "column names are given by position and codes in order, and nothing else changes" (
   sketches: List<Sketch>,
   saved: FormV2,
 ) {
@@ -109,7 +109,49 @@ test "an upgrade names questions by position, numbers answers in order, and chan
   expect bare == questions
 }
 
-// ## On a store that the earlier build wrote
+// ## Scenes on a store that an older build wrote
+
+// The builds whose data still has to open, from the oldest.
+type Build = before_consents | before_columns | before_carrying
+
+// Stands in for the older build that OLD_BUILD names, or else is today's server.
+fn old_or_current_main() -> u8 {
+  build = Build.from_name(Env.get("OLD_BUILD") else "") else return main.main()
+  save_forms(build) catch e { panic("{e}") }
+  0
+}
+
+fn save_forms(build: Build) {
+  match build {
+    :before_consents => save_forms_before_consents()
+    :before_columns => save_forms_before_columns()
+    :before_carrying => save_forms_before_carrying()
+  }
+}
+
+fn start_current_build() { start(["OLD_BUILD=none"]) }
+
+// Runs a scene on today's build, with one of the forms that an older one saved.
+fn play_upgraded(build: Build, form_id: Str, scene: fn(Office)) {
+  settings: [Str] = [
+    "OLD_BUILD={build.name}",
+    "ADMIN_EMAIL=admin@example.com",
+    "ADMIN_PASSWORD=a-password",
+  ]
+  scenarios.run(old_or_current_main, settings: settings, () => {
+    start_current_build()
+
+    // The old stores have no accounts, so the "ann" and "omar" in their forms can't sign in, and
+    // anyone who was invited would have another id. Cora stands in for the whole office, which is
+    // enough to read a form. To change a question, she first has to `take_over`.
+    cora = signed_in("admin")
+    scene(Office { cora, omar: cora, ann: cora, bo: cora, form_id })
+  })
+}
+
+fn take_over(office: Office, id: Str) { office.hand_over(office.cora, id, id_of(office.cora)) }
+
+// ## From before questions named their consents
 
 data EventV1 { at: Moment, person_id: Text, act: Act, question: Question? }
 
@@ -126,10 +168,10 @@ StateV1 is saved_state.Stored {
   fn rules(_before: StateV1, _after: StateV1, edit _tx: saved_state.Tx) {}
 }
 
-const earlier_database = saved_state.Database<StateV1>.new()
+const database_v1 = saved_state.Database<StateV1>.new()
 
 // Saves Health, Photo and HIV, all approved, in a released form and in a draft.
-fn save_earlier_forms() {
+fn save_forms_before_consents() {
   review = Review.approved(Verdict { officer_id: "omar", at: Moment.epoch() })
   all = [
     ("health", yes_or_no("Health?", :consent)),
@@ -137,8 +179,8 @@ fn save_earlier_forms() {
     ("hiv", yes_or_no("HIV?", :sensitive)),
   ].map(((id, content)) => Question { id, author_id: "ann", content, review })
   draft = FormV1 { details: Details { title: "Flood survey" }, questions: all }
-  with saved_state.Store = earlier_database.open(state.store_options) {
-    earlier_database.change(rules.no_caller(), (db, _) => {
+  with saved_state.Store = database_v1.open(state.store_options) {
+    database_v1.change(rules.no_caller(), (db, _) => {
       db.forms.put("draft", draft)
       db.forms.put("released", FormV1 {
         ..draft,
@@ -155,30 +197,9 @@ fn save_earlier_forms() {
   }
 }
 
-fn either_build() -> u8 {
-  match Env.get("BUILD") else "" {
-    "earlier" => save_earlier_forms() catch e { panic("{e}") }
-    "unnamed" => save_unnamed_forms() catch e { panic("{e}") }
-    "uncarried" => save_uncarried_forms() catch e { panic("{e}") }
-    else => return main.main()
-  }
-
-  0
-}
-
-// Runs a scene on the new build, with the forms that the earlier one saved.
-fn play_upgraded(form_id: Str, from: Str = "earlier", scene: fn(Office)) {
-  settings: [Str] = ["BUILD={from}", "ADMIN_EMAIL=admin@example.com", "ADMIN_PASSWORD=a-password"]
-  scenarios.run(either_build, settings: settings, () => {
-    start(["BUILD=new"])
-    cora = signed_in("admin")
-    scene(Office { cora, omar: cora, ann: cora, bo: cora, form_id })
-  })
-}
-
-test "a form that was released earlier has no bypass and all its approvals, and names both consents"
+test "a release from before consents were named has no bypass, all its approvals and both consents"
     with scenarios, test_tabs {
-  play_upgraded("released", office => {
+  play_upgraded(:before_consents, "released", office => {
     expect office.question("hiv").content.consents == ["health", "photo"]
     tab = office.open(office.cora, "routes")
     expect tab.is_visible("Released") and tab.is_visible("Consent comes first")
@@ -186,18 +207,19 @@ test "a form that was released earlier has no bypass and all its approvals, and 
   })
 }
 
-test "an earlier decision counts as one on the consents that the upgrade named" with scenarios {
-  play_upgraded("draft", office => {
+test "a decision from before consents were named counts as one on those that the upgrade gave"
+    with scenarios {
+  play_upgraded(:before_consents, "draft", office => {
     upgraded = office.question("hiv")
     _ = office.add(office.cora, yes_or_no("Visit?", :consent), before: "hiv")
     kill()
-    start(["BUILD=new"])
+    start_current_build()
     expect office.question("hiv") == upgraded
     expect office.cora.send(Server.history.last_decided(office.form_id)) == [upgraded]
   })
 }
 
-// ## On a store from before column names
+// ## From before column names
 
 type StateV2 {
   forms: store.Table<Text, FormV2> = store.Table(),
@@ -213,12 +235,12 @@ StateV2 is saved_state.Stored {
   fn rules(_before: StateV2, _after: StateV2, edit _tx: saved_state.Tx) {}
 }
 
-const unnamed_database = saved_state.Database<StateV2>.new()
+const database_v2 = saved_state.Database<StateV2>.new()
 
 // Saves Health, HIV and Water as "draft", "released", "first" and "original". Their author has
 // left. After "first" comes "second", with only Water and two of its three answers. After
 // "original" comes "longer", with Roof in front and no approvals yet.
-fn save_unnamed_forms() {
+fn save_forms_before_columns() {
   review = Review.approved(Verdict { officer_id: "omar", at: Moment.epoch() })
   water = Content { ..water_from([(5, "Tap"), (3, "Well\u{1}")]), wording: "Water\u{0}?" }
   all = [
@@ -230,8 +252,8 @@ fn save_unnamed_forms() {
   released = FormV2 { ..draft, release: Release { coordinator_id: "cora", at: Moment.epoch() } }
   var first = copy released
   first.questions[2].content = water_from([(5, "Tap"), (3, "Well"), (4, "River")])
-  with saved_state.Store = unnamed_database.open(state.store_options) {
-    unnamed_database.change(rules.no_caller(), (db, _) => {
+  with saved_state.Store = database_v2.open(state.store_options) {
+    database_v2.change(rules.no_caller(), (db, _) => {
       db.leavers.put("ann", Moment.epoch())
       db.forms.put("draft", draft)
       db.forms.put("released", released)
@@ -263,11 +285,9 @@ fn save_unnamed_forms() {
   }
 }
 
-fn take_over(office: Office, id: Str) { office.hand_over(office.cora, id, id_of(office.cora)) }
-
-test "an earlier release has names, codes and its approvals, and its next version is the same"
+test "a release from before column names gets them and keeps its approvals, and version 2 matches"
     with scenarios, test_tabs {
-  play_upgraded("released", from: "unnamed", first => {
+  play_upgraded(:before_columns, "released", first => {
     expect first.open(first.cora, "routes").is_visible("2 of 2")
     second = first.next_version()
     for office in [first, second] {
@@ -280,28 +300,28 @@ test "an earlier release has names, codes and its approvals, and its next versio
   })
 }
 
-test "an earlier release is downloaded with U+FFFD for each character that a file can't carry"
+test "a release from before column names has U+FFFD for each character that a file can't carry"
     with scenarios {
-  play_upgraded("released", from: "unnamed", office => {
+  play_upgraded(:before_columns, "released", office => {
     file = office.download()
     expect between(file, "<h:title>", "<") == ["Flood\u{fffd}survey"]
     expect between(file, "<label>", "<")[6..] == ["Water\u{fffd}?", "Tap", "Well\u{fffd}"]
     expect file.contains("<q1/><q2/><q3/>")
     kill()
-    start(["BUILD=new"])
+    start_current_build()
     expect office.download() == file
   })
 }
 
-test "an earlier decision counts as one on the name and codes that the upgrade gave"
+test "a decision from before column names counts as one on the name and codes that it was given"
     with scenarios {
-  play_upgraded("draft", from: "unnamed", office => {
+  play_upgraded(:before_columns, "draft", office => {
     upgraded = office.question("hiv")
     _ = office.add(office.cora, yes_or_no("Roof?"), before: "health")
     take_over(office, "hiv")
     office.rewrite(office.cora, "hiv", with_column("hiv", upgraded.content))
     kill()
-    start(["BUILD=new"])
+    start_current_build()
     expect office.columns() == ["q4", "q1", "hiv", "q3"]
     expect office.cora.send(Server.history.last_decided(office.form_id)) == [upgraded]
   })
@@ -309,7 +329,7 @@ test "an earlier decision counts as one on the name and codes that the upgrade g
 
 test "an answer that's removed after the upgrade is shown with the code that the upgrade gave it"
     with scenarios, test_tabs {
-  play_upgraded("draft", from: "unnamed", office => {
+  play_upgraded(:before_columns, "draft", office => {
     take_over(office, "hiv")
     var content = office.question("hiv").content
     content.answers[1].id = 9
@@ -319,9 +339,9 @@ test "an answer that's removed after the upgrade is shown with the code that the
   })
 }
 
-test "where earlier versions disagree, the officer is only shown a name that an author has changed"
+test "where upgraded versions disagree, the officer is only shown a name that an author has changed"
     with scenarios, test_tabs {
-  play_upgraded("longer", from: "unnamed", office => {
+  play_upgraded(:before_columns, "longer", office => {
     same = "It's the same as when it was last approved."
     expect office.question("hiv").content.column == "q3"
     expect office.open(office.cora, "approvals").texts(css(".changes > *")) == [same, same]
@@ -333,9 +353,9 @@ test "where earlier versions disagree, the officer is only shown a name that an 
   })
 }
 
-test "where earlier versions disagree, a question keeps its name, and nothing more is passed on"
+test "where upgraded versions disagree, a question keeps its name, and nothing more is passed on"
     with scenarios {
-  play_upgraded("second", from: "unnamed", office => {
+  play_upgraded(:before_columns, "second", office => {
     take_over(office, "water")
     office.rewrite(office.cora, "water", with_column("q1", water_from([(5, "Tap"), (9, "Rain")])))
     expect office.codes("water") == [1, 4]
@@ -346,7 +366,7 @@ test "where earlier versions disagree, a question keeps its name, and nothing mo
 
 test "words that a file can't carry don't stop other edits, but can't be written again"
     with scenarios {
-  play_upgraded("draft", from: "unnamed", office => {
+  play_upgraded(:before_columns, "draft", office => {
     office.set_details(office.cora, Details { ..office.shown().details, target_minutes: 5 })
     take_over(office, "water")
     content = with_column("water", office.question("water").content)
@@ -360,19 +380,20 @@ test "words that a file can't carry don't stop other edits, but can't be written
   })
 }
 
-// ## On a store from before skips were carried
+// ## From before skips were carried
 
 // In "trimmed", Water has been removed, and Roof's No still skips to it. In "repeated", Roof skips
-// to Boil, and has two answers that the first build took to be different.
-fn save_uncarried_forms() {
+// to Boil, and has two answers that the first build took to be different. Both are saved in the
+// layout from before column names, which also had no carrying.
+fn save_forms_before_carrying() {
   var repeated = yes_or_no("Roof?", no: :to("boil"))
   repeated.answers[0].label = "S\u{ed}"
   repeated.answers[1].label = "Si\u{301}"
   rest = [("walls", "Walls?"), ("boil", "Boil?"), ("food", "Food?")].map(
     ((id, wording)) => Question(id, "ann", yes_or_no(wording))
   )
-  with saved_state.Store = unnamed_database.open(state.store_options) {
-    unnamed_database.change(rules.no_caller(), (db, _) => {
+  with saved_state.Store = database_v2.open(state.store_options) {
+    database_v2.change(rules.no_caller(), (db, _) => {
       db.leavers.put("ann", Moment.epoch())
       for (id, roof) in [
         ("trimmed", yes_or_no("Roof?", no: :to("water"))),
@@ -389,25 +410,25 @@ fn save_uncarried_forms() {
 
 test "a skip that was already broken stays so after another removal, and holds up the release"
     with scenarios, test_tabs {
-  play_upgraded("trimmed", from: "uncarried", office => {
+  play_upgraded(:before_carrying, "trimmed", office => {
     for id in ["roof", "boil"] { take_over(office, id) }
     broken: List<Text> = ["No → Skips to a removed question"]
-    expect office.open(office.ann, "questions").texts(css("li.broken")) == broken
-    office.remove(office.ann, "boil")
-    tab = office.open(office.ann, "questions")
+    expect office.open(office.cora, "questions").texts(css("li.broken")) == broken
+    office.remove(office.cora, "boil")
+    tab = office.open(office.cora, "questions")
     expect tab.texts(css("li.broken")) == broken and tab.texts(css(".stats dd"))[0] == "1 min"
     expect office.release() fails e and e.message.contains("has been removed")
 
-    office.rewrite(office.ann, "roof", yes_or_no("Roof?", no: :to("food")))
+    office.rewrite(office.cora, "roof", yes_or_no("Roof?", no: :to("food")))
     office.release()
   })
 }
 
 test "an old question with two answers the same doesn't stop a removal, and is left to be mended"
     with scenarios {
-  play_upgraded("repeated", from: "uncarried", office => {
+  play_upgraded(:before_carrying, "repeated", office => {
     for id in ["roof", "boil"] { take_over(office, id) }
-    office.remove(office.ann, "boil")
+    office.remove(office.cora, "boil")
     expect office.wordings() == ["Roof?", "Walls?", "Food?"]
     expect office.skips("roof") == [:next, :to("boil")]
   })
