@@ -1,10 +1,11 @@
 // Who did what to a form, and when.
 import fields
 import server/backend { User }
-import ../share/question { Content, Question }
+import ../share/question { Question }
 import ./access
 import ./account
-import ./state { Act, Event, Form, State }
+import ./state { Act, Event, State }
+import ./upgrades { Backfill }
 
 pub data Entry { key id: Text, at: Moment, person: Text, act: Text, subject: Text, note: Text }
 
@@ -33,53 +34,34 @@ export query list(user: User, db: State, form_id: Text, cursor: Text = "") -> Pa
 // the one before.
 export query last_decided(user: User, db: State, form_id: Text) -> List<Question> {
   form = access.form(db, user, form_id)
-  var unfound = Set.of(form.questions.map(one => copy one.id)), decided = List<Question>()
-  var numbered = Map<Text, List<Int>>()  // each question's answer ids, as an upgrade found them
+  var unfound = Set.of(form.questions.map(one => copy one.id)), decisions = List<Event>()
+  var backfill = Backfill()  // A history can be long, so this shares the one walk of it.
   for row in access.history(db, user, form_id) {
-    row.read(event => {
-      one = event.question else return
+    row.read(line => {
+      one = line.question else return
       if not unfound.has(one.id) { return }
-      is_unnamed = one.content.column == ""
-      if is_unnamed and not numbered.has(one.id) {
-        numbered[one.id] = one.content.answers.map(answer => answer.id)
-      }
-
-      if event.act is :approved | :sent_back {
+      backfill.learn_from(line)
+      if line.act is :approved | :sent_back {
         _ = unfound.swap_remove(one.id)
-        seen = if event.has_consents { copy one } else { with_consents(form, one) }
-        decided.push(if is_unnamed { with_column(form, numbered, seen) } else { seen })
+        decisions.push(line)
       }
     })
+  }
+
+  var decided = List<Question>()
+  for line in take decisions {
+    decided.push(backfill.of_line(form, line) else panic("a decision is about a question"))
   }
 
   if form.previous_id is some(previous_id) {
     for one in access.form(db, user, previous_id).questions {
       if one.review is :approved(_) and unfound.has(one.id) {
-        decided.push(with_column(form, numbered, one))
+        decided.push(backfill.of_previous_version(form, one))
       }
     }
   }
 
   decided
-}
-
-// Otherwise the officer would be told that a question had named no consent when they decided on it.
-fn with_consents(form: Form, take one: Question) -> Question {
-  naming = form.named_at_upgrade.first_where(it => it.question_id == one.id) else return one
-  Question { ..one, content: Content { ..one.content, consents: naming.consents }.tidied() }
-}
-
-// Nor are they told that the name and the codes that an upgrade gave it are a change, even if it
-// gave the question others in the version before.
-fn with_column(form: Form, numbered: Map<Text, List<Int>>, take one: Question) -> Question {
-  given = form.columns_at_upgrade.first_where(it => it.question_id == one.id) else return one
-  one.content.column = given.column
-  ids = numbered.get(one.id) else return one
-  for i in 0..one.content.answers.size {
-    if ids.find(one.content.answers[i].id) is some(at) { one.content.answers[i].code = at + 1 }
-  }
-
-  one
 }
 
 table act_text(act: Act) -> Str {

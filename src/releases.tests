@@ -4,7 +4,6 @@ import server/scenarios { kill, start }
 import ../share/form_details { Details }
 import ./helpers { new_office, Office, yes_or_no }
 import ./main { play }
-import ./people { invited }
 import ./questions { NewQuestion }
 import ./samples { example_office, fill_and_approve }
 

@@ -3,12 +3,12 @@ import server/members
 import server/saved_state { Tx }
 import server/store
 import ../share/form_details { Details }
-import ../share/question { Column, Question }
+import ../share/question { Question }
 import ../share/roles { Role }
 import ./column_rules
 import ./question_rules { Actor }
 import ./rules { each_form }
-import ./upgrades { FormV2 }
+import ./upgrades { FormV2, GivenColumn, GivenConsents }
 
 pub type UserName = Text
   where not it.is_blank() and it.char_count() <= 100, "Enter a name of up to 100 characters."
@@ -35,20 +35,17 @@ pub data Form {
   release: Release? = none,            // A form is a draft until it has one.
   revision: Int = 1,                   // This goes up with each change.
   sent_back_authors: List<Text> = [],  // Whatever they write in this form needs approval.
-  named_at_upgrade: List<Naming> = [],
+
+  // Only upgrades.stet uses these.
+  consents_at_upgrade: List<GivenConsents> = [],
   columns_at_upgrade: List<GivenColumn> = [],
 }
 
 pub Form is store.Row {
   version = 3
-  fn upgrade(take old: FormV2) -> Form { upgrades.name_by_position(old) }
+  fn upgrade(take old: FormV2) -> Form { upgrades.give_columns(old) }
+  consents_at_upgrade as "named_at_upgrade"
 }
-
-// The consents that an upgrade gave a question. The lines that its history already had lack them.
-pub data Naming { question_id: Text, consents: List<Text> }
-
-// Likewise, the column name that an upgrade gave a question.
-pub data GivenColumn { question_id: Text, column: Column }
 
 pub data FormIndexes { previous: store.Index<Text> }
 
@@ -77,7 +74,7 @@ pub data Event {
   person_id: Text,
   act: Act,
   question: Question?,
-  has_consents: Bool = false,  // false if it was saved before questions named their consents
+  has_consents: Bool = false,  // By this, upgrades.stet knows the oldest build's lines.
 }
 
 // Everyone who is signed in may see all of these rows. Email addresses are kept with the accounts.

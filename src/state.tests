@@ -1,6 +1,6 @@
 // These tests break each rule on purpose. The mutations never do, so nothing else would notice if a
 // rule were weakened or removed.
-import ../share/question { Content, Kind, Review, Skip, Verdict, Wording }
+import ../share/question { Column, Content, Kind, Review, Skip, Verdict, Wording }
 import ./helpers
 
 // As the server would save it, with codes, and with its kind for a column name.

@@ -28,7 +28,7 @@ test "giving consents changes nothing else, and the same questions can be asked 
     revision,
   }
 
-  form = name_earlier_consents(saved)
+  form = give_consents(saved)
   expect (form.details, form.version, form.previous_id, form.release, form.revision)
     == (saved.details, version, saved.previous_id, saved.release, revision)
   var bare = copy form.questions
@@ -73,7 +73,7 @@ test "a decision from before codes has the upgrade's, whatever was edited before
     })
   }
 
-  var form = name_by_position(FormV2 {
+  var form = give_columns(FormV2 {
     details: Details { title: "Flood survey" },
     questions: [with_answers(at_upgrade)],
   })
@@ -92,11 +92,11 @@ test "column names are given by position and codes in order, and nothing else ch
   saved: FormV2,
 ) {
   questions = form_of(sketches)
-  form = name_by_position(FormV2 { ..saved, questions })
+  form = give_columns(FormV2 { ..saved, questions })
   expect (form.details, form.version, form.previous_id, form.release, form.revision)
     == (saved.details, saved.version, saved.previous_id, saved.release, saved.revision)
-  expect (form.sent_back_authors, form.named_at_upgrade)
-    == (saved.sent_back_authors, saved.named_at_upgrade)
+  expect (form.sent_back_authors, form.consents_at_upgrade)
+    == (saved.sent_back_authors, saved.consents_at_upgrade)
 
   var bare = copy form.questions
   for at in 0..bare.size {
