@@ -151,6 +151,27 @@ test "a coordinator's own change doesn't stop their release, nor does one to ano
   })
 }
 
+// The history lets a person's own lines through, so it's `Seen` alone that stops these.
+test "a change of their own from another tab stops a release or a decision once" {
+  play(() => {
+    office = new_office()
+    water = office.add(office.cora, yes_or_no("Water?"))
+    (coras, omars) = (office.open(office.cora, "questions"), office.open(office.omar, "approvals"))
+    if each(true, false) {
+      office.rewrite(office.cora, water, yes_or_no("Clean water?"))
+      wait(5s)
+      expect_stop(office, coras, () => press_release(coras))
+      expect_save(office, coras, () => press_release(coras))
+    } else {
+      office.send_back(water, "Why ask?")
+      office.approve(water)
+      wait(5s)
+      expect_stop(office, omars, () => decide(office, omars, water, false))
+      expect_save(office, omars, () => decide(office, omars, water, false))
+    }
+  })
+}
+
 test "a coordinator's own edit doesn't hide an earlier change by someone else" {
   play(() => {
     office = new_office()
