@@ -71,6 +71,7 @@ export mutation update(
 
 // The author's own skips to this question are carried on to the one after it. Other people's are
 // left as they are, for their authors to mend. `told` is what a confirmation said would be carried.
+// It has nothing to do with a sign-off's `untold`, but open pages send both by those names.
 export mutation remove(
   user: User,
   edit db: State,

@@ -9,8 +9,7 @@ import ./account
 import ./sign_offs { Span }
 import ./state { Form, Name, Release, State }
 
-// `seen_revision` is the one on the coordinator's screen. `untold` is the history since they opened
-// the form, or were last stopped.
+// sign_offs.stet explains `seen_revision` and `untold`.
 export mutation release(
   user: User,
   edit db: State,
@@ -35,7 +34,7 @@ export mutation release(
     form.revision,
     "This form has changed since you opened it. Look it over, and then release it again.",
   )
-  sign_offs.check_told(db, user, form_id, none, untold)
+  sign_offs.check_untold(db, user, form_id, none, untold)
   if readiness.first_unmet(form.questions) is some(unmet) {
     fail calls.invalid("{unmet.refusal}{cause_of_bypass(form.questions)}")
   }

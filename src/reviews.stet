@@ -1,5 +1,5 @@
 // What the data protection officer does. Each decision is about the question as they saw it.
-// `untold` is the history from while their queue was open, since they were last stopped on it.
+// sign_offs.stet explains `seen` and `untold`.
 import calls { Seen }
 import server/backend { Tx, User }
 import ../share/question { Note, Question, Verdict }
@@ -23,7 +23,7 @@ export mutation approve(
   var form = access.form(db, user, form_id)
   at = access.question_at(db, user, form, seen.value.id, :approve)
   seen.check_unchanged(form.questions[at])
-  sign_offs.check_told(db, user, form_id, seen.value.id, untold)
+  sign_offs.check_untold(db, user, form_id, seen.value.id, untold)
   form.questions[at].review = :approved(Verdict { officer_id: user.id, at: tx.now })
   db.save(edit tx, form_id, form, :approved, question: form.questions[at])
 }
@@ -47,7 +47,7 @@ export mutation send_back(
   var form = access.form(db, user, form_id)
   at = access.question_at(db, user, form, seen.value.id, :send_back)
   seen.check_unchanged(form.questions[at])
-  sign_offs.check_told(db, user, form_id, seen.value.id, untold)
+  sign_offs.check_untold(db, user, form_id, seen.value.id, untold)
   form.questions[at].review = :sent_back(Verdict { officer_id: user.id, at: tx.now, note })
   author_id = form.questions[at].author_id
   if not form.sent_back_authors.has(author_id) { form.sent_back_authors.push(author_id) }

@@ -10,8 +10,8 @@ import ../../src/reviews
 import ./changes { Changes }
 import ./coverage { Coverage }
 import ./form_layout { FormLayout, questions_of }
-import ./open_form { sign_off }
 import ./question_card { EditLink, QuestionCard }
+import ./sign_off
 import ./words { number }
 
 table Pile  | title: Str                | hint: Str {
@@ -75,18 +75,12 @@ view ReviewRow(form_id: Str, all: [Question], found: Findings, item: Item) {
   }
 
   fn approve() {
-    await sign_off(
-      item.question.id,
-      untold => await Server.reviews.approve(form_id, @decision.seen, untold),
-    )
+    await sign_off.approve(form_id, @decision.seen)
     return_to_queue()
   }
 
   fn send_back(note: Note) {
-    await sign_off(
-      item.question.id,
-      untold => await Server.reviews.send_back(form_id, @decision.seen, note, untold),
-    )
+    await sign_off.send_back(form_id, @decision.seen, note)
     return_to_queue()
   }
 

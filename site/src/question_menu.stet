@@ -20,14 +20,14 @@ pub view QuestionMenu(form_id: Str, all: [Question], item: Item, was_sent_back: 
     skip if running
 
     detail = removal_warning(all, item.at, was_sent_back)
-    told = removal.carries(all, item.at)
+    carries = removal.carries(all, item.at)
     if await dialog.confirm(
       "Remove {number(item.at)}?",
       detail,
       accept: "Remove question",
       is_destructive: true,
     ) {
-      await Server.questions.remove(form_id, @decision.seen, told)
+      await Server.questions.remove(form_id, @decision.seen, carries)
     }
   }
 

@@ -9,7 +9,7 @@ import ../../share/readiness { Condition }
 import ../../src/forms { ShownForm, ShownRelease }
 import ../../src/releases
 import ./form_layout { FormLayout, questions_of }
-import ./open_form
+import ./sign_off
 import ./words { needs_text, number, numbers, shortened, time_text }
 
 view ReleaseScreen(form_id: Text) at "/forms/{form_id}/release" in FormLayout {
@@ -110,11 +110,7 @@ view DraftCard(shown: ShownForm, unmet_count: Int, cautions: [Text]) {
         on.click={
           detail = "It can never be changed afterward. {cautions.join(" ")}"
           if await dialog.confirm("Release this form?", detail, accept: "Release it") {
-            seen = open_form.seen_revision else panic("this screen is inside OpenForm")
-            await open_form.sign_off(
-              none,
-              untold => await Server.releases.release(shown.id, seen, untold),
-            )
+            await sign_off.release(shown.id)
           }
         }
       >

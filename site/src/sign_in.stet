@@ -2,10 +2,10 @@
 import icons { Icon }
 import ../../src/account
 import ./layout { Field }
-import ./open_form
+import ./visit
 
 pub view Welcome() {
-  task note_address { open_form.note_sign_in() }
+  task note_address { visit.note_sign_in() }
 
   <main class="welcome">
     <div class="stack">
