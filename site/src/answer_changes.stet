@@ -33,7 +33,7 @@ fn pairs_of(was: [Answer], now: [Answer]) -> List<Pair> {
 }
 
 // Draws nothing if the answers are just as they were.
-pub view AnswerChanges(all: [Question], at: Size, was: Content, now: Content) {
+pub view AnswerChanges(questions: [Question], at: Size, was: Content, now: Content) {
   live pairs = pairs_of(was.answers, now.answers)
   live old_order = codes_kept(was.answers, now.answers)
   live new_order = codes_kept(now.answers, was.answers)
@@ -42,7 +42,7 @@ pub view AnswerChanges(all: [Question], at: Size, was: Content, now: Content) {
     <ul class="answer-changes" aria-label="Answers">
       for i, pair in @pairs key i {
         <AnswerChange
-          all={all}
+          questions={questions}
           at={at}
           pair={pair}
           was_consent={was.kind is :consent}
@@ -63,7 +63,13 @@ fn codes_kept(answers: [Answer], others: [Answer]) -> Text {
     .join(", ")
 }
 
-view AnswerChange(all: [Question], at: Size, pair: Pair, was_consent: Bool, is_consent: Bool) {
+view AnswerChange(
+  questions: [Question],
+  at: Size,
+  pair: Pair,
+  was_consent: Bool,
+  is_consent: Bool,
+) {
   live gave_consent = was_consent and pair.was?.gives_consent == true
   live gives_consent = is_consent and pair.now?.gives_consent == true
   live is_kept = pair.was is not none and pair.now is not none
@@ -91,8 +97,8 @@ view AnswerChange(all: [Question], at: Size, pair: Pair, was_consent: Bool, is_c
         // Two skips that read the same may lead to different questions that have been removed.
         <Fact
           class="leads-to"
-          was={pair.was.map(it => destination_text(all, at, it.skip))}
-          now={pair.now.map(it => destination_text(all, at, it.skip))}
+          was={pair.was.map(it => destination_text(questions, at, it.skip))}
+          now={pair.now.map(it => destination_text(questions, at, it.skip))}
           is_same={pair.was?.skip == pair.now?.skip}
         />
       }
@@ -113,8 +119,8 @@ view AnswerChange(all: [Question], at: Size, pair: Pair, was_consent: Bool, is_c
   </li>
 }
 
-fn destination_text(all: [Question], at: Size, skip: Skip) -> Text {
-  skip_text(all, at, skip) else "Next question"
+fn destination_text(questions: [Question], at: Size, skip: Skip) -> Text {
+  skip_text(questions, at, skip) else "Next question"
 }
 
 view Fact(was: Text?, now: Text?, is_same: Bool, ...p) {

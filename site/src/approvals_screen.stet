@@ -31,11 +31,11 @@ table pile_of(review: Review) -> Pile {
 view ApprovalsScreen(form_id: Text) at "/forms/{form_id}/approvals" in FormLayout {
   live shown = await Server.forms.get(form_id)
   live decided = await Server.history.last_decided(form_id)
-  live all = questions_of(@shown)
-  live found = Findings(@all)
+  live questions = questions_of(@shown)
+  live found = Findings(@questions)
   live queue = @shown.items.sorted_by(item => Int(pile_of(item.question.review)))
 
-  if @all.all(one => pile_of(one.review) is :approved | :unmarked) {
+  if @questions.all(one => pile_of(one.review) is :approved | :unmarked) {
     <p class="alert success">"No question is waiting for approval."</p>
   }
 
@@ -47,16 +47,16 @@ view ApprovalsScreen(form_id: Text) at "/forms/{form_id}/approvals" in FormLayou
       <div class="pile pile-{pile.name}">
         if i == 0 or pile_of(@queue[i - 1].question.review) != pile {
           <hgroup>
-            <h2>"{pile.title} ({@all.count(one => pile_of(one.review) == pile)})"</h2>
+            <h2>"{pile.title} ({@questions.count(one => pile_of(one.review) == pile)})"</h2>
             <p>{pile.hint}</p>
           </hgroup>
         }
         <div class="review">
-          <ReviewRow form_id={form_id} all={@all} found={@found} item={item}/>
-          <Coverage all={@all} items={@shown.items} at={item.at}/>
+          <ReviewRow form_id={form_id} questions={@questions} found={@found} item={item}/>
+          <Coverage questions={@questions} items={@shown.items} at={item.at}/>
           if pile is :waiting
               and @decided.first_where(one => one.id == item.question.id) is some(earlier) {
-            <Changes all={@all} item={item} decided={earlier}/>
+            <Changes questions={@questions} item={item} decided={earlier}/>
           }
         </div>
       </div>
@@ -64,7 +64,7 @@ view ApprovalsScreen(form_id: Text) at "/forms/{form_id}/approvals" in FormLayou
   </div>
 }
 
-view ReviewRow(form_id: Str, all: [Question], found: Findings, item: Item) {
+view ReviewRow(form_id: Str, questions: [Question], found: Findings, item: Item) {
   live decision = calls.deciding_on(item.question)
   var is_sending_back = false
 
@@ -84,7 +84,7 @@ view ReviewRow(form_id: Str, all: [Question], found: Findings, item: Item) {
     return_to_queue()
   }
 
-  <QuestionCard questions={all} found={found} item={item}>
+  <QuestionCard questions={questions} found={found} item={item}>
     <EditLink form_id={form_id} item={item}/>
     if item.actions.has(:send_back) {
       <button

@@ -6,7 +6,7 @@ import ../../src/forms { Item }
 import ./answer_changes { AnswerChanges }
 import ./words { consent_text, time_text }
 
-pub view Changes(all: [Question], item: Item, decided: Question) {
+pub view Changes(questions: [Question], item: Item, decided: Question) {
   live decision = if decided.review is :approved(_) { "approved" } else { "sent back" }
   live before = paragraphs(decided.content)
   live after = paragraphs(item.question.content)
@@ -22,7 +22,12 @@ pub view Changes(all: [Question], item: Item, decided: Question) {
       if @before != @after {
         <diff_view.Prose before={@before} after={@after} whole_text={true}/>
       }
-      <AnswerChanges all={all} at={item.at} was={decided.content} now={item.question.content}/>
+      <AnswerChanges
+        questions={questions}
+        at={item.at}
+        was={decided.content}
+        now={item.question.content}
+      />
       if decided.content.column != @column {
         <p><b>"Column name: "</b>"was {decided.content.column}, now {@column}"</p>
       }
@@ -30,10 +35,10 @@ pub view Changes(all: [Question], item: Item, decided: Question) {
       // These go by id, since a consent that's written again is another one, even in the same
       // words.
       for id in @named if not @was_named.has(id) key id {
-        <p><b>"Now names: "</b><bdi>{consent_text(all, item.at, id)}</bdi></p>
+        <p><b>"Now names: "</b><bdi>{consent_text(questions, item.at, id)}</bdi></p>
       }
       for id in @was_named if not @named.has(id) key id {
-        <p><b>"No longer names: "</b><bdi>{consent_text(all, item.at, id)}</bdi></p>
+        <p><b>"No longer names: "</b><bdi>{consent_text(questions, item.at, id)}</bdi></p>
       }
     }
     if decided.review is :sent_back(verdict) {

@@ -5,17 +5,18 @@ import ../../src/forms { Item }
 import ./question_card { AnswerList, ReviewBadge }
 import ./words { consent_text, number }
 
-pub view Coverage(all: [Question], items: [Item], at: Size) {
-  match all[at].content.kind {
-    :sensitive => <NamedConsents all={all} items={items} at={at}/>
-    :consent => <CoveredQuestions all={all} at={at}/>
+pub view Coverage(questions: [Question], items: [Item], at: Size) {
+  match questions[at].content.kind {
+    :sensitive => <NamedConsents questions={questions} items={items} at={at}/>
+    :consent => <CoveredQuestions questions={questions} at={at}/>
     :ordinary => {}
   }
 }
 
-view NamedConsents(all: [Question], items: [Item], at: Size) {
-  live named =
-    all[at].content.consents.map(id => (position_of(all, id) else all.size, copy id)).sorted()
+view NamedConsents(questions: [Question], items: [Item], at: Size) {
+  live named = questions[at].content.consents
+    .map(id => (position_of(questions, id) else questions.size, copy id))
+    .sorted()
 
   if not @named.is_empty() {
     <div class="coverage">
@@ -24,18 +25,19 @@ view NamedConsents(all: [Question], items: [Item], at: Size) {
         view row(i) {
           (from, id) = @named[i]
           <p>
-            <bdi>{consent_text(all, at, id)}</bdi>" "
+            <bdi>{consent_text(questions, at, id)}</bdi>" "
             if items.get(from) is some(item) { <ReviewBadge item={item}/> }
           </p>
-          if from < all.size { <AnswerList questions={all} at={from}/> }
+          if from < questions.size { <AnswerList questions={questions} at={from}/> }
         }
       </FoldedList>
     </div>
   }
 }
 
-view CoveredQuestions(all: [Question], at: Size) {
-  live covered = List<Size>.filled_by(all.size, to => to).filter(to => covers(all, at, to))
+view CoveredQuestions(questions: [Question], at: Size) {
+  live covered =
+    List<Size>.filled_by(questions.size, to => to).filter(to => covers(questions, at, to))
 
   <div class="coverage">
     <p class="muted">
@@ -43,7 +45,7 @@ view CoveredQuestions(all: [Question], at: Size) {
     </p>
     <FoldedList count={@covered.size} rows_at_first={10}>
       view row(i) {
-        <p><bdi>"{number(@covered[i])}: {all[@covered[i]].content.wording}"</bdi></p>
+        <p><bdi>"{number(@covered[i])}: {questions[@covered[i]].content.wording}"</bdi></p>
       }
     </FoldedList>
   </div>

@@ -10,14 +10,14 @@ import ./words { number, time_text }
 // The steps in `lit` stand out, in red if they're a way past consent.
 pub view RouteDiagram(
   form_id: Str,
-  all: [Question],
+  questions: [Question],
   found: Findings,
   lit: [Step],
   is_danger: Bool,
 ) {
-  live diagram = Diagram(all)
+  live diagram = Diagram(questions)
   live lit_steps = Set.of(lit)
-  live lit_nodes = Set.of(lit.flat_map(step => [step.at, step.destination(all)]))
+  live lit_nodes = Set.of(lit.flat_map(step => [step.at, step.destination(questions)]))
   live width = @diagram.left + 40
 
   // Lines that share a lane overlap, so those that are lit are drawn last.
@@ -34,7 +34,7 @@ pub view RouteDiagram(
       }
     </svg>
     <ol aria-label="Routes through the form" style.margin-left="{rems(@diagram.left)}rem">
-      for at, one in all {
+      for at, one in questions {
         node = @diagram.nodes[at]
         <li
           class="node kind-{one.content.kind.name}"
@@ -60,19 +60,19 @@ pub view RouteDiagram(
                 class.lit={is_lit(@lit_steps, at, exit)}
                 style.height="{rems(exit_height)}rem"
               >
-                <ExitLabel all={all} at={at} exit={exit}/>
-                <b>" → {if exit.to == all.size { "End" } else { number(exit.to) }}"</b>
+                <ExitLabel questions={questions} at={at} exit={exit}/>
+                <b>" → {if exit.to == questions.size { "End" } else { number(exit.to) }}"</b>
               </p>
             }
           </div>
           if node.down is some(exit) {
             <p class="exit down" class.lit={is_lit(@lit_steps, at, exit)}>
-              <ExitLabel all={all} at={at} exit={exit}/>
+              <ExitLabel questions={questions} at={at} exit={exit}/>
             </p>
           }
         </li>
       }
-      <li class="node finish" class.lit={@lit_nodes.has(all.size)}>
+      <li class="node finish" class.lit={@lit_nodes.has(questions.size)}>
         <div class="box" style.height="{rems(heading_height)}rem">
           <Icon name={icons.flag}/>"End of the interview"
         </div>
@@ -81,15 +81,15 @@ pub view RouteDiagram(
   </div>
 }
 
-view ExitLabel(all: [Question], at: Size, exit: Exit) {
-  live answers = exit.answers.map(answer => copy all[at].content.answers[answer])
+view ExitLabel(questions: [Question], at: Size, exit: Exit) {
+  live answers = exit.answers.map(answer => copy questions[at].content.answers[answer])
   live labels = @answers.map(answer => Text(answer.label)).join(" / ")
 
   <bdi title={@labels}>
-    if @answers.size == all[at].content.answers.size { "Any answer" } else { {@labels} }
+    if @answers.size == questions[at].content.answers.size { "Any answer" } else { {@labels} }
   </bdi>
   if exit.gives_consent { <b class="success">" ✓ consent"</b> }
-  if not @answers.all(answer => can_follow(all, at, answer.skip)) {
+  if not @answers.all(answer => can_follow(questions, at, answer.skip)) {
     <b class="danger">" (broken skip)"</b>
   }
 }

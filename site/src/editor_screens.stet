@@ -8,9 +8,10 @@ import ../../src/forms { ShownForm }
 import ../../src/questions { NewQuestion }
 import ./form_layout { questions_of }
 import ./open_form { OpenForm }
+import ./place_select { PlaceSelect }
 import ./preview { Preview }
 import ./question_fields { fill_in_answers, QuestionFields }
-import ./words { number, shortened }
+import ./words { number }
 
 view NewQuestionScreen(form_id: Text) at "/forms/{form_id}/new" in OpenForm {
   live shown = await Server.forms.get(form_id)
@@ -21,7 +22,7 @@ view NewQuestionScreen(form_id: Text) at "/forms/{form_id}/new" in OpenForm {
 }
 
 view NewQuestionForm(shown: ShownForm) {
-  live all = questions_of(shown)
+  live questions = questions_of(shown)
   live last_team =
     shown.items.last_where(item => item.is_mine).map(item => copy item.question.content.team)
   var draft = Draft<NewQuestion>.blank().preset((edit new) => {
@@ -30,9 +31,9 @@ view NewQuestionForm(shown: ShownForm) {
   })
 
   live before: Text? = @draft.before.value() else none
-  live at = position_of(@all, @before else "") else @all.size
+  live at = position_of(@questions, @before else "") else @questions.size
   live proposed = @draft.content.value()
-    .map(content => @all[..@at] + [Question("new", "", content)] + @all[@at..])
+    .map(content => @questions[..@at] + [Question("new", "", content)] + @questions[@at..])
 
   <div class="with-aside">
     <form
@@ -46,8 +47,13 @@ view NewQuestionForm(shown: ShownForm) {
       }
     >
       if shown.was_sent_back { <SentBackAlert/> }
-      <PlaceSelect all={@all} before={@before} on.pick={@draft.before.set(value)}/>
-      <QuestionFields content={edit @draft.content} all={@all} at={@at} first_later={@at}/>
+      <PlaceSelect questions={@questions} before={@before} on.pick={@draft.before.set(value)}/>
+      <QuestionFields
+        content={edit @draft.content}
+        questions={@questions}
+        at={@at}
+        first_later={@at}
+      />
       <drafts.Autosave name="new question"/>
       <footer>
         <button
@@ -63,41 +69,23 @@ view NewQuestionForm(shown: ShownForm) {
       </footer>
     </form>
     <aside>
-      <Preview saved={@all} proposed={@proposed} target_minutes={shown.details.target_minutes}/>
+      <Preview
+        saved={@questions}
+        proposed={@proposed}
+        target_minutes={shown.details.target_minutes}
+      />
     </aside>
   </div>
 }
 
-// `moving` is the id of the question that's being placed, if it's already in the form.
-pub view PlaceSelect(all: [Question], before: Text?, on.pick: Text?, moving: Str = "") {
-  <label>
-    "Place in the form"
-    <select value={before else ""} on.change={on.pick(if value == "" { none } else { value })}>
-      <option value="">"At the end"</option>
-      for at, other in all {
-        <option value={other.id}>
-          if other.id == moving {
-            "Where it is now"
-          } else {
-            "Before {number(at)}: {shortened(other.content.wording)}"
-          }
-        </option>
-      }
-      if before is some(id) and position_of(all, id) is none {
-        <option value={id}>"Choose again: that question has been removed"</option>
-      }
-    </select>
-  </label>
-}
-
 view EditQuestionScreen(form_id: Text, id: Text) at "/forms/{form_id}/questions/{id}" in OpenForm {
   live shown = await Server.forms.get(form_id)
-  live all = questions_of(@shown)
+  live questions = questions_of(@shown)
 
-  if position_of(@all, id) is some(at) {
+  if position_of(@questions, id) is some(at) {
     <EditorFrame shown={@shown} title="Edit {number(at)}">
       if @shown.items[at].actions.has(:update) {
-        <EditQuestionForm shown={@shown} saved={@all[at]} at={at}/>
+        <EditQuestionForm shown={@shown} saved={@questions[at]} at={at}/>
       } else if @shown.release is not none {
         <ReleasedAlert/>
       } else {
@@ -112,10 +100,10 @@ view EditQuestionScreen(form_id: Text, id: Text) at "/forms/{form_id}/questions/
 }
 
 view EditQuestionForm(shown: ShownForm, saved: Question, at: Size) {
-  live all = questions_of(shown)
+  live questions = questions_of(shown)
   var draft = Draft.of(saved.content)
   live proposed =
-    @draft.value().map(content => @all[..at] + [saved.edited(content)] + @all[at + 1..])
+    @draft.value().map(content => @questions[..at] + [saved.edited(content)] + @questions[at + 1..])
 
   fn close() { router.push("/forms/{shown.id}/questions#q-{saved.id}") }
 
@@ -131,7 +119,7 @@ view EditQuestionForm(shown: ShownForm, saved: Question, at: Size) {
     >
       <ReviewAlert review={saved.review}/>
       if shown.was_sent_back { <SentBackAlert/> }
-      <QuestionFields content={edit @draft} all={@all} at={at} first_later={at + 1}/>
+      <QuestionFields content={edit @draft} questions={@questions} at={at} first_later={at + 1}/>
       <drafts.Autosave name="question"/>
       <footer>
         <button
@@ -147,7 +135,11 @@ view EditQuestionForm(shown: ShownForm, saved: Question, at: Size) {
       </footer>
     </form>
     <aside>
-      <Preview saved={@all} proposed={@proposed} target_minutes={shown.details.target_minutes}/>
+      <Preview
+        saved={@questions}
+        proposed={@proposed}
+        target_minutes={shown.details.target_minutes}
+      />
     </aside>
   </div>
 }

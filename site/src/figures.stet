@@ -4,9 +4,9 @@ import ../../share/findings { Findings }
 import ../../share/question { Question }
 import ./words { time_text }
 
-pub view Figures(all: [Question], found: Findings, target_minutes: Int) {
-  live sensitive = all.count(one => one.content.kind is :sensitive)
-  live reviewed = all.count(one => one.review is not :not_needed)
+pub view Figures(questions: [Question], found: Findings, target_minutes: Int) {
+  live sensitive = questions.count(one => one.content.kind is :sensitive)
+  live reviewed = questions.count(one => one.review is not :not_needed)
   live over = found.longest.seconds - target_minutes * 60
 
   <dl class="stats">
@@ -23,7 +23,7 @@ pub view Figures(all: [Question], found: Findings, target_minutes: Int) {
     </div>
     <div>
       <dt>"Questions"</dt>
-      <dd>"{all.size}"</dd>
+      <dd>"{questions.size}"</dd>
       <dd class.warning={not found.unreachable.is_empty()}>
         if found.unreachable.is_empty() {
           "None is unreachable"

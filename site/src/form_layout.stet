@@ -11,8 +11,8 @@ import ../../share/findings { Findings }
 import ../../share/question { Question }
 import ../../src/downloads
 import ../../src/forms { ShownForm }
+import ./details_fields { DetailsFields }
 import ./figures { Figures, StatusBadge }
-import ./forms_screen { DetailsFields }
 import ./open_form { OpenForm }
 
 table Tab   | title: Str {
@@ -30,8 +30,8 @@ pub fn questions_of(shown: ShownForm) -> List<Question> {
 
 pub view FormLayout(form_id: Text, children: view()) at "/forms/{form_id}" in OpenForm {
   live shown = await Server.forms.get(form_id)
-  live all = questions_of(@shown)
-  live found = Findings(@all)
+  live questions = questions_of(@shown)
+  live found = Findings(@questions)
   live tab = Tab.from_name(router.segments().get(2) else "") else :questions
 
   <title>{@shown.details.title}</title>
@@ -61,7 +61,7 @@ pub view FormLayout(form_id: Text, children: view()) at "/forms/{form_id}" in Op
       }
       if @shown.actions.has(:rename) { <FormMenu shown={@shown}/> }
     </header>
-    <Figures all={@all} found={@found} target_minutes={@shown.details.target_minutes}/>
+    <Figures questions={@questions} found={@found} target_minutes={@shown.details.target_minutes}/>
     <tabs.Tabs
       id="form-tabs"
       aria-label="Parts of this form"

@@ -7,8 +7,9 @@ import ../../share/form_details { Details }
 import ../../src/account
 import ../../src/example
 import ../../src/forms { FormSummary }
+import ./details_fields { DetailsFields }
 import ./figures { StatusBadge, TimeBar }
-import ./layout { Field, Shell }
+import ./layout { Shell }
 import ./words { time_text }
 
 view FormsScreen() at "/" in Shell {
@@ -93,14 +94,4 @@ view NewFormDialog(on.close) {
       </footer>
     </form>
   </dialog.Dialog>
-}
-
-pub view DetailsFields(edit details: Draft<Details>) {
-  <Field label="Title" value={edit @details.title} required autofocus/>
-  <Field
-    label="Longest that an interview should take, in minutes"
-    inputmode="numeric"
-    value={edit @details.target_minutes}
-    required
-  />
 }

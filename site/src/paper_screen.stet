@@ -9,7 +9,7 @@ import ./words { needs_text, number, skip_text }
 
 view PaperScreen(form_id: Text) at "/forms/{form_id}/paper" in OpenForm {
   live shown = await Server.forms.get(form_id)
-  live all = questions_of(@shown)
+  live questions = questions_of(@shown)
 
   <title>"{@shown.details.title}, version {@shown.version}"</title>
   <main class="flow">
@@ -35,22 +35,24 @@ view PaperScreen(form_id: Text) at "/forms/{form_id}/paper" in OpenForm {
         " To type up an interview, put each answer's [code] in its question's column."
       </p>
       <ol>
-        for at, one in @all { <PaperQuestion all={@all} at={at} one={one}/> }
+        for at, one in @questions {
+          <PaperQuestion questions={@questions} at={at} one={one}/>
+        }
       </ol>
       <p><b>"That's the end. Thank the family for their time."</b></p>
     </article>
   </main>
 }
 
-view PaperQuestion(all: [Question], at: Size, one: Question) {
+view PaperQuestion(questions: [Question], at: Size, one: Question) {
   <li>
     <b>{number(at)}</b>
     <div>
       match one.content.kind {
         :consent => <small>"Consent: read this out in full"</small>
         :sensitive => <small>
-          "Sensitive. {needs_text(all, at)}"
-          if covering(all, at).is_empty() {
+          "Sensitive. {needs_text(questions, at)}"
+          if covering(questions, at).is_empty() {
             ", so don't ask it."
           } else {
             ", with no consent refused since."
@@ -65,7 +67,7 @@ view PaperQuestion(all: [Question], at: Size, one: Question) {
           <span class="muted">"[{answer.code}] "</span>
           <bdi>{answer.label}</bdi>
           if one.content.kind is :consent and answer.gives_consent { <em>" (gives consent)"</em> }
-          if skip_text(all, at, answer.skip) is some(skip) { <b>" → {skip}"</b> }
+          if skip_text(questions, at, answer.skip) is some(skip) { <b>" → {skip}"</b> }
         </p>
       }
     </div>

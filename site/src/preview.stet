@@ -11,19 +11,19 @@ pub view Preview(saved: [Question], proposed: List<Question>?, target_minutes: I
 
   <div class="card stack preview">
     <h2><Icon name={icons.route}/>"If you save this"</h2>
-    if proposed is some(all) {
-      <Effects saved={saved} was={@was} all={all} target_minutes={target_minutes}/>
+    if proposed is some(questions) {
+      <Effects saved={saved} was={@was} questions={questions} target_minutes={target_minutes}/>
     } else {
       <p class="muted">"Fill in the question to see what it does to the interview."</p>
     }
   </div>
 }
 
-view Effects(saved: [Question], was: Findings, all: [Question], target_minutes: Int) {
-  live found = Findings(all)
+view Effects(saved: [Question], was: Findings, questions: [Question], target_minutes: Int) {
+  live found = Findings(questions)
   live seconds = @found.longest.seconds
-  live exposed = only_new(saved, was.culprits(:consent), all, @found.culprits(:consent))
-  live cut_off = only_new(saved, was.unreachable, all, @found.unreachable)
+  live exposed = only_new(saved, was.culprits(:consent), questions, @found.culprits(:consent))
+  live cut_off = only_new(saved, was.unreachable, questions, @found.unreachable)
 
   <p>
     if @seconds == was.longest.seconds {
@@ -37,7 +37,9 @@ view Effects(saved: [Question], was: Findings, all: [Question], target_minutes: 
   if not @exposed.is_empty() {
     <p class="alert danger">
       "{numbers(@exposed)} could be asked without consent, which stops a release."
-      for at in @exposed if all[at].content.names_no_consent() { " {number(at)} names no consent." }
+      for at in @exposed if questions[at].content.names_no_consent() {
+        " {number(at)} names no consent."
+      }
     </p>
   } else if @found.bypasses.is_empty() and not was.bypasses.is_empty() {
     <p class="alert success">"No route will bypass consent any more."</p>
@@ -49,6 +51,8 @@ view Effects(saved: [Question], was: Findings, all: [Question], target_minutes: 
 
 // Keeps the positions whose questions didn't already have the problem. It goes by their ids, since
 // a new question renumbers those after it.
-fn only_new(saved: [Question], had: [Size], all: [Question], have: [Size]) -> List<Size> {
-  have.filter(at => not (position_of(saved, all[at].id) is some(earlier) and had.has(earlier)))
+fn only_new(saved: [Question], had: [Size], questions: [Question], have: [Size]) -> List<Size> {
+  have.filter(
+    at => not (position_of(saved, questions[at].id) is some(earlier) and had.has(earlier))
+  )
 }

@@ -12,14 +12,15 @@ table explanation(kind: Kind) -> Str {
   :consent   => "Asks permission for the questions that name it."
 }
 
-// The question comes after the first `at` of `all`, and can skip to any from `first_later` on.
+// The question comes after the first `at` of `questions`, and can skip to any from `first_later`
+// on.
 pub view QuestionFields(
   edit content: Draft<Content>,
-  all: [Question],
+  questions: [Question],
   at: Size,
   first_later: Size,
 ) {
-  live teams = Set.of(all.map(one => Text(one.content.team))).keys().sorted()
+  live teams = Set.of(questions.map(one => Text(one.content.team))).keys().sorted()
 
   <div>
     <label>
@@ -37,7 +38,7 @@ pub view QuestionFields(
     }
   </fieldset>
   if @content.kind.value() is some(:sensitive) {
-    <ConsentFields content={edit @content} all={all} at={at}/>
+    <ConsentFields content={edit @content} questions={questions} at={at}/>
   }
   <div class="columns">
     <div>
@@ -77,11 +78,11 @@ pub view QuestionFields(
       </small>
     </label>
   </div>
-  <AnswerFields content={edit @content} all={all} first_later={first_later}/>
+  <AnswerFields content={edit @content} questions={questions} first_later={first_later}/>
 }
 
-view ConsentFields(edit content: Draft<Content>, all: [Question], at: Size) {
-  live offered = all[..at].filter(one => one.content.kind is :consent).map(one => copy one.id)
+view ConsentFields(edit content: Draft<Content>, questions: [Question], at: Size) {
+  live offered = questions[..at].filter(one => one.content.kind is :consent).map(one => copy one.id)
   live lapsed = (@content.consents.value() else []).filter(id => not @offered.has(id))
 
   <fieldset class="consent-fields">
@@ -96,14 +97,14 @@ view ConsentFields(edit content: Draft<Content>, all: [Question], at: Size) {
     for id in @offered + @lapsed key id {
       <label>
         <input type="checkbox" value={id} checked={edit @content.consents}/>
-        <bdi>{consent_text(all, at, id)}</bdi>
+        <bdi>{consent_text(questions, at, id)}</bdi>
       </label>
     }
     if @content.consents.is_empty() { <p class="needs">"Names no consent"</p> }
   </fieldset>
 }
 
-view AnswerFields(edit content: Draft<Content>, all: [Question], first_later: Size) {
+view AnswerFields(edit content: Draft<Content>, questions: [Question], first_later: Size) {
   live count = @content.answers.size
 
   <fieldset class="answer-fields">
@@ -124,7 +125,7 @@ view AnswerFields(edit content: Draft<Content>, all: [Question], first_later: Si
         <SkipSelect
           aria-label="After answer {i + 1}"
           skip={answer.skip.value() else :next}
-          all={all}
+          questions={questions}
           first_later={first_later}
           on.pick={@content.answers[i].skip.set(value)}
         />
@@ -160,16 +161,16 @@ view AnswerFields(edit content: Draft<Content>, all: [Question], first_later: Si
   </fieldset>
 }
 
-view SkipSelect(skip: Skip, all: [Question], first_later: Size, on.pick: Skip, ...select) {
+view SkipSelect(skip: Skip, questions: [Question], first_later: Size, on.pick: Skip, ...select) {
   live chosen = option_value(skip)
 
   <select value={@chosen} on.change={on.pick(skip_from(value))} ...>
     <option value="next">"Next question"</option>
-    for at, later in all if at >= first_later {
+    for at, later in questions if at >= first_later {
       <option value={later.id}>"Go to {number(at)}: {shortened(later.content.wording)}"</option>
     }
     <option value="end">"End the interview"</option>
-    if skip is :to(id) and not all[first_later..].any(later => later.id == id) {
+    if skip is :to(id) and not questions[first_later..].any(later => later.id == id) {
       <option value={id}>"Choose again: that question no longer follows"</option>
     }
   </select>

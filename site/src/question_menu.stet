@@ -8,10 +8,10 @@ import ../../share/removal
 import ../../src/forms { Item }
 import ../../src/people
 import ../../src/questions
-import ./editor_screens { PlaceSelect }
+import ./place_select { PlaceSelect }
 import ./words { number, numbers, shortened }
 
-pub view QuestionMenu(form_id: Str, all: [Question], item: Item, was_sent_back: Bool) {
+pub view QuestionMenu(form_id: Str, questions: [Question], item: Item, was_sent_back: Bool) {
   live decision = calls.deciding_on(item.question)
   var is_moving = false
   var is_handing_over = false
@@ -19,8 +19,8 @@ pub view QuestionMenu(form_id: Str, all: [Question], item: Item, was_sent_back: 
   action remove() {
     skip if running
 
-    detail = removal_warning(all, item.at, was_sent_back)
-    carries = removal.carries(all, item.at)
+    detail = removal_warning(questions, item.at, was_sent_back)
+    carries = removal.carries(questions, item.at)
     if await dialog.confirm(
       "Remove {number(item.at)}?",
       detail,
@@ -44,7 +44,7 @@ pub view QuestionMenu(form_id: Str, all: [Question], item: Item, was_sent_back: 
     </menus.Menu>
   }
   if @is_moving {
-    <MoveDialog form_id={form_id} all={all} item={item} on.close={@is_moving = false}/>
+    <MoveDialog form_id={form_id} questions={questions} item={item} on.close={@is_moving = false}/>
   }
   if @is_handing_over {
     <HandOverDialog form_id={form_id} item={item} on.close={@is_handing_over = false}/>
@@ -82,7 +82,7 @@ view HandOverDialog(form_id: Str, item: Item, on.close) {
   </dialog.Dialog>
 }
 
-view MoveDialog(form_id: Str, all: [Question], item: Item, on.close) {
+view MoveDialog(form_id: Str, questions: [Question], item: Item, on.close) {
   var before: Text? = item.question.id
 
   <dialog.Dialog aria-label="Move a question" on.close={on.close()}>
@@ -94,7 +94,12 @@ view MoveDialog(form_id: Str, all: [Question], item: Item, on.close) {
         on.close()
       }
     >
-      <PlaceSelect all={all} before={@before} on.pick={@before = value} moving={item.question.id}/>
+      <PlaceSelect
+        questions={questions}
+        before={@before}
+        on.pick={@before = value}
+        moving={item.question.id}
+      />
       <footer>
         <button type="button" on.click={on.close()}>"Cancel"</button>
         <button class="primary">"Move it"</button>
@@ -103,18 +108,18 @@ view MoveDialog(form_id: Str, all: [Question], item: Item, on.close) {
   </dialog.Dialog>
 }
 
-fn removal_warning(all: [Question], at: Size, was_sent_back: Bool) -> Text {
-  carried = removal.carried(all, at)
+fn removal_warning(questions: [Question], at: Size, was_sent_back: Bool) -> Text {
+  carried = removal.carried(questions, at)
   waiting = carried.filter(from => {
-    all[from].edited(all[from].content, was_sent_back).review is :waiting
+    questions[from].edited(questions[from].content, was_sent_back).review is :waiting
   })
 
   left = List<Size>
-    .filled_by(all.size, from => from)
-    .filter(from => removal.skips_to(all[from], all[at].id) and not carried.has(from))
-  var text = "“{all[at].content.wording}”"
+    .filled_by(questions.size, from => from)
+    .filter(from => removal.skips_to(questions[from], questions[at].id) and not carried.has(from))
+  var text = "“{questions[at].content.wording}”"
   if not carried.is_empty() {
-    outcome = if all.get(at + 1) is some(following) {
+    outcome = if questions.get(at + 1) is some(following) {
       "be carried to the question after it, “{following.content.wording}”"
     } else {
       "end the interview instead"

@@ -14,10 +14,10 @@ view QuestionsScreen(
   edit mine: Bool = false,
 ) at "/forms/{form_id}/questions" in FormLayout {
   live shown = await Server.forms.get(form_id)
-  live all = questions_of(@shown)
-  live found = Findings(@all)
+  live questions = questions_of(@shown)
+  live found = Findings(@questions)
 
-  if @all.is_empty() {
+  if @questions.is_empty() {
     <p class="empty">
       "There are no questions yet. If any will be sensitive, begin with one that asks for consent."
     </p>
@@ -33,7 +33,7 @@ view QuestionsScreen(
   if not @mine and @shown.items.all(item => item.actions.has(:move)) {
     <SortableQuestions
       form_id={form_id}
-      all={@all}
+      questions={@questions}
       found={@found}
       items={@shown.items}
       was_sent_back={@shown.was_sent_back}
@@ -44,7 +44,7 @@ view QuestionsScreen(
         <li>
           <QuestionRow
             form_id={form_id}
-            all={@all}
+            questions={@questions}
             found={@found}
             item={item}
             was_sent_back={@shown.was_sent_back}
@@ -58,7 +58,7 @@ view QuestionsScreen(
 // A row stays where it was dropped until the server has answered.
 view SortableQuestions(
   form_id: Str,
-  all: [Question],
+  questions: [Question],
   found: Findings,
   items: [Item],
   was_sent_back: Bool,
@@ -84,7 +84,7 @@ view SortableQuestions(
     view row(item) {
       <QuestionRow
         form_id={form_id}
-        all={all}
+        questions={questions}
         found={found}
         item={item}
         was_sent_back={was_sent_back}
@@ -100,7 +100,13 @@ fn move_row(edit rows: List<Item>, id: Str, before: Text?) {
   rows.insert(rows.find_where(row => row.question.id == before) else rows.size, moved)
 }
 
-view QuestionRow(form_id: Str, all: [Question], found: Findings, item: Item, was_sent_back: Bool) {
+view QuestionRow(
+  form_id: Str,
+  questions: [Question],
+  found: Findings,
+  item: Item,
+  was_sent_back: Bool,
+) {
   // The menu starts over once its author's skips are carried. Otherwise it would take that for
   // someone else's change, and stop them from removing this question too.
   live own_skips = if item.is_mine {
@@ -109,12 +115,12 @@ view QuestionRow(form_id: Str, all: [Question], found: Findings, item: Item, was
     []
   }
 
-  <QuestionCard questions={all} found={found} item={item}>
+  <QuestionCard questions={questions} found={found} item={item}>
     <EditLink form_id={form_id} item={item}/>
     <QuestionMenu
       key={@own_skips}
       form_id={form_id}
-      all={all}
+      questions={questions}
       item={item}
       was_sent_back={was_sent_back}
     />

@@ -10,9 +10,9 @@ import ./words { needs_text, number, shortened, time_text }
 
 view RehearsalScreen(form_id: Text) at "/forms/{form_id}/rehearse" in FormLayout {
   live shown = await Server.forms.get(form_id)
-  live all = questions_of(@shown)
+  live questions = questions_of(@shown)
   var picks: List<Pick> = []
-  live progress = replay(@all, @picks)
+  live progress = replay(@questions, @picks)
   live count = @progress.route.size
 
   fn answer(pick: Pick) {
@@ -21,13 +21,18 @@ view RehearsalScreen(form_id: Text) at "/forms/{form_id}/rehearse" in FormLayout
     Window.focus("prompt")
   }
 
-  if @all.is_empty() {
+  if @questions.is_empty() {
     <p class="empty">"There's nothing to rehearse until there are questions."</p>
   } else {
     <div class="with-aside">
       <div id="prompt" class="card stack prompt" tabindex="-1">
-        if @all.get(@progress.at) is some(asked) {
-          <Prompt all={@all} asked={asked} progress={@progress} on.pick={answer(value)}/>
+        if @questions.get(@progress.at) is some(asked) {
+          <Prompt
+            questions={@questions}
+            asked={asked}
+            progress={@progress}
+            on.pick={answer(value)}
+          />
         } else {
           <h2>"That's the end of the interview."</h2>
           <p>
@@ -48,18 +53,22 @@ view RehearsalScreen(form_id: Text) at "/forms/{form_id}/rehearse" in FormLayout
         </div>
       </div>
       <aside>
-        <SoFar all={@all} progress={@progress} target_minutes={@shown.details.target_minutes}/>
+        <SoFar
+          questions={@questions}
+          progress={@progress}
+          target_minutes={@shown.details.target_minutes}
+        />
       </aside>
     </div>
   }
 }
 
-view Prompt(all: [Question], asked: Question, progress: Progress, on.pick: Pick) {
+view Prompt(questions: [Question], asked: Question, progress: Progress, on.pick: Pick) {
   <p class="row kind-{asked.content.kind.name}">
     <span class="question-number">{number(progress.at)}</span>
     <KindBadge kind={asked.content.kind}/>
     if asked.content.kind is :sensitive {
-      <span class="needs">{needs_text(all, progress.at)}</span>
+      <span class="needs">{needs_text(questions, progress.at)}</span>
     }
   </p>
   <h2 dir="auto">{asked.content.wording}</h2>
@@ -77,13 +86,13 @@ view Prompt(all: [Question], asked: Question, progress: Progress, on.pick: Pick)
   }
 }
 
-view SoFar(all: [Question], progress: Progress, target_minutes: Int) {
+view SoFar(questions: [Question], progress: Progress, target_minutes: Int) {
   <div class="card stack so-far">
     <h2><Icon name={icons.timer}/>"{time_text(progress.seconds)} so far"</h2>
     <TimeBar seconds={progress.seconds} target_minutes={target_minutes}/>
     <ul class="list">
       for step in progress.route key step.at {
-        content = all[step.at].content
+        content = questions[step.at].content
         <li>
           <div>
             <small>"{number(step.at)} {shortened(content.wording)}"</small>

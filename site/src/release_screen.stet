@@ -14,9 +14,9 @@ import ./words { needs_text, number, numbers, shortened, time_text }
 
 view ReleaseScreen(form_id: Text) at "/forms/{form_id}/release" in FormLayout {
   live shown = await Server.forms.get(form_id)
-  live all = questions_of(@shown)
-  live found = Findings(@all)
-  live unmet = Condition.all.filter(condition => not condition.is_met(@all))
+  live questions = questions_of(@shown)
+  live found = Findings(@questions)
+  live unmet = Condition.all.filter(condition => not condition.is_met(@questions))
   live cautions = cautions_for(@shown, @found)
 
   <div class="with-aside">
@@ -24,7 +24,7 @@ view ReleaseScreen(form_id: Text) at "/forms/{form_id}/release" in FormLayout {
       for condition in Condition.all key condition {
         <CheckRow
           shown={@shown}
-          all={@all}
+          questions={@questions}
           condition={condition}
           is_met={not @unmet.has(condition)}
           culprits={@found.culprits(condition)}
@@ -63,7 +63,7 @@ fn cautions_for(shown: ShownForm, found: Findings) -> List<Text> {
 
 view CheckRow(
   shown: ShownForm,
-  all: [Question],
+  questions: [Question],
   condition: Condition,
   is_met: Bool,
   culprits: [Size],
@@ -81,7 +81,7 @@ view CheckRow(
           <a href="/forms/{shown.id}/questions#q-{item.question.id}">{number(at)}</a>
           " {shortened(item.question.content.wording)} "
           <small>{item.author}</small>
-          if condition is :consent { <span class="needs">{needs_text(all, at)}</span> }
+          if condition is :consent { <span class="needs">{needs_text(questions, at)}</span> }
         </p>
       }
     </div>

@@ -16,25 +16,25 @@ type Highlight = longest | shortest | all_bypasses | bypass(Text)
 
 view RoutesScreen(form_id: Text) at "/forms/{form_id}/routes" in FormLayout {
   live shown = await Server.forms.get(form_id)
-  live all = questions_of(@shown)
-  live found = Findings(@all)
+  live questions = questions_of(@shown)
+  live found = Findings(@questions)
   var chosen = Highlight.all_bypasses
-  live highlight = still_there(@chosen, @all, @found)
+  live highlight = still_there(@chosen, @questions, @found)
   live lit: Route = match @highlight {
     :longest => copy @found.longest.route
     :shortest => copy @found.shortest.route
-    :all_bypasses => steps_past_consent(@all)
-    :bypass(id) => bypass_to(id, @all, @found) else []
+    :all_bypasses => steps_past_consent(@questions)
+    :bypass(id) => bypass_to(id, @questions, @found) else []
   }
 
-  if @all.is_empty() {
+  if @questions.is_empty() {
     <p class="empty">"The routes will be drawn here once there are questions."</p>
   } else {
     <div id="diagram" class="with-aside routes">
       <a class="back jump" href="#findings"><Icon name={icons.arrow_down}/>"Consent and length"</a>
       <RouteDiagram
         form_id={form_id}
-        all={@all}
+        questions={@questions}
         found={@found}
         lit={@lit}
         is_danger={@highlight is :all_bypasses | :bypass(_)}
@@ -42,7 +42,7 @@ view RoutesScreen(form_id: Text) at "/forms/{form_id}/routes" in FormLayout {
       <aside id="findings">
         <a class="back jump" href="#diagram"><Icon name={icons.arrow_up}/>"Back to the diagram"</a>
         <ConsentCard
-          all={@all}
+          questions={@questions}
           items={@shown.items}
           found={@found}
           highlight={@highlight}
@@ -62,7 +62,7 @@ view RoutesScreen(form_id: Text) at "/forms/{form_id}/routes" in FormLayout {
             is_on={@highlight is :shortest}
             on.choose={@chosen = :shortest}
           />
-          <TeamShares all={@all} longest={@found.longest}/>
+          <TeamShares questions={@questions} longest={@found.longest}/>
         </div>
         if not @found.unreachable.is_empty() {
           <div class="card stack unreached">
@@ -76,21 +76,21 @@ view RoutesScreen(form_id: Text) at "/forms/{form_id}/routes" in FormLayout {
 }
 
 // Someone may mend a bypass while it's being shown.
-fn still_there(chosen: Highlight, all: [Question], found: Findings) -> Highlight {
+fn still_there(chosen: Highlight, questions: [Question], found: Findings) -> Highlight {
   match chosen {
     :all_bypasses | :bypass(_) if found.bypasses.is_empty() => :longest
-    :bypass(id) if bypass_to(id, all, found) is none => :all_bypasses
+    :bypass(id) if bypass_to(id, questions, found) is none => :all_bypasses
     else => chosen
   }
 }
 
-fn bypass_to(id: Str, all: [Question], found: Findings) -> Route? {
-  bypass = try found.bypasses.first_where(it => all[it.to].id == id)
+fn bypass_to(id: Str, questions: [Question], found: Findings) -> Route? {
+  bypass = try found.bypasses.first_where(it => questions[it.to].id == id)
   copy bypass.route
 }
 
 view ConsentCard(
-  all: [Question],
+  questions: [Question],
   items: [Item],
   found: Findings,
   highlight: Highlight,
@@ -106,22 +106,23 @@ view ConsentCard(
         <b>"Every way past consent"</b>
       </Choice>
       for bypass in found.bypasses {
-        id = all[bypass.to].id
+        id = questions[bypass.to].id
         <Choice is_on={highlight == :bypass(id)} on.click={on.choose(:bypass(id))}>
           <b>"One route to {number(bypass.to)}"</b>
-          <small>{route_text(all, bypass.route, bypass.to)}</small>
-          <span class="needs">{needs_text(all, bypass.to)}</span>
-          <Mender all={all} items={items} bypass={bypass}/>
+          <small>{route_text(questions, bypass.route, bypass.to)}</small>
+          <span class="needs">{needs_text(questions, bypass.to)}</span>
+          <Mender questions={questions} items={items} bypass={bypass}/>
         </Choice>
       }
     }
   </div>
 }
 
-view Mender(all: [Question], items: [Item], bypass: Bypass) {
+view Mender(questions: [Question], items: [Item], bypass: Bypass) {
   <span class="mender">
-    if answer_to_mend(all, bypass.route, bypass.to) is some(step) {
-      "To mend: {number(step.at)} “" <bdi>{all[step.at].content.answers[step.answer].label}</bdi>
+    if answer_to_mend(questions, bypass.route, bypass.to) is some(step) {
+      "To mend: {number(step.at)} “"
+      <bdi>{questions[step.at].content.answers[step.answer].label}</bdi>
       "”, by " <bdi>{items[step.at].author}</bdi>
     } else {
       "To mend: {number(bypass.to)}, by " <bdi>{items[bypass.to].author}</bdi>
@@ -142,10 +143,10 @@ view Choice(is_on: Bool, children: view(), ...button) {
   <button class="plain choice" aria-pressed={is_on} ...>children()</button>
 }
 
-view TeamShares(all: [Question], longest: Timed) {
+view TeamShares(questions: [Question], longest: Timed) {
   <h3>"Each team's part of the longest"</h3>
   <ul class="shares">
-    for share in shares_of(all, longest.route) {
+    for share in shares_of(questions, longest.route) {
       <li>
         <span>{share.team}</span>
         <div class="bar"><div style.width="{share.seconds * 100 / longest.seconds}%"></div></div>
