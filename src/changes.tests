@@ -2,7 +2,7 @@
 import test_tabs { BrowserTab, css }
 import server/scenarios
 import ../share/question { Answer, Answers, Content, Kind, Label, Skip }
-import ./helpers { new_office, Office, yes_or_no }
+import ./helpers { new_office, yes_or_no }
 import ./main { play }
 
 with scenarios, test_tabs

@@ -1,7 +1,6 @@
 import tasks
 import test_tabs { css }
 import server/scenarios
-import ../share/question { Label, Wording }
 import ./account { id_of }
 import ./example
 import ./helpers { new_office, Office, yes_or_no }

@@ -1,7 +1,7 @@
 // The example's figures are worked out here by hand.
 import test_tabs { css }
 import server/scenarios
-import ./helpers { new_office, Office, yes_or_no }
+import ./helpers { new_office, yes_or_no }
 import ./main { play }
 import ./samples { example_office }
 

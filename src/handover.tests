@@ -1,8 +1,8 @@
 // Handing over the questions of someone who has left.
 import test_tabs { css }
-import server/scenarios { TestClient }
+import server/scenarios
 import ./account { id_of }
-import ./helpers { new_office, Office, yes_or_no }
+import ./helpers { new_office, yes_or_no }
 import ./main { play }
 import ./people
 

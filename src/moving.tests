@@ -1,7 +1,7 @@
 // Changing the order of a form's questions.
 import test_tabs { css }
-import server/scenarios { TestClient }
-import ./helpers { new_office, Office, yes_or_no }
+import server/scenarios
+import ./helpers { new_office, yes_or_no }
 import ./main { play }
 import ./samples { fill_and_approve }
 

@@ -3,7 +3,7 @@ import calls { Edit }
 import test_tabs { css }
 import server/scenarios { kill, start, TestClient }
 import ./account
-import ./helpers { new_office, Office, yes_or_no }
+import ./helpers { new_office, yes_or_no }
 import ./main { play }
 import ./people
 

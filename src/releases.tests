@@ -1,8 +1,8 @@
 import tasks
-import test_tabs { becomes_true, BrowserTab, css, wait }
+import test_tabs { becomes_true, css }
 import server/scenarios { kill, start }
 import ../share/form_details { Details }
-import ./helpers { new_office, Office, yes_or_no }
+import ./helpers { new_office, yes_or_no }
 import ./main { play }
 import ./questions { NewQuestion }
 import ./samples { example_office, fill_and_approve }

@@ -1,7 +1,7 @@
 // What removing a question does to the skips that led to it.
 import calls { Seen }
 import tasks
-import test_tabs { BrowserTab, css, wait }
+import test_tabs { css, wait }
 import server/scenarios { kill, start }
 import ../share/question { Kind, Skip }
 import ./helpers { go_to_remove, new_office, Office, yes_or_no }

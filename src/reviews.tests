@@ -2,7 +2,7 @@ import tasks
 import test_tabs { becomes_true, css, wait }
 import server/scenarios
 import ./account { id_of }
-import ./helpers { new_office, Office, yes_or_no }
+import ./helpers { new_office, yes_or_no }
 import ./main { play }
 import ./people { invited }
 

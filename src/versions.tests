@@ -4,7 +4,7 @@ import tasks
 import test_tabs { css }
 import server/scenarios
 import ./forms
-import ./helpers { new_office, Office, yes_or_no }
+import ./helpers { new_office, yes_or_no }
 import ./history
 import ./main { play }
 import ./samples { fill_and_approve }

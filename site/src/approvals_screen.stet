@@ -2,16 +2,15 @@
 import calls
 import icons { Icon }
 import widgets/dialog
-import ../../share/findings { Findings }
-import ../../share/question { Note, Question, Review }
+import ../../share/question { Note, Review }
 import ../../src/forms { Item }
 import ../../src/history
-import ../../src/reviews
 import ./changes { Changes }
 import ./coverage { Coverage }
-import ./form_layout { FormLayout, questions_of }
+import ./form_layout { FormLayout }
 import ./question_card { EditLink, QuestionCard }
 import ./sign_off
+import ./whole_form { WholeForm }
 import ./words { number }
 
 table Pile  | title: Str                | hint: Str {
@@ -31,11 +30,10 @@ table pile_of(review: Review) -> Pile {
 view ApprovalsScreen(form_id: Text) at "/forms/{form_id}/approvals" in FormLayout {
   live shown = await Server.forms.get(form_id)
   live decided = await Server.history.last_decided(form_id)
-  live questions = questions_of(@shown)
-  live found = Findings(@questions)
-  live queue = @shown.items.sorted_by(item => Int(pile_of(item.question.review)))
+  live whole = WholeForm(@shown)
+  live queue = @whole.items.sorted_by(item => Int(pile_of(item.question.review)))
 
-  if @questions.all(one => pile_of(one.review) is :approved | :unmarked) {
+  if @whole.questions.all(one => pile_of(one.review) is :approved | :unmarked) {
     <p class="alert success">"No question is waiting for approval."</p>
   }
 
@@ -47,16 +45,16 @@ view ApprovalsScreen(form_id: Text) at "/forms/{form_id}/approvals" in FormLayou
       <div class="pile pile-{pile.name}">
         if i == 0 or pile_of(@queue[i - 1].question.review) != pile {
           <hgroup>
-            <h2>"{pile.title} ({@questions.count(one => pile_of(one.review) == pile)})"</h2>
+            <h2>"{pile.title} ({@whole.questions.count(one => pile_of(one.review) == pile)})"</h2>
             <p>{pile.hint}</p>
           </hgroup>
         }
         <div class="review">
-          <ReviewRow form_id={form_id} questions={@questions} found={@found} item={item}/>
-          <Coverage questions={@questions} items={@shown.items} at={item.at}/>
+          <ReviewRow whole={@whole} item={item}/>
+          <Coverage whole={@whole} at={item.at}/>
           if pile is :waiting
               and @decided.first_where(one => one.id == item.question.id) is some(earlier) {
-            <Changes questions={@questions} item={item} decided={earlier}/>
+            <Changes questions={@whole.questions} item={item} decided={earlier}/>
           }
         </div>
       </div>
@@ -64,7 +62,7 @@ view ApprovalsScreen(form_id: Text) at "/forms/{form_id}/approvals" in FormLayou
   </div>
 }
 
-view ReviewRow(form_id: Str, questions: [Question], found: Findings, item: Item) {
+view ReviewRow(whole: WholeForm, item: Item) {
   live decision = calls.deciding_on(item.question)
   var is_sending_back = false
 
@@ -75,17 +73,17 @@ view ReviewRow(form_id: Str, questions: [Question], found: Findings, item: Item)
   }
 
   fn approve() {
-    await sign_off.approve(form_id, @decision.seen)
+    await sign_off.approve(whole.id, @decision.seen)
     return_to_queue()
   }
 
   fn send_back(note: Note) {
-    await sign_off.send_back(form_id, @decision.seen, note)
+    await sign_off.send_back(whole.id, @decision.seen, note)
     return_to_queue()
   }
 
-  <QuestionCard questions={questions} found={found} item={item}>
-    <EditLink form_id={form_id} item={item}/>
+  <QuestionCard whole={whole} item={item}>
+    <EditLink form_id={whole.id} item={item}/>
     if item.actions.has(:send_back) {
       <button
         class="small ghost"

@@ -1,21 +1,21 @@
 // Shows an officer the consents that a sensitive question names, and the questions that a consent
 // covers, so that they can judge whether its words really do.
 import ../../share/question { covers, position_of, Question }
-import ../../src/forms { Item }
 import ./question_card { AnswerList, ReviewBadge }
+import ./whole_form { WholeForm }
 import ./words { consent_text, number }
 
-pub view Coverage(questions: [Question], items: [Item], at: Size) {
-  match questions[at].content.kind {
-    :sensitive => <NamedConsents questions={questions} items={items} at={at}/>
-    :consent => <CoveredQuestions questions={questions} at={at}/>
+pub view Coverage(whole: WholeForm, at: Size) {
+  match whole.questions[at].content.kind {
+    :sensitive => <NamedConsents whole={whole} at={at}/>
+    :consent => <CoveredQuestions questions={whole.questions} at={at}/>
     :ordinary => {}
   }
 }
 
-view NamedConsents(questions: [Question], items: [Item], at: Size) {
-  live named = questions[at].content.consents
-    .map(id => (position_of(questions, id) else questions.size, copy id))
+view NamedConsents(whole: WholeForm, at: Size) {
+  live named = whole.questions[at].content.consents
+    .map(id => (position_of(whole.questions, id) else whole.questions.size, copy id))
     .sorted()
 
   if not @named.is_empty() {
@@ -25,10 +25,10 @@ view NamedConsents(questions: [Question], items: [Item], at: Size) {
         view row(i) {
           (from, id) = @named[i]
           <p>
-            <bdi>{consent_text(questions, at, id)}</bdi>" "
-            if items.get(from) is some(item) { <ReviewBadge item={item}/> }
+            <bdi>{consent_text(whole.questions, at, id)}</bdi>" "
+            if whole.items.get(from) is some(item) { <ReviewBadge item={item}/> }
           </p>
-          if from < questions.size { <AnswerList questions={questions} at={from}/> }
+          if from < whole.questions.size { <AnswerList questions={whole.questions} at={from}/> }
         }
       </FoldedList>
     </div>

@@ -1,23 +1,17 @@
 // Draws a form's routes. The boxes are HTML, so that their text wraps, and the lines are one SVG.
 import icons { Icon }
-import ../../share/findings { Findings }
 import ../../share/interview { Step }
 import ../../share/question { can_follow, Question }
 import ./diagram_layout { Diagram, Exit, exit_height, gap, heading_height, Node }
 import ./question_card { KindBadge, RouteBadge }
+import ./whole_form { WholeForm }
 import ./words { number, time_text }
 
 // The steps in `lit` stand out, in red if they're a way past consent.
-pub view RouteDiagram(
-  form_id: Str,
-  questions: [Question],
-  found: Findings,
-  lit: [Step],
-  is_danger: Bool,
-) {
-  live diagram = Diagram(questions)
+pub view RouteDiagram(whole: WholeForm, lit: [Step], is_danger: Bool) {
+  live diagram = Diagram(whole.questions)
   live lit_steps = Set.of(lit)
-  live lit_nodes = Set.of(lit.flat_map(step => [step.at, step.destination(questions)]))
+  live lit_nodes = Set.of(lit.flat_map(step => [step.at, step.destination(whole.questions)]))
   live width = @diagram.left + 40
 
   // Lines that share a lane overlap, so those that are lit are drawn last.
@@ -34,23 +28,23 @@ pub view RouteDiagram(
       }
     </svg>
     <ol aria-label="Routes through the form" style.margin-left="{rems(@diagram.left)}rem">
-      for at, one in questions {
+      for at, one in whole.questions {
         node = @diagram.nodes[at]
         <li
           class="node kind-{one.content.kind.name}"
           class.lit={@lit_nodes.has(at)}
-          class.unreachable={found.unreachable.has(at)}
+          class.unreachable={whole.found.unreachable.has(at)}
           style.height="{rems(node.height() + gap)}rem"
         >
           <div class="box">
             <a
-              href="/forms/{form_id}/questions#q-{one.id}"
+              href="/forms/{whole.id}/questions#q-{one.id}"
               title={one.content.wording}
               style.height="{rems(heading_height)}rem"
             >
               <span class="question-number">{number(at)}</span>
               <span class="wording" dir="auto">{one.content.wording}</span>
-              <RouteBadge found={found} at={at}/>
+              <RouteBadge found={whole.found} at={at}/>
               <KindBadge kind={one.content.kind}/>
               <small class="wide-only">{time_text(one.content.seconds)}</small>
             </a>
@@ -60,19 +54,19 @@ pub view RouteDiagram(
                 class.lit={is_lit(@lit_steps, at, exit)}
                 style.height="{rems(exit_height)}rem"
               >
-                <ExitLabel questions={questions} at={at} exit={exit}/>
-                <b>" → {if exit.to == questions.size { "End" } else { number(exit.to) }}"</b>
+                <ExitLabel questions={whole.questions} at={at} exit={exit}/>
+                <b>" → {if exit.to == whole.questions.size { "End" } else { number(exit.to) }}"</b>
               </p>
             }
           </div>
           if node.down is some(exit) {
             <p class="exit down" class.lit={is_lit(@lit_steps, at, exit)}>
-              <ExitLabel questions={questions} at={at} exit={exit}/>
+              <ExitLabel questions={whole.questions} at={at} exit={exit}/>
             </p>
           }
         </li>
       }
-      <li class="node finish" class.lit={@lit_nodes.has(questions.size)}>
+      <li class="node finish" class.lit={@lit_nodes.has(whole.questions.size)}>
         <div class="box" style.height="{rems(heading_height)}rem">
           <Icon name={icons.flag}/>"End of the interview"
         </div>

@@ -6,11 +6,11 @@ import router
 import ../../share/question { position_of, Question, Review }
 import ../../src/forms { ShownForm }
 import ../../src/questions { NewQuestion }
-import ./form_layout { questions_of }
 import ./open_form { OpenForm }
 import ./place_select { PlaceSelect }
 import ./preview { Preview }
 import ./question_fields { fill_in_answers, QuestionFields }
+import ./whole_form { questions_of }
 import ./words { number }
 
 view NewQuestionScreen(form_id: Text) at "/forms/{form_id}/new" in OpenForm {

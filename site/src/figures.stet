@@ -1,18 +1,17 @@
 // The figures at the top of a form, and the small parts that the list of forms shares with them.
 import icons { Icon }
-import ../../share/findings { Findings }
-import ../../share/question { Question }
+import ./whole_form { WholeForm }
 import ./words { time_text }
 
-pub view Figures(questions: [Question], found: Findings, target_minutes: Int) {
-  live sensitive = questions.count(one => one.content.kind is :sensitive)
-  live reviewed = questions.count(one => one.review is not :not_needed)
-  live over = found.longest.seconds - target_minutes * 60
+pub view Figures(whole: WholeForm, target_minutes: Int) {
+  live sensitive = whole.questions.count(one => one.content.kind is :sensitive)
+  live reviewed = whole.questions.count(one => one.review is not :not_needed)
+  live over = whole.found.longest.seconds - target_minutes * 60
 
   <dl class="stats">
     <div>
       <dt>"Longest interview"</dt>
-      <dd>{time_text(found.longest.seconds)}</dd>
+      <dd>{time_text(whole.found.longest.seconds)}</dd>
       <dd class.warning={@over > 0}>
         if @over > 0 {
           "{time_text(@over)} over the {target_minutes} min target"
@@ -23,32 +22,32 @@ pub view Figures(questions: [Question], found: Findings, target_minutes: Int) {
     </div>
     <div>
       <dt>"Questions"</dt>
-      <dd>"{questions.size}"</dd>
-      <dd class.warning={not found.unreachable.is_empty()}>
-        if found.unreachable.is_empty() {
+      <dd>"{whole.questions.size}"</dd>
+      <dd class.warning={not whole.found.unreachable.is_empty()}>
+        if whole.found.unreachable.is_empty() {
           "None is unreachable"
         } else {
-          "{found.unreachable.size} can't be reached"
+          "{whole.found.unreachable.size} can't be reached"
         }
       </dd>
     </div>
     <div>
       <dt>"Sensitive"</dt>
       <dd>"{@sensitive}"</dd>
-      if found.bypasses.is_empty() {
+      if whole.found.bypasses.is_empty() {
         <dd class.success={@sensitive > 0}>"None is asked without consent"</dd>
       } else {
-        <dd class="danger">"{found.bypasses.size} can be asked without consent"</dd>
+        <dd class="danger">"{whole.found.bypasses.size} can be asked without consent"</dd>
       }
     </div>
     <div>
       <dt>"Approved"</dt>
-      <dd>"{@reviewed - found.unapproved.size} of {@reviewed}"</dd>
-      <dd class.warning={not found.unapproved.is_empty()}>
-        if found.unapproved.is_empty() {
+      <dd>"{@reviewed - whole.found.unapproved.size} of {@reviewed}"</dd>
+      <dd class.warning={not whole.found.unapproved.is_empty()}>
+        if whole.found.unapproved.is_empty() {
           "None is outstanding"
         } else {
-          "{found.unapproved.size} to go"
+          "{whole.found.unapproved.size} to go"
         }
       </dd>
     </div>

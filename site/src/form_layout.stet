@@ -7,13 +7,12 @@ import router
 import widgets/dialog
 import widgets/menus
 import widgets/tabs
-import ../../share/findings { Findings }
-import ../../share/question { Question }
 import ../../src/downloads
 import ../../src/forms { ShownForm }
 import ./details_fields { DetailsFields }
 import ./figures { Figures, StatusBadge }
 import ./open_form { OpenForm }
+import ./whole_form { WholeForm }
 
 table Tab   | title: Str {
   questions | "Questions"
@@ -24,14 +23,9 @@ table Tab   | title: Str {
   history   | "History"
 }
 
-pub fn questions_of(shown: ShownForm) -> List<Question> {
-  shown.items.map(item => copy item.question)
-}
-
 pub view FormLayout(form_id: Text, children: view()) at "/forms/{form_id}" in OpenForm {
   live shown = await Server.forms.get(form_id)
-  live questions = questions_of(@shown)
-  live found = Findings(@questions)
+  live whole = WholeForm(@shown)
   live tab = Tab.from_name(router.segments().get(2) else "") else :questions
 
   <title>{@shown.details.title}</title>
@@ -61,7 +55,7 @@ pub view FormLayout(form_id: Text, children: view()) at "/forms/{form_id}" in Op
       }
       if @shown.actions.has(:rename) { <FormMenu shown={@shown}/> }
     </header>
-    <Figures questions={@questions} found={@found} target_minutes={@shown.details.target_minutes}/>
+    <Figures whole={@whole} target_minutes={@shown.details.target_minutes}/>
     <tabs.Tabs
       id="form-tabs"
       aria-label="Parts of this form"

@@ -3,8 +3,8 @@ import icons { Icon }
 import locale
 import ../../share/question { covering, Question }
 import ../../src/forms
-import ./form_layout { questions_of }
 import ./open_form { OpenForm }
+import ./whole_form { questions_of }
 import ./words { needs_text, number, skip_text }
 
 view PaperScreen(form_id: Text) at "/forms/{form_id}/paper" in OpenForm {

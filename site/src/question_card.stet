@@ -5,10 +5,11 @@ import router
 import ../../share/findings { Findings }
 import ../../share/question { can_follow, Kind, Question }
 import ../../src/forms { Item }
+import ./whole_form { WholeForm }
 import ./words { needs_text, number, skip_text, time_text }
 
 // `children` are the buttons that go at its top.
-pub view QuestionCard(questions: [Question], found: Findings, item: Item, children: view()) {
+pub view QuestionCard(whole: WholeForm, item: Item, children: view()) {
   live at = item.at
   live content = item.question.content
 
@@ -24,11 +25,11 @@ pub view QuestionCard(questions: [Question], found: Findings, item: Item, childr
       <p class="question-facts">
         <KindBadge kind={@content.kind}/>
         <ReviewBadge item={item}/>
-        <RouteBadge found={found} at={@at}/>
+        <RouteBadge found={whole.found} at={@at}/>
         <span>"{@content.team} · {item.author} · {time_text(@content.seconds)}"</span>
       </p>
-      if @content.kind is :sensitive { <p class="needs">{needs_text(questions, @at)}</p> }
-      <AnswerList questions={questions} at={@at}/>
+      if @content.kind is :sensitive { <p class="needs">{needs_text(whole.questions, @at)}</p> }
+      <AnswerList questions={whole.questions} at={@at}/>
       if item.question.review is :sent_back(verdict) {
         <p class="note" dir="auto"><b>"{item.officer else ""}: "</b>{verdict.note}</p>
       }

@@ -9,9 +9,10 @@ import ../../src/forms { Item }
 import ../../src/people
 import ../../src/questions
 import ./place_select { PlaceSelect }
+import ./whole_form { WholeForm }
 import ./words { number, numbers, shortened }
 
-pub view QuestionMenu(form_id: Str, questions: [Question], item: Item, was_sent_back: Bool) {
+pub view QuestionMenu(whole: WholeForm, item: Item) {
   live decision = calls.deciding_on(item.question)
   var is_moving = false
   var is_handing_over = false
@@ -19,15 +20,15 @@ pub view QuestionMenu(form_id: Str, questions: [Question], item: Item, was_sent_
   action remove() {
     skip if running
 
-    detail = removal_warning(questions, item.at, was_sent_back)
-    carries = removal.carries(questions, item.at)
+    detail = removal_warning(whole, item.at)
+    carries = removal.carries(whole.questions, item.at)
     if await dialog.confirm(
       "Remove {number(item.at)}?",
       detail,
       accept: "Remove question",
       is_destructive: true,
     ) {
-      await Server.questions.remove(form_id, @decision.seen, carries)
+      await Server.questions.remove(whole.id, @decision.seen, carries)
     }
   }
 
@@ -44,10 +45,10 @@ pub view QuestionMenu(form_id: Str, questions: [Question], item: Item, was_sent_
     </menus.Menu>
   }
   if @is_moving {
-    <MoveDialog form_id={form_id} questions={questions} item={item} on.close={@is_moving = false}/>
+    <MoveDialog whole={whole} item={item} on.close={@is_moving = false}/>
   }
   if @is_handing_over {
-    <HandOverDialog form_id={form_id} item={item} on.close={@is_handing_over = false}/>
+    <HandOverDialog form_id={whole.id} item={item} on.close={@is_handing_over = false}/>
   }
 }
 
@@ -82,7 +83,7 @@ view HandOverDialog(form_id: Str, item: Item, on.close) {
   </dialog.Dialog>
 }
 
-view MoveDialog(form_id: Str, questions: [Question], item: Item, on.close) {
+view MoveDialog(whole: WholeForm, item: Item, on.close) {
   var before: Text? = item.question.id
 
   <dialog.Dialog aria-label="Move a question" on.close={on.close()}>
@@ -90,12 +91,12 @@ view MoveDialog(form_id: Str, questions: [Question], item: Item, on.close) {
     <p class="muted" dir="auto">{shortened(item.question.content.wording)}</p>
     <form
       on.submit={
-        await Server.questions.move(form_id, item.question.id, @before)
+        await Server.questions.move(whole.id, item.question.id, @before)
         on.close()
       }
     >
       <PlaceSelect
-        questions={questions}
+        questions={whole.questions}
         before={@before}
         on.pick={@before = value}
         moving={item.question.id}
@@ -108,12 +109,16 @@ view MoveDialog(form_id: Str, questions: [Question], item: Item, on.close) {
   </dialog.Dialog>
 }
 
-fn removal_warning(questions: [Question], at: Size, was_sent_back: Bool) -> Text {
-  carried = removal.carried(questions, at)
-  waiting = carried.filter(from => {
-    questions[from].edited(questions[from].content, was_sent_back).review is :waiting
-  })
+// An edit needs approval or not by the question's kind and review, and carrying changes neither. So
+// this asks `edited`, which has that rule, without working out the new skips.
+fn waits_once_carried(one: Question, was_sent_back: Bool) -> Bool {
+  one.edited(one.content, was_sent_back).review is :waiting
+}
 
+fn removal_warning(whole: WholeForm, at: Size) -> Text {
+  questions = whole.questions
+  carried = removal.carried(questions, at)
+  waiting = carried.filter(from => waits_once_carried(questions[from], whole.was_sent_back))
   left = List<Size>
     .filled_by(questions.size, from => from)
     .filter(from => removal.skips_to(questions[from], questions[at].id) and not carried.has(from))

@@ -4,8 +4,9 @@ import ../../share/question { Question }
 import ../../share/rehearsal { Pick, Progress, replay }
 import ../../src/forms
 import ./figures { TimeBar }
-import ./form_layout { FormLayout, questions_of }
+import ./form_layout { FormLayout }
 import ./question_card { KindBadge }
+import ./whole_form { questions_of }
 import ./words { needs_text, number, shortened, time_text }
 
 view RehearsalScreen(form_id: Text) at "/forms/{form_id}/rehearse" in FormLayout {

@@ -4,31 +4,24 @@ import locale
 import router
 import widgets/dialog
 import ../../share/findings { Findings }
-import ../../share/question { Question }
 import ../../share/readiness { Condition }
 import ../../src/forms { ShownForm, ShownRelease }
 import ../../src/releases
-import ./form_layout { FormLayout, questions_of }
+import ./form_layout { FormLayout }
 import ./sign_off
+import ./whole_form { WholeForm }
 import ./words { needs_text, number, numbers, shortened, time_text }
 
 view ReleaseScreen(form_id: Text) at "/forms/{form_id}/release" in FormLayout {
   live shown = await Server.forms.get(form_id)
-  live questions = questions_of(@shown)
-  live found = Findings(@questions)
-  live unmet = Condition.all.filter(condition => not condition.is_met(@questions))
-  live cautions = cautions_for(@shown, @found)
+  live whole = WholeForm(@shown)
+  live unmet = Condition.all.filter(condition => not condition.is_met(@whole.questions))
+  live cautions = cautions_for(@shown, @whole.found)
 
   <div class="with-aside">
     <ul class="checklist">
       for condition in Condition.all key condition {
-        <CheckRow
-          shown={@shown}
-          questions={@questions}
-          condition={condition}
-          is_met={not @unmet.has(condition)}
-          culprits={@found.culprits(condition)}
-        />
+        <CheckRow whole={@whole} condition={condition} is_met={not @unmet.has(condition)}/>
       }
       for caution in @cautions {
         <li class="caution">
@@ -61,13 +54,7 @@ fn cautions_for(shown: ShownForm, found: Findings) -> List<Text> {
   cautions
 }
 
-view CheckRow(
-  shown: ShownForm,
-  questions: [Question],
-  condition: Condition,
-  is_met: Bool,
-  culprits: [Size],
-) {
+view CheckRow(whole: WholeForm, condition: Condition, is_met: Bool) {
   <li class={if is_met { "met" } else { "unmet" }}>
     <Icon name={if is_met { icons.circle_check } else { icons.circle_x }}/>
     <div>
@@ -75,21 +62,23 @@ view CheckRow(
       <span class="sr-only">
         if is_met { "Yes." } else { "Not yet." }
       </span>
-      for at in culprits {
-        item = shown.items[at]
+      for at in whole.found.culprits(condition) {
+        item = whole.items[at]
         <p>
-          <a href="/forms/{shown.id}/questions#q-{item.question.id}">{number(at)}</a>
+          <a href="/forms/{whole.id}/questions#q-{item.question.id}">{number(at)}</a>
           " {shortened(item.question.content.wording)} "
           <small>{item.author}</small>
-          if condition is :consent { <span class="needs">{needs_text(questions, at)}</span> }
+          if condition is :consent {
+            <span class="needs">{needs_text(whole.questions, at)}</span>
+          }
         </p>
       }
     </div>
     if not is_met and condition is :consent {
-      <a class="button small" href="/forms/{shown.id}/routes">"See the routes"</a>
+      <a class="button small" href="/forms/{whole.id}/routes">"See the routes"</a>
     }
     if not is_met and condition is :approvals {
-      <a class="button small" href="/forms/{shown.id}/approvals">"See the queue"</a>
+      <a class="button small" href="/forms/{whole.id}/approvals">"See the queue"</a>
     }
   </li>
 }

@@ -2,72 +2,60 @@
 import icons { Icon }
 import ../../share/bypass_cause { answer_to_mend }
 import ../../share/bypass_steps { steps_past_consent }
-import ../../share/findings { Bypass, Findings, shares_of }
+import ../../share/findings { Bypass, shares_of }
 import ../../share/interview { Route }
 import ../../share/question { Question }
 import ../../share/timing { Timed }
-import ../../src/forms { Item }
 import ./diagram { RouteDiagram }
-import ./form_layout { FormLayout, questions_of }
+import ./form_layout { FormLayout }
+import ./whole_form { WholeForm }
 import ./words { needs_text, number, numbers, route_text, time_text }
+import ../../src/forms
 
 // What stands out in the diagram. A bypass has the id of the sensitive question that it reaches.
 type Highlight = longest | shortest | all_bypasses | bypass(Text)
 
 view RoutesScreen(form_id: Text) at "/forms/{form_id}/routes" in FormLayout {
   live shown = await Server.forms.get(form_id)
-  live questions = questions_of(@shown)
-  live found = Findings(@questions)
+  live whole = WholeForm(@shown)
   var chosen = Highlight.all_bypasses
-  live highlight = still_there(@chosen, @questions, @found)
+  live highlight = still_there(@chosen, @whole)
   live lit: Route = match @highlight {
-    :longest => copy @found.longest.route
-    :shortest => copy @found.shortest.route
-    :all_bypasses => steps_past_consent(@questions)
-    :bypass(id) => bypass_to(id, @questions, @found) else []
+    :longest => copy @whole.found.longest.route
+    :shortest => copy @whole.found.shortest.route
+    :all_bypasses => steps_past_consent(@whole.questions)
+    :bypass(id) => bypass_to(id, @whole) else []
   }
 
-  if @questions.is_empty() {
+  if @whole.questions.is_empty() {
     <p class="empty">"The routes will be drawn here once there are questions."</p>
   } else {
     <div id="diagram" class="with-aside routes">
       <a class="back jump" href="#findings"><Icon name={icons.arrow_down}/>"Consent and length"</a>
-      <RouteDiagram
-        form_id={form_id}
-        questions={@questions}
-        found={@found}
-        lit={@lit}
-        is_danger={@highlight is :all_bypasses | :bypass(_)}
-      />
+      <RouteDiagram whole={@whole} lit={@lit} is_danger={@highlight is :all_bypasses | :bypass(_)}/>
       <aside id="findings">
         <a class="back jump" href="#diagram"><Icon name={icons.arrow_up}/>"Back to the diagram"</a>
-        <ConsentCard
-          questions={@questions}
-          items={@shown.items}
-          found={@found}
-          highlight={@highlight}
-          on.choose={@chosen = value}
-        />
+        <ConsentCard whole={@whole} highlight={@highlight} on.choose={@chosen = value}/>
         <div class="card stack lengths">
           <h2><Icon name={icons.timer}/>"Length"</h2>
           <LengthChoice
             name="Longest"
-            timed={@found.longest}
+            timed={@whole.found.longest}
             is_on={@highlight is :longest}
             on.choose={@chosen = :longest}
           />
           <LengthChoice
             name="Shortest"
-            timed={@found.shortest}
+            timed={@whole.found.shortest}
             is_on={@highlight is :shortest}
             on.choose={@chosen = :shortest}
           />
-          <TeamShares questions={@questions} longest={@found.longest}/>
+          <TeamShares questions={@whole.questions} longest={@whole.found.longest}/>
         </div>
-        if not @found.unreachable.is_empty() {
+        if not @whole.found.unreachable.is_empty() {
           <div class="card stack unreached">
             <h2 class="warning"><Icon name={icons.route_off}/>"Never asked"</h2>
-            <p>"No answer that can be given leads to {numbers(@found.unreachable)}."</p>
+            <p>"No answer that can be given leads to {numbers(@whole.found.unreachable)}."</p>
           </div>
         }
       </aside>
@@ -76,28 +64,22 @@ view RoutesScreen(form_id: Text) at "/forms/{form_id}/routes" in FormLayout {
 }
 
 // Someone may mend a bypass while it's being shown.
-fn still_there(chosen: Highlight, questions: [Question], found: Findings) -> Highlight {
+fn still_there(chosen: Highlight, whole: WholeForm) -> Highlight {
   match chosen {
-    :all_bypasses | :bypass(_) if found.bypasses.is_empty() => :longest
-    :bypass(id) if bypass_to(id, questions, found) is none => :all_bypasses
+    :all_bypasses | :bypass(_) if whole.found.bypasses.is_empty() => :longest
+    :bypass(id) if bypass_to(id, whole) is none => :all_bypasses
     else => chosen
   }
 }
 
-fn bypass_to(id: Str, questions: [Question], found: Findings) -> Route? {
-  bypass = try found.bypasses.first_where(it => questions[it.to].id == id)
+fn bypass_to(id: Str, whole: WholeForm) -> Route? {
+  bypass = try whole.found.bypasses.first_where(it => whole.questions[it.to].id == id)
   copy bypass.route
 }
 
-view ConsentCard(
-  questions: [Question],
-  items: [Item],
-  found: Findings,
-  highlight: Highlight,
-  on.choose: Highlight,
-) {
+view ConsentCard(whole: WholeForm, highlight: Highlight, on.choose: Highlight) {
   <div class="card stack bypasses">
-    if found.bypasses.is_empty() {
+    if whole.found.bypasses.is_empty() {
       <h2 class="success"><Icon name={icons.shield_check}/>"Consent comes first"</h2>
       <p>"No route reaches a sensitive question without a yes to a consent that it names."</p>
     } else {
@@ -105,27 +87,27 @@ view ConsentCard(
       <Choice is_on={highlight is :all_bypasses} on.click={on.choose(:all_bypasses)}>
         <b>"Every way past consent"</b>
       </Choice>
-      for bypass in found.bypasses {
-        id = questions[bypass.to].id
+      for bypass in whole.found.bypasses {
+        id = whole.questions[bypass.to].id
         <Choice is_on={highlight == :bypass(id)} on.click={on.choose(:bypass(id))}>
           <b>"One route to {number(bypass.to)}"</b>
-          <small>{route_text(questions, bypass.route, bypass.to)}</small>
-          <span class="needs">{needs_text(questions, bypass.to)}</span>
-          <Mender questions={questions} items={items} bypass={bypass}/>
+          <small>{route_text(whole.questions, bypass.route, bypass.to)}</small>
+          <span class="needs">{needs_text(whole.questions, bypass.to)}</span>
+          <Mender whole={whole} bypass={bypass}/>
         </Choice>
       }
     }
   </div>
 }
 
-view Mender(questions: [Question], items: [Item], bypass: Bypass) {
+view Mender(whole: WholeForm, bypass: Bypass) {
   <span class="mender">
-    if answer_to_mend(questions, bypass.route, bypass.to) is some(step) {
+    if answer_to_mend(whole.questions, bypass.route, bypass.to) is some(step) {
       "To mend: {number(step.at)} “"
-      <bdi>{questions[step.at].content.answers[step.answer].label}</bdi>
-      "”, by " <bdi>{items[step.at].author}</bdi>
+      <bdi>{whole.questions[step.at].content.answers[step.answer].label}</bdi>
+      "”, by " <bdi>{whole.items[step.at].author}</bdi>
     } else {
-      "To mend: {number(bypass.to)}, by " <bdi>{items[bypass.to].author}</bdi>
+      "To mend: {number(bypass.to)}, by " <bdi>{whole.items[bypass.to].author}</bdi>
     }
   </span>
 }
