@@ -32,8 +32,7 @@ pub fn answer_to_mend(questions: [Question], route: [Step], to: Size) -> Step? {
   if consents.is_empty() { return none }
   copy route.last_where(step => {
     (content, next) = (questions[step.at].content, step.destination(questions))
-    (content.kind is :consent and not content.answers[step.answer].gives_consent)
-      or consents.any(at => step.at < at < next)
+    content.refuses_consent(content.answers[step.answer]) or consents.any(at => step.at < at < next)
   })
 }
 

@@ -61,8 +61,7 @@ fn steps_to(questions: [Question], paths: Paths, goal: Size) -> List<Step> {
     }
 
     asked = questions[at]
-    is_consent = asked.content.kind is :consent
-    is_named = is_consent and named.has(asked.id)
+    is_named = asked.content.kind is :consent and named.has(asked.id)
     for answer, to in paths.destinations[at] {
       invariant is_risky.size == questions.size + 1 and is_risky[goal]
       invariant every step: Step {
@@ -72,7 +71,7 @@ fn steps_to(questions: [Question], paths: Paths, goal: Size) -> List<Step> {
       }
 
       if not is_risky[to] { continue }
-      if is_consent and not asked.content.answers[answer].gives_consent {
+      if asked.content.refuses_consent(asked.content.answers[answer]) {
         if paths.shortest[at] is not none { steps.push(Step { at, answer }) }
       } else if not is_named {
         is_risky[at] = true

@@ -149,7 +149,7 @@ pub fn arrivals_without_consent(
       }
 
       if arrivals[to] is none
-          and (stays_exposed or not asked.content.answers[answer].gives_consent) {
+          and (stays_exposed or asked.content.refuses_consent(asked.content.answers[answer])) {
         arrivals[to] = Step { at, answer }
       }
     }
@@ -232,7 +232,7 @@ fn trace_back(
     way_back.push(step)
     from = step.at
     content = questions[from].content
-    if content.kind is :consent and not content.answers[step.answer].gives_consent {
+    if content.refuses_consent(content.answers[step.answer]) {
       route = (paths.shortest[from] else panic("each arrival can be reached")).route
       break
     }

@@ -37,7 +37,8 @@ pub table Kind | title: Str {
 // Where the interview goes after an answer. `to` has the id of a later question.
 pub type Skip = next | to(Text) | end
 
-// `gives_consent` only counts in a consent question, where every other answer is a refusal.
+// `gives_consent` is only its author's tick, which stays when the question's kind changes. To know
+// what an answer means, ask `Content.grants_consent` or `Content.refuses_consent`.
 // `code` stands for the answer in the results. The server gives it one as it's first saved.
 pub data Answer {
   key id: Int,
@@ -70,6 +71,16 @@ pub fn Content.tidied(self) -> Content {
 }
 
 pub fn Content.names_no_consent(self) -> Bool { @kind is :sensitive and @consents.is_empty() }
+
+// A tick only counts in a consent question, where every other answer is a refusal. The searches'
+// claims spell that out for themselves, so they'd notice a mistake in these.
+pub fn Content.grants_consent(self, answer: Answer) -> Bool {
+  @kind is :consent and answer.gives_consent
+}
+
+pub fn Content.refuses_consent(self, answer: Answer) -> Bool {
+  @kind is :consent and not answer.gives_consent
+}
 
 pub fn Content.code_of(self, answer_id: Int) -> Int? {
   claim if result is some(code) {

@@ -43,13 +43,8 @@ pub fn replay(questions: [Question], picks: [Pick]) -> Progress {
     content = asked.content
     answer = content.answers.find_where(it => it.id == pick.answer_id) else break
     step = Step { at, answer }
-    if content.kind is :consent {
-      if content.answers[answer].gives_consent {
-        agreed_to.push(asked.id)
-      } else {
-        agreed_to.clear()
-      }
-    }
+    if content.grants_consent(content.answers[answer]) { agreed_to.push(asked.id) }
+    if content.refuses_consent(content.answers[answer]) { agreed_to.clear() }
 
     route.push(step)
     seconds += content.seconds

@@ -41,13 +41,7 @@ pub view AnswerChanges(questions: [Question], at: Size, was: Content, now: Conte
   if was.answers != now.answers or (was.kind is :consent) != (now.kind is :consent) {
     <ul class="answer-changes" aria-label="Answers">
       for i, pair in @pairs key i {
-        <AnswerChange
-          questions={questions}
-          at={at}
-          pair={pair}
-          was_consent={was.kind is :consent}
-          is_consent={now.kind is :consent}
-        />
+        <AnswerChange questions={questions} at={at} pair={pair} was={was} now={now}/>
       }
     </ul>
   }
@@ -63,15 +57,9 @@ fn codes_kept(answers: [Answer], others: [Answer]) -> Text {
     .join(", ")
 }
 
-view AnswerChange(
-  questions: [Question],
-  at: Size,
-  pair: Pair,
-  was_consent: Bool,
-  is_consent: Bool,
-) {
-  live gave_consent = was_consent and pair.was?.gives_consent == true
-  live gives_consent = is_consent and pair.now?.gives_consent == true
+view AnswerChange(questions: [Question], at: Size, pair: Pair, was: Content, now: Content) {
+  live granted = pair.was is some(answer) and was.grants_consent(answer)
+  live grants = pair.now is some(answer) and now.grants_consent(answer)
   live is_kept = pair.was is not none and pair.now is not none
 
   <li>
@@ -83,7 +71,7 @@ view AnswerChange(
         <span class="badge success">"Added"</span>
       } else if pair.now is none {
         <span class="badge danger">"Removed"</span>
-      } else if pair.was != pair.now or @gave_consent != @gives_consent {
+      } else if pair.was != pair.now or @granted != @grants {
         <span class="badge warning">"Changed"</span>
       }
     </span>
@@ -102,13 +90,13 @@ view AnswerChange(
           is_same={pair.was?.skip == pair.now?.skip}
         />
       }
-      if @gave_consent and @gives_consent {
+      if @granted and @grants {
         <p><span class="fact">"Gives consent"</span></p>
-      } else if @gave_consent {
+      } else if @granted {
         <p>
           if @is_kept { "no longer " } <del class="fact">"Gives consent"</del>
         </p>
-      } else if @gives_consent {
+      } else if @grants {
         <p>
           if @is_kept { "now " } <ins class="fact">"Gives consent"</ins>
         </p>

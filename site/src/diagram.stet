@@ -82,7 +82,7 @@ view ExitLabel(questions: [Question], at: Size, exit: Exit) {
   <bdi title={@labels}>
     if @answers.size == questions[at].content.answers.size { "Any answer" } else { {@labels} }
   </bdi>
-  if exit.gives_consent { <b class="success">" ✓ consent"</b> }
+  if exit.grants_consent { <b class="success">" ✓ consent"</b> }
   if not @answers.all(answer => can_follow(questions, at, answer.skip)) {
     <b class="danger">" (broken skip)"</b>
   }

@@ -11,7 +11,7 @@ const lane_width = 16
 const corner = 8
 
 // The answers to one question that lead to the same place, and agree about consent.
-pub data Exit { to: Size, gives_consent: Bool, answers: List<Size> }
+pub data Exit { to: Size, grants_consent: Bool, answers: List<Size> }
 
 pub data Node { top: Int, down: Exit?, sideways: List<Exit> }
 
@@ -46,12 +46,12 @@ fn exits_of(questions: [Question], at: Size) -> List<Exit> {
   var exits = Map<(Size, Bool), Exit>()
   for answer, choice in content.answers {
     to = Step { at, answer }.destination(questions)
-    gives_consent = content.kind is :consent and choice.gives_consent
-    exits.get_or_insert((to, gives_consent), Exit { to, gives_consent, answers: [] }).answers
+    grants_consent = content.grants_consent(choice)
+    exits.get_or_insert((to, grants_consent), Exit { to, grants_consent, answers: [] }).answers
       .push(answer)
   }
 
-  exits.values().sorted_by(exit => (exit.to, not exit.gives_consent))
+  exits.values().sorted_by(exit => (exit.to, not exit.grants_consent))
 }
 
 // Returns the lane that leads to each target. All the skips to a target share one, and short skips

@@ -66,7 +66,7 @@ view PaperQuestion(questions: [Question], at: Size, one: Question) {
         <p class="tick">
           <span class="muted">"[{answer.code}] "</span>
           <bdi>{answer.label}</bdi>
-          if one.content.kind is :consent and answer.gives_consent { <em>" (gives consent)"</em> }
+          if one.content.grants_consent(answer) { <em>" (gives consent)"</em> }
           if skip_text(questions, at, answer.skip) is some(skip) { <b>" → {skip}"</b> }
         </p>
       }

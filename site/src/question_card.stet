@@ -45,9 +45,7 @@ pub view AnswerList(questions: [Question], at: Size) {
     for answer in @content.answers {
       <li class.broken={not can_follow(questions, at, answer.skip)}>
         <bdi>{answer.label}</bdi>
-        if @content.kind is :consent and answer.gives_consent {
-          <b class="yes">" ✓ Gives consent"</b>
-        }
+        if @content.grants_consent(answer) { <b class="yes">" ✓ Gives consent"</b> }
         if skip_text(questions, at, answer.skip) is some(skip) { <b>" → {skip}"</b> }
       </li>
     }
