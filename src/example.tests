@@ -1,9 +1,11 @@
 // The example's figures are worked out here by hand.
-import test_tabs { css }
-import server/scenarios
+import test_tabs { css, open_tab }
+import server/scenarios { checkpoint }
+import ./account { mailed_code, sign_in_by_form }
 import ./helpers { new_office, yes_or_no }
 import ./main { play }
 import ./samples { example_office }
+import ./tablet { shown }
 
 with scenarios, test_tabs
 
@@ -64,5 +66,43 @@ test "an interview that just meets its target is within it, and its bar fills as
     _ = office.add(office.ann, yes_or_no("Roof?", seconds: 90))
     expect office.open(office.ann, "questions").is_visible("Within the 2 min target")
     expect office.open(office.ann, "release").count(css(".caution")) == 0
+  })
+}
+
+// Keep this and README.md's steps the same.
+test "the README's example goes from a bypass to a download, as it's written" {
+  play(() => {
+    (you, officer, since) = (open_tab("/"), open_tab("/", browser: "private"), checkpoint())
+    sign_in_by_form(you, "admin", "a-password")
+    you.click("People")
+    you.type("Their name", "Omar")
+    you.type("Their email", "omar@example.com")
+    you.type("Their role", "Data protection officer")
+    you.click("Invite")
+    officer.visit("/reset#{mailed_code("omar", since)}")
+    officer.type("Password", "another-long-password")
+    for button in ["Set password", "Sign in with it"] { officer.click(button) }
+    sign_in_by_form(officer, "omar", "another-long-password")
+
+    for control in ["Forms", "Load an example", "Routes"] { you.click(control) }
+    expect you.is_visible("Consent can be bypassed")
+    expect you.texts(css(".mender")) == ["To mend: Q2 “Yes”, by Coordinator"; 3]
+    for control in ["Questions", "Edit Q2"] { you.click(control) }
+    you.type("After answer 1", "Next question")
+    for control in ["Save", "Routes"] { you.click(control) }
+    expect you.is_visible("Consent comes first")
+
+    for control in ["Example: flood needs assessment", "Approvals"] { officer.click(control) }
+    for number in [3, 4, 6, 7, 8] { officer.click("Approve Q{number}") }
+    expect officer.is_visible("No question is waiting for approval.")
+
+    you.click("Release")
+    expect you.texts(css(".caution h3"))
+      == ["The longest interview is 30 s over its target.", "Q11 will never be asked."]
+    for button in ["Release form", "Release it"] { you.click(button) }
+    expect you.has_text(css("body"), "this has changed since you opened it")
+    for button in ["Release form", "Release it", "Download for tablets"] { you.click(button) }
+    expect you.downloads().map(file => shown(file.text(), [("q1", "1"), ("q2", "1")]))
+      == [["q1", "q2", "q3"]]
   })
 }
