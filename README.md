@@ -1,96 +1,100 @@
 # Field Forms
 
-A relief agency's teams build one household questionnaire together. The app draws its routes, finds the questions that can't be reached and the longest interview, and shows every way that a sensitive question could be asked without consent. A data protection officer approves the sensitive questions, and a coordinator releases the form, to be printed or downloaded for tablets. SPEC.md is the brief, and NOTES.md has the rules and the open questions.
+Field Forms is a web app in which a relief agency's teams write one household questionnaire together. It draws the form's routes, finds the longest interview and the questions that can't be reached, and shows each *bypass*, which is a route to a sensitive question without consent.
 
-## Starting it
-    ADMIN_EMAIL=you@example.com ADMIN_PASSWORD=a-long-password stet run --watch
+Authors write the questions, and each sensitive one names the consent questions that cover it. A data protection officer approves both kinds. A coordinator then releases the form, to be printed or downloaded for tablets, and it never changes again. SPEC.md is the brief, and NOTES.md has the detailed rules.
 
-Sign in with those at http://127.0.0.1:8081. You're the first coordinator. **Load an example** gives you a form with a few mistakes to find. Invite an officer and some authors under **People**, and `stet run` prints their mail. The server also starts with no settings, but nobody can sign in until there's a coordinator.
+## From a draft to a release
+Start the server in this folder. It keeps its data in data/.
 
-    stet test --scripts    # needs Node 22.15 or later, Python 3 and Chromium
-    stet prove
+    ADMIN_EMAIL=you@example.com ADMIN_PASSWORD=a-long-password stet run
 
-## Trimming a form
-When you remove a question, your own skips to it are carried on to the question that followed it, or end the interview if it was the last. The confirmation says which, and where to.
+1. Open http://127.0.0.1:8080, and sign in with that address and password. You're the first coordinator.
+2. Under **People**, invite Omar, at omar@example.com, as a **Data protection officer**. The server prints his mail in place of sending it. Open the link from that mail in a private window, choose a password, and sign in there as Omar.
+3. In your own window, go to **Forms**, press **Load an example**, and open **Routes**. It says "Consent can be bypassed" and "To mend: Q2 “Yes”", because that answer skips the consent question.
+4. Under **Questions**, press **Edit** on Q2. Change where Yes leads to **Next question**, and press **Save**. Routes now says "Consent comes first".
+5. In Omar's window, open the example and go to **Approvals**. Press **Approve** on Q3, Q4, Q6, Q7 and Q8.
+6. In your own window, open **Release**. It warns that the longest interview is 30 s over its target and that Q11 will never be asked, but neither stops a release. Press **Release form**, and then **Release it**.
+7. If you've had the form open since step 4, you're stopped once, because Omar has changed it meanwhile. Press both buttons again.
+8. Press **Download for tablets** to save the form as an ODK XForm, or **Paper copy** to print it.
 
-- **Other people's skips to it still break,** since authors change only their own questions. They hold up the release until their authors mend them.
-- **Carrying is an edit,** so a question that was approved needs approval again.
-- **Look at Routes afterward.** A refusal that's carried can land on a sensitive question, which is a bypass.
+## Before you take a form to tablets
+The results have a column for each question, which holds the code of the answer. The paper copy shows the same names and codes.
 
-## Taking a form to tablets
-**Download for tablets**, on a released form, gives an ODK XForm. Its results have a column for each question, with the code of the answer. The paper copy shows the same names and codes.
+- **No real tablet has been tried,** and nor have ODK's own tools. Play a form through on yours before it goes to the field.
+- **The file relies on a tablet reading a hidden question's answer as empty.** On one that still counted hidden answers, going back to change a yes to a no could leave a sensitive question showing.
+- **Versions that were saved before there were column names needn't match each other.** Each had its questions named q1, q2 by position, and its answers numbered in order. Such a draft can still be released with a name that was another question's, so compare the paper copies before you join their results. A version that's started now matches the one that it follows.
+- **A code stays with its answer, whatever that's reworded to.** If you reorder Yes and No by typing each over the other, code 1 means Yes in one version and No in the next, and nothing warns you.
+- **A question that's removed from a later version can't get its column name back.** Written again, it's a new question, and the released name is taken.
 
-- **No real tablet has been tried,** nor any of ODK's own tools. Play a form through on yours before it goes to the field.
-- **It relies on a tablet reading a hidden question's answer as empty.** Each condition only tests the answers that lead straight to its question. On a tablet that still counted hidden answers, going back to change a yes to a no could leave a sensitive question showing.
-- **Versions that were saved before there were column names needn't match each other.** Each has its questions named q1, q2 by position, and its answers numbered in order, so q2 may be another question in the next one. That goes for a draft too. Compare their paper copies before you join their results. A version that's started now matches the one that it follows.
+## Limits
+A form has at most 500 questions, and each has 2 to 30 answers, of which a family chooses one. The owner has decided to let these other limits stand.
+
+- **The app can't tell whether a question is marked truthfully, or timed well.** An officer can send back an unmarked one, but that only holds its author to approval, and only in that draft. A colleague could write it again unmarked, as could its author in the next version, and it would be released without approval.
+- **Rewording a consent question doesn't cancel the approvals of the questions that name it.** The officer has to judge whether the new words still cover them.
+- **Discard, Remove and Hand over have a weaker warning than a release or an officer's decision has.** They're refused if the page is out of date, but may not warn you of a change that has already reached it, such as one that came during a save or a sign-in, or over ten minutes ago.
+- **Removing a question breaks other people's skips to it,** since only your own are carried on to the next question. Their authors aren't notified, and the release waits until they mend them. The confirmation lists those skips, but not one that's added while it's open. Look at Routes afterward too, since a carried refusal can land on a sensitive question.
+- **Carrying a skip is an edit of its question.** So one that was sent back returns to the officer unmended, though Approvals still shows the note.
+- **Anyone can rename themselves to a colleague's name.** The screens don't tell the two apart, and a release keeps that name for good.
+- **Coordinators are trusted.** One could appoint a second account of their own as an officer. They could also disable an officer, hand that officer's question to someone else and enable them again, so that the officer approves their own words. The history shows such a handover.
+- **There's no quota on changes.** Each lengthens the history, so one author's script can quickly fill the server's memory, and the server then refuses changes. A coordinator can disable that author.
+- **A diagram with many skips may open with no question in sight,** until you scroll it sideways.
 
 ## What's proved
-For a form of any size:
+`stet prove` shows that these hold for a form of any size.
+
 - The consent check passes if, and only if, every route to a sensitive question has a yes to a consent that it names, and no refusal of any consent after that yes.
-- The longest and shortest interviews are real routes, their times are the sums of their questions' estimates, and no route is longer or shorter.
-- Three lists of questions are exact: those that can't be reached, those that still need approval, and the sensitive ones that can be reached without consent. Each of the last comes with a real route that does so, which is called a bypass.
-- A broken skip is reported if, and only if, the form has one. Which questions the release checklist then names is only tested.
-- The list of forms is right about each one's longest interview, whether it has a bypass, and whether it's ready to release.
-- The steps that the diagram is given to draw in red include every bypass, from its last refusal on. That they include nothing else is only tested.
-- A rehearsal follows the answers that were picked, adds up their time, and finds consent missing just where the consent check would.
-- The consents that are found for “Needs a yes to…”, on the screens and the paper copy, are just the earlier consent questions that the question names. Marking the others “covers nothing”, for its author and the officer, is only tested.
-- When a question's answers are compared for the officer, no old or new one is left out, and each goes under its own code. Marking what has changed in it is only tested.
-- The words for a working skip, as on the paper copy, name the question that the routes go to. A skip is only said to lead to a removed question if it does.
-- The answer that Routes says to mend is the last on the bypass that refuses any consent, or skips over one that covers the question. There always is one, unless no consent covers the question. Naming the author is only tested.
-- Whatever a family has answered, changed or left out, the conditions that are worked out for a tablet show just the questions that the form's skips lead them to, provided that the tablet reads a hidden answer as empty. Writing the conditions and the questions into the file, in order, is only tested.
+- The longest and shortest interviews are right, and so are the lists of questions that can't be reached, have a bypass or need approval. A broken skip is reported just if there is one.
+- The list of forms is right about each one's longest interview, whether it has a bypass and whether it's ready. A rehearsal follows the answers that were picked, adds up their time, and finds consent missing just where the consent check would.
+- Each bypass that's listed is a real route, and the answer to mend is the last on it that refuses a consent, or skips over one that covers the question. The diagram is given every bypass to draw in red, from its last refusal on.
+- The words for a working skip name the question that it leads to, and “Needs a yes to…” is given just the consents that cover the question.
+- When the officer compares a question's answers, none is left out, and each is under its own code.
+- Whatever a family answers, the conditions that are worked out for a tablet show just the questions that the form's skips lead to, if it reads a hidden answer as empty.
 
-For every mutation, including any that's added later:
-- A form is only released by a coordinator, and only if it passes the consent check, has no broken skip, and has every question approved that needs it, including each sensitive and consent question. A release changes none of its questions or details.
-- A released form is never changed or removed. Its release keeps the names of its coordinator, authors and officers as they then were.
-- Every consent question has an answer that gives consent and one that doesn't. A question is only written if its answers all differ, by more than capitals, outer spaces or how an accent was typed.
-- Nobody edits, removes or takes someone else's question, or adds one in their name. The exceptions are that a coordinator can hand over a leaver's question unchanged, and that a new version copies the last one's.
-- Only an officer approves a question or sends it back, and never their own. An edit cancels that question's verdict. Nothing but its own edit, or a new verdict, changes a question's review.
-- A question that has needed approval always needs it, for as long as it's in the form.
-- A form remembers just the authors who have had a question sent back in it. Whatever they then add or edit there needs approval, so it isn't released without.
-- A form's revision goes up with each change, and its version and the form that it follows never change. A next version has a released form's questions, with no approvals.
-- Every question has a column name, no two in a form share one, and no two answers of a question share a code.
-- No question is given a name that another had in an earlier version. An answer keeps its code, and a new answer never gets a code that its question has had in this draft or in an earlier version. A discarded draft's codes don't count.
+These hold for every change to the saved data, even in code that's added later.
+
+- Only a coordinator releases a form, and only if it passes the consent check, has no broken skip and has every approval that it needs. A release alters no question, and keeps the names of its coordinator, authors and officers. A released form is never changed or removed.
+- Nobody edits, removes or takes someone else's question, or adds one in their name. The exceptions are a coordinator's handover of a leaver's question, and the copies in a next version, which has no approvals.
+- Only an officer approves a question or sends it back, and never their own. An edit cancels that question's verdict and no other's. A question that has needed approval always needs it, and so does whatever an author writes in a draft after being sent back there.
+- A question is only written with answers that differ, and a consent question can be both agreed to and refused.
+- No two questions in a form share a column name, nor two answers of a question a code. No question is given a name that another had in an earlier version, and no new answer gets a code that its question has had in this draft or an earlier version.
 - Only a coordinator starts, renames or discards a form, sets someone else's name or says who has left.
-- Each change to a form adds a line to its history, with who made it and when, and a form is never saved unchanged. No line is altered, or removed unless its form is discarded. What a line says was done is only tested.
+- Each change to a form raises its revision, and adds a line to its history that says who made it and when. No line is altered, or removed unless its form is discarded.
 
-For today's mutations, but not for one that's added later:
-- The server only releases or discards a form if it's just as the page last had it.
-- A released form is sent to its screens with the names that its release kept. Those released before names were kept have none, and show the current ones.
-- The server only approves or sends back a question if it's just as the page last had it, and changes no other.
-- With a release or a decision, the page says which parts of the form's history its user hasn't been warned about. The server only releases the form if nobody else has a line there. It only decides on a question if nobody else has a line there about it, other than for adding or moving it. That an edit's line names its question is only tested.
-- When an author removes a question, their own skips to it then lead to the one that followed it, or end the interview if it was the last. No other answer changes, nor any words, codes or column names. The exception is an old question with two answers the same, whose skips are left as they were.
-- A carried skip leads to a later question, or ends the interview.
-- The search for the questions whose skips will be carried finds just those. That the confirmation names them and where they'll lead, and that the history gets a line for each, is only tested.
-- For someone who is signed in, a download succeeds just if the form is released. The file is the same every time. That a later build of the app writes the same file is only tested, on one form.
+These are proved of today's calls only.
 
-### Where the proofs stop
-- They're about calls that return, and they end at the values that a screen is given. Drawing those is only tested.
-- **They don't show that anyone read what they approved or released.** An open page takes in other people's changes by itself. That it names the right parts of the history, and so is stopped just once, is only tested, on drawn sequences of waits, sign-ins, slow saves and outages. A script that names none gets no such stop.
-- Routes and times count a broken skip as going to the next question.
-- A question is "sensitive", or asks for "consent", if it's marked so. Whether a consent's words really cover the questions that name it is for the officer to judge.
-- They take the store's and the sign-in library's word for the rows, for which of them a change touched, and for who is calling, and `unicode.name_key`'s for which spellings are the same.
-- They tell questions apart by id. No mutation gives two in a form the same one, but only because `add` checks each new id on every call. The example's names and codes are likewise checked each time that it's loaded.
-- Answers go by id too. A question or an answer that's reworded to mean something else is still the same one, and keeps its name or its code.
-- Some assume that the saved forms begin with distinct ids, names and codes, and with a yes and a no in each consent question. `State.invariants` checks that when a new release starts, which it won't if a form fails.
-- A server that refused everything would keep the rules about mutations, so the scenes check that valid requests succeed.
+- The server only releases or discards a form, or decides on a question, if it's just as the page last had it. It also refuses a release or a decision if the parts of the history that the page names show that someone else has changed that form or question.
+- A removal carries its author's skips to the question that followed, or ends the interview there, and changes no other answer. An old question with two answers the same is left as it was.
+- A released form is sent to its screens with the names that its release kept.
+- Only a released form can be downloaded, and its file is the same every time.
 
-## What's checked on every save
-That only a coordinator moves someone else's question. That's in `State.rules` too, but isn't proved. The proved rules there are also checked on every save, and src/state.tests breaks each of them on purpose.
+The proofs are about calls that return, and they end at the values that a screen is given. They don't show that anyone read what they approved or released. They trust Stet's store, its sign-in library and its comparison of spellings. Some rely on saved forms having distinct ids, names and codes, and a yes and a no in each consent question, which is checked whenever a new build starts. A new question's id, and the example's names and codes, are checked on every call, and so is the rule that only a coordinator moves someone else's question.
 
 ## What's only tested
-Everything that the page draws, including the diagram's layout, the figures, each team's share and the paper copy. So are signing in, which consents an author may name, how a column name may be spelled, that a blank name or a new code is the first that's free, which characters are refused, what the officer is told has changed, that a removal is stopped if it wouldn't carry what its confirmation said, who sees email addresses, that the list of leavers matches the disabled accounts, and that a rehearsal's answers aren't kept. The route searches, the findings, the rehearsal, the diagram's red lines and the conditions in a download's text are compared with a slow model that plays every interview. So is the upgrade of forms that were saved before questions named their consents, which the rules about mutations don't cover. Nor do they cover the upgrade that gives names and codes, which has its own tests. Drawn edits to a question's answers are read back from the officer's list of changes. Scenes cover races, lost replies and crashes, including that a removal and its carried skips are saved together or not at all. The scripts in test/ run a form of 500 questions, another in which half name the other half as their consents, and a history of 15,000 lines, on the built server. They also carry every skip in the largest form, and download one and read it back with Python's XML reader.
+`stet test --scripts` runs the tests, and needs Node 22.15 or later, Python 3 and Chromium. They cover everything else, including the example above and these:
 
-Nothing can check that an author has marked a question truthfully, or timed it well. The officer sees the unmarked questions too, and can send any of them back. That only holds its author to approval in that draft, so a colleague could still write the same question unmarked, and it would be released without.
+- Valid requests succeed. A server that refused everything would satisfy the proofs about changes.
+- The screens draw the right things, such as the diagram, the checklist, the paper copy, who has to mend a bypass, and what the officer is told has changed.
+- The page names the right parts of the history, so a release or a decision is stopped just once, through waits, sign-ins, slow saves and outages. A script that names none gets no such stop.
+- A line of the history says what was done to which question, and a removal does what its confirmation said.
+- The questions and conditions are written into a download correctly, and this build writes the same bytes as earlier ones for one sample form.
+- Signing in works, only coordinators see email addresses, and a rehearsal's answers aren't kept.
+- The right consents, column names and characters are accepted.
+- Forms that older builds saved are upgraded correctly, which the proofs about changes don't cover.
+- Races, lost replies and crashes never save a change twice, or only part of one.
+- The built server handles a form of 500 questions, and a history of 15,000 lines.
 
-## Finding your way around
-- share/ has what a question is and the route searches, which the server and the page both use. Start at interview.stet and consent.stet. removal.stet carries skips.
-- src/ is the server. state.stet has the data and the rules, and access.stet says who may do what. columns.stet gives out names and codes, xform.stet writes a download, and sign_offs.stet stops a release or a decision after someone else's change. No table is private, since everyone who is signed in may read every form.
-- site/ is the page, which starts in site/src/app.stet. visit.stet remembers which changes its user has been warned about.
+## Working on it
+AGENTS.md says where things are in the code. The page uses Stet's look, dialogs, menus, tabs, toasts, combobox, sortable list, data table and diff view. It leaves out these parts:
 
-It uses Stet's look, dialogs, menus, tabs, toasts, combobox, sortable list, data table and diff view. It leaves out extra/zoomable, which begins by fitting a whole picture into its frame, where a long form's diagram has to be read by scrolling. It also leaves out extra/panes, since the side column has to stack on a phone and needs no resizing, and tooltips, since only text that's cut short or a date needs one, and a `title` does for those. The diff view compares a question's wording, but not its answers, which have to be matched by code and not by their words. An author names consents with checkboxes, and not the combobox's MultiSelect, since there are few and each has to be read in full.
+- extra/zoomable fits a whole picture into its frame, but a long form's diagram has to be read by scrolling.
+- extra/panes resizes a column, but the side column only has to stack on a phone.
+- Tooltips would only be needed for dates and shortened text, and a `title` does for those.
+- The diff view isn't used for answers, which have to be matched by code and not by their words.
+- MultiSelect isn't used for naming consents, since there are few and each has to be read in full.
 
 ## Putting it online
-Stet's pages are experimental, and `stet doc KNOWN.pages` lists their known bugs.
+Stet's pages are experimental, and `stet doc KNOWN.pages` lists their known bugs. Backups haven't been tried with this app, so restore one before you rely on them.
 
 For a hosting service, run `stet release --verify --target x86_64-linux-gnu` and then `stet deploy docker`, which adds a Dockerfile and out/backup. Ship everything in out/, and give it these settings. `stet doc DEPLOY BACKUPS` has the rest.
 - HOST=0.0.0.0 serves other machines, and PORT is 8080 by default. HOSTS lists the names that people call it by, separated by commas, such as notes.example.com or a router's nas.lan or nas.fritz.box. The server refuses any other, apart from an address or a local name such as localhost.
